@@ -1,0 +1,22 @@
+# Notes
+
+## Open questions
+SPEC.md is a brief, so these were decided here. The owner may want them otherwise.
+- **What is a finite combo when there are loops?** Any number of laps would score more, so a finite
+  combo is taken to be one that uses no link of a loop: after each of its hits, there's no way back
+  to the state after the hit before.
+- **What happens to later inputs when one is mistimed?** They're taken to move with it, as a player
+  times each input from the one before. Slack is for one mistimed input at a time.
+- **Where does a score come from?** SPEC.md doesn't say, so each move has one, and a combo adds them
+  up with no scaling.
+- **Can a defender act in the air?** No. They have to land, and their stun has to run out.
+
+## Rules that must always hold
+1. From the first hit of a reported combo or loop to its last, my opponent never gets a frame in
+   which to act.
+2. A loop is called endless only if it returns to the very same state, energy included.
+3. Replaying the listed inputs gives exactly the stated score.
+4. No listed input is one that the game would refuse: it's paid for, and it interrupts a move only
+   where I allowed that.
+5. If my fighter has an endless loop, I'm told. No finite combo scores more than the first listed.
+6. An input works on every frame of its stated slack, and not on the frame before or after that.
