@@ -1,0 +1,48 @@
+// Sets of moves, as bit masks.
+
+pub const max_moves = 255
+
+// A move's position in its fighter's list.
+pub type MoveId = Int where 0 <= it < max_moves
+
+pub type MoveSet { words: [u64; 4] = [0; 4] }
+
+pub fn MoveSet.new() -> MoveSet { MoveSet {} }
+
+pub fn MoveSet.of(moves: [MoveId]) -> MoveSet {
+  var set = MoveSet {}
+  for move in moves { set.add(move) }
+  set
+}
+
+pub fn MoveSet.has(self, move: MoveId) -> Bool { (@words[move / 64] >> (move % 64)) & 1 == 1 }
+
+pub fn MoveSet.add(edit self, move: MoveId) { @words[move / 64] |= u64(1) << (move % 64) }
+
+pub fn MoveSet.add_all(edit self, other: MoveSet) {
+  for i in 0..4 { @words[i] |= other.words[i] }
+}
+
+// Visits the moves in order.
+pub inline fn MoveSet.each_move(self, visit: fn(MoveId)) {
+  for i, word in @words {
+    var remaining = word
+    while remaining != 0 {
+      visit(64 * i + remaining.trailing_zeros())
+      remaining &= remaining - 1  // This clears the lowest bit that's set.
+    }
+  }
+}
+
+pub fn MoveSet.list(self) -> List<MoveId> {
+  var moves = List<MoveId>()
+  @each_move(move => moves.push(move))
+  moves
+}
+
+test "a set holds just what was added" (first: List<MoveId>, second: List<MoveId>, other: MoveId) {
+  var set = MoveSet.of(first)
+  set.add_all(MoveSet.of(second))
+  expect set.list() == Set.of(first + second).keys().sorted()
+  expect set.has(other) == (first + second).has(other)
+}
