@@ -1,0 +1,120 @@
+const sample = """
+  # A comment
+  gravity 2
+  meter 100
+  energy 40
+  distance 5..8
+  wall 30
+
+  move swing  # and another
+    windup 3
+    active 4
+    recovery 5
+    lunge 6
+    cost 7
+    reach 8
+    height 9
+    knockback 10
+    lift 11
+    stun 12
+    score 13
+    gain 14
+    interrupt 5..12 on hit with dash swing
+  move dash
+    windup 2
+    interrupt 2 with swing
+  """
+
+test "every setting is read" {
+  strike = Strike {
+    active: 4,
+    reach: 8,
+    height: 9,
+    knockback: 10,
+    lift: 11,
+    stun: 12,
+    score: 13,
+    gain: 14,
+  }
+
+  on_hit = Interruption {
+    frames: Span { first: 5, last: 12 },
+    needs_hit: true,
+    into: MoveSet.of([0, 1]),
+  }
+
+  always = Interruption {
+    frames: Span { first: 2, last: 2 },
+    needs_hit: false,
+    into: MoveSet.of([0]),
+  }
+
+  expect parse(sample) == Fighter {
+    moves: [
+      Move {
+        name: "swing",
+        windup: 3,
+        recovery: 5,
+        lunge: 6,
+        cost: 7,
+        strike,
+        interruptions: [on_hit],
+      },
+      Move { name: "dash", windup: 2, interruptions: [always] },
+    ],
+    gravity: 2,
+    meter: 100,
+    energy: 40,
+    distances: Span { first: 5, last: 8 },
+    walls: Span { first: 30, last: 30 },
+  }
+}
+
+test "the meter starts full, and a move hits as high as it reaches" {
+  fighter = parse("\u{feff}meter 9\r\nmove a\r\n\treach 7\r\n")
+  expect fighter == Fighter {
+    moves: [Move { name: "a", strike: Strike { reach: 7, height: 7 } }],
+    meter: 9,
+    energy: 9,
+  }
+}
+
+fn mistake_in(text: Str) -> Text {
+  _ = parse(text) catch mistake { return "{mistake.line}: {mistake.message}" }
+  "none"
+}
+
+test mistake_in {
+  ""                                     => "1: there are no moves"
+  "move a\nreech 3"                      => "2: there's no setting called reech"
+  "windup 3"                             => "1: windup belongs under a move"
+  "interrupt 2 with a"                   => "1: interrupt belongs under a move"
+  "move a\nwall 3"                       => "2: wall belongs before the first move"
+  "move big swing"                       => "1: a move needs a name of one word"
+  "move a@1"                             => "1: a name can have only A-Z, a-z, 0-9 and _.+-, and can't begin with -"
+  "move -a"                              => "1: a name can have only A-Z, a-z, 0-9 and _.+-, and can't begin with -"
+  "move a\nmove a"                       => "2: there's already a move called a"
+  "move a\nstun 1\nstun 1"               => "3: stun is given twice"
+  "move a\nstun 1000"                    => "2: stun takes a number from 0 to 999"
+  "move a\nstun -1"                      => "2: stun takes a number from 0 to 999"
+  "move a\nstun 1..2"                    => "2: stun takes a number from 0 to 999"
+  "move a\nstun"                         => "2: stun takes a number from 0 to 999"
+  "gravity 0"                            => "1: gravity takes a number from 1 to 255"
+  "meter 99999999999999999999"           => "1: meter takes a number from 0 to 9999"
+  "wall 9..8"                            => "1: wall takes a number from 0 to 9999, or a range such as 10..30"
+  "meter 5\nenergy 6"                    => "2: the meter holds only 5 energy"
+  "move a\nreach 1\ncost 1"              => "3: the meter holds only 0 energy"
+  "\nmove a"                             => "2: a needs a windup, a reach or a recovery"
+  "move a\nwindup 1\nstun 5"             => "3: stun does nothing unless the move has a reach"
+  "move a\ninterrupt 2 with"             => "2: expected interrupt FIRST..LAST [on hit] with MOVE..."
+  "move a\nwindup 3\ninterrupt 1 with a" => "3: a can be interrupted only from frame 2 to its last, which is 3"
+  "move a\nwindup 3\ninterrupt 4 with a" => "3: a can be interrupted only from frame 2 to its last, which is 3"
+  "move a\nwindup 3\ninterrupt 2 on hit with a" => "3: a has no reach, so it never hits"
+  "move a\nwindup 3\ninterrupt 2 with b" => "3: there's no move called b"
+}
+
+test "there can be 255 moves" {
+  text = List.filled_by(255, i => "move m{i}\nreach 1\n").join("")
+  expect parse(text).find_move("m254") == 254
+  expect mistake_in(text + "move more") == "511: there can be at most 255 moves"
+}
