@@ -1,0 +1,77 @@
+import ./move_file
+
+// A jab hits on its third frame and takes five, so with a stun of 5 the next one just links.
+const moves = """
+  meter 10
+  move jab
+    windup 2
+    recovery 2
+    reach 10
+    stun 5
+    score 7
+  move zap
+    windup 2
+    recovery 2
+    reach 10
+    stun 5
+    score 20
+    cost 5
+  move shove
+    reach 10
+    knockback 11
+    stun 20
+  move step
+    windup 1
+    lunge 4
+  """
+
+fn replayed(words: Str, distance: Length = 0) -> Replay {
+  fighter = move_file.parse(moves)
+  inputs = words.words().map(word => Input.parse(fighter, word) else panic("a bad input"))
+  run(fighter, Script { distance, wall: none, inputs })
+}
+
+test "a link works on the last frame of stun, and not on the next" {
+  expect replayed("jab@1 zap@6").score == 27
+  expect replayed("jab@1 zap@7") fails :escaped(9)
+  expect replayed("jab@1 zap@9000000000000000000") fails :escaped(9)
+}
+
+test "an input that the game would refuse is refused" {
+  expect replayed("jab@1 jab@5") fails :refused(Input { move: 0, frame: 5 }, :busy)
+  expect replayed("zap@1 zap@6 zap@11") fails :refused(
+    Input { move: 1, frame: 11 },
+    :too_little_energy,
+  )
+}
+
+test "the first input and the last have to hit, but those between them needn't" {
+  expect replayed("jab@1", distance: 11) fails :missed(Input { move: 0, frame: 1 })
+  expect replayed("step@1 jab@2") fails :missed(Input { move: 3, frame: 1 })
+  expect replayed("jab@1 zap@2") fails :missed(Input { move: 0, frame: 1 })
+  expect replayed("shove@1 jab@2") fails :missed(Input { move: 0, frame: 2 })
+  expect replayed("shove@1 step@2 zap@3").plays(move_file.parse(moves)) == [
+    Play { input: Input { move: 2, frame: 1 }, hit_frame: 1, score: 0, energy: 10 },
+    Play { input: Input { move: 3, frame: 2 }, hit_frame: none, score: 0, energy: 10 },
+    Play { input: Input { move: 1, frame: 3 }, hit_frame: 5, score: 20, energy: 5 },
+  ]
+}
+
+test "inputs start on frame 1, and are in order" {
+  expect replayed(
+    each("", "jab@0", "jab@2", "jab@1 jab@1", "jab@1 jab@11 jab@6")
+  ) fails :out_of_order
+}
+
+test "a repeat is a loop only if the energy is the same too" {
+  expect replayed("jab@1 jab@6").lap_start() == 3
+  expect replayed("zap@1 jab@6 jab@11").lap_start() == 8
+  expect replayed("zap@1 zap@6").lap_start() is none
+  expect replayed("jab@1").lap_start() is none
+}
+
+test "an input names a move and a frame" {
+  fighter = move_file.parse(moves)
+  expect Input.parse(fighter, "zap@12")?.format(fighter) == "zap@12"
+  expect Input.parse(fighter, each("zap", "zap@", "zip@1", "zap@-1", "@1")) is none
+}
