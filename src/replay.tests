@@ -1,3 +1,5 @@
+import random
+import ./model
 import ./move_file
 
 // A jab hits on its third frame and takes five, so with a stun of 5 the next one just links.
@@ -74,4 +76,32 @@ test "an input names a move and a frame" {
   fighter = move_file.parse(moves)
   expect Input.parse(fighter, "zap@12")?.format(fighter) == "zap@12"
   expect Input.parse(fighter, each("zap", "zap@", "zip@1", "zap@-1", "@1")) is none
+}
+
+// Each script is the last one that worked with one more input, so that some get long.
+test "a replay agrees with the plain version" (seed: u64) {
+  var rng = random.new(seed)
+  model.for_random_fighters(seed, fighter => {
+    var inputs = List<Input>()
+    for _ in 0..40 {
+      frame = if inputs.last() is some(last) { last.frame + rng.between(1, 8) } else { 1 }
+      inputs.push(Input { move: rng.below(fighter.moves.size), frame })
+      script = Script { distance: fighter.distances.last, wall: fighter.walls?.last, inputs }
+      hits = model.hits_of(fighter, script) else {
+        expect run(fighter, script) fails _
+        if rng.chance(0.9) { inputs.pop() }
+        continue
+      }
+
+      replay = run(fighter, script)
+      expect replay.score == model.score(fighter, hits.map(hit => hit.move))
+      expect replay.plays(fighter).filter_map(play => play.hit_frame) == hits.map(hit => hit.frame)
+      for hit in hits {
+        (attacker, defender) =
+          (replay.frames[hit.frame].fight.attacker, replay.frames[hit.frame].fight.defender)
+        expect attacker.distance == hit.state.distance and attacker.energy == hit.state.energy
+        expect defender.height == hit.state.height and defender.speed == hit.state.speed
+      }
+    }
+  })
 }

@@ -1,0 +1,176 @@
+// A plain version of the game, written from the rules in README.md, and small random fighters to
+// try it on. It reads a Fighter's fields, and calls none of the real rules.
+import random
+import ./fighter { Fighter, Interruption, Move, Span, Strike }
+import ./move_set { MoveSet }
+import ./replay { Script }
+
+// It counts a move's frames down, a part at a time, where the real code counts them up.
+pub data Doing {
+  move: Int,
+  windup: Int,
+  active: Int,
+  recovery: Int,
+  next_frame: Int,
+  has_hit: Bool,
+}
+
+pub data State {
+  distance: Int,
+  wall: Int?,
+  energy: Int,
+  doing: Doing? = none,
+  stun: Int = 0,
+  height: Int = 0,
+  speed: Int = 0,
+}
+
+pub fn can_act(state: State) -> Bool { state.stun == 0 and state.height == 0 and state.speed == 0 }
+
+pub fn may_press(fighter: Fighter, state: State, move: Int) -> Bool {
+  if fighter.moves[move].cost > state.energy { return false }
+  doing = state.doing else return true
+  fighter.moves[doing.move].interruptions.any(window => {
+    window.frames.first <= doing.next_frame <= window.frames.last
+      and window.into.list().any(allowed => allowed == move)
+      and (doing.has_hit or not window.needs_hit)
+  })
+}
+
+// Returns the state after one frame, and the move that hit.
+pub fn next(fighter: Fighter, before: State, press: Int?) -> (State, Int?) {
+  var state = before
+  if press is some(id) {
+    move = fighter.moves[id]
+    state.energy -= move.cost
+    active = move.strike?.active else 0
+    state.doing = Doing {
+      move: id,
+      windup: move.windup,
+      active,
+      recovery: move.recovery,
+      next_frame: 1,
+      has_hit: false,
+    }
+  }
+
+  state.stun = max(state.stun - 1, 0)
+  state.height = max(state.height + state.speed, 0)
+  state.speed = if state.height == 0 { 0 } else { state.speed - fighter.gravity }
+
+  var doing = state.doing else return (state, none)
+  var hit: Int? = none
+  move = fighter.moves[doing.move]
+  if doing.windup > 0 {
+    doing.windup -= 1
+    state.distance -= min(move.lunge, state.distance)
+  } else if doing.active > 0 and move.strike is some(strike) {
+    doing.active -= 1
+    if not doing.has_hit and state.distance <= strike.reach and state.height <= strike.height {
+      doing.has_hit = true
+      hit = doing.move
+      state.stun = strike.stun
+      if strike.lift != 0 { state.speed = strike.lift }
+      state.energy = min(fighter.meter, state.energy + strike.gain)
+      for _ in 0..strike.knockback {
+        if state.wall == 0 { break }
+        state.distance += 1
+        state.wall = state.wall.map(room => room - 1)
+      }
+    }
+  } else {
+    doing.recovery -= 1
+  }
+
+  doing.next_frame += 1
+  state.doing = if doing.windup + doing.active + doing.recovery == 0 { none } else { doing }
+  (state, hit)
+}
+
+pub data Hit { move: Int, frame: Int, state: State }
+
+// Returns a script's hits, if it's legal and inescapable, and its first and last inputs hit.
+pub fn hits_of(fighter: Fighter, script: Script) -> List<Hit>? {
+  var state = State { distance: script.distance, wall: script.wall, energy: fighter.energy }
+  var hits = List<Hit>(), frame = 1
+  presses = Map.of(script.inputs, input => (input.frame, input.move))
+  last_press = (try script.inputs.last()).frame
+  if script.inputs[0].frame != 1 or presses.size != script.inputs.size { return none }
+  while not (hits.last() is some(hit) and hit.frame >= last_press) {
+    press: Int? = if presses.get(frame) is some(move) { move } else { none }
+    if hits.size > 0 and can_act(state) { return none }
+    if hits.is_empty() and frame > 1 and (press is not none or state.doing is none) { return none }
+    if press is some(move) and not may_press(fighter, state, move) { return none }
+    (after, hit) = next(fighter, state, press)
+    if hit is some(move) { hits.push(Hit { move, frame, state: after }) }
+    state = after
+    frame += 1
+  }
+
+  hits
+}
+
+pub fn score(fighter: Fighter, moves: [Int]) -> Int {
+  moves.sum(move => fighter.moves[move].strike?.score else 0)
+}
+
+// Its numbers are small and close together, so that links often just work or just fail.
+pub fn random_fighter(edit rng: random.Rng) -> Fighter {
+  count = rng.between(1, 4)
+  meter = rng.between(0, 4)
+  distance = rng.below(4)
+  wall = rng.below(5)
+  Fighter {
+    moves: List.filled_by(count, id => random_move(edit rng, id, count, meter)),
+    gravity: rng.between(1, 2),
+    meter,
+    energy: rng.between(meter / 2, meter),
+    distances: Span { first: distance, last: distance + rng.below(2) },
+    walls: if rng.chance(0.5) { Span { first: wall, last: wall + rng.below(2) } } else { none },
+  }
+}
+
+fn sometimes(edit rng: random.Rng, most: Int) -> Int {
+  if rng.chance(0.5) { rng.between(0, most) } else { 0 }
+}
+
+fn random_move(edit rng: random.Rng, id: Int, count: Int, meter: Int) -> Move {
+  strike = Strike {
+    active: 1 + sometimes(edit rng, 2),
+    reach: rng.between(2, 7),
+    height: rng.below(9),
+    knockback: rng.below(4),
+    lift: sometimes(edit rng, 4),
+    stun: rng.below(9),
+    score: rng.below(5),
+    gain: sometimes(edit rng, 2),
+  }
+
+  is_attack = rng.chance(0.85)
+  var move = Move {
+    name: "m{id}",
+    windup: rng.between(if is_attack { 0 } else { 1 }, 3),
+    recovery: rng.below(4),
+    lunge: sometimes(edit rng, 1),
+    cost: sometimes(edit rng, meter),
+    strike: if is_attack { strike } else { none },
+  }
+
+  frames = move.windup + move.recovery + if is_attack { strike.active } else { 0 }
+  for _ in 0..if frames > 1 { rng.below(3) } else { 0 } {
+    first = rng.between(2, frames)
+    move.interruptions.push(Interruption {
+      frames: Span { first, last: rng.between(first, frames) },
+      needs_hit: is_attack and rng.chance(0.6),
+      into: MoveSet.of([rng.below(count), rng.below(count)]),
+    })
+  }
+
+  move
+}
+
+// Tries a few fighters for each of a test's seeds.
+pub fn for_random_fighters<E>(seed: u64, check: fn(Fighter) fails E) {
+  var rng = random.new(seed)
+  for _ in 0..10 { check(random_fighter(edit rng)) }
+}
