@@ -174,3 +174,67 @@ pub fn for_random_fighters<E>(seed: u64, check: fn(Fighter) fails E) {
   var rng = random.new(seed)
   for _ in 0..10 { check(random_fighter(edit rng)) }
 }
+
+pub fn starts(fighter: Fighter) -> List<State> {
+  var states = List<State>()
+  for distance in fighter.distances.first..=fighter.distances.last {
+    start = State { distance, wall: none, energy: fighter.energy }
+    if fighter.walls is some(walls) {
+      for wall in walls.first..=walls.last { states.push(State { ..start, wall }) }
+    } else {
+      states.push(start)
+    }
+  }
+
+  states
+}
+
+// A hit, and the state just after it.
+pub data Link { move: Int, state: State }
+
+pub fn opening_hits(fighter: Fighter, start: State) -> List<Link> {
+  var links = List<Link>()
+  for move in 0..fighter.moves.size {
+    if not may_press(fighter, start, move) { continue }
+    var outcome = next(fighter, start, move)
+    while outcome.1 is none and outcome.0.doing is not none {
+      outcome = next(fighter, outcome.0, none)
+    }
+
+    if outcome.1 is not none { links.push(Link { move, state: outcome.0 }) }
+  }
+
+  links
+}
+
+pub data Step { press: Int?, hit: Int?, state: State }
+
+// Returns all that can happen in the next frame, or nothing if the defender can act in it.
+pub fn steps(fighter: Fighter, state: State) -> List<Step> {
+  if can_act(state) { return [] }
+  var presses: List<Int?> = [none]
+  for move in 0..fighter.moves.size {
+    if may_press(fighter, state, move) { presses.push(move) }
+  }
+
+  presses.map(press => {
+    (after, hit) = next(fighter, state, press)
+    Step { press, hit, state: after }
+  })
+}
+
+// Returns each hit that can come next, with any timing.
+pub fn next_hits(fighter: Fighter, from: State) -> Set<Link> {
+  var links = Set<Link>(), seen = Set.of([from]), pending: List<State> = [from]
+  while pending.pop() is some(state) {
+    for step in steps(fighter, state) {
+      if step.hit is some(move) {
+        links.add(Link { move, state: step.state })
+      } else if seen.add(step.state) {
+        pending.push(step.state)
+      }
+    }
+  }
+
+  links
+}
