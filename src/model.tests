@@ -238,3 +238,46 @@ pub fn next_hits(fighter: Fighter, from: State) -> Set<Link> {
 
   links
 }
+
+// Returns the states that can follow one, a frame or more later, if only `moves` are pressed.
+pub fn reachable(fighter: Fighter, from: State, moves: [Int]) -> Set<State> {
+  var seen = Set<State>(), pending: List<State> = [from]
+  while pending.pop() is some(state) {
+    for step in steps(fighter, state) {
+      if step.press is some(move) and not moves.has(move) { continue }
+      if seen.add(step.state) { pending.push(step.state) }
+    }
+  }
+
+  seen
+}
+
+pub fn all_moves(fighter: Fighter) -> List<Int> { List.filled_by(fighter.moves.size, move => move) }
+
+pub fn all_opening_hits(fighter: Fighter) -> List<Link> {
+  starts(fighter).flat_map(start => opening_hits(fighter, start))
+}
+
+// Returns the hits that can come next, for each state that a hit can end in.
+pub fn all_links(fighter: Fighter) -> Map<State, List<Link>> {
+  var links = Map<State, List<Link>>(), pending = all_opening_hits(fighter)
+  while pending.pop() is some(link) {
+    if links.has(link.state) { continue }
+    following = next_hits(fighter, link.state).keys()
+    pending.extend(following)
+    links[link.state] = following
+  }
+
+  links
+}
+
+// Leaves out each link after which there's a way back to the state before it.
+pub fn finite_links(fighter: Fighter) -> Map<State, List<Link>> {
+  var links = all_links(fighter)
+  reach = Map.of(links.keys(), state => (state, reachable(fighter, state, all_moves(fighter))))
+  for state in links.keys() {
+    links[state].retain(link => not reach[link.state].has(state))
+  }
+
+  links
+}

@@ -1,0 +1,128 @@
+import ./explore { explore }
+import ./model { Link, State }
+import ./move_file
+
+fn find(fighter: Fighter, count: Int) -> List<Combo> {
+  found = explore(fighter)
+  best_combos(fighter, found, Components.new(found.graph), count)
+}
+
+fn listed(text: Str) -> List<Text> {
+  fighter = move_file.parse(text)
+  find(fighter, 10).map(combo => {
+    "{combo.score}: {combo.script.inputs.map(input => input.format(fighter)).join(" ")}"
+  })
+}
+
+test "a combo goes on until the energy runs out, and its beginnings aren't listed" {
+  expect listed("meter 6\nmove zap\nwindup 2\nreach 1\nstun 9\nscore 5\ncost 2")
+    == ["15: zap@1 zap@4 zap@7"]
+}
+
+test "a combo dashes when it has to, and only then" {
+  text = """
+    meter 2
+    move shove
+      reach 2
+      knockback 5
+      stun 9
+      score 4
+      cost 1
+    move dash
+      windup 2
+      lunge 2
+    """
+  expect listed(text) == ["8: shove@1 dash@2 shove@4"]
+}
+
+test "a finite combo may pass through a loop's state, but takes no lap" {
+  text = """
+    move jab
+      reach 1
+      stun 2
+      score 1
+    move slam
+      windup 1
+      reach 1
+      knockback 9
+      score 50
+    """
+  expect listed(text) == ["51: jab@1 slam@2", "50: slam@1"]
+}
+
+test "hits that score nothing count only on the way to one that does" {
+  text = "meter 2\nmove toss\nreach 1\nstun 2\ncost 1\nmove slam\nreach 1\nscore 3\ncost 1"
+  expect listed(text) == ["3: slam@1", "3: toss@1 slam@2"]
+  expect listed("move tap\nreach 1").is_empty()
+}
+
+test "2^40 combos with the same score don't slow it" {
+  move = "reach 1\nstun 1\nscore 1\ncost 1\n"
+  fighter = move_file.parse("meter 40\nmove left\n{move}move right\n{move}")
+  expect find(fighter, 5).map(combo => combo.score) == [40, 40, 40, 40, 40]
+}
+
+fn best_after(
+  fighter: Fighter,
+  links: Map<State, List<Link>>,
+  choices: [Link],
+  edit known: Map<State, Int>,
+) -> Int {
+  var best = 0
+  for link in choices {
+    if not known.has(link.state) {
+      rest = best_after(fighter, links, links[link.state], edit known)
+      known[link.state] = rest
+    }
+
+    best = max(best, model.score(fighter, [link.move]) + known[link.state])
+  }
+
+  best
+}
+
+// Returns every sequence of hits that can be played, or none if there are too many to list.
+fn all_sequences(fighter: Fighter, links: Map<State, List<Link>>) -> List<List<Int>>? {
+  var sequences = List<List<Int>>()
+  var pending: List<(List<Int>, List<Link>)> = [([], model.all_opening_hits(fighter))]
+  while pending.pop() is some((moves, choices)) {
+    if sequences.size > 300 { return none }
+    sequences.push(moves)
+    for move in Set.of(choices.map(link => link.move)) {
+      next = choices.filter(link => link.move == move).flat_map(link => links[link.state])
+      pending.push((moves + [move], Set.of(next).keys()))
+    }
+  }
+
+  sequences
+}
+
+test "the combos are the best that the plain version can play" (seed: u64) {
+  model.for_random_fighters(seed, fighter => {
+    combos = find(fighter, 6)
+    links = model.finite_links(fighter)
+    var known = Map<State, Int>()
+    expect (combos.first()?.score else 0)
+      == best_after(fighter, links, model.all_opening_hits(fighter), edit known)
+
+    var played = Set<List<Int>>()
+    for combo in combos {
+      hits = model.hits_of(fighter, combo.script) else panic("not a combo")
+      expect played.add(hits.map(hit => hit.move))
+      expect model.score(fighter, hits.map(hit => hit.move)) == combo.score
+      for i in 1..hits.size {
+        expect links[hits[i - 1].state].has(Link { move: hits[i].move, state: hits[i].state })
+      }
+    }
+
+    sequences = all_sequences(fighter, links) else return
+    scoring = sequences.filter(moves => model.score(fighter, moves.last_items(1)) > 0)
+    complete = scoring.filter(moves => {
+      not scoring.any(other => other.size > moves.size and other[..moves.size] == moves)
+    })
+
+    scores = complete.map(moves => model.score(fighter, moves)).sorted().reversed()
+    expect combos.map(combo => combo.score) == scores.first_items(6)
+    expect played.all(moves => complete.has(moves))
+  })
+}
