@@ -2,16 +2,28 @@
 import cli
 import io
 import system
+import ./combos
+import ./components { Components }
+import ./explore { StateLimit, explore, max_state_limit }
 import ./fighter { Fighter, Length }
+import ./loops
 import ./move_file
 import ./replay { Input, Script }
 import ./report
 
 // Finds a fighter's endless loops and strongest inescapable combos.
 type Command =
+  | search(file: cli.File, SearchOptions)  // list the endless loops and the best finite combos
   | replay(file: cli.File, inputs: Inputs, ReplayOptions)  // play inputs such as jab@1 swing@9
 
 type Inputs = List<Text> where it.size > 0
+
+type Count = Int where it >= 1
+
+data SearchOptions {
+  top: Count = 3,                            // how many loops and how many combos to list
+  max_states: StateLimit = max_state_limit,  // give up beyond this many states, to save memory
+}
 
 data ReplayOptions {
   distance: Length?,  // how far apart to start (default: the file's least)
@@ -19,6 +31,7 @@ data ReplayOptions {
 }
 
 Command is cli.Cli
+SearchOptions is cli.Cli
 ReplayOptions is cli.Cli
 
 // What to print, and whether it's bad news for the designer.
@@ -32,6 +45,23 @@ fn bad_input(message: Str) -> Failure { Failure { code: 2, message } }
 fn load(file: cli.File) -> Fighter {
   text = io.read_text(file.path()) catch e { fail bad_input(e.unquoted().text()) }
   move_file.parse(text) catch e { fail bad_input("{file.text()}:{e.line}: {e.message}") }
+}
+
+fn search_command(fighter: Fighter, options: SearchOptions) -> Answer {
+  found = explore(fighter, options.max_states) catch e {
+    fail Failure {
+      code: 3,
+      message: "gave up, as there are more than {e.limit.with_noun("state")}",
+    }
+  }
+
+  components = Components.new(found.graph)
+  endless = loops.find_loops(found, components, options.top)
+  finite = combos.best_combos(fighter, found, components, options.top)
+  Answer {
+    text: report.of_search(fighter, found, endless, finite),
+    is_bad_news: endless.listed.size > 0,
+  }
 }
 
 fn replay_command(fighter: Fighter, words: [Text], options: ReplayOptions) -> Answer {
@@ -53,6 +83,7 @@ fn replay_command(fighter: Fighter, words: [Text], options: ReplayOptions) -> An
 
 fn run(command: Command) -> u8 {
   answer = match command {
+    :search(file, options) => search_command(load(file), options)
     :replay(file, inputs, options) => replay_command(load(file), inputs, options)
   }
 

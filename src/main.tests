@@ -23,11 +23,22 @@ const boxer = """
     interrupt 5 with zap
   """
 
+const pillow: [u8] = embed "../examples/pillow.moves"
+
 fn with_tool(scene: fn()) {
+  careful = pillow.utf8_lossy()
+  careless = careful.replace("recovery 13", "recovery 12")
   scenarios.run(
     main,
     autostart: false,
-    files: [("boxer", boxer), ("typo", "move a\nreech 1")],
+    files: [
+      ("boxer", boxer),
+      ("typo", "move a\nreech 1"),
+      ("harmless", "move a\nreach 1"),
+      ("twins", "move a\nreach 1\nstun 1\nmove b\nreach 1\nstun 1"),
+      ("careful", careful[..]),
+      ("careless", careless[..]),
+    ],
     scene,
   )
 }
@@ -38,6 +49,82 @@ fn refused(message: Str) -> CommandResult {
 
 fn dropped(reason: Str) -> CommandResult {
   CommandResult { exit_code: 1, stdout: "Not a combo: {reason}.\n" }
+}
+
+test "search lists the loops and then the combos, and ends with 1 if there's a loop"
+    with scenarios {
+  expected = """
+    Stepped 211 frames from 4 starts, and kept 39 states.
+
+    Endless loop 1, of jab: 7 points every 5 frames
+      frame  input  hits on  score  energy  slack
+          1  jab          3      7      10
+      and then, every 5 frames:
+          6  jab          8     14      10  1 (1 late)
+      Frames 3 and 8 both end in state 00010003000a8006 8000000000060001.
+      Replay: --distance 2 --wall 4 jab@1 jab@6
+
+    Combo 1: 34 points from 3 hits in 12 frames
+      frame  input  hits on  score  energy  slack
+          1  jab          3      7      10
+          6  jab          8     14      10  1 (1 late)
+          9  zap         12     34       4  2 (2 late)
+      Replay: --distance 2 --wall 5 jab@1 jab@6 zap@9
+
+    """
+  with_tool(() => {
+    expect run_command("search boxer --top 1") == CommandResult { exit_code: 1, stdout: expected }
+  })
+}
+
+test "search says when it has nothing to list, or more" with scenarios {
+  expected = """
+    Stepped 1 frame from 1 start, and kept 1 state.
+
+    There are no endless loops.
+
+    No finite combo scores anything.
+
+    """
+  with_tool(() => {
+    expect run_command("search harmless") == CommandResult { stdout: expected }
+    expect run_command("search twins --top 1").stdout.contains("Other sets of moves loop too.")
+    expect not run_command("search twins --top 2").stdout.contains("Other sets")
+  })
+}
+
+test "one frame off a recovery lets the pillow fighter juggle forever" with scenarios {
+  with_tool(() => {
+    expect run_command("search careful").exit_code == 0
+    expect run_command("search careless").stdout
+      .contains("Endless loop 1, of fluff: 20 points every 19 frames")
+  })
+}
+
+test "each printed replay gives the printed score, or the printed loop" with scenarios {
+  file = each("boxer", "careful", "careless")
+  with_tool(() => {
+    output = run_command("search {file}").stdout
+    entries = output.split_text("\n\n").filter(entry => entry.contains("Replay: "))
+    expect entries.size >= 3
+    for entry in entries {
+      lines = entry.lines()
+      replayed = run_command("replay {file} {lines[lines.size - 1].trim_prefix("  Replay: ")}")
+      expect replayed.exit_code == 0
+      if lines[0].starts_with("Combo") and lines[0].cut_text(": ").1 is some(summary) {
+        expect replayed.stdout.starts_with("{summary}, and")
+      } else {
+        expect replayed.stdout.ends_with("Endless. {lines[lines.size - 2].trim()}\n")
+      }
+    }
+  })
+}
+
+test "search gives up, and lists nothing, if there are too many states" with scenarios {
+  stderr = "combo-finder: gave up, as there are more than 1,000 states\n"
+  with_tool(() => {
+    expect run_command("search careful --max-states 1000") == CommandResult { exit_code: 3, stderr }
+  })
 }
 
 test "replay prints each input and the score" with scenarios {
@@ -55,7 +142,7 @@ test "replay prints each input and the score" with scenarios {
 
 test "replay says when the state repeats" with scenarios {
   with_tool(() => {
-    endless = "Endless: frames 3 and 8 both end in state 00010003000a8006 8000000000060001.\n"
+    endless = "Endless. Frames 3 and 8 both end in state 00010003000a8006 8000000000060001.\n"
     expect run_command("replay boxer jab@1 jab@6").stdout.ends_with(endless)
     expect not run_command("replay boxer jab@1 jab@6 --wall 5").stdout.contains("Endless")
   })
@@ -81,5 +168,7 @@ test "bad input ends with 2" with scenarios {
       == refused("the first input has to be on frame 1, and each after it on a later frame")
     expect run_command("replay boxer jab@1 --wall 10000").exit_code == 2
     expect run_command("replay boxer").exit_code == 2
+    expect run_command("search typo") == refused("typo:2: there's no setting called reech")
+    expect run_command("search boxer --top 0").exit_code == 2
   })
 }

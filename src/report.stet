@@ -1,8 +1,76 @@
 // The text that the commands print.
 import unicode
+import ./combos { Combo }
+import ./explore { Exploration }
 import ./fighter { Fighter }
+import ./findings { Finding }
+import ./loops { Loops }
 import ./packed { pack }
-import ./replay { Drop, Play, Replay }
+import ./replay { Drop, Play, Replay, Script }
+import ./slack { Slack }
+
+pub fn of_search(fighter: Fighter, found: Exploration, loops: Loops, combos: [Combo]) -> Text {
+  states = found.graph.size() - found.starts.size
+  var text =
+    "Stepped {found.frames_stepped.with_noun("frame")} from {found.starts.size.with_noun("start")}"
+  text.add(", and kept {states.with_noun("state")}.\n")
+
+  if loops.listed.is_empty() { text.add("\nThere are no endless loops.\n") }
+  for index, each_loop in loops.listed {
+    names = each_loop.moves.map(move => fighter.moves[move].name).join(" + ")
+    finding = Finding.of_loop(fighter, each_loop)
+    text.add("\nEndless loop {index + 1}, of {names}: {describe(fighter, finding)}")
+  }
+
+  if loops.has_more {
+    text.add("\nOther sets of moves loop too. Raise --top to see them.\n")
+  }
+
+  if combos.is_empty() { text.add("\nNo finite combo scores anything.\n") }
+  for index, combo in combos {
+    text.add("\nCombo {index + 1}: {describe(fighter, Finding.of_combo(fighter, combo))}")
+  }
+
+  text
+}
+
+fn describe(fighter: Fighter, finding: Finding) -> Text {
+  replay = finding.replay
+  plays = replay.plays(fighter)
+  var rows = plays.map(play => cells(fighter, play))
+  for index, each_slack in slack.measure(fighter, replay, finding.lap_start) {
+    rows[index + 1].push(slack_cell(each_slack))
+  }
+
+  var lines = table_lines(headings + ["slack"], rows)
+  var text = summary(replay, plays)
+  if finding.lap_start is some(lap_start) {
+    lead_in = plays.count(play => play.input.frame <= lap_start)
+    period = (replay.last_frame() - lap_start).with_noun("frame")
+    text = "{(replay.score - plays[lead_in - 1].score).with_noun("point")} every {period}"
+    lines.insert(lead_in + 1, "and then, every {period}:")
+    lines.push(same_state(replay, lap_start))
+  }
+
+  lines.push("Replay: {replay_arguments(fighter, finding.script)}")
+  for line in lines { text.add("\n  {line}") }
+  text + "\n"
+}
+
+fn slack_cell(slack: Slack) -> Text {
+  if slack.early + slack.late == 0 { return "0 (frame-perfect)" }
+  var sides = List<Text>()
+  if slack.early > 0 { sides.push("{slack.early} early") }
+  if slack.late > 0 { sides.push("{slack.late} late") }
+  "{slack.early + slack.late} ({sides.join(", ")})"
+}
+
+fn replay_arguments(fighter: Fighter, script: Script) -> Text {
+  var text = "--distance {script.distance}"
+  if script.wall is some(wall) { text.add(" --wall {wall}") }
+  for input in script.inputs { text.add(" {input.format(fighter)}") }
+  text
+}
 
 pub fn of_replay(fighter: Fighter, replay: Replay) -> Text {
   plays = replay.plays(fighter)
@@ -10,7 +78,7 @@ pub fn of_replay(fighter: Fighter, replay: Replay) -> Text {
   var text = "{summary(replay, plays)}, and the defender never gets to act.\n"
   for line in table_lines(headings, rows) { text.add("  {line}\n") }
   if replay.lap_start() is some(lap_start) {
-    text.add("  Endless: {same_state(replay, lap_start)}\n")
+    text.add("  Endless. {same_state(replay, lap_start)}\n")
   }
 
   text
@@ -32,7 +100,7 @@ fn summary(replay: Replay, plays: [Play]) -> Text {
 }
 
 fn same_state(replay: Replay, lap_start: Int) -> Text {
-  "frames {lap_start} and {replay.last_frame()} both end in state {pack(replay.frames[lap_start].fight).hex()}."
+  "Frames {lap_start} and {replay.last_frame()} both end in state {pack(replay.frames[lap_start].fight).hex()}."
 }
 
 const headings: List<Text> = ["frame", "input", "hits on", "score", "energy"]

@@ -1,0 +1,27 @@
+// The search only proposes. What's reported is a Finding, which only a replay can make.
+import ./combos { Combo }
+import ./fighter { Fighter }
+import ./loops { Loop }
+import ./replay { Replay, Script }
+
+// A loop has a `lap_start`, which is the frame that ends in the same state as the last.
+pub type Finding {
+  pub readonly script: Script,
+  pub readonly replay: Replay,
+  pub readonly lap_start: Int?,
+}
+
+pub fn Finding.of_combo(fighter: Fighter, combo: Combo) -> Finding {
+  played = replay.run(fighter, combo.script) catch _ {
+    panic("the search found a combo that drops")
+  }
+
+  if played.score != combo.score { panic("a combo's replay gives another score") }
+  Finding { script: combo.script, replay: played, lap_start: none }
+}
+
+pub fn Finding.of_loop(fighter: Fighter, found: Loop) -> Finding {
+  played = replay.run(fighter, found.script) catch _ { panic("the search found a loop that drops") }
+  lap_start = played.lap_start() else panic("the search found a loop whose state doesn't repeat")
+  Finding { script: found.script, replay: played, lap_start }
+}
