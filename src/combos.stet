@@ -49,7 +49,20 @@ inline fn worth_of(fighter: Fighter, edge: Edge) -> Worth {
 // Returns the best that can follow each place, by its index.
 fn rate_places(fighter: Fighter, graph: Graph, components: Components) -> List<Worth> {
   var best = List.filled(2 * graph.size(), unknown)
-  for node in components.order {
+  order = components.order
+  for at, node in order {
+    // The order jumps about in memory, so each read is started a few nodes ahead of the next.
+    if order.get(at + 24) is some(later) { graph.prefetch_bounds(later) }
+    if order.get(at + 16) is some(later) { graph.prefetch_edges(later) }
+    if order.get(at + 8) is some(later) {
+      best.prefetch(2 * Int(later))
+      components.prefetch(later)
+      for edge in graph.edges_from(later) {
+        best.prefetch(2 * Int(edge.target))
+        components.prefetch(edge.target)
+      }
+    }
+
     for is_inside in [true, false] {
       rate(fighter, graph, components, Place { node, is_inside }, edit best)
     }

@@ -16,6 +16,8 @@ pub type Components {
 
 pub inline fn Components.are_joined(self, a: Int, b: Int) -> Bool { @ranks[a] == @ranks[b] }
 
+pub inline fn Components.prefetch(self, node: Int) { @ranks.prefetch(node) }
+
 const unvisited = 0
 
 type Visit { node: Node, number: u32, next_edge: Int }
@@ -33,6 +35,13 @@ pub fn Components.new(graph: Graph) -> Components {
     while path.pop() is some(visit) {
       node = visit.node
       edges = graph.edges_from(node)
+      if visit.next_edge == 0 {
+        for edge in edges {
+          ranks.prefetch(edge.target)
+          graph.prefetch_bounds(edge.target)
+        }
+      }
+
       var at = visit.next_edge, rank = ranks[node]
       while at < edges.size and ranks[edges[at].target] != unvisited {
         rank = min(rank, ranks[edges[at].target])

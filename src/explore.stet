@@ -22,9 +22,10 @@ pub data Start { distance: Length, wall: Length? }
 // The first nodes are the starts, which no edge leads to. Each edge from one is an opening hit.
 pub data Exploration { graph: Graph, starts: List<Start>, frames_stepped: Int }
 
-// The edges of a batch of nodes are found first and their targets looked up afterward, so that the
-// table's slots can be fetched ahead.
-const batch_size = 1024
+// Batches of nodes are stepped on all cores. One core then looks up their edges' targets in order,
+// fetching ahead, so the nodes get the same numbers on every run.
+const batch_size = 512
+const batches_at_once = 32
 const prefetch_distance = 16
 
 // An edge whose target has no number yet.
@@ -35,7 +36,8 @@ type Batch { leads: List<Lead> = [], ends: List<Int> = [], frames_stepped: Int =
 
 pub fn explore(fighter: Fighter, limit: StateLimit = max_state_limit) -> Exploration {
   starts = list_starts(fighter, limit)
-  var table = StateTable.new(), graph = Graph.new(), batch = Batch {}
+  var table = StateTable.new(), graph = Graph.new()
+  var batches = List.filled_by(batches_at_once, _ => Batch {})
 
   // A hit with no stun may end in a state that equals a start, and mustn't get its edges.
   for start in starts {
@@ -43,22 +45,35 @@ pub fn explore(fighter: Fighter, limit: StateLimit = max_state_limit) -> Explora
   }
 
   while graph.size() < table.states.size {
-    batch.fill(fighter, table.states, graph.size(), starts.size)
-    var at = 0
-    for end in batch.ends {
-      while at < end {
-        if batch.leads.get(at + prefetch_distance) is some(later) { table.prefetch(later.state) }
-        lead = batch.leads[at]
-        graph.add_edge(lead.edge.with_target(table.number_of(lead.state)))
-        at += 1
-      }
+    first = graph.size()
+    count = min((table.states.size - first).ceil_div(batch_size), batches_at_once)
+    batches[..count].parallel_each((index, edit batch) => {
+      // Neighbors in the list share a cache line, so each core works on its batch in a local.
+      var own = replace(edit batch, Batch {})
+      own.fill(fighter, table.states, first + index * batch_size, starts.size)
+      batch = own
+    })
 
-      graph.end_node()
-      if table.states.size > limit { fail TooManyStates { limit } }
-    }
+    for batch in batches[..count] { batch.add_to(edit graph, edit table, limit) }
   }
 
-  Exploration { graph, starts, frames_stepped: batch.frames_stepped }
+  Exploration { graph, starts, frames_stepped: batches.sum(batch => batch.frames_stepped) }
+}
+
+fn Batch.add_to(self, edit graph: Graph, edit table: StateTable, limit: StateLimit) {
+  var at = 0
+  for end in @ends {
+    while at < end {
+      if @leads.get(at + 2 * prefetch_distance) is some(later) { table.prefetch_slot(later.state) }
+      if @leads.get(at + prefetch_distance) is some(later) { table.prefetch_state(later.state) }
+      lead = @leads[at]
+      graph.add_edge(lead.edge.with_target(table.number_of(lead.state)))
+      at += 1
+    }
+
+    graph.end_node()
+    if table.states.size > limit { fail TooManyStates { limit } }
+  }
 }
 
 fn list_starts(fighter: Fighter, limit: StateLimit) -> List<Start> {
@@ -118,7 +133,7 @@ fn Batch.open(edit self, fighter: Fighter, start: Fight, move: MoveId) {
 }
 
 // Plays a press or a wait, and then goes on until a hit, a choice or the defender's escape.
-fn Batch.follow(edit self, fighter: Fighter, from: Fight, press: MoveId?) {
+inline fn Batch.follow(edit self, fighter: Fighter, from: Fight, press: MoveId?) {
   var outcome = from.step(fighter, press), frames = 1
   while outcome.hit is none
       and outcome.fight.is_helpless()

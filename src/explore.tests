@@ -63,3 +63,20 @@ test "it stops at the limit on states" {
   expect explore(fighter, 20).graph.size() == 20
   expect explore(fighter, each(9, 19)) fails TooManyStates { .. }
 }
+
+test "many batches give each node its own edges" {
+  fighter = move_file.parse("wall 0..4999\nmove a\nreach 1\nknockback 1\nstun 1")
+  found = explore(fighter)
+  for node, start in found.starts {
+    // Each start's hit takes 1 from the wall, and no two lead to the same state.
+    expect start.wall == node
+    expect found.graph.edges_from(node) == [Edge.new(u32(5000 + node), 1, 0, 0)]
+  }
+
+  // The second hit is the last, but for a defender who's at the wall by then.
+  for node in 5002..10_000 {
+    expect found.graph.edges_from(node) == [Edge.new(u32(node + 4998), 1, 0, 0)]
+  }
+
+  expect found.graph.edges_from(5001) == [Edge.new(5001, 1, 0, 0)]
+}

@@ -40,6 +40,12 @@ pub inline fn Graph.edges_from(self, node: Int) -> [Edge] {
   @edges[@bounds[node]..@bounds[node + 1]]
 }
 
+// Starts fetching where a node's edges are, which `edges_from` reads.
+pub inline fn Graph.prefetch_bounds(self, node: Int) { @bounds.prefetch(node) }
+
+// Once that has arrived, starts fetching the edges.
+pub inline fn Graph.prefetch_edges(self, node: Int) { @edges.prefetch(@bounds[node]) }
+
 // Nodes are written in order: each one's edges, and then `end_node`.
 pub inline fn Graph.add_edge(edit self, edge: Edge) { @edges.push(edge) }
 

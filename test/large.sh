@@ -1,0 +1,54 @@
+#!/bin/sh
+# Searches millions of states with the built program, $PROGRAM, and replays what it reports.
+set -e
+
+# 9,999 energy pays for 9,999 hits, and each can come on any of 200 frames.
+printf 'meter 9999\nmove pat\nreach 1\nstun 200\ncost 1\nscore 9999\n' > long
+"$PROGRAM" search long > out
+grep -qF 'kept 1,999,800 states' out
+grep -qF 'There are no endless loops.' out
+grep -qF 'Combo 1: 99,980,001 points from 9,999 hits in 9,999 frames' out
+test "$(grep -cF '199 (199 late)' out)" = 9998
+"$PROGRAM" replay long $(sed -n 's/^  Replay: //p' out) > replayed
+grep -qF '99,980,001 points from 9,999 hits' replayed
+
+# A juggle that needs the corner, from 3,321 starts.
+cat > wide <<END
+meter 40
+distance 0..40
+wall 0..80
+move toss
+  windup 8
+  recovery 12
+  reach 40
+  knockback 4
+  lift 14
+  score 40
+  cost 15
+  interrupt 14..20 on hit with dash
+move fluff
+  windup 5
+  active 2
+  recovery 12
+  reach 35
+  height 60
+  knockback 3
+  lift 9
+  score 20
+move dash
+  windup 6
+  recovery 4
+  lunge 3
+  cost 10
+  interrupt 5..10 with fluff
+END
+code=0
+"$PROGRAM" search wide --top 1 > out || code=$?
+test "$code" = 1
+grep -qE '^Stepped [0-9]+,[0-9]{3},[0-9]{3} frames from 3,321 starts' out
+grep -qF 'Endless loop 1, of fluff: 20 points every 19 frames' out
+"$PROGRAM" replay wide $(sed -n 's/^  Replay: //p' out | head -n 1) > replayed
+grep -qF 'Endless.' replayed
+summary=$(sed -n 's/^Combo 1: //p' out)
+"$PROGRAM" replay wide $(sed -n 's/^  Replay: //p' out | tail -n 1) > replayed
+grep -qF "$summary, and the defender never gets to act." replayed
