@@ -37,7 +37,16 @@ pub fn Fight.start(fighter: Fighter, distance: Length, wall: Length?) -> Fight {
 }
 
 // Says whether the defender can't act in the next frame.
-pub fn Fight.is_helpless(self) -> Bool { @defender.stun > 0 or @defender.is_airborne() }
+pub fn Fight.is_helpless(self) -> Bool {
+  claim result == not can_act(@defender)
+
+  @defender.stun > 0 or @defender.is_airborne()
+}
+
+// The defender can act when they stand on the ground with no stun left.
+pub spec fn can_act(defender: Defender) -> Bool {
+  defender.stun == 0 and defender.height == 0 and defender.speed <= 0
+}
 
 fn Defender.is_airborne(self) -> Bool { @height > 0 or @speed > 0 }
 
@@ -61,6 +70,8 @@ pub fn Fight.can_afford(self, fighter: Fighter, move: MoveId) -> Bool {
 
 // Returns the reason why a move can't be pressed in the next frame, or none if it can.
 pub fn Fight.refusal(self, fighter: Fighter, move: MoveId) -> Refusal? {
+  claim if result is none { fighter.moves[move].cost <= @attacker.energy }
+
   is_free = @attacker.move is none or (@interruptions(fighter) is some(set) and set.has(move))
   if not is_free { return :busy }
   if @can_afford(fighter, move) { none } else { :too_little_energy }
@@ -71,6 +82,22 @@ pub data Outcome { fight: Fight, hit: MoveId? }
 
 // Plays one frame. The caller has to see that `press` isn't refused.
 pub inline fn Fight.step(self, fighter: Fighter, press: MoveId?) -> Outcome {
+  // Only a hit keeps the defender from acting: without one, stun runs down and the free stay free.
+  claim if result.hit is none { result.fight.defender.stun == max(@defender.stun - 1, 0) }
+  claim if result.hit is none and can_act(@defender) { can_act(result.fight.defender) }
+
+  // A press is paid for in full, and energy comes from nothing but a hit.
+  claim if result.hit is none {
+    result.fight.attacker.energy
+      == @attacker.energy - (if press is some(id) { fighter.moves[id].cost } else { 0 })
+  }
+
+  // One press gives at most one hit.
+  claim if press is none and (@attacker.has_hit or @attacker.move is none) { result.hit is none }
+  claim if result.hit is not none or (press is none and @attacker.has_hit) {
+    result.fight.attacker.has_hit or result.fight.attacker.move is none
+  }
+
   var attacker = @attacker, defender = @defender
   if press is some(pressed) {
     energy = attacker.energy - fighter.moves[pressed].cost

@@ -2,7 +2,7 @@
 import ./combos { Combo }
 import ./fighter { Fighter }
 import ./loops { Loop }
-import ./replay { Replay, Script }
+import ./replay { Replay, Script, follows_rules, has_inputs, is_inescapable, is_lap, total_score }
 
 // A loop has a `lap_start`, which is the frame that ends in the same state as the last.
 pub type Finding {
@@ -10,8 +10,14 @@ pub type Finding {
   pub readonly replay: Replay,
   pub readonly lap_start: Int?,
 }
+  claim has_inputs(@script.inputs, @replay.frames)
+  claim is_inescapable(@replay.frames)
+  claim if @lap_start is some(lap_start) { is_lap(@replay.frames, lap_start) }
 
 pub fn Finding.of_combo(fighter: Fighter, combo: Combo) -> Finding {
+  claim follows_rules(fighter, result.script, result.replay.frames)
+  claim result.replay.score == total_score(fighter, result.replay.frames)
+
   played = replay.run(fighter, combo.script) catch _ {
     panic("the search found a combo that drops")
   }
@@ -21,6 +27,9 @@ pub fn Finding.of_combo(fighter: Fighter, combo: Combo) -> Finding {
 }
 
 pub fn Finding.of_loop(fighter: Fighter, found: Loop) -> Finding {
+  claim follows_rules(fighter, result.script, result.replay.frames)
+  claim result.lap_start is not none
+
   played = replay.run(fighter, found.script) catch _ { panic("the search found a loop that drops") }
   lap_start = played.lap_start() else panic("the search found a loop whose state doesn't repeat")
   Finding { script: found.script, replay: played, lap_start }

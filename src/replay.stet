@@ -1,5 +1,5 @@
 // Plays a list of inputs frame by frame. It knows nothing of the search, so it can check its finds.
-import ./fight { Fight, Refusal }
+import ./fight { Fight, Refusal, can_act }
 import ./fighter { Fighter, Length }
 import ./move_set { MoveId }
 
@@ -21,7 +21,57 @@ pub type Drop =
   | missed(Input)  // The first input and the last have to hit.
   | escaped(Int)   // The defender can act in this frame.
 
+// The frames are what the rules give from the script's start, and no press is refused.
+pub spec fn follows_rules(fighter: Fighter, script: Script, frames: [Frame]) -> Bool {
+  frames.size > 0
+    and frames[0]
+      == Frame { press: none, hit: none, fight: Fight.start(fighter, script.distance, script.wall) }
+    and every n in 1..frames.size { is_next(fighter, frames[n - 1].fight, frames[n]) }
+}
+
+spec fn is_next(fighter: Fighter, before: Fight, frame: Frame) -> Bool {
+  outcome = before.step(fighter, frame.press)
+  frame.fight == outcome.fight
+    and frame.hit == outcome.hit
+    and if frame.press is some(move) { before.refusal(fighter, move) is none }
+}
+
+// Each input is pressed on its frame, and nothing else is pressed.
+pub spec fn has_inputs(inputs: [Input], frames: [Frame]) -> Bool {
+  (every input in inputs {
+    0 < input.frame < frames.size and frames[input.frame].press == input.move
+  })
+    and every n, frame in frames {
+      if frame.press is some(move) {
+        any input in inputs { input.frame == n and input.move == move }
+      }
+    }
+}
+
+// From any hit on, no frame begins with a defender who can act.
+pub spec fn is_inescapable(frames: [Frame]) -> Bool {
+  every hit, frame in frames {
+    if frame.hit is not none {
+      every n in hit..frames.size - 1 { not can_act(frames[n].fight.defender) }
+    }
+  }
+}
+
+pub spec fn total_score(fighter: Fighter, frames: [Frame]) -> Int {
+  frames.sum(frame => if frame.hit is some(move) {
+    fighter.moves.get(move)?.strike?.score else 0
+  } else {
+    0
+  })
+}
+
 pub fn run(fighter: Fighter, script: Script) -> Replay {
+  claim if succeeds { follows_rules(fighter, script, result.frames) }
+  claim if succeeds { has_inputs(script.inputs, result.frames) }
+  claim if succeeds { is_inescapable(result.frames) }
+  claim if succeeds { result.frames[result.frames.size - 1].hit is not none }
+  claim if succeeds { result.score == total_score(fighter, result.frames) }
+
   inputs = script.inputs
   if not is_in_order(inputs) { fail Drop.out_of_order }
 
@@ -29,6 +79,13 @@ pub fn run(fighter: Fighter, script: Script) -> Replay {
   var frames: List<Frame> = [Frame { press: none, hit: none, fight: start }]
   var score = 0, pressed = 0, has_opened = false
   loop {
+    invariant 0 <= pressed <= inputs.size
+    invariant follows_rules(fighter, script, frames)
+    invariant has_inputs(inputs[..pressed], frames)
+    invariant is_inescapable(frames)
+    invariant has_opened or every frame in frames { frame.hit is none }
+    invariant score == total_score(fighter, frames)
+
     number = frames.size
     before = frames[number - 1].fight
     if has_opened and not before.is_helpless() { fail Drop.escaped(number) }
@@ -63,9 +120,20 @@ fn is_in_order(inputs: [Input]) -> Bool {
 
 pub fn Replay.last_frame(self) -> Int { @frames.size - 1 }
 
+// The last frame ends in the very state that an earlier one did, and the defender can't act
+// between.
+pub spec fn is_lap(frames: [Frame], lap_start: Int) -> Bool {
+  0 <= lap_start < frames.size - 1
+    and frames[lap_start].fight == frames[frames.size - 1].fight
+    and frames[lap_start].fight.attacker.energy == frames[frames.size - 1].fight.attacker.energy
+    and every n in lap_start..frames.size { not can_act(frames[n].fight.defender) }
+}
+
 // Returns the latest earlier frame that ends in the same state as the last, if the defender has
 // been helpless since. The inputs after it can then be repeated forever.
 pub fn Replay.lap_start(self) -> Int? {
+  claim if result is some(lap_start) { is_lap(@frames, lap_start) }
+
   end = @frames[@last_frame()].fight
   for number in reverse 0..@last_frame() {
     if not @frames[number].fight.is_helpless() { break }
