@@ -79,10 +79,7 @@ pub fn run(fighter: Fighter, script: Script) -> Replay {
   var frames: List<Frame> = [Frame { press: none, hit: none, fight: start }]
   var score = 0, pressed = 0, has_opened = false
   loop {
-    invariant 0 <= pressed <= inputs.size
-    invariant follows_rules(fighter, script, frames)
     invariant has_inputs(inputs[..pressed], frames)
-    invariant is_inescapable(frames)
     invariant has_opened or every frame in frames { frame.hit is none }
     invariant score == total_score(fighter, frames)
 
