@@ -126,3 +126,7 @@ test "the combos are the best that the plain version can play" (seed: u64) {
     expect played.all(moves => complete.has(moves))
   })
 }
+
+test "the longest stun, all in one component, doesn't overflow the stack" {
+  expect listed("move pat\nreach 1\nstun 999\nscore 1") == ["1: pat@1"]
+}

@@ -80,3 +80,7 @@ test "many batches give each node its own edges" {
 
   expect found.graph.edges_from(5001) == [Edge.new(5001, 1, 0, 0)]
 }
+
+test "the table has room for the edges of the node that passes the limit" {
+  expect max_state_limit + move_set.max_moves + 1 <= state_table.max_size
+}

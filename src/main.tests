@@ -140,6 +140,13 @@ test "replay prints each input and the score" with scenarios {
   })
 }
 
+test "an input that doesn't hit has a dash for its frame" with scenarios {
+  with_tool(() => {
+    output = run_command("replay careful toss@1 dash@14 fluff@31").stdout
+    expect output.contains("     14  dash         -     40      10\n")
+  })
+}
+
 test "replay says when the state repeats" with scenarios {
   with_tool(() => {
     endless = "Endless. Frames 3 and 8 both end in state 00010003000a8006 8000000000060001.\n"
