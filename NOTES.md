@@ -20,3 +20,20 @@ SPEC.md is a brief, so these were decided here. The owner may want them otherwis
    where I allowed that.
 5. If my fighter has an endless loop, I'm told. No finite combo scores more than the first listed.
 6. An input works on every frame of its stated slack, and not on the frame before or after that.
+
+## Other rules
+- A combo begins with a move that hits. Dashing in first, or interrupting the opener before it hits,
+  isn't searched, and `replay` refuses it. Search a nearer `distance` instead.
+- A combo ends with a hit that scores, so one that scores nothing isn't listed. A loop is listed
+  even if it scores nothing.
+- Of combos with the same score, the one with fewer inputs comes first. Loops with fewer moves come
+  first among those listed. The same file always gives the same report.
+- The first input has no slack, since it starts the clock. Slack is one unbroken run of frames, so
+  it stops at a gap between two windows.
+- A row's score and energy are as they stand just before the next input, or after the last hit.
+- A file is refused, with its line number, if a setting is unknown or repeated, a move costs more
+  than the meter holds, a move without a reach has a hit's settings, or an interruption is outside
+  frames 2 to the move's last.
+- A move's name has only A-Z, a-z, 0-9 and `_.+-`, and doesn't begin with `-`.
+- `replay` starts at the file's least distance and wall, unless it's given others.
+- A search that passes `--max-states`, which counts the starts too, lists nothing.
