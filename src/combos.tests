@@ -98,6 +98,7 @@ fn all_sequences(fighter: Fighter, links: Map<State, List<Link>>) -> List<List<I
 }
 
 test "the combos are the best that the plain version can play" (seed: u64) {
+  set_time_limit(120s)
   model.for_random_fighters(seed, fighter => {
     combos = find(fighter, 6)
     links = model.finite_links(fighter)

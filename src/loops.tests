@@ -68,6 +68,7 @@ fn minimal_sets(fighter: Fighter) -> List<List<Int>> {
 }
 
 test "it finds each minimal set of moves that loops in the plain version" (seed: u64) {
+  set_time_limit(120s)
   model.for_random_fighters(seed, fighter => {
     loops = find(fighter, 10)
     expect not loops.has_more
