@@ -18,6 +18,8 @@ pub data Span { first: Length, last: Length } where first <= last
 
 pub fn Span.has(self, n: Int) -> Bool { @first <= n <= @last }
 
+pub fn Span.size(self) -> Int { @last - @first + 1 }
+
 // What a move can hit, and what that does.
 pub data Strike {
   active: ActiveFrames = 1,

@@ -1,0 +1,39 @@
+import random
+import ./explore { explore }
+import ./model
+import ./timings { Timings }
+
+test "along a random walk, the steps are the plain graph's edges" (seed: u64) {
+  var rng = random.new(seed)
+  model.for_random_fighters(seed, fighter => {
+    found = explore(fighter)
+    var all = Timings.new(fighter)
+    expect start_count(fighter) == found.starts.size
+    for index, start in found.starts {
+      var state = State.start(fighter, index), node = u32(index)
+      expect state.script(fighter, []) == start.script([])
+
+      var nodes = Map<State, u32>()
+      for _ in 0..20 {
+        expect nodes.get_or_insert(state, node) == node
+        all.expand(state.timing)
+        steps =
+          all.steps_from(state.timing).filter(step => state.after(fighter, step.way) is not none)
+        edges = found.graph.edges_from(node)
+        expect steps.map(step => (step.press, step.way.hit(), step.frames))
+          == edges.map(edge => (edge.press(), edge.hit(), Int(edge.frames)))
+
+        if steps.is_empty() { break }
+        choice = rng.below(steps.size)
+        next = state.after(fighter, steps[choice].way) else panic("it was open")
+        if steps[choice].way.hit() is none {
+          expect all.countdown(next.timing) < all.countdown(state.timing)
+        }
+
+        (state, node) = (next, edges[choice].target)
+      }
+
+      expect Set.of(nodes.values()).size == nodes.size
+    }
+  })
+}

@@ -1,0 +1,151 @@
+// Steps frames once for all the states that differ only in distance, energy and wall.
+//
+// What's left of a state without those three is its timing: how far along the attacker's move is,
+// and the defender's stun and flight. Millions of states share a few hundred timings. Energy only
+// says what may be pressed, distance only whether a move hits, and the wall only how far it pushes.
+import ./fight { Fight }
+import ./fighter { Fighter, Move, Strike, max_amount }
+import ./move_set { MoveId, max_moves }
+import ./packed { Packed, pack }
+import ./state_table { StateTable }
+
+pub type Timing = u32
+
+// Before the first input, when the defender stands still.
+pub const opening: Timing = 0
+
+// After the defender has got free. Nothing follows it.
+pub const escaped: Timing = 1
+
+pub const max_distance = 2 * max_amount
+
+// Where some frames lead, if they begin within a range of distances. Only the last may have a hit.
+pub data Way { target: Timing, nearest: u16, farthest: u16, lunge: u16, cost: u16, hit_code: u8 }
+
+const no_hit = max_moves
+
+pub inline fn Way.hit(self) -> MoveId? {
+  if @hit_code == no_hit { none } else { Int(@hit_code) }
+}
+
+pub inline fn Way.begins_at(self, distance: Int) -> Bool { @nearest <= distance <= @farthest }
+
+// Returns the distance before any knockback.
+pub inline fn Way.distance_after(self, distance: Int) -> Int { max(distance - @lunge, 0) }
+
+// A press or a wait, and the frames after it until a hit, a choice or the defender's escape.
+pub data Step { way: Way, press: MoveId?, frames: Int }
+
+pub type Timings {
+  fighter: Fighter,
+  bare: Fighter,  // the same moves, with no effect on distance or energy
+  table: StateTable,
+  steps: List<List<Step>>,
+}
+
+pub fn Timings.new(fighter: Fighter) -> Timings {
+  var bare = copy fighter
+  for edit move in bare.moves {
+    move.lunge = 0
+    move.cost = 0
+    if edit move.strike is some(strike) {
+      strike.knockback = 0
+      strike.gain = 0
+    }
+  }
+
+  // A hit with no stun may end in a state that equals a start, and mustn't get its steps.
+  bare.energy = 0
+  var table = StateTable.new()
+  for _ in [opening, escaped] { table.add_hidden(pack(Fight.start(bare, 0, none))) }
+  Timings { fighter, bare, table, steps: [[], []] }
+}
+
+pub fn Timings.size(self) -> Int { @steps.size }
+
+// Returns a state that has a timing.
+pub fn Timings.fight(self, timing: Timing) -> Fight { @table.states[timing].unpack() }
+
+// The presses are in the order of their moves, and the wait is last. There are none until `expand`.
+pub inline fn Timings.steps_from(self, timing: Timing) -> [Step] { @steps[timing] }
+
+// Plays all that the attacker can do next.
+pub fn Timings.expand(edit self, timing: Timing) {
+  from = @fight(timing)
+  var steps = List<Step>()
+  if timing == opening or from.is_helpless() {
+    for move in 0..@bare.moves.size {
+      if from.refusal(@bare, move) is none { @add_steps(timing, move, edit steps) }
+    }
+
+    if timing != opening { @add_steps(timing, none, edit steps) }
+  }
+
+  @steps[timing] = steps
+}
+
+// A move's lunge is over before its active frames, so it hits from up to some distance, on the same
+// frame, and misses from any farther. Playing it from near and from far covers both.
+fn Timings.add_steps(edit self, timing: Timing, press: MoveId?, edit steps: List<Step>) {
+  near = @play(timing, press, 0)
+  hit = near.way.hit() else {
+    steps.push(near)
+    return
+  }
+
+  farthest = min((@fighter.moves[hit].strike?.reach else 0) + Int(near.way.lunge), max_distance)
+  steps.push(Step { ..near, way: Way { ..near.way, farthest: u16(farthest) } })
+  if farthest < max_distance {
+    far = @play(timing, press, max_distance)
+    steps.push(Step { ..far, way: Way { ..far.way, nearest: u16(farthest + 1) } })
+  }
+}
+
+fn Timings.play(edit self, timing: Timing, press: MoveId?, distance: Int) -> Step {
+  var from = @fight(timing)
+  from.attacker.distance = distance
+  var outcome = from.step(@bare, press), frames = 1
+  while outcome.hit is none and goes_on(@bare, outcome.fight, timing == opening) {
+    outcome = outcome.fight.step(@bare, none)
+    frames += 1
+  }
+
+  var lunge = 0
+  if (press else from.attacker.move) is some(id) {
+    move = @fighter.moves[id]
+    windup_left = max(move.windup - if press is none { from.attacker.frame } else { 0 }, 0)
+    lunge = min(min(windup_left, frames) * move.lunge, max_distance)
+  }
+
+  outcome.fight.attacker.distance = 0
+  is_kept = outcome.hit is not none or outcome.fight.is_helpless()
+  way = Way {
+    target: if is_kept { @number_of(pack(outcome.fight)) } else { escaped },
+    nearest: 0,
+    farthest: max_distance,
+    lunge: u16(lunge),
+    cost: if press is some(id) { u16(@fighter.moves[id].cost) } else { 0 },
+    hit_code: u8(outcome.hit else no_hit),
+  }
+
+  Step { way, press, frames }
+}
+
+// An opening move can't be interrupted, and its defender doesn't escape.
+inline fn goes_on(fighter: Fighter, fight: Fight, is_opening: Bool) -> Bool {
+  fight.attacker.move is not none
+    and (is_opening or (fight.is_helpless() and fight.interruptions(fighter) is none))
+}
+
+fn Timings.number_of(edit self, state: Packed) -> Timing {
+  timing = @table.number_of(state)
+  if timing == @steps.size { @steps.push([]) }
+  timing
+}
+
+// Returns a number that every step without a hit makes smaller.
+pub fn Timings.countdown(self, timing: Timing) -> Int {
+  defender = @fight(timing).defender
+  is_airborne = defender.height > 0 or defender.speed > 0
+  defender.stun + if is_airborne { defender.speed + (1 << 16) } else { 0 }
+}
