@@ -23,6 +23,12 @@ pub fn MoveSet.add_all(edit self, other: MoveSet) {
   for i in 0..4 { @words[i] |= other.words[i] }
 }
 
+pub fn MoveSet.has_all(self, other: MoveSet) -> Bool {
+  var missing: u64 = 0
+  for i in 0..4 { missing |= other.words[i] & ~@words[i] }
+  missing == 0
+}
+
 // Visits the moves in order.
 pub inline fn MoveSet.each_move(self, visit: fn(MoveId)) {
   for i, word in @words {
@@ -45,4 +51,5 @@ test "a set holds just what was added" (first: List<MoveId>, second: List<MoveId
   set.add_all(MoveSet.of(second))
   expect set.list() == Set.of(first + second).keys().sorted()
   expect set.has(other) == (first + second).has(other)
+  expect MoveSet.of(first).has_all(MoveSet.of(second)) == second.all(move => first.has(move))
 }

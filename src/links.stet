@@ -1,0 +1,146 @@
+// Joins steps into links, which go from one hit to the next.
+//
+// Most states lie between hits, and the search for loops and combos can pass over them. A link
+// ends early only at a junction, which is a timing that the search has to keep.
+import ./fight { Defender, Fight }
+import ./fighter { Fighter, Move }
+import ./move_set { MoveSet }
+import ./timings { Step, Timing, Timings, Way, escaped, max_distance }
+
+// `moves` are the ones that are pressed on the way.
+pub data Link { way: Way, inputs: u16, moves: MoveSet }
+
+// Links multiply when many short moves fit in a long stun, so a timing with more is a junction.
+pub const default_link_limit = 128
+
+// A timing's links cover every distance and energy, and so lead through timings that no real state
+// may have. This bounds that waste: one call expands so many, and makes junctions of the rest.
+const max_expansions = 2048
+
+type Entry { links: List<Link> = [], is_expanded: Bool = false, is_junction: Bool = false }
+
+pub type Links {
+  pub readonly timings: Timings,
+  entries: List<Entry>,
+  link_limit: Int,
+  expansions_left: Int = 0,
+}
+
+pub fn Links.new(fighter: Fighter, link_limit: Int = default_link_limit) -> Links {
+  Links { timings: Timings.new(fighter), entries: [Entry {}, Entry {}], link_limit }
+}
+
+// The cheapest are first. There are none until the timing, or one that passes over it, is expanded.
+pub inline fn Links.from(self, timing: Timing) -> [Link] { @entries[timing].links }
+
+// Says whether some link ends at a timing without a hit.
+pub inline fn Links.is_junction(self, timing: Timing) -> Bool { @entries[timing].is_junction }
+
+pub fn Links.expand(edit self, fighter: Fighter, timing: Timing) {
+  @expansions_left = max_expansions
+  @expand_within_limit(fighter, timing)
+}
+
+// A defender recovers within 1,000 frames of a hit, which bounds the depth.
+fn Links.expand_within_limit(edit self, fighter: Fighter, timing: Timing) {
+  if @entries[timing].is_expanded or @expansions_left == 0 { return }
+  @expansions_left -= 1
+  @timings.expand(timing)
+  @entries.grow_to(@timings.size(), Entry {})
+
+  // The wait goes first, since its links make those that only fill the time needless.
+  var links = List<Link>()
+  steps = copy @timings.steps_from(timing)
+  for step in reverse steps {
+    target = step.way.target
+    if target == escaped { continue }
+    first = Link.of(step)
+    if step.way.hit() is not none {
+      add_unless_covered(edit links, first)
+    } else if @can_pass_over(fighter, target) {
+      is_first = links.is_empty()
+      for rest in @entries[target].links {
+        link = first.then(rest, fighter.meter) else continue
+        if is_first { links.push(link) } else { add_unless_covered(edit links, link) }
+      }
+    } else {
+      @entries[target].is_junction = true
+      add_unless_covered(edit links, first)
+    }
+  }
+
+  links.sort_by(link => link.way.cost)
+  @entries[timing].links = links
+  @entries[timing].is_expanded = true
+}
+
+// A loop may come back to the state after a hit without another hit, so such a state is kept.
+fn Links.can_pass_over(edit self, fighter: Fighter, timing: Timing) -> Bool {
+  if may_follow_hit(fighter, @timings.fight(timing)) { return false }
+  @expand_within_limit(fighter, timing)
+  @entries[timing].is_expanded and @entries[timing].links.size <= @link_limit
+}
+
+// Returns false only if no hit can end in a timing.
+fn may_follow_hit(fighter: Fighter, fight: Fight) -> Bool {
+  attacker = fight.attacker
+  if attacker.move is some(id) {
+    attacker.has_hit and may_end_hit(fighter.moves[id], attacker.frame, fight.defender)
+  } else {
+    fighter.moves.any(move => may_end_hit(move, move.total_frames(), fight.defender))
+  }
+}
+
+fn may_end_hit(move: Move, frame: Int, defender: Defender) -> Bool {
+  strike = move.strike else return false
+  frame <= move.windup + strike.active
+    and defender.stun == strike.stun
+    and defender.height <= strike.height
+    and (strike.lift == 0 or defender.speed == strike.lift)
+}
+
+fn Link.of(step: Step) -> Link {
+  var link = Link { way: step.way, inputs: 0, moves: MoveSet.new() }
+  if step.press is some(move) {
+    link.inputs = 1
+    link.moves.add(move)
+  }
+
+  link
+}
+
+// Returns none if no state can take the one and then the other. The first mustn't hit.
+inline fn Link.then(self, rest: Link, meter: Int) -> Link? {
+  lunge = Int(@way.lunge)
+  nearest = max(Int(@way.nearest), if rest.way.nearest == 0 { 0 } else { rest.way.nearest + lunge })
+  farthest = min(Int(@way.farthest), rest.way.farthest + lunge)
+  cost = @way.cost + rest.way.cost
+  if nearest > farthest or cost > meter { return none }
+  var moves = @moves
+  moves.add_all(rest.moves)
+  way = Way {
+    ..rest.way,
+    nearest: u16(nearest),
+    farthest: u16(farthest),
+    lunge: u16(min(lunge + rest.way.lunge, max_distance)),
+    cost,
+  }
+
+  Link { way, inputs: @inputs + rest.inputs, moves }
+}
+
+fn add_unless_covered(edit links: List<Link>, link: Link) {
+  if not links.any(other => other.covers(link)) { links.push(link) }
+}
+
+// Says whether it gets to the same state wherever the other does, and presses no more.
+inline fn Link.covers(self, other: Link) -> Bool {
+  @way.target == other.way.target
+    and @way.lunge == other.way.lunge
+    and @way.cost == other.way.cost
+    and @way.hit_code == other.way.hit_code
+    and @way.nearest <= other.way.nearest
+    and @way.farthest >= other.way.farthest
+    and @inputs <= other.inputs
+    and other.moves.has_all(@moves)
+}
