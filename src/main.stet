@@ -2,11 +2,11 @@
 import cli
 import io
 import system
-import ./combos
-import ./components { Components }
-import ./explore { StateLimit, explore, max_state_limit }
+import ./plain/combos
+import ./plain/components { Components }
+import ./plain/explore { StateLimit, explore, max_state_limit }
 import ./fighter { Fighter, Length }
-import ./loops
+import ./plain/loops
 import ./move_file
 import ./replay { Input, Script }
 import ./report

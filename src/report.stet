@@ -1,10 +1,10 @@
 // The text that the commands print.
 import unicode
-import ./combos { Combo }
-import ./explore { Exploration }
+import ./plain/combos { Combo }
+import ./plain/explore { Exploration }
 import ./fighter { Fighter }
 import ./findings { Finding }
-import ./loops { Loops }
+import ./plain/loops { Loops }
 import ./packed { pack }
 import ./replay { Drop, Play, Replay, Script }
 import ./slack { Slack }

@@ -1,7 +1,7 @@
-import ./combos
-import ./components { Components }
-import ./explore { explore }
-import ./loops
+import ./plain/combos
+import ./plain/components { Components }
+import ./plain/explore { explore }
+import ./plain/loops
 import ./model
 import ./move_file
 import ./replay { Input, Script, run }

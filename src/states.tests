@@ -1,5 +1,5 @@
 import random
-import ./explore { explore }
+import ./plain/explore { explore }
 import ./model
 import ./timings { Timings }
 

@@ -1,7 +1,7 @@
 import random
 import ./graph { Node }
-import ./model
-import ./move_file
+import ../model
+import ../move_file
 
 // Returns the move and the target of each hit that can come next in the graph, with a path to it.
 fn next_hits(graph: Graph, from: Node) -> Map<(Int, Node), List<Edge>> {

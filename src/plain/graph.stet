@@ -1,5 +1,5 @@
 // A directed graph of states, with all of its edges in one list.
-import ./move_set { MoveId, max_moves }
+import ../move_set { MoveId, max_moves }
 
 pub type Node = u32
 

@@ -3,13 +3,13 @@
 // Most frames give the attacker no choice, so those are stepped and not stored. A node is a start,
 // the state just after a hit, or a state in which a move may be pressed. A run of frames that ends
 // with the defender free has no edge, so every path in the graph is inescapable.
-import ./fight { Fight }
-import ./fighter { Fighter, Length }
+import ../fight { Fight }
+import ../fighter { Fighter, Length }
 import ./graph { Edge, Graph }
-import ./move_set { MoveId }
-import ./packed { Packed, pack }
-import ./replay { Input, Script }
-import ./state_table { StateTable }
+import ../move_set { MoveId }
+import ../packed { Packed, pack }
+import ../replay { Input, Script }
+import ../state_table { StateTable }
 
 // One node has at most 256 edges, so the table can always take those of the last.
 pub const max_state_limit = 2_000_000_000

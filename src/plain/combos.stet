@@ -5,10 +5,10 @@
 // scored from each place. A best-first search then goes straight to the best combos.
 import ./components { Components }
 import ./explore { Exploration }
-import ./fighter { Fighter }
+import ../fighter { Fighter }
 import ./graph { Edge, Graph }
-import ./move_set { MoveId }
-import ./replay { Script }
+import ../move_set { MoveId }
+import ../replay { Script }
 
 pub data Combo { script: Script, score: Int }
 

@@ -1,8 +1,8 @@
 import ./explore { explore }
-import ./fighter { Fighter }
-import ./model
-import ./move_file
-import ./replay
+import ../fighter { Fighter }
+import ../model
+import ../move_file
+import ../replay
 
 fn find(fighter: Fighter, count: Int) -> Loops {
   found = explore(fighter)

@@ -6,8 +6,8 @@
 import ./components { Components }
 import ./explore { Exploration }
 import ./graph { Graph, Node }
-import ./move_set { MoveId, MoveSet }
-import ./replay { Script }
+import ../move_set { MoveId, MoveSet }
+import ../replay { Script }
 import ./routes
 
 // The script gets into the loop, and goes around it once.

@@ -1,6 +1,6 @@
 import ./explore { explore }
-import ./model { Link, State }
-import ./move_file
+import ../model { Link, State }
+import ../move_file
 
 fn find(fighter: Fighter, count: Int) -> List<Combo> {
   found = explore(fighter)
