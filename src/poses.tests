@@ -1,0 +1,34 @@
+import random
+import ./model
+import ./states { State }
+import ./timings { opening }
+
+test "along a random walk, a pose's hops lead where its state's links do" (seed: u64) {
+  var rng = random.new(seed)
+  model.for_random_fighters(seed, fighter => {
+    var poses = Poses.new(fighter, Links.new(fighter))
+    wall = if fighter.walls is none { 0 } else { rng.choice([0, 1000]) else 0 }
+    var state = State { ..State.start(fighter, 0), wall: u16(wall) }
+    var id = poses.id_of(Pose { timing: opening, distance: state.distance, is_open: wall > 0 })
+    for _ in 0..8 {
+      poses.expand(fighter, id)
+      hops = poses.hops_from(id).filter(hop => hop.cost <= state.energy)
+      expect hops == poses.hops_from(id).first_items(hops.size)
+
+      next = hops.map(hop => State {
+        timing: poses.get(hop.target).timing,
+        distance: poses.get(hop.target).distance,
+        energy: hop.energy_after(state.energy, u16(fighter.meter)),
+        wall: state.wall - hop.push,
+      })
+
+      expect next
+        == poses.links.from(state.timing).filter_map(link => state.after(fighter, link.way))
+      expect hops.all(hop => hop.score == fighter.score_of(poses.link_of(id, hop).way.hit()))
+
+      if hops.is_empty() { break }
+      choice = rng.below(hops.size)
+      (state, id) = (next[choice], hops[choice].target)
+    }
+  })
+}
