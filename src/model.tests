@@ -175,6 +175,38 @@ pub fn for_random_fighters<E>(seed: u64, check: fn(Fighter) fails E) {
   for _ in 0..10 { check(random_fighter(edit rng)) }
 }
 
+// The same, with more room, walls and energy, and a limit on links that often makes junctions.
+pub fn roomy_fighter(edit rng: random.Rng) -> (Fighter, Int) {
+  base = random_fighter(edit rng)
+  meter = base.meter + sometimes(edit rng, 8)
+  wall = sometimes(edit rng, 70)
+  var fighter = Fighter {
+    ..base,
+    meter,
+    energy: rng.between(0, meter),
+    walls: if rng.chance(0.8) {
+      Span { first: wall, last: wall + sometimes(edit rng, 20) }
+    } else {
+      none
+    },
+  }
+
+  for edit move in fighter.moves {
+    move.lunge += sometimes(edit rng, 2)
+    if edit move.strike is some(strike) { strike.knockback += sometimes(edit rng, 4) }
+  }
+
+  (fighter, rng.choice([0, 2, 100]) else 0)
+}
+
+pub fn for_roomy_fighters<E>(seed: u64, check: fn(Fighter, Int) fails E) {
+  var rng = random.new(seed)
+  for _ in 0..5 {
+    (fighter, link_limit) = roomy_fighter(edit rng)
+    check(fighter, link_limit)
+  }
+}
+
 pub fn starts(fighter: Fighter) -> List<State> {
   var states = List<State>()
   for distance in fighter.distances.first..=fighter.distances.last {
