@@ -71,6 +71,13 @@ pub fn StateGraph.new(
 
 pub inline fn StateGraph.is_open(self, node: Node) -> Bool { node < @open_count }
 
+// Visits the target and the hop of each of a node's edges.
+pub inline fn StateGraph.each_edge(self, node: Node, visit: fn(Node, Hop)) {
+  targets = @graph.targets_of(node)
+  hops = @poses.hops_from(@runs[node].pose)[..targets.size]
+  for index, target in targets { visit(target, hops[index]) }
+}
+
 // The state has to be a start, or where a link leads from a state that can come about.
 pub inline fn StateGraph.node_of(self, state: State) -> Node {
   pose = Pose { timing: state.timing, distance: state.distance, is_open: state.wall > 0 }
