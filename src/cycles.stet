@@ -38,6 +38,8 @@ fn without_pushes(found: StateGraph) -> Graph {
   graph
 }
 
+pub fn Cycles.has_spiral(self) -> Bool { @exact is not none }
+
 // Two states can reach each other just if they have the same wall, and their nodes are joined here.
 pub inline fn Cycles.components(self) -> read Components {
   if @exact is some(exact) { exact } else { @groups }

@@ -11,7 +11,7 @@ fn describe(text: Str) -> (Int, Bool) {
     })
   }
 
-  (count, cycles.exact is not none)
+  (count, cycles.has_spiral())
 }
 
 test "a cycle that doesn't push is one edge for all of its walls" {

@@ -21,6 +21,7 @@ type Entry { links: List<Link> = [], is_expanded: Bool = false, is_junction: Boo
 
 pub type Links {
   pub readonly timings: Timings,
+  pub readonly has_junctions: Bool = false,
   entries: List<Entry>,
   link_limit: Int,
   expansions_left: Int = 0,
@@ -65,6 +66,7 @@ fn Links.expand_within_limit(edit self, fighter: Fighter, timing: Timing) {
       }
     } else {
       @entries[target].is_junction = true
+      @has_junctions = true
       add_unless_covered(edit links, first)
     }
   }

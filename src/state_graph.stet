@@ -13,7 +13,7 @@ import ./grid { Grid, unnumbered }
 import ./links { Links, default_link_limit }
 import ./poses { Hop, Pose, PoseId, Poses }
 import ./states { State, start_count }
-import ./timings { opening }
+import ./timings { Timing, opening }
 
 pub const max_state_limit = 2_000_000_000
 pub type StateLimit = Int where 1 <= it <= max_state_limit
@@ -70,6 +70,8 @@ pub fn StateGraph.new(
 }
 
 pub inline fn StateGraph.is_open(self, node: Node) -> Bool { node < @open_count }
+
+pub fn StateGraph.timing_of(self, node: Node) -> Timing { @poses.get(@runs[node].pose).timing }
 
 // Visits the target and the hop of each of a node's edges.
 pub inline fn StateGraph.each_edge(self, node: Node, visit: fn(Node, Hop)) {

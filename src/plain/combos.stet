@@ -71,6 +71,15 @@ fn rate_places(fighter: Fighter, graph: Graph, components: Components) -> List<W
   best
 }
 
+// Returns the most that can be scored from each start.
+pub fn start_scores(fighter: Fighter, found: Exploration, components: Components) -> List<Int> {
+  best = rate_places(fighter, found.graph, components)
+  List.filled_by(
+    found.starts.size,
+    start => best[Place { node: u32(start), is_inside: false }.index()].score,
+  )
+}
+
 // Other components are rated already, so this recurses only within one, and past at most one hit.
 // A defender recovers within 1,000 frames of a hit, which bounds the depth.
 fn rate(fighter: Fighter, graph: Graph, components: Components, place: Place, edit best: [Worth]) {

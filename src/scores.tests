@@ -1,0 +1,58 @@
+import ./fighter { Fighter }
+import ./links { default_link_limit }
+import ./model
+import ./move_file
+import ./plain/combos
+import ./plain/components { Components }
+import ./plain/explore { explore }
+import ./states { State, start_count }
+
+// Returns the scores, and the best from each start.
+fn score_starts(fighter: Fighter, link_limit: Int = default_link_limit) -> (Scores, List<Int>) {
+  found = StateGraph.new(fighter, link_limit: link_limit)
+  scores = Scores.of(found, Cycles.of(found))
+  best = List.filled_by(start_count(fighter), index => {
+    start = State.start(fighter, index)
+    scores.from(Place { node: found.node_of(start), is_inside: true }, start.wall)
+  })
+
+  (scores, best)
+}
+
+fn plain_scores(fighter: Fighter) -> List<Int> {
+  found = explore(fighter)
+  combos.start_scores(fighter, found, Components.new(found.graph))
+}
+
+test "each start scores what it does in the plain search" (seed: u64) {
+  set_time_limit(120s)
+  model.for_roomy_fighters(seed, (fighter, link_limit) => {
+    expect score_starts(fighter, link_limit).1 == plain_scores(fighter)
+  })
+}
+
+test "rows may be longer than a block, and a spiral may push by more or less than one" {
+  (lunge, push) = (each(0, 40), each(1, 7, 40))
+  jab = "move jab\nwindup 1\nlunge {lunge}\nreach 99\nknockback {push}\nstun 2\nscore 3"
+  fighter = move_file.parse("wall {each("0..150", "140")}\n{jab}")
+  expect score_starts(fighter).1 == plain_scores(fighter)
+}
+
+test "lanes are as wide as the scores need" {
+  jab = "wall 1\nmove jab\nreach 1\nstun 1\ncost 1\n"
+  expect score_starts(move_file.parse("meter 14\n{jab}score 4681"))
+    is (Scores { open: :short(_), .. }, [65_534])
+  expect score_starts(move_file.parse("meter 15\n{jab}score 4369"))
+    is (Scores { open: :medium(_), .. }, [65_535])
+  expect score_starts(move_file.parse("meter 16\n{jab}score 4369"))
+    is (Scores { open: :medium(_), .. }, [69_904])
+}
+
+// Each shove refills the meter and costs a step of room, so there are 51 times 9,999 pats.
+test "a score may pass 32 bits" {
+  set_time_limit(120s)
+  pat = "move pat\nreach 99\nstun 2\ncost 1\nscore 9999"
+  shove = "move shove\nwindup 1\nreach 49\nknockback 1\nstun 1\ngain 9999"
+  fighter = move_file.parse("meter 9999\nwall 99\n{pat}\n{shove}")
+  expect score_starts(fighter) is (Scores { open: :long(_), .. }, [5_098_980_051])
+}
