@@ -1,5 +1,5 @@
 // The search only proposes. What's reported is a Finding, which only a replay can make.
-import ./plain/combos { Combo }
+import ./combos { Combo }
 import ./fighter { Fighter }
 import ./plain/loops { Loop }
 import ./replay { Replay, Script, follows_rules, has_inputs, is_inescapable, is_lap, total_score }

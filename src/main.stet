@@ -2,7 +2,9 @@
 import cli
 import io
 import system
-import ./plain/combos
+import ./combos
+import ./cycles { Cycles }
+import ./state_graph { StateGraph }
 import ./plain/components { Components }
 import ./plain/explore { StateLimit, explore, max_state_limit }
 import ./fighter { Fighter, Length }
@@ -57,7 +59,8 @@ fn search_command(fighter: Fighter, options: SearchOptions) -> Answer {
 
   components = Components.new(found.graph)
   endless = loops.find_loops(found, components, options.top)
-  finite = combos.best_combos(fighter, found, components, options.top)
+  states = StateGraph.new(fighter) catch _ { panic("the plain search had as many states") }
+  finite = combos.best_combos(fighter, states, Cycles.of(states), options.top)
   Answer {
     text: report.of_search(fighter, found, endless, finite),
     is_bad_news: endless.listed.size > 0,

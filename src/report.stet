@@ -1,6 +1,6 @@
 // The text that the commands print.
 import unicode
-import ./plain/combos { Combo }
+import ./combos { Combo }
 import ./plain/explore { Exploration }
 import ./fighter { Fighter }
 import ./findings { Finding }

@@ -3,14 +3,13 @@
 // A finite combo uses no link of a loop: no two of its hits in a row end in the same component.
 // Without those links the graph has no cycles, so one pass works out the most that can still be
 // scored from each place. A best-first search then goes straight to the best combos.
+import ../combos { Combo }
 import ./components { Components }
 import ./explore { Exploration }
 import ../fighter { Fighter }
 import ./graph { Edge, Graph }
 import ../move_set { MoveId }
 import ../replay { Script }
-
-pub data Combo { script: Script, score: Int }
 
 // A node, and whether it's in the component where the last hit ended.
 type Place { node: u32, is_inside: Bool }

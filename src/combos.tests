@@ -1,10 +1,12 @@
-import ./explore { explore }
-import ../model { Link, State }
-import ../move_file
+import ./model
+import ./move_file
+import ./plain/combos as plain
+import ./plain/components { Components }
+import ./plain/explore { explore }
 
 fn find(fighter: Fighter, count: Int) -> List<Combo> {
-  found = explore(fighter)
-  best_combos(fighter, found, Components.new(found.graph), count)
+  found = StateGraph.new(fighter)
+  best_combos(fighter, found, Cycles.of(found), count)
 }
 
 fn listed(text: Str) -> List<Text> {
@@ -64,9 +66,9 @@ test "2^40 combos with the same score don't slow it" {
 
 fn best_after(
   fighter: Fighter,
-  links: Map<State, List<Link>>,
-  choices: [Link],
-  edit known: Map<State, Int>,
+  links: Map<model.State, List<model.Link>>,
+  choices: [model.Link],
+  edit known: Map<model.State, Int>,
 ) -> Int {
   var best = 0
   for link in choices {
@@ -82,9 +84,9 @@ fn best_after(
 }
 
 // Returns every sequence of hits that can be played, or none if there are too many to list.
-fn all_sequences(fighter: Fighter, links: Map<State, List<Link>>) -> List<List<Int>>? {
+fn all_sequences(fighter: Fighter, links: Map<model.State, List<model.Link>>) -> List<List<Int>>? {
   var sequences = List<List<Int>>()
-  var pending: List<(List<Int>, List<Link>)> = [([], model.all_opening_hits(fighter))]
+  var pending: List<(List<Int>, List<model.Link>)> = [([], model.all_opening_hits(fighter))]
   while pending.pop() is some((moves, choices)) {
     if sequences.size > 300 { return none }
     sequences.push(moves)
@@ -102,7 +104,7 @@ test "the combos are the best that the plain version can play" (seed: u64) {
   model.for_random_fighters(seed, fighter => {
     combos = find(fighter, 6)
     links = model.finite_links(fighter)
-    var known = Map<State, Int>()
+    var known = Map<model.State, Int>()
     expect (combos.first()?.score else 0)
       == best_after(fighter, links, model.all_opening_hits(fighter), edit known)
 
@@ -112,7 +114,7 @@ test "the combos are the best that the plain version can play" (seed: u64) {
       expect played.add(hits.map(hit => hit.move))
       expect model.score(fighter, hits.map(hit => hit.move)) == combo.score
       for i in 1..hits.size {
-        expect links[hits[i - 1].state].has(Link { move: hits[i].move, state: hits[i].state })
+        expect links[hits[i - 1].state].has(model.Link { move: hits[i].move, state: hits[i].state })
       }
     }
 
@@ -130,4 +132,13 @@ test "the combos are the best that the plain version can play" (seed: u64) {
 
 test "the longest stun, all in one component, doesn't overflow the stack" {
   expect listed("move pat\nreach 1\nstun 999\nscore 1") == ["1: pat@1"]
+}
+
+test "it lists just what the plain search does, ties included" (seed: u64) {
+  set_time_limit(120s)
+  model.for_roomy_fighters(seed, (fighter, link_limit) => {
+    (found, explored) = (StateGraph.new(fighter, link_limit: link_limit), explore(fighter))
+    expect best_combos(fighter, found, Cycles.of(found), 8)
+      == plain.best_combos(fighter, explored, Components.new(explored.graph), 8)
+  })
 }
