@@ -131,13 +131,10 @@ inline fn Union.add_source(
   match source {
     :row(row) => for cell in cells[row.first..row.end] { @add(cell.energy - row.spent, cell.walls) }
     :nodes(pose) => {
-      least = max(first_wall, Int(found.poses.get(pose).is_open))
+      is_open = found.poses.get(pose).is_open
       found.each_run(pose, run => {
-        low = max(Int(run.walls.low), least) - first_wall
-        high = min(run.walls.high - first_wall, band_size - 1)
-        if low <= high {
-          @add(run.energy, (u64.max_value() >> (63 - high + low)) << low)
-        }
+        walls = (if is_open { run.walls.open_part() } else { run.walls }).bits_from(first_wall)
+        if walls != 0 { @add(run.energy, walls) }
       })
     }
   }

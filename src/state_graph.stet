@@ -14,21 +14,12 @@ import ./links { Links, default_link_limit }
 import ./poses { Hop, Pose, PoseId, Poses }
 import ./states { State, start_count }
 import ./timings { Timing, opening }
+import ./walls { Walls }
 
 pub const max_state_limit = 2_000_000_000
 pub type StateLimit = Int where 1 <= it <= max_state_limit
 
 pub data TooManyStates { limit: StateLimit }
-
-// Both ends are included.
-pub data Walls { low: i16, high: i16 }
-
-inline fn Walls.of(low: Int, high: Int) -> Walls { Walls { low: i16(low), high: i16(high) } }
-
-pub inline fn Walls.is_empty(self) -> Bool { @low > @high }
-
-// Returns the walls that the defender hasn't reached.
-pub inline fn Walls.open_part(self) -> Walls { Walls { low: max(@low, 1), high: @high } }
 
 // The states of one node. A settled node has one, whose wall is 0.
 pub data Run { pose: PoseId, energy: u16, walls: Walls }
@@ -85,6 +76,22 @@ pub inline fn StateGraph.node_of(self, state: State) -> Node {
   pose = Pose { timing: state.timing, distance: state.distance, is_open: state.wall > 0 }
   first = @first_nodes.get(@poses.find(pose), state.energy)
   if pose.is_open { @node_with_wall(first, state.wall) } else { first }
+}
+
+// The wall has to be one of the node's own.
+pub fn StateGraph.state_at(self, node: Node, wall: Int) -> State {
+  pose = @poses.get(@runs[node].pose)
+  State {
+    timing: pose.timing,
+    distance: pose.distance,
+    energy: @runs[node].energy,
+    wall: u16(wall),
+  }
+}
+
+// Returns a node's walls, without those that stand for the corner.
+pub fn StateGraph.own_walls(self, node: Node) -> Walls {
+  if @is_open(node) { @runs[node].walls.open_part() } else { @runs[node].walls }
 }
 
 inline fn StateGraph.node_with_wall(self, first: Node, wall: Int) -> Node {
@@ -192,7 +199,7 @@ fn StateGraph.add_open_nodes(edit self, fighter: Fighter, limit: StateLimit) -> 
       for index in 0..@expand(fighter, run.pose, run.energy) {
         hop = @poses.hops_from(run.pose)[index]
         target = @first_node(hop.target, hop.energy_after(run.energy, @meter))
-        arrivals.add(target, Walls.of(Int(added.low) - hop.push, Int(added.high) - hop.push))
+        arrivals.add(target, added.plus(-Int(hop.push)))
       }
     }
 

@@ -1,17 +1,6 @@
 import ./model
 import ./move_file
 
-fn StateGraph.state_at(self, node: Node, wall: Int) -> State {
-  run = @runs[node]
-  pose = @poses.get(run.pose)
-  State {
-    timing: pose.timing,
-    distance: u16(pose.distance + min(wall, 0)),
-    energy: run.energy,
-    wall: u16(max(wall, 0)),
-  }
-}
-
 test "the nodes have just the states that links lead to, and the edges are the links" (seed: u64) {
   model.for_roomy_fighters(seed, (fighter, link_limit) => {
     states = StateGraph.new(fighter, link_limit: link_limit)

@@ -30,6 +30,10 @@ test "along a random walk, the steps are the plain graph's edges" (seed: u64) {
           expect all.countdown(next.timing) < all.countdown(state.timing)
         }
 
+        if steps[choice].press is none {
+          expect all.waiting_rank(next.timing) < all.waiting_rank(state.timing)
+        }
+
         (state, node) = (next, edges[choice].target)
       }
 

@@ -149,3 +149,9 @@ pub fn Timings.countdown(self, timing: Timing) -> Int {
   is_airborne = defender.height > 0 or defender.speed > 0
   defender.stun + if is_airborne { defender.speed + (1 << 16) } else { 0 }
 }
+
+// Returns a number that every wait makes smaller, whether or not it ends with a hit.
+pub fn Timings.waiting_rank(self, timing: Timing) -> Int {
+  attacker = @fight(timing).attacker
+  @countdown(timing) + if attacker.move is not none and not attacker.has_hit { 1 << 18 } else { 0 }
+}

@@ -1,0 +1,40 @@
+import random
+import ./model
+import ./plain/explore { explore }
+import ./plain/routes as plain
+
+// The goal is the state after a random combo, which the two searches each follow in their own
+// graph.
+test "it takes the route that the plain search does, ties included" (seed: u64) {
+  set_time_limit(120s)
+  var rng = random.new(seed)
+  model.for_roomy_fighters(seed, (fighter, link_limit) => {
+    (found, explored) = (StateGraph.new(fighter, link_limit: link_limit), explore(fighter))
+    var node = u32(rng.below(explored.starts.size)), state = State.start(fighter, node)
+    var goal: (u32, State)? = none
+    for _ in 0..rng.below(30) {
+      edges = explored.graph.edges_from(node)
+      if edges.is_empty() { break }
+      choice = rng.below(edges.size)
+      steps = found.poses.links.timings.steps_from(state.timing)
+      state = steps.filter_map(step => state.after(fighter, step.way))[choice]
+      node = edges[choice].target
+      if edges[choice].hit() is not none { goal = (node, state) }
+    }
+
+    (goal_node, goal_state) = goal else return
+    sources = List.filled_by(explored.starts.size, start => u32(start))
+    expected = plain.fewest_inputs(
+      explored.graph,
+      sources,
+      edge => edge.hit() is not none and edge.target == goal_node,
+    ) else panic("the walk got there")
+    piece = Piece.of(found, goal_state)
+    trip = Trip.from_starts(fighter, found, Map.of_pairs([(piece.node, piece.walls)]))
+    route = fewest_inputs(fighter, found, trip) else panic("the walk got there")
+    expect route.end == goal_state
+    expect route.source.script(fighter, route.steps)
+      == explored.starts[expected.source].script(expected.edges)
+    expect fewest_inputs(fighter, found, Trip { ..trip, moves: MoveSet.new() }) is none
+  })
+}

@@ -1,0 +1,43 @@
+// A range of walls, each of which is how much room is left behind the defender.
+
+// Both ends are included.
+pub data Walls { low: i16, high: i16 }
+
+pub inline fn Walls.of(low: Int, high: Int) -> Walls { Walls { low: i16(low), high: i16(high) } }
+
+pub inline fn Walls.empty() -> Walls { Walls { low: 1, high: 0 } }
+
+pub inline fn Walls.is_empty(self) -> Bool { @low > @high }
+
+pub inline fn Walls.plus(self, offset: Int) -> Walls { Walls.of(@low + offset, @high + offset) }
+
+// Returns the walls that the defender hasn't reached.
+pub inline fn Walls.open_part(self) -> Walls { Walls { low: max(@low, 1), high: @high } }
+
+pub inline fn Walls.overlap(self, other: Walls) -> Walls {
+  Walls { low: max(@low, other.low), high: min(@high, other.high) }
+}
+
+// Returns the least range that has both.
+pub inline fn Walls.hull(self, other: Walls) -> Walls {
+  if @is_empty() { return other }
+  if other.is_empty() { return self }
+  Walls { low: min(@low, other.low), high: max(@high, other.high) }
+}
+
+// Returns a bit for each of the 64 walls from `first` on, which is set if that wall is in the
+// range.
+pub inline fn Walls.bits_from(self, first: Int) -> u64 {
+  (low, high) = (max(@low - first, 0), min(@high - first, 63))
+  if low > high { 0 } else { (u64.max_value() >> (63 - high + low)) << low }
+}
+
+test "the bits of an overlap and a hull are as they are for sets" (ends: [i8; 4], first: i8) {
+  (a, b) = (Walls.of(ends[0], ends[1]), Walls.of(ends[2], ends[3]))
+  for bit in 0..64 {
+    expect ((a.bits_from(first) >> bit) & 1 == 1) == (a.low <= first + bit <= a.high)
+  }
+
+  expect a.overlap(b).bits_from(first) == a.bits_from(first) & b.bits_from(first)
+  expect (a.bits_from(first) | b.bits_from(first)) & ~a.hull(b).bits_from(first) == 0
+}
