@@ -12,6 +12,9 @@ pub type Components {
 
   // Each component's nodes are together, and after all that they can reach in other components.
   pub readonly order: List<Node>,
+
+  // The nodes that can come back to themselves.
+  pub readonly on_cycles: List<Node>,
 }
 
 pub inline fn Components.are_joined(self, a: Int, b: Int) -> Bool { @ranks[a] == @ranks[b] }
@@ -25,6 +28,7 @@ type Visit { node: Node, number: u32, next_edge: Int }
 
 pub fn Components.new(graph: Graph) -> Components {
   var ranks = List.filled(graph.size(), u32(unvisited)), order = List<Node>()
+  var on_cycles = List<Node>()
   var path = List<Visit>(), waiting = List<Node>()
   var visits: u32 = 0, component = u32.max_value()
   order.reserve(graph.size())
@@ -52,6 +56,7 @@ pub fn Components.new(graph: Graph) -> Components {
       } else if rank < visit.number {
         waiting.push(node)
       } else {
+        first = order.size
         while waiting.last() is some(member) and ranks[member] >= rank {
           ranks[member] = component
           order.push(member)
@@ -60,10 +65,11 @@ pub fn Components.new(graph: Graph) -> Components {
 
         ranks[node] = component
         order.push(node)
+        if order.size - first > 1 or targets.has(node) { on_cycles.extend(order[first..]) }
         component -= 1
       }
     }
   }
 
-  Components { ranks, order }
+  Components { ranks, order, on_cycles }
 }

@@ -26,6 +26,8 @@ test "nodes are joined just when each reaches the other" (pairs: List<(SmallNode
   expect components.order.map(node => components.of(node)).reversed().is_sorted()
 
   for i, a in components.order {
+    expect components.on_cycles.has(a) == pairs.any(((from, to)) => from == a and reaches[to][a])
+
     for j, b in components.order {
       expect components.are_joined(a, b) == (reaches[a][b] and reaches[b][a])
       if reaches[a][b] and not reaches[b][a] {

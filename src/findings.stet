@@ -1,7 +1,7 @@
 // The search only proposes. What's reported is a Finding, which only a replay can make.
 import ./combos { Combo }
 import ./fighter { Fighter }
-import ./plain/loops { Loop }
+import ./loops { Loop }
 import ./replay { Replay, Script, follows_rules, has_inputs, is_inescapable, is_lap, total_score }
 
 // A loop has a `lap_start`, which is the frame that ends in the same state as the last.

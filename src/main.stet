@@ -2,16 +2,12 @@
 import cli
 import io
 import system
-import ./combos
-import ./cycles { Cycles }
-import ./state_graph { StateGraph }
-import ./plain/components { Components }
-import ./plain/explore { StateLimit, explore, max_state_limit }
 import ./fighter { Fighter, Length }
-import ./plain/loops
 import ./move_file
 import ./replay { Input, Script }
 import ./report
+import ./search { search }
+import ./state_graph { StateLimit, max_state_limit }
 
 // Finds a fighter's endless loops and strongest inescapable combos.
 type Command =
@@ -50,20 +46,16 @@ fn load(file: cli.File) -> Fighter {
 }
 
 fn search_command(fighter: Fighter, options: SearchOptions) -> Answer {
-  found = explore(fighter, options.max_states) catch e {
+  found = search(fighter, options.top, options.max_states) catch e {
     fail Failure {
       code: 3,
       message: "gave up, as there are more than {e.limit.with_noun("state")}",
     }
   }
 
-  components = Components.new(found.graph)
-  endless = loops.find_loops(found, components, options.top)
-  states = StateGraph.new(fighter) catch _ { panic("the plain search had as many states") }
-  finite = combos.best_combos(fighter, states, Cycles.of(states), options.top)
   Answer {
-    text: report.of_search(fighter, found, endless, finite),
-    is_bad_news: endless.listed.size > 0,
+    text: report.of_search(fighter, found.census, found.loops, found.combos),
+    is_bad_news: found.loops.listed.size > 0,
   }
 }
 

@@ -1,19 +1,17 @@
 // The text that the commands print.
 import unicode
+import ./census { Census }
 import ./combos { Combo }
-import ./plain/explore { Exploration }
 import ./fighter { Fighter }
 import ./findings { Finding }
-import ./plain/loops { Loops }
+import ./loops { Loops }
 import ./packed { pack }
 import ./replay { Drop, Play, Replay, Script }
 import ./slack { Slack }
 
-pub fn of_search(fighter: Fighter, found: Exploration, loops: Loops, combos: [Combo]) -> Text {
-  states = found.graph.size() - found.starts.size
-  var text =
-    "Stepped {found.frames_stepped.with_noun("frame")} from {found.starts.size.with_noun("start")}"
-  text.add(", and kept {states.with_noun("state")}.\n")
+pub fn of_search(fighter: Fighter, census: Census, loops: Loops, combos: [Combo]) -> Text {
+  var text = "Stepped {census.frames.with_noun("frame")} from {census.starts.with_noun("start")}"
+  text.add(", and kept {census.states.with_noun("state")}.\n")
 
   if loops.listed.is_empty() { text.add("\nThere are no endless loops.\n") }
   for index, each_loop in loops.listed {

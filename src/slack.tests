@@ -1,7 +1,5 @@
-import ./plain/combos
-import ./plain/components { Components }
-import ./plain/explore { explore }
-import ./plain/loops
+import ./search { search }
+import ./state_graph { max_state_limit }
 import ./model
 import ./move_file
 import ./replay { Input, Script, run }
@@ -60,16 +58,15 @@ test "in the plain version, an input works throughout its slack and not just out
   seed: u64,
 ) {
   model.for_random_fighters(seed, fighter => {
-    found = explore(fighter)
-    components = Components.new(found.graph)
-    for combo in combos.best_combos(fighter, found, components, 2) {
+    found = search(fighter, 2, max_state_limit)
+    for combo in found.combos {
       slacks = measure(fighter, run(fighter, combo.script), none)
       expect slacks.size == combo.script.inputs.size - 1
       check_slacks(fighter, combo.script, slacks)
     }
 
     // These fighters' numbers are so small that twelve more laps stand for forever.
-    for each_loop in loops.find_loops(found, components, 2).listed {
+    for each_loop in found.loops.listed {
       played = run(fighter, each_loop.script)
       lap_start = played.lap_start() else panic("the state doesn't repeat")
       var script = copy each_loop.script

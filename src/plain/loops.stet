@@ -3,51 +3,45 @@
 // One broken move gives countless cycles, with other timings and other moves mixed in. What the
 // designer needs are the causes, so this finds one loop for each minimal set of moves that can
 // loop.
+import ../loops { Loop, Loops }
 import ./components { Components }
 import ./explore { Exploration }
 import ./graph { Graph, Node }
 import ../move_set { MoveId, MoveSet }
-import ../replay { Script }
 import ./routes
-
-// The script gets into the loop, and goes around it once.
-pub data Loop { moves: List<MoveId>, script: Script }
-
-// Unless `has_more`, any endless loop presses all the moves of one of these.
-pub data Loops { listed: List<Loop> = [], has_more: Bool = false }
 
 pub fn find_loops(found: Exploration, components: Components, count: Int) -> Loops {
   var loops = Loops {}, tried = Set<List<MoveId>>()
   core = Core.of(found.graph, components, node => node)
-  loops.collect(found, core, count, edit tried)
+  collect(edit loops, found, core, count, edit tried)
   loops.listed.sort_by(each_loop => (each_loop.moves.size, each_loop.script.inputs.size))
   loops
 }
 
 // Any other minimal set lacks one of a known set's moves, so this tries without each in turn. Each
 // level has fewer moves, so there are at most 255.
-fn Loops.collect(
-  edit self,
+fn collect(
+  edit loops: Loops,
   found: Exploration,
   core: Core,
   count: Int,
   edit tried: Set<List<MoveId>>,
 ) {
   if core.is_empty() { return }
-  known = @listed.find_where(other => other.moves.all(move => core.moves.has(move)))
+  known = loops.listed.find_where(other => other.moves.all(move => core.moves.has(move)))
   if known is none {
-    if @listed.size == count {
-      @has_more = true
+    if loops.listed.size == count {
+      loops.has_more = true
       return
     }
 
-    @listed.push(core.minimal().pick_loop(found))
+    loops.listed.push(core.minimal().pick_loop(found))
   }
 
-  moves = copy @listed[known else @listed.size - 1].moves
+  moves = copy loops.listed[known else loops.listed.size - 1].moves
   for banned in moves {
-    if not @has_more and tried.add(core.moves.list().filter(move => move != banned)) {
-      @collect(found, core.without(banned), count, edit tried)
+    if not loops.has_more and tried.add(core.moves.list().filter(move => move != banned)) {
+      collect(edit loops, found, core.without(banned), count, edit tried)
     }
   }
 }

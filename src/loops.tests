@@ -1,12 +1,13 @@
-import ./explore { explore }
-import ../fighter { Fighter }
-import ../model
-import ../move_file
-import ../replay
+import ./model
+import ./move_file
+import ./plain/components as plain_components
+import ./plain/explore { explore }
+import ./plain/loops as plain
+import ./replay
 
 fn find(fighter: Fighter, count: Int) -> Loops {
-  found = explore(fighter)
-  find_loops(found, Components.new(found.graph), count)
+  found = StateGraph.new(fighter)
+  find_loops(fighter, found, Cycles.of(found), count)
 }
 
 fn listed(text: Str) -> List<Text> {
@@ -90,5 +91,15 @@ test "it finds each minimal set of moves that loops in the plain version" (seed:
         else panic("the second lap drops")
       expect twice.last()?.state == once.last()?.state
     }
+  })
+}
+
+test "it lists just what the plain search does, ties included" (seed: u64, top: u8) {
+  set_time_limit(120s)
+  count = Int(top) % 3 + 1
+  model.for_roomy_fighters(seed, (fighter, link_limit) => {
+    (found, explored) = (StateGraph.new(fighter, link_limit: link_limit), explore(fighter))
+    expect find_loops(fighter, found, Cycles.of(found), count)
+      == plain.find_loops(explored, plain_components.Components.new(explored.graph), count)
   })
 }

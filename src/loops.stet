@@ -1,0 +1,172 @@
+// Finds endless loops, which are the graph's cycles.
+//
+// One broken move gives countless cycles, with other timings and other moves mixed in. What the
+// designer needs are the causes, so this finds one loop for each minimal set of moves that can
+// loop.
+import ./components { Components }
+import ./cycles { Cycles }
+import ./fighter { Fighter }
+import ./graph { Graph, Node }
+import ./links { Link }
+import ./move_set { MoveId, MoveSet }
+import ./replay { Script }
+import ./routes { Piece, Trip }
+import ./state_graph { StateGraph }
+import ./walls { Walls }
+
+// The script gets into the loop, and goes around it once.
+pub data Loop { moves: List<MoveId>, script: Script }
+
+// Unless `has_more`, any endless loop presses all the moves of one of these.
+pub data Loops { listed: List<Loop> = [], has_more: Bool = false }
+
+pub fn find_loops(fighter: Fighter, found: StateGraph, cycles: Cycles, count: Int) -> Loops {
+  var loops = Loops {}, tried = Set<List<MoveId>>()
+  loops.collect(fighter, found, Core.of(found, cycles), count, edit tried)
+  loops.listed.sort_by(each_loop => (each_loop.moves.size, each_loop.script.inputs.size))
+  loops
+}
+
+// Any other minimal set lacks one of a known set's moves, so this tries without each in turn. Each
+// level has fewer moves, so there are at most 255.
+fn Loops.collect(
+  edit self,
+  fighter: Fighter,
+  found: StateGraph,
+  core: Core,
+  count: Int,
+  edit tried: Set<List<MoveId>>,
+) {
+  if core.is_empty() { return }
+  known = @listed.find_where(other => other.moves.all(move => core.moves.has(move)))
+  if known is none {
+    if @listed.size == count {
+      @has_more = true
+      return
+    }
+
+    @listed.push(core.minimal(found).pick_loop(fighter, found))
+  }
+
+  moves = copy @listed[known else @listed.size - 1].moves
+  for banned in moves {
+    rest = core.moves_without(banned)
+    if not @has_more and tried.add(rest) {
+      @collect(fighter, found, core.keeping(found, rest), count, edit tried)
+    }
+  }
+}
+
+// A part of the graph, whose nodes are numbered anew. `originals` has each one's number in the
+// whole graph, and `link_indexes` has each edge's place among the links of its node's timing.
+type Part { graph: Graph = Graph.new(), originals: List<Node> = [], link_indexes: List<u16> = [] }
+
+inline fn Part.each_edge(self, found: StateGraph, node: Int, visit: fn(Node, u16, Link)) {
+  links = found.poses.links.from(found.timing_of(@originals[node]))
+  first = @graph.first_edge(node)
+  for index, target in @graph.targets_of(node) {
+    link_index = @link_indexes[first + index]
+    visit(target, link_index, links[link_index])
+  }
+}
+
+inline fn Part.add_edge(edit self, target: Node, link_index: u16) {
+  @graph.add_edge(target)
+  @link_indexes.push(link_index)
+}
+
+inline fn Part.end_node(edit self, original: Node) {
+  @graph.end_node()
+  @originals.push(original)
+}
+
+// The part of the graph that's on cycles which press only `moves`.
+type Core { part: Part = Part {}, moves: MoveSet = MoveSet.new() }
+
+fn Core.is_empty(self) -> Bool { @part.originals.is_empty() }
+
+fn Core.moves_without(self, banned: MoveId) -> List<MoveId> {
+  @moves.list().filter(move => move != banned)
+}
+
+fn Core.of(found: StateGraph, cycles: Cycles) -> Core {
+  var core = Core {}
+  for node in cycles.components().on_cycles {
+    links = found.poses.links.from(found.timing_of(node))
+    found.each_edge(node, (target, hop) => {
+      if not cycles.has_edge(node, target, hop) { return }
+      core.part.add_edge(target, hop.link_index)
+      core.moves.add_all(links[hop.link_index].moves)
+    })
+
+    core.part.end_node(node)
+  }
+
+  core.part.graph.renumber(core.part.originals, found.graph.size())
+  core
+}
+
+fn Core.keeping(self, found: StateGraph, moves: [MoveId]) -> Core {
+  allowed = MoveSet.of(moves)
+  var graph = Graph.new()
+  for node in 0..@part.graph.size() {
+    @part.each_edge(found, node, (target, _, link) => {
+      if allowed.has_all(link.moves) { graph.add_edge(target) }
+    })
+
+    graph.end_node()
+  }
+
+  components = Components.new(graph)
+  var core = Core {}
+  kept = components.on_cycles
+  for node in kept {
+    @part.each_edge(found, node, (target, link_index, link) => {
+      if not (components.are_joined(node, target) and allowed.has_all(link.moves)) { return }
+      core.part.add_edge(target, link_index)
+      core.moves.add_all(link.moves)
+    })
+
+    core.part.end_node(@part.originals[node])
+  }
+
+  core.part.graph.renumber(kept, graph.size())
+  core
+}
+
+// Drops each move that isn't needed, last first, so that every cycle that's left presses all of the
+// rest. If the first few moves can loop, that drops all the others, and it's quick to try.
+fn Core.minimal(self, found: StateGraph) -> Core {
+  moves = @moves.list()
+  var core = Core {}, count = 1
+  while core.is_empty() {
+    core = @keeping(found, moves.first_items(count))
+    count *= 2
+  }
+
+  for move in core.moves.list().reversed() {
+    if not core.moves.has(move) { continue }
+    smaller = core.keeping(found, core.moves_without(move))
+    if not smaller.is_empty() { core = smaller }
+  }
+
+  core
+}
+
+// Takes the shortest way to a hit on one of the cycles, and then the shortest way back to that hit.
+fn Core.pick_loop(self, fighter: Fighter, found: StateGraph) -> Loop {
+  var entries = Map<Node, Walls>()
+  for node in 0..@part.graph.size() {
+    @part.each_edge(found, node, (target, _, link) => {
+      original = @part.originals[target]
+      if link.way.hit() is not none { entries[original] = found.own_walls(original) }
+    })
+  }
+
+  lead_in = routes.fewest_inputs(fighter, found, Trip.from_starts(fighter, found, entries))
+    else panic("a defender who isn't hit recovers, so every cycle has a hit")
+  entry = Piece.of(found, lead_in.end)
+  back = Trip { sources: [entry], moves: @moves, goals: Map.of_pairs([(entry.node, entry.walls)]) }
+  lap = routes.fewest_inputs(fighter, found, back) else panic("every edge of a core is on a cycle")
+  Loop { moves: @moves.list(), script: lead_in.source.script(fighter, lead_in.steps + lap.steps) }
+}
