@@ -41,16 +41,6 @@ pub inline fn StateTable.number_of(edit self, state: Packed) -> u32 {
   u32(@states.size - 1)
 }
 
-// Starts fetching the slot that `number_of` will read.
-pub inline fn StateTable.prefetch_slot(self, state: Packed) {
-  @slots.prefetch(home(tag_of(state), @slot_bits))
-}
-
-// Once that slot has arrived, starts fetching the state that it points to.
-pub inline fn StateTable.prefetch_state(self, state: Packed) {
-  @states.prefetch(Int(@slots[home(tag_of(state), @slot_bits)] & number_mask) - 1)
-}
-
 fn StateTable.grow(edit self) {
   @slot_bits += 1
   var larger = List.filled(2 * @slots.size, empty)

@@ -1,7 +1,124 @@
+// The modules in this folder are a plain search, which steps and stores every state by itself. The
+// real one has to give just the same answers, ties included.
+//
+// This builds the graph of states in which the defender can't act.
+//
+// Most frames give the attacker no choice, so those are stepped and not stored. A node is a start,
+// the state just after a hit, or a state in which a move may be pressed. A run of frames that ends
+// with the defender free has no edge, so every path in the graph is inescapable.
 import random
-import ./graph { Node }
 import ../model
 import ../move_file
+import ../fight { Fight, Outcome }
+import ../fighter { Fighter, Length }
+import ./graph { Edge, Graph, Node }
+import ../move_set { MoveId }
+import ../replay { Input, Script }
+
+pub data Start { distance: Length, wall: Length? }
+
+// The first nodes are the starts, which no edge leads to. Each edge from one is an opening hit.
+pub data Exploration { graph: Graph, starts: List<Start>, frames_stepped: Int }
+
+type Explorer {
+  states: List<Fight> = [],
+  numbers: Map<Fight, Node> = Map(),
+  graph: Graph = Graph.new(),
+  frames_stepped: Int = 0,
+}
+
+pub fn explore(fighter: Fighter) -> Exploration {
+  starts = list_starts(fighter)
+
+  // A hit with no stun may end in a state that equals a start, and mustn't get its edges. So the
+  // starts are left out of `numbers`.
+  var explorer = Explorer {
+    states: starts.map(start => Fight.start(fighter, start.distance, start.wall)),
+  }
+
+  while explorer.states.get(explorer.graph.size()) is some(fight) {
+    if explorer.graph.size() < starts.size {
+      each_press(fighter, fight, move => explorer.open(fighter, fight, move))
+    } else if fight.is_helpless() {
+      each_press(fighter, fight, move => explorer.follow(fighter, fight, move))
+      explorer.follow(fighter, fight, none)
+    }
+
+    explorer.graph.end_node()
+  }
+
+  Exploration { graph: explorer.graph, starts, frames_stepped: explorer.frames_stepped }
+}
+
+fn Explorer.add_edge(edit self, outcome: Outcome, frames: Int, press: MoveId?) {
+  target = @numbers.get_or_insert(outcome.fight, u32(@states.size))
+  if target == @states.size { @states.push(outcome.fight) }
+  @graph.add_edge(Edge.new(target, frames, press, outcome.hit))
+}
+
+fn list_starts(fighter: Fighter) -> List<Start> {
+  var starts = List<Start>()
+  for distance in fighter.distances.first..=fighter.distances.last {
+    if fighter.walls is some(walls) {
+      for wall in walls.first..=walls.last { starts.push(Start { distance, wall }) }
+    } else {
+      starts.push(Start { distance, wall: none })
+    }
+  }
+
+  starts
+}
+
+fn each_press(fighter: Fighter, fight: Fight, visit: fn(MoveId)) {
+  if fight.attacker.move is none {
+    for move in 0..fighter.moves.size {
+      if fight.can_afford(fighter, move) { visit(move) }
+    }
+  } else if fight.interruptions(fighter) is some(allowed) {
+    allowed.each_move(move => if fight.can_afford(fighter, move) { visit(move) })
+  }
+}
+
+// Plays an opening move, against a defender who stands still, until it hits or ends.
+fn Explorer.open(edit self, fighter: Fighter, start: Fight, move: MoveId) {
+  var outcome = start.step(fighter, move), frames = 1
+  while outcome.hit is none and outcome.fight.attacker.move is not none {
+    outcome = outcome.fight.step(fighter, none)
+    frames += 1
+  }
+
+  @frames_stepped += frames
+  if outcome.hit is not none { @add_edge(outcome, frames, move) }
+}
+
+// Plays a press or a wait, and then goes on until a hit, a choice or the defender's escape.
+fn Explorer.follow(edit self, fighter: Fighter, from: Fight, press: MoveId?) {
+  var outcome = from.step(fighter, press), frames = 1
+  while outcome.hit is none
+      and outcome.fight.is_helpless()
+      and not has_choice(fighter, outcome.fight) {
+    outcome = outcome.fight.step(fighter, none)
+    frames += 1
+  }
+
+  @frames_stepped += frames
+  if outcome.hit is not none or outcome.fight.is_helpless() { @add_edge(outcome, frames, press) }
+}
+
+fn has_choice(fighter: Fighter, fight: Fight) -> Bool {
+  fight.attacker.move is none or fight.interruptions(fighter) is not none
+}
+
+// Returns the inputs that follow a path from a start.
+pub fn Start.script(self, path: [Edge]) -> Script {
+  var inputs = List<Input>(), frame = 1
+  for edge in path {
+    if edge.press() is some(move) { inputs.push(Input { move, frame }) }
+    frame += edge.frames
+  }
+
+  Script { distance: @distance, wall: @wall, inputs }
+}
 
 // Returns the move and the target of each hit that can come next in the graph, with a path to it.
 fn next_hits(graph: Graph, from: Node) -> Map<(Int, Node), List<Edge>> {
@@ -58,13 +175,7 @@ test "frames with no choice aren't stored" {
   expect found.frames_stepped == 51 + 50 + (2 + 1) + (1 + 1)
 }
 
-test "it stops at the limit on states" {
-  fighter = move_file.parse("wall 0..9\nmove jab\nreach 1\nstun 1")
-  expect explore(fighter, 20).graph.size() == 20
-  expect explore(fighter, each(9, 19)) fails TooManyStates { .. }
-}
-
-test "many batches give each node its own edges" {
+test "each of many nodes has its own edges" {
   fighter = move_file.parse("wall 0..4999\nmove a\nreach 1\nknockback 1\nstun 1")
   found = explore(fighter)
   for node, start in found.starts {
@@ -79,8 +190,4 @@ test "many batches give each node its own edges" {
   }
 
   expect found.graph.edges_from(5001) == [Edge.new(5001, 1, 0, 0)]
-}
-
-test "the table has room for the edges of the node that passes the limit" {
-  expect max_state_limit + move_set.max_moves + 1 <= state_table.max_size
 }

@@ -14,10 +14,10 @@ import ../replay { Script }
 // A node, and whether it's in the component where the last hit ended.
 type Place { node: u32, is_inside: Bool }
 
-inline fn Place.index(self) -> Int { 2 * Int(@node) + Int(@is_inside) }
+fn Place.index(self) -> Int { 2 * Int(@node) + Int(@is_inside) }
 
 // Returns none if the edge would complete a link of a loop.
-inline fn Place.follow(self, edge: Edge, components: Components) -> Place? {
+fn Place.follow(self, edge: Edge, components: Components) -> Place? {
   stays_inside = @is_inside and components.are_joined(@node, edge.target)
   is_hit = edge.hit() is not none
   if is_hit and stays_inside {
@@ -33,35 +33,22 @@ type Worth { score: Int, inputs: Int }
 const nothing = Worth { score: 0, inputs: 0 }
 const unknown = Worth { score: -1, inputs: 0 }
 
-inline fn Worth.plus(self, other: Worth) -> Worth {
+fn Worth.plus(self, other: Worth) -> Worth {
   Worth { score: @score + other.score, inputs: @inputs + other.inputs }
 }
 
-inline fn Worth.beats(self, other: Worth) -> Bool {
+fn Worth.beats(self, other: Worth) -> Bool {
   @score > other.score or (@score == other.score and @inputs < other.inputs)
 }
 
-inline fn worth_of(fighter: Fighter, edge: Edge) -> Worth {
+fn worth_of(fighter: Fighter, edge: Edge) -> Worth {
   Worth { score: fighter.score_of(edge.hit()), inputs: edge.input_count() }
 }
 
 // Returns the best that can follow each place, by its index.
 fn rate_places(fighter: Fighter, graph: Graph, components: Components) -> List<Worth> {
   var best = List.filled(2 * graph.size(), unknown)
-  order = components.order
-  for at, node in order {
-    // The order jumps about in memory, so each read is started a few nodes ahead of the next.
-    if order.get(at + 24) is some(later) { graph.prefetch_bounds(later) }
-    if order.get(at + 16) is some(later) { graph.prefetch_edges(later) }
-    if order.get(at + 8) is some(later) {
-      best.prefetch(2 * Int(later))
-      components.prefetch(later)
-      for edge in graph.edges_from(later) {
-        best.prefetch(2 * Int(edge.target))
-        components.prefetch(edge.target)
-      }
-    }
-
+  for node in components.order {
     for is_inside in [true, false] {
       rate(fighter, graph, components, Place { node, is_inside }, edit best)
     }

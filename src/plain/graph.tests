@@ -8,7 +8,7 @@ const no_move = max_moves
 // A run of frames, in eight bytes. A move may be pressed in the first, and one may hit in the last.
 pub type Edge { pub readonly target: Node, pub readonly frames: u16, press_code: u8, hit_code: u8 }
 
-pub inline fn Edge.new(target: Node, frames: Int, press: MoveId?, hit: MoveId?) -> Edge {
+pub fn Edge.new(target: Node, frames: Int, press: MoveId?, hit: MoveId?) -> Edge {
   Edge {
     target,
     frames: u16(frames),
@@ -17,15 +17,15 @@ pub inline fn Edge.new(target: Node, frames: Int, press: MoveId?, hit: MoveId?) 
   }
 }
 
-pub inline fn Edge.with_target(self, target: Node) -> Edge { Edge { ..self, target } }
+pub fn Edge.with_target(self, target: Node) -> Edge { Edge { ..self, target } }
 
-pub inline fn Edge.press(self) -> MoveId? { decode(@press_code) }
+pub fn Edge.press(self) -> MoveId? { decode(@press_code) }
 
-pub inline fn Edge.hit(self) -> MoveId? { decode(@hit_code) }
+pub fn Edge.hit(self) -> MoveId? { decode(@hit_code) }
 
-pub inline fn Edge.input_count(self) -> Int { Int(@press_code != no_move) }
+pub fn Edge.input_count(self) -> Int { Int(@press_code != no_move) }
 
-inline fn decode(code: u8) -> MoveId? {
+fn decode(code: u8) -> MoveId? {
   if code == no_move { none } else { Int(code) }
 }
 
@@ -36,20 +36,12 @@ pub fn Graph.new() -> Graph { Graph { bounds: [0], edges: [] } }
 
 pub fn Graph.size(self) -> Int { @bounds.size - 1 }
 
-pub inline fn Graph.edges_from(self, node: Int) -> [Edge] {
-  @edges[@bounds[node]..@bounds[node + 1]]
-}
-
-// Starts fetching where a node's edges are, which `edges_from` reads.
-pub inline fn Graph.prefetch_bounds(self, node: Int) { @bounds.prefetch(node) }
-
-// Once that has arrived, starts fetching the edges.
-pub inline fn Graph.prefetch_edges(self, node: Int) { @edges.prefetch(@bounds[node]) }
+pub fn Graph.edges_from(self, node: Int) -> [Edge] { @edges[@bounds[node]..@bounds[node + 1]] }
 
 // Nodes are written in order: each one's edges, and then `end_node`.
-pub inline fn Graph.add_edge(edit self, edge: Edge) { @edges.push(edge) }
+pub fn Graph.add_edge(edit self, edge: Edge) { @edges.push(edge) }
 
-pub inline fn Graph.end_node(edit self) { @bounds.push(@edges.size) }
+pub fn Graph.end_node(edit self) { @bounds.push(@edges.size) }
 
 test "an edge keeps what it's given" (target: Node, frames: u16, press: MoveId?, hit: MoveId?) {
   edge = Edge.new(target, frames, press, hit)
