@@ -5,8 +5,9 @@
 import parallel
 import ./fighter { Fighter }
 import ./poses { PoseId }
-import ./state_graph { StateGraph, StateLimit, TooManyStates }
-import ./states { start_count }
+import ./settled_zone { each_bit }
+import ./state_graph { StateGraph }
+import ./states { StateLimit, TooManyStates, start_count }
 import ./timings { Step, Timing, escaped }
 
 // A state is counted if it follows a hit or has a choice. The frames are those of all their steps.
@@ -16,7 +17,7 @@ const band_size = 64
 
 // It fails if the starts and the states come to more than `limit`.
 pub fn Census.of(fighter: Fighter, found: StateGraph, limit: StateLimit) -> Census {
-  timings = found.poses.links.timings
+  timings = found.links.timings
   var order = List.filled_by(timings.size(), timing => u32(timing))
   order.sort_by_int(timing => -timings.countdown(timing))
   band_count = (fighter.walls?.last else 0) / band_size + 1
@@ -39,7 +40,7 @@ type Cell { walls: u64, energy: u16, states_from_here: u32 }
 // it is, so it shares its cells with earlier rows, and has `spent` less energy than they say.
 type Row { first: Int, end: Int, spent: Int }
 
-type Source = nodes(PoseId) | row(Row)
+type Source = open(PoseId) | settled(PoseId) | row(Row)
 type Inflow { distance: u16, source: Source }
 
 // Every step between hits has to go to a timing that's later in `order`.
@@ -51,11 +52,14 @@ simd fn count_band(
   limit: Int,
 ) -> Total {
   var inflows = List.filled(order.size, List<Inflow>())
-  for id in 0..found.poses.size() {
-    pose = found.poses.get(u32(id))
-    if pose.is_open or first_wall == 0 {
-      inflows[pose.timing].push(Inflow { distance: pose.distance, source: :nodes(u32(id)) })
-    }
+  for id in 0..found.open.poses.size() {
+    pose = found.open.poses.get(u32(id))
+    inflows[pose.timing].push(Inflow { distance: pose.distance, source: :open(u32(id)) })
+  }
+
+  for id in 0..if first_wall == 0 { found.settled.poses.size() } else { 0 } {
+    pose = found.settled.poses.get(u32(id))
+    inflows[pose.timing].push(Inflow { distance: pose.distance, source: :settled(u32(id)) })
   }
 
   var total = Total {}, cells = List<Cell>(), union = Union.new(meter)
@@ -63,7 +67,7 @@ simd fn count_band(
     if total.states > limit { break }
     var arrived = inflows[timing].take()
     arrived.sort_by_int(inflow => Int(inflow.distance))
-    steps = found.poses.links.timings.steps_from(timing)
+    steps = found.links.timings.steps_from(timing)
     for group in arrived.chunks_by(inflow => inflow.distance) {
       row = if group is [only] and only.source is :row(passed_on) {
         passed_on
@@ -130,13 +134,13 @@ inline fn Union.add_source(
 ) {
   match source {
     :row(row) => for cell in cells[row.first..row.end] { @add(cell.energy - row.spent, cell.walls) }
-    :nodes(pose) => {
-      is_open = found.poses.get(pose).is_open
-      found.each_run(pose, run => {
-        walls = (if is_open { run.walls.open_part() } else { run.walls }).bits_from(first_wall)
-        if walls != 0 { @add(run.energy, walls) }
-      })
-    }
+    :open(pose) => found.open.each_run(pose, run => {
+      walls = run.walls.open_part().bits_from(first_wall)
+      if walls != 0 { @add(run.energy, walls) }
+    })
+    :settled(pose) => found.settled.each_block(pose, (_, block) => {
+      each_bit(block.energies, bit => @add(block.first_energy + bit, 1))
+    })
   }
 }
 

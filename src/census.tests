@@ -2,7 +2,7 @@ import ./links { default_link_limit }
 import ./model
 import ./move_file
 import ./plain/explore { explore }
-import ./state_graph { max_state_limit }
+import ./states { max_state_limit }
 
 fn expect_plain_counts(fighter: Fighter, link_limit: Int = default_link_limit) {
   plain = explore(fighter)

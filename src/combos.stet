@@ -2,11 +2,11 @@
 //
 // The scores say how much can follow each place, so a best-first search goes straight to the best
 // combos. It goes a step at a time, to give each input its frame.
-import ./cycles { Cycles }
+import ./cycles { Cycles, LoopId }
 import ./fighter { Fighter }
 import ./links { Link }
 import ./move_set { MoveId }
-import ./places { Place }
+import ./places { is_inside_after }
 import ./replay { Script }
 import ./scores { Scores }
 import ./state_graph { StateGraph }
@@ -15,9 +15,9 @@ import ./timings { Step }
 
 pub data Combo { script: Script, score: Int }
 
-// A state, which may be between nodes. It has the component where the last hit ended, for as long
-// as it's inside that.
-type Spot { state: State, component: u32? }
+// A state, which may be between nodes. For as long as it's inside the component where the last hit
+// ended, it has that one's loop id.
+type Spot { state: State, component: LoopId? }
 
 type Guide {
   fighter: read Fighter,
@@ -35,31 +35,31 @@ fn Guide.follow(self, from: Spot, step: Step) -> Spot? {
     return Spot { state, component }
   }
 
-  stays_inside = from.component is not none and @found.poses.links.from(state.timing).any(link => {
+  stays_inside = (from.component else 0) != 0 and @found.links.from(state.timing).any(link => {
     state.after(@fighter, link.way) is some(next) and from.is_joined_to(next, @component_of(next))
   })
 
   Spot { state, component: if stays_inside { from.component } else { none } }
 }
 
-inline fn Guide.component_of(self, state: State) -> u32 {
-  @cycles.components().of(@found.node_of(state))
-}
+inline fn Guide.component_of(self, state: State) -> u32 { @cycles.loop_id(@found.node_of(state)) }
 
 inline fn Spot.is_joined_to(self, state: State, component: u32) -> Bool {
-  @component == component and @state.wall == state.wall
+  component != 0 and @component == component and @state.wall == state.wall
 }
 
 // Visits each link that a finite combo may take, where it leads, and the most that it can score.
 inline fn Guide.each_link(self, from: Spot, visit: fn(Link, Spot, Int)) {
-  for link in @found.poses.links.from(from.state.timing) {
+  for link in @found.links.from(from.state.timing) {
     state = from.state.after(@fighter, link.way) else continue
     node = @found.node_of(state)
-    component = @cycles.components().of(node)
-    (is_hit, stays_inside) = (link.way.hit() is not none, from.is_joined_to(state, component))
-    if is_hit and stays_inside { continue }
-    is_inside = is_hit or stays_inside
-    rest = @scores.from(Place { node, is_inside }, state.wall)
+    component = @cycles.loop_id(node)
+    is_inside = is_inside_after(
+      true,
+      from.is_joined_to(state, component),
+      link.way.hit() is not none,
+    ) else continue
+    rest = @scores.from(@found, node, is_inside, state.wall)
     next = Spot { state, component: if is_inside { component } else { none } }
     visit(link, next, @fighter.score_of(link.way.hit()) + rest)
   }
@@ -149,7 +149,7 @@ fn Guide.start_paths(self) -> List<Path> {
   var paths = List<Path>()
   for index in reverse 0..start_count(@fighter) {
     state = State.start(@fighter, index)
-    score = @scores.from(Place { node: @found.node_of(state), is_inside: true }, state.wall)
+    score = @scores.from(@found, @found.node_of(state), true, state.wall)
     if score == 0 { continue }
     paths.push(Path {
       spot: Spot { state, component: none },
@@ -167,7 +167,7 @@ fn Guide.start_paths(self) -> List<Path> {
 // Returns up to `count` combos, best first. They differ in the moves that hit, each ends with a hit
 // that scores, and none is the beginning of a better one.
 pub fn best_combos(fighter: Fighter, found: StateGraph, cycles: Cycles, count: Int) -> List<Combo> {
-  scores = Scores.of(found, cycles)
+  scores = Scores.of(fighter, found, cycles)
   guide = Guide { fighter, found, cycles, scores }
   starts = guide.start_paths()
   var serial = starts.size, paths = Heap.of(starts, goes_first)
@@ -192,7 +192,7 @@ pub fn best_combos(fighter: Fighter, found: StateGraph, cycles: Cycles, count: I
     }
 
     // The wait is the last step, so going backward tries the earliest timing first.
-    for step_index, step in reverse found.poses.links.timings.steps_from(path.spot.state.timing) {
+    for step_index, step in reverse found.links.timings.steps_from(path.spot.state.timing) {
       spot = guide.follow(path.spot, step) else continue
       worth = Worth {
         score: path.worth.score + fighter.score_of(step.way.hit()),
@@ -221,7 +221,7 @@ fn Guide.last_script(self, visits: [Visit]) -> Script {
   var steps = List<Step>(), at = visits.size - 1
   while visits[at].trail is some(trail) {
     at = trail.before
-    steps.push(@found.poses.links.timings.steps_from(visits[at].state.timing)[trail.step_index])
+    steps.push(@found.links.timings.steps_from(visits[at].state.timing)[trail.step_index])
   }
 
   visits[at].state.script(@fighter, steps.reversed())

@@ -13,7 +13,7 @@ pub type Components {
   // Each component's nodes are together, and after all that they can reach in other components.
   pub readonly order: List<Node>,
 
-  // The nodes that can come back to themselves.
+  // The nodes that can come back to themselves, in the same order.
   pub readonly on_cycles: List<Node>,
 }
 
@@ -21,6 +21,14 @@ pub inline fn Components.are_joined(self, a: Int, b: Int) -> Bool { @ranks[a] ==
 
 // Returns a number for a node's component. Each is below those of the components that it can reach.
 pub inline fn Components.of(self, node: Int) -> u32 { @ranks[node] }
+
+// Returns each node's place in `on_cycles`, for those that are there.
+pub fn Components.number_cyclic_nodes(self) -> List<Node> {
+  if @on_cycles.is_empty() { return [] }
+  var numbers = List.filled(@ranks.size, u32(0))
+  for number, node in @on_cycles { numbers[node] = u32(number) }
+  numbers
+}
 
 const unvisited = 0
 

@@ -4,14 +4,10 @@ import ./move_file
 fn describe(text: Str) -> (Int, Bool) {
   found = StateGraph.new(move_file.parse(text))
   cycles = Cycles.of(found)
-  var count = 0
-  for node in 0..found.graph.size() {
-    found.each_edge(u32(node), (target, hop) => {
-      count += Int(cycles.has_edge(u32(node), target, hop))
-    })
-  }
-
-  (count, cycles.has_spiral())
+  (
+    cycles.parts(found).sum(part => part.graph.first_edge(part.graph.size())),
+    cycles.open.has_spiral(),
+  )
 }
 
 test "a cycle that doesn't push is one edge for all of its walls" {

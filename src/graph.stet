@@ -20,11 +20,3 @@ pub inline fn Graph.first_edge(self, node: Int) -> Int { @bounds[node] }
 pub inline fn Graph.add_edge(edit self, target: Node) { @targets.push(target) }
 
 pub inline fn Graph.end_node(edit self) { @bounds.push(@targets.size) }
-
-// Takes the targets to be nodes of a larger graph, and replaces each with its place in `kept`.
-pub fn Graph.renumber(edit self, kept: [Node], larger_size: Int) {
-  if kept.is_empty() { return }
-  var numbers = List.filled(larger_size, u32(0))
-  for number, node in kept { numbers[node] = u32(number) }
-  for edit target in @targets { target = numbers[target] }
-}

@@ -3,15 +3,16 @@
 // One broken move gives countless cycles, with other timings and other moves mixed in. What the
 // designer needs are the causes, so this finds one loop for each minimal set of moves that can
 // loop.
+import parallel
 import ./components { Components }
 import ./cycles { Cycles }
 import ./fighter { Fighter }
-import ./graph { Graph, Node }
-import ./links { Link }
+import ./graph { Graph }
 import ./move_set { MoveId, MoveSet }
+import ./parts { Part }
 import ./replay { Script }
 import ./routes { Piece, Trip }
-import ./state_graph { StateGraph }
+import ./state_graph { NodeId, StateGraph }
 import ./walls { Walls }
 
 // The script gets into the loop, and goes around it once.
@@ -22,7 +23,7 @@ pub data Loops { listed: List<Loop> = [], has_more: Bool = false }
 
 pub fn find_loops(fighter: Fighter, found: StateGraph, cycles: Cycles, count: Int) -> Loops {
   var loops = Loops {}, tried = Set<List<MoveId>>()
-  loops.collect(fighter, found, Core.of(found, cycles), count, edit tried)
+  loops.collect(fighter, found, Core.of(found, cycles.parts(found)), count, edit tried)
   loops.listed.sort_by(each_loop => (each_loop.moves.size, each_loop.script.inputs.size))
   loops
 }
@@ -57,88 +58,51 @@ fn Loops.collect(
   }
 }
 
-// A part of the graph, whose nodes are numbered anew. `originals` has each one's number in the
-// whole graph, and `link_indexes` has each edge's place among the links of its node's timing.
-type Part { graph: Graph = Graph.new(), originals: List<Node> = [], link_indexes: List<u16> = [] }
-
-inline fn Part.each_edge(self, found: StateGraph, node: Int, visit: fn(Node, u16, Link)) {
-  links = found.poses.links.from(found.timing_of(@originals[node]))
-  first = @graph.first_edge(node)
-  for index, target in @graph.targets_of(node) {
-    link_index = @link_indexes[first + index]
-    visit(target, link_index, links[link_index])
-  }
-}
-
-inline fn Part.add_edge(edit self, target: Node, link_index: u16) {
-  @graph.add_edge(target)
-  @link_indexes.push(link_index)
-}
-
-inline fn Part.end_node(edit self, original: Node) {
-  @graph.end_node()
-  @originals.push(original)
-}
-
 // The part of the graph that's on cycles which press only `moves`.
-type Core { part: Part = Part {}, moves: MoveSet = MoveSet.new() }
+type Core { parts: List<Part>, moves: MoveSet }
 
-fn Core.is_empty(self) -> Bool { @part.originals.is_empty() }
+fn Core.of(found: StateGraph, take parts: List<Part>) -> Core {
+  var core = Core {
+    parts: parts.into_filtered(part => part.originals.size > 0),
+    moves: MoveSet.new(),
+  }
+
+  for part in core.parts {
+    for node in 0..part.graph.size() {
+      part.each_edge(found, node, (_, link, _) => core.moves.add_all(link.moves))
+    }
+  }
+
+  core
+}
+
+fn Core.is_empty(self) -> Bool { @parts.is_empty() }
 
 fn Core.moves_without(self, banned: MoveId) -> List<MoveId> {
   @moves.list().filter(move => move != banned)
 }
 
-fn Core.of(found: StateGraph, cycles: Cycles) -> Core {
-  var core = Core {}
-  for node in cycles.components().on_cycles {
-    links = found.poses.links.from(found.timing_of(node))
-    found.each_edge(node, (target, hop) => {
-      if not cycles.has_edge(node, target, hop) { return }
-      core.part.add_edge(target, hop.link_index)
-      core.moves.add_all(links[hop.link_index].moves)
-    })
-
-    core.part.end_node(node)
-  }
-
-  core.part.graph.renumber(core.part.originals, found.graph.size())
-  core
-}
-
 fn Core.keeping(self, found: StateGraph, moves: [MoveId]) -> Core {
   allowed = MoveSet.of(moves)
-  var graph = Graph.new()
-  for node in 0..@part.graph.size() {
-    @part.each_edge(found, node, (target, _, link) => {
-      if allowed.has_all(link.moves) { graph.add_edge(target) }
-    })
+  Core.of(found, parallel.map(@parts, part => {
+    var graph = Graph.new()
+    for node in 0..part.graph.size() {
+      part.each_edge(found, node, (target, link, _) => {
+        if allowed.has_all(link.moves) { graph.add_edge(target) }
+      })
 
-    graph.end_node()
-  }
+      graph.end_node()
+    }
 
-  components = Components.new(graph)
-  var core = Core {}
-  kept = components.on_cycles
-  for node in kept {
-    @part.each_edge(found, node, (target, link_index, link) => {
-      if not (components.are_joined(node, target) and allowed.has_all(link.moves)) { return }
-      core.part.add_edge(target, link_index)
-      core.moves.add_all(link.moves)
-    })
-
-    core.part.end_node(@part.originals[node])
-  }
-
-  core.part.graph.renumber(kept, graph.size())
-  core
+    part.cycles_in(found, Components.new(graph), link => allowed.has_all(link.moves))
+  }))
 }
 
 // Drops each move that isn't needed, last first, so that every cycle that's left presses all of the
 // rest. If the first few moves can loop, that drops all the others, and it's quick to try.
 fn Core.minimal(self, found: StateGraph) -> Core {
   moves = @moves.list()
-  var core = Core {}, count = 1
+  var core = Core.of(found, []), count = 1
   while core.is_empty() {
     core = @keeping(found, moves.first_items(count))
     count *= 2
@@ -155,12 +119,14 @@ fn Core.minimal(self, found: StateGraph) -> Core {
 
 // Takes the shortest way to a hit on one of the cycles, and then the shortest way back to that hit.
 fn Core.pick_loop(self, fighter: Fighter, found: StateGraph) -> Loop {
-  var entries = Map<Node, Walls>()
-  for node in 0..@part.graph.size() {
-    @part.each_edge(found, node, (target, _, link) => {
-      original = @part.originals[target]
-      if link.way.hit() is not none { entries[original] = found.own_walls(original) }
-    })
+  var entries = Map<NodeId, Walls>()
+  for part in @parts {
+    for node in 0..part.graph.size() {
+      part.each_edge(found, node, (target, link, _) => {
+        original = part.originals[target]
+        if link.way.hit() is not none { entries[original] = found.own_walls(original) }
+      })
+    }
   }
 
   lead_in = routes.fewest_inputs(fighter, found, Trip.from_starts(fighter, found, entries))

@@ -7,7 +7,7 @@ import ./move_file
 import ./replay { Input, Script }
 import ./report
 import ./search { search }
-import ./state_graph { StateLimit, max_state_limit }
+import ./states { StateLimit, max_state_limit }
 
 // Finds a fighter's endless loops and strongest inescapable combos.
 type Command =

@@ -1,17 +1,18 @@
 // A pose is a timing at a distance. It decides which links a state can take, energy allowing.
 import ./fighter { Fighter }
 import ./grid { Grid, unnumbered }
-import ./links { Link, Links }
+import ./links { Links }
 import ./timings { Timing }
 
 pub type PoseId = u32
 
-// A pose is open if there's a wall and room before it. Otherwise it's settled, with no wall or in
-// the corner, and no hit can change that.
-pub data Pose { timing: Timing, distance: u16, is_open: Bool }
+pub data Pose { timing: Timing, distance: u16 }
 
-// A link from one pose. From an open pose it leads to another, as if the wall were out of reach,
-// and `push` is what it takes from the room before the wall.
+// Whether the defender has room before a wall, has none, or has no wall.
+pub type Ground = open | cornered | endless
+
+// A link from one pose. On open ground it leads on as if the wall were out of reach, and
+// `push` is what it takes from the room before the wall.
 pub data Hop {
   target: PoseId,
   cost: u16,
@@ -24,22 +25,15 @@ pub data Hop {
 
 type Entry { pose: Pose, first_hop: Int = 0, hop_count: u16 = 0, is_expanded: Bool = false }
 
-pub type Poses {
-  pub readonly links: Links,
-  ids: Grid,
-  entries: List<Entry> = [],
-  hops: List<Hop> = [],
-}
+pub type Poses { ground: Ground, ids: Grid, entries: List<Entry> = [], hops: List<Hop> = [] }
 
-pub fn Poses.new(fighter: Fighter, take links: Links) -> Poses {
+pub fn Poses.new(fighter: Fighter, ground: Ground) -> Poses {
   var farthest: Int = fighter.distances.last
   for move in fighter.moves {
     if move.strike is some(strike) { farthest = max(farthest, strike.reach + strike.knockback) }
   }
 
-  var ids = Grid.new(u16(farthest))
-  ids.grow_to(2 * links.timings.size())
-  Poses { links, ids }
+  Poses { ground, ids: Grid.new(u16(farthest)) }
 }
 
 pub fn Poses.size(self) -> Int { @entries.size }
@@ -47,9 +41,10 @@ pub fn Poses.size(self) -> Int { @entries.size }
 pub inline fn Poses.get(self, id: PoseId) -> Pose { @entries[id].pose }
 
 // The pose has to have an id.
-pub inline fn Poses.find(self, pose: Pose) -> PoseId { @ids.get(pose.row(), pose.distance) }
+pub inline fn Poses.find(self, pose: Pose) -> PoseId { @ids.get(pose.timing, pose.distance) }
 
 pub inline fn Poses.id_of(edit self, pose: Pose) -> PoseId {
+  @ids.grow_to(Int(pose.timing) + 1)
   id = @find(pose)
   if id != unnumbered { id } else { @add(pose) }
 }
@@ -57,11 +52,9 @@ pub inline fn Poses.id_of(edit self, pose: Pose) -> PoseId {
 fn Poses.add(edit self, pose: Pose) -> PoseId {
   id = u32(@entries.size)
   @entries.push(Entry { pose })
-  @ids.set(pose.row(), pose.distance, id)
+  @ids.set(pose.timing, pose.distance, id)
   id
 }
-
-inline fn Pose.row(self) -> u32 { 2 * @timing + u32(Int(@is_open)) }
 
 // The cheapest are first. There are none until `expand`.
 pub inline fn Poses.hops_from(self, id: PoseId) -> [Hop] {
@@ -69,21 +62,16 @@ pub inline fn Poses.hops_from(self, id: PoseId) -> [Hop] {
   @hops[entry.first_hop..entry.first_hop + entry.hop_count]
 }
 
-pub inline fn Poses.link_of(self, id: PoseId, hop: Hop) -> read Link {
-  @links.from(@entries[id].pose.timing)[hop.link_index]
+pub inline fn Poses.expand(edit self, fighter: Fighter, edit links: Links, id: PoseId) {
+  if not @entries[id].is_expanded { @add_hops(fighter, edit links, id) }
 }
 
-pub inline fn Poses.expand(edit self, fighter: Fighter, id: PoseId) {
-  if not @entries[id].is_expanded { @add_hops(fighter, id) }
-}
-
-fn Poses.add_hops(edit self, fighter: Fighter, id: PoseId) {
+fn Poses.add_hops(edit self, fighter: Fighter, edit links: Links, id: PoseId) {
   pose = @get(id)
-  @links.expand(fighter, pose.timing)
-  @ids.grow_to(2 * @links.timings.size())
+  links.expand(fighter, pose.timing)
   first_hop = @hops.size
-  for index in 0..@links.from(pose.timing).size {
-    way = @links.from(pose.timing)[index].way
+  for index, link in links.from(pose.timing) {
+    way = link.way
     if not way.begins_at(pose.distance) { continue }
     var distance = way.distance_after(pose.distance)
     var hop = Hop {
@@ -99,11 +87,11 @@ fn Poses.add_hops(edit self, fighter: Fighter, id: PoseId) {
     if way.hit() is some(move) and fighter.moves[move].strike is some(strike) {
       hop.gain = u16(strike.gain)
       hop.score = u16(strike.score)
-      if pose.is_open { hop.push = u16(strike.knockback) }
-      if pose.is_open or fighter.walls is none { distance += strike.knockback }
+      if @ground == :open { hop.push = u16(strike.knockback) }
+      if @ground != :cornered { distance += strike.knockback }
     }
 
-    hop.target = @id_of(Pose { timing: way.target, distance: u16(distance), is_open: pose.is_open })
+    hop.target = @id_of(Pose { timing: way.target, distance: u16(distance) })
     @hops.push(hop)
   }
 

@@ -6,12 +6,20 @@ import ./timings { opening }
 test "along a random walk, a pose's hops lead where its state's links do" (seed: u64) {
   var rng = random.new(seed)
   model.for_random_fighters(seed, fighter => {
-    var poses = Poses.new(fighter, Links.new(fighter))
-    wall = if fighter.walls is none { 0 } else { rng.choice([0, 1000]) else 0 }
+    ground: Ground = if fighter.walls is none {
+      :endless
+    } else if rng.chance(0.5) {
+      :open
+    } else {
+      :cornered
+    }
+
+    var poses = Poses.new(fighter, ground), links = Links.new(fighter)
+    wall = if ground == :open { 1000 } else { 0 }
     var state = State { ..State.start(fighter, 0), wall: u16(wall) }
-    var id = poses.id_of(Pose { timing: opening, distance: state.distance, is_open: wall > 0 })
+    var id = poses.id_of(Pose { timing: opening, distance: state.distance })
     for _ in 0..8 {
-      poses.expand(fighter, id)
+      poses.expand(fighter, edit links, id)
       hops = poses.hops_from(id).filter(hop => hop.cost <= state.energy)
       expect hops == poses.hops_from(id).first_items(hops.size)
 
@@ -22,9 +30,10 @@ test "along a random walk, a pose's hops lead where its state's links do" (seed:
         wall: state.wall - hop.push,
       })
 
-      expect next
-        == poses.links.from(state.timing).filter_map(link => state.after(fighter, link.way))
-      expect hops.all(hop => hop.score == fighter.score_of(poses.link_of(id, hop).way.hit()))
+      expect next == links.from(state.timing).filter_map(link => state.after(fighter, link.way))
+      expect hops.all(
+        hop => hop.score == fighter.score_of(links.from(state.timing)[hop.link_index].way.hit())
+      )
 
       if hops.is_empty() { break }
       choice = rng.below(hops.size)

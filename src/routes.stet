@@ -4,24 +4,27 @@
 // to. That could visit them all, so a search of whole runs of walls goes first, and marks the ones
 // that are on some shortest path. Leaving the rest out doesn't change the order of those.
 import ./fighter { Fighter }
-import ./graph { Node }
 import ./links { Link }
 import ./move_set { MoveSet }
-import ./state_graph { StateGraph }
+import ./state_graph { NodeId, StateGraph }
 import ./states { State, start_count }
 import ./timings { Step, Way }
 import ./walls { Walls }
 
 // Some of a node's own states.
-pub data Piece { node: Node, walls: Walls }
+pub data Piece { node: NodeId, walls: Walls }
 
 pub data Route { source: State, steps: List<Step>, end: State }
 
 // A route presses only `moves`, and ends with a hit that leads to one of the `goals`.
-pub data Trip { sources: List<Piece>, moves: MoveSet, goals: Map<Node, Walls> }
+pub data Trip { sources: List<Piece>, moves: MoveSet, goals: Map<NodeId, Walls> }
 
 // Returns a trip from all of the fighter's starts, with any moves.
-pub fn Trip.from_starts(fighter: Fighter, found: StateGraph, take goals: Map<Node, Walls>) -> Trip {
+pub fn Trip.from_starts(
+  fighter: Fighter,
+  found: StateGraph,
+  take goals: Map<NodeId, Walls>,
+) -> Trip {
   var sources = List<Piece>(), index = 0
   while index < start_count(fighter) {
     node = found.node_of(State.start(fighter, index))
@@ -47,7 +50,7 @@ inline fn Piece.each_next(
   most_inputs: Int,
   visit: fn(Link, Piece, Int),
 ) {
-  links = found.poses.links.from(found.timing_of(@node))
+  links = found.links_from(@node)
   found.each_edge(@node, (target, hop) => {
     link = links[hop.link_index]
     if link.inputs > most_inputs or not moves.has_all(link.moves) { return }
@@ -62,11 +65,7 @@ inline fn Piece.each_next(
     }
 
     for wall in Int(walls.low)..=min(Int(walls.high), 0) {
-      visit(
-        link,
-        Piece { node: found.corner_of(target, wall), walls: Walls.of(0, 0) },
-        wall + hop.push,
-      )
+      visit(link, Piece.of(found, found.state_at(target, wall)), wall + hop.push)
     }
   })
 }
@@ -83,7 +82,7 @@ inline fn Trip.goals_in(self, way: Way, piece: Piece) -> Walls {
 // Returns the pieces that each number of inputs gets to, up to the number that gets to a goal.
 fn spread(found: StateGraph, trip: Trip) -> List<List<Piece>>? {
   var levels = List<List<Piece>>(), pending: List<List<Piece>> = [trip.sources]
-  var reached = Reached { first_words: List.filled(found.graph.size(), 0) }
+  var reached = Reached { first_words: List.filled(found.id_count(), 0) }
   var fewest = Int.max_value()
   while levels.size < pending.size and levels.size <= fewest {
     level = levels.size
@@ -111,7 +110,7 @@ type Reached { first_words: List<u32>, words: List<u64> = [0] }
 
 // Returns the least part of a piece that has all of its new states.
 inline fn Reached.add(edit self, found: StateGraph, piece: Piece) -> Piece? {
-  all = found.runs[piece.node].walls
+  all = found.own_walls(piece.node)
   if @first_words[piece.node] == 0 {
     @first_words[piece.node] = u32(@words.size)
     @words.grow_by((all.high - all.low) / 64 + 1, 0)
@@ -131,14 +130,14 @@ inline fn Reached.add(edit self, found: StateGraph, piece: Piece) -> Piece? {
 }
 
 // For each number of inputs, the walls of each node that are on a shortest route, and any between.
-type Marks { levels: List<Map<Node, Walls>> }
+type Marks { levels: List<Map<NodeId, Walls>> }
 
 fn Marks.of(found: StateGraph, trip: Trip, take levels: List<List<Piece>>) -> Marks {
   var marks = Marks { levels: List.filled(levels.size, Map()) }
   while levels.pop() is some(unsorted) {
     level = levels.size
     for piece in unsorted.sorted_by(
-      each => found.poses.links.timings.waiting_rank(found.timing_of(each.node))
+      each => found.links.timings.waiting_rank(found.pose_of(each.node).timing)
     ) {
       var walls = Walls.empty()
       piece.each_next(found, trip.moves, marks.inputs_left(level), (link, next, offset) => {
@@ -170,7 +169,7 @@ fn Marks.is_useful(
   level: Int,
   state: State,
 ) -> Bool {
-  found.poses.links.from(state.timing).any(link => {
+  found.links.from(state.timing).any(link => {
     link.inputs <= @inputs_left(level)
       and trip.moves.has_all(link.moves)
       and state.after(fighter, link.way) is some(next)
@@ -204,7 +203,7 @@ fn follow_marks(fighter: Fighter, found: StateGraph, trip: Trip, marks: Marks) -
       var at = first
       while at < end {
         state = visits[at].state
-        for step_index, step in found.poses.links.timings.steps_from(state.timing) {
+        for step_index, step in found.links.timings.steps_from(state.timing) {
           if Int(step.press is not none) != inputs { continue }
           if step.press is some(move) and not trip.moves.has(move) { continue }
           next = state.after(fighter, step.way) else continue
@@ -234,7 +233,7 @@ fn trace_back(found: StateGraph, visits: [Visit], last: Visit) -> Route {
   var steps = List<Step>(), visit = last
   while visit.trail is some(trail) {
     visit = visits[trail.before]
-    steps.push(found.poses.links.timings.steps_from(visit.state.timing)[trail.step_index])
+    steps.push(found.links.timings.steps_from(visit.state.timing)[trail.step_index])
   }
 
   Route { source: visit.state, steps: steps.reversed(), end: last.state }

@@ -16,7 +16,7 @@ test "it takes the route that the plain search does, ties included" (seed: u64) 
       edges = explored.graph.edges_from(node)
       if edges.is_empty() { break }
       choice = rng.below(edges.size)
-      steps = found.poses.links.timings.steps_from(state.timing)
+      steps = found.links.timings.steps_from(state.timing)
       state = steps.filter_map(step => state.after(fighter, step.way))[choice]
       node = edges[choice].target
       if edges[choice].hit() is not none { goal = (node, state) }

@@ -1,4 +1,3 @@
-import ./fighter { Fighter }
 import ./links { default_link_limit }
 import ./model
 import ./move_file
@@ -10,10 +9,10 @@ import ./states { State, start_count }
 // Returns the scores, and the best from each start.
 fn score_starts(fighter: Fighter, link_limit: Int = default_link_limit) -> (Scores, List<Int>) {
   found = StateGraph.new(fighter, link_limit: link_limit)
-  scores = Scores.of(found, Cycles.of(found))
+  scores = Scores.of(fighter, found, Cycles.of(found))
   best = List.filled_by(start_count(fighter), index => {
     start = State.start(fighter, index)
-    scores.from(Place { node: found.node_of(start), is_inside: true }, start.wall)
+    scores.from(found, found.node_of(start), true, start.wall)
   })
 
   (scores, best)
@@ -41,11 +40,11 @@ test "rows may be longer than a block, and a spiral may push by more or less tha
 test "lanes are as wide as the scores need" {
   jab = "wall 1\nmove jab\nreach 1\nstun 1\ncost 1\n"
   expect score_starts(move_file.parse("meter 14\n{jab}score 4681"))
-    is (Scores { open: :short(_), .. }, [65_534])
+    is (Scores { width: :short(_) }, [65_534])
   expect score_starts(move_file.parse("meter 15\n{jab}score 4369"))
-    is (Scores { open: :medium(_), .. }, [65_535])
+    is (Scores { width: :medium(_) }, [65_535])
   expect score_starts(move_file.parse("meter 16\n{jab}score 4369"))
-    is (Scores { open: :medium(_), .. }, [69_904])
+    is (Scores { width: :medium(_) }, [69_904])
 }
 
 // Each shove refills the meter and costs a step of room, so there are 51 times 9,999 pats.
@@ -54,5 +53,5 @@ test "a score may pass 32 bits" {
   pat = "move pat\nreach 99\nstun 2\ncost 1\nscore 9999"
   shove = "move shove\nwindup 1\nreach 49\nknockback 1\nstun 1\ngain 9999"
   fighter = move_file.parse("meter 9999\nwall 99\n{pat}\n{shove}")
-  expect score_starts(fighter) is (Scores { open: :long(_), .. }, [5_098_980_051])
+  expect score_starts(fighter) is (Scores { width: :long(_) }, [5_098_980_051])
 }

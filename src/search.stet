@@ -4,7 +4,8 @@ import ./combos { Combo }
 import ./cycles { Cycles }
 import ./fighter { Fighter }
 import ./loops { Loops }
-import ./state_graph { StateGraph, StateLimit }
+import ./state_graph { StateGraph }
+import ./states { StateLimit }
 
 pub data Results { census: Census, loops: Loops, combos: List<Combo> }
 

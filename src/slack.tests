@@ -1,5 +1,5 @@
 import ./search { search }
-import ./state_graph { max_state_limit }
+import ./states { max_state_limit }
 import ./model
 import ./move_file
 import ./replay { Input, Script, run }

@@ -8,41 +8,46 @@ test "the nodes have just the states that links lead to, and the edges are the l
     var seen = Set.of(pending)
     while pending.pop() is some(state) {
       node = states.node_of(state)
-      walls = states.runs[node].walls
+      walls = states.own_walls(node)
       expect walls.low <= state.wall <= walls.high and states.state_at(node, state.wall) == state
 
-      links = states.poses.links.from(state.timing)
-      following = links.filter_map(link => state.after(fighter, link.way))
-      expect following.size == states.graph.targets_of(node).size
-      for index, target in states.graph.targets_of(node) {
-        wall = Int(state.wall) - states.poses.hops_from(states.runs[node].pose)[index].push
-        is_stopped = states.is_open(node) and wall <= 0
-        expect states.node_of(following[index])
-          == if is_stopped { states.corner_of(target, wall) } else { target }
-        if seen.add(following[index]) { pending.push(following[index]) }
+      following = states.links_from(node).filter_map(link => state.after(fighter, link.way))
+      var by_edges = List<State>()
+      states.each_edge(node, (target, hop) => {
+        wall = Int(state.wall) - hop.push
+        by_edges.push(states.state_at(target, wall))
+        if states.is_open(target) {
+          expect states.open.runs[target].walls.low <= wall <= states.open.runs[target].walls.high
+        }
+      })
+
+      expect by_edges == following
+
+      for next in following {
+        if seen.add(next) { pending.push(next) }
       }
     }
 
-    var listed = 0
-    for pose in 0..states.poses.size() {
-      states.each_run(u32(pose), run => {
-        walls = if states.poses.get(run.pose).is_open { run.walls.open_part() } else { run.walls }
-        listed += max(Int(walls.high) - walls.low + 1, 0)
+    var open_count = 0
+    for pose in 0..states.open.poses.size() {
+      states.open.each_run(u32(pose), run => {
+        open_count += max(run.walls.high - run.walls.open_part().low + 1, 0)
       })
     }
 
-    expect listed == seen.size
+    expect open_count == states.open.state_count
+    expect open_count + states.settled.blocks.sum(block => block.energies.count_ones()) == seen.size
   })
 }
 
 test "a range of walls takes no more nodes than one wall" {
   jab = "move jab\nreach 4\nstun 1\nknockback 2"
-  expect StateGraph.new(move_file.parse("wall 100\n{jab}")).runs.size == 4
-  expect StateGraph.new(move_file.parse("wall 100..9999\n{jab}")).runs.size == 4
+  expect StateGraph.new(move_file.parse("wall 100\n{jab}")).open.runs.size == 4
+  expect StateGraph.new(move_file.parse("wall 100..9999\n{jab}")).open.runs.size == 4
 }
 
 test "it stops at the limit on states" {
   fighter = move_file.parse("wall 0..9\nmove jab\nreach 1\nstun 1")
-  expect StateGraph.new(fighter, 20).runs.size == 4
+  expect StateGraph.new(fighter, 20).open.state_count == 18
   expect StateGraph.new(fighter, each(9, 17, 19)) fails TooManyStates { .. }
 }

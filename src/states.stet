@@ -6,6 +6,11 @@ import ./timings { Step, Timing, Way, escaped, opening }
 // `wall` is also 0 if the fighter has none.
 pub data State { timing: Timing, distance: u16, energy: u16, wall: u16 }
 
+pub const max_state_limit = 2_000_000_000
+pub type StateLimit = Int where 1 <= it <= max_state_limit
+
+pub data TooManyStates { limit: StateLimit }
+
 pub fn start_count(fighter: Fighter) -> Int {
   fighter.distances.size() * (fighter.walls?.size() else 1)
 }

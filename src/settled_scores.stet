@@ -1,0 +1,113 @@
+// The most that a finite combo can still score from each place in the settled zone.
+//
+// There's a lane for each slot, so a hop is a few vector instructions for a whole block of
+// energies. Only the edges within a knot are taken one at a time.
+import ./cycles { Knot, SettledCycles }
+import ./lanes { Lane, has_full_lane }
+import ./places { each_place, is_inside_after }
+import ./poses { PoseId }
+import ./settled_zone { Block, Slot, block_size }
+import ./state_graph { StateGraph }
+import ./fighter { Fighter }
+
+// The inside places come first, and then, if there are junctions, the outside ones. A block can be
+// read from around any slot, as there's one more at each end.
+pub type SettledScores<T> { lanes: List<T>, slot_count: Int }
+
+pub inline fn SettledScores.at<T: Lane>(self, slot: Slot, is_inside: Bool) -> T {
+  @lanes[@lane_of(slot, is_inside)]
+}
+
+inline fn SettledScores.lane_of(self, slot: Slot, is_inside: Bool) -> Int {
+  block_size + slot + if is_inside { 0 } else { @slot_count }
+}
+
+// Returns none if a score doesn't fit.
+pub simd fn SettledScores.of<T: Lane>(
+  fighter: Fighter,
+  found: StateGraph,
+  cycles: SettledCycles,
+) -> SettledScores<T>? {
+  slot_count = found.settled.slot_count()
+  lane_count = slot_count * (1 + Int(found.links.has_junctions)) + 2 * block_size
+  var scores = SettledScores { lanes: List.filled(lane_count, T.of_score(0)), slot_count }
+  var knots = cycles.knots[..]
+  groups = cycles.pose_groups
+  for poses in groups.order.chunks_by(pose => groups.of(pose)) {
+    for pose in poses { scores.add_pose(found, cycles, pose) }
+    if knots.first() is some(knot)
+        and found.settled.pose_at(found.slot_of(knot.part.originals[0])) == poses[0] {
+      scores.add_knot(fighter, found, knot)
+      knots = knots[1..]
+    }
+  }
+
+  if has_full_lane(scores.lanes) { none } else { scores }
+}
+
+// Scores the hops that leave a pose's group.
+inline fn SettledScores.add_pose<T: Lane>(
+  edit self,
+  found: StateGraph,
+  cycles: SettledCycles,
+  pose: PoseId,
+) {
+  zone = found.settled
+  zone.each_block(pose, (slot, block) => {
+    var best = [T.of_score(0); block_size]
+    for hop in zone.poses.hops_from(pose) {
+      able = block.energies_from(hop.cost)
+      if able == 0 { break }
+      if cycles.pose_groups.are_joined(pose, hop.target) { continue }
+
+      // The lanes that can't come about get scores that mean nothing, and nothing reads them.
+      (first, last) = (able.trailing_zeros(), able.bit_width() - 1)
+      (least, most) = (
+        hop.energy_after(block.first_energy + u16(first), zone.meter),
+        hop.energy_after(block.first_energy + u16(last), zone.meter),
+      )
+
+      start = @lane_of(zone.slot_of(hop.target, least), hop.is_hit) - first
+      (rest, top) =
+        (@lanes[start..start + block_size], @at(zone.slot_of(hop.target, most), hop.is_hit))
+      (low, high, score) = (u16(first), u16(first) + (most - least), T.of_score(hop.score))
+      for k in 0..block_size {
+        lane = rest[k]
+        total = (if u16(k) < high { lane } else { top }).plus(score)
+        best[k] = if u16(k) >= low { max(best[k], total) } else { best[k] }
+      }
+    }
+
+    @lanes[@lane_of(slot, true)..][..block_size].copy_from(best)
+    if found.links.is_junction(zone.poses.get(pose).timing) {
+      @lanes[@lane_of(slot, false)..][..block_size].copy_from(best)
+    }
+  })
+}
+
+// Scores the edges within a knot, after those that leave it.
+fn SettledScores.add_knot<T: Lane>(edit self, fighter: Fighter, found: StateGraph, knot: Knot) {
+  (part, components) = (knot.part, knot.components)
+  each_place(
+    found.links,
+    components,
+    components.order,
+    node => found.pose_of(part.originals[node]).timing,
+    (node, is_inside) => {
+      own = @lane_of(found.slot_of(part.originals[node]), is_inside)
+      var best = @lanes[own]
+      part.each_edge(found, node, (target, link, _) => {
+        hit = link.way.hit()
+        ends_inside = is_inside_after(
+          is_inside,
+          components.are_joined(node, target),
+          hit is not none,
+        ) else return
+        rest = @at(found.slot_of(part.originals[target]), ends_inside)
+        best = max(best, rest.plus(T.of_score(u16(fighter.score_of(hit)))))
+      })
+
+      @lanes[own] = best
+    },
+  )
+}

@@ -1,0 +1,209 @@
+// The states in which no hit can move the wall, as the defender is in the corner or there is none.
+//
+// States that differ only in energy take the same links, as far as they can pay. So a pose's
+// energies are kept as bits, in blocks of 64, and a hop shifts a whole block at once.
+import ./fighter { Fighter }
+import ./grid { Grid, unnumbered }
+import ./links { Links }
+import ./open_zone { OpenZone }
+import ./poses { Hop, Pose, PoseId, Poses }
+import ./states { StateLimit, TooManyStates }
+import ./timings { opening }
+
+pub const block_size = 64
+
+// Bit n of `energies` is set if the pose can come about with `first_energy + n`.
+pub data Block { pose: PoseId, first_energy: u16, energies: u64 }
+
+// A state's slot is the place of its bit, counting through all of the blocks.
+pub type Slot = Int
+
+pub type SettledZone {
+  pub readonly poses: Poses,
+  pub readonly meter: u16,
+
+  // They're in order of pose, and then of energy. Pose n's begin at first_blocks[n].
+  pub readonly blocks: List<Block>,
+  first_blocks: List<u32>,
+  block_ids: Grid,
+}
+
+// It fails if the two zones have more than `limit` states.
+pub fn SettledZone.new(
+  fighter: Fighter,
+  edit links: Links,
+  open: OpenZone,
+  limit: StateLimit,
+) -> SettledZone {
+  var poses = Poses.new(fighter, if fighter.walls is none { :endless } else { :cornered })
+  var flood = Flood {
+    ids: Grid.new(u16(fighter.meter / block_size)),
+    state_count: open.state_count,
+    limit,
+  }
+
+  if (fighter.walls?.first else 0) == 0 {
+    for distance in fighter.distances.first..=fighter.distances.last {
+      pose = poses.id_of(Pose { timing: opening, distance: u16(distance) })
+      flood.ids.grow_to(poses.size())
+      flood.add_energy(pose, fighter.energy)
+    }
+  }
+
+  flood.add_arrivals(edit poses, open)
+  flood.spread(fighter, edit links, edit poses)
+
+  var blocks = List<Block>(), first_blocks: List<u32> = [0]
+  for pose in 0..poses.size() {
+    flood.ids.each_in_row(u32(pose), (_, id) => blocks.push(flood.blocks[id]))
+    first_blocks.push(u32(blocks.size))
+  }
+
+  var block_ids = take flood.ids
+  for id, block in blocks {
+    block_ids.set(block.pose, block.first_energy / block_size, u32(id))
+  }
+
+  SettledZone { poses, meter: u16(fighter.meter), blocks, first_blocks, block_ids }
+}
+
+pub fn SettledZone.slot_count(self) -> Int { @blocks.size * block_size }
+
+// The state has to be one that can come about.
+pub inline fn SettledZone.slot_of(self, pose: PoseId, energy: u16) -> Slot {
+  Int(@block_ids.get(pose, energy / block_size)) * block_size + energy % block_size
+}
+
+pub inline fn SettledZone.pose_at(self, slot: Slot) -> PoseId { @blocks[slot / block_size].pose }
+
+pub inline fn SettledZone.energy_at(self, slot: Slot) -> u16 {
+  @blocks[slot / block_size].first_energy + u16(slot % block_size)
+}
+
+// Visits the first slot of each of a pose's blocks, and the block.
+pub inline fn SettledZone.each_block(self, pose: PoseId, visit: fn(Slot, Block)) {
+  for id in Int(@first_blocks[pose])..Int(@first_blocks[Int(pose) + 1]) {
+    visit(id * block_size, @blocks[id])
+  }
+}
+
+// Returns the bits of the energies that are at least `least`.
+pub inline fn Block.energies_from(self, least: Int) -> u64 {
+  skipped = max(least - @first_energy, 0)
+  if skipped >= block_size { 0 } else { (@energies >> skipped) << skipped }
+}
+
+pub inline fn each_bit(bits: u64, visit: fn(Int)) {
+  var remaining = bits
+  while remaining != 0 {
+    visit(remaining.trailing_zeros())
+    remaining &= remaining - 1
+  }
+}
+
+// `fresh` has each block's energies whose hops are still to be followed, and `queue` those blocks.
+type Flood {
+  ids: Grid,
+  blocks: List<Block> = [],
+  fresh: List<u64> = [],
+  queue: Deque<u32> = Deque(),
+  state_count: Int,
+  limit: StateLimit,
+}
+
+inline fn Flood.add(edit self, pose: PoseId, block_index: Int, energies: u64) {
+  if energies == 0 { return }
+  var id = @ids.get(pose, u16(block_index))
+  if id == unnumbered {
+    id = u32(@blocks.size)
+    @ids.set(pose, u16(block_index), id)
+    @blocks.push(Block { pose, first_energy: u16(block_index * block_size), energies: 0 })
+    @fresh.push(0)
+  }
+
+  new = energies & ~@blocks[id].energies
+  if new == 0 { return }
+  @blocks[id].energies |= new
+  if @fresh[id] == 0 { @queue.push_back(id) }
+  @fresh[id] |= new
+  @state_count += new.count_ones()
+}
+
+inline fn Flood.check_limit(self) {
+  if @state_count > @limit { fail TooManyStates { limit: @limit } }
+}
+
+inline fn Flood.add_energy(edit self, pose: PoseId, energy: Int) {
+  @add(pose, energy / block_size, u64(1) << (energy % block_size))
+}
+
+// Adds the states that the open zone's walls of 0 and below stand for.
+simd fn Flood.add_arrivals(edit self, edit poses: Poses, open: OpenZone) {
+  var arrivals = Arrivals {}
+  for id in 0..open.poses.size() {
+    @check_limit()
+    pose = open.poses.get(u32(id))
+    open.each_run(u32(id), run => {
+      if run.walls.low > 0 { return }
+      if run.energy / block_size != arrivals.block_index {
+        @take_arrivals(edit poses, pose, edit arrivals)
+      }
+
+      arrivals.add(run.energy, max(-Int(run.walls.high), 0), 1 - Int(run.walls.low))
+    })
+
+    @take_arrivals(edit poses, pose, edit arrivals)
+  }
+}
+
+// One block of an open pose's energies, by how far short of its distance the defender is stopped.
+// An energy's bit is in `changes` where each of its runs begins, and just past where it ends.
+type Arrivals { block_index: Int = 0, changes: List<u64> = [], first: Int = Int.max_value() }
+
+inline fn Arrivals.add(edit self, energy: Int, first: Int, end: Int) {
+  @block_index = energy / block_size
+  @first = min(@first, first)
+  @changes.grow_to(end + 1, 0)
+  @changes[first] ^= u64(1) << (energy % block_size)
+  @changes[end] ^= u64(1) << (energy % block_size)
+}
+
+fn Flood.take_arrivals(edit self, edit poses: Poses, pose: Pose, edit arrivals: Arrivals) {
+  var energies: u64 = 0
+  for short in arrivals.first..arrivals.changes.size {
+    energies ^= arrivals.changes[short]
+    if energies == 0 { continue }
+    id = poses.id_of(Pose { ..pose, distance: u16(pose.distance - short) })
+    @ids.grow_to(poses.size())
+    @add(id, arrivals.block_index, energies)
+  }
+
+  arrivals.changes.clear()
+  arrivals.first = Int.max_value()
+}
+
+simd fn Flood.spread(edit self, fighter: Fighter, edit links: Links, edit poses: Poses) {
+  while @queue.pop_front() is some(id) {
+    @check_limit()
+    block = Block { ..@blocks[id], energies: replace(edit @fresh[id], 0) }
+    poses.expand(fighter, edit links, block.pose)
+    @ids.grow_to(poses.size())
+    for hop in poses.hops_from(block.pose) {
+      able = block.energies_from(hop.cost)
+      if able == 0 { break }
+      @follow(Block { ..block, energies: able }, hop, fighter.meter)
+    }
+  }
+}
+
+// All of the block's energies have to pay for the hop.
+inline fn Flood.follow(edit self, block: Block, hop: Hop, meter: Int) {
+  change = Int(hop.gain) - hop.cost
+  filling = block.energies_from(meter - change)
+  if filling != 0 { @add_energy(hop.target, meter) }
+
+  (rest, first) = (block.energies & ~filling, block.first_energy + change)
+  (index, shift) = (first >> 6, first & 63)
+  @add(hop.target, index, rest <<% shift)
+  @add(hop.target, index + 1, (rest >> 1) >> (63 - shift))
+}
