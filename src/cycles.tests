@@ -6,7 +6,7 @@ fn describe(text: Str) -> (Int, Bool) {
   cycles = Cycles.of(found)
   (
     cycles.parts(found).sum(part => part.graph.first_edge(part.graph.size())),
-    cycles.open.has_spiral(),
+    found.open_cycles.has_spiral(),
   )
 }
 

@@ -3,9 +3,9 @@
 // A place's scores are a row of lanes, one for each wall, so an edge is a few vector instructions.
 // A wall that's out of reach makes no difference, so a row leaves out its last lanes where they're
 // all the same.
-import ./cycles { OpenCycles }
 import ./graph { Node }
 import ./lanes { Lane, has_full_lane }
+import ./open_cycles { OpenCycles }
 import ./places { each_place, is_inside_after }
 import ./poses { Pose }
 import ./settled_scores { SettledScores }

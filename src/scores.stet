@@ -37,7 +37,7 @@ pub inline fn Scores.from(
 
 fn Zones.of<T: Lane>(fighter: Fighter, found: StateGraph, cycles: Cycles) -> Zones<T>? {
   settled = try SettledScores<T>.of(fighter, found, cycles.settled)
-  Zones { open: try OpenScores<T>.of(found, cycles.open, settled), settled }
+  Zones { open: try OpenScores<T>.of(found, found.open_cycles, settled), settled }
 }
 
 inline fn Zones.from<T: Lane>(

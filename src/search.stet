@@ -1,4 +1,5 @@
 // The whole search, from a fighter to all that's reported.
+import parallel
 import ./census { Census }
 import ./combos { Combo }
 import ./cycles { Cycles }
@@ -12,11 +13,20 @@ pub data Results { census: Census, loops: Loops, combos: List<Combo> }
 // Finds up to `count` loops and as many combos. It fails if there are more than `limit` states.
 pub fn search(fighter: Fighter, count: Int, limit: StateLimit) -> Results {
   found = StateGraph.new(fighter, limit)
-  census = Census.of(fighter, found, limit)
+  ((found_loops, found_combos), census) = parallel.both_complete(
+    () => find_all(fighter, found, count),
+    () => Census.of(fighter, found, limit),
+  )
+
+  Results { census, loops: found_loops, combos: found_combos }
+}
+
+fn find_all(fighter: Fighter, found: StateGraph, count: Int) -> (Loops, List<Combo>) {
   cycles = Cycles.of(found)
-  Results {
-    census,
-    loops: loops.find_loops(fighter, found, cycles, count),
-    combos: combos.best_combos(fighter, found, cycles, count),
-  }
+  (found_combos, found_loops) = parallel.both_complete(
+    () => combos.best_combos(fighter, found, cycles, count),
+    () => loops.find_loops(fighter, found, cycles, count),
+  )
+
+  (found_loops, found_combos)
 }

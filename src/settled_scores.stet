@@ -2,13 +2,13 @@
 //
 // There's a lane for each slot, so a hop is a few vector instructions for a whole block of
 // energies. Only the edges within a knot are taken one at a time.
-import ./cycles { Knot, SettledCycles }
+import ./fighter { Fighter }
+import ./knots { Knot, SettledCycles }
 import ./lanes { Lane, has_full_lane }
 import ./places { each_place, is_inside_after }
 import ./poses { PoseId }
 import ./settled_zone { Block, Slot, block_size }
 import ./state_graph { StateGraph }
-import ./fighter { Fighter }
 
 // The inside places come first, and then, if there are junctions, the outside ones. A block can be
 // read from around any slot, as there's one more at each end.

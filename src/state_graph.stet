@@ -3,8 +3,10 @@
 // Its edges are links, so it has just the starts, the states after a hit, and junctions. A link
 // that ends with the defender free has no edge, so every path in the graph is inescapable. A path
 // may go from the open zone to the settled one, and never comes back.
+import parallel
 import ./fighter { Fighter }
 import ./links { Link, Links, default_link_limit }
+import ./open_cycles { OpenCycles }
 import ./open_zone { OpenZone }
 import ./poses { Hop, Pose }
 import ./settled_zone { SettledZone, Slot }
@@ -17,6 +19,7 @@ pub type NodeId = Int
 pub type StateGraph {
   pub readonly links: Links,
   pub readonly open: OpenZone,
+  pub readonly open_cycles: OpenCycles,
   pub readonly settled: SettledZone,
 }
 
@@ -29,8 +32,12 @@ pub fn StateGraph.new(
   if start_count(fighter) > limit { fail TooManyStates { limit } }
   var links = Links.new(fighter, link_limit)
   open = OpenZone.new(fighter, edit links, limit)
-  settled = SettledZone.new(fighter, edit links, open, limit)
-  StateGraph { links, open, settled }
+  (settled, open_cycles) = parallel.both_complete(
+    () => SettledZone.new(fighter, edit links, open, limit),
+    () => OpenCycles.of(open),
+  )
+
+  StateGraph { links, open, open_cycles, settled }
 }
 
 // Returns a number above every node's id.
