@@ -3,9 +3,9 @@
 // Nothing but a hit moves the wall. So between hits, 64 walls are the bits of a word that goes from
 // state to state unchanged, and each such band of walls is counted by itself.
 import parallel
+import ./bits { each_bit }
 import ./fighter { Fighter }
 import ./poses { PoseId }
-import ./settled_zone { each_bit }
 import ./state_graph { StateGraph }
 import ./states { StateLimit, TooManyStates, start_count }
 import ./timings { Step, Timing, escaped }

@@ -18,7 +18,7 @@ pub data Combo { script: Script, score: Int }
 
 // Numbers each sequence of moves that hit, so that all of its timings count as one combo.
 type Sequences {
-  longer: Map<(Int, MoveId), Int> = Map(),
+  longer: Map<(u32, MoveId), u32> = Map(),
 
   // A sequence is spent once it's listed, or is known to be only the beginning of a better one.
   is_spent: List<Bool> = [false],
@@ -26,36 +26,42 @@ type Sequences {
 
 const empty_sequence = 0
 
-fn Sequences.extend(edit self, sequence: Int, move: MoveId) -> Int {
-  @is_spent[sequence] = true
-  id = @longer.get_or_insert((sequence, move), @is_spent.size)
+fn Sequences.extend(edit self, sequence: u32, move: MoveId) -> u32 {
+  id = @longer.get_or_insert((sequence, move), u32(@is_spent.size))
   if id == @is_spent.size { @is_spent.push(false) }
   id
 }
 
-// A way to a spot, which is a start or goes on from an earlier path by one of its steps.
-type Path { spot: SpotId, sequence: Int, inputs: Int, before: Int?, step_index: u16 }
+// One way on: an exit from the path that was taken as number `path`, counting from 1. With a path
+// of 0, it's a start.
+type Choice { path: u32, index: u32 }
 
-// What a path will be worth if it goes on in the best way. Few paths score enough for their inputs
-// to matter, so until `is_exact`, those leave out the inputs that are still to come.
-type Bound { score: Int, inputs: Int, path: Int, is_exact: Bool }
+// A choice that was taken, where it leads, and the hits and inputs on the way.
+type Path { choice: Choice, spot: SpotId, sequence: u32, inputs: u32 }
 
-// A higher score is better, and then fewer inputs, which keeps out those that do nothing. Of equal
-// paths the newest goes first, so that one is finished before its many ties are begun.
+// What a choice will be worth if it goes on in the best way. Few score enough for their inputs to
+// matter, so until `is_exact`, those leave out the inputs that are still to come.
+type Bound { score: Int, inputs: u32, choice: Choice, is_exact: Bool }
+
+// A higher score is better, and then fewer inputs, which keeps out those that do nothing. Then the
+// newest path goes first, so that one is finished before its many ties are begun. Its wait is its
+// last exit, so the earliest timing is tried first.
 inline fn goes_first(a: Bound, b: Bound) -> Bool {
   if a.score != b.score { return a.score > b.score }
-  if a.inputs != b.inputs { a.inputs < b.inputs } else { a.path > b.path }
+  if a.inputs != b.inputs { return a.inputs < b.inputs }
+  if a.choice.path != b.choice.path { return a.choice.path > b.choice.path }
+  a.choice.index < b.choice.index
 }
 
 type Search {
   spots: Spots = Spots.new(),
   sequences: Sequences = Sequences {},
   paths: List<Path> = [],
-  seen: StateTable = StateTable.new(),  // the sequence and the spot of each path that was taken
+  seen: StateTable = StateTable.new(),  // the sequence and the spot of each path
 
-  // The paths that are as good as the last that was taken go first, and needn't be in the heap.
+  // The choices that are as good as the last that was taken go first, and needn't be in the heap.
   ties: List<Bound> = [],
-  others: Heap<Bound> = Heap(),
+  others: Heap<Bound>,
 }
 
 // Returns up to `count` combos, best first. They differ in the moves that hit, each ends with a hit
@@ -63,12 +69,11 @@ type Search {
 pub fn best_combos(fighter: Fighter, found: StateGraph, cycles: Cycles, count: Int) -> List<Combo> {
   scores = Scores.of(fighter, found, cycles)
   guide = Guide { fighter, found, cycles, scores }
-  var search = Search {}, combos = List<Combo>()
-  search.add_starts(guide)
+  var search = Search { others: Heap.of(start_bounds(guide), goes_first) }, combos = List<Combo>()
   while combos.size < count and search.take_best(guide) is some(bound) {
-    path = search.paths[bound.path]
+    path = search.paths[search.paths.size - 1]
     if search.spots.score(path.spot) > 0 {
-      search.extend(guide, bound)
+      search.add_choices(path, bound)
     } else if not replace(edit search.sequences.is_spent[path.sequence], true) {
       combos.push(Combo { script: search.script(guide, path), score: bound.score })
     }
@@ -77,30 +82,30 @@ pub fn best_combos(fighter: Fighter, found: StateGraph, cycles: Cycles, count: I
   combos
 }
 
-fn Search.add_starts(edit self, guide: Guide) {
+fn start_bounds(guide: Guide) -> List<Bound> {
   var bounds = List<Bound>()
-  for index in reverse 0..start_count(guide.fighter) {
-    spot = @spots.add_start(guide, State.start(guide.fighter, index))
-    if @spots.score(spot) == 0 { continue }
-    bounds.push(Bound { score: @spots.score(spot), inputs: 0, path: @paths.size, is_exact: false })
-    @paths.push(Path { spot, sequence: empty_sequence, inputs: 0, before: none, step_index: 0 })
+  for index in 0..start_count(guide.fighter) {
+    score = guide.start_score(State.start(guide.fighter, index))
+    choice = Choice { path: 0, index: u32(index) }
+    if score > 0 {
+      bounds.push(Bound { score, inputs: 0, choice, is_exact: false })
+    }
   }
 
-  @others = Heap.of(bounds, goes_first)
+  bounds
 }
 
-// Passes over a path if another has come to its spot by the same hits.
+// Adds the best choice to the paths. It passes over one if a path has come to the same spot by the
+// same hits.
 inline fn Search.take_best(edit self, guide: Guide) -> Bound? {
   while (@ties.pop() else @others.pop(goes_first)) is some(bound) {
-    path = @paths[bound.path]
+    path = @follow(guide, bound.choice)
     if not bound.is_exact {
-      @spots.work_out_inputs(guide, path.spot)
-      @others.push(@bound_of(bound.path, bound.score), goes_first)
-      continue
-    }
-
-    seen_count = @seen.states.size
-    if @seen.number_of(Packed { attacker: u64(path.sequence), defender: path.spot }) == seen_count {
+      inputs = path.inputs + @spots.work_out_inputs(guide, path.spot)
+      @others.push(Bound { ..bound, inputs, is_exact: true }, goes_first)
+    } else if @seen.number_of(Packed { attacker: path.sequence, defender: path.spot })
+        == @paths.size {
+      @paths.push(path)
       return bound
     }
   }
@@ -108,39 +113,37 @@ inline fn Search.take_best(edit self, guide: Guide) -> Bound? {
   none
 }
 
-inline fn Search.bound_of(self, index: Int, score: Int) -> Bound {
-  rest = @spots.known_inputs(@paths[index].spot)
-  Bound {
-    score,
-    inputs: @paths[index].inputs + (rest else 0),
-    path: index,
-    is_exact: rest is not none,
+inline fn Search.follow(edit self, guide: Guide, choice: Choice) -> Path {
+  if choice.path == 0 {
+    spot = @spots.add_start(guide, State.start(guide.fighter, choice.index))
+    return Path { choice, spot, sequence: empty_sequence, inputs: 0 }
   }
+
+  before = @paths[choice.path - 1]
+  exit = @spots.exits_from(before.spot)[choice.index]
+  hit = @spots.step_of(guide, before.spot, exit).way.hit()
+  sequence = if hit is some(move) {
+    @sequences.extend(before.sequence, move)
+  } else {
+    before.sequence
+  }
+
+  Path { choice, spot: exit.target, sequence, inputs: before.inputs + exit.inputs }
 }
 
-inline fn Search.extend(edit self, guide: Guide, taken: Bound) {
-  path = @paths[taken.path]
-  steps = guide.found.links.timings.steps_from(@spots.state(path.spot).timing)
+// The path has to be the last that was taken.
+inline fn Search.add_choices(edit self, path: Path, taken: Bound) {
   score_so_far = taken.score - @spots.score(path.spot)
-
-  // The wait is the last step, so going backward tries the earliest timing first.
-  for exit in reverse @spots.exits_from(path.spot) {
-    sequence = if steps[exit.step_index].way.hit() is some(move) {
-      @sequences.extend(path.sequence, move)
-    } else {
-      path.sequence
+  for index, exit in reverse @spots.exits_from(path.spot) {
+    if exit.is_hit { @sequences.is_spent[path.sequence] = true }
+    rest = @spots.known_inputs(exit.target)
+    bound = Bound {
+      score: score_so_far + exit.score + @spots.score(exit.target),
+      inputs: path.inputs + exit.inputs + (rest else 0),
+      choice: Choice { path: u32(@paths.size), index: u32(index) },
+      is_exact: rest is not none,
     }
 
-    inputs = path.inputs + Int(exit.is_press)
-    @paths.push(Path {
-      spot: exit.target,
-      sequence,
-      inputs,
-      before: taken.path,
-      step_index: exit.step_index,
-    })
-
-    bound = @bound_of(@paths.size - 1, score_so_far + exit.score + @spots.score(exit.target))
     if bound.score == taken.score and bound.inputs == taken.inputs {
       @ties.push(bound)
     } else {
@@ -151,11 +154,13 @@ inline fn Search.extend(edit self, guide: Guide, taken: Bound) {
 
 fn Search.script(self, guide: Guide, last: Path) -> Script {
   var steps = List<Step>(), path = last
-  while path.before is some(before) {
-    timing = @spots.state(@paths[before].spot).timing
-    steps.push(guide.found.links.timings.steps_from(timing)[path.step_index])
-    path = @paths[before]
+  while path.choice.path > 0 {
+    before = @paths[path.choice.path - 1]
+    steps.push(
+      @spots.step_of(guide, before.spot, @spots.exits_from(before.spot)[path.choice.index])
+    )
+    path = before
   }
 
-  @spots.state(path.spot).script(guide.fighter, steps.reversed())
+  State.start(guide.fighter, path.choice.index).script(guide.fighter, steps.reversed())
 }

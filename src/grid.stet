@@ -2,58 +2,58 @@
 //
 // A row is cut into pages, and only those with a numbered cell take memory. So a lookup is two
 // reads, with no hashing and no branch, and a wide row that's nearly empty stays small.
+import masks
+import ./bits { each_bit }
 
 pub const unnumbered = u32.max_value()
 
-type PageBits = Int where 0 <= it <= 16
+const page_size = 32
+
+type PageCount = Int where 1 <= it <= (1 << 16) / page_size
 
 pub type Grid {
-  page_bits: PageBits,
-  pages_per_row: Size,
-  pages: List<u32>,  // Page 0 stands for all that have no numbered cell.
-  cells: List<u32>,
+  pages_per_row: PageCount,
+  page_numbers: List<u32> = [],
+
+  // Page 0 stands for all that have no numbered cell.
+  pages: List<[u32; page_size]> = [[unnumbered; page_size]],
 }
 
 pub fn Grid.new(last_column: u16) -> Grid {
-  page_bits = (last_column.bit_width() + 1) / 2
-  Grid {
-    page_bits,
-    pages_per_row: (Int(last_column) >> page_bits) + 1,
-    pages: [],
-    cells: List.filled(1 << page_bits, unnumbered),
-  }
+  Grid { pages_per_row: Int(last_column) / page_size + 1 }
 }
 
-pub fn Grid.grow_to(edit self, rows: Int) { @pages.grow_to(rows * @pages_per_row, 0) }
+pub inline fn Grid.grow_to(edit self, rows: Int) {
+  if rows * @pages_per_row > @page_numbers.size { @page_numbers.grow_to(rows * @pages_per_row, 0) }
+}
 
-pub inline fn Grid.get(self, row: u32, column: u16) -> u32 { @cells[@cell_index(row, column)] }
+pub inline fn Grid.get(self, row: u32, column: u16) -> u32 {
+  @pages[@page_numbers[@page_index(row, column)]][column % page_size]
+}
 
-pub fn Grid.set(edit self, row: u32, column: u16, number: u32) {
-  edit page = @pages[@page_index(row, column)]
-  if page == 0 {
-    page = u32(@cells.size >> @page_bits)
-    @cells.grow_by(1 << @page_bits, unnumbered)
+pub inline fn Grid.set(edit self, row: u32, column: u16, number: u32) {
+  edit page_number = @page_numbers[@page_index(row, column)]
+  if page_number == 0 {
+    page_number = u32(@pages.size)
+    @pages.push([unnumbered; page_size])
   }
 
-  @cells[@cell_index(row, column)] = number
+  @pages[page_number][column % page_size] = number
 }
 
 // Visits the column and the number of each numbered cell in a row, from left to right.
 pub inline fn Grid.each_in_row(self, row: u32, visit: fn(Int, u32)) {
-  for index, page in @pages.chunk(row, @pages_per_row) {
-    if page == 0 { continue }
-    for offset, number in @cells.chunk(page, 1 << @page_bits) {
-      if number != unnumbered { visit((index << @page_bits) + offset, number) }
-    }
+  for index, page_number in @page_numbers.chunk(row, @pages_per_row) {
+    if page_number == 0 { continue }
+    page = @pages[page_number][..]
+    each_bit(masks.bitmask_x32(offset => page[offset] != unnumbered), offset => {
+      visit(index * page_size + offset, page[offset])
+    })
   }
 }
 
 inline fn Grid.page_index(self, row: u32, column: u16) -> Int {
-  Int(row) * @pages_per_row + (Int(column) >> @page_bits)
-}
-
-inline fn Grid.cell_index(self, row: u32, column: u16) -> Int {
-  (Int(@pages[@page_index(row, column)]) << @page_bits) + (Int(column) & ((1 << @page_bits) - 1))
+  Int(row) * @pages_per_row + column / page_size
 }
 
 test "it holds what a Map would" (last_column: u16, cells: List<(Bool, u16)>) {

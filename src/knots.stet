@@ -3,11 +3,12 @@
 // A cycle of states needs a cycle of poses. Few hops are on one, so only their edges are written
 // out.
 import parallel
+import ./bits { each_bit }
 import ./components { Components }
 import ./graph { Graph, Node }
 import ./parts { Part }
 import ./poses { PoseId }
-import ./settled_zone { block_size, each_bit }
+import ./settled_zone { block_size }
 import ./state_graph { StateGraph }
 
 // The states of settled poses that can all reach each other, and the edges among them.

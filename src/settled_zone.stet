@@ -93,14 +93,6 @@ pub inline fn Block.energies_from(self, least: Int) -> u64 {
   if skipped >= block_size { 0 } else { (@energies >> skipped) << skipped }
 }
 
-pub inline fn each_bit(bits: u64, visit: fn(Int)) {
-  var remaining = bits
-  while remaining != 0 {
-    visit(remaining.trailing_zeros())
-    remaining &= remaining - 1
-  }
-}
-
 // `fresh` has each block's energies whose hops are still to be followed, and `queue` those blocks.
 type Flood {
   ids: Grid,

@@ -15,24 +15,39 @@ pub type SpotId = u32
 // For as long as it's inside the component where the last hit ended, it has that one's loop id.
 type Spot { state: State, component: LoopId? }
 
-inline fn Spot.key(self) -> Packed {
+inline fn Spot.pack(self) -> Packed {
+  component = if @component is some(id) { u64(id) + 1 } else { 0 }
   Packed {
     attacker: (u64(@state.timing) << 32) | (u64(@state.energy) << 16) | u64(@state.distance),
-    defender: (u64(@state.wall) << 1) | u64(Int(@component is not none)),
+    defender: (component << 16) | u64(@state.wall),
   }
 }
+
+inline fn Spot.unpack(words: Packed) -> Spot {
+  state = State {
+    timing: u32(words.attacker >> 32),
+    energy: u16((words.attacker >> 16) & 0xffff),
+    distance: u16(words.attacker & 0xffff),
+    wall: u16(words.defender & 0xffff),
+  }
+
+  component = words.defender >> 16
+  Spot { state, component: if component == 0 { none } else { u32(component - 1) } }
+}
+
+test "any spot can be packed and unpacked" (spot: Spot) { expect Spot.unpack(spot.pack()) == spot }
 
 inline fn Spot.is_joined_to(self, state: State, component: LoopId) -> Bool {
   component != 0 and @component == component and @state.wall == state.wall
 }
 
-// A step after which something can be scored, and the points for its own hit.
-pub data Exit { target: SpotId, step_index: u16, score: u16, is_press: Bool }
+// A step after which something can be scored, and its own points and inputs.
+pub data Exit { target: SpotId, step_index: u16, score: u16, inputs: u8, is_hit: Bool }
 
-const unknown = -1
+const unknown = u32.max_value()
 
 // `score` is the most that can follow, and `inputs` the fewest that get it.
-type Entry { spot: Spot, score: Int, inputs: Int, first_exit: Int = unknown, exit_count: u16 = 0 }
+type Entry { score: Int, first_exit: Int = 0, inputs: u32, exit_count: u16 = 0 }
 
 // What the scores are worked out from.
 pub data Guide {
@@ -46,71 +61,68 @@ pub type Spots {
   ids: StateTable = StateTable.new(),
   entries: List<Entry> = [],
   exits: List<Exit> = [],
+  pending: List<SpotId> = [],
 }
 
 pub fn Spots.new() -> Spots { Spots {} }
 
 pub fn Spots.add_start(edit self, guide: Guide, state: State) -> SpotId {
-  @add(Spot { state, component: none }, guide.score_after_hit(state))
+  @number_of(Spot { state, component: none }, () => guide.start_score(state))
 }
-
-pub fn Spots.state(self, id: SpotId) -> State { @entries[id].spot.state }
 
 // Returns the most that a finite combo can still score.
 pub inline fn Spots.score(self, id: SpotId) -> Int { @entries[id].score }
 
 // Returns the fewest inputs that get that score, if they've been worked out.
-pub inline fn Spots.known_inputs(self, id: SpotId) -> Int? {
+pub inline fn Spots.known_inputs(self, id: SpotId) -> u32? {
   if @entries[id].inputs == unknown { none } else { @entries[id].inputs }
 }
 
-// They're in the order of their steps. The spot's inputs have to be known, and its score above 0.
+// They're in the order of their steps. There are none until the spot's inputs are worked out.
 pub inline fn Spots.exits_from(self, id: SpotId) -> [Exit] {
   @exits[@entries[id].first_exit..][..@entries[id].exit_count]
 }
 
-// It has its own stack, since a combo can be millions of hits long.
-pub fn Spots.work_out_inputs(edit self, guide: Guide, from: SpotId) {
-  var pending: List<SpotId> = [from]
-  while pending.last() is some(id) {
-    if @known_inputs(id) is not none {
-      pending.pop()
-      continue
-    }
+pub inline fn Spots.step_of(self, guide: Guide, id: SpotId, exit: Exit) -> Step {
+  guide.found.links.timings.steps_from(Spot.unpack(@ids.states[id]).state.timing)[exit.step_index]
+}
 
-    if @entries[id].first_exit == unknown { @add_exits(guide, id) }
-    var fewest = Int.max_value(), waiting = pending.size
-    for exit in @exits_from(id) {
-      if exit.score + @score(exit.target) < @score(id) { continue }
-      if @known_inputs(exit.target) is some(rest) {
-        fewest = min(fewest, Int(exit.is_press) + rest)
+// It has its own stack, since a combo can be millions of hits long.
+pub fn Spots.work_out_inputs(edit self, guide: Guide, from: SpotId) -> u32 {
+  @pending.push(from)
+  while @pending.pop() is some(id) {
+    if @known_inputs(id) is not none { continue }
+    if @entries[id].exit_count == 0 { @add_exits(guide, id) }
+    (entry, waiting) = (@entries[id], @pending.size)
+    var fewest = unknown
+    for exit in @exits[entry.first_exit..][..entry.exit_count] {
+      rest = @entries[exit.target]
+      if exit.score + rest.score < entry.score { continue }
+      if rest.inputs != unknown {
+        fewest = min(fewest, rest.inputs + exit.inputs)
       } else {
-        pending.push(exit.target)
+        if @pending.size == waiting { @pending.push(id) }
+        @pending.push(exit.target)
       }
     }
 
-    if pending.size == waiting { @entries[id].inputs = fewest }
+    if @pending.size == waiting { @entries[id].inputs = fewest }
   }
+
+  @known_inputs(from) else panic("some exit gets a spot's score")
 }
 
 fn Spots.add_exits(edit self, guide: Guide, id: SpotId) {
-  (from, first_exit) = (@entries[id].spot, @exits.size)
+  (from, first_exit) = (Spot.unpack(@ids.states[id]), @exits.size)
   for step_index, step in guide.found.links.timings.steps_from(from.state.timing) {
     state = from.state.after(guide.fighter, step.way) else continue
-    target = (if step.way.hit() is none {
-      @add_between(guide, from, state)
-    } else {
-      @add_hit(guide, from, state)
-    }) else continue
-
-    score = guide.fighter.score_of(step.way.hit())
-    if score + @score(target) == 0 { continue }
-    @exits.push(Exit {
-      target,
-      step_index: u16(step_index),
-      score: u16(score),
-      is_press: step.press is not none,
-    })
+    is_hit = step.way.hit() is not none
+    added = if is_hit { @add_hit(guide, from, state) } else { @add_between(guide, from, state) }
+    target = added else continue
+    score = u16(guide.fighter.score_of(step.way.hit()))
+    if score == 0 and @score(target) == 0 { continue }
+    inputs = u8(Int(step.press is not none))
+    @exits.push(Exit { target, step_index: u16(step_index), score, inputs, is_hit })
   }
 
   @entries[id].first_exit = first_exit
@@ -122,37 +134,44 @@ inline fn Spots.add_hit(edit self, guide: Guide, from: Spot, state: State) -> Sp
   node = guide.found.node_of(state)
   component = guide.cycles.loop_id(node)
   if from.is_joined_to(state, component) { return none }
-  @add(Spot { state, component }, guide.scores.from(guide.found, node, true, state.wall))
+  @number_of(
+    Spot { state, component },
+    () => guide.scores.from(guide.found, node, true, state.wall),
+  )
 }
 
 // Returns none if nothing can hit after the state.
 inline fn Spots.add_between(edit self, guide: Guide, from: Spot, state: State) -> SpotId? {
-  links = guide.found.links.from(state.timing)
-  if links.is_empty() { return none }
-  stays_inside = (from.component else 0) != 0 and links.any(link => {
-    state.after(guide.fighter, link.way) is some(next)
-      and from.is_joined_to(next, guide.cycles.loop_id(guide.found.node_of(next)))
-  })
+  if guide.found.links.from(state.timing).is_empty() { return none }
+  spot = Spot {
+    state,
+    component: if guide.stays_inside(from, state) { from.component } else { none },
+  }
 
-  spot = Spot { state, component: if stays_inside { from.component } else { none } }
-  id = @ids.number_of(spot.key())
-  if id == @entries.size { @push(spot, guide.score_by_links(spot)) }
+  @number_of(spot, () => guide.score_by_links(spot))
+}
+
+inline fn Spots.number_of(edit self, spot: Spot, find_score: fn() -> Int) -> SpotId {
+  id = @ids.number_of(spot.pack())
+  if id == @entries.size {
+    score = find_score()
+    @entries.push(Entry { score, inputs: if score == 0 { 0 } else { unknown } })
+  }
+
   id
 }
 
-inline fn Spots.add(edit self, spot: Spot, score: Int) -> SpotId {
-  id = @ids.number_of(spot.key())
-  if id == @entries.size { @push(spot, score) }
-  id
-}
-
-inline fn Spots.push(edit self, spot: Spot, score: Int) {
-  @entries.push(Entry { spot, score, inputs: if score == 0 { 0 } else { unknown } })
-}
-
-// It also gives a start's score.
-pub inline fn Guide.score_after_hit(self, state: State) -> Int {
+pub fn Guide.start_score(self, state: State) -> Int {
   @scores.from(@found, @found.node_of(state), true, state.wall)
+}
+
+// Says whether a state that follows a spot without a hit can get back to its component.
+inline fn Guide.stays_inside(self, from: Spot, state: State) -> Bool {
+  if (from.component else 0) == 0 { return false }
+  @found.links.from(state.timing).any(link => {
+    state.after(@fighter, link.way) is some(next)
+      and from.is_joined_to(next, @cycles.loop_id(@found.node_of(next)))
+  })
 }
 
 fn Guide.score_by_links(self, from: Spot) -> Int {
