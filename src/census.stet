@@ -134,10 +134,10 @@ inline fn Union.add_source(
 ) {
   match source {
     :row(row) => for cell in cells[row.first..row.end] { @add(cell.energy - row.spent, cell.walls) }
-    :open(pose) => found.open.each_run(pose, run => {
+    :open(pose) => for run in found.open.runs_of(pose) {
       walls = run.walls.open_part().bits_from(first_wall)
       if walls != 0 { @add(run.energy, walls) }
-    })
+    }
     :settled(pose) => found.settled.each_block(pose, (_, block) => {
       each_bit(block.energies, bit => @add(block.first_energy + bit, 1))
     })

@@ -32,50 +32,83 @@ pub fn Components.number_cyclic_nodes(self) -> List<Node> {
 
 const unvisited = 0
 
-type Visit { node: Node, number: u32, next_edge: Int }
+// `rank` is the earliest visit that the node's edges so far reach.
+type Visit { node: Node, number: u32, rank: u32, edge_count: u32 }
 
 pub fn Components.new(graph: Graph) -> Components {
-  var ranks = List.filled(graph.size(), u32(unvisited)), order = List<Node>()
-  var on_cycles = List<Node>()
-  var path = List<Visit>(), waiting = List<Node>()
-  var visits: u32 = 0, component = u32.max_value()
+  var order = List<Node>()
   order.reserve(graph.size())
+  Components.finish(graph, List.filled(graph.size(), u32(unvisited)), order)
+}
+
+// It's for a graph whose edges mostly lead to earlier nodes. Each pass takes the nodes that lead
+// only to those already taken, so `order` keeps neighbors together, which is kinder to the caches.
+pub fn Components.by_passes(graph: Graph) -> Components {
+  var ranks = List.filled(graph.size(), u32(unvisited)), order = List<Node>()
+  var left = List.filled_by(graph.size(), node => u32(node))
+  order.reserve(graph.size())
+  loop {
+    count = left.size
+    left.retain(node => {
+      if graph.targets_of(node).any(target => ranks[target] == unvisited) { return true }
+      ranks[node] = u32.max_value() - u32(order.size)
+      order.push(node)
+      false
+    })
+
+    // This keeps the passes to 8 times the work of one.
+    if count - left.size <= count / 8 { return Components.finish(graph, ranks, order) }
+  }
+}
+
+// Each node that's in `order` already has to be a component of its own.
+fn Components.finish(graph: Graph, take ranks: List<u32>, take order: List<Node>) -> Components {
+  var path = List<Visit>(), waiting = List<Node>(), on_cycles = List<Node>()
+  var visits: u32 = 0, component = u32.max_value() - u32(order.size)
   for root in 0..graph.size() {
     if ranks[root] != unvisited { continue }
     visits += 1
     ranks[root] = visits
-    path.push(Visit { node: u32(root), number: visits, next_edge: 0 })
-    while path.pop() is some(visit) {
-      node = visit.node
-      targets = graph.targets_of(node)
-      var at = visit.next_edge, rank = ranks[node]
+    var visit = Visit { node: u32(root), number: visits, rank: u32.max_value(), edge_count: 0 }
+    loop {
+      targets = graph.targets_of(visit.node)
+      var at = Int(visit.edge_count), rank = visit.rank
       while at < targets.size and ranks[targets[at]] != unvisited {
         rank = min(rank, ranks[targets[at]])
         at += 1
       }
 
-      ranks[node] = rank
       if targets.get(at) is some(target) {
         // This edge is read again after its target's visit, to take in the target's rank.
-        path.push(Visit { ..visit, next_edge: at })
+        path.push(Visit { ..visit, rank, edge_count: u32(at) })
         visits += 1
         ranks[target] = visits
-        path.push(Visit { node: target, number: visits, next_edge: 0 })
-      } else if rank < visit.number {
-        waiting.push(node)
+        visit = Visit { node: target, number: visits, rank: u32.max_value(), edge_count: 0 }
+        continue
+      }
+
+      if rank < visit.number {
+        ranks[visit.node] = rank
+        waiting.push(visit.node)
       } else {
-        first = order.size
-        while waiting.last() is some(member) and ranks[member] >= rank {
-          ranks[member] = component
-          order.push(member)
-          waiting.pop()
+        if rank == visit.number {
+          first = order.size
+          while waiting.last() is some(member) and ranks[member] >= rank {
+            ranks[member] = component
+            order.push(member)
+            waiting.pop()
+          }
+
+          on_cycles.extend(order[first..])
+          on_cycles.push(visit.node)
         }
 
-        ranks[node] = component
-        order.push(node)
-        if order.size - first > 1 or targets.has(node) { on_cycles.extend(order[first..]) }
+        ranks[visit.node] = component
+        order.push(visit.node)
         component -= 1
       }
+
+      visit = path.pop() else break
     }
   }
 

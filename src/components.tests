@@ -21,7 +21,7 @@ test "nodes are joined just when each reaches the other" (pairs: List<(SmallNode
     }
   }
 
-  components = Components.new(graph)
+  components = if each(false, true) { Components.by_passes(graph) } else { Components.new(graph) }
   expect components.order.sorted() == List.filled_by(size, node => u32(node))
   expect components.order.map(node => components.of(node)).reversed().is_sorted()
 

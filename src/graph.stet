@@ -3,7 +3,7 @@
 pub type Node = u32
 
 // Node n's edges are those from bounds[n] up to bounds[n + 1].
-pub type Graph { bounds: List<Int>, targets: List<Node> }
+pub type Graph { bounds: List<Size>, targets: List<Node> }
 
 pub fn Graph.new() -> Graph { Graph { bounds: [0], targets: [] } }
 

@@ -41,13 +41,14 @@ pub inline fn Grid.set(edit self, row: u32, column: u16, number: u32) {
   @pages[page_number][column % page_size] = number
 }
 
-// Visits the column and the number of each numbered cell in a row, from left to right.
-pub inline fn Grid.each_in_row(self, row: u32, visit: fn(Int, u32)) {
+// Gives each numbered cell in a row a new number, from left to right. `renumber` gets its column
+// and its old number.
+pub inline fn Grid.replace_in_row(edit self, row: u32, renumber: fn(Int, u32) -> u32) {
   for index, page_number in @page_numbers.chunk(row, @pages_per_row) {
     if page_number == 0 { continue }
-    page = @pages[page_number][..]
+    edit page = @pages[page_number]
     each_bit(masks.bitmask_x32(offset => page[offset] != unnumbered), offset => {
-      visit(index * page_size + offset, page[offset])
+      page[offset] = renumber(index * page_size + offset, page[offset])
     })
   }
 }
@@ -69,8 +70,12 @@ test "it holds what a Map would" (last_column: u16, cells: List<(Bool, u16)>) {
 
   var listed = List<((Int, Int), u32)>()
   for row in 0..2 {
-    grid.each_in_row(u32(row), (column, number) => listed.push(((row, column), number)))
+    grid.replace_in_row(u32(row), (column, number) => {
+      listed.push(((row, column), number))
+      number + 1
+    })
   }
 
   expect listed == model.map((key, number) => (key, number)).sorted()
+  for (row, column), number in model { expect grid.get(u32(row), u16(column)) == number + 1 }
 }

@@ -9,7 +9,8 @@ import ./open_zone { OpenZone }
 import ./poses { Hop }
 
 pub type OpenCycles {
-  pub readonly graph: Graph,
+  // A node's edges go with the first of its pose's hops, in order.
+  graph: Graph,
 
   // By all of the edges, so that a spiral is within one of them.
   pub readonly groups: Components,
@@ -19,28 +20,30 @@ pub type OpenCycles {
 }
 
 pub fn OpenCycles.of(open: OpenZone) -> OpenCycles {
-  graph = open.graph()
-  groups = Components.new(graph)
+  graph = graph_of(open, _ => true)
+  groups = Components.by_passes(graph)
   var cycles = OpenCycles { graph, groups }
   if cycles.least_push(open, cycles.groups.on_cycles) is not none {
-    var level = Graph.new()
-    for node in 0..open.runs.size {
-      cycles.each_edge(open, u32(node), (target, hop) => if hop.push == 0 {
-        level.add_edge(target)
-      })
-
-      level.end_node()
-    }
-
-    cycles.exact = Components.new(level)
+    cycles.exact = Components.new(graph_of(open, hop => hop.push == 0))
   }
 
   cycles
 }
 
-// Visits the target and the hop of each of a node's edges.
+inline fn graph_of(open: OpenZone, is_kept: fn(Hop) -> Bool) -> Graph {
+  var graph = Graph.new()
+  for node in 0..open.runs.size {
+    open.each_edge(node, (target, hop) => if is_kept(hop) { graph.add_edge(target) })
+    graph.end_node()
+  }
+
+  graph
+}
+
+// It does what the zone's own `each_edge` does, without looking up the targets again.
 pub inline fn OpenCycles.each_edge(self, open: OpenZone, node: Node, visit: fn(Node, Hop)) {
   targets = @graph.targets_of(node)
+  if targets.is_empty() { return }
   hops = open.poses.hops_from(open.runs[node].pose)[..targets.size]
   for index, target in targets { visit(target, hops[index]) }
 }

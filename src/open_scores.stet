@@ -37,7 +37,7 @@ pub inline fn OpenScores.at<T: Lane>(self, node: Node, is_inside: Bool, wall: In
 }
 
 // Returns none if a score doesn't fit.
-pub simd fn OpenScores.of<T: Lane>(
+pub fn OpenScores.of<T: Lane>(
   found: StateGraph,
   cycles: OpenCycles,
   settled: SettledScores<T>,
@@ -49,27 +49,36 @@ pub simd fn OpenScores.of<T: Lane>(
     node_count,
   }
 
-  order = cycles.groups.order[..]
-  for nodes in if cycles.has_spiral() {
-    order.chunks_by(node => cycles.groups.of(node))
-  } else {
-    [order].list()
-  } {
-    if cycles.has_spiral() and cycles.least_push(found.open, nodes) is some(push) {
-      scores.add_spiral(found, cycles, settled, nodes, min(push, block_size))
-      continue
+  if cycles.has_spiral() {
+    for group in cycles.groups.order.chunks_by(node => cycles.groups.of(node)) {
+      if cycles.least_push(found.open, group) is some(push) {
+        scores.add_spiral(found, cycles, settled, group, min(push, block_size))
+      } else {
+        scores.add_rows(found, cycles, settled, group)
+      }
     }
-
-    each_place(
-      found.links,
-      cycles.components(),
-      nodes,
-      node => found.pose_of(node).timing,
-      (node, is_inside) => { scores.add_row(found, cycles, settled, node, is_inside) },
-    )
+  } else {
+    scores.add_rows(found, cycles, settled, cycles.groups.order)
   }
 
   if has_full_lane(scores.lanes[..scores.used]) { none } else { scores }
+}
+
+// The nodes have to be whole components, in their order.
+simd fn OpenScores.add_rows<T: Lane>(
+  edit self,
+  found: StateGraph,
+  cycles: OpenCycles,
+  settled: SettledScores<T>,
+  nodes: [Node],
+) {
+  each_place(
+    found.links,
+    cycles.components(),
+    nodes,
+    node => found.open.timing_of(node),
+    (node, is_inside) => { @add_row(found, cycles, settled, node, is_inside) },
+  )
 }
 
 // All the places that this one leads to have to have their rows.
@@ -94,7 +103,9 @@ inline fn OpenScores.add_row<T: Lane>(
     wall += block_size
   }
 
-  while @used - first > 1 and @lanes[@used - 1] == @lanes[@used - 2] { @used -= 1 }
+  row = @lanes[first..@used]
+  last = row[row.size - 1]
+  @used = first + (row.find_last_where(lane => lane != last) else -1) + 2
   @end_of(node, is_inside) = RowEnd {
     lane: u32(@used - 1),
     wall: i16(walls.low + @used - 1 - first),
@@ -110,15 +121,14 @@ inline fn OpenScores.add_corner_lanes<T: Lane>(
   is_inside: Bool,
 ) {
   run = found.open.runs[node]
+  if run.walls.low > 0 { return }
   pose = found.open.poses.get(run.pose)
-  count = max(min(Int(run.walls.high), 0) - run.walls.low + 1, 0)
+  high = min(Int(run.walls.high), 0)
+  count = high - run.walls.low + 1
   @make_room(count)
-  for index, edit lane in @lanes[@used..@used + count] {
-    stopped = Pose { ..pose, distance: u16(Int(pose.distance) + run.walls.low + index) }
-    lane =
-      settled.at(found.settled.slot_of(found.settled.poses.find(stopped), run.energy), is_inside)
-  }
-
+  farthest = found.settled.poses.find(Pose { ..pose, distance: u16(pose.distance + high) })
+  first = found.settled.slot_of(farthest, run.energy)
+  settled.copy_nearer(found.settled, first, is_inside, edit @lanes[@used..][..count])
   @used += count
 }
 
@@ -173,7 +183,7 @@ simd fn OpenScores.add_spiral<T: Lane>(
     found.links,
     cycles.components(),
     nodes,
-    node => found.pose_of(node).timing,
+    node => found.open.timing_of(node),
     (node, is_inside) => { places.push((node, is_inside)) },
   )
 

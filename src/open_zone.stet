@@ -5,12 +5,12 @@
 // take a wall to 0 or below, which stands for a state in the corner: with a wall of -3, the
 // defender was stopped 3 short of the node's distance.
 import ./fighter { Fighter }
-import ./graph { Graph, Node }
+import ./graph { Node }
 import ./grid { Grid, unnumbered }
 import ./links { Links }
 import ./poses { Hop, Pose, PoseId, Poses }
 import ./states { StateLimit, TooManyStates }
-import ./timings { opening }
+import ./timings { Timing, opening }
 import ./walls { Walls }
 
 // The states of one node.
@@ -18,169 +18,180 @@ pub data Run { pose: PoseId, energy: u16, walls: Walls }
 
 pub type OpenZone {
   pub readonly poses: Poses,
-  pub readonly runs: List<Run> = [],
-  pub readonly state_count: Int = 0,
+  pub readonly state_count: Int,
   meter: u16,
 
-  // The first node for each pose and energy, which has the highest walls.
-  first_nodes: Grid,
+  // Each pose's are together, in order of energy and then of falling walls. The farthest poses come
+  // first, so unless it lunges, an edge leads to an earlier node.
+  pub readonly runs: List<Run>,
+  pose_ranges: List<(Node, Node)>,
 
-  // If those have gaps, a first node has the index here of its other nodes, in order of falling
-  // walls.
-  lower_indexes: List<u32> = [],
-  lower_nodes: List<List<Node>> = [[]],
+  // The first node for each pose and energy. It's the only one unless their walls have gaps.
+  first_nodes: Grid,
+  has_gaps: Bool,
 }
 
+// It fails if the zone has more than `limit` states.
 pub fn OpenZone.new(fighter: Fighter, edit links: Links, limit: StateLimit) -> OpenZone {
-  meter = u16(fighter.meter)
-  var zone = OpenZone { poses: Poses.new(fighter, :open), meter, first_nodes: Grid.new(meter) }
-  zone.add_nodes(fighter, edit links, limit)
-  zone
+  var poses = Poses.new(fighter, :open)
+  var sweep = Sweep { ids: Grid.new(u16(fighter.meter)), top: fighter.walls?.last else 0 }
+  if fighter.walls is some(walls) and walls.last > 0 {
+    for distance in fighter.distances.first..=fighter.distances.last {
+      pose = poses.id_of(Pose { timing: opening, distance: u16(distance) })
+      sweep.ids.grow_to(poses.size())
+      sweep.arrive(pose, u16(fighter.energy), Walls.of(walls.first, walls.last).open_part())
+    }
+  }
+
+  state_count = sweep.run(fighter, edit links, edit poses, limit)
+  var runs = List<Run>(), first_nodes = take sweep.ids
+  var pose_ranges = List.filled(poses.size(), (u32(0), u32(0)))
+  var order = List.filled_by(poses.size(), pose => u32(pose))
+  order.sort_by_int(pose => -Int(poses.get(pose).distance))
+  runs.reserve(sweep.tallies.size)
+  for pose in order {
+    pose_start = u32(runs.size)
+    first_nodes.replace_in_row(pose, (energy, id) => {
+      (first, tally) = (u32(runs.size), sweep.tallies[id])
+      for walls in sweep.earlier[tally.earlier] {
+        runs.push(Run { pose, energy: u16(energy), walls })
+      }
+
+      runs.push(Run { pose, energy: u16(energy), walls: tally.lowest })
+      first
+    })
+
+    pose_ranges[pose] = (pose_start, u32(runs.size))
+  }
+
+  has_gaps = sweep.earlier.size > 1
+  OpenZone {
+    poses,
+    state_count,
+    meter: u16(fighter.meter),
+    runs,
+    pose_ranges,
+    first_nodes,
+    has_gaps,
+  }
 }
 
 // There has to be such a node.
 pub inline fn OpenZone.find(self, pose: PoseId, energy: u16, wall: Int) -> Node {
   first = @first_nodes.get(pose, energy)
-  if @lower_nodes.size == 1 or wall >= @runs[first].walls.low { return first }
-  lower = @lower_nodes[@lower_indexes[first]]
-  lower[lower.partition_point(node => @runs[node].walls.low > wall)]
+  if not @has_gaps or wall >= @runs[first].walls.low { first } else { @find_lower(first, wall) }
 }
 
-// The run has to have a wall above 0, and the energy for the hop.
-pub inline fn OpenZone.target_of(self, run: Run, hop: Hop) -> Node {
-  @find(hop.target, hop.energy_after(run.energy, @meter), Int(run.walls.high) - hop.push)
+fn OpenZone.find_lower(self, first: Node, wall: Int) -> Node {
+  (pose, energy) = (@runs[first].pose, @runs[first].energy)
+  runs = @runs[first..@pose_ranges[pose].1]
+  first + u32(runs.partition_point(run => run.energy == energy and run.walls.low > wall))
 }
 
-// Visits each of a pose's nodes, in order of energy.
-pub inline fn OpenZone.each_run(self, pose: PoseId, visit: fn(Run)) {
-  @first_nodes.each_in_row(pose, (_, first) => {
-    visit(@runs[first])
-    if @lower_nodes.size == 1 { return }
-    for node in @lower_nodes[@lower_indexes[first]] { visit(@runs[node]) }
-  })
+// Visits the target and the hop of each of a node's edges.
+pub inline fn OpenZone.each_edge(self, node: Int, visit: fn(Node, Hop)) {
+  run = @runs[node]
+  if run.walls.high <= 0 { return }
+  for hop in @poses.hops_from(run.pose) {
+    if hop.cost > run.energy { break }
+    energy = hop.energy_after(run.energy, @meter)
+    visit(@find(hop.target, energy, Int(run.walls.high) - hop.push), hop)
+  }
 }
 
-// Returns the first node for a pose and energy. A new one has no walls.
-inline fn first_node(
-  edit first_nodes: Grid,
-  edit runs: List<Run>,
-  pose: PoseId,
-  energy: u16,
-) -> Node {
-  known = first_nodes.get(pose, energy)
-  if known != unnumbered { return known }
-  node = u32(runs.size)
-  runs.push(Run { pose, energy, walls: Walls.empty() })
-  first_nodes.set(pose, energy, node)
-  node
+pub inline fn OpenZone.timing_of(self, node: Node) -> Timing { @poses.get(@runs[node].pose).timing }
+
+pub inline fn OpenZone.runs_of(self, pose: PoseId) -> [Run] {
+  @runs[@pose_ranges[pose].0..@pose_ranges[pose].1]
 }
 
-// Walls that have been reached for a first node's pose and energy, and are still to be added.
-type Arrival { first: Node, low: i16 }
+// Walls that have been reached for a pose and energy, and are still to be added to their tally.
+type Arrival { tally: u32, pose: PoseId, energy: u16, low: i16 }
 
-// Arrivals are taken in order of their highest wall, so new walls are always below a node's others.
-type Arrivals {
+// The walls for one pose and energy.
+type Tally {
+  highest_arrival: Walls,         // Most others are within it.
+  lowest: Walls = Walls.empty(),  // the last run so far
+  earlier: u32 = 0,               // the index of a list of any runs before that
+}
+
+// Arrivals are taken in order of their highest wall, so new walls are always below a tally's
+// others.
+type Sweep {
+  ids: Grid,
   top: Int,
-  by_depth: List<List<Arrival>> = [],  // by how far their highest wall is below `top`
-
-  // The highest arrival for each first node so far. Most others are within it.
-  highest: List<Walls> = [],
+  tallies: List<Tally> = [],
+  earlier: List<List<Walls>> = [[]],
+  arrivals: List<List<Arrival>> = [],  // by how far their highest wall is below `top`
 }
 
-inline fn Arrivals.add(edit self, first: Node, walls: Walls) {
-  if first >= @highest.size {
-    @highest.grow_to(Int(first) + 1, walls)
+inline fn Sweep.arrive(edit self, pose: PoseId, energy: u16, walls: Walls) {
+  var id = @ids.get(pose, energy)
+  if id == unnumbered {
+    id = u32(@tallies.size)
+    @ids.set(pose, energy, id)
+    @tallies.push(Tally { highest_arrival: walls })
   } else {
-    highest = @highest[first]
-    if highest.low <= walls.low and walls.high <= highest.high { return }
-    if walls.high >= highest.high { @highest[first] = walls }
+    edit highest = @tallies[id].highest_arrival
+    if (highest.low <= walls.low) & (walls.high <= highest.high) { return }
+    if walls.high >= highest.high { highest = walls }
   }
 
   depth = @top - walls.high
-  if depth >= @by_depth.size { @by_depth.grow_to(depth + 1, []) }
-  @by_depth[depth].push(Arrival { first, low: walls.low })
+  if depth >= @arrivals.size { @arrivals.grow_to(depth + 1, []) }
+  @arrivals[depth].push(Arrival { tally: id, pose, energy, low: walls.low })
 }
 
-fn OpenZone.add_nodes(edit self, fighter: Fighter, edit links: Links, limit: StateLimit) {
-  given = fighter.walls else return
-  start_walls = Walls.of(given.first, given.last).open_part()
-  if start_walls.is_empty() { return }
-
-  var arrivals = Arrivals { top: given.last }
-  for distance in fighter.distances.first..=fighter.distances.last {
-    pose = @poses.id_of(Pose { timing: opening, distance: u16(distance) })
-    @first_nodes.grow_to(@poses.size())
-    arrivals.add(first_node(edit @first_nodes, edit @runs, pose, u16(fighter.energy)), start_walls)
-  }
-
-  var depth = 0
-  while depth < arrivals.by_depth.size {
-    while arrivals.by_depth[depth].pop() is some(arrival) {
-      added = @add_walls(arrival.first, Walls.of(arrival.low, arrivals.top - depth)).open_part()
+// Returns how many states it found.
+fn Sweep.run(
+  edit self,
+  fighter: Fighter,
+  edit links: Links,
+  edit poses: Poses,
+  limit: StateLimit,
+) -> Int {
+  var state_count = 0, depth = 0
+  meter = u16(fighter.meter)
+  while depth < @arrivals.size {
+    arrivals = @arrivals[depth].take()
+    for arrival in arrivals {
+      added = @add_walls(arrival.tally, Walls.of(arrival.low, @top - depth)).open_part()
       if added.is_empty() { continue }
-      @state_count += added.high - added.low + 1
-      if @state_count > limit { fail TooManyStates { limit } }
+      state_count += added.high - added.low + 1
+      if state_count > limit { fail TooManyStates { limit } }
 
-      run = @runs[arrival.first]
-      @poses.expand(fighter, edit links, run.pose)
-      @first_nodes.grow_to(@poses.size())
-      for hop in @poses.hops_from(run.pose) {
-        if hop.cost > run.energy { break }
-        target = first_node(
-          edit @first_nodes,
-          edit @runs,
-          hop.target,
-          hop.energy_after(run.energy, @meter),
-        )
-        arrivals.add(target, added.plus(-Int(hop.push)))
+      poses.expand(fighter, edit links, arrival.pose)
+      @ids.grow_to(poses.size())
+      for hop in poses.hops_from(arrival.pose) {
+        if hop.cost > arrival.energy { break }
+        @arrive(hop.target, hop.energy_after(arrival.energy, meter), added.plus(-Int(hop.push)))
       }
     }
 
-    arrivals.by_depth[depth] = []
-    depth += 1
+    if @arrivals[depth].is_empty() { depth += 1 }
   }
 
-  @lower_indexes.grow_to(@runs.size, 0)
+  state_count
 }
 
 // Returns those that are new. No walls that were added before may have ended lower.
-inline fn OpenZone.add_walls(edit self, first: Node, walls: Walls) -> Walls {
-  if @runs[first].walls.is_empty() {
-    @runs[first].walls = walls
-    return walls
-  }
-
-  @lower_indexes.grow_to(@runs.size, 0)
-  lowest = @lower_nodes[@lower_indexes[first]].last() else first
-  low = @runs[lowest].walls.low
-  if walls.high >= low - 1 {
-    @runs[lowest].walls.low = min(low, walls.low)
-    return Walls { low: walls.low, high: low - 1 }
-  }
-
-  if lowest == first {
-    @lower_indexes[first] = u32(@lower_nodes.size)
-    @lower_nodes.push([])
-  }
-
-  @lower_nodes[@lower_indexes[first]].push(u32(@runs.size))
-  @runs.push(Run { ..@runs[first], walls })
-  walls
-}
-
-// A node's edges go with the first of its pose's hops, in order.
-pub fn OpenZone.graph(self) -> Graph {
-  var graph = Graph.new()
-  for run in @runs {
-    if run.walls.high > 0 {
-      for hop in @poses.hops_from(run.pose) {
-        if hop.cost > run.energy { break }
-        graph.add_edge(@target_of(run, hop))
-      }
+inline fn Sweep.add_walls(edit self, id: u32, walls: Walls) -> Walls {
+  edit tally = @tallies[id]
+  if not tally.lowest.is_empty() {
+    low = tally.lowest.low
+    if walls.high >= low - 1 {
+      tally.lowest.low = min(low, walls.low)
+      return Walls { low: walls.low, high: low - 1 }
     }
 
-    graph.end_node()
+    if tally.earlier == 0 {
+      tally.earlier = u32(@earlier.size)
+      @earlier.push([])
+    }
+
+    @earlier[tally.earlier].push(tally.lowest)
   }
 
-  graph
+  tally.lowest = walls
+  walls
 }

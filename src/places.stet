@@ -23,12 +23,17 @@ pub inline fn each_place(
   timing_of: fn(Node) -> Timing,
   visit: fn(Node, Bool),
 ) {
+  if not links.has_junctions {
+    for node in nodes { visit(node, true) }
+    return
+  }
+
   var first = 0
   for index, node in nodes {
     if nodes.get(index + 1) is some(next) and components.are_joined(node, next) { continue }
     members = nodes[first..=index]
     first = index + 1
-    if links.has_junctions and members.any(member => links.is_junction(timing_of(member))) {
+    if members.any(member => links.is_junction(timing_of(member))) {
       for (member, is_inside) in junction_order(links, members, timing_of) {
         visit(member, is_inside)
       }

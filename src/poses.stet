@@ -23,7 +23,7 @@ pub data Hop {
   is_hit: Bool,
 }
 
-type Entry { pose: Pose, first_hop: Int = 0, hop_count: u16 = 0, is_expanded: Bool = false }
+type Entry { pose: Pose, first_hop: Size = 0, hop_count: u16 = 0, is_expanded: Bool = false }
 
 pub type Poses { ground: Ground, ids: Grid, entries: List<Entry> = [], hops: List<Hop> = [] }
 
@@ -42,6 +42,14 @@ pub inline fn Poses.get(self, id: PoseId) -> Pose { @entries[id].pose }
 
 // The pose has to have an id.
 pub inline fn Poses.find(self, pose: Pose) -> PoseId { @ids.get(pose.timing, pose.distance) }
+
+// Returns the pose with the same timing at a distance of 1 less, if that has an id.
+pub fn Poses.nearer(self, id: PoseId) -> PoseId? {
+  pose = @get(id)
+  if pose.distance == 0 { return none }
+  nearer = @find(Pose { ..pose, distance: pose.distance - 1 })
+  if nearer == unnumbered { none } else { nearer }
+}
 
 pub inline fn Poses.id_of(edit self, pose: Pose) -> PoseId {
   @ids.grow_to(Int(pose.timing) + 1)

@@ -26,6 +26,9 @@ pub type SettledZone {
   pub readonly blocks: List<Block>,
   first_blocks: List<u32>,
   block_ids: Grid,
+
+  // For each block, the one for the same timing and energies at a distance of 1 less, if any.
+  pub readonly nearer_blocks: List<u32>,
 }
 
 // It fails if the two zones have more than `limit` states.
@@ -53,18 +56,22 @@ pub fn SettledZone.new(
   flood.add_arrivals(edit poses, open)
   flood.spread(fighter, edit links, edit poses)
 
-  var blocks = List<Block>(), first_blocks: List<u32> = [0]
+  var blocks = List<Block>(), first_blocks: List<u32> = [0], block_ids = take flood.ids
   for pose in 0..poses.size() {
-    flood.ids.each_in_row(u32(pose), (_, id) => blocks.push(flood.blocks[id]))
+    block_ids.replace_in_row(u32(pose), (_, id) => {
+      blocks.push(flood.blocks[id])
+      u32(blocks.size - 1)
+    })
+
     first_blocks.push(u32(blocks.size))
   }
 
-  var block_ids = take flood.ids
-  for id, block in blocks {
-    block_ids.set(block.pose, block.first_energy / block_size, u32(id))
-  }
+  nearer_blocks = blocks.map(block => {
+    nearer = poses.nearer(block.pose) else return unnumbered
+    block_ids.get(nearer, block.first_energy / block_size)
+  })
 
-  SettledZone { poses, meter: u16(fighter.meter), blocks, first_blocks, block_ids }
+  SettledZone { poses, meter: u16(fighter.meter), blocks, first_blocks, block_ids, nearer_blocks }
 }
 
 pub fn SettledZone.slot_count(self) -> Int { @blocks.size * block_size }
@@ -135,14 +142,14 @@ simd fn Flood.add_arrivals(edit self, edit poses: Poses, open: OpenZone) {
   for id in 0..open.poses.size() {
     @check_limit()
     pose = open.poses.get(u32(id))
-    open.each_run(u32(id), run => {
-      if run.walls.low > 0 { return }
+    for run in open.runs_of(u32(id)) {
+      if run.walls.low > 0 { continue }
       if run.energy / block_size != arrivals.block_index {
         @take_arrivals(edit poses, pose, edit arrivals)
       }
 
       arrivals.add(run.energy, max(-Int(run.walls.high), 0), 1 - Int(run.walls.low))
-    })
+    }
 
     @take_arrivals(edit poses, pose, edit arrivals)
   }

@@ -95,11 +95,7 @@ pub inline fn StateGraph.links_from(self, node: NodeId) -> [Link] {
 // Visits the target and the hop of each edge from a node that has walls of its own.
 pub inline fn StateGraph.each_edge(self, node: NodeId, visit: fn(NodeId, Hop)) {
   if @is_open(node) {
-    run = @open.runs[node]
-    for hop in @open.poses.hops_from(run.pose) {
-      if hop.cost > run.energy { break }
-      visit(@open.target_of(run, hop), hop)
-    }
+    @open.each_edge(node, (target, hop) => visit(target, hop))
   } else {
     energy = @settled.energy_at(@slot_of(node))
     for hop in @settled.poses.hops_from(@settled.pose_at(@slot_of(node))) {

@@ -28,13 +28,8 @@ test "the nodes have just the states that links lead to, and the edges are the l
       }
     }
 
-    var open_count = 0
-    for pose in 0..states.open.poses.size() {
-      states.open.each_run(u32(pose), run => {
-        open_count += max(run.walls.high - run.walls.open_part().low + 1, 0)
-      })
-    }
-
+    open_count =
+      states.open.runs.sum(run => max(Int(run.walls.high) - run.walls.open_part().low + 1, 0))
     expect open_count == states.open.state_count
     expect open_count + states.settled.blocks.sum(block => block.energies.count_ones()) == seen.size
   })
