@@ -1,14 +1,16 @@
-import ./links { default_link_limit }
 import ./model
 import ./move_file
 import ./plain/explore { explore }
 import ./states { max_state_limit }
 
-fn expect_plain_counts(fighter: Fighter, link_limit: Int = default_link_limit) {
+fn expect_plain_counts(fighter: Fighter, link_limit: Int = 100) {
   plain = explore(fighter)
   starts = plain.starts.size
-  expect Census.of(fighter, StateGraph.new(fighter, link_limit: link_limit), max_state_limit)
-    == Census { starts, states: plain.graph.size() - starts, frames: plain.frames_stepped }
+  expect Census.of(
+    fighter,
+    StateGraph.with_links(fighter, :junction_above(link_limit)),
+    max_state_limit,
+  ) == Census { starts, states: plain.graph.size() - starts, frames: plain.frames_stepped }
 }
 
 test "it counts what the plain search stores and steps" (seed: u64) {

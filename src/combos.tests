@@ -137,7 +137,8 @@ test "the longest stun, all in one component, doesn't overflow the stack" {
 test "it lists just what the plain search does, ties included" (seed: u64) {
   set_time_limit(120s)
   model.for_roomy_fighters(seed, (fighter, link_limit) => {
-    (found, explored) = (StateGraph.new(fighter, link_limit: link_limit), explore(fighter))
+    (found, explored) =
+      (StateGraph.with_links(fighter, :junction_above(link_limit)), explore(fighter))
     expect best_combos(fighter, found, Cycles.of(found), 8)
       == plain.best_combos(fighter, explored, Components.new(explored.graph), 8)
   })

@@ -10,8 +10,10 @@ import ./timings { Step, Timing, Timings, Way, escaped, max_distance }
 // `moves` are the ones that are pressed on the way.
 pub data Link { way: Way, inputs: u16, moves: MoveSet }
 
-// Links multiply when many short moves fit in a long stun, so a timing with more is a junction.
-pub const default_link_limit = 128
+// How many links a timing may have. They multiply when many short moves fit in a long stun.
+pub type LinkLimit = fail_above(Int) | junction_above(Int)
+
+pub data TooManyLinks {}
 
 // A timing's links cover every distance and energy, and so lead through timings that no real state
 // may have. This bounds that waste: one call expands so many, and makes junctions of the rest.
@@ -23,12 +25,12 @@ pub type Links {
   pub readonly timings: Timings,
   pub readonly has_junctions: Bool = false,
   entries: List<Entry>,
-  link_limit: Int,
+  limit: LinkLimit,
   expansions_left: Int = 0,
 }
 
-pub fn Links.new(fighter: Fighter, link_limit: Int = default_link_limit) -> Links {
-  Links { timings: Timings.new(fighter), entries: [Entry {}, Entry {}], link_limit }
+pub fn Links.new(fighter: Fighter, limit: LinkLimit) -> Links {
+  Links { timings: Timings.new(fighter), entries: [Entry {}, Entry {}], limit }
 }
 
 // The cheapest are first. There are none until the timing, or one that passes over it, is expanded.
@@ -69,6 +71,8 @@ fn Links.expand_within_limit(edit self, fighter: Fighter, timing: Timing) {
       @has_junctions = true
       add_unless_covered(edit links, first)
     }
+
+    if @limit is :fail_above(most) and links.size > most { fail TooManyLinks {} }
   }
 
   links.sort_by(link => link.way.cost)
@@ -80,7 +84,8 @@ fn Links.expand_within_limit(edit self, fighter: Fighter, timing: Timing) {
 fn Links.can_pass_over(edit self, fighter: Fighter, timing: Timing) -> Bool {
   if may_follow_hit(fighter, @timings.fight(timing)) { return false }
   @expand_within_limit(fighter, timing)
-  @entries[timing].is_expanded and @entries[timing].links.size <= @link_limit
+  @entries[timing].is_expanded
+    and not (@limit is :junction_above(most) and @entries[timing].links.size > most)
 }
 
 // Returns false only if no hit can end in a timing.

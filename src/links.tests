@@ -46,7 +46,7 @@ fn next_hits(
 test "along a random walk, links give the hits that steps do, in as few inputs" (seed: u64) {
   var rng = random.new(seed)
   model.for_random_fighters(seed, fighter => {
-    var links = Links.new(fighter, rng.choice([0, 2, default_link_limit]) else 0)
+    var links = Links.new(fighter, :junction_above(rng.choice([0, 2, 100]) else 0))
     var state = State.start(fighter, rng.below(start_count(fighter)))
     for _ in 0..8 {
       banned = rng.below(8)
@@ -62,7 +62,7 @@ test "along a random walk, links give the hits that steps do, in as few inputs" 
 // Returns the links from the state after the first move's opening hit.
 fn links_after_hit(text: Str) -> List<Link> {
   fighter = move_file.parse(text)
-  var links = Links.new(fighter)
+  var links = Links.new(fighter, :junction_above(100))
   links.expand(fighter, opening)
   timing = links.timings.steps_from(opening)[0].way.target
   links.expand(fighter, timing)
@@ -77,13 +77,13 @@ test "all the ways to pass the time before a hit make one link" {
 test "links don't multiply when many dashes fit in a stun" {
   dashes = ["1", "30", "900"].map(lunge => "move dash{lunge}\nwindup 1\nlunge {lunge}\n").join("")
   links = links_after_hit("move jab\nreach 1\nrecovery 1\nstun 99\n{dashes}")
-  expect links.size <= default_link_limit + 1
+  expect links.size <= 100 + 1
 }
 
 test "one call expands only so many timings" {
   text = "move jab\nreach 1\nstun 99\nmove sway\nwindup 99\ninterrupt 2..99 with sway jab"
   fighter = move_file.parse(text)
-  var links = Links.new(fighter)
+  var links = Links.new(fighter, :junction_above(100))
   links.expand(fighter, opening)
   links.expand(fighter, links.from(opening)[0].way.target)
   expect links.entries.count(entry => entry.is_expanded) == 1 + max_expansions

@@ -98,7 +98,8 @@ test "it lists just what the plain search does, ties included" (seed: u64, top: 
   set_time_limit(120s)
   count = Int(top) % 3 + 1
   model.for_roomy_fighters(seed, (fighter, link_limit) => {
-    (found, explored) = (StateGraph.new(fighter, link_limit: link_limit), explore(fighter))
+    (found, explored) =
+      (StateGraph.with_links(fighter, :junction_above(link_limit)), explore(fighter))
     expect find_loops(fighter, found, Cycles.of(found), count)
       == plain.find_loops(explored, plain_components.Components.new(explored.graph), count)
   })

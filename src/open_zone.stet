@@ -110,6 +110,7 @@ type Arrival { tally: u32, pose: PoseId, energy: u16, low: i16 }
 
 // The walls for one pose and energy.
 type Tally {
+  latest_arrival: Walls,
   highest_arrival: Walls,         // Most others are within it.
   lowest: Walls = Walls.empty(),  // the last run so far
   earlier: u32 = 0,               // the index of a list of any runs before that
@@ -130,11 +131,12 @@ inline fn Sweep.arrive(edit self, pose: PoseId, energy: u16, walls: Walls) {
   if id == unnumbered {
     id = u32(@tallies.size)
     @ids.set(pose, energy, id)
-    @tallies.push(Tally { highest_arrival: walls })
+    @tallies.push(Tally { latest_arrival: walls, highest_arrival: walls })
   } else {
-    edit highest = @tallies[id].highest_arrival
-    if (highest.low <= walls.low) & (walls.high <= highest.high) { return }
-    if walls.high >= highest.high { highest = walls }
+    edit tally = @tallies[id]
+    if tally.highest_arrival.has_all(walls) or tally.latest_arrival.has_all(walls) { return }
+    tally.latest_arrival = walls
+    if walls.high >= tally.highest_arrival.high { tally.highest_arrival = walls }
   }
 
   depth = @top - walls.high

@@ -14,7 +14,7 @@ test "along a random walk, a pose's hops lead where its state's links do" (seed:
       :cornered
     }
 
-    var poses = Poses.new(fighter, ground), links = Links.new(fighter)
+    var poses = Poses.new(fighter, ground), links = Links.new(fighter, :junction_above(100))
     wall = if ground == :open { 1000 } else { 0 }
     var state = State { ..State.start(fighter, 0), wall: u16(wall) }
     var id = poses.id_of(Pose { timing: opening, distance: state.distance })

@@ -9,7 +9,8 @@ test "it takes the route that the plain search does, ties included" (seed: u64) 
   set_time_limit(120s)
   var rng = random.new(seed)
   model.for_roomy_fighters(seed, (fighter, link_limit) => {
-    (found, explored) = (StateGraph.new(fighter, link_limit: link_limit), explore(fighter))
+    (found, explored) =
+      (StateGraph.with_links(fighter, :junction_above(link_limit)), explore(fighter))
     var node = u32(rng.below(explored.starts.size)), state = State.start(fighter, node)
     var goal: (u32, State)? = none
     for _ in 0..rng.below(30) {

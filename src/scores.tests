@@ -1,4 +1,3 @@
-import ./links { default_link_limit }
 import ./model
 import ./move_file
 import ./plain/combos
@@ -7,8 +6,8 @@ import ./plain/explore { explore }
 import ./states { State, start_count }
 
 // Returns the scores, and the best from each start.
-fn score_starts(fighter: Fighter, link_limit: Int = default_link_limit) -> (Scores, List<Int>) {
-  found = StateGraph.new(fighter, link_limit: link_limit)
+fn score_starts(fighter: Fighter, link_limit: Int = 100) -> (Scores, List<Int>) {
+  found = StateGraph.with_links(fighter, :junction_above(link_limit))
   scores = Scores.of(fighter, found, Cycles.of(found))
   best = List.filled_by(start_count(fighter), index => {
     start = State.start(fighter, index)

@@ -6,13 +6,22 @@ import ./cycles { Cycles }
 import ./fighter { Fighter }
 import ./loops { Loops }
 import ./state_graph { StateGraph }
-import ./states { StateLimit }
+import ./states { StateLimit, max_state_limit }
 
 pub data Results { census: Census, loops: Loops, combos: List<Combo> }
 
 // Finds up to `count` loops and as many combos. It fails if there are more than `limit` states.
 pub fn search(fighter: Fighter, count: Int, limit: StateLimit) -> Results {
   found = StateGraph.new(fighter, limit)
+
+  // A limit of the user's is there to save memory, so nothing else runs until the count is within
+  // it.
+  if limit < max_state_limit {
+    census = Census.of(fighter, found, limit)
+    (found_loops, found_combos) = find_all(fighter, found, count)
+    return Results { census, loops: found_loops, combos: found_combos }
+  }
+
   ((found_loops, found_combos), census) = parallel.both_complete(
     () => find_all(fighter, found, count),
     () => Census.of(fighter, found, limit),

@@ -5,7 +5,7 @@
 // may go from the open zone to the settled one, and never comes back.
 import parallel
 import ./fighter { Fighter }
-import ./links { Link, Links, default_link_limit }
+import ./links { Link, LinkLimit, Links, TooManyLinks }
 import ./open_cycles { OpenCycles }
 import ./open_zone { OpenZone }
 import ./poses { Hop, Pose }
@@ -24,12 +24,23 @@ pub type StateGraph {
 }
 
 // It fails early, to save memory, if the nodes alone have more than `limit` states.
-pub fn StateGraph.new(
-  fighter: Fighter,
-  limit: StateLimit = max_state_limit,
-  link_limit: Int = default_link_limit,
-) -> StateGraph {
+pub fn StateGraph.new(fighter: Fighter, limit: StateLimit = max_state_limit) -> StateGraph {
   if start_count(fighter) > limit { fail TooManyStates { limit } }
+
+  // Links that get to the same hit merge, and those to junctions don't. So a real fighter is best
+  // off with no junctions, but one whose links multiply is best off with many.
+  StateGraph.with_links(fighter, :fail_above(600), limit) catch TooManyLinks(_) {
+    StateGraph.with_links(fighter, :junction_above(16), limit) catch TooManyLinks(_) {
+      panic("junctions take the place of too many links")
+    }
+  }
+}
+
+pub fn StateGraph.with_links(
+  fighter: Fighter,
+  link_limit: LinkLimit,
+  limit: StateLimit = max_state_limit,
+) -> StateGraph {
   var links = Links.new(fighter, link_limit)
   open = OpenZone.new(fighter, edit links, limit)
   (settled, open_cycles) = parallel.both_complete(

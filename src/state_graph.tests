@@ -3,7 +3,7 @@ import ./move_file
 
 test "the nodes have just the states that links lead to, and the edges are the links" (seed: u64) {
   model.for_roomy_fighters(seed, (fighter, link_limit) => {
-    states = StateGraph.new(fighter, link_limit: link_limit)
+    states = StateGraph.with_links(fighter, :junction_above(link_limit))
     var pending = List.filled_by(start_count(fighter), index => State.start(fighter, index))
     var seen = Set.of(pending)
     while pending.pop() is some(state) {
@@ -45,4 +45,11 @@ test "it stops at the limit on states" {
   fighter = move_file.parse("wall 0..9\nmove jab\nreach 1\nstun 1")
   expect StateGraph.new(fighter, 20).open.state_count == 18
   expect StateGraph.new(fighter, each(9, 17, 19)) fails TooManyStates { .. }
+}
+
+test "it has junctions only if links would multiply" {
+  jab = "move jab\nreach 9\nrecovery 1\nstun 30\n"
+  dashes = ["1", "30", "900"].map(lunge => "move dash{lunge}\nwindup 1\nlunge {lunge}\n")
+  expect not StateGraph.new(move_file.parse(jab + dashes[0])).links.has_junctions
+  expect StateGraph.new(move_file.parse(jab + dashes.join(""))).links.has_junctions
 }

@@ -9,6 +9,10 @@ pub inline fn Walls.empty() -> Walls { Walls { low: 1, high: 0 } }
 
 pub inline fn Walls.is_empty(self) -> Bool { @low > @high }
 
+pub inline fn Walls.has_all(self, other: Walls) -> Bool {
+  (@low <= other.low) & (other.high <= @high)
+}
+
 pub inline fn Walls.plus(self, offset: Int) -> Walls { Walls.of(@low + offset, @high + offset) }
 
 // Returns the walls that the defender hasn't reached.
