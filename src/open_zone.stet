@@ -84,7 +84,10 @@ pub inline fn OpenZone.find(self, pose: PoseId, energy: u16, wall: Int) -> Node 
 
 fn OpenZone.find_lower(self, first: Node, wall: Int) -> Node {
   (pose, energy) = (@runs[first].pose, @runs[first].energy)
-  runs = @runs[first..@pose_ranges[pose].1]
+
+  // Each run has a gap below it, so there are few enough walls left to bound the search.
+  most = (Int(@runs[first].walls.low) - wall + 1) / 2 + 1
+  runs = @runs[first..@pose_ranges[pose].1].first_items(most)
   first + u32(runs.partition_point(run => run.energy == energy and run.walls.low > wall))
 }
 

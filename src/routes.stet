@@ -8,10 +8,10 @@ import ./links { Link }
 import ./move_set { MoveSet }
 import ./state_graph { NodeId, StateGraph }
 import ./states { State, start_count }
-import ./timings { Step, Way }
+import ./timings { Step }
 import ./walls { Walls }
 
-// Some of a node's own states.
+// Some of a node's walls.
 pub data Piece { node: NodeId, walls: Walls }
 
 pub data Route { source: State, steps: List<Step>, end: State }
@@ -37,12 +37,13 @@ pub fn Trip.from_starts(
 }
 
 pub fn fewest_inputs(fighter: Fighter, found: StateGraph, trip: Trip) -> Route? {
-  levels = try spread(found, trip)
-  follow_marks(fighter, found, trip, Marks.of(found, trip, levels))
+  var marks = Marks { goals: trip.goals, is_noted: List.filled(found.id_count(), false) }
+  for node, _ in trip.goals { marks.is_noted[node] = true }
+  marks.add_levels(found, trip, try spread(found, trip, marks))
+  follow_marks(fighter, found, trip, marks)
 }
 
-// Visits each piece that a link leads to, and what to add to its walls to get the ones that it's
-// from.
+// Visits each link from a piece's own walls, where it leads, and what it pushes.
 inline fn Piece.each_next(
   self,
   found: StateGraph,
@@ -50,37 +51,27 @@ inline fn Piece.each_next(
   most_inputs: Int,
   visit: fn(Link, Piece, Int),
 ) {
+  own = @walls.overlap(found.own_walls(@node))
+  if own.is_empty() { return }
   links = found.links_from(@node)
   found.each_edge(@node, (target, hop) => {
     link = links[hop.link_index]
     if link.inputs > most_inputs or not moves.has_all(link.moves) { return }
-    walls = @walls.plus(-Int(hop.push))
-    if not found.is_open(target) {
-      visit(link, Piece { node: target, walls }, 0)
-      return
-    }
-
-    if walls.high > 0 {
-      visit(link, Piece { node: target, walls: walls.open_part() }, hop.push)
-    }
-
-    for wall in Int(walls.low)..=min(Int(walls.high), 0) {
-      visit(link, Piece.of(found, found.state_at(target, wall)), wall + hop.push)
-    }
+    visit(link, Piece { node: target, walls: own.plus(-Int(hop.push)) }, hop.push)
   })
 }
 
-// Returns the walls of a piece that are goals, for a way that ends there.
-inline fn Trip.goals_in(self, way: Way, piece: Piece) -> Walls {
-  if way.hit() is not none and @goals.get(piece.node) is some(walls) {
-    walls.overlap(piece.walls)
-  } else {
-    Walls.empty()
+// Visits each of a piece's walls that stands for a state in the corner, and that state. Only a hit
+// leads to such a wall.
+inline fn Piece.each_cornered(self, found: StateGraph, visit: fn(Int, Piece)) {
+  if not found.is_open(@node) { return }
+  for wall in Int(@walls.low)..=min(Int(@walls.high), 0) {
+    visit(wall, Piece.of(found, found.state_at(@node, wall)))
   }
 }
 
 // Returns the pieces that each number of inputs gets to, up to the number that gets to a goal.
-fn spread(found: StateGraph, trip: Trip) -> List<List<Piece>>? {
+fn spread(found: StateGraph, trip: Trip, marks: Marks) -> List<List<Piece>>? {
   var levels = List<List<Piece>>(), pending: List<List<Piece>> = [trip.sources]
   var reached = Reached { first_words: List.filled(found.id_count(), 0) }
   var fewest = Int.max_value()
@@ -90,10 +81,15 @@ fn spread(found: StateGraph, trip: Trip) -> List<List<Piece>>? {
     while pending[level].pop() is some(arrived) {
       piece = reached.add(found, arrived) else continue
       pieces.push(piece)
+      piece.each_cornered(found, (_, corner) => {
+        if marks.has_goal(corner) { fewest = level }
+        pending[level].push(corner)
+      })
+
       piece.each_next(found, trip.moves, fewest - level, (link, next, _) => {
         inputs = level + link.inputs
-        if not trip.goals_in(link.way, next).is_empty() { fewest = min(fewest, inputs) }
-        pending.grow_to(inputs + 1, [])
+        if link.way.hit() is not none and marks.has_goal(next) { fewest = min(fewest, inputs) }
+        if inputs >= pending.size { pending.grow_to(inputs + 1, []) }
         pending[inputs].push(next)
       })
     }
@@ -105,12 +101,12 @@ fn spread(found: StateGraph, trip: Trip) -> List<List<Piece>>? {
   if fewest == Int.max_value() { none } else { levels }
 }
 
-// A bit for each state of the nodes that have been reached. Word 0 isn't used.
+// A bit for each wall of the nodes that have been reached. Word 0 isn't used.
 type Reached { first_words: List<u32>, words: List<u64> = [0] }
 
-// Returns the least part of a piece that has all of its new states.
+// Returns the least part of a piece that has all of its new walls.
 inline fn Reached.add(edit self, found: StateGraph, piece: Piece) -> Piece? {
-  all = found.own_walls(piece.node)
+  all = if found.is_open(piece.node) { found.open.runs[piece.node].walls } else { piece.walls }
   if @first_words[piece.node] == 0 {
     @first_words[piece.node] = u32(@words.size)
     @words.grow_by((all.high - all.low) / 64 + 1, 0)
@@ -129,37 +125,67 @@ inline fn Reached.add(edit self, found: StateGraph, piece: Piece) -> Piece? {
   if new.is_empty() { none } else { Piece { ..piece, walls: new } }
 }
 
-// For each number of inputs, the walls of each node that are on a shortest route, and any between.
-type Marks { levels: List<Map<NodeId, Walls>> }
+type Marks {
+  goals: read Map<NodeId, Walls>,
 
-fn Marks.of(found: StateGraph, trip: Trip, take levels: List<List<Piece>>) -> Marks {
-  var marks = Marks { levels: List.filled(levels.size, Map()) }
-  while levels.pop() is some(unsorted) {
-    level = levels.size
-    for piece in unsorted.sorted_by(
-      each => found.links.timings.waiting_rank(found.pose_of(each.node).timing)
-    ) {
-      var walls = Walls.empty()
-      piece.each_next(found, trip.moves, marks.inputs_left(level), (link, next, offset) => {
-        walls = walls.hull(marks.useful_part(trip, level, link, next).plus(offset))
-      })
+  // For each number of inputs, the walls of each node that are on a shortest route, and any
+  // between.
+  levels: List<Map<NodeId, Walls>> = [],
 
-      if walls.is_empty() { continue }
-      edit marked = marks.levels[level].get_or_insert(piece.node, walls)
-      marked = marked.hull(walls)
-    }
+  // Whether a node is in any of those. Few are, so this saves most of the hashing.
+  is_noted: List<Bool>,
+}
+
+inline fn Marks.has_goal(self, piece: Piece) -> Bool {
+  @is_noted[piece.node] and not piece.overlap(@goals).is_empty()
+}
+
+fn Piece.overlap(self, walls: Map<NodeId, Walls>) -> Walls {
+  @walls.overlap(walls.get(@node) else Walls.empty())
+}
+
+// Returns the walls of a piece that a route may come to with some number of inputs.
+inline fn Marks.useful_part(self, level: Int, piece: Piece, is_after_hit: Bool) -> Walls {
+  if not @is_noted[piece.node] { return Walls.empty() }
+  marked = piece.overlap(@levels[level])
+  if is_after_hit { marked.hull(piece.overlap(@goals)) } else { marked }
+}
+
+fn Marks.add_levels(edit self, found: StateGraph, trip: Trip, take levels: List<List<Piece>>) {
+  @levels = List.filled(levels.size, Map())
+  timings = found.links.timings
+  ranks = List.filled_by(timings.size(), timing => timings.waiting_rank(u32(timing)))
+  open_rank = (ranks.max() else 0) + 1
+  while levels.size > 0 {
+    // A piece may lead to another on its own level, by waiting or by standing for the corner.
+    var pieces = levels.remove(levels.size - 1)
+    pieces.sort_by_int(piece => {
+      ranks[found.pose_of(piece.node).timing]
+        + if found.is_open(piece.node) { open_rank } else { 0 }
+    })
+
+    for piece in pieces { @add_piece(found, trip, levels.size, piece) }
   }
+}
 
-  marks
+inline fn Marks.add_piece(edit self, found: StateGraph, trip: Trip, level: Int, piece: Piece) {
+  var walls = Walls.empty()
+  piece.each_cornered(found, (wall, corner) => {
+    if not @useful_part(level, corner, true).is_empty() { walls = walls.hull(Walls.of(wall, wall)) }
+  })
+
+  piece.each_next(found, trip.moves, @inputs_left(level), (link, next, push) => {
+    useful = @useful_part(level + link.inputs, next, link.way.hit() is not none)
+    if not useful.is_empty() { walls = walls.hull(useful.plus(push)) }
+  })
+
+  if walls.is_empty() { return }
+  @is_noted[piece.node] = true
+  edit marked = @levels[level].get_or_insert(piece.node, walls)
+  marked = marked.hull(walls)
 }
 
 fn Marks.inputs_left(self, level: Int) -> Int { @levels.size - 1 - level }
-
-// Returns the walls of a piece that a link from a level may end at.
-inline fn Marks.useful_part(self, trip: Trip, level: Int, link: Link, piece: Piece) -> Walls {
-  marked = @levels[level + link.inputs].get(piece.node) else Walls.empty()
-  trip.goals_in(link.way, piece).hull(marked.overlap(piece.walls))
-}
 
 fn Marks.is_useful(
   self,
@@ -170,10 +196,9 @@ fn Marks.is_useful(
   state: State,
 ) -> Bool {
   found.links.from(state.timing).any(link => {
-    link.inputs <= @inputs_left(level)
-      and trip.moves.has_all(link.moves)
-      and state.after(fighter, link.way) is some(next)
-      and not @useful_part(trip, level, link, Piece.of(found, next)).is_empty()
+    if link.inputs > @inputs_left(level) or not trip.moves.has_all(link.moves) { return false }
+    next = Piece.of(found, state.after(fighter, link.way) else return false)
+    not @useful_part(level + link.inputs, next, link.way.hit() is not none).is_empty()
   })
 }
 
@@ -208,8 +233,7 @@ fn follow_marks(fighter: Fighter, found: StateGraph, trip: Trip, marks: Marks) -
           if step.press is some(move) and not trip.moves.has(move) { continue }
           next = state.after(fighter, step.way) else continue
           visit = Visit { state: next, trail: Trail { before: at, step_index } }
-          if step.way.hit() is not none
-              and not trip.goals_in(step.way, Piece.of(found, next)).is_empty() {
+          if step.way.hit() is not none and marks.has_goal(Piece.of(found, next)) {
             return trace_back(found, visits, visit)
           }
 
