@@ -5,12 +5,10 @@
 // also choose the slot, so growing reads no states, and writes nearly in order.
 import ./packed { Packed }
 
-// At most half of the slots are in use, and 32 bits have to choose among them.
-pub const max_size = 1 << 31
-
 const empty: u64 = 0
 const number_mask: u64 = 0xffff_ffff
 
+// At most half of the slots are in use, so it holds up to 2^31 states.
 type SlotBits = Int where 4 <= it <= 32
 
 pub type StateTable { slots: List<u64>, slot_bits: SlotBits, pub readonly states: List<Packed> }

@@ -52,3 +52,14 @@ grep -qF 'Endless.' replayed
 summary=$(sed -n 's/^Combo 1: //p' out)
 "$PROGRAM" replay wide $(sed -n 's/^  Replay: //p' out | tail -n 1) > replayed
 grep -qF "$summary, and the defender never gets to act." replayed
+
+# Every wall that a file can give is quick to search, until there are too many states to count.
+sed 's/^wall .*/wall 0..9999/' "$(dirname "$0")/../examples/pillow.moves" > walls
+"$PROGRAM" search walls > out
+grep -qF 'Stepped 1,427,250,319 frames from 110,000 starts, and kept 126,043,570 states' out
+sed 's/^wall .*/wall 0..9999/' "$(dirname "$0")/../examples/whole.moves" > walls
+code=0
+"$PROGRAM" search walls > out 2> err || code=$?
+test "$code" = 3
+test ! -s out
+grep -qF 'gave up, as there are more than 2,000,000,000 states' err

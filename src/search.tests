@@ -1,0 +1,77 @@
+import ./move_file
+import ./plain/combos as plain_combos
+import ./plain/components { Components }
+import ./plain/explore { explore }
+import ./plain/loops as plain_loops
+
+const pillow: [u8] = embed "../examples/pillow.moves"
+
+fn plain_search(fighter: Fighter, count: Int) -> Results {
+  found = explore(fighter)
+  (components, starts) = (Components.new(found.graph), found.starts.size)
+  Results {
+    census: Census { starts, states: found.graph.size() - starts, frames: found.frames_stepped },
+    loops: plain_loops.find_loops(found, components, count),
+    combos: plain_combos.best_combos(fighter, found, components, count),
+  }
+}
+
+// It also tries the exact limit on states, and one less.
+fn expect_plain_results(text: Str) {
+  fighter = move_file.parse(text)
+  expected = plain_search(fighter, 5)
+  states = expected.census.starts + expected.census.states
+  expect search(fighter, 5, max_state_limit) == expected
+  expect search(fighter, 5, states) == expected
+  expect search(fighter, 5, states - 1) fails _
+}
+
+test "the pillow fighter gets the plain search's results" {
+  set_time_limit(120s)
+  text = pillow.utf8_lossy().replace("recovery 13", each("recovery 13", "recovery 12"))
+  expect_plain_results(text.replace("wall 20", each("wall 20", "wall 0..2", "")))
+}
+
+test "so does a fighter whose energy crosses blocks and fills the meter" {
+  set_time_limit(120s)
+  expect_plain_results("""
+    meter 140
+    energy 70
+    wall {each("0..3", "5")}
+    move jab
+      recovery 1
+      reach 4
+      knockback 1
+      stun 2
+      score 1
+      gain 7
+    move zap
+      reach 9
+      knockback 2
+      stun 3
+      score 30
+      cost 66
+    """)
+}
+
+// After a slap the attacker is free and the stun is 2, as they also are a frame after a shove.
+test "so does a fighter who comes back to the state after a hit by waiting" {
+  expect_plain_results("""
+    wall {each("0", "3..4")}
+    move slap
+      windup 5
+      reach 1
+      stun 2
+      score 9
+    move shove
+      reach 1
+      stun 3
+      score 1
+    """)
+}
+
+test "so does a fighter whose links multiply" {
+  set_time_limit(120s)
+  dashes = ["1", "30", "900"].map(lunge => "move dash{lunge}\nwindup 1\nlunge {lunge}\n").join("")
+  expect_plain_results("wall 0..9\nmove jab\nreach 9\nknockback 4\nstun 30\nscore 1\n{dashes}")
+}
