@@ -10,6 +10,9 @@ SPEC.md is a brief, so these were decided here. The owner may want them otherwis
 - **Where does a score come from?** SPEC.md doesn't say, so each move has one, and a combo adds them
   up with no scaling.
 - **Can a defender act in the air?** No. They have to land, and their stun has to run out.
+- **Does the search have to step each state by itself?** SPEC.md says that it steps millions of
+  frames and builds the graph of states. That's taken to allow stepping a frame once for all the
+  states that share it. A report's "Stepped" and "kept" count the frames and states that are covered.
 
 ## Rules that must always hold
 1. From the first hit of a reported combo or loop to its last, my opponent never gets a frame in
@@ -36,4 +39,5 @@ SPEC.md is a brief, so these were decided here. The owner may want them otherwis
   frames 2 to the move's last.
 - A move's name has only A-Z, a-z, 0-9 and `_.+-`, and doesn't begin with `-`.
 - `replay` starts at the file's least distance and wall, unless it's given others.
-- A search that passes `--max-states`, which counts the starts too, lists nothing.
+- A search that passes `--max-states`, which counts the starts too, lists nothing. The default is
+  2 billion, which is also the most.
