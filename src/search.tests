@@ -75,3 +75,28 @@ test "so does a fighter whose links multiply" {
   dashes = ["1", "30", "900"].map(lunge => "move dash{lunge}\nwindup 1\nlunge {lunge}\n").join("")
   expect_plain_results("wall 0..9\nmove jab\nreach 9\nknockback 4\nstun 30\nscore 1\n{dashes}")
 }
+
+// A shove ends in the state that it began in but for the wall, so it isn't a link of the pat's
+// loop.
+test "so does a fighter who has a loop at every wall of a spiral" {
+  expect_plain_results("""
+    wall 0..6
+    move pat
+      reach 2
+      stun 4
+      score 1
+    move shove
+      windup 1
+      lunge 2
+      reach 2
+      knockback 2
+      stun 4
+      score 5
+    """)
+}
+
+test "so does a fighter who has too many timings to expand at once" {
+  set_time_limit(120s)
+  sway = "move sway\nwindup 70\ninterrupt 2..70 with sway jab"
+  expect_plain_results("meter 2\nmove jab\nreach 1\nrecovery 1\nstun 70\ncost 1\nscore 1\n{sway}")
+}
