@@ -10,7 +10,8 @@ import ./timings { Step, Timing, Timings, Way, escaped, max_distance }
 // `moves` are the ones that are pressed on the way.
 pub data Link { way: Way, inputs: u16, moves: MoveSet }
 
-// How many links a timing may have. They multiply when many short moves fit in a long stun.
+// How many links a timing may have. They multiply when many short moves fit in a long stun. Running
+// out of room for them all is treated in the same way.
 pub type LinkLimit = fail_above(Int) | junction_above(Int)
 
 pub data TooManyLinks {}
@@ -18,6 +19,14 @@ pub data TooManyLinks {}
 // A timing's links cover every distance and energy, and so lead through timings that no real state
 // may have. This bounds that waste: one call expands so many, and makes junctions of the rest.
 const max_expansions = 2048
+
+// How many links and steps may be stored before links stop passing over timings. A high juggle has
+// a million timings with a state or so each, so sharing gains nothing there, and each timing would
+// hold a link for every frame of the fall.
+pub const usual_room = 1 << 20
+
+// Each state that's found adds this much, so a fighter whose states do share timings has plenty.
+const room_per_state = 8
 
 type Entry { links: List<Link> = [], is_expanded: Bool = false, is_junction: Bool = false }
 
@@ -27,10 +36,12 @@ pub type Links {
   entries: List<Entry>,
   limit: LinkLimit,
   expansions_left: Int = 0,
+  room_left: Int,  // without what the states add
+  state_count: Int = 0,
 }
 
-pub fn Links.new(fighter: Fighter, limit: LinkLimit) -> Links {
-  Links { timings: Timings.new(fighter), entries: [Entry {}, Entry {}], limit }
+pub fn Links.new(fighter: Fighter, limit: LinkLimit, room: Int = usual_room) -> Links {
+  Links { timings: Timings.new(fighter), entries: [Entry {}, Entry {}], limit, room_left: room }
 }
 
 // The cheapest are first. There are none until the timing, or one that passes over it, is expanded.
@@ -39,7 +50,9 @@ pub inline fn Links.from(self, timing: Timing) -> [Link] { @entries[timing].link
 // Says whether some link ends at a timing without a hit.
 pub inline fn Links.is_junction(self, timing: Timing) -> Bool { @entries[timing].is_junction }
 
-pub fn Links.expand(edit self, fighter: Fighter, timing: Timing) {
+// `state_count` is how many states the search has found so far.
+pub fn Links.expand(edit self, fighter: Fighter, timing: Timing, state_count: Int = 0) {
+  @state_count = state_count
   @expansions_left = max_expansions
   @expand_within_limit(fighter, timing)
 }
@@ -75,14 +88,20 @@ fn Links.expand_within_limit(edit self, fighter: Fighter, timing: Timing) {
     if @limit is :fail_above(most) and links.size > most { fail TooManyLinks {} }
   }
 
+  @room_left -= links.size + steps.size
+  if @limit is :fail_above(_) and not @has_room() { fail TooManyLinks {} }
+
   links.sort_by(link => link.way.cost)
+  links.shrink_to_fit()
   @entries[timing].links = links
   @entries[timing].is_expanded = true
 }
 
+fn Links.has_room(self) -> Bool { @room_left + room_per_state * @state_count > 0 }
+
 // A loop may come back to the state after a hit without another hit, so such a state is kept.
 fn Links.can_pass_over(edit self, fighter: Fighter, timing: Timing) -> Bool {
-  if may_follow_hit(fighter, @timings.fight(timing)) { return false }
+  if not @has_room() or may_follow_hit(fighter, @timings.fight(timing)) { return false }
   @expand_within_limit(fighter, timing)
   @entries[timing].is_expanded
     and not (@limit is :junction_above(most) and @entries[timing].links.size > most)

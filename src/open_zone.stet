@@ -165,7 +165,7 @@ fn Sweep.run(
       state_count += added.high - added.low + 1
       if state_count > limit { fail TooManyStates { limit } }
 
-      poses.expand(fighter, edit links, arrival.pose)
+      poses.expand(fighter, edit links, arrival.pose, state_count)
       @ids.grow_to(poses.size())
       for hop in poses.hops_from(arrival.pose) {
         if hop.cost > arrival.energy { break }

@@ -70,13 +70,20 @@ pub inline fn Poses.hops_from(self, id: PoseId) -> [Hop] {
   @hops[entry.first_hop..entry.first_hop + entry.hop_count]
 }
 
-pub inline fn Poses.expand(edit self, fighter: Fighter, edit links: Links, id: PoseId) {
-  if not @entries[id].is_expanded { @add_hops(fighter, edit links, id) }
+// `state_count` is how many states the search has found so far.
+pub inline fn Poses.expand(
+  edit self,
+  fighter: Fighter,
+  edit links: Links,
+  id: PoseId,
+  state_count: Int,
+) {
+  if not @entries[id].is_expanded { @add_hops(fighter, edit links, id, state_count) }
 }
 
-fn Poses.add_hops(edit self, fighter: Fighter, edit links: Links, id: PoseId) {
+fn Poses.add_hops(edit self, fighter: Fighter, edit links: Links, id: PoseId, state_count: Int) {
   pose = @get(id)
-  links.expand(fighter, pose.timing)
+  links.expand(fighter, pose.timing, state_count)
   first_hop = @hops.size
   for index, link in links.from(pose.timing) {
     way = link.way

@@ -19,7 +19,7 @@ test "along a random walk, a pose's hops lead where its state's links do" (seed:
     var state = State { ..State.start(fighter, 0), wall: u16(wall) }
     var id = poses.id_of(Pose { timing: opening, distance: state.distance })
     for _ in 0..8 {
-      poses.expand(fighter, edit links, id)
+      poses.expand(fighter, edit links, id, 0)
       hops = poses.hops_from(id).filter(hop => hop.cost <= state.energy)
       expect hops == poses.hops_from(id).first_items(hops.size)
 

@@ -1,3 +1,6 @@
+import random
+import sim
+import ./model
 import ./move_file
 import ./plain/combos as plain_combos
 import ./plain/components { Components }
@@ -99,4 +102,39 @@ test "so does a fighter who has too many timings to expand at once" {
   set_time_limit(120s)
   sway = "move sway\nwindup 70\ninterrupt 2..70 with sway jab"
   expect_plain_results("meter 2\nmove jab\nreach 1\nrecovery 1\nstun 70\ncost 1\nscore 1\n{sway}")
+}
+
+test "so does any fighter who has room for only some links" (seed: u64) {
+  set_time_limit(120s)
+  var rng = random.new(seed)
+  model.for_roomy_fighters(seed, (fighter, link_limit) => {
+    // With less than no room, there's none until enough states have been found.
+    room = rng.between(-500, 50)
+    found = StateGraph.with_links(fighter, :junction_above(link_limit), room: room)
+    (found_loops, found_combos) = find_all(fighter, found, 3)
+    census = Census.of(fighter, found, max_state_limit)
+    expect Results { census, loops: found_loops, combos: found_combos } == plain_search(fighter, 3)
+  })
+}
+
+// Each of its states has a timing of its own, and can hit on any later frame of the fall.
+fn high_juggle(height: Int) -> Fighter {
+  move_file.parse("move a\nreach 9999\nheight {height}\nlift 60\nscore 1\nrecovery 30")
+}
+
+// This counts all that's asked for, which is a few times what's held at once.
+test "a high juggle's memory is in proportion to its states" {
+  set_time_limit(120s)
+  var states = 0
+  bytes = sim.bytes_allocated(() => {
+    states = search(high_juggle(2500), 1, 2_000_000).census.states
+  })
+
+  expect states > 200_000 and bytes < 4500 * states
+}
+
+test "the limit on states limits a high juggle's memory too" {
+  set_time_limit(120s)
+  bytes = sim.bytes_allocated(() => { expect search(high_juggle(9999), 1, 20_000) fails _ })
+  expect bytes < 500_000_000
 }

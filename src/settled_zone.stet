@@ -185,7 +185,7 @@ simd fn Flood.spread(edit self, fighter: Fighter, edit links: Links, edit poses:
   while @queue.pop_front() is some(id) {
     @check_limit()
     block = Block { ..@blocks[id], energies: replace(edit @fresh[id], 0) }
-    poses.expand(fighter, edit links, block.pose)
+    poses.expand(fighter, edit links, block.pose, @state_count)
     @ids.grow_to(poses.size())
     for hop in poses.hops_from(block.pose) {
       able = block.energies_from(hop.cost)

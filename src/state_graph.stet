@@ -5,7 +5,7 @@
 // may go from the open zone to the settled one, and never comes back.
 import parallel
 import ./fighter { Fighter }
-import ./links { Link, LinkLimit, Links, TooManyLinks }
+import ./links { Link, LinkLimit, Links, TooManyLinks, usual_room }
 import ./open_cycles { OpenCycles }
 import ./open_zone { OpenZone }
 import ./poses { Hop, Pose }
@@ -40,8 +40,9 @@ pub fn StateGraph.with_links(
   fighter: Fighter,
   link_limit: LinkLimit,
   limit: StateLimit = max_state_limit,
+  room: Int = usual_room,
 ) -> StateGraph {
-  var links = Links.new(fighter, link_limit)
+  var links = Links.new(fighter, link_limit, room)
   open = OpenZone.new(fighter, edit links, limit)
   (settled, open_cycles) = parallel.both_complete(
     () => SettledZone.new(fighter, edit links, open, limit),

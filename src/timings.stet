@@ -81,6 +81,7 @@ pub fn Timings.expand(edit self, timing: Timing) {
     if timing != opening { @add_steps(timing, none, edit steps) }
   }
 
+  steps.shrink_to_fit()
   @steps[timing] = steps
 }
 
