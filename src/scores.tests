@@ -30,7 +30,7 @@ test "each start scores what it does in the plain search" (seed: u64) {
 }
 
 test "rows may be longer than a block, and a spiral may push by more or less than one" {
-  (lunge, push) = (each(0, 40), each(1, 7, 40))
+  (lunge, push) = (each(0, 40), each(1, 7, 31, 32, 33, 40))
   jab = "move jab\nwindup 1\nlunge {lunge}\nreach 99\nknockback {push}\nstun 2\nscore 3"
   fighter = move_file.parse("wall {each("0..150", "140")}\n{jab}")
   expect score_starts(fighter).1 == plain_scores(fighter)

@@ -66,6 +66,15 @@ pub fn start_scores(fighter: Fighter, found: Exploration, components: Components
   )
 }
 
+// Returns the most that can be scored from each node, if a hit has just ended there.
+pub fn scores_after_hit(fighter: Fighter, found: Exploration, components: Components) -> List<Int> {
+  best = rate_places(fighter, found.graph, components)
+  List.filled_by(
+    found.graph.size(),
+    node => best[Place { node: u32(node), is_inside: true }.index()].score,
+  )
+}
+
 // Other components are rated already, so this recurses only within one, and past at most one hit.
 // A defender recovers within 1,000 frames of a hit, which bounds the depth.
 fn rate(fighter: Fighter, graph: Graph, components: Components, place: Place, edit best: [Worth]) {

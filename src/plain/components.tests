@@ -16,6 +16,8 @@ pub type Components {
 
 pub fn Components.are_joined(self, a: Int, b: Int) -> Bool { @ranks[a] == @ranks[b] }
 
+pub fn Components.of(self, node: Int) -> u32 { @ranks[node] }
+
 const unvisited = 0
 
 type Visit { node: Node, number: u32, next_edge: Int }

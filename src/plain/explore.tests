@@ -28,6 +28,11 @@ type Explorer {
 }
 
 pub fn explore(fighter: Fighter) -> Exploration {
+  explore_within(fighter, Int.max_value()) else panic("no list is that long")
+}
+
+// Returns none if the starts and the states come to more than `limit`.
+pub fn explore_within(fighter: Fighter, limit: Int) -> Exploration? {
   starts = list_starts(fighter)
 
   // A hit with no stun may end in a state that equals a start, and mustn't get its edges. So the
@@ -37,6 +42,7 @@ pub fn explore(fighter: Fighter) -> Exploration {
   }
 
   while explorer.states.get(explorer.graph.size()) is some(fight) {
+    if explorer.states.size > limit { return none }
     if explorer.graph.size() < starts.size {
       each_press(fighter, fight, move => explorer.open(fighter, fight, move))
     } else if fight.is_helpless() {
