@@ -1,5 +1,5 @@
 // The rules of the game, one frame at a time.
-import ./fighter { Energy, Fighter, Frames, Length, Strike, max_amount, max_frames }
+import ./fighter { Energy, Fighter, Frames, Interruption, Length, Strike, max_amount, max_frames }
 import ./move_set { MoveId, MoveSet }
 
 // A hit lands within its reach, and then adds its knockback.
@@ -50,8 +50,31 @@ pub spec fn can_act(defender: Defender) -> Bool {
 
 fn Defender.is_airborne(self) -> Bool { @height > 0 or @speed > 0 }
 
+// A window lets a move start in the next frame.
+spec fn lets_in(window: Interruption, attacker: Attacker, move: MoveId) -> Bool {
+  window.into.has(move)
+    and window.frames.first <= attacker.frame + 1 <= window.frames.last
+    and if window.needs_hit { attacker.has_hit }
+}
+
+// The attacker has no move to finish, or the file lets this one interrupt it now.
+pub spec fn may_start(fighter: Fighter, attacker: Attacker, move: MoveId) -> Bool {
+  if attacker.move is some(current) {
+    fighter.moves.get(current) is some(playing)
+      and any window in playing.interruptions { lets_in(window, attacker, move) }
+  } else {
+    true
+  }
+}
+
 // Returns the moves that may interrupt the attacker's move in the next frame, if any may.
 pub inline fn Fight.interruptions(self, fighter: Fighter) -> MoveSet? {
+  claim if @attacker.move is not none {
+    every move: MoveId {
+      (result is some(set) and set.has(move)) == may_start(fighter, @attacker, move)
+    }
+  }
+
   current = try @attacker.move
   var allowed = MoveSet.new(), is_open = false
   for window in fighter.moves[current].interruptions {
@@ -71,6 +94,10 @@ pub fn Fight.can_afford(self, fighter: Fighter, move: MoveId) -> Bool {
 // Returns the reason why a move can't be pressed in the next frame, or none if it can.
 pub fn Fight.refusal(self, fighter: Fighter, move: MoveId) -> Refusal? {
   claim if result is none { fighter.moves[move].cost <= @attacker.energy }
+
+  // A move is interrupted only where the file allows it, and nothing else is ever refused.
+  claim (result == :busy) == not may_start(fighter, @attacker, move)
+  claim if result == :too_little_energy { fighter.moves[move].cost > @attacker.energy }
 
   is_free = @attacker.move is none or (@interruptions(fighter) is some(set) and set.has(move))
   if not is_free { return :busy }
