@@ -1,5 +1,7 @@
 // The rules of the game, one frame at a time.
-import ./fighter { Energy, Fighter, Frames, Interruption, Length, Strike, max_amount, max_frames }
+import ./fighter {
+  Energy, Fighter, Frames, Interruption, Length, Move, Strike, max_amount, max_frames,
+}
 import ./move_set { MoveId, MoveSet }
 
 // A hit lands within its reach, and then adds its knockback.
@@ -33,6 +35,10 @@ pub data Defender {
 pub type Refusal = busy | too_little_energy
 
 pub fn Fight.start(fighter: Fighter, distance: Length, wall: Length?) -> Fight {
+  claim result.attacker.distance == distance and result.defender.wall == wall
+  claim result.attacker.energy == fighter.energy and result.attacker.move is none
+  claim can_act(result.defender) and result.defender.speed == 0
+
   Fight { attacker: Attacker { distance, energy: fighter.energy }, defender: Defender { wall } }
 }
 
@@ -107,6 +113,67 @@ pub fn Fight.refusal(self, fighter: Fighter, move: MoveId) -> Refusal? {
 // What a frame leaves behind, and the move that hit in it.
 pub data Outcome { fight: Fight, hit: MoveId? }
 
+// Which of its move's frames the next one is, counting from 1.
+spec fn next_frame(attacker: Attacker, press: MoveId?) -> Int {
+  if press is none { attacker.frame + 1 } else { 1 }
+}
+
+spec fn next_height(defender: Defender) -> Int { max(defender.height + defender.speed, 0) }
+
+spec fn next_speed(fighter: Fighter, defender: Defender) -> Int {
+  if next_height(defender) == 0 { 0 } else { defender.speed - fighter.gravity }
+}
+
+spec fn price(fighter: Fighter, press: MoveId?) -> Int {
+  if press is some(id) { fighter.moves.get(id)?.cost else 0 } else { 0 }
+}
+
+// A move hits on an active frame, if it hasn't yet, and the defender is near enough and low enough
+// once they've moved.
+spec fn connects(before: Fight, press: MoveId?, move: Move) -> Bool {
+  move.strike is some(strike)
+    and move.windup < next_frame(before.attacker, press) <= move.windup + strike.active
+    and (press is not none or not before.attacker.has_hit)
+    and before.attacker.distance <= strike.reach
+    and next_height(before.defender) <= strike.height
+}
+
+// What a hit does to stun, flight, energy, distance and the wall.
+spec fn is_struck(
+  fighter: Fighter,
+  before: Fight,
+  press: MoveId?,
+  strike: Strike,
+  after: Fight,
+) -> Bool {
+  pushed = min(strike.knockback, before.defender.wall else strike.knockback)
+  energy = before.attacker.energy - price(fighter, press) + strike.gain
+  after.defender.stun == strike.stun
+    and after.defender.speed
+      == (if strike.lift > 0 { strike.lift } else { next_speed(fighter, before.defender) })
+    and after.attacker.energy == min(energy, fighter.meter)
+    and after.attacker.distance == before.attacker.distance + pushed
+    and if before.defender.wall is some(room) {
+      after.defender.wall == room - pushed
+    } else {
+      after.defender.wall is none
+    }
+}
+
+// A move lunges in its windup, goes on by a frame, and is over after its last.
+spec fn is_advanced(before: Attacker, press: MoveId?, move: Move, outcome: Outcome) -> Bool {
+  (frame, after) = (next_frame(before, press), outcome.fight.attacker)
+  lunge = if frame <= move.windup { move.lunge } else { 0 }
+  (if outcome.hit is none { after.distance == max(before.distance - lunge, 0) })
+    and if frame < move.windup + (move.strike?.active else 0) + move.recovery {
+      after.move == (if press is none { before.move } else { press })
+        and after.frame == frame
+        and after.has_hit == (outcome.hit is not none or (press is none and before.has_hit))
+    } else {
+      after.move is none and after.frame == 0 and not after.has_hit
+    }
+}
+
 // Plays one frame. The caller has to see that `press` isn't refused.
 pub inline fn Fight.step(self, fighter: Fighter, press: MoveId?) -> Outcome {
   // Only a hit keeps the defender from acting: without one, stun runs down and the free stay free.
@@ -123,6 +190,31 @@ pub inline fn Fight.step(self, fighter: Fighter, press: MoveId?) -> Outcome {
   claim if press is none and (@attacker.has_hit or @attacker.move is none) { result.hit is none }
   claim if result.hit is not none or (press is none and @attacker.has_hit) {
     result.fight.attacker.has_hit or result.fight.attacker.move is none
+  }
+
+  // With those, the rest fix every part of the outcome, as README.md describes it.
+  claim if (press else @attacker.move) is some(id) {
+    result.hit == (if connects(self, press, fighter.moves[id]) { id } else { none })
+      and is_advanced(@attacker, press, fighter.moves[id], result)
+  } else {
+    result.fight.attacker == @attacker
+  }
+
+  claim result.fight.defender.height == next_height(@defender)
+  claim if result.hit is some(id) {
+    fighter.moves[id].strike is some(strike)
+      and is_struck(fighter, self, press, strike, result.fight)
+  } else {
+    result.fight.defender.speed == next_speed(fighter, @defender)
+      and result.fight.defender.wall == @defender.wall
+  }
+
+  // No hit overfills the meter, pushes the defender through the wall or gives them room back.
+  claim if @attacker.energy <= fighter.meter { result.fight.attacker.energy <= fighter.meter }
+  claim if @defender.wall is some(room) {
+    result.fight.defender.wall is some(left)
+      and left <= room
+      and result.fight.attacker.distance + left <= @attacker.distance + room
   }
 
   var attacker = @attacker, defender = @defender
