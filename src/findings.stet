@@ -2,7 +2,7 @@
 import ./combos { Combo }
 import ./fighter { Fighter }
 import ./loops { Loop }
-import ./replay { Replay, Script, follows_rules, has_inputs, is_inescapable, is_lap, total_score }
+import ./replay { Replay, Script, follows_rules, has_inputs, is_lap, total_score }
 
 // A loop has a `lap_start`, which is the frame that ends in the same state as the last.
 pub type Finding {
@@ -11,7 +11,6 @@ pub type Finding {
   pub readonly lap_start: Int?,
 }
   claim has_inputs(@script.inputs, @replay.frames)
-  claim is_inescapable(@replay.frames)
   claim if @lap_start is some(lap_start) { is_lap(@replay.frames, lap_start) }
 
 pub fn Finding.of_combo(fighter: Fighter, combo: Combo) -> Finding {

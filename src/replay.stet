@@ -13,6 +13,9 @@ pub data Frame { press: MoveId?, hit: MoveId?, fight: Fight }
 
 // An inescapable sequence. frames[0] has the start, and the last frame has the last input's hit.
 pub type Replay { pub readonly frames: List<Frame>, pub readonly score: Int } where frames.size >= 2
+  claim opens_with_hit(@frames)
+  claim is_inescapable(@frames)
+  claim @frames[@frames.size - 1].hit is not none
 
 // Why a script isn't a combo.
 pub type Drop =
@@ -57,6 +60,20 @@ pub spec fn is_inescapable(frames: [Frame]) -> Bool {
   }
 }
 
+// The first press is on frame 1, and something has hit before any other.
+pub spec fn opens_with_hit(frames: [Frame]) -> Bool {
+  frames.size >= 2
+    and frames[0].press is none
+    and frames[0].hit is none
+    and can_act(frames[0].fight.defender)
+    and frames[1].press is not none
+    and every n in 2..frames.size {
+      if frames[n].press is not none {
+        any hit in 1..n { frames[hit].hit is not none }
+      }
+    }
+}
+
 pub spec fn total_score(fighter: Fighter, frames: [Frame]) -> Int {
   frames.sum(frame => if frame.hit is some(move) {
     fighter.moves.get(move)?.strike?.score else 0
@@ -68,8 +85,6 @@ pub spec fn total_score(fighter: Fighter, frames: [Frame]) -> Int {
 pub fn run(fighter: Fighter, script: Script) -> Replay {
   claim if succeeds { follows_rules(fighter, script, result.frames) }
   claim if succeeds { has_inputs(script.inputs, result.frames) }
-  claim if succeeds { is_inescapable(result.frames) }
-  claim if succeeds { result.frames[result.frames.size - 1].hit is not none }
   claim if succeeds { result.score == total_score(fighter, result.frames) }
 
   inputs = script.inputs
@@ -82,6 +97,15 @@ pub fn run(fighter: Fighter, script: Script) -> Replay {
     invariant has_inputs(inputs[..pressed], frames)
     invariant has_opened or every frame in frames { frame.hit is none }
     invariant score == total_score(fighter, frames)
+    invariant if frames.size > 1 {
+      pressed > 0 and opens_with_hit(frames)
+    } else {
+      pressed == 0 and not has_opened
+    }
+
+    invariant if has_opened {
+      any hit in 1..frames.size { frames[hit].hit is not none }
+    }
 
     number = frames.size
     before = frames[number - 1].fight
@@ -143,9 +167,63 @@ pub fn Replay.lap_start(self) -> Int? {
 // An input, and what came of it. The score and the energy are as they stand before the next input.
 pub data Play { input: Input, hit_frame: Int?, score: Int, energy: Int }
 
+// The frame of the input after one, or the frame after the replay's last.
+pub spec fn play_end(frames: [Frame], plays: [Play], index: Int) -> Int {
+  if plays.get(index + 1) is some(next) { next.input.frame } else { frames.size }
+}
+
+// The play has the only press from its frame up to `end`, and says if and when that last hit.
+pub spec fn tells_of(frames: [Frame], play: Play, end: Int) -> Bool {
+  first = play.input.frame
+  0 <= first < end <= frames.size
+    and frames[first].press == play.input.move
+    and (every n in first + 1..end { frames[n].press is none })
+    and if play.hit_frame is some(hit) {
+      first <= hit < end
+        and frames[hit].hit is not none
+        and every n in hit + 1..end { frames[n].hit is none }
+    } else {
+      every n in first..end { frames[n].hit is none }
+    }
+}
+
+// There's a play for each press, in order.
+pub spec fn are_plays(frames: [Frame], plays: [Play]) -> Bool {
+  (every index, play in plays { tells_of(frames, play, play_end(frames, plays, index)) })
+    and every n, frame in frames {
+      if frame.press is not none { plays.size > 0 and plays[0].input.frame <= n }
+    }
+}
+
+spec fn has_totals(fighter: Fighter, frames: [Frame], play: Play, end: Int) -> Bool {
+  0 < end <= frames.size
+    and play.score == total_score(fighter, frames[..end])
+    and play.energy == frames[end - 1].fight.attacker.energy
+}
+
 pub fn Replay.plays(self, fighter: Fighter) -> List<Play> {
+  claim are_plays(@frames, result)
+  claim every index, play in result {
+    has_totals(fighter, @frames, play, play_end(@frames, result, index))
+  }
+
   var plays = List<Play>(), score = 0
   for number, frame in @frames {
+    invariant score == total_score(fighter, @frames[..number])
+    invariant plays.is_empty() == (number <= 1)
+    invariant if plays.size > 0 { plays[0].input.frame == 1 }
+    invariant every index in 0..plays.size - 1 {
+      tells_of(@frames, plays[index], plays[index + 1].input.frame)
+    }
+
+    invariant every index in 0..plays.size - 1 {
+      has_totals(fighter, @frames, plays[index], plays[index + 1].input.frame)
+    }
+
+    invariant if plays.last() is some(last) {
+      tells_of(@frames, last, number) and has_totals(fighter, @frames, last, number)
+    }
+
     if frame.press is some(move) {
       plays.push(Play { input: Input { move, frame: number }, hit_frame: none, score, energy: 0 })
     }
