@@ -64,13 +64,19 @@ spec fn lets_in(window: Interruption, attacker: Attacker, move: MoveId) -> Bool 
 }
 
 // The attacker has no move to finish, or the file lets this one interrupt it now.
-pub spec fn may_start(fighter: Fighter, attacker: Attacker, move: MoveId) -> Bool {
+spec fn may_start(fighter: Fighter, attacker: Attacker, move: MoveId) -> Bool {
   if attacker.move is some(current) {
     fighter.moves.get(current) is some(playing)
       and any window in playing.interruptions { lets_in(window, attacker, move) }
   } else {
     true
   }
+}
+
+pub spec fn may_press(fighter: Fighter, attacker: Attacker, move: MoveId) -> Bool {
+  may_start(fighter, attacker, move)
+    and fighter.moves.get(move) is some(pressed)
+    and pressed.cost <= attacker.energy
 }
 
 // Returns the moves that may interrupt the attacker's move in the next frame, if any may.
@@ -99,11 +105,9 @@ pub fn Fight.can_afford(self, fighter: Fighter, move: MoveId) -> Bool {
 
 // Returns the reason why a move can't be pressed in the next frame, or none if it can.
 pub fn Fight.refusal(self, fighter: Fighter, move: MoveId) -> Refusal? {
-  claim if result is none { fighter.moves[move].cost <= @attacker.energy }
-
-  // A move is interrupted only where the file allows it, and nothing else is ever refused.
+  // A move is paid for, and interrupts only where the file allows it. Nothing else is refused.
+  claim (result is none) == may_press(fighter, @attacker, move)
   claim (result == :busy) == not may_start(fighter, @attacker, move)
-  claim if result == :too_little_energy { fighter.moves[move].cost > @attacker.energy }
 
   is_free = @attacker.move is none or (@interruptions(fighter) is some(set) and set.has(move))
   if not is_free { return :busy }
@@ -248,6 +252,12 @@ pub inline fn Fight.step(self, fighter: Fighter, press: MoveId?) -> Outcome {
   }
 
   Outcome { fight: Fight { attacker, defender }, hit }
+}
+
+// This is `step` for claims to call. To a proof it's none where that would panic, as it does for a
+// press that can't be paid for.
+pub fn outcome_of(fighter: Fighter, fight: Fight, press: MoveId?) -> Outcome? {
+  fight.step(fighter, press)
 }
 
 // Lets a frame pass.

@@ -1,7 +1,9 @@
 // Plays a list of inputs frame by frame. It knows nothing of the search, so it can check its finds.
-import ./fight { Fight, Refusal, can_act }
+import ./fight { Fight, Refusal, can_act, may_press, outcome_of }
 import ./fighter { Fighter, Length }
 import ./move_set { MoveId }
+
+part proofs/replay
 
 pub data Input { move: MoveId, frame: Int }
 
@@ -33,10 +35,10 @@ pub spec fn follows_rules(fighter: Fighter, script: Script, frames: [Frame]) -> 
 }
 
 spec fn is_next(fighter: Fighter, before: Fight, frame: Frame) -> Bool {
-  outcome = before.step(fighter, frame.press)
-  frame.fight == outcome.fight
+  (if frame.press is some(move) { may_press(fighter, before.attacker, move) })
+    and outcome_of(fighter, before, frame.press) is some(outcome)
+    and frame.fight == outcome.fight
     and frame.hit == outcome.hit
-    and if frame.press is some(move) { before.refusal(fighter, move) is none }
 }
 
 // Each input is pressed on its frame, and nothing else is pressed.
@@ -82,12 +84,41 @@ pub spec fn total_score(fighter: Fighter, frames: [Frame]) -> Int {
   })
 }
 
+spec fn are_rising(inputs: [Input]) -> Bool {
+  every j in 0..inputs.size {
+    every i in 0..j { inputs[i].frame < inputs[j].frame }
+  }
+}
+
+// The frames play a script, and stop at its last input's hit.
+spec fn is_combo(fighter: Fighter, script: Script, frames: [Frame]) -> Bool {
+  inputs = script.inputs
+  follows_rules(fighter, script, frames)
+    and inputs.size > 0
+    and are_rising(inputs)
+    and has_inputs(inputs, frames)
+    and opens_with_hit(frames)
+    and is_inescapable(frames)
+    and frames[frames.size - 1].hit is not none
+}
+
+spec fn has_combo(fighter: Fighter, script: Script) -> Bool {
+  opaque
+  any combo: List<Frame> { is_combo(fighter, script, combo) }
+}
+
 pub fn run(fighter: Fighter, script: Script) -> Replay {
   claim if succeeds { follows_rules(fighter, script, result.frames) }
   claim if succeeds { has_inputs(script.inputs, result.frames) }
   claim if succeeds { result.score == total_score(fighter, result.frames) }
 
+  // It never refuses a real combo.
+  claim every combo: List<Frame> {
+    if is_combo(fighter, script, combo) { succeeds }
+  }
+
   inputs = script.inputs
+  proof a_combo_is_in_order(fighter, script)
   if not is_in_order(inputs) { fail Drop.out_of_order }
 
   start = Fight.start(fighter, script.distance, script.wall)
@@ -97,6 +128,9 @@ pub fn run(fighter: Fighter, script: Script) -> Replay {
     invariant has_inputs(inputs[..pressed], frames)
     invariant has_opened or every frame in frames { frame.hit is none }
     invariant score == total_score(fighter, frames)
+    invariant follows_rules(fighter, script, frames)
+    invariant is_unfinished(inputs, frames, pressed)
+    invariant every index in pressed..inputs.size { inputs[index].frame >= frames.size }
     invariant if frames.size > 1 {
       pressed > 0 and opens_with_hit(frames)
     } else {
@@ -109,6 +143,7 @@ pub fn run(fighter: Fighter, script: Script) -> Replay {
 
     number = frames.size
     before = frames[number - 1].fight
+    proof what_comes_next(fighter, script, frames, pressed)
     if has_opened and not before.is_helpless() { fail Drop.escaped(number) }
 
     var press: MoveId? = none
@@ -126,12 +161,18 @@ pub fn run(fighter: Fighter, script: Script) -> Replay {
       has_opened = true
       if pressed == inputs.size { return Replay { frames, score } }
     } else if outcome.fight.attacker.move is none and (not has_opened or pressed == inputs.size) {
+      proof a_miss_is_final(fighter, script, frames, pressed)
       fail Drop.missed(inputs[pressed - 1])
     }
   }
 }
 
 fn is_in_order(inputs: [Input]) -> Bool {
+  claim result
+    == (inputs.size > 0 and inputs[0].frame == 1 and every j in 0..inputs.size {
+      every i in 0..j { inputs[i].frame < inputs[j].frame }
+    })
+
   for i in 1..inputs.size {
     if inputs[i - 1].frame >= inputs[i].frame { return false }
   }
@@ -150,10 +191,40 @@ pub spec fn is_lap(frames: [Frame], lap_start: Int) -> Bool {
     and every n in lap_start..frames.size { not can_act(frames[n].fight.defender) }
 }
 
+// A number with no upper limit, for saying "however many".
+pub spec data Count { n: Int }
+
+// Which of a loop's frames is played as frame `n`, if its lap is repeated without end.
+spec fn repeated(last: Int, lap_start: Int, n: Int) -> Int {
+  require 0 <= lap_start < last
+  claim 0 <= result <= last
+  claim if n > lap_start { result > lap_start }
+
+  if n <= last { return max(n, 0) }
+  before = repeated(last, lap_start, n - 1)
+  if before == last { lap_start + 1 } else { before + 1 }
+}
+
+// However long a lap's inputs are repeated, the game accepts each one, the same moves hit, and the
+// defender never gets to act.
+pub proof fn a_lap_never_ends(fighter: Fighter, script: Script, frames: [Frame], lap_start: Int) {
+  require follows_rules(fighter, script, frames), is_lap(frames, lap_start)
+  claim every frame: Count {
+    if frame.n >= lap_start {
+      before = frames[repeated(frames.size - 1, lap_start, frame.n)].fight
+      not can_act(before.defender)
+        and is_next(fighter, before, frames[repeated(frames.size - 1, lap_start, frame.n + 1)])
+    }
+  }
+}
+
 // Returns the latest earlier frame that ends in the same state as the last, if the defender has
 // been helpless since. The inputs after it can then be repeated forever.
 pub fn Replay.lap_start(self) -> Int? {
   claim if result is some(lap_start) { is_lap(@frames, lap_start) }
+  claim every earlier in 0..@frames.size {
+    if is_lap(@frames, earlier) { result is some(lap_start) and lap_start >= earlier }
+  }
 
   end = @frames[@last_frame()].fight
   for number in reverse 0..@last_frame() {
