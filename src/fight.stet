@@ -1,6 +1,6 @@
 // The rules of the game, one frame at a time.
 import ./fighter {
-  Energy, Fighter, Frames, Interruption, Length, Move, Strike, max_amount, max_frames,
+  Energy, Fighter, Frames, Interruption, Length, Move, Strike, max_amount, max_frames, max_speed,
 }
 import ./move_set { MoveId, MoveSet }
 
@@ -258,6 +258,47 @@ pub inline fn Fight.step(self, fighter: Fighter, press: MoveId?) -> Outcome {
 // press that can't be paid for.
 pub fn outcome_of(fighter: Fighter, fight: Fight, press: MoveId?) -> Outcome? {
   fight.step(fighter, press)
+}
+
+// A flight keeps this the same from frame to frame, as a thrown ball keeps its energy.
+spec fn flight_energy(gravity: Int, height: Int, speed: Int) -> Int {
+  (2 * speed + gravity) * (2 * speed + gravity) + 8 * gravity * height
+}
+
+// What's true of every state that a fighter can get to.
+pub spec fn is_possible(fighter: Fighter, fight: Fight) -> Bool {
+  (attacker, defender, gravity) = (fight.attacker, fight.defender, fighter.gravity)
+  flight_energy(gravity, defender.height, defender.speed)
+      <= flight_energy(gravity, max_amount, max_speed)
+    and if attacker.move is some(id) { id < fighter.moves.size and attacker.frame < 3 * max_frames }
+}
+
+pub proof fn a_start_is_possible(fighter: Fighter, distance: Length, wall: Length?) {
+  claim is_possible(fighter, Fight.start(fighter, distance, wall))
+}
+
+// No flight, distance or move outgrows its place in the two words, so no frame panics.
+pub proof fn every_frame_fits(fighter: Fighter, fight: Fight, press: MoveId?) {
+  require is_possible(fighter, fight)
+  require if press is some(move) { may_press(fighter, fight.attacker, move) }
+  claim fight.step(fighter, press) returns _
+  claim is_possible(fighter, fight.step(fighter, press).fight)
+
+  (gravity, height, speed) = (fighter.gravity, fight.defender.height, fight.defender.speed)
+  a_flight_is_bounded(gravity, height, speed)
+  if height + speed > 0 {
+    a_flight_is_bounded(gravity, height + speed, speed - gravity)
+  }
+
+  prove every lift in 1..=max_speed {
+    flight_energy(gravity, 0, lift) <= flight_energy(gravity, 0, max_speed)
+  }
+}
+
+proof fn a_flight_is_bounded(gravity: Int, height: Int, speed: Int) {
+  require 1 <= gravity <= max_speed, height >= 0
+  require flight_energy(gravity, height, speed) <= flight_energy(gravity, max_amount, max_speed)
+  claim height <= 42_639 and -2600 < speed < 2600
 }
 
 // Lets a frame pass.
