@@ -31,7 +31,11 @@ pub spec fn follows_rules(fighter: Fighter, script: Script, frames: [Frame]) -> 
   frames.size > 0
     and frames[0]
       == Frame { press: none, hit: none, fight: Fight.start(fighter, script.distance, script.wall) }
-    and every n in 1..frames.size { is_next(fighter, frames[n - 1].fight, frames[n]) }
+    and is_played(fighter, frames)
+}
+
+pub spec fn is_played(fighter: Fighter, frames: [Frame]) -> Bool {
+  every n in 1..frames.size { is_next(fighter, frames[n - 1].fight, frames[n]) }
 }
 
 spec fn is_next(fighter: Fighter, before: Fight, frame: Frame) -> Bool {

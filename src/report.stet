@@ -6,7 +6,7 @@ import ./fighter { Fighter }
 import ./findings { Finding }
 import ./loops { Loops }
 import ./packed { pack }
-import ./replay { Drop, Play, Replay, Script }
+import ./replay { Drop, Play, Replay, Script, is_played }
 import ./slack { Slack }
 
 pub fn of_search(fighter: Fighter, census: Census, loops: Loops, combos: [Combo]) -> Text {
@@ -33,6 +33,8 @@ pub fn of_search(fighter: Fighter, census: Census, loops: Loops, combos: [Combo]
 }
 
 fn describe(fighter: Fighter, finding: Finding) -> Text {
+  proved require is_played(fighter, finding.replay.frames)
+
   replay = finding.replay
   plays = replay.plays(fighter)
   var rows = plays.map(play => cells(fighter, play))

@@ -1,17 +1,117 @@
 // Works out how early or late each input can be. One input is moved at a time, and those after it
 // move with it. That works if the same inputs hit and the defender never gets to act, which for a
 // loop has to hold on every later lap too.
-import ./fight { Fight }
+import ./fight { Fight, can_act, may_press, outcome_of }
 import ./fighter { Fighter }
 import ./move_set { MoveId }
-import ./packed { Packed, pack }
-import ./replay { Play, Replay }
+import ./packed { Packed, nothing_is_lost, pack }
+import ./replay {
+  Count, Frame, Play, Replay, are_plays, is_inescapable, is_lap, is_played, opens_with_hit,
+  play_end, tells_of,
+}
+
+part proofs/slack
 
 pub data Slack { early: Int, late: Int }
 
 // An input, and the frames until the next. The last of a finite combo just runs until it hits.
 type Beat { move: MoveId, hits: Bool, next: Next? }
-type Next { beat: Int, frames: Int }
+type Next { beat: Int, frames: Int } where frames >= 1
+
+// Where some frames end, and whether anything hit in them.
+type Passage { fight: Fight, has_hit: Bool }
+
+// Plays `count` frames, with `press` on the first. It's none if the defender gets to act.
+spec fn pass(fighter: Fighter, from: Fight, press: MoveId?, count: Int) -> Passage? {
+  if count <= 0 { return Passage { fight: from, has_hit: false } }
+  before = try pass(fighter, from, press, count - 1)
+  if can_act(before.fight.defender) { return none }
+  outcome = try outcome_of(fighter, before.fight, if count == 1 { press } else { none })
+  Passage { fight: outcome.fight, has_hit: before.has_hit or outcome.hit is not none }
+}
+
+// The game accepts the input, it hits just if it should, and the defender can't act meanwhile.
+spec fn goes_right(fighter: Fighter, beat: Beat, from: Fight) -> Bool {
+  may_press(fighter, from.attacker, beat.move)
+    and if beat.next is some(next) {
+      pass(fighter, from, beat.move, next.frames)?.has_hit == beat.hits
+    } else {
+      beat.hits and any count: Count { pass(fighter, from, beat.move, count.n)?.has_hit == true }
+    }
+}
+
+// The next `count` inputs go right, or all that are left.
+spec fn lasts(fighter: Fighter, beats: [Beat], index: Int, from: Fight, count: Int) -> Bool {
+  if count <= 0 { return true }
+  beats.get(index) is some(beat)
+    and goes_right(fighter, beat, from)
+    and if beat.next is some(next) {
+      pass(fighter, from, beat.move, next.frames) is some(passage)
+        and lasts(fighter, beats, next.beat, passage.fight, count - 1)
+    }
+}
+
+// An input and all those after it go right, however many laps are played.
+spec fn works_from(fighter: Fighter, beats: [Beat], index: Int, from: Fight) -> Bool {
+  opaque
+  every count: Count { lasts(fighter, beats, index, from, count.n) }
+}
+
+// The last frame that an input can't do without: that of its hit, or else of its press.
+spec fn last_needed(play: Play) -> Int { play.hit_frame else play.input.frame }
+
+// An input works on a frame if that's after the frame `needed` by the one before it, nothing hits
+// and the defender can't act until then, and the rest works from there.
+spec fn works_on(
+  fighter: Fighter,
+  frames: [Frame],
+  beats: [Beat],
+  index: Int,
+  needed: Int,
+  frame: Int,
+) -> Bool {
+  0 <= needed < min(frame, frames.size)
+    and pass(fighter, frames[needed].fight, none, frame - 1 - needed) is some(waited)
+    and not waited.has_hit
+    and works_from(fighter, beats, index, waited.fight)
+}
+
+// An input works on every frame from `first` to `last`, and not on the frame before or after.
+spec fn is_window(
+  fighter: Fighter,
+  frames: [Frame],
+  beats: [Beat],
+  index: Int,
+  needed: Int,
+  first: Int,
+  last: Int,
+) -> Bool {
+  (every frame in first..=last { works_on(fighter, frames, beats, index, needed, frame) })
+    and not works_on(fighter, frames, beats, index, needed, first - 1)
+    and not works_on(fighter, frames, beats, index, needed, last + 1)
+}
+
+spec fn is_slack(
+  fighter: Fighter,
+  frames: [Frame],
+  plays: [Play],
+  beats: [Beat],
+  index: Int,
+  slack: Slack,
+) -> Bool {
+  0 < index < plays.size
+    and slack.early >= 0
+    and slack.late >= 0
+    and is_window(
+      fighter,
+      frames,
+      beats,
+      index,
+      last_needed(plays[index - 1]),
+      plays[index].input.frame - slack.early,
+      plays[index].input.frame + slack.late,
+    )
+}
 
 // `verdicts` says whether the rest works, from just before a beat in a given state. Most mistimings
 // soon fall into step with an earlier one, which keeps a long combo from taking quadratic time.
@@ -20,33 +120,118 @@ type Rhythm { beats: List<Beat>, verdicts: Map<(Int, Packed), Bool> = Map() }
 // Returns the slack of each input but the first, which starts the clock. If there's a `lap_start`,
 // the inputs after that frame repeat forever.
 pub fn measure(fighter: Fighter, replay: Replay, lap_start: Int?) -> List<Slack> {
+  proved require is_played(fighter, replay.frames)
+  proved require if lap_start is some(start) { is_lap(replay.frames, start) }
+  spec rows = replay.plays(fighter)
+  claim result.size == rows.size - 1
+  claim every at, slack in result {
+    is_slack(
+      fighter,
+      replay.frames,
+      rows,
+      to_beats(rows, lap_start, replay.last_frame()),
+      at + 1,
+      slack,
+    )
+  }
+
   plays = replay.plays(fighter)
   var rhythm = Rhythm { beats: to_beats(plays, lap_start, replay.last_frame()) }
+  spec beats = rhythm.beats
   var slacks = List<Slack>()
   for index in 1..plays.size {
+    invariant rhythm.beats == beats and is_sound(fighter, rhythm)
+    invariant slacks.size == index - 1
+    invariant every at, slack in slacks {
+      is_slack(fighter, replay.frames, plays, beats, at + 1, slack)
+    }
+
+    proof it_works_as_played(fighter, replay.frames, plays, beats, lap_start, index)
+    needed = plays[index - 1].hit_frame else plays[index - 1].input.frame
     frame = plays[index].input.frame
-    earliest = (plays[index - 1].hit_frame else plays[index - 1].input.frame) + 1
-    var early = 0
-    while frame - early > earliest
-        and rhythm.works(fighter, index, replay.frames[frame - early - 2].fight) {
-      early += 1
-    }
-
-    var late = 0, fight = replay.frames[frame - 1].fight
-    loop {
-      waited = fight.step(fighter, none)
-      fight = waited.fight
-      if waited.hit is not none or not rhythm.works(fighter, index, fight) { break }
-      late += 1
-    }
-
-    slacks.push(Slack { early, late })
+    proof a_play_ends_by_waiting(fighter, replay.frames, plays, index - 1)
+    slacks.push(rhythm.slack_of(fighter, replay.frames, index, needed, frame))
   }
 
   slacks
 }
 
+fn Rhythm.slack_of(
+  edit self,
+  fighter: Fighter,
+  frames: [Frame],
+  index: Int,
+  needed: Int,
+  frame: Int,
+) -> Slack {
+  proved require is_sound(fighter, self) and is_wait(fighter, frames, needed, frame)
+  proved require works_from(fighter, @beats, index, frames[frame - 1].fight)
+  claim @beats == old @beats and is_sound(fighter, self)
+  claim result.early >= 0 and result.late >= 0
+  claim is_window(fighter, frames, @beats, index, needed, frame - result.early, frame + result.late)
+
+  spec beats = @beats
+  var early = 0
+  while frame - early - 1 > needed and @works(fighter, index, frames[frame - early - 2].fight) {
+    invariant @beats == beats and is_sound(fighter, self) and 0 <= early < frame - needed
+    invariant every on in frame - early..=frame {
+      works_on(fighter, frames, beats, index, needed, on)
+    }
+
+    early += 1
+  }
+
+  prove not works_on(fighter, frames, beats, index, needed, frame - early - 1)
+
+  var late = 0, fight = frames[frame - 1].fight
+  loop {
+    invariant @beats == beats and is_sound(fighter, self) and late >= 0
+    invariant every on in frame - early..=frame + late {
+      works_on(fighter, frames, beats, index, needed, on)
+    }
+
+    invariant pass(fighter, frames[needed].fight, none, frame + late - 1 - needed)
+      == Passage { fight, has_hit: false }
+
+    proof what_works_is_helpless(fighter, beats, index, fight)
+    waited = fight.step(fighter, none)
+    fight = waited.fight
+    if waited.hit is not none or not @works(fighter, index, fight) { break }
+    late += 1
+  }
+
+  Slack { early, late }
+}
+
+// Each beat is a play. A loop's last leads to the first of its lap, as many frames on as a lap
+// takes.
+spec fn are_beats(beats: [Beat], plays: [Play], lap_start: Int?, last_frame: Int) -> Bool {
+  beats.size == plays.size
+    and every index, beat in beats { is_beat(beat, plays, index, lap_start, last_frame) }
+}
+
+spec fn is_beat(beat: Beat, plays: [Play], index: Int, lap_start: Int?, last_frame: Int) -> Bool {
+  plays.get(index) is some(play)
+    and beat.move == play.input.move
+    and beat.hits == (play.hit_frame is not none)
+    and if plays.get(index + 1) is some(following) {
+      beat.next is some(next)
+        and next.beat == index + 1
+        and play.input.frame + next.frames == following.input.frame
+    } else if lap_start is some(start) {
+      beat.next is some(next)
+        and plays.get(next.beat) is some(first)
+        and first.input.frame > start
+        and (every earlier in 0..next.beat { plays[earlier].input.frame <= start })
+        and play.input.frame + next.frames == first.input.frame + last_frame - start
+    } else {
+      beat.next is none
+    }
+}
+
 fn to_beats(plays: [Play], lap_start: Int?, last_frame: Int) -> List<Beat> {
+  claim are_beats(result, plays, lap_start, last_frame)
+
   List.filled_by(plays.size, index => {
     play = plays[index]
     var next: Next? = none
@@ -64,36 +249,74 @@ fn to_beats(plays: [Play], lap_start: Int?, last_frame: Int) -> List<Beat> {
 
 // Says whether a beat and all those after it work from a state.
 fn Rhythm.works(edit self, fighter: Fighter, first: Int, from: Fight) -> Bool {
-  var beat = @beats[first], fight = from, visited = List<(Int, Packed)>()
-  while play_beat(fighter, beat, fight) is some(after) {
+  proved require is_sound(fighter, self)
+  claim result == works_from(fighter, @beats, first, from)
+  claim @beats == old @beats and is_sound(fighter, self)
+
+  spec beats = @beats
+  var index = first, fight = from, visited = List<(Int, Packed)>()
+  loop {
+    invariant @beats == beats and leads_to(fighter, beats, first, from, index, fight)
+    invariant is_sound_so_far(fighter, self, visited, index, fight)
+
+    beat = @beats[index]
+    proof one_beat(fighter, beats, index, fight)
+    after = play_beat(fighter, beat, fight) else break
     next = beat.next else return true
     key = (next.beat, pack(after))
     if @verdicts.get(key) is some(verdict) {
+      proof a_return_goes_on_forever(fighter, beats, index, fight, next.beat, after)
       if verdict { return true }
       break
     }
 
     // If this very call comes back here, the loop goes on forever.
+    proof keys_differ(after)
     @verdicts[key] = true
     visited.push(key)
-    beat = @beats[next.beat]
+    index = next.beat
     fight = after
   }
 
-  for key in visited { @verdicts[key] = false }
+  prove not works_from(fighter, beats, index, fight)
+  spec before = @verdicts
+  for at, key in visited {
+    invariant every other: (Int, Packed) {
+      @verdicts.get(other) == if visited[..at].has(other) { false } else { before.get(other) }
+    }
+
+    @verdicts[key] = false
+  }
+
   false
 }
 
 // Returns the state just before the next beat, or none if this one goes wrong.
 fn play_beat(fighter: Fighter, beat: Beat, from: Fight) -> Fight? {
+  claim (result is not none) == goes_right(fighter, beat, from)
+  claim if result is some(after) and beat.next is some(next) {
+    pass(fighter, from, beat.move, next.frames)?.fight == after
+  }
+
   if from.refusal(fighter, beat.move) is not none { return none }
   var fight = from, frames = 0, has_hit = false
   while if beat.next is some(next) { frames < next.frames } else { not has_hit } {
-    if not fight.is_helpless() { return none }
+    invariant frames >= 0 and pass(fighter, from, beat.move, frames) == Passage { fight, has_hit }
+    invariant if beat.next is some(next) { frames <= max(next.frames, 0) }
+
+    if not fight.is_helpless() {
+      proof an_escape_is_final(fighter, from, beat.move, frames)
+      return none
+    }
+
     outcome = fight.step(fighter, if frames == 0 { beat.move } else { none })
     fight = outcome.fight
     frames += 1
     if outcome.hit is not none { has_hit = true }
+  }
+
+  prove if has_hit {
+    pass(fighter, from, beat.move, Count { n: frames }.n)?.has_hit == true
   }
 
   if has_hit == beat.hits { fight } else { none }
