@@ -50,11 +50,12 @@ proof fn it_begins_the_combo(
   combo: [Frame],
 ) {
   require is_partway(fighter, script, frames, pressed), is_combo(fighter, script, combo)
-  claim every n in 0..min(frames.size, combo.size) { frames[n] == combo[n] }
+  claim frames.size < combo.size and every n, frame in frames { frame == combo[n] }
 
   prove every n in 0..min(frames.size, combo.size) { frames[n].press == combo[n].press }
 
   same_presses_give_same_frames(fighter, script, frames, combo, min(frames.size, combo.size) - 1)
+  prove script.inputs[min(pressed, script.inputs.size - 1)].frame < combo.size
 }
 
 // No reason that `run` has to stop before a frame can apply to a real combo.
@@ -65,9 +66,23 @@ proof fn what_comes_next(fighter: Fighter, script: Script, frames: [Frame], pres
   prove every combo: List<Frame> {
     if is_combo(fighter, script, combo) { may_go_on(fighter, script, frames, pressed) }
   } by {
-    it_begins_the_combo(fighter, script, frames, pressed, combo)
-    prove frames.size < combo.size
+    the_combo_goes_on(fighter, script, frames, pressed, combo)
   }
+}
+
+proof fn the_combo_goes_on(
+  fighter: Fighter,
+  script: Script,
+  frames: [Frame],
+  pressed: Int,
+  combo: [Frame],
+) {
+  require is_partway(fighter, script, frames, pressed), is_combo(fighter, script, combo)
+  claim may_go_on(fighter, script, frames, pressed)
+
+  it_begins_the_combo(fighter, script, frames, pressed, combo)
+  prove is_next(fighter, frames[frames.size - 1].fight, combo[frames.size])
+  prove if script.inputs.get(pressed) is some(input) { combo[input.frame].press == input.move }
 }
 
 spec fn may_go_on(fighter: Fighter, script: Script, frames: [Frame], pressed: Int) -> Bool {
@@ -108,7 +123,6 @@ proof fn a_miss_is_final(fighter: Fighter, script: Script, frames: [Frame], pres
     if is_combo(fighter, script, combo) { false }
   } by {
     it_begins_the_combo(fighter, script, frames, pressed, combo)
-    prove frames.size < combo.size
     end = script.inputs.get(pressed)?.frame else combo.size
     nothing_hits_without_a_press(fighter, script, combo, frames.size - 1, end - 1)
   }
