@@ -4,7 +4,7 @@
 // ends early only at a junction, which is a timing that the search has to keep.
 import ./fight { Defender, Fight }
 import ./fighter { Fighter, Move }
-import ./move_set { MoveSet }
+import ./move_set { MoveId, MoveSet }
 import ./timings { Step, Timing, Timings, Way, escaped, max_distance }
 
 // `moves` are the ones that are pressed on the way.
@@ -117,6 +117,12 @@ fn may_follow_hit(fighter: Fighter, fight: Fight) -> Bool {
   }
 }
 
+pub proof fn no_hit_is_passed_over(fighter: Fighter, fight: Fight, press: MoveId?) {
+  claim if fight.step(fighter, press) returns outcome and outcome.hit is not none {
+    may_follow_hit(fighter, outcome.fight)
+  }
+}
+
 fn may_end_hit(move: Move, frame: Int, defender: Defender) -> Bool {
   strike = move.strike else return false
   frame <= move.windup + strike.active
@@ -137,6 +143,29 @@ fn Link.of(step: Step) -> Link {
 
 // Returns none if no state can take the one and then the other. The first mustn't hit.
 inline fn Link.then(self, rest: Link, meter: Int) -> Link? {
+  claim every distance in 0..=max_distance {
+    between = @way.distance_after(distance)
+    if @way.begins_at(distance)
+        and rest.way.begins_at(between)
+        and Int(@way.cost) + rest.way.cost <= meter {
+      result is some(link)
+        and link.way.begins_at(distance)
+        and link.way.distance_after(distance) == rest.way.distance_after(between)
+    } else {
+      not (result is some(link) and link.way.begins_at(distance))
+    }
+  }
+
+  claim if result is some(link) {
+    link.way.target == rest.way.target
+      and link.way.hit() == rest.way.hit()
+      and link.way.cost == @way.cost + rest.way.cost
+      and link.inputs == @inputs + rest.inputs
+      and every move: MoveId {
+        link.moves.has(move) == (@moves.has(move) or rest.moves.has(move))
+      }
+  }
+
   lunge = Int(@way.lunge)
   nearest = max(Int(@way.nearest), if rest.way.nearest == 0 { 0 } else { rest.way.nearest + lunge })
   farthest = min(Int(@way.farthest), rest.way.farthest + lunge)
@@ -155,12 +184,34 @@ inline fn Link.then(self, rest: Link, meter: Int) -> Link? {
   Link { way, inputs: @inputs + rest.inputs, moves }
 }
 
+// The link leads from every distance where the other does, to the same state by the same hit, and
+// presses no more.
+spec fn stands_in_for(link: Link, other: Link) -> Bool {
+  link.way.target == other.way.target
+    and link.way.hit() == other.way.hit()
+    and link.way.cost == other.way.cost
+    and link.inputs <= other.inputs
+    and (every move: MoveId {
+      if link.moves.has(move) { other.moves.has(move) }
+    })
+    and every distance in 0..=max_distance {
+      if other.way.begins_at(distance) {
+        link.way.begins_at(distance)
+          and link.way.distance_after(distance) == other.way.distance_after(distance)
+      }
+    }
+}
+
 fn add_unless_covered(edit links: List<Link>, link: Link) {
+  claim links == old links + [link]
+    or (links == old links and any kept in links { stands_in_for(kept, link) })
+
   if not links.any(other => other.covers(link)) { links.push(link) }
 }
 
-// Says whether it gets to the same state wherever the other does, and presses no more.
 inline fn Link.covers(self, other: Link) -> Bool {
+  claim if result { stands_in_for(self, other) }
+
   @way.target == other.way.target
     and @way.lunge == other.way.lunge
     and @way.cost == other.way.cost

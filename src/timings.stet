@@ -3,7 +3,7 @@
 // What's left of a state without those three is its timing: how far along the attacker's move is,
 // and the defender's stun and flight. Millions of states share a few hundred timings. Energy only
 // says what may be pressed, distance only whether a move hits, and the wall only how far it pushes.
-import ./fight { Fight }
+import ./fight { Attacker, Defender, Fight }
 import ./fighter { Fighter, Move, Strike, max_amount }
 import ./move_set { MoveId, max_moves }
 import ./packed { Packed, pack }
@@ -36,26 +36,59 @@ pub inline fn Way.distance_after(self, distance: Int) -> Int { max(distance - @l
 // A press or a wait, and the frames after it until a hit, a choice or the defender's escape.
 pub data Step { way: Way, press: MoveId?, frames: Int }
 
-pub type Timings {
+pub type Timings { fighter: Fighter, bare: Fighter, table: StateTable, steps: List<List<Step>> }
+
+// Returns the same moves, with no effect on distance or energy.
+fn strip(fighter: Fighter) -> Fighter {
+  claim is_stripped(fighter, result)
+
+  Fighter { ..fighter, energy: 0, moves: fighter.moves.map(strip_move) }
+}
+
+fn strip_move(move: Move) -> Move {
+  strike = move.strike.map(strike => Strike { ..strike, knockback: 0, gain: 0 })
+  Move { ..move, lunge: 0, cost: 0, strike }
+}
+
+spec fn is_stripped(fighter: Fighter, bare: Fighter) -> Bool {
+  bare.gravity == fighter.gravity
+    and bare.moves.size == fighter.moves.size
+    and every id, move in fighter.moves { bare.moves[id] == strip_move(move) }
+}
+
+spec fn timing_part(fight: Fight) -> Fight {
+  Fight {
+    attacker: Attacker { ..fight.attacker, distance: 0, energy: 0 },
+    defender: Defender { ..fight.defender, wall: none },
+  }
+}
+
+// This is why one frame can stand for all distances, energies and walls. The bare fighter's frame
+// has the real one's hit and timing, if it's played from a distance on the same side of the reach.
+pub proof fn a_frame_can_be_shared(
   fighter: Fighter,
-  bare: Fighter,  // the same moves, with no effect on distance or energy
-  table: StateTable,
-  steps: List<List<Step>>,
+  bare: Fighter,
+  real: Fight,
+  shared: Fight,
+  press: MoveId?,
+) {
+  require is_stripped(fighter, bare), timing_part(real) == timing_part(shared)
+  require if (press else real.attacker.move) is some(id)
+      and fighter.moves.get(id)?.strike is some(strike) {
+    (real.attacker.distance <= strike.reach) == (shared.attacker.distance <= strike.reach)
+  }
+
+  claim if real.step(fighter, press) returns outcome
+      and shared.step(bare, press) returns bare_outcome {
+    outcome.hit == bare_outcome.hit
+      and timing_part(outcome.fight) == timing_part(bare_outcome.fight)
+  }
 }
 
 pub fn Timings.new(fighter: Fighter) -> Timings {
-  var bare = copy fighter
-  for edit move in bare.moves {
-    move.lunge = 0
-    move.cost = 0
-    if edit move.strike is some(strike) {
-      strike.knockback = 0
-      strike.gain = 0
-    }
-  }
+  bare = strip(fighter)
 
   // A hit with no stun may end in a state that equals a start, and mustn't get its steps.
-  bare.energy = 0
   var table = StateTable.new()
   for _ in [opening, escaped] { table.add_hidden(pack(Fight.start(bare, 0, none))) }
   Timings { fighter, bare, table, steps: [[], []] }
