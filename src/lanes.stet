@@ -30,6 +30,10 @@ pub Int is Lane {
 }
 
 pub simd fn has_full_lane<T: Lane>(lanes: [T]) -> Bool {
+  claim every lane in lanes {
+    if lane.is_full() { result }
+  }
+
   var greatest = T.of_score(0)
   for lane in lanes { greatest = max(greatest, lane) }
   greatest.is_full()

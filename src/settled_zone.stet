@@ -15,6 +15,11 @@ pub const block_size = 64
 // Bit n of `energies` is set if the pose can come about with `first_energy + n`.
 pub data Block { pose: PoseId, first_energy: u16, energies: u64 }
 
+spec fn has_energy(energies: u64, first_energy: Int, energy: Int) -> Bool {
+  first_energy <= energy < first_energy + block_size
+    and (energies >> (energy - first_energy)) & 1 == 1
+}
+
 // A state's slot is the place of its bit, counting through all of the blocks.
 pub type Slot = Int
 
@@ -96,6 +101,10 @@ pub inline fn SettledZone.each_block(self, pose: PoseId, visit: fn(Slot, Block))
 
 // Returns the bits of the energies that are at least `least`.
 pub inline fn Block.energies_from(self, least: Int) -> u64 {
+  claim every bit in 0..block_size {
+    ((result >> bit) & 1 == 1) == ((@energies >> bit) & 1 == 1 and @first_energy + bit >= least)
+  }
+
   skipped = max(least - @first_energy, 0)
   if skipped >= block_size { 0 } else { (@energies >> skipped) << skipped }
 }
@@ -197,12 +206,34 @@ simd fn Flood.spread(edit self, fighter: Fighter, edit links: Links, edit poses:
 
 // All of the block's energies have to pay for the hop.
 inline fn Flood.follow(edit self, block: Block, hop: Hop, meter: Int) {
-  change = Int(hop.gain) - hop.cost
-  filling = block.energies_from(meter - change)
-  if filling != 0 { @add_energy(hop.target, meter) }
+  shifted = block.shifted_by(Int(hop.gain) - hop.cost, meter)
+  if shifted.fills_meter { @add_energy(hop.target, meter) }
+  @add(hop.target, shifted.index, shifted.low)
+  @add(hop.target, shifted.index + 1, shifted.high)
+}
 
-  (rest, first) = (block.energies & ~filling, block.first_energy + change)
-  (index, shift) = (first >> 6, first & 63)
-  @add(hop.target, index, rest <<% shift)
-  @add(hop.target, index + 1, (rest >> 1) >> (63 - shift))
+// Some energies in the block with an index and in the next, and perhaps a full meter.
+type Shifted { index: Int, low: u64, high: u64, fills_meter: Bool }
+
+inline fn Block.shifted_by(self, change: Int, meter: Int) -> Shifted {
+  // Each energy that stays below the meter is in its new place, and no other appears.
+  claim every energy: Int {
+    (has_energy(result.low, result.index * block_size, energy)
+        or has_energy(result.high, (result.index + 1) * block_size, energy))
+      == (energy < meter and has_energy(@energies, @first_energy, energy - change))
+  }
+
+  claim result.fills_meter == any bit in 0..block_size {
+    (@energies >> bit) & 1 == 1 and @first_energy + bit + change >= meter
+  }
+
+  filling = @energies_from(meter - change)
+  (rest, first) = (@energies & ~filling, @first_energy + change)
+  shift = first & 63
+  Shifted {
+    index: first >> 6,
+    low: rest <<% shift,
+    high: (rest >> 1) >> (63 - shift),
+    fills_meter: filling != 0,
+  }
 }

@@ -3,6 +3,8 @@
 // Both ends are included.
 pub data Walls { low: i16, high: i16 }
 
+pub spec fn Walls.has(self, wall: Int) -> Bool { @low <= wall <= @high }
+
 pub inline fn Walls.of(low: Int, high: Int) -> Walls { Walls { low: i16(low), high: i16(high) } }
 
 pub inline fn Walls.empty() -> Walls { Walls { low: 1, high: 0 } }
@@ -10,20 +12,36 @@ pub inline fn Walls.empty() -> Walls { Walls { low: 1, high: 0 } }
 pub inline fn Walls.is_empty(self) -> Bool { @low > @high }
 
 pub inline fn Walls.has_all(self, other: Walls) -> Bool {
+  claim if result {
+    every wall: Int {
+      if other.has(wall) { @has(wall) }
+    }
+  }
+
   (@low <= other.low) & (other.high <= @high)
 }
 
 pub inline fn Walls.plus(self, offset: Int) -> Walls { Walls.of(@low + offset, @high + offset) }
 
 // Returns the walls that the defender hasn't reached.
-pub inline fn Walls.open_part(self) -> Walls { Walls { low: max(@low, 1), high: @high } }
+pub inline fn Walls.open_part(self) -> Walls {
+  claim every wall: Int { result.has(wall) == (@has(wall) and wall > 0) }
+
+  Walls { low: max(@low, 1), high: @high }
+}
 
 pub inline fn Walls.overlap(self, other: Walls) -> Walls {
+  claim every wall: Int { result.has(wall) == (@has(wall) and other.has(wall)) }
+
   Walls { low: max(@low, other.low), high: min(@high, other.high) }
 }
 
 // Returns the least range that has both.
 pub inline fn Walls.hull(self, other: Walls) -> Walls {
+  claim every wall: Int {
+    if @has(wall) or other.has(wall) { result.has(wall) }
+  }
+
   if @is_empty() { return other }
   if other.is_empty() { return self }
   Walls { low: min(@low, other.low), high: max(@high, other.high) }
@@ -32,6 +50,8 @@ pub inline fn Walls.hull(self, other: Walls) -> Walls {
 // Returns a bit for each of the 64 walls from `first` on, which is set if that wall is in the
 // range.
 pub inline fn Walls.bits_from(self, first: Int) -> u64 {
+  claim every bit in 0..64 { ((result >> bit) & 1 == 1) == @has(first + bit) }
+
   (low, high) = (max(@low - first, 0), min(@high - first, 63))
   if low > high { 0 } else { (u64.max_value() >> (63 - high + low)) << low }
 }
