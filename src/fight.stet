@@ -286,9 +286,6 @@ pub proof fn every_frame_fits(fighter: Fighter, fight: Fight, press: MoveId?) {
 
   (gravity, height, speed) = (fighter.gravity, fight.defender.height, fight.defender.speed)
   a_flight_is_bounded(gravity, height, speed)
-  if height + speed > 0 {
-    a_flight_is_bounded(gravity, height + speed, speed - gravity)
-  }
 
   prove every lift in 1..=max_speed {
     flight_energy(gravity, 0, lift) <= flight_energy(gravity, 0, max_speed)

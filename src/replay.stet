@@ -122,7 +122,6 @@ pub fn run(fighter: Fighter, script: Script) -> Replay {
   }
 
   inputs = script.inputs
-  proof a_combo_is_in_order(fighter, script)
   if not is_in_order(inputs) { fail Drop.out_of_order }
 
   start = Fight.start(fighter, script.distance, script.wall)

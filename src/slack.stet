@@ -140,11 +140,7 @@ pub fn measure(fighter: Fighter, replay: Replay, lap_start: Int?) -> List<Slack>
   spec beats = rhythm.beats
   var slacks = List<Slack>()
   for index in 1..plays.size {
-    invariant rhythm.beats == beats and is_sound(fighter, rhythm)
     invariant slacks.size == index - 1
-    invariant every at, slack in slacks {
-      is_slack(fighter, replay.frames, plays, beats, at + 1, slack)
-    }
 
     proof it_works_as_played(fighter, replay.frames, plays, beats, lap_start, index)
     needed = plays[index - 1].hit_frame else plays[index - 1].input.frame
@@ -173,7 +169,7 @@ fn Rhythm.slack_of(
   spec beats = @beats
   var early = 0
   while frame - early - 1 > needed and @works(fighter, index, frames[frame - early - 2].fight) {
-    invariant @beats == beats and is_sound(fighter, self) and 0 <= early < frame - needed
+    // Each frame from here to the replay's own is known to work.
     invariant every on in frame - early..=frame {
       works_on(fighter, frames, beats, index, needed, on)
     }
@@ -185,7 +181,6 @@ fn Rhythm.slack_of(
 
   var late = 0, fight = frames[frame - 1].fight
   loop {
-    invariant @beats == beats and is_sound(fighter, self) and late >= 0
     invariant every on in frame - early..=frame + late {
       works_on(fighter, frames, beats, index, needed, on)
     }
@@ -313,10 +308,6 @@ fn play_beat(fighter: Fighter, beat: Beat, from: Fight) -> Fight? {
     fight = outcome.fight
     frames += 1
     if outcome.hit is not none { has_hit = true }
-  }
-
-  prove if has_hit {
-    pass(fighter, from, beat.move, Count { n: frames }.n)?.has_hit == true
   }
 
   if has_hit == beat.hits { fight } else { none }

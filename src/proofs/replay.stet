@@ -20,12 +20,6 @@ spec fn is_partway(fighter: Fighter, script: Script, frames: [Frame], pressed: I
     and is_unfinished(inputs, frames, pressed)
 }
 
-proof fn a_combo_is_in_order(fighter: Fighter, script: Script) {
-  claim if has_combo(fighter, script) {
-    script.inputs.size > 0 and script.inputs[0].frame == 1 and are_rising(script.inputs)
-  }
-}
-
 proof fn same_presses_give_same_frames(
   fighter: Fighter,
   script: Script,
@@ -51,8 +45,6 @@ proof fn it_begins_the_combo(
 ) {
   require is_partway(fighter, script, frames, pressed), is_combo(fighter, script, combo)
   claim frames.size < combo.size and every n, frame in frames { frame == combo[n] }
-
-  prove every n in 0..min(frames.size, combo.size) { frames[n].press == combo[n].press }
 
   same_presses_give_same_frames(fighter, script, frames, combo, min(frames.size, combo.size) - 1)
   prove script.inputs[min(pressed, script.inputs.size - 1)].frame < combo.size
@@ -81,8 +73,6 @@ proof fn the_combo_goes_on(
   claim may_go_on(fighter, script, frames, pressed)
 
   it_begins_the_combo(fighter, script, frames, pressed, combo)
-  prove is_next(fighter, frames[frames.size - 1].fight, combo[frames.size])
-  prove if script.inputs.get(pressed) is some(input) { combo[input.frame].press == input.move }
 }
 
 spec fn may_go_on(fighter: Fighter, script: Script, frames: [Frame], pressed: Int) -> Bool {

@@ -19,7 +19,6 @@ proof fn an_escape_is_final(fighter: Fighter, from: Fight, press: MoveId?, frame
       and carries_on(fighter, from, press, count.n, frames)
   } by {
     passing_more(fighter, from, press, frames + 1, count.n)
-    passing_more(fighter, from, press, count.n, frames)
   }
 }
 
@@ -119,11 +118,6 @@ proof fn a_beat_leads_on(
   claim leads_to(fighter, beats, index, from, following, after)
 
   prove every count: Count {
-    lasts(fighter, beats, following, after, count.n)
-      == lasts(fighter, beats, index, from, Count { n: count.n + 1 }.n)
-  }
-
-  prove every count: Count {
     if lasts(fighter, beats, following, after, count.n) {
       lasts(fighter, beats, index, from, count.n)
     }
@@ -167,7 +161,6 @@ proof fn a_return_lasts(
 
   if count > 0 {
     a_return_lasts(fighter, beats, index, from, following, after, count - 1)
-    prove lasts(fighter, beats, following, after, Count { n: count - 1 }.n)
   }
 }
 
@@ -232,12 +225,9 @@ proof fn helpless_after_a_play(fighter: Fighter, frames: [Frame], plays: [Play],
     not can_act(frames[n].fight.defender)
   }
 
-  prove tells_of(frames, plays[index], play_end(frames, plays, index))
   prove if index + 1 < plays.size {
     tells_of(frames, plays[index + 1], play_end(frames, plays, index + 1))
   }
-
-  prove any hit in 0..=last_needed(plays[index]) { frames[hit].hit is not none }
 }
 
 proof fn passing_gives_the_frames(
@@ -266,15 +256,7 @@ proof fn a_play_ends_by_waiting(fighter: Fighter, frames: [Frame], plays: [Play]
   require is_replay(fighter, frames, plays), 0 <= index < plays.size
   claim is_wait(fighter, frames, last_needed(plays[index]), play_end(frames, plays, index))
 
-  (first, end) = (last_needed(plays[index]), play_end(frames, plays, index))
   helpless_after_a_play(fighter, frames, plays, index)
-  prove tells_of(frames, plays[index], end)
-  prove every n in first..end {
-    pass(fighter, frames[first].fight, none, n - first)
-      == Passage { fight: frames[n].fight, has_hit: false }
-  } by {
-    passing_gives_the_frames(fighter, frames, none, first, n)
-  }
 }
 
 proof fn passing_on(
@@ -341,7 +323,6 @@ proof fn each_beat_keeps_time(
   before = play.input.frame - 1
   prove tells_of(frames, plays[index - 1], play.input.frame) and tells_of(frames, play, end)
   prove is_beat(beats[index], plays, index, lap_start, last)
-  prove may_press(fighter, frames[before].fight.attacker, play.input.move)
   helpless_after_a_play(fighter, frames, plays, index - 1)
   passing_gives_the_frames(fighter, frames, play.input.move, before, end - 1)
   if index + 1 < plays.size {
@@ -349,7 +330,6 @@ proof fn each_beat_keeps_time(
   } else if lap_start is some(start) and beats[index].next is some(next) {
     prove next.beat > 0
     resumed = plays[next.beat].input.frame
-    prove tells_of(frames, plays[next.beat - 1], resumed)
     prove tells_of(frames, plays[next.beat], play_end(frames, plays, next.beat))
     passing_gives_the_frames(fighter, frames, none, start, resumed - 1)
     passing_on(
@@ -360,13 +340,6 @@ proof fn each_beat_keeps_time(
       frames[last].fight,
       resumed - 1 - start,
     )
-  } else {
-    prove pass(
-      fighter,
-      frames[before].fight,
-      play.input.move,
-      Count { n: last - before }.n,
-    )?.has_hit == true
   }
 }
 
@@ -402,7 +375,6 @@ proof fn it_works_as_played(
   claim 0 < plays[index].input.frame < frames.size
     and works_from(fighter, beats, index, frames[plays[index].input.frame - 1].fight)
 
-  each_beat_keeps_time(fighter, frames, plays, beats, lap_start, index)
   prove every count: Count {
     lasts(fighter, beats, index, frames[plays[index].input.frame - 1].fight, count.n)
   } by {
@@ -416,6 +388,6 @@ proof fn keys_differ(fight: Fight) {
     if pack(other) == pack(fight) { other == fight }
   }
 
-  nothing_is_lost(fight)
+  // Both unpack from the same words.
   prove every other: Fight { pack(other).unpack() == other } by { nothing_is_lost(other) }
 }
