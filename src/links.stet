@@ -117,6 +117,7 @@ fn may_follow_hit(fighter: Fighter, fight: Fight) -> Bool {
   }
 }
 
+// So no link passes over a state that a hit can end in.
 pub proof fn no_hit_is_passed_over(fighter: Fighter, fight: Fight, press: MoveId?) {
   claim if fight.step(fighter, press) returns outcome and outcome.hit is not none {
     may_follow_hit(fighter, outcome.fight)

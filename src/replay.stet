@@ -94,7 +94,7 @@ spec fn are_rising(inputs: [Input]) -> Bool {
   }
 }
 
-// The frames play a script, and stop at its last input's hit.
+// The frames play a script's inputs with no escape, and begin and end with a hit.
 spec fn is_combo(fighter: Fighter, script: Script, frames: [Frame]) -> Bool {
   inputs = script.inputs
   follows_rules(fighter, script, frames)
@@ -104,11 +104,6 @@ spec fn is_combo(fighter: Fighter, script: Script, frames: [Frame]) -> Bool {
     and opens_with_hit(frames)
     and is_inescapable(frames)
     and frames[frames.size - 1].hit is not none
-}
-
-spec fn has_combo(fighter: Fighter, script: Script) -> Bool {
-  opaque
-  any combo: List<Frame> { is_combo(fighter, script, combo) }
 }
 
 pub fn run(fighter: Fighter, script: Script) -> Replay {
@@ -171,10 +166,7 @@ pub fn run(fighter: Fighter, script: Script) -> Replay {
 }
 
 fn is_in_order(inputs: [Input]) -> Bool {
-  claim result
-    == (inputs.size > 0 and inputs[0].frame == 1 and every j in 0..inputs.size {
-      every i in 0..j { inputs[i].frame < inputs[j].frame }
-    })
+  claim result == (inputs.size > 0 and inputs[0].frame == 1 and are_rising(inputs))
 
   for i in 1..inputs.size {
     if inputs[i - 1].frame >= inputs[i].frame { return false }

@@ -1,6 +1,11 @@
 // Why `run` never refuses a real combo: the frames that it has played begin that combo.
 part of replay
 
+spec fn has_combo(fighter: Fighter, script: Script) -> Bool {
+  opaque
+  any combo: List<Frame> { is_combo(fighter, script, combo) }
+}
+
 // Nothing has hit since the last input, if that's been pressed.
 spec fn is_unfinished(inputs: [Input], frames: [Frame], pressed: Int) -> Bool {
   if pressed == inputs.size and inputs.last() is some(last) {
