@@ -53,6 +53,8 @@ simd fn count_band(
 ) -> Total {
   var inflows = List.filled(order.size, List<Inflow>())
   for id in 0..found.open.poses.size() {
+    // A high juggle has very many poses, and most have no walls in any one band.
+    if not found.open.runs_of(u32(id)).any(run => run.walls.bits_from(first_wall) != 0) { continue }
     pose = found.open.poses.get(u32(id))
     inflows[pose.timing].push(Inflow { distance: pose.distance, source: :open(u32(id)) })
   }
