@@ -138,3 +138,25 @@ test "the limit on states limits a high juggle's memory too" {
   bytes = sim.bytes_allocated(() => { expect search(high_juggle(9999), 1, 20_000) fails _ })
   expect bytes < 500_000_000
 }
+
+// Each dash leaves energy for one pat fewer, so every other combo is only the best one's beginning.
+test "a fighter who has just one combo is searched in little memory" {
+  set_time_limit(120s)
+  fighter = move_file.parse("""
+    meter 300
+    move pat
+      reach 1
+      stun 20
+      cost 1
+      score 1
+    move dash
+      windup 5
+      lunge 2
+      cost 1
+    """)
+  bytes = sim.bytes_allocated(() => {
+    expect search(fighter, 3, 10_000).combos.map(combo => combo.score) == [300]
+  })
+
+  expect bytes < 20_000_000
+}
