@@ -160,3 +160,56 @@ test "a fighter who has just one combo is searched in little memory" {
 
   expect bytes < 20_000_000
 }
+
+// A ring of attacks that can only follow each other, for as long as the meter lasts, with feints
+// that waste it. So a great many paths play the beginnings of just a few long combos. There may
+// also be a move that can only open, and one that can only finish.
+fn ring_fighter(edit rng: random.Rng, meter: Int) -> Fighter {
+  size = rng.between(1, 3)
+  var text = "meter {meter}\n"
+  for id in 0..size {
+    (next, finisher) = ("attack{(id + 1) % size}", if rng.chance(0.3) { "finisher" } else { "" })
+    text.add("""
+      move attack{id}
+        reach 1
+        recovery 9
+        stun 3
+        cost {rng.between(1, 2)}
+        score {rng.between(if id == 0 { 1 } else { 0 }, 3)}
+        interrupt 2..3 with {next} feint{id} {finisher}
+      move feint{id}
+        recovery 9
+        cost {rng.between(1, 3)}
+        interrupt 2..3 with {next}
+
+      """)
+  }
+
+  text.add("move finisher\nreach 1\nscore {rng.below(4)}\ncost {rng.between(0, meter)}\n")
+  if rng.chance(0.5) {
+    text.add("move opener\nreach 1\nrecovery 9\nstun 3\nscore {rng.below(9)}\n")
+    text.add("interrupt 2 with attack0")
+  }
+
+  move_file.parse(text)
+}
+
+test "memory is in proportion to the states and the combos asked for, however long those are" (
+  seed: u64,
+) {
+  set_time_limit(120s)
+  var rng = random.new(seed), states = 0
+  (fighter, count) = (ring_fighter(edit rng, 1000), rng.between(1, 6))
+  bytes = sim.bytes_allocated(() => {
+    states = search(fighter, count, max_state_limit).census.states
+  })
+
+  expect bytes < 1_000_000 + 1000 * states * count
+}
+
+test "a fighter with few long combos gets the plain search's results" (seed: u64) {
+  set_time_limit(120s)
+  var rng = random.new(seed)
+  (fighter, count) = (ring_fighter(edit rng, 40), rng.between(1, 6))
+  expect search(fighter, count, max_state_limit) == plain_search(fighter, count)
+}
