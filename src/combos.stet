@@ -4,10 +4,10 @@
 // combos. It goes a step at a time, to give each input its frame.
 import ./cycles { Cycles }
 import ./fighter { Fighter }
-import ./move_set { MoveId }
 import ./packed { Packed }
 import ./replay { Script }
 import ./scores { Scores }
+import ./sequences { SequenceId, Sequences, Visits, empty_sequence }
 import ./spots { Guide, SpotId, Spots }
 import ./state_graph { StateGraph }
 import ./state_table { StateTable }
@@ -16,28 +16,12 @@ import ./timings { Step }
 
 pub data Combo { script: Script, score: Int }
 
-// Numbers each sequence of moves that hit, so that all of its timings count as one combo.
-type Sequences {
-  longer: Map<(u32, MoveId), u32> = Map(),
-
-  // A sequence is spent once it's listed, or is known to be only the beginning of a better one.
-  is_spent: List<Bool> = [false],
-}
-
-const empty_sequence = 0
-
-fn Sequences.extend(edit self, sequence: u32, move: MoveId) -> u32 {
-  id = @longer.get_or_insert((sequence, move), u32(@is_spent.size))
-  if id == @is_spent.size { @is_spent.push(false) }
-  id
-}
-
 // One way on: an exit from the path that was taken as number `path`, counting from 1. With a path
 // of 0, it's a start.
 type Choice { path: u32, index: u32 }
 
 // A choice that was taken, where it leads, and the hits and inputs on the way.
-type Path { choice: Choice, spot: SpotId, sequence: u32, inputs: u32 }
+type Path { choice: Choice, spot: SpotId, sequence: SequenceId, inputs: u32 }
 
 // What a choice will be worth if it goes on in the best way. Few score enough for their inputs to
 // matter, so until `is_exact`, those leave out the inputs that are still to come.
@@ -55,7 +39,8 @@ inline fn goes_first(a: Bound, b: Bound) -> Bool {
 
 type Search {
   spots: Spots = Spots.new(),
-  sequences: Sequences = Sequences {},
+  sequences: Sequences = Sequences.new(),
+  visits: Visits = Visits.new(),
   paths: List<Path> = [],
   seen: StateTable = StateTable.new(),  // the sequence and the spot of each path
 
@@ -73,7 +58,7 @@ pub fn best_combos(fighter: Fighter, found: StateGraph, cycles: Cycles, count: I
   while combos.size < count and search.take_best(guide) is some(bound) {
     path = search.paths[search.paths.size - 1]
     if search.spots.score(path.spot) > 0 {
-      search.add_choices(path, bound)
+      if not search.is_outdone(path, count) { search.add_choices(path, bound) }
     } else if not replace(edit search.sequences.is_spent[path.sequence], true) {
       combos.push(Combo { script: search.script(guide, path), score: bound.score })
     }
@@ -129,6 +114,17 @@ inline fn Search.follow(edit self, guide: Guide, choice: Choice) -> Path {
   }
 
   Path { choice, spot: exit.target, sequence, inputs: before.inputs + exit.inputs }
+}
+
+// Notes a path, and says whether nothing that follows it can be among the best `count` combos.
+//
+// Wasting energy, say, leads to one spot after 9 jabs, 8 jabs, 7 jabs and so on, and going on from
+// them all would take quadratic time. But say that `count` paths which are at least as good got
+// here by this one's hits and then repeats of one run of moves. If what follows just carries on
+// that run, this path's combo is only the beginning of theirs. If not, it gives each of them a
+// combo of its own, since they leave the run at different points.
+inline fn Search.is_outdone(edit self, path: Path, count: Int) -> Bool {
+  @visits.add(@sequences, path.sequence, path.spot) >= count
 }
 
 // The path has to be the last that was taken.
