@@ -165,6 +165,14 @@ test "replay says why inputs aren't a combo" with scenarios {
   })
 }
 
+test "replay doesn't blame an opener that would hit for an input that comes too soon"
+    with scenarios {
+  with_tool(() => {
+    expect run_command("replay boxer jab@1").exit_code == 0
+    expect run_command("replay boxer jab@1 zap@3") == dropped("zap@3 comes before the first hit")
+  })
+}
+
 test "bad input ends with 2" with scenarios {
   with_tool(() => {
     expect run_command("replay nobody jab@1") == refused("nobody: no such file or folder")
