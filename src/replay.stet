@@ -23,8 +23,9 @@ pub type Replay { pub readonly frames: List<Frame>, pub readonly score: Int } wh
 pub type Drop =
   | out_of_order
   | refused(Input, Refusal)
-  | missed(Input)  // The first input and the last have to hit.
-  | escaped(Int)   // The defender can act in this frame.
+  | too_soon(Input)  // Only the first input may come before the first hit.
+  | missed(Input)    // The first input and the last have to hit.
+  | escaped(Int)     // The defender can act in this frame.
 
 // The frames are what the rules give from the script's start, and no press is refused.
 pub spec fn follows_rules(fighter: Fighter, script: Script, frames: [Frame]) -> Bool {
@@ -146,7 +147,7 @@ pub fn run(fighter: Fighter, script: Script) -> Replay {
 
     var press: MoveId? = none
     if inputs.get(pressed) is some(input) and input.frame == number {
-      if pressed > 0 and not has_opened { fail Drop.missed(inputs[0]) }
+      if pressed > 0 and not has_opened { fail Drop.too_soon(input) }
       if before.refusal(fighter, input.move) is some(reason) { fail Drop.refused(input, reason) }
       press = input.move
       pressed += 1

@@ -50,7 +50,7 @@ test "an input that the game would refuse is refused" {
 test "the first input and the last have to hit, but those between them needn't" {
   expect replayed("jab@1", distance: 11) fails :missed(Input { move: 0, frame: 1 })
   expect replayed("step@1 jab@2") fails :missed(Input { move: 3, frame: 1 })
-  expect replayed("jab@1 zap@2") fails :missed(Input { move: 0, frame: 1 })
+  expect replayed("jab@1 zap@2") fails :too_soon(Input { move: 1, frame: 2 })
   expect replayed("shove@1 jab@2") fails :missed(Input { move: 0, frame: 2 })
   expect replayed("shove@1 step@2 zap@3").plays(move_file.parse(moves)) == [
     Play { input: Input { move: 2, frame: 1 }, hit_frame: 1, score: 0, energy: 10 },
@@ -127,6 +127,9 @@ fn is_true_reason(fighter: Fighter, script: Script, drop: Drop) -> Bool {
       state = plain_frames(fighter, script, input.frame - 1).0
       is_free = model.may_press(fighter, model.State { ..state, energy: fighter.meter }, input.move)
       not model.may_press(fighter, state, input.move) and (refusal == :busy) == not is_free
+    }
+    :too_soon(input) => {
+      input.frame > 1 and plain_frames(fighter, script, input.frame - 1).1.is_empty()
     }
     :missed(input) => {
       left_alone = Script { ..script, inputs: script.inputs.filter(at => at.frame <= input.frame) }

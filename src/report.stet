@@ -89,6 +89,7 @@ pub fn of_drop(fighter: Fighter, drop: Drop) -> Text {
     :out_of_order => "the first input has to be on frame 1, and each after it on a later frame"
     :refused(input, :busy) => "{input.format(fighter)} can't interrupt the move before it"
     :refused(input, :too_little_energy) => "there's too little energy for {input.format(fighter)}"
+    :too_soon(input) => "{input.format(fighter)} comes before the first hit"
     :missed(input) => "{input.format(fighter)} doesn't hit"
     :escaped(frame) => "the defender can act on frame {frame}"
   }
