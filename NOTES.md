@@ -6,7 +6,14 @@ SPEC.md is a brief, so these were decided here. The owner may want them otherwis
   combo is taken to be one that uses no link of a loop: after each of its hits, there's no way back
   to the state after the hit before.
 - **What happens to later inputs when one is mistimed?** They're taken to move with it, as a player
-  times each input from the one before. Slack is for one mistimed input at a time.
+  times each input from the one before. Slack is for one input, mistimed once. So in README.md's
+  loop, `fluff` has 4 frames of slack, but being 4 late on every lap drops it.
+- **Should a combo be able to open with a dash?** It can't, so a fighter who starts out of reach
+  gets "There are no endless loops" and exit code 0, even if she could dash in and loop. Her file
+  needs a nearer `distance`. The search could instead play the approach, or warn if no opener hits.
+- **Should a search give up before it fills the memory?** By default it doesn't. One move with
+  `reach 9999`, `lift 255` and `recovery 30` passes 6 GB in 25 s. A lower default for `--max-states`
+  would stop that, but would also refuse wide searches that take little memory.
 - **Where does a score come from?** SPEC.md doesn't say, so each move has one, and a combo adds them
   up with no scaling.
 - **Can a defender act in the air?** No. They have to land, and their stun has to run out.
@@ -21,12 +28,13 @@ SPEC.md is a brief, so these were decided here. The owner may want them otherwis
 3. Replaying the listed inputs gives exactly the stated score.
 4. No listed input is one that the game would refuse: it's paid for, and it interrupts a move only
    where I allowed that.
-5. If my fighter has an endless loop, I'm told. No finite combo scores more than the first listed.
+5. If my fighter has an endless loop from the file's starts, I'm told. No finite combo scores more
+   than the first listed.
 6. An input works on every frame of its stated slack, and not on the frame before or after that.
 
 ## Other rules
-- A combo begins with a move that hits. Dashing in first, or interrupting the opener before it hits,
-  isn't searched, and `replay` refuses it. Search a nearer `distance` instead.
+- Interrupting the opener before it hits isn't searched. `replay` refuses that, and dashing in
+  first. If the opener is still under way, it says that the next input comes before the first hit.
 - A combo ends with a hit that scores, so one that scores nothing isn't listed. A loop is listed
   even if it scores nothing.
 - Of combos with the same score, the one with fewer inputs comes first. Loops with fewer moves come
