@@ -187,3 +187,51 @@ test "bad input ends with 2" with scenarios {
     expect run_command("search boxer --top 0").exit_code == 2
   })
 }
+
+// Runs a command on a file called f.moves.
+fn run_on(text: Str, arguments: Str) -> CommandResult {
+  scenarios.write_file("f.moves", text)
+  run_command(arguments)
+}
+
+const dash = "move dash\nwindup 5\nlunge 6\n"
+const jab = "move jab\nwindup 2\nrecovery 3\nreach 15\nstun 9\nscore 10\n"
+
+test "search refuses a fighter who can't open with a hit, for want of reach or energy"
+    with scenarios {
+  text = each("distance 40\n{dash}{jab}", "meter 10\nenergy 4\n{jab}cost 5")
+  with_tool(() => {
+    expect run_on(text, "search f.moves")
+      == refused("f.moves: no move hits from any of the starts, so there's nothing to search")
+  })
+}
+
+test "one hit from one start is enough to search, even if it scores nothing" with scenarios {
+  with_tool(() => {
+    result = run_on("distance 40..60\nmove tap\nreach 40", "search f.moves")
+    expect result.exit_code == 0 and result.stdout.contains("from 21 starts, and kept 1 state.")
+  })
+}
+
+test "a search with no hit still gives up if it has too many starts" with scenarios {
+  text = "distance 40..49\n{dash}{jab}"
+  with_tool(() => {
+    expect run_on(text, "search f.moves --max-states 9").exit_code == 3
+    expect run_on(text, "search f.moves --max-states 10").exit_code == 2
+  })
+}
+
+test "replay takes a fighter who has no hit from the file's starts" with scenarios {
+  expected = """
+    20 points from 2 hits in 9 frames, and the defender never gets to act.
+      frame  input  hits on  score  energy
+          1  jab          3     10       0
+          7  jab          9     20       0
+      Endless. Frames 3 and 9 both end in state 000200030000800a 8000000000090000.
+
+    """
+  with_tool(() => {
+    expect run_on("distance 40\n{dash}{jab}", "replay f.moves --distance 10 jab@1 jab@7")
+      == CommandResult { stdout: expected }
+  })
+}
