@@ -1,5 +1,7 @@
 // These tests run the real main on a simulated machine.
+import random
 import server/scenarios { CommandResult, run_command }
+import ./model
 
 const boxer = """
   meter 10
@@ -234,4 +236,25 @@ test "replay takes a fighter who has no hit from the file's starts" with scenari
     expect run_on("distance 40\n{dash}{jab}", "replay f.moves --distance 10 jab@1 jab@7")
       == CommandResult { stdout: expected }
   })
+}
+
+// Searches a few random fighters for each of a test's seeds.
+fn for_distant_searches<E>(seed: u64, check: fn(Fighter, CommandResult) fails E) {
+  var rng = random.new(seed)
+  for _ in 0..20 {
+    fighter = model.distant_fighter(edit rng)
+    check(fighter, run_on(model.file_of(fighter), "search f.moves"))
+  }
+}
+
+test "search gives a report just when the plain version has an opening hit" (seed: u64)
+    with scenarios {
+  set_time_limit(120s)
+  with_tool(() => for_distant_searches(seed, (fighter, result) => {
+    if model.all_opening_hits(fighter).is_empty() {
+      expect result.exit_code == 2 and result.stdout == ""
+    } else {
+      expect result.exit_code <= 1 and result.stdout.starts_with("Stepped") and result.stderr == ""
+    }
+  }))
 }

@@ -207,6 +207,50 @@ pub fn for_roomy_fighters<E>(seed: u64, check: fn(Fighter, Int) fails E) {
   }
 }
 
+// The same, but she often starts out of reach or short of energy, and may lunge a long way.
+pub fn distant_fighter(edit rng: random.Rng) -> Fighter {
+  base = random_fighter(edit rng)
+  distance = if rng.chance(0.7) { rng.between(1, 9) } else { 0 }
+  var fighter = Fighter {
+    ..base,
+    energy: rng.between(0, base.meter),
+    distances: Span { first: distance, last: distance + sometimes(edit rng, 3) },
+  }
+
+  for edit move in fighter.moves {
+    move.lunge = if move.windup > 0 { sometimes(edit rng, 3) } else { 0 }
+  }
+
+  fighter
+}
+
+// Returns the move file that describes a fighter.
+pub fn file_of(fighter: Fighter) -> Text {
+  var text = "gravity {fighter.gravity}\nmeter {fighter.meter}\nenergy {fighter.energy}\n"
+  text.add("distance {fighter.distances.first}..{fighter.distances.last}\n")
+  if fighter.walls is some(walls) { text.add("wall {walls.first}..{walls.last}\n") }
+  for move in fighter.moves { text.add(write_move(fighter, move)) }
+  text
+}
+
+fn write_move(fighter: Fighter, move: Move) -> Text {
+  var text = "move {move.name}\nwindup {move.windup}\nrecovery {move.recovery}\n"
+  text.add("lunge {move.lunge}\ncost {move.cost}\n")
+  if move.strike is some(strike) {
+    text.add("active {strike.active}\nreach {strike.reach}\nheight {strike.height}\n")
+    text.add("knockback {strike.knockback}\nlift {strike.lift}\nstun {strike.stun}\n")
+    text.add("score {strike.score}\ngain {strike.gain}\n")
+  }
+
+  for window in move.interruptions {
+    names = window.into.list().map(id => fighter.moves[id].name).join(" ")
+    condition = if window.needs_hit { " on hit" } else { "" }
+    text.add("interrupt {window.frames.first}..{window.frames.last}{condition} with {names}\n")
+  }
+
+  text
+}
+
 pub fn starts(fighter: Fighter) -> List<State> {
   var states = List<State>()
   for distance in fighter.distances.first..=fighter.distances.last {

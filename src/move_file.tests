@@ -121,31 +121,9 @@ test "there can be 255 moves" {
   expect mistake_in(text + "move more") == "511: there can be at most 255 moves"
 }
 
-fn write_move(fighter: Fighter, move: Move) -> Text {
-  var text = "move {move.name}\nwindup {move.windup}\nrecovery {move.recovery}\n"
-  text.add("lunge {move.lunge}\ncost {move.cost}\n")
-  if move.strike is some(strike) {
-    text.add("active {strike.active}\nreach {strike.reach}\nheight {strike.height}\n")
-    text.add("knockback {strike.knockback}\nlift {strike.lift}\nstun {strike.stun}\n")
-    text.add("score {strike.score}\ngain {strike.gain}\n")
-  }
-
-  for window in move.interruptions {
-    names = window.into.list().map(id => fighter.moves[id].name).join(" ")
-    condition = if window.needs_hit { " on hit" } else { "" }
-    text.add("interrupt {window.frames.first}..{window.frames.last}{condition} with {names}\n")
-  }
-
-  text
-}
-
 // The proofs about interruptions begin with a Fighter, so this ties that to the file.
 test "a random fighter reads back as it was written, with every window" (seed: u64) {
   model.for_roomy_fighters(seed, (fighter, _) => {
-    var text = "gravity {fighter.gravity}\nmeter {fighter.meter}\nenergy {fighter.energy}\n"
-    text.add("distance {fighter.distances.first}..{fighter.distances.last}\n")
-    if fighter.walls is some(walls) { text.add("wall {walls.first}..{walls.last}\n") }
-    for move in fighter.moves { text.add(write_move(fighter, move)) }
-    expect parse(text) == fighter
+    expect parse(model.file_of(fighter)) == fighter
   })
 }
