@@ -8,9 +8,6 @@ SPEC.md is a brief, so these were decided here. The owner may want them otherwis
 - **What happens to later inputs when one is mistimed?** They're taken to move with it, as a player
   times each input from the one before. Slack is for one input, mistimed once. So in README.md's
   loop, `fluff` has 4 frames of slack, but being 4 late on every lap drops it.
-- **Should a combo be able to open with a dash?** It can't, so a fighter who starts out of reach
-  gets "There are no endless loops" and exit code 0, even if she could dash in and loop. Her file
-  needs a nearer `distance`. The search could instead play the approach, or warn if no opener hits.
 - **Should a search give up before it fills the memory?** By default it doesn't. One move with
   `reach 9999`, `lift 255` and `recovery 30` passes 6 GB in 25 s. A lower default for `--max-states`
   would stop that, but would also refuse wide searches that take little memory.
@@ -48,4 +45,5 @@ SPEC.md is a brief, so these were decided here. The owner may want them otherwis
 - A move's name has only A-Z, a-z, 0-9 and `_.+-`, and doesn't begin with `-`.
 - `replay` starts at the file's least distance and wall, unless it's given others.
 - A search that passes `--max-states`, which counts the starts too, lists nothing. The default is
-  2 billion, which is also the most.
+  2 billion, which is also the most. It exits with 3 even if no move hits from any start.
+- One hit from one start is enough for `search` to take a file, even if it scores nothing.

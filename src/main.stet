@@ -45,12 +45,20 @@ fn load(file: cli.File) -> Fighter {
   move_file.parse(text) catch e { fail bad_input("{file.text()}:{e.line}: {e.message}") }
 }
 
-fn search_command(fighter: Fighter, options: SearchOptions) -> Answer {
+fn search_command(file: cli.File, options: SearchOptions) -> Answer {
+  fighter = load(file)
   found = search(fighter, options.top, options.max_states) catch e {
     fail Failure {
       code: 3,
       message: "gave up, as there are more than {e.limit.with_noun("state")}",
     }
+  }
+
+  // Every state comes after an opening hit, so with none, "no endless loops" would say nothing.
+  if found.census.states == 0 {
+    fail bad_input(
+      "{file.text()}: no move hits from any of the starts, so there's nothing to search"
+    )
   }
 
   Answer {
@@ -78,7 +86,7 @@ fn replay_command(fighter: Fighter, words: [Text], options: ReplayOptions) -> An
 
 fn run(command: Command) -> u8 {
   answer = match command {
-    :search(file, options) => search_command(load(file), options)
+    :search(file, options) => search_command(file, options)
     :replay(file, inputs, options) => replay_command(load(file), inputs, options)
   }
 
