@@ -258,3 +258,95 @@ test "search gives a report just when the plain version has an opening hit" (see
     }
   }))
 }
+
+const throw = "move throw\nwindup 4\nrecovery 10\nreach 50\nstun 5\nscore 7\n"
+
+fn warning(least_distance: Int) -> Text {
+  "A lunge can bring the attacker nearer than {least_distance} before the first hit. "
+    + "That wasn't searched: begin distance at 0 to cover it."
+}
+
+test "search says that it hasn't covered the distances that a lunge can get to" with scenarios {
+  expected = """
+    Stepped 491 frames from 21 starts, and kept 11 states.
+
+    There are no endless loops.
+    A lunge can bring the attacker nearer than 40 before the first hit. That wasn't searched: begin distance at 0 to cover it.
+
+    Combo 1: 7 points from 1 hit in 5 frames
+      frame  input  hits on  score  energy  slack
+          1  throw        5      7       0
+      Replay: --distance 40 throw@1
+
+    """
+  with_tool(() => {
+    expect run_on("distance 40..60\n{dash}{jab}{throw}", "search f.moves")
+      == CommandResult { stdout: expected }
+  })
+}
+
+test "the warning has no comma in its distance, and comes even if she can't pay to lunge"
+    with scenarios {
+  text = "meter 5\nenergy 0\ndistance 1200..1201\n{dash}cost 5\nmove tap\nreach 1200"
+  with_tool(() => {
+    expect run_on(text, "search f.moves").stdout.lines()[3] == warning(1200)
+  })
+}
+
+test "a distance that begins at 0 finds the loop that was warned of" with scenarios {
+  expected = """
+    Stepped 2,307 frames from 61 starts, and kept 163 states.
+
+    Endless loop 1, of jab: 10 points every 6 frames
+      frame  input  hits on  score  energy  slack
+          1  jab          3     10       0
+      and then, every 6 frames:
+          7  jab          9     20       0  3 (3 late)
+      Frames 3 and 9 both end in state 0002000300008000 8000000000090000.
+      Replay: --distance 0 jab@1 jab@7
+
+    Combo 1: 17 points from 2 hits in 11 frames
+      frame  input  hits on  score  energy  slack
+          1  jab          3     10       0
+          7  throw       11     17       0  1 (1 late)
+      Replay: --distance 0 jab@1 throw@7
+
+    """
+  with_tool(() => {
+    expect run_on("distance 0..60\n{dash}{jab}{throw}", "search f.moves --top 1")
+      == CommandResult { exit_code: 1, stdout: expected }
+  })
+}
+
+test "there's no warning if the distance begins at 0" with scenarios {
+  expected = """
+    Stepped 315 frames from 21 starts, and kept 21 states.
+
+    There are no endless loops.
+
+    Combo 1: 7 points from 1 hit in 5 frames
+      frame  input  hits on  score  energy  slack
+          1  throw        5      7       0
+      Replay: --distance 0 throw@1
+
+    """
+  with_tool(() => {
+    expect run_on("distance 0..20\n{dash}{throw}", "search f.moves")
+      == CommandResult { stdout: expected }
+  })
+}
+
+test "nor if no move lunges" with scenarios {
+  expected = """
+    Stepped 1 frame from 1 start, and kept 1 state.
+
+    There are no endless loops.
+
+    No finite combo scores anything.
+
+    """
+  with_tool(() => {
+    expect run_on("distance 40\nmove tap\nreach 40\nlunge 0", "search f.moves")
+      == CommandResult { stdout: expected }
+  })
+}
