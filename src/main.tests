@@ -350,3 +350,33 @@ test "nor if no move lunges" with scenarios {
       == CommandResult { stdout: expected }
   })
 }
+
+fn is_called_safe(result: CommandResult) -> Bool {
+  result.exit_code == 0 and not result.stdout.contains("wasn't searched")
+}
+
+test "a fighter who's called safe can't loop, whatever she does before the first hit" (seed: u64)
+    with scenarios {
+  set_time_limit(120s)
+  with_tool(() => for_distant_searches(seed, (fighter, result) => {
+    if is_called_safe(result) { expect not model.can_loop_after_any_approach(fighter) }
+  }))
+}
+
+// Without this, a change to the generator could leave that test with nothing to find.
+test "many distant fighters are called safe, and some loop only after an approach" with scenarios {
+  set_time_limit(120s)
+  var safe = 0, hidden_loops = 0
+  with_tool(() => {
+    for seed in 0..20 {
+      for_distant_searches(u64(seed), (fighter, result) => {
+        if is_called_safe(result) { safe += 1 }
+        if result.exit_code == 0 and model.can_loop_after_any_approach(fighter) {
+          hidden_loops += 1
+        }
+      })
+    }
+  })
+
+  expect safe >= 40 and hidden_loops >= 4
+}

@@ -287,7 +287,10 @@ pub data Step { press: Int?, hit: Int?, state: State }
 
 // Returns all that can happen in the next frame, or nothing if the defender can act in it.
 pub fn steps(fighter: Fighter, state: State) -> List<Step> {
-  if can_act(state) { return [] }
+  if can_act(state) { [] } else { attacker_steps(fighter, state) }
+}
+
+fn attacker_steps(fighter: Fighter, state: State) -> List<Step> {
   var presses: List<Int?> = [none]
   for move in 0..fighter.moves.size {
     if may_press(fighter, state, move) { presses.push(move) }
@@ -336,7 +339,11 @@ pub fn all_opening_hits(fighter: Fighter) -> List<Link> {
 
 // Returns the hits that can come next, for each state that a hit can end in.
 pub fn all_links(fighter: Fighter) -> Map<State, List<Link>> {
-  var links = Map<State, List<Link>>(), pending = all_opening_hits(fighter)
+  links_after(fighter, all_opening_hits(fighter))
+}
+
+fn links_after(fighter: Fighter, first_hits: [Link]) -> Map<State, List<Link>> {
+  var links = Map<State, List<Link>>(), pending = copy first_hits
   while pending.pop() is some(link) {
     if links.has(link.state) { continue }
     following = next_hits(fighter, link.state).keys()
@@ -356,4 +363,25 @@ pub fn finite_links(fighter: Fighter) -> Map<State, List<Link>> {
   }
 
   links
+}
+
+// Returns each hit that can come first, after any inputs at all: they may dash, miss or interrupt.
+fn hits_after_any_approach(fighter: Fighter) -> List<Link> {
+  var links = Set<Link>(), seen = Set.of(starts(fighter)), pending = starts(fighter)
+  while pending.pop() is some(state) {
+    for step in attacker_steps(fighter, state) {
+      if step.hit is some(move) {
+        links.add(Link { move, state: step.state })
+      } else if seen.add(step.state) {
+        pending.push(step.state)
+      }
+    }
+  }
+
+  links.keys()
+}
+
+pub fn can_loop_after_any_approach(fighter: Fighter) -> Bool {
+  links_after(fighter, hits_after_any_approach(fighter))
+    .any((state, _) => reachable(fighter, state, all_moves(fighter)).has(state))
 }
