@@ -28,6 +28,8 @@ SPEC.md is a brief, so these were decided here. The owner may want them otherwis
 5. If my fighter has an endless loop from the file's starts, I'm told. No finite combo scores more
    than the first listed.
 6. An input works on every frame of its stated slack, and not on the frame before or after that.
+7. If I'm told that there are no endless loops, with no warning, then no inputs from the file's
+   starts lead to one, even inputs that dash or miss before the first hit.
 
 ## Other rules
 - Interrupting the opener before it hits isn't searched. `replay` refuses that, and dashing in
@@ -47,3 +49,5 @@ SPEC.md is a brief, so these were decided here. The owner may want them otherwis
 - A search that passes `--max-states`, which counts the starts too, lists nothing. The default is
   2 billion, which is also the most. It exits with 3 even if no move hits from any start.
 - One hit from one start is enough for `search` to take a file, even if it scores nothing.
+- The warning about a lunge comes straight after "There are no endless loops.", whether or not she
+  can pay for the lunge. Its distance is the file's least, with no commas.

@@ -380,3 +380,21 @@ test "many distant fighters are called safe, and some loop only after an approac
 
   expect safe >= 40 and hidden_loops >= 4
 }
+
+test "the warning comes just when no loop is listed, she starts apart and a move lunges" (seed: u64)
+    with scenarios {
+  set_time_limit(120s)
+  with_tool(() => for_distant_searches(seed, (fighter, result) => {
+    least = fighter.distances.first
+    if result.exit_code == 0 and least > 0 and fighter.moves.any(move => move.lunge > 0) {
+      expect result.stdout.contains("\nThere are no endless loops.\n{warning(least)}\n\n")
+    } else {
+      expect not result.stdout.contains("lunge")
+    }
+  }))
+}
+
+test "the pillow fighter is still safe if her distance begins at 0" with scenarios {
+  text = pillow.utf8_lossy().replace("distance 10..20", "distance 0..20")
+  with_tool(() => { expect is_called_safe(run_on(text, "search f.moves")) })
+}

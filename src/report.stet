@@ -13,7 +13,14 @@ pub fn of_search(fighter: Fighter, census: Census, loops: Loops, combos: [Combo]
   var text = "Stepped {census.frames.with_noun("frame")} from {census.starts.with_noun("start")}"
   text.add(", and kept {census.states.with_noun("state")}.\n")
 
-  if loops.listed.is_empty() { text.add("\nThere are no endless loops.\n") }
+  if loops.listed.is_empty() {
+    text.add("\nThere are no endless loops.\n")
+    if fighter.can_lunge_past_starts() {
+      text.add("A lunge can bring the attacker nearer than {fighter.distances.first} before the ")
+      text.add("first hit. That wasn't searched: begin distance at 0 to cover it.\n")
+    }
+  }
+
   for index, each_loop in loops.listed {
     names = each_loop.moves.map(move => fighter.moves[move].name).join(" + ")
     finding = Finding.of_loop(fighter, each_loop)

@@ -1,6 +1,7 @@
 Stepped 721,814,845 frames from 3,751 starts, and kept 32,167,486 states.
 
 There are no endless loops.
+A lunge can bring the attacker nearer than 10 before the first hit. That wasn't searched: begin distance at 0 to cover it.
 
 Combo 1: 1,778 points from 58 hits in 873 frames
   frame  input  hits on  score  energy  slack
