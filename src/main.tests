@@ -398,3 +398,19 @@ test "the pillow fighter is still safe if her distance begins at 0" with scenari
   text = pillow.utf8_lossy().replace("distance 10..20", "distance 0..20")
   with_tool(() => { expect is_called_safe(run_on(text, "search f.moves")) })
 }
+
+const pushing_jab = "move jab\nwindup 2\nrecovery 3\nreach 15\nknockback 6\nstun 12\nscore 10\n"
+
+test "both commands refuse a lunge that has no windup to happen in" with scenarios {
+  command = each("search f.moves", "replay f.moves jab@1")
+  with_tool(() => {
+    expect run_on("move dash\nrecovery 3\nlunge 6\n{pushing_jab}", command)
+      == refused("f.moves:3: lunge does nothing unless the move has a windup")
+  })
+}
+
+test "with a windup, that lunge makes a loop" with scenarios {
+  with_tool(() => {
+    expect run_on("move dash\nwindup 3\nlunge 6\n{pushing_jab}", "search f.moves").exit_code == 1
+  })
+}

@@ -108,6 +108,10 @@ test mistake_in {
   "move a\nreach 1\ncost 1"              => "3: the meter holds only 0 energy"
   "\nmove a"                             => "2: a needs a windup, a reach or a recovery"
   "move a\nwindup 1\nstun 5"             => "3: stun does nothing unless the move has a reach"
+  "move a\nlunge 1\nwindup 0\nreach 1"   => "2: lunge does nothing unless the move has a windup"
+  "move a\nlunge 1"                      => "2: lunge does nothing unless the move has a windup"
+  "move a\nlunge 1\nwindup 1"            => "none"
+  "move a\nlunge 0\nrecovery 1"          => "none"
   "move a\ninterrupt 2 with"             => "2: expected interrupt FIRST..LAST [on hit] with MOVE..."
   "move a\nwindup 3\ninterrupt 1 with a" => "3: a can be interrupted only from frame 2 to its last, which is 3"
   "move a\nwindup 3\ninterrupt 4 with a" => "3: a can be interrupted only from frame 2 to its last, which is 3"
