@@ -131,3 +131,33 @@ test "a random fighter reads back as it was written, with every window" (seed: u
     expect parse(model.file_of(fighter)) == fighter
   })
 }
+
+// Plays a fighter's first move from many distances and heights. Returns what a player would see
+// after each frame: the state, and the score if it hit.
+fn effects(fighter: Fighter) -> List<(model.State, Int?)> {
+  var seen = List<(model.State, Int?)>()
+  for distance in 0..10 {
+    for height in 0..10 {
+      var state = model.State { distance, height, wall: none, energy: fighter.energy }
+      var press: Int? = 0
+      while press is not none or state.doing is not none {
+        (after, hit) = model.next(fighter, state, press.take())
+        score = hit.map(move => model.score(fighter, [move]))
+        seen.push((model.State { ..after, doing: none }, score))
+        state = after
+      }
+    }
+  }
+
+  seen
+}
+
+// A setting that's ignored would hide the loops of the move that the designer meant.
+test "any setting that's accepted on a move makes a difference to the plain game" {
+  setting = each(Setting.all)
+  if setting.scope == :fighter { return }
+  parts = [each("", "windup 0", "windup 2"), each("", "reach 5"), each("", "recovery 2")]
+  text = "meter 9\nenergy 4\nmove a\n{parts.join("\n")}\n{setting.name}"
+  (less, more) = (parse("{text} 2"), parse("{text} 3")) catch _ { return }
+  expect effects(less) != effects(more)
+}
