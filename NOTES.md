@@ -42,8 +42,8 @@ SPEC.md is a brief, so these were decided here. The owner may want them otherwis
   it stops at a gap between two windows.
 - A row's score and energy are as they stand just before the next input, or after the last hit.
 - A file is refused, with its line number, if a setting is unknown or repeated, a move costs more
-  than the meter holds, a move without a reach has a hit's settings, or an interruption is outside
-  frames 2 to the move's last.
+  than the meter holds, a move without a reach has a hit's settings, a move without a windup has a
+  lunge above 0, or an interruption is outside frames 2 to the move's last.
 - A move's name has only A-Z, a-z, 0-9 and `_.+-`, and doesn't begin with `-`.
 - `replay` starts at the file's least distance and wall, unless it's given others.
 - A search that passes `--max-states`, which counts the starts too, lists nothing. The default is

@@ -184,6 +184,10 @@ fn build_move(section: Section, meter: Int, ids: Map<Text, Int>) -> Move {
     fail section.mistake(:cost, "the meter holds only {meter} energy")
   }
 
+  if move.lunge > 0 and move.windup == 0 {
+    fail section.mistake(:lunge, "lunge does nothing unless the move has a windup")
+  }
+
   if move.total_frames() == 0 {
     fail Mistake {
       line: section.line,

@@ -127,8 +127,17 @@ test "there can be 255 moves" {
 
 // The proofs about interruptions begin with a Fighter, so this ties that to the file.
 test "a random fighter reads back as it was written, with every window" (seed: u64) {
-  model.for_roomy_fighters(seed, (fighter, _) => {
+  model.for_roomy_fighters(seed, (drawn, _) => {
+    var fighter = copy drawn
+    for edit move in fighter.moves {
+      if move.windup == 0 { move.lunge = 0 }
+    }
+
     expect parse(model.file_of(fighter)) == fighter
+    if drawn != fighter {
+      expect mistake_in(model.file_of(drawn))
+        .ends_with(": lunge does nothing unless the move has a windup")
+    }
   })
 }
 
