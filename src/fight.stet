@@ -298,6 +298,29 @@ proof fn a_flight_is_bounded(gravity: Int, height: Int, speed: Int) {
   claim height <= 42_639 and -2600 < speed < 2600
 }
 
+// But for the attacker's move and the energy that she's spent, the fight is at one of the starts.
+spec fn is_like_a_start(fighter: Fighter, fight: Fight) -> Bool {
+  (attacker, defender) = (fight.attacker, fight.defender)
+  fighter.distances.first <= attacker.distance <= fighter.distances.last
+    and attacker.energy <= fighter.energy
+    and can_act(defender)
+    and defender.speed == 0
+    and if fighter.walls is some(walls) {
+      defender.wall is some(room) and walls.first <= room <= walls.last
+    } else {
+      defender.wall is none
+    }
+}
+
+// This is why the approach needn't be searched for a fighter who isn't warned of: until the first
+// hit, no input gets her anywhere new.
+pub proof fn an_approach_stays_at_the_starts(fighter: Fighter, fight: Fight, press: MoveId?) {
+  require not fighter.can_lunge_past_starts(), is_like_a_start(fighter, fight)
+  claim if fight.step(fighter, press) returns outcome and outcome.hit is none {
+    is_like_a_start(fighter, outcome.fight)
+  }
+}
+
 // Lets a frame pass.
 inline fn Defender.recover(edit self, gravity: fighter.Gravity) {
   if @stun > 0 { @stun -= 1 }
