@@ -1,22 +1,10 @@
 # Notes
 
 ## Open questions
-SPEC.md is a brief, so these were decided here. The owner may want them otherwise.
-- **What is a finite combo when there are loops?** Any number of laps would score more, so a finite
-  combo is taken to be one that uses no link of a loop: after each of its hits, there's no way back
-  to the state after the hit before.
-- **What happens to later inputs when one is mistimed?** They're taken to move with it, as a player
-  times each input from the one before. Slack is for one input, mistimed once. So in README.md's
-  loop, `fluff` has 4 frames of slack, but being 4 late on every lap drops it.
-- **Should a search give up before it fills the memory?** By default it doesn't. One move with
-  `reach 9999`, `lift 255` and `recovery 30` passes 6 GB in 25 s. A lower default for `--max-states`
-  would stop that, but would also refuse wide searches that take little memory.
-- **Where does a score come from?** SPEC.md doesn't say, so each move has one, and a combo adds them
-  up with no scaling.
-- **Can a defender act in the air?** No. They have to land, and their stun has to run out.
-- **Does the search have to step each state by itself?** SPEC.md says that it steps millions of
-  frames and builds the graph of states. That's taken to allow stepping a frame once for all the
-  states that share it. A report's "Stepped" and "kept" count the frames and states that are covered.
+- **Should a search cover what an earlier, finished combo leaves behind?** It doesn't. Rule 7 is
+  taken to end where the defender gets to act after a hit. So a fighter who can loop only with
+  energy that she gained before that, or with the defender already pushed nearer the wall, gets no
+  warning. README.md says how to cover it in the file.
 
 ## Rules that must always hold
 1. From the first hit of a reported combo or loop to its last, my opponent never gets a frame in
@@ -34,6 +22,7 @@ SPEC.md is a brief, so these were decided here. The owner may want them otherwis
 ## Other rules
 - Interrupting the opener before it hits isn't searched. `replay` refuses that, and dashing in
   first. If the opener is still under way, it says that the next input comes before the first hit.
+- A combo's score is the sum of its hits' scores, with no scaling.
 - A combo ends with a hit that scores, so one that scores nothing isn't listed. A loop is listed
   even if it scores nothing.
 - Of combos with the same score, the one with fewer inputs comes first. Loops with fewer moves come
