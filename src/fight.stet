@@ -285,7 +285,7 @@ pub proof fn every_frame_fits(fighter: Fighter, fight: Fight, press: MoveId?) {
   claim is_possible(fighter, fight.step(fighter, press).fight)
 
   (gravity, height, speed) = (fighter.gravity, fight.defender.height, fight.defender.speed)
-  a_flight_is_bounded(gravity, height, speed)
+  a_flight_is_bounded(gravity, height, speed)  // This is why Height and Speed are wide enough.
 
   prove every lift in 1..=max_speed {
     flight_energy(gravity, 0, lift) <= flight_energy(gravity, 0, max_speed)

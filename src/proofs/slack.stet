@@ -326,6 +326,7 @@ proof fn each_beat_keeps_time(
   helpless_after_a_play(fighter, frames, plays, index - 1)
   passing_gives_the_frames(fighter, frames, play.input.move, before, end - 1)
   if index + 1 < plays.size {
+    // The next beat is the next play's, unless this is the last and the lap begins again.
     prove tells_of(frames, plays[index + 1], play_end(frames, plays, index + 1))
   } else if lap_start is some(start) and beats[index].next is some(next) {
     prove next.beat > 0
