@@ -1,30 +1,32 @@
 # Notes
 
 ## Open questions
-- **Should a search cover what an earlier, finished combo leaves behind?** It doesn't. Rule 7 is
-  taken to end where the defender gets to act after a hit. So a fighter who can loop only with
-  energy that she gained before that, or with the defender already pushed nearer the wall, gets no
-  warning. README.md says how to cover it in the file.
+None.
 
 ## Rules that must always hold
 1. From the first hit of a reported combo or loop to its last, my opponent never gets a frame in
    which to act.
-2. A loop is called endless only if it returns to the very same state, energy included.
+2. A loop is called endless only if it returns to the very same state, energy and count included.
+   So a repeat that a scale will end is never called endless.
 3. Replaying the listed inputs gives exactly the stated score.
 4. No listed input is one that the game would refuse: it's paid for, and it interrupts a move only
    where I allowed that.
-5. If my fighter has an endless loop from the file's starts, I'm told. No finite combo scores more
-   than the first listed.
+5. If my fighter has an endless loop from the file's starts, I'm told, even if it only survives the
+   scales at some counts. No finite combo scores more than the first listed.
 6. An input works on every frame of its stated slack, and not on the frame before or after that.
 7. If I'm told that there are no endless loops, with no warning, then no inputs from the file's
-   starts lead to one, even inputs that dash or miss before the first hit.
+   starts lead to one, even inputs that dash or miss before the first hit. This ends once the
+   defender can act after a hit: there's no warning of what an earlier combo may have won.
+8. Every hit is scaled by just the count that the hits before it have built up, in `search` as in
+   `replay`.
+9. A file with no scale isn't scaled or slowed, whatever its `floor` and `counts` lines say.
 
 ## Other rules
 - Interrupting the opener before it hits isn't searched. `replay` refuses that, and dashing in
   first. If the opener is still under way, it says that the next input comes before the first hit.
-- A combo's score is the sum of its hits' scores, with no scaling.
-- A combo ends with a hit that scores, so one that scores nothing isn't listed. A loop is listed
-  even if it scores nothing.
+- A combo's score is the sum of its hits' scores, each scaled and rounded down by itself.
+- A combo ends with a hit that scores, so one that scores nothing isn't listed, and nor are last
+  hits that are scaled to 0. A loop is listed even if it scores nothing.
 - Of combos with the same score, the one with fewer inputs comes first. Loops with fewer moves come
   first among those listed. The same file always gives the same report.
 - The first input has no slack, since it starts the clock. Slack is one unbroken run of frames, so
@@ -33,6 +35,9 @@
 - A file is refused, with its line number, if a setting is unknown or repeated, a move costs more
   than the meter holds, a move without a reach has a hit's settings, a move without a windup has a
   lunge above 0, or an interruption is outside frames 2 to the move's last.
+- A scale with a number above the one before it gets "a scale can't rise", even if that number is
+  also above 100 or the line is too long.
+- Numbers that repeat at a scale's end are part of its length, so `100 100` lets the count reach 1.
 - A move's name has only A-Z, a-z, 0-9 and `_.+-`, and doesn't begin with `-`.
 - `replay` starts at the file's least distance and wall, unless it's given others.
 - A search that passes `--max-states`, which counts the starts too, lists nothing. The default is
