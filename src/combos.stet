@@ -52,7 +52,7 @@ type Search {
 // Returns up to `count` combos, best first. They differ in the moves that hit, each ends with a hit
 // that scores, and none is the beginning of a better one.
 pub fn best_combos(fighter: Fighter, found: StateGraph, cycles: Cycles, count: Int) -> List<Combo> {
-  scores = Scores.of(fighter, found, cycles)
+  scores = Scores.of(found, cycles)
   guide = Guide { fighter, found, cycles, scores }
   var search = Search { others: Heap.of(start_bounds(guide), goes_first) }, combos = List<Combo>()
   while combos.size < count and search.take_best(guide) is some(bound) {

@@ -140,6 +140,6 @@ test "it lists just what the plain search does, ties included" (seed: u64) {
     (found, explored) =
       (StateGraph.with_links(fighter, :junction_above(link_limit)), explore(fighter))
     expect best_combos(fighter, found, Cycles.of(found), 8)
-      == plain.best_combos(fighter, explored, Components.new(explored.graph), 8)
+      == plain.best_combos(explored, Components.new(explored.graph), 8)
   })
 }

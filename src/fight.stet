@@ -1,6 +1,7 @@
 // The rules of the game, one frame at a time.
 import ./fighter {
-  Energy, Fighter, Frames, Interruption, Length, Move, Strike, max_amount, max_frames, max_speed,
+  Energy, Fighter, Frames, Interruption, Length, Move, Points, Strike, max_amount, max_frames,
+  max_speed,
 }
 import ./move_set { MoveId, MoveSet }
 
@@ -114,8 +115,8 @@ pub fn Fight.refusal(self, fighter: Fighter, move: MoveId) -> Refusal? {
   if @can_afford(fighter, move) { none } else { :too_little_energy }
 }
 
-// What a frame leaves behind, and the move that hit in it.
-pub data Outcome { fight: Fight, hit: MoveId? }
+// What a frame leaves behind, the move that hit in it, and what that scored.
+pub data Outcome { fight: Fight, hit: MoveId?, score: Points }
 
 // Which of its move's frames the next one is, counting from 1.
 spec fn next_frame(attacker: Attacker, press: MoveId?) -> Int {
@@ -208,9 +209,11 @@ pub inline fn Fight.step(self, fighter: Fighter, press: MoveId?) -> Outcome {
   claim if result.hit is some(id) {
     fighter.moves[id].strike is some(strike)
       and is_struck(fighter, self, press, strike, result.fight)
+      and result.score == strike.score
   } else {
     result.fight.defender.speed == next_speed(fighter, @defender)
       and result.fight.defender.wall == @defender.wall
+      and result.score == 0
   }
 
   // No hit overfills the meter, pushes the defender through the wall or gives them room back.
@@ -229,7 +232,7 @@ pub inline fn Fight.step(self, fighter: Fighter, press: MoveId?) -> Outcome {
 
   defender.recover(fighter.gravity)
 
-  var hit: MoveId? = none
+  var hit: MoveId? = none, score: Points = 0
   if attacker.move is some(current) {
     move = fighter.moves[current]
     attacker.frame += 1
@@ -241,6 +244,7 @@ pub inline fn Fight.step(self, fighter: Fighter, press: MoveId?) -> Outcome {
         and attacker.distance <= strike.reach
         and defender.height <= strike.height {
       hit = current
+      score = strike.score
       attacker.has_hit = true
       attacker.energy = min(attacker.energy + strike.gain, fighter.meter)
       attacker.distance += defender.take_hit(strike)
@@ -251,7 +255,7 @@ pub inline fn Fight.step(self, fighter: Fighter, press: MoveId?) -> Outcome {
     }
   }
 
-  Outcome { fight: Fight { attacker, defender }, hit }
+  Outcome { fight: Fight { attacker, defender }, hit, score }
 }
 
 // This is `step` for claims to call. To a proof it's none where that would panic, as it does for a

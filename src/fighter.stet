@@ -65,8 +65,3 @@ pub fn Fighter.find_move(self, name: Str) -> MoveId? {
 pub fn Fighter.can_lunge_past_starts(self) -> Bool {
   @distances.first > 0 and @moves.any(move => move.lunge > 0)
 }
-
-// Returns what a frame scores, given the move that hit in it.
-pub fn Fighter.score_of(self, hit: MoveId?) -> Points {
-  if hit is some(move) and @moves[move].strike is some(strike) { strike.score } else { 0 }
-}

@@ -15,7 +15,7 @@ pub type Finding {
 
 pub fn Finding.of_combo(fighter: Fighter, combo: Combo) -> Finding {
   claim follows_rules(fighter, result.script, result.replay.frames)
-  claim result.replay.score == total_score(fighter, result.replay.frames)
+  claim result.replay.score == total_score(result.replay.frames)
 
   played = replay.run(fighter, combo.script) catch _ {
     panic("the search found a combo that drops")

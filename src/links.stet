@@ -160,6 +160,7 @@ inline fn Link.then(self, rest: Link, meter: Int) -> Link? {
   claim if result is some(link) {
     link.way.target == rest.way.target
       and link.way.hit() == rest.way.hit()
+      and link.way.score == rest.way.score
       and link.way.cost == @way.cost + rest.way.cost
       and link.inputs == @inputs + rest.inputs
       and every move: MoveId {
@@ -190,6 +191,7 @@ inline fn Link.then(self, rest: Link, meter: Int) -> Link? {
 spec fn stands_in_for(link: Link, other: Link) -> Bool {
   link.way.target == other.way.target
     and link.way.hit() == other.way.hit()
+    and link.way.score == other.way.score
     and link.way.cost == other.way.cost
     and link.inputs <= other.inputs
     and (every move: MoveId {
@@ -217,6 +219,7 @@ inline fn Link.covers(self, other: Link) -> Bool {
     and @way.lunge == other.way.lunge
     and @way.cost == other.way.cost
     and @way.hit_code == other.way.hit_code
+    and @way.score == other.way.score
     and @way.nearest <= other.way.nearest
     and @way.farthest >= other.way.farthest
     and @inputs <= other.inputs

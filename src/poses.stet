@@ -94,14 +94,13 @@ fn Poses.add_hops(edit self, fighter: Fighter, edit links: Links, id: PoseId, st
       cost: way.cost,
       gain: 0,
       push: 0,
-      score: 0,
+      score: way.score,
       link_index: u16(index),
       is_hit: way.hit() is not none,
     }
 
     if way.hit() is some(move) and fighter.moves[move].strike is some(strike) {
       hop.gain = u16(strike.gain)
-      hop.score = u16(strike.score)
       if @ground == :open { hop.push = u16(strike.knockback) }
       if @ground != :cornered { distance += strike.knockback }
     }

@@ -31,9 +31,10 @@ test "along a random walk, a pose's hops lead where its state's links do" (seed:
       })
 
       expect next == links.from(state.timing).filter_map(link => state.after(fighter, link.way))
-      expect hops.all(
-        hop => hop.score == fighter.score_of(links.from(state.timing)[hop.link_index].way.hit())
-      )
+      for hop in hops {
+        hit = links.from(state.timing)[hop.link_index].way.hit()
+        expect hop.score == (hit.map(move => model.score(fighter, [move])) else 0)
+      }
 
       if hops.is_empty() { break }
       choice = rng.below(hops.size)

@@ -1,6 +1,6 @@
 // Plays a list of inputs frame by frame. It knows nothing of the search, so it can check its finds.
 import ./fight { Fight, Refusal, can_act, may_press, outcome_of }
-import ./fighter { Fighter, Length }
+import ./fighter { Fighter, Length, Points }
 import ./move_set { MoveId }
 
 part proofs/replay
@@ -10,8 +10,8 @@ pub data Input { move: MoveId, frame: Int }
 // The first input is on frame 1.
 pub data Script { distance: Length, wall: Length?, inputs: List<Input> }
 
-// What was pressed in a frame, what hit, and the state after it.
-pub data Frame { press: MoveId?, hit: MoveId?, fight: Fight }
+// What was pressed in a frame, what hit, what that scored, and the state after it.
+pub data Frame { press: MoveId?, hit: MoveId?, score: Points = 0, fight: Fight }
 
 // An inescapable sequence. frames[0] has the start, and the last frame has the last input's hit.
 pub type Replay { pub readonly frames: List<Frame>, pub readonly score: Int } where frames.size >= 2
@@ -44,6 +44,7 @@ spec fn is_next(fighter: Fighter, before: Fight, frame: Frame) -> Bool {
     and outcome_of(fighter, before, frame.press) is some(outcome)
     and frame.fight == outcome.fight
     and frame.hit == outcome.hit
+    and frame.score == outcome.score
 }
 
 // Each input is pressed on its frame, and nothing else is pressed.
@@ -81,13 +82,7 @@ pub spec fn opens_with_hit(frames: [Frame]) -> Bool {
     }
 }
 
-pub spec fn total_score(fighter: Fighter, frames: [Frame]) -> Int {
-  frames.sum(frame => if frame.hit is some(move) {
-    fighter.moves.get(move)?.strike?.score else 0
-  } else {
-    0
-  })
-}
+pub spec fn total_score(frames: [Frame]) -> Int { frames.sum(frame => frame.score) }
 
 spec fn are_rising(inputs: [Input]) -> Bool {
   every j in 0..inputs.size {
@@ -110,7 +105,7 @@ spec fn is_combo(fighter: Fighter, script: Script, frames: [Frame]) -> Bool {
 pub fn run(fighter: Fighter, script: Script) -> Replay {
   claim if succeeds { follows_rules(fighter, script, result.frames) }
   claim if succeeds { has_inputs(script.inputs, result.frames) }
-  claim if succeeds { result.score == total_score(fighter, result.frames) }
+  claim if succeeds { result.score == total_score(result.frames) }
 
   // It never refuses a real combo.
   claim every combo: List<Frame> {
@@ -126,7 +121,7 @@ pub fn run(fighter: Fighter, script: Script) -> Replay {
   loop {
     invariant has_inputs(inputs[..pressed], frames)
     invariant has_opened or every frame in frames { frame.hit is none }
-    invariant score == total_score(fighter, frames)
+    invariant score == total_score(frames)
     invariant follows_rules(fighter, script, frames)
     invariant is_unfinished(inputs, frames, pressed)
     invariant every index in pressed..inputs.size { inputs[index].frame >= frames.size }
@@ -154,8 +149,8 @@ pub fn run(fighter: Fighter, script: Script) -> Replay {
     }
 
     outcome = before.step(fighter, press)
-    frames.push(Frame { press, hit: outcome.hit, fight: outcome.fight })
-    score += fighter.score_of(outcome.hit)
+    frames.push(Frame { press, hit: outcome.hit, score: outcome.score, fight: outcome.fight })
+    score += outcome.score
     if outcome.hit is not none {
       has_opened = true
       if pressed == inputs.size { return Replay { frames, score } }
@@ -262,21 +257,19 @@ pub spec fn are_plays(frames: [Frame], plays: [Play]) -> Bool {
     }
 }
 
-spec fn has_totals(fighter: Fighter, frames: [Frame], play: Play, end: Int) -> Bool {
+spec fn has_totals(frames: [Frame], play: Play, end: Int) -> Bool {
   0 < end <= frames.size
-    and play.score == total_score(fighter, frames[..end])
+    and play.score == total_score(frames[..end])
     and play.energy == frames[end - 1].fight.attacker.energy
 }
 
-pub fn Replay.plays(self, fighter: Fighter) -> List<Play> {
+pub fn Replay.plays(self) -> List<Play> {
   claim are_plays(@frames, result)
-  claim every index, play in result {
-    has_totals(fighter, @frames, play, play_end(@frames, result, index))
-  }
+  claim every index, play in result { has_totals(@frames, play, play_end(@frames, result, index)) }
 
   var plays = List<Play>(), score = 0
   for number, frame in @frames {
-    invariant score == total_score(fighter, @frames[..number])
+    invariant score == total_score(@frames[..number])
     invariant plays.is_empty() == (number <= 1)
     invariant if plays.size > 0 { plays[0].input.frame == 1 }
     invariant every index in 0..plays.size - 1 {
@@ -284,11 +277,11 @@ pub fn Replay.plays(self, fighter: Fighter) -> List<Play> {
     }
 
     invariant every index in 0..plays.size - 1 {
-      has_totals(fighter, @frames, plays[index], plays[index + 1].input.frame)
+      has_totals(@frames, plays[index], plays[index + 1].input.frame)
     }
 
     invariant if plays.last() is some(last) {
-      tells_of(@frames, last, number) and has_totals(fighter, @frames, last, number)
+      tells_of(@frames, last, number) and has_totals(@frames, last, number)
     }
 
     if frame.press is some(move) {
@@ -297,7 +290,7 @@ pub fn Replay.plays(self, fighter: Fighter) -> List<Play> {
 
     edit play = plays.last() else continue
     if frame.hit is not none { play.hit_frame = number }
-    score += fighter.score_of(frame.hit)
+    score += frame.score
     play.score = score
     play.energy = frame.fight.attacker.energy
   }

@@ -52,7 +52,7 @@ test "the first input and the last have to hit, but those between them needn't" 
   expect replayed("step@1 jab@2") fails :missed(Input { move: 3, frame: 1 })
   expect replayed("jab@1 zap@2") fails :too_soon(Input { move: 1, frame: 2 })
   expect replayed("shove@1 jab@2") fails :missed(Input { move: 0, frame: 2 })
-  expect replayed("shove@1 step@2 zap@3").plays(move_file.parse(moves)) == [
+  expect replayed("shove@1 step@2 zap@3").plays() == [
     Play { input: Input { move: 2, frame: 1 }, hit_frame: 1, score: 0, energy: 10 },
     Play { input: Input { move: 3, frame: 2 }, hit_frame: none, score: 0, energy: 10 },
     Play { input: Input { move: 1, frame: 3 }, hit_frame: 5, score: 20, energy: 5 },
@@ -95,7 +95,7 @@ test "a replay agrees with the plain version" (seed: u64) {
 
       replay = run(fighter, script)
       expect replay.score == model.score(fighter, hits.map(hit => hit.move))
-      expect replay.plays(fighter).filter_map(play => play.hit_frame) == hits.map(hit => hit.frame)
+      expect replay.plays().filter_map(play => play.hit_frame) == hits.map(hit => hit.frame)
       for hit in hits {
         (attacker, defender) =
           (replay.frames[hit.frame].fight.attacker, replay.frames[hit.frame].fight.defender)

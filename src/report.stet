@@ -43,7 +43,7 @@ fn describe(fighter: Fighter, finding: Finding) -> Text {
   proved require is_played(fighter, finding.replay.frames)
 
   replay = finding.replay
-  plays = replay.plays(fighter)
+  plays = replay.plays()
   var rows = plays.map(play => cells(fighter, play))
   for index, each_slack in slack.measure(fighter, replay, finding.lap_start) {
     rows[index + 1].push(slack_cell(each_slack))
@@ -80,7 +80,7 @@ fn replay_arguments(fighter: Fighter, script: Script) -> Text {
 }
 
 pub fn of_replay(fighter: Fighter, replay: Replay) -> Text {
-  plays = replay.plays(fighter)
+  plays = replay.plays()
   rows = plays.map(play => cells(fighter, play))
   var text = "{summary(replay, plays)}, and the defender never gets to act.\n"
   for line in table_lines(headings, rows) { text.add("  {line}\n") }

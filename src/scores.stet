@@ -1,6 +1,5 @@
 // The most that a finite combo can still score from each place and wall.
 import ./cycles { Cycles }
-import ./fighter { Fighter }
 import ./lanes { Lane }
 import ./open_scores { OpenScores }
 import ./settled_scores { SettledScores }
@@ -11,13 +10,11 @@ pub type Scores { width: Width }
 type Width = short(Zones<u16>) | medium(Zones<u32>) | long(Zones<Int>)
 type Zones<T> { open: OpenScores<T>, settled: SettledScores<T> }
 
-pub fn Scores.of(fighter: Fighter, found: StateGraph, cycles: Cycles) -> Scores {
-  if Zones<u16>.of(fighter, found, cycles) is some(zones) { return Scores { width: :short(zones) } }
-  if Zones<u32>.of(fighter, found, cycles) is some(zones) {
-    return Scores { width: :medium(zones) }
-  }
+pub fn Scores.of(found: StateGraph, cycles: Cycles) -> Scores {
+  if Zones<u16>.of(found, cycles) is some(zones) { return Scores { width: :short(zones) } }
+  if Zones<u32>.of(found, cycles) is some(zones) { return Scores { width: :medium(zones) } }
 
-  Scores { width: :long(Zones<Int>.of(fighter, found, cycles) else panic("an Int is never full")) }
+  Scores { width: :long(Zones<Int>.of(found, cycles) else panic("an Int is never full")) }
 }
 
 // The wall has to be one of the node's own.
@@ -35,8 +32,8 @@ pub inline fn Scores.from(
   }
 }
 
-fn Zones.of<T: Lane>(fighter: Fighter, found: StateGraph, cycles: Cycles) -> Zones<T>? {
-  settled = try SettledScores<T>.of(fighter, found, cycles.settled)
+fn Zones.of<T: Lane>(found: StateGraph, cycles: Cycles) -> Zones<T>? {
+  settled = try SettledScores<T>.of(found, cycles.settled)
   Zones { open: try OpenScores<T>.of(found, found.open_cycles, settled), settled }
 }
 

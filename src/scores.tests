@@ -4,11 +4,12 @@ import ./plain/combos
 import ./plain/components { Components }
 import ./plain/explore { explore }
 import ./states { State, start_count }
+import ./fighter { Fighter }
 
 // Returns the scores, and the best from each start.
 fn score_starts(fighter: Fighter, link_limit: Int = 100) -> (Scores, List<Int>) {
   found = StateGraph.with_links(fighter, :junction_above(link_limit))
-  scores = Scores.of(fighter, found, Cycles.of(found))
+  scores = Scores.of(found, Cycles.of(found))
   best = List.filled_by(start_count(fighter), index => {
     start = State.start(fighter, index)
     scores.from(found, found.node_of(start), true, start.wall)
@@ -19,7 +20,7 @@ fn score_starts(fighter: Fighter, link_limit: Int = 100) -> (Scores, List<Int>) 
 
 fn plain_scores(fighter: Fighter) -> List<Int> {
   found = explore(fighter)
-  combos.start_scores(fighter, found, Components.new(found.graph))
+  combos.start_scores(found, Components.new(found.graph))
 }
 
 test "each start scores what it does in the plain search" (seed: u64) {

@@ -15,7 +15,7 @@ fn plain_search(fighter: Fighter, count: Int) -> Results {
   Results {
     census: Census { starts, states: found.graph.size() - starts, frames: found.frames_stepped },
     loops: plain_loops.find_loops(found, components, count),
-    combos: plain_combos.best_combos(fighter, found, components, count),
+    combos: plain_combos.best_combos(found, components, count),
   }
 }
 

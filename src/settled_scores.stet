@@ -2,7 +2,6 @@
 //
 // There's a lane for each slot, so a hop is a few vector instructions for a whole block of
 // energies. Only the edges within a knot are taken one at a time.
-import ./fighter { Fighter }
 import ./knots { Knot, SettledCycles }
 import ./lanes { Lane, has_full_lane }
 import ./places { each_place, is_inside_after }
@@ -41,7 +40,6 @@ inline fn SettledScores.lane_of(self, slot: Slot, is_inside: Bool) -> Int {
 
 // Returns none if a score doesn't fit.
 pub simd fn SettledScores.of<T: Lane>(
-  fighter: Fighter,
   found: StateGraph,
   cycles: SettledCycles,
 ) -> SettledScores<T>? {
@@ -54,7 +52,7 @@ pub simd fn SettledScores.of<T: Lane>(
     for pose in poses { scores.add_pose(found, cycles, pose) }
     if knots.first() is some(knot)
         and found.settled.pose_at(found.slot_of(knot.part.originals[0])) == poses[0] {
-      scores.add_knot(fighter, found, knot)
+      scores.add_knot(found, knot)
       knots = knots[1..]
     }
   }
@@ -103,7 +101,7 @@ inline fn SettledScores.add_pose<T: Lane>(
 }
 
 // Scores the edges within a knot, after those that leave it.
-fn SettledScores.add_knot<T: Lane>(edit self, fighter: Fighter, found: StateGraph, knot: Knot) {
+fn SettledScores.add_knot<T: Lane>(edit self, found: StateGraph, knot: Knot) {
   (part, components) = (knot.part, knot.components)
   each_place(
     found.links,
@@ -114,14 +112,13 @@ fn SettledScores.add_knot<T: Lane>(edit self, fighter: Fighter, found: StateGrap
       own = @lane_of(found.slot_of(part.originals[node]), is_inside)
       var best = @lanes[own]
       part.each_edge(found, node, (target, link, _) => {
-        hit = link.way.hit()
         ends_inside = is_inside_after(
           is_inside,
           components.are_joined(node, target),
-          hit is not none,
+          link.way.hit() is not none,
         ) else return
         rest = @at(found.slot_of(part.originals[target]), ends_inside)
-        best = max(best, rest.plus(T.of_score(u16(fighter.score_of(hit)))))
+        best = max(best, rest.plus(T.of_score(link.way.score)))
       })
 
       @lanes[own] = best

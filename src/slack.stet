@@ -27,7 +27,7 @@ type Rhythm { beats: List<Beat>, verdicts: Map<(Int, Packed), Bool> = Map() }
 pub fn measure(fighter: Fighter, replay: Replay, lap_start: Int?) -> List<Slack> {
   proved require is_played(fighter, replay.frames)
   proved require if lap_start is some(start) { is_lap(replay.frames, start) }
-  spec rows = replay.plays(fighter)
+  spec rows = replay.plays()
   claim result.size == rows.size - 1
   claim every at, slack in result {
     is_slack(
@@ -40,7 +40,7 @@ pub fn measure(fighter: Fighter, replay: Replay, lap_start: Int?) -> List<Slack>
     )
   }
 
-  plays = replay.plays(fighter)
+  plays = replay.plays()
   var rhythm = Rhythm { beats: to_beats(plays, lap_start, replay.last_frame()) }
   spec beats = rhythm.beats
   var slacks = List<Slack>()

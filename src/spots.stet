@@ -119,7 +119,7 @@ fn Spots.add_exits(edit self, guide: Guide, id: SpotId) {
     is_hit = step.way.hit() is not none
     added = if is_hit { @add_hit(guide, from, state) } else { @add_between(guide, from, state) }
     target = added else continue
-    score = u16(guide.fighter.score_of(step.way.hit()))
+    score = step.way.score
     if score == 0 and @score(target) == 0 { continue }
     inputs = u8(Int(step.press is not none))
     @exits.push(Exit { target, step_index: u16(step_index), score, inputs, is_hit })
@@ -182,10 +182,7 @@ fn Guide.score_by_links(self, from: Spot) -> Int {
     node = @found.node_of(state)
     is_on_cycle = from.is_joined_to(state, @cycles.loop_id(node))
     is_inside = is_inside_after(true, is_on_cycle, link.way.hit() is not none) else continue
-    best = max(
-      best,
-      @fighter.score_of(link.way.hit()) + @scores.from(@found, node, is_inside, state.wall),
-    )
+    best = max(best, link.way.score + @scores.from(@found, node, is_inside, state.wall))
   }
 
   best

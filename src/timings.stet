@@ -20,7 +20,15 @@ pub const escaped: Timing = 1
 pub const max_distance = 2 * max_amount
 
 // Where some frames lead, if they begin within a range of distances. Only the last may have a hit.
-pub data Way { target: Timing, nearest: u16, farthest: u16, lunge: u16, cost: u16, hit_code: u8 }
+pub data Way {
+  target: Timing,
+  nearest: u16,
+  farthest: u16,
+  lunge: u16,
+  cost: u16,
+  score: u16,
+  hit_code: u8,
+}
 
 const no_hit = max_moves
 
@@ -64,7 +72,8 @@ spec fn timing_part(fight: Fight) -> Fight {
 }
 
 // This is why one frame can stand for all distances, energies and walls. The bare fighter's frame
-// has the real one's hit and timing, if it's played from a distance on the same side of the reach.
+// has the real one's hit, score and timing, if it's played from a distance on the same side of the
+// reach.
 pub proof fn a_frame_can_be_shared(
   fighter: Fighter,
   bare: Fighter,
@@ -81,6 +90,7 @@ pub proof fn a_frame_can_be_shared(
   claim if real.step(fighter, press) returns outcome
       and shared.step(bare, press) returns bare_outcome {
     outcome.hit == bare_outcome.hit
+      and outcome.score == bare_outcome.score
       and timing_part(outcome.fight) == timing_part(bare_outcome.fight)
   }
 }
@@ -159,6 +169,7 @@ fn Timings.play(edit self, timing: Timing, press: MoveId?, distance: Int) -> Ste
     farthest: max_distance,
     lunge: u16(lunge),
     cost: if press is some(id) { u16(@fighter.moves[id].cost) } else { 0 },
+    score: u16(outcome.score),
     hit_code: u8(outcome.hit else no_hit),
   }
 

@@ -92,8 +92,8 @@ fn match_states(fighter: Fighter, found: StateGraph, plain: Exploration) -> List
 
 fn expect_plain_states(fighter: Fighter, found: StateGraph, plain: Exploration) {
   (cycles, components) = (Cycles.of(found), Components.new(plain.graph))
-  scores = Scores.of(fighter, found, cycles)
-  plain_scores = plain_combos.scores_after_hit(fighter, plain, components)
+  scores = Scores.of(found, cycles)
+  plain_scores = plain_combos.scores_after_hit(plain, components)
 
   // Each loop id and wall has to stand for one plain component, and each of those for one of them.
   var plain_nodes = Map<(LoopId, u16), Int>(), loop_ids = Map<u32, (LoopId, u16)>()
@@ -118,7 +118,7 @@ fn expect_plain_states(fighter: Fighter, found: StateGraph, plain: Exploration) 
     == Census { starts, states: plain.graph.size() - starts, frames: plain.frames_stepped }
   expect loops.find_loops(fighter, found, cycles, 3) == plain_loops.find_loops(plain, components, 3)
   expect combos.best_combos(fighter, found, cycles, 3)
-    == plain_combos.best_combos(fighter, plain, components, 3)
+    == plain_combos.best_combos(plain, components, 3)
 }
 
 // The plain search would take too long on more.

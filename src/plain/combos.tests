@@ -6,7 +6,6 @@
 import ../combos { Combo }
 import ./components { Components }
 import ./explore { Exploration }
-import ../fighter { Fighter }
 import ./graph { Edge, Graph }
 import ../move_set { MoveId }
 import ../replay { Script }
@@ -41,16 +40,14 @@ fn Worth.beats(self, other: Worth) -> Bool {
   @score > other.score or (@score == other.score and @inputs < other.inputs)
 }
 
-fn worth_of(fighter: Fighter, edge: Edge) -> Worth {
-  Worth { score: fighter.score_of(edge.hit()), inputs: edge.input_count() }
-}
+fn worth_of(edge: Edge) -> Worth { Worth { score: edge.score, inputs: edge.input_count() } }
 
 // Returns the best that can follow each place, by its index.
-fn rate_places(fighter: Fighter, graph: Graph, components: Components) -> List<Worth> {
+fn rate_places(graph: Graph, components: Components) -> List<Worth> {
   var best = List.filled(2 * graph.size(), unknown)
   for node in components.order {
     for is_inside in [true, false] {
-      rate(fighter, graph, components, Place { node, is_inside }, edit best)
+      rate(graph, components, Place { node, is_inside }, edit best)
     }
   }
 
@@ -58,8 +55,8 @@ fn rate_places(fighter: Fighter, graph: Graph, components: Components) -> List<W
 }
 
 // Returns the most that can be scored from each start.
-pub fn start_scores(fighter: Fighter, found: Exploration, components: Components) -> List<Int> {
-  best = rate_places(fighter, found.graph, components)
+pub fn start_scores(found: Exploration, components: Components) -> List<Int> {
+  best = rate_places(found.graph, components)
   List.filled_by(
     found.starts.size,
     start => best[Place { node: u32(start), is_inside: false }.index()].score,
@@ -67,8 +64,8 @@ pub fn start_scores(fighter: Fighter, found: Exploration, components: Components
 }
 
 // Returns the most that can be scored from each node, if a hit has just ended there.
-pub fn scores_after_hit(fighter: Fighter, found: Exploration, components: Components) -> List<Int> {
-  best = rate_places(fighter, found.graph, components)
+pub fn scores_after_hit(found: Exploration, components: Components) -> List<Int> {
+  best = rate_places(found.graph, components)
   List.filled_by(
     found.graph.size(),
     node => best[Place { node: u32(node), is_inside: true }.index()].score,
@@ -77,16 +74,14 @@ pub fn scores_after_hit(fighter: Fighter, found: Exploration, components: Compon
 
 // Other components are rated already, so this recurses only within one, and past at most one hit.
 // A defender recovers within 1,000 frames of a hit, which bounds the depth.
-fn rate(fighter: Fighter, graph: Graph, components: Components, place: Place, edit best: [Worth]) {
+fn rate(graph: Graph, components: Components, place: Place, edit best: [Worth]) {
   if best[place.index()].score != unknown.score { return }
   var most = nothing
   for edge in graph.edges_from(place.node) {
     next = place.follow(edge, components) else continue
-    if best[next.index()].score == unknown.score {
-      rate(fighter, graph, components, next, edit best)
-    }
+    if best[next.index()].score == unknown.score { rate(graph, components, next, edit best) }
 
-    worth = worth_of(fighter, edge).plus(best[next.index()])
+    worth = worth_of(edge).plus(best[next.index()])
     if worth.beats(most) { most = worth }
   }
 
@@ -123,13 +118,8 @@ fn goes_first(a: Path, b: Path) -> Bool {
 
 // Returns up to `count` combos, best first. They differ in the moves that hit, each ends with a hit
 // that scores, and none is the beginning of a better one.
-pub fn best_combos(
-  fighter: Fighter,
-  found: Exploration,
-  components: Components,
-  count: Int,
-) -> List<Combo> {
-  best = rate_places(fighter, found.graph, components)
+pub fn best_combos(found: Exploration, components: Components, count: Int) -> List<Combo> {
+  best = rate_places(found.graph, components)
   var paths = Heap<Path>(), serial = 0
   for start in reverse 0..found.starts.size {
     place = Place { node: u32(start), is_inside: false }
@@ -160,7 +150,7 @@ pub fn best_combos(
     // A node's wait is its last edge, so going backward tries the earliest timing first.
     for edge in reverse found.graph.edges_from(path.place.node) {
       place = path.place.follow(edge, components) else continue
-      worth = path.worth.plus(worth_of(fighter, edge))
+      worth = path.worth.plus(worth_of(edge))
       bound = worth.plus(best[place.index()])
       if bound.score == path.worth.score { continue }
       sequence = if edge.hit() is some(move) {

@@ -59,7 +59,7 @@ pub fn explore_within(fighter: Fighter, limit: Int) -> Exploration? {
 fn Explorer.add_edge(edit self, outcome: Outcome, frames: Int, press: MoveId?) {
   target = @numbers.get_or_insert(outcome.fight, u32(@states.size))
   if target == @states.size { @states.push(outcome.fight) }
-  @graph.add_edge(Edge.new(target, frames, press, outcome.hit))
+  @graph.add_edge(Edge.new(target, frames, press, outcome.hit, outcome.score))
 }
 
 fn list_starts(fighter: Fighter) -> List<Start> {

@@ -5,13 +5,20 @@ pub type Node = u32
 
 const no_move = max_moves
 
-// A run of frames, in eight bytes. A move may be pressed in the first, and one may hit in the last.
-pub type Edge { pub readonly target: Node, pub readonly frames: u16, press_code: u8, hit_code: u8 }
+// A run of frames. A move may be pressed in the first, and one may hit in the last.
+pub type Edge {
+  pub readonly target: Node,
+  pub readonly frames: u16,
+  pub readonly score: u16,
+  press_code: u8,
+  hit_code: u8,
+}
 
-pub fn Edge.new(target: Node, frames: Int, press: MoveId?, hit: MoveId?) -> Edge {
+pub fn Edge.new(target: Node, frames: Int, press: MoveId?, hit: MoveId?, score: Int = 0) -> Edge {
   Edge {
     target,
     frames: u16(frames),
+    score: u16(score),
     press_code: u8(press else no_move),
     hit_code: u8(hit else no_move),
   }
