@@ -68,16 +68,17 @@ fn best_after(
   fighter: Fighter,
   links: Map<model.State, List<model.Link>>,
   choices: [model.Link],
+  count: Int,
   edit known: Map<model.State, Int>,
 ) -> Int {
   var best = 0
   for link in choices {
     if not known.has(link.state) {
-      rest = best_after(fighter, links, links[link.state], edit known)
+      rest = best_after(fighter, links, links[link.state], link.state.count, edit known)
       known[link.state] = rest
     }
 
-    best = max(best, model.score(fighter, [link.move]) + known[link.state])
+    best = max(best, model.score(fighter, [link.move], count) + known[link.state])
   }
 
   best
@@ -106,7 +107,7 @@ test "the combos are the best that the plain version can play" (seed: u64) {
     links = model.finite_links(fighter)
     var known = Map<model.State, Int>()
     expect (combos.first()?.score else 0)
-      == best_after(fighter, links, model.all_opening_hits(fighter), edit known)
+      == best_after(fighter, links, model.all_opening_hits(fighter), 0, edit known)
 
     var played = Set<List<Int>>()
     for combo in combos {
@@ -119,7 +120,10 @@ test "the combos are the best that the plain version can play" (seed: u64) {
     }
 
     sequences = all_sequences(fighter, links) else return
-    scoring = sequences.filter(moves => model.score(fighter, moves.last_items(1)) > 0)
+    scoring = sequences.filter(moves => {
+      moves.size > 0 and model.score(fighter, moves) > model.score(fighter, moves[..moves.size - 1])
+    })
+
     complete = scoring.filter(moves => {
       not scoring.any(other => other.size > moves.size and other[..moves.size] == moves)
     })

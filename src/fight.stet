@@ -4,6 +4,7 @@ import ./fighter {
   max_speed,
 }
 import ./move_set { MoveId, MoveSet }
+import ./scales { HitCount, Percent }
 
 // A hit lands within its reach, and then adds its knockback.
 pub type Distance = Int where 0 <= it <= 2 * max_amount
@@ -16,7 +17,7 @@ pub type Speed = Int where -(1 << 15) <= it < 1 << 15
 pub type MoveFrame = Int where 0 <= it <= 3 * max_frames
 
 // All that there is to know between two frames. It has no clock, so that a loop can return to it.
-pub data Fight { attacker: Attacker, defender: Defender }
+pub data Fight { attacker: Attacker, defender: Defender, count: HitCount = 0 }
 
 pub data Attacker {
   distance: Distance,  // to the defender
@@ -39,6 +40,7 @@ pub fn Fight.start(fighter: Fighter, distance: Length, wall: Length?) -> Fight {
   claim result.attacker.distance == distance and result.defender.wall == wall
   claim result.attacker.energy == fighter.energy and result.attacker.move is none
   claim can_act(result.defender) and result.defender.speed == 0
+  claim result.count == 0
 
   Fight { attacker: Attacker { distance, energy: fighter.energy }, defender: Defender { wall } }
 }
@@ -143,7 +145,28 @@ spec fn connects(before: Fight, press: MoveId?, move: Move) -> Bool {
     and next_height(before.defender) <= strike.height
 }
 
-// What a hit does to stun, flight, energy, distance and the wall.
+// A hit uses a scale's number for the count before it, or the last if the scale ends sooner.
+spec fn percentage(scale: [Percent], count: Int) -> Int {
+  scale.get(count) else scale.last() else 100
+}
+
+pub spec fn scaled_score(fighter: Fighter, strike: Strike, count: Int) -> Int {
+  strike.score * max(percentage(fighter.scales.score, count), strike.floor) / 100
+}
+
+pub spec fn scaled_stun(fighter: Fighter, strike: Strike, count: Int) -> Int {
+  strike.stun * percentage(fighter.scales.stun, count) / 100
+}
+
+pub spec fn scaled_lift(fighter: Fighter, strike: Strike, count: Int) -> Int {
+  strike.lift * percentage(fighter.scales.lift, count) / 100
+}
+
+pub spec fn highest_count(fighter: Fighter) -> Int {
+  max(max(fighter.scales.score.size, fighter.scales.stun.size), fighter.scales.lift.size) - 1
+}
+
+// What a hit does to stun, flight, the count, energy, distance and the wall.
 spec fn is_struck(
   fighter: Fighter,
   before: Fight,
@@ -153,9 +176,10 @@ spec fn is_struck(
 ) -> Bool {
   pushed = min(strike.knockback, before.defender.wall else strike.knockback)
   energy = before.attacker.energy - price(fighter, press) + strike.gain
-  after.defender.stun == strike.stun
-    and after.defender.speed
-      == (if strike.lift > 0 { strike.lift } else { next_speed(fighter, before.defender) })
+  lift = scaled_lift(fighter, strike, before.count)
+  after.defender.stun == scaled_stun(fighter, strike, before.count)
+    and after.defender.speed == (if lift > 0 { lift } else { next_speed(fighter, before.defender) })
+    and after.count == min(before.count + strike.counts, highest_count(fighter))
     and after.attacker.energy == min(energy, fighter.meter)
     and after.attacker.distance == before.attacker.distance + pushed
     and if before.defender.wall is some(room) {
@@ -209,10 +233,11 @@ pub inline fn Fight.step(self, fighter: Fighter, press: MoveId?) -> Outcome {
   claim if result.hit is some(id) {
     fighter.moves[id].strike is some(strike)
       and is_struck(fighter, self, press, strike, result.fight)
-      and result.score == strike.score
+      and result.score == scaled_score(fighter, strike, @count)
   } else {
     result.fight.defender.speed == next_speed(fighter, @defender)
       and result.fight.defender.wall == @defender.wall
+      and result.fight.count == @count
       and result.score == 0
   }
 
@@ -224,7 +249,7 @@ pub inline fn Fight.step(self, fighter: Fighter, press: MoveId?) -> Outcome {
       and result.fight.attacker.distance + left <= @attacker.distance + room
   }
 
-  var attacker = @attacker, defender = @defender
+  var attacker = @attacker, defender = @defender, count = @count
   if press is some(pressed) {
     energy = attacker.energy - fighter.moves[pressed].cost
     attacker = Attacker { distance: attacker.distance, energy, move: pressed }
@@ -243,11 +268,13 @@ pub inline fn Fight.step(self, fighter: Fighter, press: MoveId?) -> Outcome {
         and not attacker.has_hit
         and attacker.distance <= strike.reach
         and defender.height <= strike.height {
+      weakened = fighter.scales.weaken(strike, @count)
       hit = current
-      score = strike.score
+      score = weakened.score
+      count = fighter.scales.count_after(strike, @count)
       attacker.has_hit = true
       attacker.energy = min(attacker.energy + strike.gain, fighter.meter)
-      attacker.distance += defender.take_hit(strike)
+      attacker.distance += defender.take_hit(weakened)
     }
 
     if attacker.frame >= move.total_frames() {
@@ -255,7 +282,7 @@ pub inline fn Fight.step(self, fighter: Fighter, press: MoveId?) -> Outcome {
     }
   }
 
-  Outcome { fight: Fight { attacker, defender }, hit, score }
+  Outcome { fight: Fight { attacker, defender, count }, hit, score }
 }
 
 // This is `step` for claims to call. To a proof it's none where that would panic, as it does for a
@@ -309,6 +336,7 @@ spec fn is_like_a_start(fighter: Fighter, fight: Fight) -> Bool {
     and attacker.energy <= fighter.energy
     and can_act(defender)
     and defender.speed == 0
+    and fight.count == 0
     and if fighter.walls is some(walls) {
       defender.wall is some(room) and walls.first <= room <= walls.last
     } else {

@@ -1,4 +1,5 @@
 import ./fighter { Interruption, Move, Span }
+import ./scales { Scales }
 
 const poke = Strike { reach: 10, height: 10, stun: 3, score: 5 }
 
@@ -79,4 +80,34 @@ test "a move can be interrupted only in its window, and only after a hit if it s
   expect fights.map(f => f.refusal(fighter, 0) is none)
     == [false, is_open, is_open, false, false, true]
   expect fights[..5].all(fight => fight.refusal(fighter, 1) == :busy)
+}
+
+// Returns the outcomes of four hits in a row, by a move of one frame.
+fn four_hits(strike: Strike, scales: Scales) -> List<Outcome> {
+  fighter = Fighter { moves: [Move { name: "a", strike }], scales }
+  var outcomes = play(fighter, Fight.start(fighter, 0, none), 1)
+  for i in 1..4 { outcomes.push(outcomes[i - 1].fight.step(fighter, 0)) }
+  outcomes
+}
+
+test "each hit is rounded down, a scale's last number lasts, and the longest stops the count" {
+  hits = four_hits(poke, Scales { score: [100, 79, 19], stun: [99, 50] })
+  expect hits.map(o => o.score) == [5, 3, 0, 0]
+  expect hits.map(o => o.fight.defender.stun) == [2, 1, 1, 1]
+  expect hits.map(o => o.fight.count) == [1, 2, 2, 2]
+}
+
+test "a lift that's scaled to 0 leaves the defender's speed alone, and a floor is only for score" {
+  scales = Scales { score: [100, 0], stun: [100, 0], lift: [100, 33] }
+  hits = four_hits(Strike { ..poke, lift: 3, floor: 50 }, scales)
+  expect hits.map(o => o.fight.defender.speed) == [3, 2, 1, 0]
+  expect hits.map(o => o.fight.defender.stun) == [3, 0, 0, 0]
+  expect hits.map(o => o.score) == [5, 2, 2, 2]
+}
+
+test "a hit raises the count by its move's counts" {
+  scales = Scales { lift: List.filled(30, 100) }
+  expect four_hits(Strike { ..poke, counts: 0 }, scales).map(o => o.fight.count) == [0, 0, 0, 0]
+  expect four_hits(Strike { ..poke, counts: 9 }, scales).map(o => o.fight.count) == [9, 18, 27, 29]
+  expect four_hits(Strike { ..poke, counts: 30 }, Scales {}).all(o => o.fight.count == 0)
 }

@@ -1,5 +1,6 @@
 // What the designer supplies. The ranges are what lets a whole fight fit in two words.
 import ./move_set { MoveId, MoveSet, max_moves }
+import ./scales { CountRise, Percent, Scales }
 
 pub const max_frames = 999
 pub const max_amount = 9999
@@ -30,6 +31,8 @@ pub data Strike {
   stun: Frames = 0,
   score: Points = 0,
   gain: Energy = 0,
+  floor: Percent = 0,  // the least that its score is scaled to
+  counts: CountRise = 1,
 }
 
 // Lets one of the moves in `into` start in place of one of this move's `frames`.
@@ -55,6 +58,7 @@ pub data Fighter {
   energy: Energy = 0,  // what the attacker starts with
   distances: Span = Span { first: 0, last: 0 },  // how far apart the fighters may start
   walls: Span? = none,  // how far behind the defender a wall may be at the start
+  scales: Scales = Scales {},
 } where moves.size <= max_moves, energy <= meter
 
 pub fn Fighter.find_move(self, name: Str) -> MoveId? {

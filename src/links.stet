@@ -2,9 +2,10 @@
 //
 // Most states lie between hits, and the search for loops and combos can pass over them. A link
 // ends early only at a junction, which is a timing that the search has to keep.
-import ./fight { Defender, Fight }
+import ./fight { Fight }
 import ./fighter { Fighter, Move }
 import ./move_set { MoveId, MoveSet }
+import ./scales { Scales }
 import ./timings { Step, Timing, Timings, Way, escaped, max_distance }
 
 // `moves` are the ones that are pressed on the way.
@@ -111,9 +112,9 @@ fn Links.can_pass_over(edit self, fighter: Fighter, timing: Timing) -> Bool {
 fn may_follow_hit(fighter: Fighter, fight: Fight) -> Bool {
   attacker = fight.attacker
   if attacker.move is some(id) {
-    attacker.has_hit and may_end_hit(fighter.moves[id], attacker.frame, fight.defender)
+    attacker.has_hit and may_end_hit(fighter.scales, fighter.moves[id], attacker.frame, fight)
   } else {
-    fighter.moves.any(move => may_end_hit(move, move.total_frames(), fight.defender))
+    fighter.moves.any(move => may_end_hit(fighter.scales, move, move.total_frames(), fight))
   }
 }
 
@@ -124,12 +125,21 @@ pub proof fn no_hit_is_passed_over(fighter: Fighter, fight: Fight, press: MoveId
   }
 }
 
-fn may_end_hit(move: Move, frame: Int, defender: Defender) -> Bool {
+fn may_end_hit(scales: Scales, move: Move, frame: Int, fight: Fight) -> Bool {
   strike = move.strike else return false
-  frame <= move.windup + strike.active
-    and defender.stun == strike.stun
-    and defender.height <= strike.height
-    and (strike.lift == 0 or defender.speed == strike.lift)
+  defender = fight.defender
+  if frame > move.windup + strike.active or defender.height > strike.height { return false }
+
+  // The hit was scaled by the count before it, and several of those lead to the highest count.
+  for before in max(fight.count - strike.counts, 0)..=fight.count {
+    if scales.count_after(strike, before) != fight.count { break }
+    weakened = scales.weaken(strike, before)
+    if defender.stun == weakened.stun and (weakened.lift == 0 or defender.speed == weakened.lift) {
+      return true
+    }
+  }
+
+  false
 }
 
 fn Link.of(step: Step) -> Link {

@@ -4,6 +4,7 @@ import random
 import ./fighter { Fighter, Interruption, Move, Span, Strike }
 import ./move_set { MoveSet }
 import ./replay { Script }
+import ./scales { Percent, Scale, Scales }
 
 // It counts a move's frames down, a part at a time, where the real code counts them up.
 pub data Doing {
@@ -23,6 +24,7 @@ pub data State {
   stun: Int = 0,
   height: Int = 0,
   speed: Int = 0,
+  count: Int = 0,
 }
 
 pub fn can_act(state: State) -> Bool { state.stun == 0 and state.height == 0 and state.speed == 0 }
@@ -35,6 +37,16 @@ pub fn may_press(fighter: Fighter, state: State, move: Int) -> Bool {
       and window.into.list().any(allowed => allowed == move)
       and (doing.has_hit or not window.needs_hit)
   })
+}
+
+// Walks along a scale, a number for each count, for as long as there's another.
+fn percent(scale: Scale, count: Int) -> Int {
+  var rest = scale[..]
+  for _ in 0..count {
+    if rest.size > 1 { rest = rest[1..] }
+  }
+
+  rest[0]
 }
 
 // Returns the state after one frame, and the move that hit.
@@ -69,8 +81,15 @@ pub fn next(fighter: Fighter, before: State, press: Int?) -> (State, Int?) {
     if not doing.has_hit and state.distance <= strike.reach and state.height <= strike.height {
       doing.has_hit = true
       hit = doing.move
-      state.stun = strike.stun
-      if strike.lift != 0 { state.speed = strike.lift }
+      lines = fighter.scales
+      state.stun = strike.stun * percent(lines.stun, state.count) / 100
+      lift = strike.lift * percent(lines.lift, state.count) / 100
+      if lift != 0 { state.speed = lift }
+      for _ in 0..strike.counts {
+        sizes = [lines.score.size, lines.stun.size, lines.lift.size]
+        if sizes.any(size => size > state.count + 1) { state.count += 1 }
+      }
+
       state.energy = min(fighter.meter, state.energy + strike.gain)
       for _ in 0..strike.knockback {
         if state.wall == 0 { break }
@@ -110,8 +129,17 @@ pub fn hits_of(fighter: Fighter, script: Script) -> List<Hit>? {
   hits
 }
 
-pub fn score(fighter: Fighter, moves: [Int]) -> Int {
-  moves.sum(move => fighter.moves[move].strike?.score else 0)
+// Returns what some hits in a row score. It keeps a count of its own, which has no limit.
+pub fn score(fighter: Fighter, moves: [Int], first_count: Int = 0) -> Int {
+  var total = 0, count = first_count
+  for move in moves {
+    strike = fighter.moves[move].strike else panic("a move that hits has a strike")
+    scaled = strike.score * percent(fighter.scales.score, count) / 100
+    total += max(scaled, strike.score * strike.floor / 100)
+    count += strike.counts
+  }
+
+  total
 }
 
 // Its numbers are small and close together, so that links often just work or just fail.
@@ -169,10 +197,43 @@ fn random_move(edit rng: random.Rng, id: Int, count: Int, meter: Int) -> Move {
   move
 }
 
-// Tries a few fighters for each of a test's seeds.
+// Returns the same fighter with scales, and with floors and counts on some moves.
+pub fn with_scales(edit rng: random.Rng, take fighter: Fighter) -> Fighter {
+  fighter.scales = Scales {
+    score: random_scale(edit rng),
+    stun: random_scale(edit rng),
+    lift: random_scale(edit rng),
+  }
+
+  for edit move in fighter.moves {
+    if edit move.strike is some(strike) {
+      strike.floor = sometimes(edit rng, 100)
+      if rng.chance(0.4) { strike.counts = rng.below(4) }
+    }
+  }
+
+  fighter
+}
+
+// It mostly falls gently, so that a loop often survives it.
+fn random_scale(edit rng: random.Rng) -> Scale {
+  var scale: List<Percent> = [if rng.chance(0.8) { 100 } else { rng.between(50, 100) }]
+  for at in 0..rng.below(5) {
+    least = if rng.chance(0.8) { scale[at] * 3 / 4 } else { 0 }
+    scale.push(rng.between(least, scale[at]))
+  }
+
+  scale
+}
+
+// Tries a few fighters for each of a test's seeds, without scales and with them.
 pub fn for_random_fighters<E>(seed: u64, check: fn(Fighter) fails E) {
   var rng = random.new(seed)
-  for _ in 0..10 { check(random_fighter(edit rng)) }
+  for _ in 0..10 {
+    fighter = random_fighter(edit rng)
+    check(fighter)
+    check(with_scales(edit rng, fighter))
+  }
 }
 
 // The same, with more room, walls and energy, and a limit on links that often makes junctions.
@@ -204,6 +265,7 @@ pub fn for_roomy_fighters<E>(seed: u64, check: fn(Fighter, Int) fails E) {
   for _ in 0..5 {
     (fighter, link_limit) = roomy_fighter(edit rng)
     check(fighter, link_limit)
+    check(with_scales(edit rng, fighter), link_limit)
   }
 }
 
@@ -229,8 +291,15 @@ pub fn file_of(fighter: Fighter) -> Text {
   var text = "gravity {fighter.gravity}\nmeter {fighter.meter}\nenergy {fighter.energy}\n"
   text.add("distance {fighter.distances.first}..{fighter.distances.last}\n")
   if fighter.walls is some(walls) { text.add("wall {walls.first}..{walls.last}\n") }
+  text.add(write_scale("score", fighter.scales.score))
+  text.add(write_scale("stun", fighter.scales.stun))
+  text.add(write_scale("lift", fighter.scales.lift))
   for move in fighter.moves { text.add(write_move(fighter, move)) }
   text
+}
+
+fn write_scale(name: Str, scale: Scale) -> Text {
+  if scale == [100] { "" } else { "scale {name} {scale.map(number => "{number}").join(" ")}\n" }
 }
 
 fn write_move(fighter: Fighter, move: Move) -> Text {
@@ -240,6 +309,7 @@ fn write_move(fighter: Fighter, move: Move) -> Text {
     text.add("active {strike.active}\nreach {strike.reach}\nheight {strike.height}\n")
     text.add("knockback {strike.knockback}\nlift {strike.lift}\nstun {strike.stun}\n")
     text.add("score {strike.score}\ngain {strike.gain}\n")
+    text.add("floor {strike.floor}\ncounts {strike.counts}\n")
   }
 
   for window in move.interruptions {

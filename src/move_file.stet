@@ -1,6 +1,7 @@
 // Reads the designer's file. README.md describes its format.
 import ./fighter { Fighter, Interruption, Move, Span, Strike, max_amount, max_frames, max_speed }
 import ./move_set { MoveId, MoveSet, max_moves }
+import ./scales { Percent, Scale, Scales, max_scale_size }
 
 pub data Mistake { line: Int, message: Text }
 
@@ -25,7 +26,11 @@ table Setting | scope: Scope | low: Int | high: Int {
   stun        | :strike      | 0        | max_frames
   score       | :strike      | 0        | max_amount
   gain        | :strike      | 0        | max_amount
+  floor       | :strike      | 0        | 100
+  counts      | :strike      | 0        | max_scale_size
 }
+
+type ScaleName = score | stun | lift
 
 // A setting's value, which is in range. A single number is a span of one.
 type Value { span: Span, line: Int }
@@ -39,6 +44,7 @@ type Section {
   line: Int,
   values: Map<Setting, Value> = Map(),
   windows: List<Window> = [],
+  scales: Map<ScaleName, Scale> = Map(),
 }
 
 pub fn parse(text: Str) -> Fighter {
@@ -53,6 +59,12 @@ pub fn parse(text: Str) -> Fighter {
       edit section = sections.last()
         else fail Mistake { line, message: "interrupt belongs under a move" }
       section.windows.push(parse_window(words[1..], line))
+    } else if keyword == "scale" {
+      if sections.size > 0 {
+        fail Mistake { line, message: "scale belongs before the first move" }
+      }
+
+      top.set_scale(words[1..], line)
     } else {
       setting = Setting.from_name(keyword)
         else fail Mistake { line, message: "there's no setting called {keyword}" }
@@ -119,6 +131,28 @@ fn Section.set(edit self, setting: Setting, words: [Str], line: Int) {
   }
 }
 
+// Reads "stun 100 90 75".
+fn Section.set_scale(edit self, words: [Str], line: Int) {
+  name = ScaleName.from_name(words.first() else "")
+    else fail Mistake { line, message: "expected scale score, scale stun or scale lift" }
+  if @scales.has(name) {
+    fail Mistake { line, message: "scale {name.name} is given twice" }
+  }
+
+  numbers = words[1..].filter_map(word => word.parse_digits(10))
+  if not numbers.reversed().is_sorted() { fail Mistake { line, message: "a scale can't rise" } }
+
+  percents = numbers.filter_map(number => Percent.of(number))
+  if percents.size < words.size - 1 or not (1 <= percents.size <= max_scale_size) {
+    fail Mistake {
+      line,
+      message: "scale {name.name} takes 1 to {max_scale_size} numbers, each from 0 to 100",
+    }
+  }
+
+  @scales[name] = percents
+}
+
 // Reads "5" or "5..9".
 fn parse_span(word: Str) -> Span? {
   (before, after) = word.cut_text("..")
@@ -144,6 +178,8 @@ fn Section.span(self, setting: Setting) -> Span? { @values.get(setting)?.span }
 
 fn Section.number(self, setting: Setting) -> Int? { @span(setting)?.first }
 
+fn Section.scale(self, name: ScaleName) -> Scale { @scales.get(name) else [100] }
+
 // Reports a mistake at the line that gave a setting.
 fn Section.mistake(self, setting: Setting, message: Str) -> Mistake {
   Mistake { line: @values.get(setting)?.line else @line, message }
@@ -166,6 +202,7 @@ fn build_fighter(top: Section, sections: [Section]) -> Fighter {
     energy,
     distances: top.span(:distance) else Span { first: 0, last: 0 },
     walls: top.span(:wall),
+    scales: Scales { score: top.scale(:score), stun: top.scale(:stun), lift: top.scale(:lift) },
   }
 }
 
@@ -222,6 +259,8 @@ fn build_strike(section: Section) -> Strike? {
     stun: section.number(:stun) else 0,
     score: section.number(:score) else 0,
     gain: section.number(:gain) else 0,
+    floor: section.number(:floor) else 0,
+    counts: section.number(:counts) else 1,
   }
 }
 

@@ -7,6 +7,9 @@ const sample = """
   energy 40
   distance 5..8
   wall 30
+  scale lift 90
+  scale score 100 100 0  # and so on
+  scale stun 80 70
 
   move swing  # and another
     windup 3
@@ -21,6 +24,8 @@ const sample = """
     stun 12
     score 13
     gain 14
+    floor 15
+    counts 16
     interrupt 5..12 on hit with dash swing
   move dash
     windup 2
@@ -37,6 +42,8 @@ test "every setting is read" {
     stun: 12,
     score: 13,
     gain: 14,
+    floor: 15,
+    counts: 16,
   }
 
   on_hit = Interruption {
@@ -69,6 +76,7 @@ test "every setting is read" {
     energy: 40,
     distances: Span { first: 5, last: 8 },
     walls: Span { first: 30, last: 30 },
+    scales: Scales { score: [100, 100, 0], stun: [80, 70], lift: [90] },
   }
 }
 
@@ -87,36 +95,57 @@ fn mistake_in(text: Str) -> Text {
 }
 
 test mistake_in {
-  ""                                     => "1: there are no moves"
-  "move a\nreech 3"                      => "2: there's no setting called reech"
-  "windup 3"                             => "1: windup belongs under a move"
-  "interrupt 2 with a"                   => "1: interrupt belongs under a move"
-  "move a\nwall 3"                       => "2: wall belongs before the first move"
-  "move big swing"                       => "1: a move needs a name of one word"
-  "move a@1"                             => "1: a name can have only A-Z, a-z, 0-9 and _.+-, and can't begin with -"
-  "move -a"                              => "1: a name can have only A-Z, a-z, 0-9 and _.+-, and can't begin with -"
-  "move a\nmove a"                       => "2: there's already a move called a"
-  "move a\nstun 1\nstun 1"               => "3: stun is given twice"
-  "move a\nstun 1000"                    => "2: stun takes a number from 0 to 999"
-  "move a\nstun -1"                      => "2: stun takes a number from 0 to 999"
-  "move a\nstun 1..2"                    => "2: stun takes a number from 0 to 999"
-  "move a\nstun"                         => "2: stun takes a number from 0 to 999"
-  "gravity 0"                            => "1: gravity takes a number from 1 to 255"
-  "meter 99999999999999999999"           => "1: meter takes a number from 0 to 9999"
-  "wall 9..8"                            => "1: wall takes a number from 0 to 9999, or a range such as 10..30"
-  "meter 5\nenergy 6"                    => "2: the meter holds only 5 energy"
-  "move a\nreach 1\ncost 1"              => "3: the meter holds only 0 energy"
-  "\nmove a"                             => "2: a needs a windup, a reach or a recovery"
-  "move a\nwindup 1\nstun 5"             => "3: stun does nothing unless the move has a reach"
-  "move a\nlunge 1\nwindup 0\nreach 1"   => "2: lunge does nothing unless the move has a windup"
-  "move a\nlunge 1"                      => "2: lunge does nothing unless the move has a windup"
-  "move a\nlunge 1\nwindup 1"            => "none"
-  "move a\nlunge 0\nrecovery 1"          => "none"
-  "move a\ninterrupt 2 with"             => "2: expected interrupt FIRST..LAST [on hit] with MOVE..."
-  "move a\nwindup 3\ninterrupt 1 with a" => "3: a can be interrupted only from frame 2 to its last, which is 3"
-  "move a\nwindup 3\ninterrupt 4 with a" => "3: a can be interrupted only from frame 2 to its last, which is 3"
+  ""                                      => "1: there are no moves"
+  "move a\nreech 3"                       => "2: there's no setting called reech"
+  "windup 3"                              => "1: windup belongs under a move"
+  "interrupt 2 with a"                    => "1: interrupt belongs under a move"
+  "move a\nwall 3"                        => "2: wall belongs before the first move"
+  "move big swing"                        => "1: a move needs a name of one word"
+  "move a@1"                              => "1: a name can have only A-Z, a-z, 0-9 and _.+-, and can't begin with -"
+  "move -a"                               => "1: a name can have only A-Z, a-z, 0-9 and _.+-, and can't begin with -"
+  "move a\nmove a"                        => "2: there's already a move called a"
+  "move a\nstun 1\nstun 1"                => "3: stun is given twice"
+  "move a\nstun 1000"                     => "2: stun takes a number from 0 to 999"
+  "move a\nstun -1"                       => "2: stun takes a number from 0 to 999"
+  "move a\nstun 1..2"                     => "2: stun takes a number from 0 to 999"
+  "move a\nstun"                          => "2: stun takes a number from 0 to 999"
+  "gravity 0"                             => "1: gravity takes a number from 1 to 255"
+  "meter 99999999999999999999"            => "1: meter takes a number from 0 to 9999"
+  "wall 9..8"                             => "1: wall takes a number from 0 to 9999, or a range such as 10..30"
+  "meter 5\nenergy 6"                     => "2: the meter holds only 5 energy"
+  "move a\nreach 1\ncost 1"               => "3: the meter holds only 0 energy"
+  "\nmove a"                              => "2: a needs a windup, a reach or a recovery"
+  "move a\nwindup 1\nstun 5"              => "3: stun does nothing unless the move has a reach"
+  "move a\nlunge 1\nwindup 0\nreach 1"    => "2: lunge does nothing unless the move has a windup"
+  "move a\nlunge 1"                       => "2: lunge does nothing unless the move has a windup"
+  "move a\nlunge 1\nwindup 1"             => "none"
+  "move a\nlunge 0\nrecovery 1"           => "none"
+  "move a\nreach 1\nfloor 101"            => "3: floor takes a number from 0 to 100"
+  "move a\nreach 1\ncounts 31"            => "3: counts takes a number from 0 to 30"
+  "move a\nreach 1\nfloor 100\ncounts 30" => "none"
+  "move a\nwindup 1\nfloor 0"             => "3: floor does nothing unless the move has a reach"
+  "move a\nwindup 1\ncounts 1"            => "3: counts does nothing unless the move has a reach"
+  "move a\ninterrupt 2 with"              => "2: expected interrupt FIRST..LAST [on hit] with MOVE..."
+  "move a\nwindup 3\ninterrupt 1 with a"  => "3: a can be interrupted only from frame 2 to its last, which is 3"
+  "move a\nwindup 3\ninterrupt 4 with a"  => "3: a can be interrupted only from frame 2 to its last, which is 3"
   "move a\nwindup 3\ninterrupt 2 on hit with a" => "3: a has no reach, so it never hits"
-  "move a\nwindup 3\ninterrupt 2 with b" => "3: there's no move called b"
+  "move a\nwindup 3\ninterrupt 2 with b"  => "3: there's no move called b"
+}
+
+test "a scale is refused if it's unknown, repeated, under a move or rising" {
+  expect mistake_in("\n{each("scale", "scale 100", "scale gain 100")}")
+    == "2: expected scale score, scale stun or scale lift"
+  expect mistake_in("scale lift 9\nscale stun 9\nscale lift 9") == "3: scale lift is given twice"
+  expect mistake_in("move a\nscale stun 9") == "2: scale belongs before the first move"
+  expect mistake_in("scale stun {each("0 1", "100 9 80", "100 800")}") == "1: a scale can't rise"
+}
+
+test "a scale has 1 to 30 whole percentages" {
+  numbers =
+    each("", "101", "100 -1", "50%", "9 2.5", "1..2", "99999999999999999999", "7 ".repeat(31))
+  expect mistake_in("scale stun {numbers}")
+    == "1: scale stun takes 1 to 30 numbers, each from 0 to 100"
+  expect parse("scale stun {"7 ".repeat(30)}\nmove a\nreach 1").scales.stun.size == 30
 }
 
 test "there can be 255 moves" {
@@ -166,7 +195,11 @@ test "any setting that's accepted on a move makes a difference to the plain game
   setting = each(Setting.all)
   if setting.scope == :fighter { return }
   parts = [each("", "windup 0", "windup 2"), each("", "reach 5"), each("", "recovery 2")]
-  text = "meter 9\nenergy 4\nmove a\n{parts.join("\n")}\n{setting.name}"
+  var text = "meter 9\nenergy 4\nmove a\n{parts.join("\n")}\n"
+
+  // These two are accepted with no scale, though it takes one for them to do anything.
+  if setting is :floor | :counts { text = "scale score 1 1 1 1\n{text}score 100\n" }
+  text.add(setting.name)
   (less, more) = (parse("{text} 2"), parse("{text} 3")) catch _ { return }
   expect effects(less) != effects(more)
 }

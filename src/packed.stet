@@ -1,24 +1,33 @@
 // A whole fight in two words, one for each fighter.
 //
-//   bits      48..64    32..48  16..32  0..16
-//   attacker  move + 1  frame   energy  distance, with has_hit in bit 15
-//   defender  speed     height  stun    wall + 1
+//   bits      48..64                  32..48  16..32  0..16
+//   attacker  256 * count + move + 1  frame   energy  distance, with has_hit in bit 15
+//   defender  speed                   height  stun    wall + 1
 //
 // A move or a wall that isn't there is 0, and 2^15 is added to the speed.
 import ./fight { Attacker, Defender, Fight }
+import ./scales { HitCount }
 
 pub data Packed { attacker: u64, defender: u64 }
 
 const speed_bias = 1 << 15
 const hit_bit = 1 << 15
+const count_unit = 1 << 8
 
 pub inline fn pack(fight: Fight) -> Packed {
-  Packed { attacker: pack_attacker(fight.attacker), defender: pack_defender(fight.defender) }
+  Packed {
+    attacker: pack_attacker(fight.attacker, fight.count),
+    defender: pack_defender(fight.defender),
+  }
 }
 
 // The words have to come from `pack`.
 pub inline fn Packed.unpack(self) -> Fight {
-  Fight { attacker: unpack_attacker(@attacker), defender: unpack_defender(@defender) }
+  Fight {
+    attacker: unpack_attacker(@attacker),
+    defender: unpack_defender(@defender),
+    count: field(@attacker, 3) / count_unit,
+  }
 }
 
 // No two states share their words, so a search can compare the words alone.
@@ -26,18 +35,19 @@ pub proof fn nothing_is_lost(fight: Fight) { claim pack(fight).unpack() == fight
 
 pub fn Packed.hex(self) -> Text { "{@attacker.hex(16)} {@defender.hex(16)}" }
 
-inline fn pack_attacker(attacker: Attacker) -> u64 {
+inline fn pack_attacker(attacker: Attacker, count: HitCount) -> u64 {
   low = attacker.distance + if attacker.has_hit { hit_bit } else { 0 }
-  join(low, attacker.energy, attacker.frame, (attacker.move else -1) + 1)
+  join(low, attacker.energy, attacker.frame, count_unit * count + (attacker.move else -1) + 1)
 }
 
 inline fn unpack_attacker(word: u64) -> Attacker {
+  move_code = field(word, 3) % count_unit
   Attacker {
     distance: field(word, 0) % hit_bit,
     has_hit: field(word, 0) >= hit_bit,
     energy: field(word, 1),
     frame: field(word, 2),
-    move: if field(word, 3) == 0 { none } else { field(word, 3) - 1 },
+    move: if move_code == 0 { none } else { move_code - 1 },
   }
 }
 
@@ -74,4 +84,5 @@ test "the words are laid out as described" {
   attacker = Attacker { distance: 1, has_hit: true, energy: 2, frame: 3, move: 3 }
   defender = Defender { wall: 4, stun: 6, height: 7, speed: -1 }
   expect pack(Fight { attacker, defender }).hex() == "0004000300028001 7fff000700060005"
+  expect pack(Fight { attacker, defender, count: 29 }).hex() == "1d04000300028001 7fff000700060005"
 }

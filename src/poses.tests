@@ -18,6 +18,7 @@ test "along a random walk, a pose's hops lead where its state's links do" (seed:
     wall = if ground == :open { 1000 } else { 0 }
     var state = State { ..State.start(fighter, 0), wall: u16(wall) }
     var id = poses.id_of(Pose { timing: opening, distance: state.distance })
+    var hits = List<Int>()
     for _ in 0..8 {
       poses.expand(fighter, edit links, id, 0)
       hops = poses.hops_from(id).filter(hop => hop.cost <= state.energy)
@@ -31,14 +32,19 @@ test "along a random walk, a pose's hops lead where its state's links do" (seed:
       })
 
       expect next == links.from(state.timing).filter_map(link => state.after(fighter, link.way))
-      for hop in hops {
-        hit = links.from(state.timing)[hop.link_index].way.hit()
-        expect hop.score == (hit.map(move => model.score(fighter, [move])) else 0)
-      }
+
+      next_hits = hops.map(hop => {
+        var moves = copy hits
+        if links.from(state.timing)[hop.link_index].way.hit() is some(move) { moves.push(move) }
+        moves
+      })
+
+      expect hops.map(hop => model.score(fighter, hits) + hop.score)
+        == next_hits.map(moves => model.score(fighter, moves))
 
       if hops.is_empty() { break }
       choice = rng.below(hops.size)
-      (state, id) = (next[choice], hops[choice].target)
+      (state, id, hits) = (next[choice], hops[choice].target, next_hits[choice])
     }
   })
 }

@@ -101,6 +101,8 @@ test "a replay agrees with the plain version" (seed: u64) {
           (replay.frames[hit.frame].fight.attacker, replay.frames[hit.frame].fight.defender)
         expect attacker.distance == hit.state.distance and attacker.energy == hit.state.energy
         expect defender.height == hit.state.height and defender.speed == hit.state.speed
+        expect defender.stun == hit.state.stun
+        expect replay.frames[hit.frame].fight.count == hit.state.count
       }
     }
   })

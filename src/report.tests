@@ -62,7 +62,8 @@ fn check_entry(fighter: Fighter, entry: Str) {
     start = number(same_state[1])
     expect number(same_state[3]) == last.frame and state_after(fighter, script, start) == last.state
 
-    score = model.score(fighter, hits.filter(hit => hit.frame > start).map(hit => hit.move))
+    lap = hits.filter(hit => hit.frame > start).map(hit => hit.move)
+    score = model.score(fighter, lap, last.state.count)
     period = (last.frame - start).with_noun("frame")
     expect lines[0].ends_with(": {score.with_noun("point")} every {period}")
     expect lines[2 + script.inputs.count(input => input.frame <= start)]

@@ -1,8 +1,9 @@
 // Steps frames once for all the states that differ only in distance, energy and wall.
 //
 // What's left of a state without those three is its timing: how far along the attacker's move is,
-// and the defender's stun and flight. Millions of states share a few hundred timings. Energy only
-// says what may be pressed, distance only whether a move hits, and the wall only how far it pushes.
+// the defender's stun and flight, and the count. Millions of states share a few hundred timings for
+// each count. Energy only says what may be pressed, distance only whether a move hits, and the wall
+// only how far it pushes.
 import ./fight { Attacker, Defender, Fight }
 import ./fighter { Fighter, Move, Strike, max_amount }
 import ./move_set { MoveId, max_moves }
@@ -60,6 +61,7 @@ fn strip_move(move: Move) -> Move {
 
 spec fn is_stripped(fighter: Fighter, bare: Fighter) -> Bool {
   bare.gravity == fighter.gravity
+    and bare.scales == fighter.scales
     and bare.moves.size == fighter.moves.size
     and every id, move in fighter.moves { bare.moves[id] == strip_move(move) }
 }
@@ -68,6 +70,7 @@ spec fn timing_part(fight: Fight) -> Fight {
   Fight {
     attacker: Attacker { ..fight.attacker, distance: 0, energy: 0 },
     defender: Defender { ..fight.defender, wall: none },
+    count: fight.count,
   }
 }
 
