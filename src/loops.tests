@@ -1,3 +1,4 @@
+import random
 import ./model
 import ./move_file
 import ./plain/components as plain_components
@@ -92,6 +93,24 @@ test "it finds each minimal set of moves that loops in the plain version" (seed:
       expect twice.last()?.state == once.last()?.state
     }
   })
+}
+
+// Without this, a change to the generator could leave that test with nothing to find.
+test "random scales end many loops and spare many, some of them before the highest count" {
+  var rng = random.new(1), ended = 0, spared = 0, early = 0
+  for _ in 0..400 {
+    fighter = model.random_fighter(edit rng)
+    scaled = model.with_scales(edit rng, fighter)
+    if find(scaled, 1).listed.first() is some(survivor) {
+      hits = model.hits_of(scaled, survivor.script) else panic("not a combo")
+      spared += 1
+      if hits[hits.size - 1].state.count < scaled.scales.stun.size - 1 { early += 1 }
+    } else if find(fighter, 1).listed.size > 0 {
+      ended += 1
+    }
+  }
+
+  expect ended >= 20 and spared >= 60 and early >= 5
 }
 
 test "it lists just what the plain search does, ties included" (seed: u64, top: u8) {

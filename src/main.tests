@@ -2,6 +2,7 @@
 import random
 import server/scenarios { CommandResult, run_command }
 import ./model
+import ./scales { Scales }
 
 const boxer = """
   meter 10
@@ -238,12 +239,14 @@ test "replay takes a fighter who has no hit from the file's starts" with scenari
   })
 }
 
-// Searches a few random fighters for each of a test's seeds.
+// Searches a few random fighters for each of a test's seeds, without scales and with them.
 fn for_distant_searches<E>(seed: u64, check: fn(Fighter, CommandResult) fails E) {
-  var rng = random.new(seed)
+  var rng = random.new(seed), scale_rng = random.new(~seed)
   for _ in 0..20 {
     fighter = model.distant_fighter(edit rng)
+    scaled = model.with_scales(edit scale_rng, fighter)
     check(fighter, run_on(model.file_of(fighter), "search f.moves"))
+    check(scaled, run_on(model.file_of(scaled), "search f.moves"))
   }
 }
 
@@ -567,5 +570,15 @@ test "a scale that rises is refused" with scenarios {
   text = "meter 10\nscale stun 100 9 80\n{strong_jab}"
   with_tool(() => {
     expect run_on(text, "search f.moves") == refused("f.moves:2: a scale can't rise")
+  })
+}
+
+test "floors and counts make no difference to a file with no scale" (seed: u64) with scenarios {
+  var rng = random.new(seed)
+  fighter = model.distant_fighter(edit rng)
+  unscaled = Fighter { ..model.with_scales(edit rng, fighter), scales: Scales {} }
+  with_tool(() => {
+    expect run_on(model.file_of(unscaled), "search f.moves")
+      == run_on(model.file_of(fighter), "search f.moves")
   })
 }

@@ -73,6 +73,23 @@ test "so does a fighter who comes back to the state after a hit by waiting" {
     """)
 }
 
+// The same, but the slap's stun comes to 2 only at a count of 1, and its rise is then cut short.
+test "so does a fighter who waits her way to the state after a scaled hit" {
+  expect_plain_results("""
+    scale stun 100 50 30
+    move slap
+      windup 5
+      reach 1
+      stun 4
+      score 9
+      counts 3
+    move shove
+      reach 1
+      stun 10
+      score 1
+    """)
+}
+
 test "so does a fighter whose links multiply" {
   set_time_limit(120s)
   dashes = ["1", "30", "900"].map(lunge => "move dash{lunge}\nwindup 1\nlunge {lunge}\n").join("")
@@ -212,4 +229,7 @@ test "a fighter with few long combos gets the plain search's results" (seed: u64
   var rng = random.new(seed)
   (fighter, count) = (ring_fighter(edit rng, 40), rng.between(1, 6))
   expect search(fighter, count, max_state_limit) == plain_search(fighter, count)
+
+  scaled = model.with_scales(edit rng, fighter)
+  expect search(scaled, count, max_state_limit) == plain_search(scaled, count)
 }

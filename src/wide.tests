@@ -124,23 +124,29 @@ fn expect_plain_states(fighter: Fighter, found: StateGraph, plain: Exploration) 
 // The plain search would take too long on more.
 const most_states = 20_000
 
+fn expect_plain_states_if_few(edit rng: random.Rng, fighter: Fighter) {
+  plain = explore_within(fighter, most_states) else {
+    expect search(fighter, 1, most_states) fails _
+    return
+  }
+
+  found = if rng.chance(0.6) {
+    StateGraph.new(fighter)
+  } else {
+    StateGraph.with_links(fighter, :junction_above(rng.below(3)))
+  }
+
+  expect_plain_states(fighter, found, plain)
+}
+
 test "each state of a wide fighter has the plain search's score and loop" (seed: u64) {
   set_time_limit(120s)
   var rng = random.new(seed)
   for _ in 0..8 {
     fighter = wide_fighter(edit rng)
-    plain = explore_within(fighter, most_states) else {
-      expect search(fighter, 1, most_states) fails _
-      continue
-    }
-
-    found = if rng.chance(0.6) {
-      StateGraph.new(fighter)
-    } else {
-      StateGraph.with_links(fighter, :junction_above(rng.below(3)))
-    }
-
-    expect_plain_states(fighter, found, plain)
+    scaled = model.with_scales(edit rng, fighter)
+    expect_plain_states_if_few(edit rng, fighter)
+    expect_plain_states_if_few(edit rng, scaled)
   }
 }
 
@@ -160,6 +166,10 @@ test "so has a fighter whose moves are far apart in a list of 255" (seed: u64) {
 
   fighter = Fighter { ..small, moves }
   expect_plain_states(fighter, StateGraph.new(fighter), explore(fighter))
+
+  // The count is packed next to the move.
+  scaled = model.with_scales(edit rng, fighter)
+  expect_plain_states(scaled, StateGraph.new(scaled), explore(scaled))
 }
 
 // Without this, a change to the generator could leave the blocks untested and every test passing.
