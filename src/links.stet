@@ -29,7 +29,12 @@ pub const usual_room = 1 << 20
 // Each state that's found adds this much, so a fighter whose states do share timings has plenty.
 const room_per_state = 8
 
-type Entry { links: List<Link> = [], is_expanded: Bool = false, is_junction: Bool = false }
+type Entry {
+  links: List<Link> = [],
+  may_follow_hit: Bool = false,
+  is_expanded: Bool = false,
+  is_junction: Bool = false,
+}
 
 pub type Links {
   pub readonly timings: Timings,
@@ -63,7 +68,9 @@ fn Links.expand_within_limit(edit self, fighter: Fighter, timing: Timing) {
   if @entries[timing].is_expanded or @expansions_left == 0 { return }
   @expansions_left -= 1
   @timings.expand(timing)
-  @entries.grow_to(@timings.size(), Entry {})
+  for new in @entries.size..@timings.size() {
+    @entries.push(Entry { may_follow_hit: may_follow_hit(fighter, @timings.fight(u32(new))) })
+  }
 
   // The wait goes first, since its links make those that only fill the time needless.
   var links = List<Link>()
@@ -102,7 +109,7 @@ fn Links.has_room(self) -> Bool { @room_left + room_per_state * @state_count > 0
 
 // A loop may come back to the state after a hit without another hit, so such a state is kept.
 fn Links.can_pass_over(edit self, fighter: Fighter, timing: Timing) -> Bool {
-  if not @has_room() or may_follow_hit(fighter, @timings.fight(timing)) { return false }
+  if not @has_room() or @entries[timing].may_follow_hit { return false }
   @expand_within_limit(fighter, timing)
   @entries[timing].is_expanded
     and not (@limit is :junction_above(most) and @entries[timing].links.size > most)
