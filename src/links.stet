@@ -3,9 +3,9 @@
 // Most states lie between hits, and the search for loops and combos can pass over them. A link
 // ends early only at a junction, which is a timing that the search has to keep.
 import ./fight { Fight }
-import ./fighter { Fighter, Move }
+import ./fighter { Fighter, Move, Strike }
 import ./move_set { MoveId, MoveSet }
-import ./scales { Scales }
+import ./scales { HitCount, Scales }
 import ./timings { Step, Timing, Timings, Way, escaped, max_distance }
 
 // `moves` are the ones that are pressed on the way.
@@ -130,23 +130,41 @@ pub proof fn no_hit_is_passed_over(fighter: Fighter, fight: Fight, press: MoveId
   claim if fight.step(fighter, press) returns outcome and outcome.hit is not none {
     may_follow_hit(fighter, outcome.fight)
   }
+
+  prove if fight.step(fighter, press) returns outcome
+      and outcome.hit is some(id)
+      and fighter.moves[id].strike is some(strike) {
+    may_leave(fighter.scales, strike, fight.count, outcome.fight)
+  }
 }
 
 fn may_end_hit(scales: Scales, move: Move, frame: Int, fight: Fight) -> Bool {
-  strike = move.strike else return false
-  defender = fight.defender
-  if frame > move.windup + strike.active or defender.height > strike.height { return false }
-
-  // The hit was scaled by the count before it, and several of those lead to the highest count.
-  for before in max(fight.count - strike.counts, 0)..=fight.count {
-    if scales.count_after(strike, before) != fight.count { break }
-    weakened = scales.weaken(strike, before)
-    if defender.stun == weakened.stun and (weakened.lift == 0 or defender.speed == weakened.lift) {
-      return true
+  claim every before: HitCount {
+    if move.strike is some(strike)
+        and frame <= move.windup + strike.active
+        and fight.defender.height <= strike.height
+        and may_leave(scales, strike, before, fight) {
+      result
     }
   }
 
+  strike = move.strike else return false
+  if frame > move.windup + strike.active or fight.defender.height > strike.height { return false }
+
+  // The hit was scaled by the count before it, and several of those lead to the highest count.
+  for before in max(fight.count - strike.counts, 0)..=fight.count {
+    if may_leave(scales, strike, before, fight) { return true }
+  }
+
   false
+}
+
+// Says whether a hit at the count `before` fits a fight's count, stun and speed.
+inline fn may_leave(scales: Scales, strike: Strike, before: HitCount, fight: Fight) -> Bool {
+  weakened = scales.weaken(strike, before)
+  fight.count == scales.count_after(strike, before)
+    and fight.defender.stun == weakened.stun
+    and (weakened.lift == 0 or fight.defender.speed == weakened.lift)
 }
 
 fn Link.of(step: Step) -> Link {

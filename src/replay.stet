@@ -1,5 +1,8 @@
 // Plays a list of inputs frame by frame. It knows nothing of the search, so it can check its finds.
-import ./fight { Fight, Refusal, can_act, may_press, outcome_of }
+import ./fight {
+  Fight, Refusal, can_act, highest_count, may_press, outcome_of, scaled_lift, scaled_score,
+  scaled_stun,
+}
 import ./fighter { Fighter, Length, Points }
 import ./move_set { MoveId }
 
@@ -73,6 +76,7 @@ pub spec fn opens_with_hit(frames: [Frame]) -> Bool {
   frames.size >= 2
     and frames[0].press is none
     and frames[0].hit is none
+    and frames[0].score == 0
     and can_act(frames[0].fight.defender)
     and frames[1].press is not none
     and every n in 2..frames.size {
@@ -83,6 +87,44 @@ pub spec fn opens_with_hit(frames: [Frame]) -> Bool {
 }
 
 pub spec fn total_score(frames: [Frame]) -> Int { frames.sum(frame => frame.score) }
+
+// The count that the hits in some frames come to.
+spec fn built_up(fighter: Fighter, frames: [Frame]) -> Int {
+  total = frames.sum(frame => if frame.hit is some(move) {
+    fighter.moves.get(move)?.strike?.counts else 0
+  } else {
+    0
+  })
+
+  min(total, highest_count(fighter))
+}
+
+// A frame scores only by a hit, and that's scaled by just what the hits before it have built up.
+pub proof fn a_hit_is_scaled_by_those_before(
+  fighter: Fighter,
+  script: Script,
+  frames: [Frame],
+  n: Int,
+) {
+  require follows_rules(fighter, script, frames), 0 <= n < frames.size
+
+  spec count = built_up(fighter, frames[..n])
+  claim frames[n].fight.count == built_up(fighter, frames[..n + 1])
+  claim if frames[n].hit is some(move) {
+    fighter.moves.get(move)?.strike is some(strike)
+      and frames[n].score == scaled_score(fighter, strike, count)
+      and frames[n].fight.defender.stun == scaled_stun(fighter, strike, count)
+      and if scaled_lift(fighter, strike, count) > 0 {
+        frames[n].fight.defender.speed == scaled_lift(fighter, strike, count)
+      }
+  } else {
+    frames[n].score == 0
+  }
+
+  if n > 0 {
+    a_hit_is_scaled_by_those_before(fighter, script, frames, n - 1)
+  }
+}
 
 spec fn are_rising(inputs: [Input]) -> Bool {
   every j in 0..inputs.size {

@@ -18,6 +18,12 @@ pub data Scales { score: Scale = [100], stun: Scale = [100], lift: Scale = [100]
 
 // Returns what a strike does if it hits when the count is `count`.
 pub inline fn Scales.weaken(self, strike: Strike, count: HitCount) -> Strike {
+  // No scale makes a hit stronger, or takes its score below its floor. With none, a hit is as
+  // written.
+  claim result.score <= strike.score and result.stun <= strike.stun and result.lift <= strike.lift
+  claim result.score >= strike.score * strike.floor / 100
+  claim if self == (Scales {}) { result == strike }
+
   Strike {
     ..strike,
     score: strike.score * max(percent_at(@score, count), strike.floor) / 100,
@@ -30,5 +36,7 @@ inline fn percent_at(scale: Scale, count: HitCount) -> Percent { scale[min(count
 
 // The count stops at the end of the longest scale, so that a loop can return to it.
 pub inline fn Scales.count_after(self, strike: Strike, count: HitCount) -> HitCount {
+  claim if self == (Scales {}) { result == 0 }
+
   min(count + strike.counts, max(@score.size, max(@stun.size, @lift.size)) - 1)
 }
