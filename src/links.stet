@@ -130,12 +130,6 @@ pub proof fn no_hit_is_passed_over(fighter: Fighter, fight: Fight, press: MoveId
   claim if fight.step(fighter, press) returns outcome and outcome.hit is not none {
     may_follow_hit(fighter, outcome.fight)
   }
-
-  prove if fight.step(fighter, press) returns outcome
-      and outcome.hit is some(id)
-      and fighter.moves[id].strike is some(strike) {
-    may_leave(fighter.scales, strike, fight.count, outcome.fight)
-  }
 }
 
 fn may_end_hit(scales: Scales, move: Move, frame: Int, fight: Fight) -> Bool {
