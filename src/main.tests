@@ -582,3 +582,14 @@ test "floors and counts make no difference to a file with no scale" (seed: u64) 
       == run_on(model.file_of(fighter), "search f.moves")
   })
 }
+
+test "README's scales end the careless pillow fighter's loop, even from a distance of 0"
+    with scenarios {
+  careless = pillow.utf8_lossy().replace("recovery 13", "recovery 12")
+  text = "scale score 100 100 80 60 40 10\nscale lift 100 100 100 80\n{careless}"
+  with_tool(() => {
+    result = run_on(text, "search f.moves --top 1")
+    expect result.exit_code == 0 and result.stdout.contains("Combo 1: 157 points from 4 hits")
+    expect is_called_safe(run_on(text.replace("distance 10", "distance 0"), "search f.moves"))
+  })
+}

@@ -35,6 +35,13 @@ test "the pillow fighter gets the plain search's results" {
   expect_plain_results(text.replace("wall 20", each("wall 20", "wall 0..2", "")))
 }
 
+test "so does she with a scale that ends her loop, or one of full length that spares it" {
+  set_time_limit(120s)
+  longest = List.filled_by(30, count => "{100 - 3 * count}").join(" ")
+  scale = each("lift 100 100 100 80", "score {longest}")
+  expect_plain_results("scale {scale}\n{pillow.utf8_lossy().replace("recovery 13", "recovery 12")}")
+}
+
 test "so does a fighter whose energy crosses blocks and fills the meter" {
   set_time_limit(120s)
   expect_plain_results("""

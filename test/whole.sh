@@ -12,3 +12,20 @@ code=0
 "$PROGRAM" search looping.moves > out || code=$?
 test "$code" = 1
 diff "$here/reports/whole_looping.txt" out
+
+# The longest scale, if it weakens nothing, adds states and changes no combo.
+{ echo scale stun $(yes 100 | head -n 30); cat "$here/../examples/whole.moves"; } > flat.moves
+"$PROGRAM" search flat.moves > out
+sed 1d out > combos
+sed 1d "$here/reports/whole.txt" | diff - combos
+
+# These are the scales that README.md times.
+cat - "$here/../examples/whole.moves" > scaled.moves <<END
+scale score 100 100 80 70 60 50 40 30 20 10
+scale stun 100 100 95 90 85 80 75 70 65 60
+scale lift 100 100 95 90 85 80 75 70 65 60
+END
+"$PROGRAM" search scaled.moves --top 1 > out
+grep -qF 'Combo 1: 274 points from 6 hits' out
+"$PROGRAM" replay scaled.moves $(sed -n 's/^  Replay: //p' out) > replayed
+grep -qF '274 points from 6 hits' replayed
