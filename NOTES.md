@@ -1,7 +1,9 @@
 # Notes
 
 ## Open questions
-None.
+- With `--opener`, should "There are no endless loops." say that other openers weren't searched? The
+  ticket keeps the report's form, and its cases have the bare line. So today a fighter who loops
+  only after another opener gets that line and exit code 0. README.md says not to guard a build so.
 
 ## Rules that must always hold
 1. From the first hit of a reported combo or loop to its last, my opponent never gets a frame in
@@ -12,14 +14,18 @@ None.
 4. No listed input is one that the game would refuse: it's paid for, and it interrupts a move only
    where I allowed that.
 5. If my fighter has an endless loop from the file's starts, I'm told, even if it only survives the
-   scales at some counts. No finite combo scores more than the first listed.
+   scales at some counts. No finite combo scores more than the first listed. With `--opener`, both
+   are about what opens with that move.
 6. An input works on every frame of its stated slack, and not on the frame before or after that.
 7. If I'm told that there are no endless loops, with no warning, then no inputs from the file's
    starts lead to one, even inputs that dash or miss before the first hit. This ends once the
-   defender can act after a hit: there's no warning of what an earlier combo may have won.
+   defender can act after a hit: there's no warning of what an earlier combo may have won. With
+   `--opener`, it's about the inputs whose first hit is that move's.
 8. Every hit is scaled by just the count that the hits before it have built up, in `search` as in
    `replay`.
 9. A file with no scale isn't scaled or slowed, whatever its `floor` and `counts` lines say.
+10. With `--opener`, every listed combo and every loop's way in opens with that move. Any move may
+    follow. Without it, no answer is changed or slowed.
 
 ## Other rules
 - Interrupting the opener before it hits isn't searched. `replay` refuses that, and dashing in
@@ -43,5 +49,9 @@ None.
 - A search that passes `--max-states`, which counts the starts too, lists nothing. The default is
   2 billion, which is also the most. It exits with 3 even if no move hits from any start.
 - One hit from one start is enough for `search` to take a file, even if it scores nothing.
+- With `--opener`, `--max-states` counts all the starts, and just the states that follow from that
+  move. An unknown name is refused before that limit applies, and an opener that can't hit after it.
+- An opener with no reach, such as a dash, "doesn't hit from any of the starts". So does any opener
+  in a file where no move hits.
 - The warning about a lunge comes straight after "There are no endless loops.", whether or not she
-  can pay for the lunge. Its distance is the file's least, with no commas.
+  can pay for the lunge, and whatever the opener. Its distance is the file's least, with no commas.
