@@ -58,12 +58,15 @@ pub data Fighter {
   energy: Energy = 0,  // what the attacker starts with
   distances: Span = Span { first: 0, last: 0 },  // how far apart the fighters may start
   walls: Span? = none,  // how far behind the defender a wall may be at the start
+  opener: MoveId? = none,  // the only move that a search opens with, if one was chosen
   scales: Scales = Scales {},
 } where moves.size <= max_moves, energy <= meter
 
 pub fn Fighter.find_move(self, name: Str) -> MoveId? {
   try @moves.find_where(move => move.name == name)
 }
+
+pub fn Fighter.may_open_with(self, move: MoveId) -> Bool { @opener is none or @opener == move }
 
 // Says whether a lunge could take the attacker nearer than any start, if it were paid for.
 pub fn Fighter.can_lunge_past_starts(self) -> Bool {

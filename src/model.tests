@@ -226,13 +226,20 @@ fn random_scale(edit rng: random.Rng) -> Scale {
   scale
 }
 
-// Tries a few fighters for each of a test's seeds, without scales and with them.
+// Returns the same fighter with one of her moves as the opener, though it may not hit.
+pub fn with_opener(edit rng: random.Rng, fighter: Fighter) -> Fighter {
+  Fighter { ..fighter, opener: rng.below(fighter.moves.size) }
+}
+
+// Tries a few fighters for each of a test's seeds, without scales, with them and with an opener.
 pub fn for_random_fighters<E>(seed: u64, check: fn(Fighter) fails E) {
-  var rng = random.new(seed)
-  for _ in 0..10 {
+  var rng = random.new(seed), opener_rng = random.new(~seed)
+  for index in 0..10 {
     fighter = random_fighter(edit rng)
+    scaled = with_scales(edit rng, fighter)
     check(fighter)
-    check(with_scales(edit rng, fighter))
+    check(scaled)
+    check(with_opener(edit opener_rng, if index % 2 == 0 { fighter } else { scaled }))
   }
 }
 
@@ -261,11 +268,13 @@ pub fn roomy_fighter(edit rng: random.Rng) -> (Fighter, Int) {
 }
 
 pub fn for_roomy_fighters<E>(seed: u64, check: fn(Fighter, Int) fails E) {
-  var rng = random.new(seed)
-  for _ in 0..5 {
+  var rng = random.new(seed), opener_rng = random.new(~seed)
+  for index in 0..5 {
     (fighter, link_limit) = roomy_fighter(edit rng)
+    scaled = with_scales(edit rng, fighter)
     check(fighter, link_limit)
-    check(with_scales(edit rng, fighter), link_limit)
+    check(scaled, link_limit)
+    check(with_opener(edit opener_rng, if index % 2 == 0 { fighter } else { scaled }), link_limit)
   }
 }
 
@@ -338,9 +347,13 @@ pub fn starts(fighter: Fighter) -> List<State> {
 // A hit, and the state just after it.
 pub data Link { move: Int, state: State }
 
+fn openers(fighter: Fighter) -> List<Int> {
+  if fighter.opener is some(move) { [move] } else { all_moves(fighter) }
+}
+
 pub fn opening_hits(fighter: Fighter, start: State) -> List<Link> {
   var links = List<Link>()
-  for move in 0..fighter.moves.size {
+  for move in openers(fighter) {
     if not may_press(fighter, start, move) { continue }
     var outcome = next(fighter, start, move)
     while outcome.1 is none and outcome.0.doing is not none {

@@ -156,7 +156,8 @@ test "there can be 255 moves" {
 
 // The proofs about interruptions begin with a Fighter, so this ties that to the file.
 test "a random fighter reads back as it was written, with every window" (seed: u64) {
-  model.for_roomy_fighters(seed, (drawn, _) => {
+  model.for_roomy_fighters(seed, (searched, _) => {
+    drawn = Fighter { ..searched, opener: none }  // A file doesn't choose one.
     var fighter = copy drawn
     for edit move in fighter.moves {
       if move.windup == 0 { move.lunge = 0 }

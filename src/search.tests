@@ -2,6 +2,7 @@ import random
 import sim
 import ./model
 import ./move_file
+import ./move_set { MoveId }
 import ./plain/combos as plain_combos
 import ./plain/components { Components }
 import ./plain/explore { explore }
@@ -239,4 +240,53 @@ test "a fighter with few long combos gets the plain search's results" (seed: u64
 
   scaled = model.with_scales(edit rng, fighter)
   expect search(scaled, count, max_state_limit) == plain_search(scaled, count)
+}
+
+// Returns what the search finds for each of the fighter's moves as the opener.
+fn search_each_opener(fighter: Fighter, count: Int) -> List<Results> {
+  List.filled_by(fighter.moves.size, opener => {
+    search(Fighter { ..fighter, opener }, count, max_state_limit)
+  })
+}
+
+fn rank(combo: Combo) -> (Int, Int) { (combo.score, combo.script.inputs.size) }
+
+fn hit_moves(fighter: Fighter, combo: Combo) -> List<Int> {
+  (model.hits_of(fighter, combo.script) else panic("not a combo")).map(hit => hit.move)
+}
+
+// The whole search has no opener to choose, so this shares no slip with the plain versions. It can
+// break a tie differently, as another opener may draw it to one start before the rest.
+test "an opener's combos are those of the whole search that open with it, in order" (seed: u64) {
+  set_time_limit(120s)
+  model.for_roomy_fighters(seed, (fighter, _) => {
+    if fighter.opener is not none { return }
+    whole = search(fighter, 40, max_state_limit).combos
+    for opener, found in search_each_opener(fighter, 40) {
+      expected = whole.filter(combo => combo.script.inputs[0].move == opener)
+      expect found.combos.all(combo => combo.script.inputs[0].move == opener)
+      expect found.combos.first_items(expected.size).map(rank) == expected.map(rank)
+      if whole.size < 40 {
+        expect found.combos.map(combo => hit_moves(fighter, combo)).sorted()
+          == expected.map(combo => hit_moves(fighter, combo)).sorted()
+      }
+    }
+  })
+}
+
+test "each loop of the whole search is found after some opener, and no other is" (seed: u64) {
+  set_time_limit(120s)
+  model.for_roomy_fighters(seed, (fighter, _) => {
+    if fighter.opener is not none { return }
+    whole = search(fighter, 10, max_state_limit).loops.listed.map(each_loop => each_loop.moves)
+    var sets = Set<List<MoveId>>()
+    for opener, found in search_each_opener(fighter, 10) {
+      expect found.loops.listed.all(each_loop => each_loop.script.inputs[0].move == opener)
+      sets.extend(found.loops.listed.map(each_loop => each_loop.moves))
+    }
+
+    // A set may be minimal after one opener, while another leads to a loop with just some of it.
+    expect whole.all(moves => sets.has(moves))
+    expect sets.all(moves => whole.any(fewer => fewer.all(move => moves.has(move))))
+  })
 }

@@ -121,6 +121,7 @@ pub fn Timings.expand(edit self, timing: Timing) {
   var steps = List<Step>()
   if timing == opening or from.is_helpless() {
     for move in 0..@bare.moves.size {
+      if timing == opening and not @fighter.may_open_with(move) { continue }
       if from.refusal(@bare, move) is none { @add_steps(timing, move, edit steps) }
     }
 

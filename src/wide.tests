@@ -150,6 +150,17 @@ test "each state of a wide fighter has the plain search's score and loop" (seed:
   }
 }
 
+test "so has each that follows from one opener" (seed: u64) {
+  set_time_limit(120s)
+  var rng = random.new(seed)
+  for _ in 0..4 {
+    fighter = model.with_opener(edit rng, wide_fighter(edit rng))
+    scaled = model.with_scales(edit rng, fighter)
+    expect_plain_states_if_few(edit rng, fighter)
+    expect_plain_states_if_few(edit rng, scaled)
+  }
+}
+
 // A set of moves is four words, and the last id is next to the code for no move.
 test "so has a fighter whose moves are far apart in a list of 255" (seed: u64) {
   set_time_limit(120s)

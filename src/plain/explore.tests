@@ -44,7 +44,9 @@ pub fn explore_within(fighter: Fighter, limit: Int) -> Exploration? {
   while explorer.states.get(explorer.graph.size()) is some(fight) {
     if explorer.states.size > limit { return none }
     if explorer.graph.size() < starts.size {
-      each_press(fighter, fight, move => explorer.open(fighter, fight, move))
+      each_press(fighter, fight, move => {
+        if (fighter.opener else move) == move { explorer.open(fighter, fight, move) }
+      })
     } else if fight.is_helpless() {
       each_press(fighter, fight, move => explorer.follow(fighter, fight, move))
       explorer.follow(fighter, fight, none)
