@@ -33,3 +33,14 @@ test "nor is a loop that loses energy" {
   draining = Loop { moves: [0], script: two_zaps(3) }
   expect tasks.isolated(() => Finding.of_loop(move_file.parse(moves), draining).lap_start) fails _
 }
+
+test "nor is a combo or a loop that opens with another move than the chosen one" {
+  sim.allow_panics(2)
+  twins = move_file.parse("move a\nreach 1\nstun 2\nmove b\nreach 1\nstun 2")
+  (combo, repeat) =
+    (Combo { script: two_zaps(3), score: 0 }, Loop { moves: [0], script: two_zaps(3) })
+  (first, second) = (Fighter { ..twins, opener: 0 }, Fighter { ..twins, opener: 1 })
+  expect Finding.of_combo(first, combo).script == Finding.of_loop(first, repeat).script
+  expect tasks.isolated(() => Finding.of_combo(second, combo).lap_start) fails _
+  expect tasks.isolated(() => Finding.of_loop(second, repeat).lap_start) fails _
+}
