@@ -20,6 +20,7 @@ type Count = Int where it >= 1
 
 data SearchOptions {
   top: Count = 3,                            // how many loops and how many combos to list
+  opener: Text?,                             // open with just this move, which any move may follow
   max_states: StateLimit = max_state_limit,  // give up beyond this many states, to save memory
 }
 
@@ -29,7 +30,7 @@ data ReplayOptions {
 }
 
 Command is cli.Cli
-SearchOptions is cli.Cli
+SearchOptions is cli.Cli { opener as "--opener MOVE" }
 ReplayOptions is cli.Cli
 
 // What to print, and whether it's bad news for the designer.
@@ -46,7 +47,12 @@ fn load(file: cli.File) -> Fighter {
 }
 
 fn search_command(file: cli.File, options: SearchOptions) -> Answer {
-  fighter = load(file)
+  var fighter = load(file)
+  if options.opener is some(name) {
+    opener = fighter.find_move(name) else fail bad_input("{name} isn't one of the file's moves")
+    fighter.opener = opener
+  }
+
   found = search(fighter, options.top, options.max_states) catch e {
     fail Failure {
       code: 3,
@@ -56,6 +62,7 @@ fn search_command(file: cli.File, options: SearchOptions) -> Answer {
 
   // Every state comes after an opening hit, so with none, "no endless loops" would say nothing.
   if found.census.states == 0 {
+    if options.opener is some(name) { fail bad_input("{name} doesn't hit from any of the starts") }
     fail bad_input(
       "{file.text()}: no move hits from any of the starts, so there's nothing to search"
     )

@@ -593,3 +593,281 @@ test "README's scales end the careless pillow fighter's loop, even from a distan
     expect is_called_safe(run_on(text.replace("distance 10", "distance 0"), "search f.moves"))
   })
 }
+
+const brawler = """
+  meter 10
+  distance 5
+  move jab
+    windup 2
+    recovery 7
+    reach 15
+    knockback 2
+    stun 9
+    score 10
+    interrupt 4..4 on hit with swing storm
+  move swing
+    windup 5
+    recovery 12
+    reach 20
+    knockback 3
+    stun 10
+    score 30
+    interrupt 8..8 on hit with storm
+  move slam
+    windup 14
+    recovery 8
+    reach 20
+    knockback 1
+    stun 11
+    score 50
+  move storm
+    windup 8
+    recovery 30
+    reach 40
+    stun 5
+    score 90
+    cost 10
+  """
+
+test "an opener gets its own best combos and counts" with scenarios {
+  expected = """
+    Stepped 68 frames from 1 start, and kept 7 states.
+
+    There are no endless loops.
+
+    Combo 1: 130 points from 3 hits in 19 frames
+      frame  input  hits on  score  energy  slack
+          1  jab          3     10      10
+          4  swing        9     40      10  0 (frame-perfect)
+         11  storm       19    130       0  0 (frame-perfect)
+      Replay: --distance 5 jab@1 swing@4 storm@11
+
+    Combo 2: 100 points from 2 hits in 12 frames
+      frame  input  hits on  score  energy  slack
+          1  jab          3     10      10
+          4  storm       12    100       0  0 (frame-perfect)
+      Replay: --distance 5 jab@1 storm@4
+
+    """
+  with_tool(() => {
+    expect run_on(brawler, "search f.moves --opener jab --top 2")
+      == CommandResult { stdout: expected }
+  })
+}
+
+test "an opener's beginnings of a better combo aren't listed" with scenarios {
+  expected = """
+    Stepped 30 frames from 1 start, and kept 3 states.
+
+    There are no endless loops.
+
+    Combo 1: 120 points from 2 hits in 16 frames
+      frame  input  hits on  score  energy  slack
+          1  swing        6     30      10
+          8  storm       16    120       0  0 (frame-perfect)
+      Replay: --distance 5 swing@1 storm@8
+
+    """
+  with_tool(() => {
+    expect run_on(brawler, "search f.moves --opener swing") == CommandResult { stdout: expected }
+  })
+}
+
+test "the opener may follow itself" with scenarios {
+  text = """
+    scale score 100 50 20
+    scale stun 100 100 60
+    move jab
+      windup 2
+      recovery 3
+      reach 15
+      stun 6
+      score 15
+    move slam
+      windup 9
+      recovery 3
+      reach 15
+      stun 6
+      score 40
+    """
+  expected = """
+    Stepped 42 frames from 1 start, and kept 9 states.
+
+    There are no endless loops.
+
+    Combo 1: 25 points from 3 hits in 15 frames
+      frame  input  hits on  score  energy  slack
+          1  jab          3     15       0
+          7  jab          9     22       0  0 (frame-perfect)
+         13  jab         15     25       0  0 (frame-perfect)
+      Replay: --distance 0 jab@1 jab@7 jab@13
+
+    """
+  with_tool(() => {
+    expect run_on(text, "search f.moves --opener jab") == CommandResult { stdout: expected }
+  })
+}
+
+test "a loop's way in begins with the opener, and its lap needn't use it" with scenarios {
+  text = """
+    move jab
+      windup 2
+      recovery 3
+      reach 15
+      stun 6
+      score 10
+    move slam
+      windup 9
+      recovery 3
+      reach 15
+      stun 6
+      score 40
+    """
+  expected = """
+    Stepped 31 frames from 1 start, and kept 5 states.
+
+    Endless loop 1, of jab: 10 points every 6 frames
+      frame  input  hits on  score  energy  slack
+          1  slam        10     40       0
+         14  jab         16     50       0  0 (frame-perfect)
+      and then, every 6 frames:
+         20  jab         22     60       0  0 (frame-perfect)
+      Frames 16 and 22 both end in state 0001000300008000 8000000000060000.
+      Replay: --distance 0 slam@1 jab@14 jab@20
+
+    Combo 1: 50 points from 2 hits in 16 frames
+      frame  input  hits on  score  energy  slack
+          1  slam        10     40       0
+         14  jab         16     50       0  0 (frame-perfect)
+      Replay: --distance 0 slam@1 jab@14
+
+    """
+  with_tool(() => {
+    expect run_on(text, "search f.moves --opener slam")
+      == CommandResult { exit_code: 1, stdout: expected }
+  })
+}
+
+const rusher = """
+  distance 10..14
+  move jab
+    windup 2
+    recovery 6
+    reach 10
+    stun 5
+    score 10
+  move rush
+    windup 4
+    recovery 10
+    lunge 2
+    reach 10
+    stun 5
+    score 25
+  move tap
+    windup 1
+    recovery 4
+    reach 12
+    stun 2
+  """
+
+test "one start is enough for an opener, and another move's lunge is still warned of"
+    with scenarios {
+  expected = """
+    Stepped 44 frames from 5 starts, and kept 1 state.
+
+    There are no endless loops.
+    A lunge can bring the attacker nearer than 10 before the first hit. That wasn't searched: begin distance at 0 to cover it.
+
+    Combo 1: 10 points from 1 hit in 3 frames
+      frame  input  hits on  score  energy  slack
+          1  jab          3     10       0
+      Replay: --distance 10 jab@1
+
+    """
+  with_tool(() => {
+    expect run_on(rusher, "search f.moves --opener jab") == CommandResult { stdout: expected }
+  })
+}
+
+test "an opener that leads to no score gets the usual report" with scenarios {
+  expected = """
+    Stepped 24 frames from 5 starts, and kept 3 states.
+
+    There are no endless loops.
+    A lunge can bring the attacker nearer than 10 before the first hit. That wasn't searched: begin distance at 0 to cover it.
+
+    No finite combo scores anything.
+
+    """
+  with_tool(() => {
+    expect run_on(rusher, "search f.moves --opener tap") == CommandResult { stdout: expected }
+  })
+}
+
+test "an opener has to be one of the file's moves, however many starts there are" with scenarios {
+  name = each("uppercut", "Jab", "ja", "jab@1")
+  with_tool(() => {
+    expected = refused("{name} isn't one of the file's moves")
+    expect run_on(brawler, "search f.moves --opener {name}") == expected
+    expect run_on(rusher, "search f.moves --opener {name} --max-states 1") == expected
+  })
+}
+
+test "an opener has to hit from some start, even if it could later" with scenarios {
+  (text, name) = each(
+    ("energy 9\n{brawler}", "storm"),
+    ("distance 16..60\n{dash}{jab}{throw}", "jab"),
+    ("{dash}{jab}", "dash"),
+    ("distance 40\n{dash}{jab}", "jab"),
+  )
+  with_tool(() => {
+    expect run_on(text, "search f.moves --opener {name}")
+      == refused("{name} doesn't hit from any of the starts")
+  })
+}
+
+test "the limit is on all the starts, and just the states that follow from the opener"
+    with scenarios {
+  with_tool(() => {
+    expect run_on(rusher, "search f.moves --opener jab --max-states 5").exit_code == 3
+    expect run_on(rusher, "search f.moves --opener jab --max-states 6").exit_code == 0
+    expect run_on(rusher, "search f.moves --max-states 6").exit_code == 3
+    expect run_on("distance 40..49\n{jab}", "search f.moves --opener jab --max-states 9").exit_code
+      == 3
+  })
+}
+
+test "a loop that only another opener leads to isn't searched" with scenarios {
+  with_tool(() => {
+    expect run_on("{jab}{throw}", "search f.moves").exit_code == 1
+    expect is_called_safe(run_on("{jab}{throw}", "search f.moves --opener throw"))
+  })
+}
+
+test "an opener is refused, loops or is safe just as in the plain version" (seed: u64)
+    with scenarios {
+  set_time_limit(120s)
+  var rng = random.new(seed)
+  with_tool(() => {
+    for _ in 0..20 {
+      drawn = model.distant_fighter(edit rng)
+      opener = rng.below(drawn.moves.size)
+      (fighter, name) = (Fighter { ..drawn, opener }, drawn.moves[opener].name)
+      result = run_on(model.file_of(fighter), "search f.moves --opener {name}")
+      if model.all_opening_hits(fighter).is_empty() {
+        expect result == refused("{name} doesn't hit from any of the starts")
+      } else {
+        expect result.exit_code == Int(model.can_loop(fighter)) and result.stderr == ""
+        if is_called_safe(result) { expect not model.can_loop_after_any_approach(fighter) }
+      }
+    }
+  })
+}
+
+test "only search takes an opener, as its help says" with scenarios {
+  with_tool(() => {
+    expect run_command("search --help").stdout.contains("--opener MOVE")
+    result = run_command("replay boxer jab@1 --opener jab")
+    expect result.exit_code == 2 and result.stdout == "" and result.stderr.contains("--opener")
+  })
+}

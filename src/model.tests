@@ -461,10 +461,16 @@ fn hits_after_any_approach(fighter: Fighter) -> List<Link> {
     }
   }
 
-  links.keys()
+  links.keys().filter(link => openers(fighter).has(link.move))
 }
 
+pub fn can_loop(fighter: Fighter) -> Bool { can_loop_after(fighter, all_opening_hits(fighter)) }
+
 pub fn can_loop_after_any_approach(fighter: Fighter) -> Bool {
-  links_after(fighter, hits_after_any_approach(fighter))
+  can_loop_after(fighter, hits_after_any_approach(fighter))
+}
+
+fn can_loop_after(fighter: Fighter, first_hits: [Link]) -> Bool {
+  links_after(fighter, first_hits)
     .any((state, _) => reachable(fighter, state, all_moves(fighter)).has(state))
 }
