@@ -63,3 +63,8 @@ code=0
 test "$code" = 3
 test ! -s out
 grep -qF 'gave up, as there are more than 2,000,000,000 states' err
+
+# Far fewer follow from her super, so with that as the opener, the same file can be searched.
+"$PROGRAM" search walls --opener storm > out
+grep -qF 'from 310,000 starts' out
+grep -qF 'Combo 1: 180 points from 1 hit' out

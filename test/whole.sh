@@ -1,6 +1,6 @@
 #!/bin/sh
 # Searches a whole character with the built program, $PROGRAM, with and without an endless loop.
-# The expected reports came from a search that stepped and stored each state by itself.
+# The first two expected reports came from a search that stepped and stored each state by itself.
 set -eu
 here=$(dirname "$0")
 
@@ -29,3 +29,22 @@ END
 grep -qF 'Combo 1: 274 points from 6 hits' out
 "$PROGRAM" replay scaled.moves $(sed -n 's/^  Replay: //p' out) > replayed
 grep -qF '274 points from 6 hits' replayed
+
+# This is README.md's example of an opener. Its combo is the whole search's first that opens so.
+"$PROGRAM" search scaled.moves --opener jab --top 1 > out
+diff "$here/reports/whole_jab.txt" out
+"$PROGRAM" search scaled.moves --top 116 > all
+test "$(grep -c 'Replay: .* jab@1 ' all)" = 1
+test "$(sed -n 's/^Combo 116: //p' all)" = "$(sed -n 's/^Combo 1: //p' out)"
+tail -n 1 all | grep -q ' jab@1 '
+
+# Every loop and combo opens with the opener, whichever of her attacks that is.
+for move in jab nudge cuff sweep swing slam toss fluff feathers whirl storm; do
+  code=0
+  "$PROGRAM" search looping.moves --opener $move > out || code=$?
+  case $move in
+    jab | nudge | cuff | sweep | slam | toss) test "$code" = 1 ;;
+    *) test "$code" = 0 ;;
+  esac
+  test "$(grep -o '[a-z]*@1\b' out | sort -u)" = "$move@1"
+done
