@@ -54,7 +54,7 @@ example. The times are for four cores.
   listed score, each loop's moves, "Other sets of moves loop too" and the first input all agreed.
   That didn't compare slack, the counts or the order of ties, or any fighter over 600,000 states.
 - About 4,500 small edits of the two examples, with and without scales and an opener, for time,
-  memory and panics. I stopped 23 of them at 12 s, and those led to the bugs above.
+  memory and panics. I stopped 26 of them at 12 s, and those led to the bugs above.
 - Openers that are empty, unknown, not UTF-8, a dash, or named `with`, `on` or `5`, and the last of a
   ring of 255 moves. The edges of `--top`, `--max-states` and an input's frame.
 - A file cut short at every byte, doubled, linked, piped, with a byte-order mark, CR LF and tabs, or
