@@ -837,10 +837,57 @@ test "the limit is on all the starts, and just the states that follow from the o
   })
 }
 
-test "a loop that only another opener leads to isn't searched" with scenarios {
+const shove = "move shove\nwindup 4\nrecovery 20\nreach 15\nknockback 30\nstun 5\n"
+
+fn loop_elsewhere(opener: Str) -> Text {
+  "No endless loop opens with {opener}, but another opener leads to one. "
+    + "Search without --opener to see it."
+}
+
+fn unsearched_elsewhere(opener: Str) -> Text {
+  "No endless loop opens with {opener}, but the other openers have too many states to search."
+}
+
+test "a loop that only another opener leads to is told of, and so is giving up on those"
+    with scenarios {
+  (options, exit_code, verdict) = each(
+    ("", u8(1), loop_elsewhere("shove")),
+    (" --max-states 9", u8(1), loop_elsewhere("shove")),
+    (" --max-states 8", u8(3), unsearched_elsewhere("shove")),
+  )
+  expected = """
+    Stepped 10 frames from 1 start, and kept 1 state.
+
+    {verdict}
+
+    Combo 1: 25 points from 1 hit in 5 frames
+      frame  input  hits on  score  energy  slack
+          1  shove        5     25       0
+      Replay: --distance 0 shove@1
+
+    """
   with_tool(() => {
-    expect run_on("{jab}{throw}", "search f.moves").exit_code == 1
-    expect is_called_safe(run_on("{jab}{throw}", "search f.moves --opener throw"))
+    expect run_on("{jab}{shove}score 25", "search f.moves --opener shove{options}")
+      == CommandResult { exit_code, stdout: expected }
+  })
+}
+
+test "either line takes the place of the warning about a lunge" with scenarios {
+  (options, exit_code, verdict) = each(
+    ("", u8(1), loop_elsewhere("shove")),
+    (" --max-states 4", u8(3), unsearched_elsewhere("shove")),
+  )
+  expected = """
+    Stepped 20 frames from 3 starts, and kept 1 state.
+
+    {verdict}
+
+    No finite combo scores anything.
+
+    """
+  with_tool(() => {
+    expect run_on("distance 10..12\n{jab}{shove}lunge 3", "search f.moves --opener shove{options}")
+      == CommandResult { exit_code, stdout: expected }
   })
 }
 
