@@ -1,9 +1,7 @@
 # Notes
 
 ## Open questions
-- With `--opener`, should "There are no endless loops." say that other openers weren't searched? The
-  ticket keeps the report's form, and its cases have the bare line. So today a fighter who loops
-  only after another opener gets that line and exit code 0. README.md says not to guard a build so.
+None.
 
 ## Rules that must always hold
 1. From the first hit of a reported combo or loop to its last, my opponent never gets a frame in
@@ -14,13 +12,12 @@
 4. No listed input is one that the game would refuse: it's paid for, and it interrupts a move only
    where I allowed that.
 5. If my fighter has an endless loop from the file's starts, I'm told, even if it only survives the
-   scales at some counts. No finite combo scores more than the first listed. With `--opener`, both
-   are about what opens with that move.
+   scales at some counts. No finite combo scores more than the first listed. With `--opener`, that's
+   of the combos that open with that move. Choosing an opener never hides a loop.
 6. An input works on every frame of its stated slack, and not on the frame before or after that.
 7. If I'm told that there are no endless loops, with no warning, then no inputs from the file's
    starts lead to one, even inputs that dash or miss before the first hit. This ends once the
-   defender can act after a hit: there's no warning of what an earlier combo may have won. With
-   `--opener`, it's about the inputs whose first hit is that move's.
+   defender can act after a hit: there's no warning of what an earlier combo may have won.
 8. Every hit is scaled by just the count that the hits before it have built up, in `search` as in
    `replay`.
 9. A file with no scale isn't scaled or slowed, whatever its `floor` and `counts` lines say.

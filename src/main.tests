@@ -891,22 +891,45 @@ test "either line takes the place of the warning about a lunge" with scenarios {
   })
 }
 
-test "an opener is refused, loops or is safe just as in the plain version" (seed: u64)
+test "whichever opener is chosen, a loop of the plain version is never hidden" (seed: u64)
     with scenarios {
   set_time_limit(120s)
   var rng = random.new(seed)
   with_tool(() => {
     for _ in 0..20 {
-      drawn = model.distant_fighter(edit rng)
-      opener = rng.below(drawn.moves.size)
-      (fighter, name) = (Fighter { ..drawn, opener }, drawn.moves[opener].name)
-      result = run_on(model.file_of(fighter), "search f.moves --opener {name}")
-      if model.all_opening_hits(fighter).is_empty() {
-        expect result == refused("{name} doesn't hit from any of the starts")
-      } else {
-        expect result.exit_code == Int(model.can_loop(fighter)) and result.stderr == ""
-        if is_called_safe(result) { expect not model.can_loop_after_any_approach(fighter) }
+      whole = model.distant_fighter(edit rng)
+      for opener, move in whole.moves {
+        fighter = Fighter { ..whole, opener }
+        result = run_on(model.file_of(whole), "search f.moves --opener {move.name}")
+        if model.all_opening_hits(fighter).is_empty() {
+          expect result == refused("{move.name} doesn't hit from any of the starts")
+          continue
+        }
+
+        expect result.exit_code == Int(model.can_loop(whole)) and result.stderr == ""
+        expect result.stdout.contains("Endless loop 1") == model.can_loop(fighter)
+        expect result.stdout.contains(loop_elsewhere(move.name))
+          == (model.can_loop(whole) and not model.can_loop(fighter))
+        if is_called_safe(result) { expect not model.can_loop_after_any_approach(whole) }
       }
+    }
+  })
+}
+
+test "an opener that's within the limit and has no loop ends as the whole search does" (seed: u64)
+    with scenarios {
+  set_time_limit(120s)
+  var rng = random.new(seed)
+  with_tool(() => {
+    for _ in 0..40 {
+      fighter = model.distant_fighter(edit rng)
+      name = fighter.moves[rng.below(fighter.moves.size)].name
+      (text, command) = (model.file_of(fighter), "search f.moves --max-states {rng.between(1, 60)}")
+      result = run_on(text, "{command} --opener {name}")
+      if result.stderr != "" or result.stdout.contains("Endless loop 1") { continue }
+      expect result.exit_code == run_on(text, command).exit_code
+      expect result.stdout.contains(unsearched_elsewhere(name)) == (result.exit_code == 3)
+      expect result.stdout.contains("There are no endless loops.") == (result.exit_code == 0)
     }
   })
 }

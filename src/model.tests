@@ -449,6 +449,7 @@ pub fn finite_links(fighter: Fighter) -> Map<State, List<Link>> {
 }
 
 // Returns each hit that can come first, after any inputs at all: they may dash, miss or interrupt.
+// A player isn't bound by the opener that a search was given.
 fn hits_after_any_approach(fighter: Fighter) -> List<Link> {
   var links = Set<Link>(), seen = Set.of(starts(fighter)), pending = starts(fighter)
   while pending.pop() is some(state) {
@@ -461,7 +462,7 @@ fn hits_after_any_approach(fighter: Fighter) -> List<Link> {
     }
   }
 
-  links.keys().filter(link => openers(fighter).has(link.move))
+  links.keys()
 }
 
 pub fn can_loop(fighter: Fighter) -> Bool { can_loop_after(fighter, all_opening_hits(fighter)) }
