@@ -48,6 +48,7 @@ None.
 - One hit from one start is enough for `search` to take a file, even if it scores nothing.
 - With `--opener`, `--max-states` counts all the starts, and just the states that follow from that
   move. An unknown name is refused before that limit applies, and an opener that can't hit after it.
+  The search of the other openers has the same limit to itself, and counts as the whole search does.
 - Of equally good ways to play a combo, `--opener` may list another than the whole search does, such
   as one from another start.
 - An opener with no reach, such as a dash, "doesn't hit from any of the starts". So does any opener

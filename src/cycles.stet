@@ -48,6 +48,8 @@ inline fn number_loops(
   }
 }
 
+pub fn Cycles.is_empty(self) -> Bool { @loop_ids.is_empty() }
+
 pub inline fn Cycles.loop_id(self, node: NodeId) -> LoopId {
   if @loop_ids.is_empty() { 0 } else { @loop_ids[node] }
 }

@@ -6,7 +6,7 @@ import ./fighter { Fighter, Length }
 import ./move_file
 import ./replay { Input, Script }
 import ./report
-import ./search { search }
+import ./search { Verdict, search }
 import ./states { StateLimit, max_state_limit }
 
 // Finds a fighter's endless loops and strongest inescapable combos.
@@ -33,8 +33,8 @@ Command is cli.Cli
 SearchOptions is cli.Cli { opener as "--opener MOVE" }
 ReplayOptions is cli.Cli
 
-// What to print, and whether it's bad news for the designer.
-type Answer { text: Text, is_bad_news: Bool }
+// What to print, and the exit code.
+type Answer { code: u8, text: Text }
 
 // A message for standard error, and the exit code.
 type Failure { code: u8, message: Text }
@@ -68,10 +68,14 @@ fn search_command(file: cli.File, options: SearchOptions) -> Answer {
     )
   }
 
-  Answer {
-    text: report.of_search(fighter, found.census, found.loops, found.combos),
-    is_bad_news: found.loops.listed.size > 0,
-  }
+  verdict = Verdict.of(fighter, found.loops, options.max_states)
+  Answer { code: exit_code(verdict), text: report.of_search(fighter, found, verdict) }
+}
+
+table exit_code(verdict: Verdict) -> u8 {
+  :no_loop                         => 0
+  :loop_listed or :loop_without(_) => 1
+  :too_many_states_without(_)      => 3
 }
 
 fn replay_command(fighter: Fighter, words: [Text], options: ReplayOptions) -> Answer {
@@ -85,10 +89,10 @@ fn replay_command(fighter: Fighter, words: [Text], options: ReplayOptions) -> An
   played = replay.run(fighter, script) catch drop {
     reason = report.of_drop(fighter, drop)
     if drop is :out_of_order { fail bad_input(reason) }
-    return Answer { text: "Not a combo: {reason}.\n", is_bad_news: true }
+    return Answer { code: 1, text: "Not a combo: {reason}.\n" }
   }
 
-  Answer { text: report.of_replay(fighter, played), is_bad_news: false }
+  Answer { code: 0, text: report.of_replay(fighter, played) }
 }
 
 fn run(command: Command) -> u8 {
@@ -101,7 +105,7 @@ fn run(command: Command) -> u8 {
     fail Failure { code: 3, message: "the output is incomplete: {e}" }
   }
 
-  if answer.is_bad_news { 1 } else { 0 }
+  answer.code
 }
 
 fn main() -> u8 {

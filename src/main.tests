@@ -829,8 +829,10 @@ test "an opener has to hit from some start, even if it could later" with scenari
 test "the limit is on all the starts, and just the states that follow from the opener"
     with scenarios {
   with_tool(() => {
-    expect run_on(rusher, "search f.moves --opener jab --max-states 5").exit_code == 3
-    expect run_on(rusher, "search f.moves --opener jab --max-states 6").exit_code == 0
+    expect run_on(rusher, "search f.moves --opener jab --max-states 5")
+      is CommandResult { exit_code: 3, stdout: "", .. }
+    result = run_on(rusher, "search f.moves --opener jab --max-states 6")
+    expect result.exit_code == 3 and result.stdout.contains("Combo 1: 10 points")
     expect run_on(rusher, "search f.moves --max-states 6").exit_code == 3
     expect run_on("distance 40..49\n{jab}", "search f.moves --opener jab --max-states 9").exit_code
       == 3

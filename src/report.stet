@@ -1,25 +1,17 @@
 // The text that the commands print.
 import unicode
-import ./census { Census }
-import ./combos { Combo }
 import ./fighter { Fighter }
 import ./findings { Finding }
-import ./loops { Loops }
 import ./packed { pack }
 import ./replay { Drop, Play, Replay, Script, is_played }
+import ./search { Results, Verdict }
 import ./slack { Slack }
 
-pub fn of_search(fighter: Fighter, census: Census, loops: Loops, combos: [Combo]) -> Text {
+pub fn of_search(fighter: Fighter, found: Results, verdict: Verdict) -> Text {
+  Results { census, loops, combos } = found
   var text = "Stepped {census.frames.with_noun("frame")} from {census.starts.with_noun("start")}"
   text.add(", and kept {census.states.with_noun("state")}.\n")
-
-  if loops.listed.is_empty() {
-    text.add("\nThere are no endless loops.\n")
-    if fighter.can_lunge_past_starts() {
-      text.add("A lunge can bring the attacker nearer than {fighter.distances.first} before the ")
-      text.add("first hit. That wasn't searched: begin distance at 0 to cover it.\n")
-    }
-  }
+  text.add(of_verdict(fighter, verdict))
 
   for index, each_loop in loops.listed {
     names = each_loop.moves.map(move => fighter.moves[move].name).join(" + ")
@@ -37,6 +29,25 @@ pub fn of_search(fighter: Fighter, census: Census, loops: Loops, combos: [Combo]
   }
 
   text
+}
+
+fn of_verdict(fighter: Fighter, verdict: Verdict) -> Text {
+  match verdict {
+    :loop_listed => ""
+    :no_loop => "\nThere are no endless loops.\n{lunge_warning(fighter)}"
+    :loop_without(opener) =>
+      "\nNo endless loop opens with {fighter.moves[opener].name}, but another opener leads to one. "
+        + "Search without --opener to see it.\n"
+    :too_many_states_without(opener) =>
+      "\nNo endless loop opens with {fighter.moves[opener].name}, but the other openers have too "
+        + "many states to search.\n"
+  }
+}
+
+fn lunge_warning(fighter: Fighter) -> Text {
+  if not fighter.can_lunge_past_starts() { return "" }
+  "A lunge can bring the attacker nearer than {fighter.distances.first} before the first hit. "
+    + "That wasn't searched: begin distance at 0 to cover it.\n"
 }
 
 fn describe(fighter: Fighter, finding: Finding) -> Text {

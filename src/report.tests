@@ -90,7 +90,7 @@ test "every number in a report is what the plain version gets from the printed i
   set_time_limit(120s)
   model.for_roomy_fighters(seed, (fighter, _) => {
     found = search(fighter, 3, max_state_limit)
-    text = of_search(fighter, found.census, found.loops, found.combos)
+    text = of_search(fighter, found, Verdict.of(fighter, found.loops, max_state_limit))
     entries = text.split_text("\n\n").filter(entry => entry.contains("Replay: "))
     expect entries.size == found.loops.listed.size + found.combos.size
     for entry in entries { check_entry(fighter, entry) }

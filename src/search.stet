@@ -5,6 +5,7 @@ import ./combos { Combo }
 import ./cycles { Cycles }
 import ./fighter { Fighter }
 import ./loops { Loops }
+import ./move_set { MoveId }
 import ./state_graph { StateGraph }
 import ./states { StateLimit, max_state_limit }
 
@@ -38,4 +39,26 @@ fn find_all(fighter: Fighter, found: StateGraph, count: Int) -> (Loops, List<Com
   )
 
   (found_loops, found_combos)
+}
+
+// Whether the fighter has an endless loop, whichever move she opens with. The last two are for a
+// chosen opener that leads to none.
+pub type Verdict = no_loop | loop_listed | loop_without(MoveId) | too_many_states_without(MoveId)
+
+// `loops` are the ones that `search` found for her. If those leave it open, this searches the rest.
+pub fn Verdict.of(fighter: Fighter, loops: Loops, limit: StateLimit) -> Verdict {
+  if loops.listed.size > 0 { return :loop_listed }
+  opener = fighter.opener else return :no_loop
+  can_loop = has_loop(Fighter { ..fighter, opener: none }, limit) catch _ {
+    return :too_many_states_without(opener)
+  }
+
+  if can_loop { :loop_without(opener) } else { :no_loop }
+}
+
+// It fails just when `search` would.
+fn has_loop(fighter: Fighter, limit: StateLimit) -> Bool {
+  found = StateGraph.new(fighter, limit)
+  _ = Census.of(fighter, found, limit)
+  not Cycles.of(found).is_empty()
 }

@@ -64,7 +64,10 @@ test "$code" = 3
 test ! -s out
 grep -qF 'gave up, as there are more than 2,000,000,000 states' err
 
-# Far fewer follow from her super, so with that as the opener, the same file can be searched.
-"$PROGRAM" search walls --opener storm > out
+# Far fewer follow from her super, so its combos can be listed, but she can't be called safe.
+code=0
+"$PROGRAM" search walls --opener storm > out || code=$?
+test "$code" = 3
+grep -qF 'No endless loop opens with storm, but the other openers have too many states' out
 grep -qF 'from 310,000 starts' out
 grep -qF 'Combo 1: 180 points from 1 hit' out

@@ -38,13 +38,15 @@ test "$(grep -c 'Replay: .* jab@1 ' all)" = 1
 test "$(sed -n 's/^Combo 116: //p' all)" = "$(sed -n 's/^Combo 1: //p' out)"
 tail -n 1 all | grep -q ' jab@1 '
 
-# Every loop and combo opens with the opener, whichever of her attacks that is.
+# Every loop and combo opens with the opener, whichever of her attacks that is, and none hides
+# that she has a loop.
 for move in jab nudge cuff sweep swing slam toss fluff feathers whirl storm; do
   code=0
   "$PROGRAM" search looping.moves --opener $move > out || code=$?
+  test "$code" = 1
   case $move in
-    jab | nudge | cuff | sweep | slam | toss) test "$code" = 1 ;;
-    *) test "$code" = 0 ;;
+    jab | nudge | cuff | sweep | slam | toss) grep -qF 'Endless loop 1' out ;;
+    *) grep -qF "No endless loop opens with $move, but another opener leads to one." out ;;
   esac
   test "$(grep -o '[a-z]*@1\b' out | sort -u)" = "$move@1"
 done
