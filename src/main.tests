@@ -420,6 +420,43 @@ test "with a windup, that lunge makes a loop" with scenarios {
 
 const strong_jab = "move jab\nwindup 2\nrecovery 3\nreach 15\nstun 9\nscore 15"
 
+const slow_jab = "move jab\nwindup 4\nrecovery 9\nreach 9\nstun 8\nscore 5\n"
+
+test "both commands refuse a window that closes before its move can have hit" with scenarios {
+  command = each("search f.moves", "replay f.moves jab@1")
+  windows = "interrupt 7..9 on hit with jab\ninterrupt 3..4 on hit with jab\n"
+  with_tool(() => {
+    expect run_on("{slow_jab}interrupt 2..5 on hit with jab", command)
+      == refused("f.moves:7: this window closes before jab can have hit")
+    expect run_on(slow_jab.replace("windup", "{windows}windup"), command)
+      == refused("f.moves:3: this window closes before jab can have hit")
+  })
+}
+
+test "with one frame more, that window makes a loop" with scenarios {
+  expected = """
+    Stepped 18 frames from 1 start, and kept 1 state.
+
+    Endless loop 1, of jab: 5 points every 5 frames
+      frame  input  hits on  score  energy  slack
+          1  jab          5      5       0
+      and then, every 5 frames:
+          6  jab         10     10       0  0 (frame-perfect)
+      Frames 5 and 10 both end in state 0001000500008000 8000000000080000.
+      Replay: --distance 0 jab@1 jab@6
+
+    Combo 1: 5 points from 1 hit in 5 frames
+      frame  input  hits on  score  energy  slack
+          1  jab          5      5       0
+      Replay: --distance 0 jab@1
+
+    """
+  with_tool(() => {
+    expect run_on("{slow_jab}interrupt 2..6 on hit with jab", "search f.moves")
+      == CommandResult { exit_code: 1, stdout: expected }
+  })
+}
+
 test "a scale ends a repeat, and slack follows the scaled stun" with scenarios {
   text = "scale score 100 100 70 50\nscale stun 100 80 67 66\n{strong_jab}"
   expected = """

@@ -132,6 +132,14 @@ test mistake_in {
   "move a\nwindup 3\ninterrupt 2 with b"  => "3: there's no move called b"
 }
 
+test "a window that closes too soon is refused for any other mistake first" {
+  jab = "move a\nwindup 4\nreach 1\ngain 1\n"
+  expect mistake_in("{jab}interrupt 1..3 on hit with a")
+    == "5: a can be interrupted only from frame 2 to its last, which is 5"
+  expect mistake_in("{jab}interrupt 2..3 on hit with b") == "5: there's no move called b"
+  expect mistake_in("{jab}interrupt 2..3 with a") == "none"
+}
+
 test "a scale is refused if it's unknown, repeated, under a move or rising" {
   expect mistake_in("\n{each("scale", "scale 100", "scale gain 100")}")
     == "2: expected scale score, scale stun or scale lift"
