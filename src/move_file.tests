@@ -212,3 +212,30 @@ test "any setting that's accepted on a move makes a difference to the plain game
   (less, more) = (parse("{text} 2"), parse("{text} 3")) catch _ { return }
   expect effects(less) != effects(more)
 }
+
+// Says whether the plain game lets a fighter's first move be interrupted, if it hits at once.
+fn can_be_interrupted(fighter: Fighter) -> Bool {
+  var state = model.next(fighter, model.starts(fighter)[0], 0).0
+  while state.doing is not none {
+    if model.may_press(fighter, state, 0) { return true }
+    state = model.next(fighter, state, none).0
+  }
+
+  false
+}
+
+// So would a window that never opens.
+test "a window is accepted just if it opens in the plain game" (timing: [u8; 3], has_reach: Bool) {
+  (windup, active, recovery) = (Int(timing[0] % 5), Int(timing[1] % 3) + 1, Int(timing[2] % 3))
+  strike: Strike? = if has_reach { Strike { active, reach: 1, height: 1 } } else { none }
+  var fighter = Fighter { moves: [Move { name: "a", windup, recovery, strike }] }
+  for last in 2..=fighter.moves[0].total_frames() {
+    for first in 2..=last {
+      for needs_hit in [false, true] {
+        window = Interruption { frames: Span { first, last }, needs_hit, into: MoveSet.of([0]) }
+        fighter.moves[0].interruptions = [window]
+        expect (mistake_in(model.file_of(fighter)) == "none") == can_be_interrupted(fighter)
+      }
+    }
+  }
+}
