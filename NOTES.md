@@ -38,6 +38,9 @@ None.
 - A file is refused, with its line number, if a setting is unknown or repeated, a move costs more
   than the meter holds, a move without a reach has a hit's settings, a move without a windup has a
   lunge above 0, or an interruption is outside frames 2 to the move's last.
+- An `on hit` window that closes before its move can have hit is refused with that message only if
+  nothing else is wrong with its line. One that only begins early is accepted, and so is `gain` with
+  no `meter`.
 - A scale with a number above the one before it gets "a scale can't rise", even if that number is
   also above 100 or the line is too long.
 - Numbers that repeat at a scale's end are part of its length, so `100 100` lets the count reach 1.

@@ -278,9 +278,20 @@ pub fn for_roomy_fighters<E>(seed: u64, check: fn(Fighter, Int) fails E) {
   }
 }
 
-// The same, but she often starts out of reach or short of energy, and may lunge a long way.
+// Leaves out the windows that can never open, which a file mustn't have.
+pub fn without_dead_windows(take fighter: Fighter) -> Fighter {
+  for edit move in fighter.moves {
+    first_hit = move.windup + 1
+    move.interruptions.retain(window => not window.needs_hit or window.frames.last > first_hit)
+  }
+
+  fighter
+}
+
+// A fighter that a file can describe. She often starts out of reach or short of energy, and may
+// lunge a long way.
 pub fn distant_fighter(edit rng: random.Rng) -> Fighter {
-  base = random_fighter(edit rng)
+  base = without_dead_windows(random_fighter(edit rng))
   distance = if rng.chance(0.7) { rng.between(1, 9) } else { 0 }
   var fighter = Fighter {
     ..base,

@@ -282,5 +282,10 @@ fn build_interruption(window: Window, move: Move, ids: Map<Text, Int>) -> Interr
     into.add(ids.get(name) else fail Mistake { line, message: "there's no move called {name}" })
   }
 
+  // A move hits no sooner than the frame after its windup, and a press comes first in its frame.
+  if window.needs_hit and window.frames.last < move.windup + 2 {
+    fail Mistake { line, message: "this window closes before {move.name} can have hit" }
+  }
+
   Interruption { frames: window.frames, needs_hit: window.needs_hit, into }
 }

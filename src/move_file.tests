@@ -171,10 +171,15 @@ test "a random fighter reads back as it was written, with every window" (seed: u
       if move.windup == 0 { move.lunge = 0 }
     }
 
-    expect parse(model.file_of(fighter)) == fighter
+    valid = model.without_dead_windows(fighter)
+    expect parse(model.file_of(valid)) == valid
     if drawn != fighter {
-      expect mistake_in(model.file_of(drawn))
+      expect mistake_in(model.file_of(model.without_dead_windows(drawn)))
         .ends_with(": lunge does nothing unless the move has a windup")
+    }
+
+    if fighter != valid {
+      expect mistake_in(model.file_of(fighter)).ends_with(" can have hit")
     }
   })
 }
