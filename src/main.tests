@@ -603,6 +603,53 @@ test "a lift that's scaled to 0 lets the defender fall" with scenarios {
   })
 }
 
+// After toss@1 tap@17 toss@25, tap@26 hits a frame sooner than tap@17 did, and so passes through
+// the state that tap@17's hit ended in. That makes toss@25 a link of a loop.
+test "a finite combo uses no link of a loop that comes back in the middle of a move"
+    with scenarios {
+  text = """
+    scale lift 100 100 50
+    move toss
+      reach 5
+      height 0
+      lift 9
+      score 10
+    move tap
+      windup 1
+      active 2
+      recovery 4
+      reach 5
+      height 9
+      lift 1
+      score 50
+    """
+  expected = """
+    Stepped 371 frames from 1 start, and kept 59 states.
+
+    Endless loop 1, of toss: 10 points every 9 frames
+      frame  input  hits on  score  energy  slack
+          1  toss         1     10       0
+         18  tap         19     60       0  0 (frame-perfect)
+         25  toss        25     70       0  0 (frame-perfect)
+      and then, every 9 frames:
+         34  toss        34     80       0  0 (frame-perfect)
+      Frames 25 and 34 both end in state 0200000000000000 8004000000000000.
+      Replay: --distance 0 toss@1 tap@18 toss@25 toss@34
+
+    Combo 1: 110 points from 3 hits in 25 frames
+      frame  input  hits on  score  energy  slack
+          1  toss         1     10       0
+         17  tap         19     60       0  0 (frame-perfect)
+         24  tap         25    110       0  0 (frame-perfect)
+      Replay: --distance 0 toss@1 tap@17 tap@24
+
+    """
+  with_tool(() => {
+    expect run_on(text, "search f.moves --top 1")
+      == CommandResult { exit_code: 1, stdout: expected }
+  })
+}
+
 test "a scale that rises is refused" with scenarios {
   text = "meter 10\nscale stun 100 9 80\n{strong_jab}"
   with_tool(() => {
