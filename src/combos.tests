@@ -1,3 +1,4 @@
+import random
 import ./model
 import ./move_file
 import ./plain/combos as plain
@@ -100,38 +101,64 @@ fn all_sequences(fighter: Fighter, links: Map<model.State, List<model.Link>>) ->
   sequences
 }
 
+fn expect_best_combos(fighter: Fighter) {
+  combos = find(fighter, 6)
+  links = model.finite_links(fighter)
+  var known = Map<model.State, Int>()
+  expect (combos.first()?.score else 0)
+    == best_after(fighter, links, model.all_opening_hits(fighter), 0, edit known)
+
+  var played = Set<List<Int>>()
+  for combo in combos {
+    hits = model.hits_of(fighter, combo.script) else panic("not a combo")
+    expect played.add(hits.map(hit => hit.move))
+    expect model.score(fighter, hits.map(hit => hit.move)) == combo.score
+    for i in 1..hits.size {
+      expect links[hits[i - 1].state].has(model.Link { move: hits[i].move, state: hits[i].state })
+    }
+  }
+
+  sequences = all_sequences(fighter, links) else return
+  scoring = sequences.filter(moves => {
+    moves.size > 0 and model.score(fighter, moves) > model.score(fighter, moves[..moves.size - 1])
+  })
+
+  complete = scoring.filter(moves => {
+    not scoring.any(other => other.size > moves.size and other[..moves.size] == moves)
+  })
+
+  scores = complete.map(moves => model.score(fighter, moves)).sorted().reversed()
+  expect combos.map(combo => combo.score) == scores.first_items(6)
+  expect played.all(moves => complete.has(moves))
+}
+
 test "the combos are the best that the plain version can play" (seed: u64) {
   set_time_limit(120s)
-  model.for_random_fighters(seed, fighter => {
-    combos = find(fighter, 6)
-    links = model.finite_links(fighter)
-    var known = Map<model.State, Int>()
-    expect (combos.first()?.score else 0)
-      == best_after(fighter, links, model.all_opening_hits(fighter), 0, edit known)
+  model.for_random_fighters(seed, expect_best_combos)
+}
 
-    var played = Set<List<Int>>()
-    for combo in combos {
-      hits = model.hits_of(fighter, combo.script) else panic("not a combo")
-      expect played.add(hits.map(hit => hit.move))
-      expect model.score(fighter, hits.map(hit => hit.move)) == combo.score
-      for i in 1..hits.size {
-        expect links[hits[i - 1].state].has(model.Link { move: hits[i].move, state: hits[i].state })
-      }
-    }
+test "so are those of a juggler, whose loops may come back to a state on any frame" (seed: u64) {
+  set_time_limit(120s)
+  var rng = random.new(seed)
+  for _ in 0..20 { expect_best_combos(model.juggling_fighter(edit rng)) }
+}
 
-    sequences = all_sequences(fighter, links) else return
-    scoring = sequences.filter(moves => {
-      moves.size > 0 and model.score(fighter, moves) > model.score(fighter, moves[..moves.size - 1])
-    })
-
-    complete = scoring.filter(moves => {
-      not scoring.any(other => other.size > moves.size and other[..moves.size] == moves)
-    })
-
-    scores = complete.map(moves => model.score(fighter, moves)).sorted().reversed()
-    expect combos.map(combo => combo.score) == scores.first_items(6)
-    expect played.all(moves => complete.has(moves))
+// Says whether some state after a hit can come back, but only without a hit and with no move free.
+fn comes_back_mid_move(fighter: Fighter) -> Bool {
+  links = model.all_links(fighter)
+  links.any((state, _) => {
+    if state.doing is none or model.steps(fighter, state).size != 1 { return false }
+    later = model.reachable(fighter, state, model.all_moves(fighter))
+    later.has(state)
+      and not links.any((from, next) => later.has(from) and next.any(link => link.state == state))
   })
+}
+
+// Without this, a change to the generator could leave that test with nothing to find.
+test "many jugglers have a loop that comes back in the middle of a move" {
+  set_time_limit(120s)
+  var rng = random.new(1)
+  expect List.filled_by(100, _ => model.juggling_fighter(edit rng)).count(comes_back_mid_move) >= 30
 }
 
 test "the longest stun, all in one component, doesn't overflow the stack" {

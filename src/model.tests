@@ -278,6 +278,51 @@ pub fn for_roomy_fighters<E>(seed: u64, check: fn(Fighter, Int) fails E) {
   }
 }
 
+// A fighter whose moves have no stun, and whose lifts are scaled until some come to 0. Such a hit
+// leaves the defender as they were, so the frames after it can repeat the state after another hit.
+pub fn juggling_fighter(edit rng: random.Rng) -> Fighter {
+  // With these, the first flight comes down through a height where the weaker ones have a speed of 1.
+  (lift, least_percent) = if rng.chance(0.5) { (5, 60) } else { (9, 45) }
+  toss = Strike {
+    reach: 5,
+    height: sometimes(edit rng, 8),
+    lift,
+    score: rng.below(5),
+    gain: sometimes(edit rng, 1),
+  }
+
+  tap = Strike {
+    active: rng.between(2, 5),
+    reach: 5,
+    height: lift + rng.below(4),
+    knockback: Int(rng.chance(0.2)),
+    lift: 1,
+    score: rng.between(1, 9),
+    counts: rng.between(1, 2),
+  }
+
+  (meter, wall) = (sometimes(edit rng, 2), rng.below(3))
+  var moves: List<Move> = [
+    Move { name: "toss", strike: toss },
+    Move { name: "tap", windup: rng.below(2), recovery: rng.between(1, 3), strike: tap },
+  ]
+
+  if rng.chance(0.3) {
+    frame = rng.between(2, moves[1].total_frames())
+    moves[1].interruptions =
+      [Interruption { frames: Span { first: frame, last: frame }, needs_hit: false, into: MoveSet.of([0]) }]
+  }
+
+  if rng.chance(0.4) { moves.push(random_move(edit rng, 2, 3, meter)) }
+  Fighter {
+    moves,
+    meter,
+    energy: rng.between(0, meter),
+    walls: if rng.chance(0.6) { Span { first: wall, last: wall + rng.below(3) } } else { none },
+    scales: Scales { lift: [100, 100, least_percent + rng.below(15)] },
+  }
+}
+
 // Leaves out the windows that can never open, which a file mustn't have.
 pub fn without_dead_windows(take fighter: Fighter) -> Fighter {
   for edit move in fighter.moves {
