@@ -23,6 +23,8 @@ None.
 9. A file with no scale isn't scaled or slowed, whatever its `floor` and `counts` lines say.
 10. With `--opener`, every listed combo and every loop's way in opens with that move. Any move may
     follow. Without it, no answer is changed or slowed.
+11. After each hit of a finite combo, there's no way back to the state after the hit before, on any
+    frame, even one in the middle of a move.
 
 ## Other rules
 - Interrupting the opener before it hits isn't searched. `replay` refuses that, and dashing in

@@ -2,7 +2,6 @@ import random
 import ./model
 import ./move_file
 import ./plain/combos as plain
-import ./plain/components { Components }
 import ./plain/explore { explore }
 
 fn find(fighter: Fighter, count: Int) -> List<Combo> {
@@ -171,6 +170,6 @@ test "it lists just what the plain search does, ties included" (seed: u64) {
     (found, explored) =
       (StateGraph.with_links(fighter, :junction_above(link_limit)), explore(fighter))
     expect best_combos(fighter, found, Cycles.of(found), 8)
-      == plain.best_combos(explored, Components.new(explored.graph), 8)
+      == plain.best_combos(explored, explored.components, 8)
   })
 }

@@ -5,6 +5,8 @@ import ./graph { Node }
 import ./knots { SettledCycles }
 import ./parts { Part }
 import ./state_graph { NodeId, StateGraph }
+import ./states { State }
+import ./timings { Timing }
 
 pub type Cycles {
   pub readonly settled: SettledCycles,
@@ -17,7 +19,8 @@ pub type Cycles {
 pub type LoopId = u32
 
 pub fn Cycles.of(found: StateGraph) -> Cycles {
-  settled = SettledCycles.of(found)
+  passes = found.links.timings.passes()
+  settled = SettledCycles.of(found, passes)
   var loop_ids = List<LoopId>(), count: LoopId = 0
   number_loops(found, found.open_cycles.components(), node => node, edit loop_ids, edit count)
   for knot in settled.knots {
@@ -30,7 +33,38 @@ pub fn Cycles.of(found: StateGraph) -> Cycles {
     )
   }
 
+  if count > 0 and passes.size > 0 { join_passed_states(found, settled, passes, edit loop_ids) }
   Cycles { settled, loop_ids }
+}
+
+// A loop may come back to the state after a hit in the middle of a step, where no edge ends. Such a
+// state is part of the loop if it also leads back into it.
+fn join_passed_states(
+  found: StateGraph,
+  settled: SettledCycles,
+  passes: Map<Timing, List<Timing>>,
+  edit ids: [LoopId],
+) {
+  // A loop's id stands for its walls, so these states leave those out.
+  var passed = Set<(State, LoopId)>()
+  for node, id in ids {
+    if id == 0 { continue }
+    from = found.state_at(node, 0)
+    for timing in passes.get(from.timing) else continue {
+      passed.add((State { ..from, timing }, id))
+    }
+  }
+
+  timings = Set.of(passed.map(((state, _)) => state.timing))
+  nodes = List.filled_by(found.open.runs.size, node => node)
+    + settled.knots.flat_map(knot => knot.part.originals)
+  for node in nodes {
+    state = found.state_at(node, 0)
+    if ids[node] != 0 or not timings.has(state.timing) { continue }
+    found.each_edge(node, (target, hop) => {
+      if hop.push == 0 and passed.has((state, ids[target])) { ids[node] = ids[target] }
+    })
+  }
 }
 
 inline fn number_loops(
@@ -52,6 +86,11 @@ pub fn Cycles.is_empty(self) -> Bool { @loop_ids.is_empty() }
 
 pub inline fn Cycles.loop_id(self, node: NodeId) -> LoopId {
   if @loop_ids.is_empty() { 0 } else { @loop_ids[node] }
+}
+
+// Says whether two nodes' states can reach each other, if they have the same wall.
+pub inline fn Cycles.are_joined(self, a: NodeId, b: NodeId) -> Bool {
+  @loop_id(a) != 0 and @loop_id(a) == @loop_id(b)
 }
 
 // Returns all of the edges that are on cycles of states, in parts that no cycle crosses.

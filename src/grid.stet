@@ -47,6 +47,8 @@ fn Grid.add_rows(edit self, rows: Int) {
   }
 }
 
+pub fn Grid.row_count(self) -> Int { @paged_row_count + @listed_rows.size }
+
 pub inline fn Grid.get(self, row: u32, column: u16) -> u32 {
   page_number = @page_numbers.get(@page_index(row, column)) else return @get_listed(row, column)
   @pages[page_number][column % page_size]

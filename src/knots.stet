@@ -7,9 +7,10 @@ import ./bits { each_bit }
 import ./components { Components }
 import ./graph { Graph, Node }
 import ./parts { Part }
-import ./poses { PoseId }
+import ./poses { Pose, PoseId }
 import ./settled_zone { block_size }
 import ./state_graph { StateGraph }
+import ./timings { Timing }
 
 // The states of settled poses that can all reach each other, and the edges among them.
 pub data Knot { part: Part, components: Components }
@@ -21,11 +22,19 @@ pub type SettledCycles {
   pub readonly knots: List<Knot>,
 }
 
-pub fn SettledCycles.of(found: StateGraph) -> SettledCycles {
+// `passes` are the timings that a loop may pass through. Their poses join its knot.
+pub fn SettledCycles.of(found: StateGraph, passes: Map<Timing, List<Timing>>) -> SettledCycles {
   zone = found.settled
   var graph = Graph.new()
   for pose in 0..zone.poses.size() {
     for hop in zone.poses.hops_from(u32(pose)) { graph.add_edge(hop.target) }
+    from = zone.poses.get(u32(pose))
+    if passes.get(from.timing) is some(timings) {
+      for timing in timings {
+        graph.add_edge(zone.poses.find_if_any(Pose { ..from, timing }) else continue)
+      }
+    }
+
     graph.end_node()
   }
 

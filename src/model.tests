@@ -281,7 +281,8 @@ pub fn for_roomy_fighters<E>(seed: u64, check: fn(Fighter, Int) fails E) {
 // A fighter whose moves have no stun, and whose lifts are scaled until some come to 0. Such a hit
 // leaves the defender as they were, so the frames after it can repeat the state after another hit.
 pub fn juggling_fighter(edit rng: random.Rng) -> Fighter {
-  // With these, the first flight comes down through a height where the weaker ones have a speed of 1.
+  // With these, the first flight comes down through a height where the weaker ones have a speed
+  // of 1.
   (lift, least_percent) = if rng.chance(0.5) { (5, 60) } else { (9, 45) }
   toss = Strike {
     reach: 5,
@@ -309,8 +310,13 @@ pub fn juggling_fighter(edit rng: random.Rng) -> Fighter {
 
   if rng.chance(0.3) {
     frame = rng.between(2, moves[1].total_frames())
-    moves[1].interruptions =
-      [Interruption { frames: Span { first: frame, last: frame }, needs_hit: false, into: MoveSet.of([0]) }]
+    moves[1].interruptions = [
+      Interruption {
+        frames: Span { first: frame, last: frame },
+        needs_hit: false,
+        into: MoveSet.of([0]),
+      },
+    ]
   }
 
   if rng.chance(0.4) { moves.push(random_move(edit rng, 2, 3, meter)) }

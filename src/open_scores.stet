@@ -3,9 +3,9 @@
 // A place's scores are a row of lanes, one for each wall, so an edge is a few vector instructions.
 // A wall that's out of reach makes no difference, so a row leaves out its last lanes where they're
 // all the same.
+import ./cycles { Cycles }
 import ./graph { Node }
 import ./lanes { Lane, has_full_lane }
-import ./open_cycles { OpenCycles }
 import ./places { each_place, is_inside_after }
 import ./poses { Pose }
 import ./settled_scores { SettledScores }
@@ -39,7 +39,7 @@ pub inline fn OpenScores.at<T: Lane>(self, node: Node, is_inside: Bool, wall: In
 // Returns none if a score doesn't fit.
 pub fn OpenScores.of<T: Lane>(
   found: StateGraph,
-  cycles: OpenCycles,
+  cycles: Cycles,
   settled: SettledScores<T>,
 ) -> OpenScores<T>? {
   node_count = found.open.runs.size
@@ -49,16 +49,17 @@ pub fn OpenScores.of<T: Lane>(
     node_count,
   }
 
-  if cycles.has_spiral() {
-    for group in cycles.groups.order.chunks_by(node => cycles.groups.of(node)) {
-      if cycles.least_push(found.open, group) is some(push) {
+  groups = found.open_cycles.groups
+  if found.open_cycles.has_spiral() {
+    for group in groups.order.chunks_by(node => groups.of(node)) {
+      if found.open_cycles.least_push(found.open, group) is some(push) {
         scores.add_spiral(found, cycles, settled, group, min(push, block_size))
       } else {
         scores.add_rows(found, cycles, settled, group)
       }
     }
   } else {
-    scores.add_rows(found, cycles, settled, cycles.groups.order)
+    scores.add_rows(found, cycles, settled, groups.order)
   }
 
   if has_full_lane(scores.lanes[..scores.used]) { none } else { scores }
@@ -68,13 +69,13 @@ pub fn OpenScores.of<T: Lane>(
 simd fn OpenScores.add_rows<T: Lane>(
   edit self,
   found: StateGraph,
-  cycles: OpenCycles,
+  cycles: Cycles,
   settled: SettledScores<T>,
   nodes: [Node],
 ) {
   each_place(
     found.links,
-    cycles.components(),
+    found.open_cycles.components(),
     nodes,
     node => found.open.timing_of(node),
     (node, is_inside) => { @add_row(found, cycles, settled, node, is_inside) },
@@ -85,7 +86,7 @@ simd fn OpenScores.add_rows<T: Lane>(
 inline fn OpenScores.add_row<T: Lane>(
   edit self,
   found: StateGraph,
-  cycles: OpenCycles,
+  cycles: Cycles,
   settled: SettledScores<T>,
   node: Node,
   is_inside: Bool,
@@ -142,15 +143,15 @@ inline fn OpenScores.make_room<T: Lane>(edit self, count: Int) {
 inline fn OpenScores.score_block<T: Lane>(
   self,
   found: StateGraph,
-  cycles: OpenCycles,
+  cycles: Cycles,
   node: Node,
   is_inside: Bool,
   wall: Int,
 ) -> ([T; block_size], Int) {
   var best = [T.of_score(0); block_size], last_change = wall
-  cycles.each_edge(found.open, node, (target, hop) => {
-    ends_inside =
-      is_inside_after(is_inside, cycles.has_edge(node, target, hop), hop.is_hit) else return
+  found.open_cycles.each_edge(found.open, node, (target, hop) => {
+    is_on_cycle = hop.push == 0 and cycles.are_joined(node, target)
+    ends_inside = is_inside_after(is_inside, is_on_cycle, hop.is_hit) else return
     end = @end_of(target, ends_inside)
     first = end.lane_for(wall - hop.push)
     block = @lanes[first..first + block_size]
@@ -172,16 +173,16 @@ inline fn OpenScores.score_block<T: Lane>(
 simd fn OpenScores.add_spiral<T: Lane>(
   edit self,
   found: StateGraph,
-  cycles: OpenCycles,
+  cycles: Cycles,
   settled: SettledScores<T>,
   group: [Node],
   stride: Int,
 ) {
   var places = List<(Node, Bool)>()
-  nodes = group.sorted_by(node => cycles.components().of(node)).reversed()
+  nodes = group.sorted_by(node => found.open_cycles.components().of(node)).reversed()
   each_place(
     found.links,
-    cycles.components(),
+    found.open_cycles.components(),
     nodes,
     node => found.open.timing_of(node),
     (node, is_inside) => { places.push((node, is_inside)) },

@@ -43,12 +43,16 @@ pub inline fn Poses.get(self, id: PoseId) -> Pose { @entries[id].pose }
 // The pose has to have an id.
 pub inline fn Poses.find(self, pose: Pose) -> PoseId { @ids.get(pose.timing, pose.distance) }
 
+pub fn Poses.find_if_any(self, pose: Pose) -> PoseId? {
+  if pose.timing >= @ids.row_count() { return none }
+  id = @find(pose)
+  if id == unnumbered { none } else { id }
+}
+
 // Returns the pose with the same timing at a distance of 1 less, if that has an id.
 pub fn Poses.nearer(self, id: PoseId) -> PoseId? {
   pose = @get(id)
-  if pose.distance == 0 { return none }
-  nearer = @find(Pose { ..pose, distance: pose.distance - 1 })
-  if nearer == unnumbered { none } else { nearer }
+  if pose.distance == 0 { none } else { @find_if_any(Pose { ..pose, distance: pose.distance - 1 }) }
 }
 
 pub inline fn Poses.id_of(edit self, pose: Pose) -> PoseId {

@@ -33,8 +33,8 @@ pub inline fn Scores.from(
 }
 
 fn Zones.of<T: Lane>(found: StateGraph, cycles: Cycles) -> Zones<T>? {
-  settled = try SettledScores<T>.of(found, cycles.settled)
-  Zones { open: try OpenScores<T>.of(found, found.open_cycles, settled), settled }
+  settled = try SettledScores<T>.of(found, cycles)
+  Zones { open: try OpenScores<T>.of(found, cycles, settled), settled }
 }
 
 inline fn Zones.from<T: Lane>(

@@ -1,7 +1,6 @@
 import ./model
 import ./move_file
 import ./plain/combos
-import ./plain/components { Components }
 import ./plain/explore { explore }
 import ./states { State, start_count }
 import ./fighter { Fighter }
@@ -20,7 +19,7 @@ fn score_starts(fighter: Fighter, link_limit: Int = 100) -> (Scores, List<Int>) 
 
 fn plain_scores(fighter: Fighter) -> List<Int> {
   found = explore(fighter)
-  combos.start_scores(found, Components.new(found.graph))
+  combos.start_scores(found, found.components)
 }
 
 test "each start scores what it does in the plain search" (seed: u64) {

@@ -4,7 +4,6 @@ import ./model
 import ./move_file
 import ./move_set { MoveId }
 import ./plain/combos as plain_combos
-import ./plain/components { Components }
 import ./plain/explore { explore }
 import ./plain/loops as plain_loops
 
@@ -12,7 +11,7 @@ const pillow: [u8] = embed "../examples/pillow.moves"
 
 fn plain_search(fighter: Fighter, count: Int) -> Results {
   found = explore(fighter)
-  (components, starts) = (Components.new(found.graph), found.starts.size)
+  (components, starts) = (found.components, found.starts.size)
   Results {
     census: Census { starts, states: found.graph.size() - starts, frames: found.frames_stepped },
     loops: plain_loops.find_loops(found, components, count),

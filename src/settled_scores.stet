@@ -2,6 +2,7 @@
 //
 // There's a lane for each slot, so a hop is a few vector instructions for a whole block of
 // energies. Only the edges within a knot are taken one at a time.
+import ./cycles { Cycles }
 import ./knots { Knot, SettledCycles }
 import ./lanes { Lane, has_full_lane }
 import ./places { each_place, is_inside_after }
@@ -39,20 +40,17 @@ inline fn SettledScores.lane_of(self, slot: Slot, is_inside: Bool) -> Int {
 }
 
 // Returns none if a score doesn't fit.
-pub simd fn SettledScores.of<T: Lane>(
-  found: StateGraph,
-  cycles: SettledCycles,
-) -> SettledScores<T>? {
+pub simd fn SettledScores.of<T: Lane>(found: StateGraph, cycles: Cycles) -> SettledScores<T>? {
   slot_count = found.settled.slot_count()
   lane_count = slot_count * (1 + Int(found.links.has_junctions)) + 2 * block_size
   var scores = SettledScores { lanes: List.filled(lane_count, T.of_score(0)), slot_count }
-  var knots = cycles.knots[..]
-  groups = cycles.pose_groups
+  var knots = cycles.settled.knots[..]
+  groups = cycles.settled.pose_groups
   for poses in groups.order.chunks_by(pose => groups.of(pose)) {
-    for pose in poses { scores.add_pose(found, cycles, pose) }
+    for pose in poses { scores.add_pose(found, cycles.settled, pose) }
     if knots.first() is some(knot)
         and found.settled.pose_at(found.slot_of(knot.part.originals[0])) == poses[0] {
-      scores.add_knot(found, knot)
+      scores.add_knot(found, cycles, knot)
       knots = knots[1..]
     }
   }
@@ -101,7 +99,7 @@ inline fn SettledScores.add_pose<T: Lane>(
 }
 
 // Scores the edges within a knot, after those that leave it.
-fn SettledScores.add_knot<T: Lane>(edit self, found: StateGraph, knot: Knot) {
+fn SettledScores.add_knot<T: Lane>(edit self, found: StateGraph, cycles: Cycles, knot: Knot) {
   (part, components) = (knot.part, knot.components)
   each_place(
     found.links,
@@ -114,7 +112,7 @@ fn SettledScores.add_knot<T: Lane>(edit self, found: StateGraph, knot: Knot) {
       part.each_edge(found, node, (target, link, _) => {
         ends_inside = is_inside_after(
           is_inside,
-          components.are_joined(node, target),
+          cycles.are_joined(part.originals[node], part.originals[target]),
           link.way.hit() is not none,
         ) else return
         rest = @at(found.slot_of(part.originals[target]), ends_inside)

@@ -20,23 +20,32 @@ pub fn StateTable.new() -> StateTable {
 // Gives a state a number that `number_of` will never return.
 pub fn StateTable.add_hidden(edit self, state: Packed) { @states.push(state) }
 
+pub fn StateTable.find(self, state: Packed) -> u32? { @probe(state).1 }
+
 // Returns a state's number, and gives it the next one if it's new.
 pub inline fn StateTable.number_of(edit self, state: Packed) -> u32 {
+  (at, known) = @probe(state)
+  if known is some(number) { return number }
+  @states.push(state)
+  @slots[at] = tag_of(state) | u64(@states.size)
+  if @states.size > @slots.size / 2 { @grow() }
+  u32(@states.size - 1)
+}
+
+// Returns a state's slot and number, or the empty slot where it belongs.
+inline fn StateTable.probe(self, state: Packed) -> (Int, u32?) {
   tag = tag_of(state)
   var at = home(tag, @slot_bits)
   while @slots[at] != empty {
     if @slots[at] & ~number_mask == tag {
       number = Int(@slots[at] & number_mask) - 1
-      if @states[number] == state { return u32(number) }
+      if @states[number] == state { return (at, u32(number)) }
     }
 
     at = (at + 1) & (@slots.size - 1)
   }
 
-  @states.push(state)
-  @slots[at] = tag | u64(@states.size)
-  if @states.size > @slots.size / 2 { @grow() }
-  u32(@states.size - 1)
+  (at, none)
 }
 
 fn StateTable.grow(edit self) {

@@ -192,6 +192,29 @@ fn Timings.number_of(edit self, state: Packed) -> Timing {
   timing
 }
 
+// Returns the timings that a loop may pass through as it waits after a hit, though another hit can
+// end in them. No step ends there, unless they have a choice.
+//
+// Those are later active frames of the same move. A loop's count has stopped rising, so its hit is
+// the weakest that leaves that count. Stun and speed fall from frame to frame, so they can't come
+// to what another hit gives unless the loop's hit gives none.
+pub fn Timings.passes(self) -> Map<Timing, List<Timing>> {
+  var passes = Map<Timing, List<Timing>>()
+  for timing in 0..u32(@size()) {
+    var fight = @fight(timing)
+    move = @bare.moves[fight.attacker.move else continue]
+    strike = @bare.scales.weaken(move.strike else continue, fight.count)
+    if not fight.attacker.has_hit or strike.stun > 0 or strike.lift > 0 { continue }
+    for _ in fight.attacker.frame..move.windup + strike.active {
+      if not fight.is_helpless() { break }
+      fight = fight.step(@bare, none).fight
+      if @table.find(pack(fight)) is some(later) { passes.get_or_insert(timing, []).push(later) }
+    }
+  }
+
+  passes
+}
+
 // Returns a number that every step without a hit makes smaller.
 pub fn Timings.countdown(self, timing: Timing) -> Int {
   defender = @fight(timing).defender

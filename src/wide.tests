@@ -10,7 +10,6 @@ import ./loops
 import ./model
 import ./move_set { MoveSet }
 import ./plain/combos as plain_combos
-import ./plain/components { Components }
 import ./plain/explore { Exploration, explore, explore_within }
 import ./plain/loops as plain_loops
 import ./scores { Scores }
@@ -91,7 +90,7 @@ fn match_states(fighter: Fighter, found: StateGraph, plain: Exploration) -> List
 }
 
 fn expect_plain_states(fighter: Fighter, found: StateGraph, plain: Exploration) {
-  (cycles, components) = (Cycles.of(found), Components.new(plain.graph))
+  (cycles, components) = (Cycles.of(found), plain.components)
   scores = Scores.of(found, cycles)
   plain_scores = plain_combos.scores_after_hit(plain, components)
 
@@ -158,6 +157,15 @@ test "so has each that follows from one opener" (seed: u64) {
     scaled = model.with_scales(edit rng, fighter)
     expect_plain_states_if_few(edit rng, fighter)
     expect_plain_states_if_few(edit rng, scaled)
+  }
+}
+
+test "so has each of a juggler's, though a loop may only pass through it" (seed: u64) {
+  set_time_limit(120s)
+  var rng = random.new(seed)
+  for _ in 0..20 {
+    fighter = model.juggling_fighter(edit rng)
+    expect_plain_states_if_few(edit rng, fighter)
   }
 }
 

@@ -11,6 +11,7 @@ import ../model
 import ../move_file
 import ../fight { Fight, Outcome }
 import ../fighter { Fighter, Length }
+import ./components { Components }
 import ./graph { Edge, Graph, Node }
 import ../move_set { MoveId }
 import ../replay { Input, Script }
@@ -18,7 +19,13 @@ import ../replay { Input, Script }
 pub data Start { distance: Length, wall: Length? }
 
 // The first nodes are the starts, which no edge leads to. Each edge from one is an opening hit.
-pub data Exploration { graph: Graph, starts: List<Start>, frames_stepped: Int }
+// The components also take in the nodes that an edge passes through on its way.
+pub data Exploration {
+  graph: Graph,
+  components: Components,
+  starts: List<Start>,
+  frames_stepped: Int,
+}
 
 type Explorer {
   states: List<Fight> = [],
@@ -55,7 +62,27 @@ pub fn explore_within(fighter: Fighter, limit: Int) -> Exploration? {
     explorer.graph.end_node()
   }
 
-  Exploration { graph: explorer.graph, starts, frames_stepped: explorer.frames_stepped }
+  components = Components.new(explorer.graph_with_passes(fighter))
+  Exploration { graph: explorer.graph, components, starts, frames_stepped: explorer.frames_stepped }
+}
+
+// Adds an edge to each node that a wait passes through. One with no choice follows a hit, so the
+// wait has to as well.
+fn Explorer.graph_with_passes(self, fighter: Fighter) -> Graph {
+  var graph = Graph.new()
+  for node, from in @states {
+    for edge in @graph.edges_from(node) { graph.add_edge(edge) }
+    var fight = from
+    while fight.attacker.has_hit and fight.is_helpless() {
+      fight = fight.step(fighter, none).fight
+      if has_choice(fighter, fight) { break }
+      if @numbers.get(fight) is some(passed) { graph.add_edge(Edge.new(passed, 0, none, none)) }
+    }
+
+    graph.end_node()
+  }
+
+  graph
 }
 
 fn Explorer.add_edge(edit self, outcome: Outcome, frames: Int, press: MoveId?) {
