@@ -1,0 +1,18 @@
+#!/bin/sh
+# Searches careless edits of the examples with the built program, $PROGRAM. Each takes a few seconds
+# at most, and is given far longer. The expected reports came from a search that took these walls one
+# at a time, and leave out the rows of their tables.
+set -eu
+here=$(dirname "$0")
+
+# Takes the names of an example and a report, and the edit.
+expect_loop() {
+  sed "$3" "$here/../examples/$1.moves" > edited.moves
+  code=0
+  timeout 40 "$PROGRAM" search edited.moves > out || code=$?
+  test "$code" = 1
+  grep -v -e '^   ' -e '^  frame' -e '^$' out | diff "$here/reports/$2.txt" -
+}
+
+# It takes over 100 inputs to get from one far wall to this loop.
+expect_loop whole one_wall 's/lift 8$/lift 11/; s/^wall.*/wall 200/'
