@@ -289,3 +289,34 @@ test "each loop of the whole search is found after some opener, and no other is"
     expect sets.all(moves => whole.any(fewer => fewer.all(move => moves.has(move))))
   })
 }
+
+// Each of her attacks follows the defender toward a far wall, where she can loop. The last pushes
+// farthest, so few ways there are as short as the shortest.
+fn carrying_fighter(edit rng: random.Rng) -> Fighter {
+  wall = rng.between(900, 1100)
+  var text = "meter {rng.between(5, 9)}\ndistance 0..9\nwall {wall}..{wall + rng.below(4)}\n"
+  for push in [rng.between(2, 3), rng.between(4, 5), rng.between(11, 20)] {
+    text.add("move push{push}\nwindup 1\nlunge {push}\nreach 20\nknockback {push}\nstun 2\n")
+    text.add(
+      "score 1\ncost {if push > 5 { 0 } else { rng.between(1, 3) }}\ngain {rng.between(1, 2)}\n"
+    )
+  }
+
+  move_file.parse(text)
+}
+
+// A test can't count time, but work that takes states one at a time asks for memory for each.
+test "a loop at a far wall is found with a few bytes for each state on the way" (seed: u64) {
+  set_time_limit(120s)
+  var rng = random.new(seed), bytes = 0, states = 0
+  for _ in 0..6 {
+    fighter = carrying_fighter(edit rng)
+    bytes += sim.bytes_allocated(() => {
+      found = StateGraph.new(fighter)
+      states += found.open.state_count
+      expect loops.find_loops(fighter, found, Cycles.of(found), 1).listed.size == 1
+    })
+  }
+
+  expect bytes / states < 35
+}

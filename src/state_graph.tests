@@ -1,3 +1,4 @@
+import ./fighter { Span }
 import ./model
 import ./move_file
 
@@ -39,6 +40,14 @@ test "a range of walls takes no more nodes than one wall" {
   jab = "move jab\nreach 4\nstun 1\nknockback 2"
   expect StateGraph.new(move_file.parse("wall 100\n{jab}")).open.runs.size == 4
   expect StateGraph.new(move_file.parse("wall 100..9999\n{jab}")).open.runs.size == 4
+}
+
+test "nor does one wall take more nodes than a range that includes it" (seed: u64) {
+  model.for_roomy_fighters(seed, (fighter, _) => {
+    walls = fighter.walls else return
+    range = Fighter { ..fighter, walls: Span { first: 0, last: walls.last } }
+    expect StateGraph.new(fighter).open.runs.size <= StateGraph.new(range).open.runs.size
+  })
 }
 
 test "it stops at the limit on states" {
