@@ -54,7 +54,8 @@ simd fn count_band(
   var inflows = List.filled(order.size, List<Inflow>())
   for id in 0..found.open.poses.size() {
     // A high juggle has very many poses, and most have no walls in any one band.
-    if not found.open.runs_of(u32(id)).any(run => run.walls.bits_from(first_wall) != 0) { continue }
+    (first, end) = found.open.nodes_of(u32(id))
+    if found.open.runs[first..end].all(run => run.walls.bits_from(first_wall) == 0) { continue }
     pose = found.open.poses.get(u32(id))
     inflows[pose.timing].push(Inflow { distance: pose.distance, source: :open(u32(id)) })
   }
@@ -136,9 +137,12 @@ inline fn Union.add_source(
 ) {
   match source {
     :row(row) => for cell in cells[row.first..row.end] { @add(cell.energy - row.spent, cell.walls) }
-    :open(pose) => for run in found.open.runs_of(pose) {
-      walls = run.walls.open_part().bits_from(first_wall)
-      if walls != 0 { @add(run.energy, walls) }
+    :open(pose) => {
+      (first, end) = found.open.nodes_of(pose)
+      for node in first..end {
+        walls = found.open.bits_from(node, first_wall)
+        if walls != 0 { @add(found.open.runs[node].energy, walls) }
+      }
     }
     :settled(pose) => found.settled.each_block(pose, (_, block) => {
       each_bit(block.energies, bit => @add(block.first_energy + bit, 1))

@@ -7,6 +7,7 @@ import ./components { Components }
 import ./graph { Graph, Node }
 import ./open_zone { OpenZone }
 import ./poses { Hop }
+import ./walls { Walls }
 
 pub type OpenCycles {
   // A node's edges go with the first of its pose's hops, in order.
@@ -46,6 +47,45 @@ pub inline fn OpenCycles.each_edge(self, open: OpenZone, node: Node, visit: fn(N
   if targets.is_empty() { return }
   hops = open.poses.hops_from(open.runs[node].pose)[..targets.size]
   for index, target in targets { visit(target, hops[index]) }
+}
+
+// Passes walls along the edges until none are new, beginning with `walls` at each of the `starts`.
+// `pass_on` gets an edge's node, those of its walls that may be new, its target and its push, and
+// returns the target's that are new.
+//
+// A node waits for all that lead to it, so that it takes many walls at once. Within a group, each
+// round goes from the nearest nodes to the farthest, and so gets as far as the next lunge.
+pub inline fn OpenCycles.flow(
+  self,
+  open: OpenZone,
+  starts: [Node],
+  walls: Walls,
+  pass_on: fn(Node, Walls, Node, Int) -> Walls,
+) {
+  var fresh = List.filled(open.runs.size, Walls.empty()), queue = Heap<Turn>()
+  for node in starts { fresh[node] = walls }
+  for index, member in reverse @groups.order {
+    if not fresh[member].is_empty() { queue.push(Turn { round: 0, node: member }, goes_first) }
+    if index > 0 and @groups.are_joined(member, @groups.order[index - 1]) { continue }
+    while queue.pop(goes_first) is some(Turn { round, node }) {
+      own = replace(edit fresh[node], Walls.empty())
+      @each_edge(open, node, (target, hop) => {
+        added = pass_on(node, own, target, hop.push).open_part()
+        if added.is_empty() { return }
+        if fresh[target].is_empty() and @groups.are_joined(node, target) {
+          queue.push(Turn { round: round + u32(Int(target >= node)), node: target }, goes_first)
+        }
+
+        fresh[target] = fresh[target].hull(added)
+      })
+    }
+  }
+}
+
+type Turn { round: u32, node: Node }
+
+inline fn goes_first(a: Turn, b: Turn) -> Bool {
+  if a.round != b.round { a.round < b.round } else { a.node > b.node }
 }
 
 // Returns the least that an edge from one of the nodes pushes within its group, if any does.

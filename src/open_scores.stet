@@ -7,7 +7,6 @@ import ./cycles { Cycles }
 import ./graph { Node }
 import ./lanes { Lane, has_full_lane }
 import ./places { each_place, is_inside_after }
-import ./poses { Pose }
 import ./settled_scores { SettledScores }
 import ./state_graph { StateGraph }
 
@@ -121,15 +120,13 @@ inline fn OpenScores.add_corner_lanes<T: Lane>(
   node: Node,
   is_inside: Bool,
 ) {
-  run = found.open.runs[node]
-  if run.walls.low > 0 { return }
-  pose = found.open.poses.get(run.pose)
-  high = min(Int(run.walls.high), 0)
-  count = high - run.walls.low + 1
+  walls = found.open.runs[node].walls
+  if walls.low > 0 { return }
+  count = min(Int(walls.high), 0) - walls.low + 1
   @make_room(count)
-  farthest = found.settled.poses.find(Pose { ..pose, distance: u16(pose.distance + high) })
-  first = found.settled.slot_of(farthest, run.energy)
-  settled.copy_nearer(found.settled, first, is_inside, edit @lanes[@used..][..count])
+  edit row = @lanes[@used..][..count]
+  row.fill(T.of_score(0))
+  found.copy_cornered(node, settled.by_slot(is_inside), edit row)
   @used += count
 }
 

@@ -4,13 +4,19 @@
 // whole run of walls, and its edge leads to a node that has the same run, less the push. That may
 // take a wall to 0 or below, which stands for a state in the corner: with a wall of -3, the
 // defender was stopped 3 short of the node's distance.
+//
+// From one wall, or just a few, the walls that come about are scattered, and runs of them would be
+// tiny. So the nodes are found as if the file's walls began at 1, and are then narrowed. A run may
+// then have walls that never come about, and what's worked out for those means nothing.
 import ./fighter { Fighter }
 import ./graph { Node }
 import ./grid { Grid, unnumbered }
 import ./links { Links }
+import ./open_cycles { OpenCycles }
 import ./poses { Hop, Pose, PoseId, Poses }
 import ./states { StateLimit, TooManyStates }
 import ./timings { Timing, opening }
+import ./wall_bits { WallBits }
 import ./walls { Walls }
 
 // The states of one node.
@@ -29,17 +35,28 @@ pub type OpenZone {
   // The first node for each pose and energy. It's the only one unless their walls have gaps.
   first_nodes: Grid,
   has_gaps: Bool,
+
+  // Which walls come about, once the runs have been narrowed. Otherwise they all do.
+  real_walls: WallBits? = none,
 }
 
-// It fails if the zone has more than `limit` states.
+// Returns the file's walls, if they're so few that the zone needs `narrow`.
+pub fn few_walls(fighter: Fighter) -> Walls? {
+  walls = try fighter.walls
+  if walls.first > 1 and walls.size() < 64 { Walls.of(walls.first, walls.last) } else { none }
+}
+
+// It fails if the zone is known to have more than `limit` states.
 pub fn OpenZone.new(fighter: Fighter, edit links: Links, limit: StateLimit) -> OpenZone {
   var poses = Poses.new(fighter, :open)
-  var sweep = Sweep { ids: Grid.new(u16(fighter.meter)), top: fighter.walls?.last else 0 }
-  if fighter.walls is some(walls) and walls.last > 0 {
+  (top, few) = (fighter.walls?.last else 0, few_walls(fighter))
+  var sweep = Sweep { ids: Grid.new(u16(fighter.meter)), top, sure_walls: few?.size() else top }
+  if fighter.walls is some(walls) and top > 0 {
+    start_walls = Walls.of(if few is none { max(walls.first, 1) } else { 1 }, top)
     for distance in fighter.distances.first..=fighter.distances.last {
       pose = poses.id_of(Pose { timing: opening, distance: u16(distance) })
       sweep.ids.grow_to(poses.size())
-      sweep.arrive(pose, u16(fighter.energy), Walls.of(walls.first, walls.last).open_part())
+      sweep.arrive(pose, u16(fighter.energy), start_walls)
     }
   }
 
@@ -76,6 +93,71 @@ pub fn OpenZone.new(fighter: Fighter, edit links: Links, limit: StateLimit) -> O
   }
 }
 
+// Works out which walls follow from the starts' own, and raises each run's lowest to fit. Its
+// highest always comes about, so the edges stay as they are. It fails if there are more than
+// `limit` states.
+pub simd fn OpenZone.narrow(edit self, cycles: OpenCycles, start_walls: Walls, limit: StateLimit) {
+  var starts = List<Node>()
+  for pose, (first, _) in @pose_ranges {
+    if @poses.get(u32(pose)).timing == opening { starts.push(first) }
+  }
+
+  var lows = @runs.map(run => run.walls.high + 1)
+  for node in starts { lows[node] = start_walls.low }
+  cycles.flow(self, starts, start_walls, (_, walls, target, push) => {
+    added = Walls.of(walls.low - push, lows[target] - 1)
+    lows[target] = min(lows[target], added.low)
+    added
+  })
+
+  for node, edit run in @runs { run.walls.low = lows[node] }
+  var real = WallBits.new(@runs.size, node => @runs[node].walls)
+  for node in starts {
+    for wall in Int(start_walls.low)..=Int(start_walls.high) { real.add(node, wall) }
+  }
+
+  cycles.flow(self, starts, start_walls, (node, walls, target, push) => {
+    real.pass_on(node, walls, target, push)
+  })
+
+  @state_count = 0
+  for node, run in @runs {
+    walls = run.walls.open_part()
+    for first in Int(walls.low)..=Int(walls.high) by 64 {
+      @state_count += real.bits_from(node, walls, first).count_ones()
+    }
+  }
+
+  @real_walls = real
+  if @state_count > limit { fail TooManyStates { limit } }
+}
+
+// Returns a bit for each of the 64 walls from `first` on, which is set if the node comes about with
+// that wall, short of the corner.
+pub inline fn OpenZone.bits_from(self, node: Int, first: Int) -> u64 {
+  walls = @runs[node].walls.open_part()
+  if @real_walls is some(real) {
+    real.bits_from(node, walls, first)
+  } else {
+    walls.bits_from(first)
+  }
+}
+
+// Visits a node's walls of 0 and below that come about, a range at a time.
+pub inline fn OpenZone.each_cornered(self, node: Int, visit: fn(Walls)) {
+  run = @runs[node]
+  if run.walls.low > 0 { return }
+  walls = Walls { low: run.walls.low, high: min(run.walls.high, 0) }
+  real = @real_walls else return visit(walls)
+  var first = Int(walls.low)
+  while first <= walls.high {
+    bits = real.bits_from(node, walls, first)
+    count = (if bits & 1 == 1 { ~bits } else { bits }).trailing_zeros()
+    if bits & 1 == 1 { visit(Walls.of(first, first + count - 1)) }
+    first += count
+  }
+}
+
 // There has to be such a node.
 pub inline fn OpenZone.find(self, pose: PoseId, energy: u16, wall: Int) -> Node {
   first = @first_nodes.get(pose, energy)
@@ -104,9 +186,8 @@ pub inline fn OpenZone.each_edge(self, node: Int, visit: fn(Node, Hop)) {
 
 pub inline fn OpenZone.timing_of(self, node: Node) -> Timing { @poses.get(@runs[node].pose).timing }
 
-pub inline fn OpenZone.runs_of(self, pose: PoseId) -> [Run] {
-  @runs[@pose_ranges[pose].0..@pose_ranges[pose].1]
-}
+// Returns a pose's first node, and the one after its last.
+pub inline fn OpenZone.nodes_of(self, pose: PoseId) -> (Int, Int) { @pose_ranges[pose] }
 
 // Walls that have been reached for a pose and energy, and are still to be added to their tally.
 type Arrival { tally: u32, pose: PoseId, energy: u16, low: i16 }
@@ -124,6 +205,7 @@ type Tally {
 type Sweep {
   ids: Grid,
   top: Int,
+  sure_walls: Int,  // how many of a new run's walls are sure to come about
   tallies: List<Tally> = [],
   earlier: List<List<Walls>> = [[]],
   arrivals: List<List<Arrival>> = [],  // by how far their highest wall is below `top`
@@ -147,7 +229,7 @@ inline fn Sweep.arrive(edit self, pose: PoseId, energy: u16, walls: Walls) {
   @arrivals[depth].push(Arrival { tally: id, pose, energy, low: walls.low })
 }
 
-// Returns how many states it found.
+// Returns how many states it's sure of.
 fn Sweep.run(
   edit self,
   fighter: Fighter,
@@ -162,7 +244,7 @@ fn Sweep.run(
     for arrival in arrivals {
       added = @add_walls(arrival.tally, Walls.of(arrival.low, @top - depth)).open_part()
       if added.is_empty() { continue }
-      state_count += added.high - added.low + 1
+      state_count += min(added.size(), @sure_walls)
       if state_count > limit { fail TooManyStates { limit } }
 
       poses.expand(fighter, edit links, arrival.pose, state_count)

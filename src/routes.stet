@@ -119,7 +119,7 @@ inline fn Reached.add(edit self, found: StateGraph, piece: Piece) -> Piece? {
     bits = piece.walls.bits_from(first_wall) & ~word
     if bits == 0 { continue }
     word |= bits
-    new = new.hull(Walls.of(first_wall + bits.trailing_zeros(), first_wall + bits.bit_width() - 1))
+    new = new.hull(Walls.around_bits(bits, first_wall))
   }
 
   if new.is_empty() { none } else { Piece { ..piece, walls: new } }

@@ -7,7 +7,7 @@ import ./knots { Knot, SettledCycles }
 import ./lanes { Lane, has_full_lane }
 import ./places { each_place, is_inside_after }
 import ./poses { PoseId }
-import ./settled_zone { SettledZone, Slot, block_size }
+import ./settled_zone { Slot, block_size }
 import ./state_graph { StateGraph }
 
 // The inside places come first, and then, if there are junctions, the outside ones. A block can be
@@ -18,21 +18,8 @@ pub inline fn SettledScores.at<T: Lane>(self, slot: Slot, is_inside: Bool) -> T 
   @lanes[@lane_of(slot, is_inside)]
 }
 
-// Fills `row` from its end, with the scores of a state and of those that are ever nearer by 1.
-pub inline fn SettledScores.copy_nearer<T: Lane>(
-  self,
-  zone: SettledZone,
-  from: Slot,
-  is_inside: Bool,
-  edit row: [T],
-) {
-  lanes = @lanes[@lane_of(from % block_size, is_inside)..]
-  nearer_blocks = zone.nearer_blocks[..]
-  var block = u32(from / block_size)
-  for edit lane in reverse row {
-    lane = lanes[Int(block) * block_size]
-    block = nearer_blocks[block]
-  }
+pub inline fn SettledScores.by_slot<T: Lane>(self, is_inside: Bool) -> [T] {
+  @lanes[@lane_of(0, is_inside)..]
 }
 
 inline fn SettledScores.lane_of(self, slot: Slot, is_inside: Bool) -> Int {

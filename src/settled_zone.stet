@@ -33,7 +33,7 @@ pub type SettledZone {
   block_ids: Grid,
 
   // For each block, the one for the same timing and energies at a distance of 1 less, if any.
-  pub readonly nearer_blocks: List<u32>,
+  nearer_blocks: List<u32>,
 }
 
 // It fails if the two zones have more than `limit` states.
@@ -90,6 +90,18 @@ pub inline fn SettledZone.pose_at(self, slot: Slot) -> PoseId { @blocks[slot / b
 
 pub inline fn SettledZone.energy_at(self, slot: Slot) -> u16 {
   @blocks[slot / block_size].first_energy + u16(slot % block_size)
+}
+
+// Fills `row` from its end, with what `by_slot` has for a state and for those that are ever nearer
+// by 1.
+pub inline fn SettledZone.copy_nearer<T: Plain>(self, by_slot: [T], from: Slot, edit row: [T]) {
+  lanes = by_slot[from % block_size..]
+  nearer_blocks = @nearer_blocks[..]
+  var block = u32(from / block_size)
+  for edit lane in reverse row {
+    lane = lanes[Int(block) * block_size]
+    block = nearer_blocks[block]
+  }
 }
 
 // Visits the first slot of each of a pose's blocks, and the block.
@@ -151,13 +163,16 @@ simd fn Flood.add_arrivals(edit self, edit poses: Poses, open: OpenZone) {
   for id in 0..open.poses.size() {
     @check_limit()
     pose = open.poses.get(u32(id))
-    for run in open.runs_of(u32(id)) {
-      if run.walls.low > 0 { continue }
-      if run.energy / block_size != arrivals.block_index {
-        @take_arrivals(edit poses, pose, edit arrivals)
-      }
+    (first, end) = open.nodes_of(u32(id))
+    for node in first..end {
+      open.each_cornered(node, walls => {
+        energy = open.runs[node].energy
+        if energy / block_size != arrivals.block_index {
+          @take_arrivals(edit poses, pose, edit arrivals)
+        }
 
-      arrivals.add(run.energy, max(-Int(run.walls.high), 0), 1 - Int(run.walls.low))
+        arrivals.add(energy, -Int(walls.high), 1 - Int(walls.low))
+      })
     }
 
     @take_arrivals(edit poses, pose, edit arrivals)

@@ -7,7 +7,7 @@ import parallel
 import ./fighter { Fighter }
 import ./links { Link, LinkLimit, Links, TooManyLinks, usual_room }
 import ./open_cycles { OpenCycles }
-import ./open_zone { OpenZone }
+import ./open_zone { OpenZone, few_walls }
 import ./poses { Hop, Pose }
 import ./settled_zone { SettledZone, Slot }
 import ./states { State, StateLimit, TooManyStates, max_state_limit, start_count }
@@ -43,7 +43,14 @@ pub fn StateGraph.with_links(
   room: Int = usual_room,
 ) -> StateGraph {
   var links = Links.new(fighter, link_limit, room)
-  open = OpenZone.new(fighter, edit links, limit)
+  var open = OpenZone.new(fighter, edit links, limit)
+  if few_walls(fighter) is some(walls) {
+    open_cycles = OpenCycles.of(open)
+    open.narrow(open_cycles, walls, limit)
+    settled = SettledZone.new(fighter, edit links, open, limit)
+    return StateGraph { links, open, open_cycles, settled }
+  }
+
   (settled, open_cycles) = parallel.both_complete(
     () => SettledZone.new(fighter, edit links, open, limit),
     () => OpenCycles.of(open),
@@ -92,6 +99,18 @@ pub inline fn StateGraph.state_at(self, node: NodeId, wall: Int) -> State {
     },
     wall: u16(max(wall, 0)),
   }
+}
+
+// Copies what `by_slot` has for the states that an open node's walls of 0 and below stand for.
+// `row` begins at its lowest wall.
+pub inline fn StateGraph.copy_cornered<T: Plain>(self, node: NodeId, by_slot: [T], edit row: [T]) {
+  run = @open.runs[node]
+  @open.each_cornered(node, walls => {
+    pose = @open.poses.get(run.pose)
+    farthest = @settled.poses.find(Pose { ..pose, distance: u16(Int(pose.distance) + walls.high) })
+    from = @settled.slot_of(farthest, run.energy)
+    @settled.copy_nearer(by_slot, from, edit row[walls.low - run.walls.low..][..walls.size()])
+  })
 }
 
 // Returns a node's walls, without those of an open one that stand for the corner.

@@ -29,8 +29,15 @@ test "the nodes have just the states that links lead to, and the edges are the l
       }
     }
 
-    open_count =
-      states.open.runs.sum(run => max(Int(run.walls.high) - run.walls.open_part().low + 1, 0))
+    var open_count = 0
+    for node, run in states.open.runs {
+      for wall in 1..=Int(run.walls.high) {
+        if states.open.bits_from(node, wall) & 1 == 0 { continue }
+        expect seen.has(states.state_at(node, wall))
+        open_count += 1
+      }
+    }
+
     expect open_count == states.open.state_count
     expect open_count + states.settled.blocks.sum(block => block.energies.count_ones()) == seen.size
   })

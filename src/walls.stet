@@ -11,6 +11,8 @@ pub inline fn Walls.empty() -> Walls { Walls { low: 1, high: 0 } }
 
 pub inline fn Walls.is_empty(self) -> Bool { @low > @high }
 
+pub inline fn Walls.size(self) -> Int { max(Int(@high) - @low + 1, 0) }
+
 pub inline fn Walls.has_all(self, other: Walls) -> Bool {
   claim if result {
     every wall: Int {
@@ -54,6 +56,12 @@ pub inline fn Walls.bits_from(self, first: Int) -> u64 {
 
   (low, high) = (max(@low - first, 0), min(@high - first, 63))
   if low > high { 0 } else { (u64.max_value() >> (63 - high + low)) << low }
+}
+
+// Returns the least range that has all of some bits, which are for the walls from `first` on. At
+// least one has to be set.
+pub inline fn Walls.around_bits(bits: u64, first: Int) -> Walls {
+  Walls.of(first + bits.trailing_zeros(), first + bits.bit_width() - 1)
 }
 
 test "the bits of an overlap and a hull are as they are for sets" (ends: [i8; 4], first: i8) {
