@@ -1,38 +1,21 @@
 // The most that a finite combo can still score from each place in the open zone.
-//
-// A place's scores are a row of lanes, one for each wall, so an edge is a few vector instructions.
-// A wall that's out of reach makes no difference, so a row leaves out its last lanes where they're
-// all the same.
 import ./cycles { Cycles }
 import ./graph { Node }
-import ./lanes { Lane, has_full_lane }
+import ./lanes { Lane }
 import ./places { each_place, is_inside_after }
+import ./rows { Rows, block_size }
 import ./settled_scores { SettledScores }
 import ./state_graph { StateGraph }
 
-const block_size = 32
+// The inside places come first, and then, if there are junctions, the outside ones.
+pub type OpenScores<T> { rows: Rows<T>, node_count: Size }
 
-// A row's last lane, and its wall. The lanes before it are for the walls below.
-type RowEnd { lane: u32, wall: i16 }
-
-inline fn RowEnd.lane_for(self, wall: Int) -> Int { @lane - max(@wall - wall, 0) }
-
-pub type OpenScores<T> {
-  // The inside places come first, and then, if there are junctions, the outside ones.
-  ends: List<RowEnd>,
-  node_count: Size,
-
-  // It goes on for a block past those that are used, so that a block can begin at any of them.
-  lanes: List<T> = [],
-  used: Size = 0,
-}
-
-inline fn OpenScores.end_of(self, node: Node, is_inside: Bool) -> edit RowEnd {
-  @ends[node + if is_inside { 0 } else { @node_count }]
+inline fn row_of(node: Node, is_inside: Bool, node_count: Size) -> Int {
+  node + if is_inside { 0 } else { node_count }
 }
 
 pub inline fn OpenScores.at<T: Lane>(self, node: Node, is_inside: Bool, wall: Int) -> T {
-  @lanes[@end_of(node, is_inside).lane_for(wall)]
+  @rows.at(row_of(node, is_inside, @node_count), wall)
 }
 
 // Returns none if a score doesn't fit.
@@ -43,11 +26,7 @@ pub fn OpenScores.of<T: Lane>(
 ) -> OpenScores<T>? {
   node_count = found.open.runs.size
   place_count = node_count * (1 + Int(found.links.has_junctions))
-  var scores = OpenScores<T> {
-    ends: List.filled(place_count, RowEnd { lane: 0, wall: 0 }),
-    node_count,
-  }
-
+  var scores = OpenScores { rows: Rows.new(place_count, T.of_score(0)), node_count }
   groups = found.open_cycles.groups
   if found.open_cycles.has_spiral() {
     for group in groups.order.chunks_by(node => groups.of(node)) {
@@ -61,7 +40,7 @@ pub fn OpenScores.of<T: Lane>(
     scores.add_rows(found, cycles, settled, groups.order)
   }
 
-  if has_full_lane(scores.lanes[..scores.used]) { none } else { scores }
+  if scores.rows.has_full_lane() { none } else { scores }
 }
 
 // The nodes have to be whole components, in their order.
@@ -90,55 +69,17 @@ inline fn OpenScores.add_row<T: Lane>(
   node: Node,
   is_inside: Bool,
 ) {
-  first = @used
-  walls = found.open.runs[node].walls
-  @add_corner_lanes(found, settled, node, is_inside)
-  var wall = Int(walls.open_part().low), last_wall = Int(walls.high)
-  while wall <= last_wall {
-    @make_room(block_size)
-    (block, last_change) = @score_block(found, cycles, node, is_inside, wall)
-    last_wall = min(last_wall, last_change)
-    @lanes[@used..@used + block_size].copy_from(block)
-    @used += min(last_wall - wall + 1, block_size)
-    wall += block_size
-  }
-
-  row = @lanes[first..@used]
-  last = row[row.size - 1]
-  @used = first + (row.find_last_where(lane => lane != last) else -1) + 2
-  @end_of(node, is_inside) = RowEnd {
-    lane: u32(@used - 1),
-    wall: i16(walls.low + @used - 1 - first),
-  }
-}
-
-// Begins a row with its walls of 0 and below.
-inline fn OpenScores.add_corner_lanes<T: Lane>(
-  edit self,
-  found: StateGraph,
-  settled: SettledScores<T>,
-  node: Node,
-  is_inside: Bool,
-) {
-  walls = found.open.runs[node].walls
-  if walls.low > 0 { return }
-  count = min(Int(walls.high), 0) - walls.low + 1
-  @make_room(count)
-  edit row = @lanes[@used..][..count]
-  row.fill(T.of_score(0))
-  found.copy_cornered(node, settled.by_slot(is_inside), edit row)
-  @used += count
-}
-
-inline fn OpenScores.make_room<T: Lane>(edit self, count: Int) {
-  if @used + count + block_size > @lanes.size {
-    @lanes.grow_to(@used + count + 64 * block_size, T.of_score(0))
-  }
+  @rows.add(
+    row_of(node, is_inside, @node_count),
+    found.open.runs[node].walls,
+    (edit row) => found.copy_cornered(node, settled.by_slot(is_inside), edit row),
+    (rows, wall) => score_block(rows, found, cycles, node, is_inside, wall),
+  )
 }
 
 // Returns the scores for the walls from `wall` on, and a wall beyond which they don't change.
-inline fn OpenScores.score_block<T: Lane>(
-  self,
+inline fn score_block<T: Lane>(
+  rows: Rows<T>,
   found: StateGraph,
   cycles: Cycles,
   node: Node,
@@ -149,17 +90,9 @@ inline fn OpenScores.score_block<T: Lane>(
   found.open_cycles.each_edge(found.open, node, (target, hop) => {
     is_on_cycle = hop.push == 0 and cycles.are_joined(node, target)
     ends_inside = is_inside_after(is_inside, is_on_cycle, hop.is_hit) else return
-    end = @end_of(target, ends_inside)
-    first = end.lane_for(wall - hop.push)
-    block = @lanes[first..first + block_size]
-    (stored, last) = (i16(end.lane - first), @lanes[end.lane])
-    score = T.of_score(hop.score)
-    for k in 0..block_size {
-      lane = block[k]
-      best[k] = max(best[k], (if i16(k) < stored { lane } else { last }).plus(score))
-    }
-
-    last_change = max(last_change, Int(end.wall) + hop.push)
+    (row, score) = (row_of(target, ends_inside, found.open.runs.size), T.of_score(hop.score))
+    rows.each_lane(row, wall - hop.push, (k, lane) => { best[k] = max(best[k], lane.plus(score)) })
+    last_change = max(last_change, rows.last_change(row) + hop.push)
   })
 
   (best, last_change)
@@ -186,24 +119,22 @@ simd fn OpenScores.add_spiral<T: Lane>(
   )
 
   for (node, is_inside) in places {
-    high = found.open.runs[node].walls.high
-    @add_corner_lanes(found, settled, node, is_inside)
-    @make_room(high)
-    @used += high
-    @end_of(node, is_inside) = RowEnd { lane: u32(@used - 1), wall: high }
+    @rows.add_whole(
+      row_of(node, is_inside, @node_count),
+      found.open.runs[node].walls,
+      (edit row) => found.copy_cornered(node, settled.by_slot(is_inside), edit row),
+    )
   }
 
   // A run of walls can only push into itself if it goes all the way down, so each includes 1.
   var wall = 1
   while places.size > 0 {
     for (node, is_inside) in places {
-      end = @end_of(node, is_inside)
-      (first, count) = (end.lane_for(wall), min(end.wall - wall + 1, stride))
-      block = @score_block(found, cycles, node, is_inside, wall).0
-      @lanes[first..first + count].copy_from(block[..count])
+      block = score_block(@rows, found, cycles, node, is_inside, wall).0
+      _ = @rows.set(row_of(node, is_inside, @node_count), wall, block[..stride])
     }
 
     wall += stride
-    places.retain(((node, is_inside)) => @end_of(node, is_inside).wall >= wall)
+    places.retain(((node, _)) => found.open.runs[node].walls.high >= wall)
   }
 }
