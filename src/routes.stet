@@ -3,7 +3,12 @@
 // Of many such paths, the answer is the first that a breadth-first search of single states comes
 // to. That could visit them all, so a search of whole runs of walls goes first, and marks the ones
 // that are on some shortest path. Leaving the rest out doesn't change the order of those.
+//
+// On a long way to a far wall, each further input brings a node just a few new walls, so that
+// search comes back to it again and again. It then begins anew, and keeps to the states that are
+// near enough to a goal.
 import ./fighter { Fighter }
+import ./inputs_left { InputsLeft, too_far }
 import ./links { Link }
 import ./move_set { MoveSet }
 import ./state_graph { NodeId, StateGraph }
@@ -36,11 +41,56 @@ pub fn Trip.from_starts(
   Trip { sources, moves: MoveSet.of(List.filled_by(fighter.moves.size, move => move)), goals }
 }
 
-pub fn fewest_inputs(fighter: Fighter, found: StateGraph, trip: Trip) -> Route? {
+// `patience` is how often it may come back to an open node before it works out the inputs left.
+pub fn fewest_inputs(
+  fighter: Fighter,
+  found: StateGraph,
+  trip: Trip,
+  patience: Int? = none,
+) -> Route? {
   var marks = Marks { goals: trip.goals, is_noted: List.filled(found.id_count(), false) }
   for node, _ in trip.goals { marks.is_noted[node] = true }
-  marks.add_levels(found, trip, try spread(found, trip, marks))
+  var returns_left = patience else usual_patience(found)
+  levels = spread(found, trip, marks, Int.max_value(), (_, piece, is_return) => {
+    if is_return and found.is_open(piece.node) { returns_left -= 1 }
+    if returns_left < 0 { fail OutOfPatience {} }
+    piece.walls
+  }) catch _ {
+    spread_toward_goals(found, trip, marks)
+  }
+
+  marks.add_levels(found, trip, try levels)
   follow_marks(fighter, found, trip, marks)
+}
+
+type OutOfPatience {}
+
+// So many returns take about as long as working out the inputs left.
+fn usual_patience(found: StateGraph) -> Int {
+  (found.id_count() + found.open.state_count / 32) / 16
+}
+
+fn spread_toward_goals(found: StateGraph, trip: Trip, marks: Marks) -> List<List<Piece>>? {
+  left = InputsLeft.of(found, trip.moves, trip.goals.keys())
+  var least = Int(too_far)
+  for source in trip.sources {
+    for wall in Int(source.walls.low)..=Int(source.walls.high) {
+      least = min(least, left.from(found, source.node, wall))
+    }
+  }
+
+  // The least is nearly always enough.
+  var most_inputs = least
+  while most_inputs < too_far {
+    levels = spread(found, trip, marks, most_inputs, (level, piece, _) => {
+      piece.walls.around(wall => level + left.from(found, piece.node, wall) <= most_inputs)
+    })
+
+    if levels is not none { return levels }
+    most_inputs += most_inputs - least + 1
+  }
+
+  spread(found, trip, marks, Int.max_value(), (_, piece, _) => piece.walls)
 }
 
 // Visits each link from a piece's own walls, where it leads, and what it pushes.
@@ -70,25 +120,39 @@ inline fn Piece.each_cornered(self, found: StateGraph, visit: fn(Int, Piece)) {
   }
 }
 
-// Returns the pieces that each number of inputs gets to, up to the number that gets to a goal.
-fn spread(found: StateGraph, trip: Trip, marks: Marks) -> List<List<Piece>>? {
+// Returns the pieces that each number of inputs gets to, up to the number that gets to a goal, if
+// that's at most `most_inputs`. `trim` gets the number, a piece and whether its node has had
+// others, and returns the walls to keep.
+inline fn spread<E>(
+  found: StateGraph,
+  trip: Trip,
+  marks: Marks,
+  most_inputs: Int,
+  trim: fn(Int, Piece, Bool) -> Walls fails E,
+) -> List<List<Piece>>? {
   var levels = List<List<Piece>>(), pending: List<List<Piece>> = [trip.sources]
   var reached = Reached { first_words: List.filled(found.id_count(), 0) }
-  var fewest = Int.max_value()
+  var fewest = most_inputs, has_arrived = false
   while levels.size < pending.size and levels.size <= fewest {
     level = levels.size
     var pieces = List<Piece>()
     while pending[level].pop() is some(arrived) {
-      piece = reached.add(found, arrived) else continue
+      is_return = reached.first_words[arrived.node] != 0
+      new = reached.add(found, arrived) else continue
+      piece = Piece { ..new, walls: trim(level, new, is_return) }
+      if piece.walls.is_empty() { continue }
       pieces.push(piece)
       piece.each_cornered(found, (_, corner) => {
-        if marks.has_goal(corner) { fewest = level }
+        if marks.has_goal(corner) { (fewest, has_arrived) = (level, true) }
         pending[level].push(corner)
       })
 
       piece.each_next(found, trip.moves, fewest - level, (link, next, _) => {
         inputs = level + link.inputs
-        if link.way.hit() is not none and marks.has_goal(next) { fewest = min(fewest, inputs) }
+        if link.way.hit() is not none and marks.has_goal(next) {
+          (fewest, has_arrived) = (min(fewest, inputs), true)
+        }
+
         if inputs >= pending.size { pending.grow_to(inputs + 1, []) }
         pending[inputs].push(next)
       })
@@ -98,7 +162,7 @@ fn spread(found: StateGraph, trip: Trip, marks: Marks) -> List<List<Piece>>? {
     levels.push(pieces)
   }
 
-  if fewest == Int.max_value() { none } else { levels }
+  if has_arrived { levels } else { none }
 }
 
 // A bit for each wall of the nodes that have been reached. Word 0 isn't used.

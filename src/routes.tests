@@ -32,7 +32,8 @@ test "it takes the route that the plain search does, ties included" (seed: u64) 
     ) else panic("the walk got there")
     piece = Piece.of(found, goal_state)
     trip = Trip.from_starts(fighter, found, Map.of_pairs([(piece.node, piece.walls)]))
-    route = fewest_inputs(fighter, found, trip) else panic("the walk got there")
+    route = fewest_inputs(fighter, found, trip, Int.max_value()) else panic("the walk got there")
+    expect fewest_inputs(fighter, found, trip, patience: -1) == route
     expect route.end == goal_state
     expect route.source.script(fighter, route.steps)
       == explored.starts[expected.source].script(expected.edges)

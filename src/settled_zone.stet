@@ -86,6 +86,13 @@ pub inline fn SettledZone.slot_of(self, pose: PoseId, energy: u16) -> Slot {
   Int(@block_ids.get(pose, energy / block_size)) * block_size + energy % block_size
 }
 
+// Returns none if the state can't come about.
+pub inline fn SettledZone.find(self, pose: PoseId, energy: u16) -> Slot? {
+  id = @block_ids.get(pose, energy / block_size)
+  if id == unnumbered or (@blocks[id].energies >> (energy % block_size)) & 1 == 0 { return none }
+  Int(id) * block_size + energy % block_size
+}
+
 pub inline fn SettledZone.pose_at(self, slot: Slot) -> PoseId { @blocks[slot / block_size].pose }
 
 pub inline fn SettledZone.energy_at(self, slot: Slot) -> u16 {

@@ -58,6 +58,14 @@ pub inline fn Walls.bits_from(self, first: Int) -> u64 {
   if low > high { 0 } else { (u64.max_value() >> (63 - high + low)) << low }
 }
 
+// Returns the least range that has those of these walls which are wanted.
+pub inline fn Walls.around(self, is_wanted: fn(Int) -> Bool) -> Walls {
+  var walls = self
+  while not walls.is_empty() and not is_wanted(walls.low) { walls.low += 1 }
+  while not walls.is_empty() and not is_wanted(walls.high) { walls.high -= 1 }
+  walls
+}
+
 // Returns the least range that has all of some bits, which are for the walls from `first` on. At
 // least one has to be set.
 pub inline fn Walls.around_bits(bits: u64, first: Int) -> Walls {

@@ -1,0 +1,158 @@
+// How many inputs it takes, at least, to get from each state to one of some goals.
+//
+// It may be too low, as it counts any wall of a goal's node, and getting there without a hit.
+import ./graph { Node }
+import ./move_set { MoveSet }
+import ./poses { Hop, PoseId }
+import ./rows { Rows, block_size }
+import ./settled_zone { Slot }
+import ./state_graph { NodeId, StateGraph }
+
+// It stands for that many inputs or more, and for no way at all.
+pub const too_far = u16.max_value()
+
+pub type InputsLeft { open: Rows<u16>, settled: List<u16> }
+
+// Only `moves` may be pressed.
+pub fn InputsLeft.of(found: StateGraph, moves: MoveSet, goals: [NodeId]) -> InputsLeft {
+  slots = goals.filter(node => not found.is_open(node)).map(node => found.slot_of(node))
+  var is_goal = List.filled(found.open.runs.size, false)
+  for node in goals {
+    if found.is_open(node) { is_goal[node] = true }
+  }
+
+  var left = InputsLeft {
+    open: Rows.new(is_goal.size, too_far),
+    settled: settled_inputs(found, moves, slots),
+  }
+
+  left.add_rows(found, moves, is_goal)
+  left
+}
+
+// The wall has to be one of the node's, and come about.
+pub inline fn InputsLeft.from(self, found: StateGraph, node: NodeId, wall: Int) -> Int {
+  if found.is_open(node) { @open.at(node, wall) } else { @settled[found.slot_of(node)] }
+}
+
+// A hop, as seen from its target.
+type Entrance { source: PoseId, cost: u16, gain: u16, inputs: u16 }
+
+// Goes backward from the goals, in order of the inputs that it takes.
+fn settled_inputs(found: StateGraph, moves: MoveSet, take goals: List<Slot>) -> List<u16> {
+  zone = found.settled
+  var entrances = List.filled(zone.poses.size(), List<Entrance>())
+  for source in 0..u32(zone.poses.size()) {
+    links = found.links.from(zone.poses.get(source).timing)
+    for hop in zone.poses.hops_from(source) {
+      link = links[hop.link_index]
+      if not moves.has_all(link.moves) { continue }
+      entrances[hop.target].push(Entrance {
+        source,
+        cost: hop.cost,
+        gain: hop.gain,
+        inputs: link.inputs,
+      })
+    }
+  }
+
+  var left = List.filled(zone.slot_count(), too_far), level = 0
+  for slot in goals { left[slot] = 0 }
+  var pending: List<List<Slot>> = [goals]
+  while level < pending.size {
+    for slot in pending[level].take() {
+      if left[slot] < level { continue }
+      energy = Int(zone.energy_at(slot))
+      for entrance in entrances[zone.pose_at(slot)] {
+        // More energy than this leads here too if the meter is full.
+        (least, inputs) = (energy + entrance.cost - entrance.gain, level + entrance.inputs)
+        most = if energy == zone.meter { energy } else { min(least, Int(zone.meter)) }
+        for before in max(least, Int(entrance.cost))..=most {
+          source = zone.find(entrance.source, u16(before)) else continue
+          if inputs >= left[source] { continue }
+          left[source] = u16(inputs)
+          pending.grow_to(inputs + 1, [])
+          pending[inputs].push(source)
+        }
+      }
+    }
+
+    if pending[level].is_empty() { level += 1 }
+  }
+
+  left
+}
+
+simd fn InputsLeft.add_rows(edit self, found: StateGraph, moves: MoveSet, is_goal: [Bool]) {
+  groups = found.open_cycles.groups
+  var order = groups.order[..], on_cycles = groups.on_cycles[..]
+  while order.first() is some(node) {
+    if on_cycles.first() == node {
+      size = on_cycles.find_where(other => not groups.are_joined(node, other)) else on_cycles.size
+      @add_group(found, moves, is_goal, order[..size].sorted())
+      (order, on_cycles) = (order[size..], on_cycles[size..])
+    } else {
+      @open.add(
+        node,
+        found.open.runs[node].walls,
+        (edit row) => found.copy_cornered(node, @settled, edit row),
+        (rows, wall) => work_out_block(rows, found, moves, is_goal, node, wall),
+      )
+      order = order[1..]
+    }
+  }
+}
+
+// A group's rows depend on each other, so each block is worked out until it stops changing. Their
+// open walls all begin at the same one.
+simd fn InputsLeft.add_group(
+  edit self,
+  found: StateGraph,
+  moves: MoveSet,
+  is_goal: [Bool],
+  take nodes: List<Node>,
+) {
+  for node in nodes {
+    walls = found.open.runs[node].walls
+    @open.add_whole(node, walls, (edit row) => found.copy_cornered(node, @settled, edit row))
+  }
+
+  var wall = Int(found.own_walls(nodes[0]).low)
+  while nodes.size > 0 {
+    var is_changed = false
+    for node in nodes {
+      block = work_out_block(@open, found, moves, is_goal, node, wall).0
+      if @open.set(node, wall, block) { is_changed = true }
+    }
+
+    if is_changed { continue }
+    wall += block_size
+    nodes.retain(node => found.open.runs[node].walls.high >= wall)
+  }
+}
+
+// Returns the inputs for the walls from `wall` on, and a wall beyond which they don't change.
+inline fn work_out_block(
+  rows: Rows<u16>,
+  found: StateGraph,
+  moves: MoveSet,
+  is_goal: [Bool],
+  node: Node,
+  wall: Int,
+) -> ([u16; block_size], Int) {
+  if is_goal[node] { return ([0; block_size], wall) }
+  var fewest = [too_far; block_size], last_change = wall
+  links = found.links_from(node)
+  found.open_cycles.each_edge(found.open, node, (target, hop) => {
+    link = links[hop.link_index]
+    if not moves.has_all(link.moves) { return }
+    inputs = link.inputs
+    rows.each_lane(target, wall - hop.push, (k, lane) => {
+      fewest[k] = min(fewest[k], lane.saturating_add(inputs))
+    })
+
+    last_change = max(last_change, rows.last_change(target) + hop.push)
+  })
+
+  (fewest, last_change)
+}
