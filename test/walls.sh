@@ -16,3 +16,8 @@ expect_loop() {
 
 # It takes over 100 inputs to get from one far wall to this loop.
 expect_loop whole one_wall 's/lift 8$/lift 11/; s/^wall.*/wall 200/'
+
+# Hundreds of walls tie for each of these combos, and each wall has thousands of ways to play it.
+for last in 400 600; do
+  expect_loop pillow walls_to_$last "s/recovery 13/recovery 6/; s/^wall.*/wall 0..$last/"
+done
