@@ -1,4 +1,6 @@
 import random
+import sim
+import ./fighter { Span }
 import ./model
 import ./move_file
 import ./plain/combos as plain
@@ -172,4 +174,42 @@ test "it lists just what the plain search does, ties included" (seed: u64) {
     expect best_combos(fighter, found, Cycles.of(found), 8)
       == plain.best_combos(explored, explored.components, 8)
   })
+}
+
+// She dashes after the defender until her energy runs out, with many ways to time it.
+fn chasing_fighter(edit rng: random.Rng) -> Fighter {
+  move_file.parse("""
+    meter {rng.between(3, 6)}
+    distance 0..{rng.below(3)}
+    move jab
+      recovery {rng.below(3)}
+      reach {rng.between(6, 12)}
+      knockback {rng.between(1, 3)}
+      stun {rng.between(6, 12)}
+      score {rng.between(1, 9)}
+    move dash
+      windup {rng.between(1, 3)}
+      lunge {rng.between(1, 3)}
+      cost 1
+    move slam
+      windup 2
+      reach 20
+      knockback {rng.below(20)}
+      score {rng.below(9)}
+    """)
+}
+
+fn bytes_for_combos(fighter: Fighter, first_wall: Int, last_wall: Int) -> Int {
+  walled = Fighter { ..fighter, walls: Span { first: first_wall, last: last_wall } }
+  found = StateGraph.new(walled)
+  cycles = Cycles.of(found)
+  sim.bytes_allocated(() => { expect best_combos(walled, found, cycles, 3).size > 0 })
+}
+
+// None of her combos can push the defender as far as 100.
+test "more walls that are out of reach take no more memory" (seed: u64) {
+  set_time_limit(120s)
+  var rng = random.new(seed)
+  (fighter, first) = (chasing_fighter(edit rng), rng.below(2) * rng.below(100))
+  expect bytes_for_combos(fighter, first, 1000) < 2 * bytes_for_combos(fighter, first, 200)
 }
