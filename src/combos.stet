@@ -1,18 +1,20 @@
 // Finds the highest-scoring finite combos.
 //
 // The scores say how much can follow each place, so a best-first search goes straight to the best
-// combos. It goes a step at a time, to give each input its frame.
+// combos. It goes a step at a time, to give each input its frame. A path stands for the same inputs
+// from a whole range of starting walls, for as long as those are worth the same.
 import ./cycles { Cycles }
-import ./fighter { Fighter }
-import ./packed { Packed }
+import ./fighter { Fighter, max_amount }
 import ./replay { Script }
+import ./rounds { Ending, Round }
 import ./scores { Scores }
 import ./sequences { SequenceId, Sequences, Visits, empty_sequence }
 import ./spots { Guide, SpotId, Spots }
 import ./state_graph { StateGraph }
-import ./state_table { StateTable }
 import ./states { State, start_count }
+import ./taken { Taken }
 import ./timings { Step }
+import ./walls { Walls }
 
 pub data Combo { script: Script, score: Int }
 
@@ -21,11 +23,24 @@ pub data Combo { script: Script, score: Int }
 type Choice { path: u32, index: u32 }
 
 // A choice that was taken, where it leads, and the hits and inputs on the way.
-type Path { choice: Choice, spot: SpotId, sequence: SequenceId, inputs: u32 }
+type Path {
+  choice: Choice,
+  spot: SpotId,
+  sequence: SequenceId,
+  inputs: u32,
+  starts: Walls,
+  pushed: u16,  // what the hits have taken from each of those walls
+  round: u32,   // the first path of the round that took it
+  is_falling: Bool,
+  is_overtaken: Bool = false,  // by a path to the same state, from a wall that comes before its own
+}
 
-// What a choice will be worth if it goes on in the best way. Few score enough for their inputs to
-// matter, so until `is_exact`, those leave out the inputs that are still to come.
-type Bound { score: Int, inputs: u32, choice: Choice, is_exact: Bool }
+inline fn Path.walls(self) -> Walls { @starts.plus(-Int(@pushed)) }
+
+// What a choice will be worth from some `starts`, if it goes on in the best way. Few score enough
+// for their inputs to matter, so until `is_exact`, those leave out the inputs that are still to
+// come. `turn` is its place among the choices from one path.
+type Bound { score: Int, inputs: u32, choice: Choice, turn: u32, starts: Walls, is_exact: Bool }
 
 // A higher score is better, and then fewer inputs, which keeps out those that do nothing. Then the
 // newest path goes first, so that one is finished before its many ties are begun. Its wait is its
@@ -34,7 +49,12 @@ inline fn goes_first(a: Bound, b: Bound) -> Bool {
   if a.score != b.score { return a.score > b.score }
   if a.inputs != b.inputs { return a.inputs < b.inputs }
   if a.choice.path != b.choice.path { return a.choice.path > b.choice.path }
-  a.choice.index < b.choice.index
+  a.turn < b.turn
+}
+
+// A step's walls go in the order of their round, so that few paths are overtaken.
+inline fn turn_of(step_index: u16, starts: Walls, is_falling: Bool) -> u32 {
+  (u32(step_index) << 16) | u32(if is_falling { max_amount - starts.low } else { Int(starts.low) })
 }
 
 type Search {
@@ -42,7 +62,7 @@ type Search {
   sequences: Sequences = Sequences.new(),
   visits: Visits = Visits.new(),
   paths: List<Path> = [],
-  seen: StateTable = StateTable.new(),  // the sequence and the spot of each path
+  taken: Taken = Taken.new(),
 
   // The choices that are as good as the last that was taken go first, and needn't be in the heap.
   ties: List<Bound> = [],
@@ -55,12 +75,11 @@ pub fn best_combos(fighter: Fighter, found: StateGraph, cycles: Cycles, count: I
   scores = Scores.of(found, cycles)
   guide = Guide { fighter, found, cycles, scores }
   var search = Search { others: Heap.of(start_bounds(guide), goes_first) }, combos = List<Combo>()
-  while combos.size < count and search.take_best(guide) is some(bound) {
-    path = search.paths[search.paths.size - 1]
-    if search.spots.score(path.spot) > 0 {
-      if not search.is_outdone(path, count) { search.add_choices(path, bound) }
-    } else if not replace(edit search.sequences.is_spent[path.sequence], true) {
-      combos.push(Combo { script: search.script(guide, path), score: bound.score })
+  while combos.size < count and search.others.peek() is some(next) {
+    first = copy next
+    for ending in search.take_round(guide, first, count, count - combos.size) {
+      search.sequences.is_spent[search.paths[ending.path].sequence] = true
+      combos.push(Combo { script: search.script(guide, ending), score: first.score })
     }
   }
 
@@ -68,52 +87,141 @@ pub fn best_combos(fighter: Fighter, found: StateGraph, cycles: Cycles, count: I
 }
 
 fn start_bounds(guide: Guide) -> List<Bound> {
-  var bounds = List<Bound>()
-  for index in 0..start_count(guide.fighter) {
-    score = guide.start_score(State.start(guide.fighter, index))
-    choice = Choice { path: 0, index: u32(index) }
+  var bounds = List<Bound>(), index: u32 = 0
+  while index < start_count(guide.fighter) {
+    state = State.start(guide.fighter, index)
+    (score, more_walls) = guide.start_score(state)
+    (choice, starts) = (Choice { path: 0, index }, Walls.of(state.wall, state.wall + more_walls))
     if score > 0 {
-      bounds.push(Bound { score, inputs: 0, choice, is_exact: false })
+      bounds.push(Bound { score, inputs: 0, choice, turn: index, starts, is_exact: false })
     }
+
+    index += u32(starts.size())
   }
 
   bounds
 }
 
-// Adds the best choice to the paths. It passes over one if a path has come to the same spot by the
-// same hits.
-inline fn Search.take_best(edit self, guide: Guide) -> Bound? {
-  while (@ties.pop() else @others.pop(goes_first)) is some(bound) {
-    path = @follow(guide, bound.choice)
-    if not bound.is_exact {
-      inputs = path.inputs + @spots.work_out_inputs(guide, path.spot)
-      @others.push(Bound { ..bound, inputs, is_exact: true }, goes_first)
-    } else if @seen.number_of(Packed { attacker: path.sequence, defender: path.spot })
-        == @paths.size {
-      @paths.push(path)
-      return bound
+// A round begins with equal choices, from the starts of one distance or from one earlier round.
+type Origin = distance(u16) | round(u32)
+
+inline fn Search.round_of(self, guide: Guide, bound: Bound) -> (Int, u32, Origin) {
+  origin: Origin = if bound.choice.path == 0 {
+    :distance(State.start(guide.fighter, bound.choice.index).distance)
+  } else {
+    :round(@paths[bound.choice.path - 1].round)
+  }
+
+  (bound.score, bound.inputs, origin)
+}
+
+// Takes the round that begins with the best choice, and returns its first `needed` new combos.
+inline fn Search.take_round(
+  edit self,
+  guide: Guide,
+  first: Bound,
+  count: Int,
+  needed: Int,
+) -> List<Ending> {
+  is_falling = first.choice.path > 0 and not @paths[first.choice.path - 1].is_falling
+  walls = Walls.of(guide.fighter.walls?.first else 0, guide.fighter.walls?.last else 0)
+  var round = Round.new(u32(@paths.size), is_falling, walls, needed)
+  kind = @round_of(guide, first)
+  while not round.wanted.is_empty() {
+    bound = @ties.pop() else {
+      if @round_of(guide, @others.peek() else break) != kind { break }
+      @others.pop(goes_first) else break
+    }
+
+    path = @take(guide, round, bound) else continue
+    if @spots.score(path.spot) > 0 {
+      if not @is_outdone(path, count) { @add_choices(path, bound) }
+    } else if not @sequences.is_spent[path.sequence] {
+      round.add_ending(path.sequence, u32(@paths.size - 1), path.starts)
     }
   }
 
-  none
+  round.first_endings()
 }
 
-inline fn Search.follow(edit self, guide: Guide, choice: Choice) -> Path {
+// Adds a choice to the paths, for the walls from which it's the first to come to its states by the
+// same hits. If its inputs aren't exact, it works those out instead.
+inline fn Search.take(edit self, guide: Guide, round: Round, bound: Bound) -> Path? {
+  starts = bound.starts.overlap(round.wanted)
+  if starts.is_empty() { return none }
+  var path = try @follow(guide, round, bound.choice, starts)
+  if not bound.is_exact {
+    @spots.work_out_inputs(guide, path.spot)
+    @spots.each_inputs(path.spot, path.walls(), (walls, rest) => {
+      (inputs, part) = (path.inputs + rest, walls.plus(path.pushed))
+      @others.push(Bound { ..bound, inputs, starts: part, is_exact: true }, goes_first)
+    })
+
+    return none
+  }
+
+  if path.walls().low > 0 {
+    path.starts = @taken.add_open(@spots.key(path.spot, path.sequence), starts)
+    if path.starts.is_empty() { return none }
+
+    // Any new walls above those that were taken before need a path of their own.
+    if path.starts.high < starts.high {
+      @ties.push(Bound { ..bound, starts: Walls { ..starts, low: path.starts.high + 1 } })
+    }
+  } else if not @take_corner(round, path) {
+    return none
+  }
+
+  @paths.push(path)
+  path
+}
+
+// Says whether the next path is the first to its state, or overtakes the one that was.
+inline fn Search.take_corner(edit self, round: Round, path: Path) -> Bool {
+  edit owner = @taken.owner(path.sequence, path.spot, u32(@paths.size))
+  if owner == @paths.size { return true }
+  if owner < round.first_path { return false }
+  if not round.comes_before(path.starts.low, @paths[owner].starts.low) { return false }
+  @paths[owner].is_overtaken = true
+  owner = u32(@paths.size)
+  true
+}
+
+// Returns none if the path before has been overtaken.
+inline fn Search.follow(
+  edit self,
+  guide: Guide,
+  round: Round,
+  choice: Choice,
+  starts: Walls,
+) -> Path? {
+  var path = Path {
+    choice,
+    spot: 0,
+    sequence: empty_sequence,
+    inputs: 0,
+    starts,
+    pushed: 0,
+    round: round.first_path,
+    is_falling: round.is_falling,
+  }
+
   if choice.path == 0 {
-    spot = @spots.add_start(guide, State.start(guide.fighter, choice.index))
-    return Path { choice, spot, sequence: empty_sequence, inputs: 0 }
+    path.spot = @spots.add_start(guide, State.start(guide.fighter, choice.index))
+    return path
   }
 
   before = @paths[choice.path - 1]
+  if before.is_overtaken { return none }
   exit = @spots.exits_from(before.spot)[choice.index]
-  hit = @spots.step_of(guide, before.spot, exit).way.hit()
-  sequence = if hit is some(move) {
+  sequence = if exit.hit() is some(move) {
     @sequences.extend(before.sequence, move)
   } else {
     before.sequence
   }
 
-  Path { choice, spot: exit.target, sequence, inputs: before.inputs + exit.inputs }
+  (inputs, pushed) = (before.inputs + exit.inputs, before.pushed + exit.push)
+  Path { ..path, spot: exit.target, sequence, inputs, pushed }
 }
 
 // Notes a path, and says whether nothing that follows it can be among the best `count` combos.
@@ -124,32 +232,58 @@ inline fn Search.follow(edit self, guide: Guide, choice: Choice) -> Path {
 // that run, this path's combo is only the beginning of theirs. If not, it gives each of them a
 // combo of its own, since they leave the run at different points.
 inline fn Search.is_outdone(edit self, path: Path, count: Int) -> Bool {
-  @visits.add(@sequences, path.sequence, path.spot) >= count
+  @visits.add(@sequences, path.sequence, path.spot, path.walls()) >= count
 }
 
 // The path has to be the last that was taken.
 inline fn Search.add_choices(edit self, path: Path, taken: Bound) {
-  score_so_far = taken.score - @spots.score(path.spot)
+  (score_so_far, first_tie) = (taken.score - @spots.score(path.spot), @ties.size)
   for index, exit in reverse @spots.exits_from(path.spot) {
-    if exit.is_hit { @sequences.is_spent[path.sequence] = true }
-    rest = @spots.known_inputs(exit.target)
-    bound = Bound {
+    starts = exit.walls.plus(path.pushed).overlap(path.starts)
+    if starts.is_empty() { continue }
+    if exit.hit() is not none { @sequences.is_spent[path.sequence] = true }
+    rough = Bound {
       score: score_so_far + exit.score + @spots.score(exit.target),
-      inputs: path.inputs + exit.inputs + (rest else 0),
+      inputs: path.inputs + exit.inputs,
       choice: Choice { path: u32(@paths.size), index: u32(index) },
-      is_exact: rest is not none,
+      turn: turn_of(exit.step_index, starts, not path.is_falling),
+      starts,
+      is_exact: false,
     }
 
-    if bound.score == taken.score and bound.inputs == taken.inputs {
-      @ties.push(bound)
-    } else {
-      @others.push(bound, goes_first)
+    if not @spots.knows_inputs(exit.target) {
+      @others.push(rough, goes_first)
+      continue
     }
+
+    pushed = Int(path.pushed) + exit.push
+    @spots.each_inputs(exit.target, starts.plus(-pushed), (walls, rest) => {
+      bound = Bound {
+        ..rough,
+        inputs: rough.inputs + rest,
+        starts: walls.plus(pushed),
+        is_exact: true,
+      }
+
+      if bound.score == taken.score and bound.inputs == taken.inputs {
+        if exit.hit() is none and walls.low > 0 {
+          @taken.prefetch(@spots.key(exit.target, path.sequence))
+        }
+
+        @ties.push(Bound { ..bound, turn: turn_of(exit.step_index, starts, path.is_falling) })
+      } else {
+        @others.push(bound, goes_first)
+      }
+    })
+  }
+
+  if path.is_falling and path.starts.size() > 1 {
+    @ties[first_tie..].sort_by_int(tie => -Int(tie.turn))
   }
 }
 
-fn Search.script(self, guide: Guide, last: Path) -> Script {
-  var steps = List<Step>(), path = last
+fn Search.script(self, guide: Guide, ending: Ending) -> Script {
+  var steps = List<Step>(), path = @paths[ending.path]
   while path.choice.path > 0 {
     before = @paths[path.choice.path - 1]
     steps.push(
@@ -158,5 +292,6 @@ fn Search.script(self, guide: Guide, last: Path) -> Script {
     path = before
   }
 
-  State.start(guide.fighter, path.choice.index).script(guide.fighter, steps.reversed())
+  start = State { ..State.start(guide.fighter, path.choice.index), wall: u16(ending.wall) }
+  start.script(guide.fighter, steps.reversed())
 }

@@ -213,3 +213,61 @@ test "more walls that are out of reach take no more memory" (seed: u64) {
   (fighter, first) = (chasing_fighter(edit rng), rng.below(2) * rng.below(100))
   expect bytes_for_combos(fighter, first, 1000) < 2 * bytes_for_combos(fighter, first, 200)
 }
+
+// Her scores are small, so that many walls tie, and her lunges make their paths meet in the corner.
+fn tying_fighter(edit rng: random.Rng) -> Fighter {
+  wall = rng.below(2) * rng.below(9)
+  var text = "meter {rng.between(2, 6)}\ndistance {rng.below(3)}..{rng.between(2, 3)}\n"
+  text.add("wall {wall}..{wall + rng.between(2, 14)}\n")
+  for id in 0..rng.between(2, 3) {
+    text.add("move m{id}\nwindup {rng.between(1, 2)}\nrecovery {rng.below(3)}\n")
+    text.add("cost {rng.below(3)}\nlunge {if id == 0 { 0 } else { rng.below(5) }}\n")
+    if id > 0 and rng.chance(0.45) { continue }
+    text.add("reach {rng.between(3, 12)}\nknockback {rng.below(7)}\nstun {rng.between(2, 8)}\n")
+    text.add("score {rng.below(4)}\n")
+  }
+
+  move_file.parse(text)
+}
+
+fn expect_plain_combos(fighter: Fighter, count: Int) {
+  explored = explore(fighter)
+  expect find(fighter, count) == plain.best_combos(explored, explored.components, count)
+}
+
+test "of combos that tie over many walls, it lists the plain search's" (seed: u64) {
+  set_time_limit(120s)
+  var rng = random.new(seed)
+  for _ in 0..20 {
+    (fighter, count) = (tying_fighter(edit rng), rng.between(1, 20))
+    expect_plain_combos(fighter, count)
+  }
+}
+
+// Few random fighters show this.
+test "a path in the corner gives way to a later one from a wall that comes before its own" {
+  fighter = move_file.parse("""
+    meter 6
+    distance 2
+    wall 4..18
+    move shove
+      windup 2
+      recovery 2
+      cost 2
+      reach 3
+      knockback 5
+      stun 2
+      score 2
+    move dash
+      windup 1
+      cost 1
+      lunge 4
+    move jab
+      windup 1
+      reach 9
+      knockback 2
+      stun 7
+      score 1
+    """)
+  expect_plain_combos(fighter, 12)
+}

@@ -18,13 +18,19 @@ pub type OpenCycles {
 
   // By the edges that don't push. It's left out if there's no spiral, and so would be the same.
   exact: Components? = none,
+
+  spirals: Set<u32> = Set(),  // the groups that have one
 }
 
 pub fn OpenCycles.of(open: OpenZone) -> OpenCycles {
   graph = graph_of(open, _ => true)
   groups = Components.by_passes(graph)
   var cycles = OpenCycles { graph, groups }
-  if cycles.least_push(open, cycles.groups.on_cycles) is not none {
+  for group in cycles.groups.on_cycles.chunks_by(node => cycles.groups.of(node)) {
+    if cycles.least_push(open, group) is not none { cycles.spirals.add(cycles.groups.of(group[0])) }
+  }
+
+  if cycles.spirals.size > 0 {
     cycles.exact = Components.new(graph_of(open, hop => hop.push == 0))
   }
 
@@ -103,6 +109,8 @@ pub fn OpenCycles.least_push(self, open: OpenZone, nodes: [Node]) -> Int? {
 }
 
 pub fn OpenCycles.has_spiral(self) -> Bool { @exact is not none }
+
+pub fn OpenCycles.is_on_spiral(self, node: Int) -> Bool { @spirals.has(@groups.of(node)) }
 
 pub inline fn OpenCycles.components(self) -> read Components {
   if @exact is some(exact) { exact } else { @groups }

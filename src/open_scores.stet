@@ -18,6 +18,16 @@ pub inline fn OpenScores.at<T: Lane>(self, node: Node, is_inside: Bool, wall: In
   @rows.at(row_of(node, is_inside, @node_count), wall)
 }
 
+pub inline fn OpenScores.count_alike<T: Lane>(
+  self,
+  node: Node,
+  is_inside: Bool,
+  wall: Int,
+  most: Int,
+) -> Int {
+  @rows.count_alike(row_of(node, is_inside, @node_count), wall, most)
+}
+
 // Returns none if a score doesn't fit.
 pub fn OpenScores.of<T: Lane>(
   found: StateGraph,

@@ -31,6 +31,13 @@ pub inline fn Rows.at<T: Lane>(self, row: Int, wall: Int) -> T { @lanes[@ends[ro
 // Returns a wall beyond which a row doesn't change.
 pub inline fn Rows.last_change<T: Lane>(self, row: Int) -> Int { @ends[row].wall }
 
+// Returns how many of the walls just above one have the same number as it, up to `most`.
+pub inline fn Rows.count_alike<T: Lane>(self, row: Int, wall: Int, most: Int) -> Int {
+  end = @ends[row]
+  lanes = @lanes[end.lane_for(wall)..=end.lane_for(wall + most)]
+  lanes[1..].find_where(lane => lane != lanes[0]) else most
+}
+
 pub fn Rows.has_full_lane<T: Lane>(self) -> Bool { has_full_lane(@lanes[..@used]) }
 
 // Visits each place in a block, and a row's lane for that many walls above `wall`.

@@ -32,6 +32,17 @@ pub inline fn Scores.from(
   }
 }
 
+// Returns how many of the walls just above one have the same score as it, up to `most`. They have
+// to be the node's own.
+pub inline fn Scores.count_alike(self, node: NodeId, is_inside: Bool, wall: Int, most: Int) -> Int {
+  if most == 0 { return 0 }
+  match @width {
+    :short(zones) => zones.open.count_alike(u32(node), is_inside, wall, most)
+    :medium(zones) => zones.open.count_alike(u32(node), is_inside, wall, most)
+    :long(zones) => zones.open.count_alike(u32(node), is_inside, wall, most)
+  }
+}
+
 fn Zones.of<T: Lane>(found: StateGraph, cycles: Cycles) -> Zones<T>? {
   settled = try SettledScores<T>.of(found, cycles)
   Zones { open: try OpenScores<T>.of(found, cycles, settled), settled }

@@ -1,6 +1,7 @@
 // Numbers each sequence of moves that hit, so that all of its timings count as one combo.
 import ./move_set { MoveId }
 import ./spots { SpotId }
+import ./walls { Walls }
 
 pub type SequenceId = u32
 
@@ -51,20 +52,27 @@ fn Sequences.are_repeats(self, short: SequenceId, middle: SequenceId, long: Sequ
 // are each the last and then repeats of the same run of moves.
 type Chain { last: SequenceId, before_last: SequenceId, repeats: u32 = 0 }
 
-pub type Visits { is_visited: List<Bool> = [], chains: Map<(u32, SpotId), Chain> = Map() }
+pub type Visits { is_visited: List<Bool> = [], chains: Map<(u32, SpotId, Walls), Chain> = Map() }
 
 pub fn Visits.new() -> Visits { Visits {} }
 
-// Notes that a sequence has come to a spot. Returns how many earlier ones are known to have come
-// there by the same hits and then repeats of one run of moves, which is the same for them all.
-pub fn Visits.add(edit self, sequences: Sequences, sequence: SequenceId, spot: SpotId) -> Int {
+// Notes that a sequence has come to some of a spot's walls. Returns how many earlier ones are known
+// to have come there by the same hits and then repeats of one run of moves, which is the same for
+// them all.
+pub fn Visits.add(
+  edit self,
+  sequences: Sequences,
+  sequence: SequenceId,
+  spot: SpotId,
+  walls: Walls,
+) -> Int {
   // Most spots get just one visit, so the first isn't worth its memory.
   @is_visited.grow_to(Int(spot) + 1, false)
   if not replace(edit @is_visited[spot], true) { return 0 }
 
   entry = sequences.entries[sequence]
   alone = Chain { last: sequence, before_last: sequence }
-  edit chain = @chains.get_or_insert((entry.branch, spot), alone)
+  edit chain = @chains.get_or_insert((entry.branch, spot, walls), alone)
   if entry.size < sequences.entries[chain.last].size {
     is_repeat = sequences.are_repeats(sequence, chain.last, chain.before_last)
     repeats = if is_repeat { chain.repeats + 1 } else { 1 }

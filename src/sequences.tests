@@ -1,11 +1,11 @@
 // Brings some sequences to one spot, with a letter for each move, and returns each one's count.
 fn counts_of(words: [Text]) -> List<Int> {
   var sequences = Sequences.new(), visits = Visits.new(), counts = List<Int>()
-  _ = visits.add(sequences, empty_sequence, 7)
+  _ = visits.add(sequences, empty_sequence, 7, Walls.of(1, 2))
   for word in words {
     var id = empty_sequence
     for letter in word.bytes { id = sequences.extend(id, Int(letter - 'a')) }
-    counts.push(visits.add(sequences, id, 7))
+    counts.push(visits.add(sequences, id, 7, Walls.of(1, 2)))
   }
 
   counts

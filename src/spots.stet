@@ -1,25 +1,33 @@
 // The states that the search for combos looks at, which may be between the graph's nodes. Many
 // paths come to each, so it's numbered, and what can follow it is worked out once.
+//
+// A spot stands for a range of walls that all have the same score. Two spots may share some.
 import ./cycles { Cycles, LoopId }
-import ./fighter { Fighter }
+import ./fighter { Fighter, Length }
+import ./move_set { MoveId }
 import ./packed { Packed }
 import ./places { is_inside_after }
 import ./scores { Scores }
-import ./state_graph { StateGraph }
+import ./sequences { SequenceId }
+import ./state_graph { NodeId, StateGraph }
 import ./state_table { StateTable }
 import ./states { State }
-import ./timings { Step }
+import ./timings { Step, decode_hit }
+import ./walls { Walls }
 
 pub type SpotId = u32
 
 // For as long as it's inside the component where the last hit ended, it has that one's loop id.
-type Spot { state: State, component: LoopId? }
+// The state has the lowest of its walls. One in the corner has no more.
+type Spot { state: State, more_walls: Length, component: LoopId? }
+
+inline fn Spot.walls(self) -> Walls { Walls.of(@state.wall, @state.wall + @more_walls) }
 
 inline fn Spot.pack(self) -> Packed {
   component = if @component is some(id) { u64(id) + 1 } else { 0 }
   Packed {
     attacker: (u64(@state.timing) << 32) | (u64(@state.energy) << 16) | u64(@state.distance),
-    defender: (component << 16) | u64(@state.wall),
+    defender: (component << 30) | (u64(@more_walls) << 16) | u64(@state.wall),
   }
 }
 
@@ -31,8 +39,8 @@ inline fn Spot.unpack(words: Packed) -> Spot {
     wall: u16(words.defender & 0xffff),
   }
 
-  component = words.defender >> 16
-  Spot { state, component: if component == 0 { none } else { u32(component - 1) } }
+  (component, more_walls) = (words.defender >> 30, Int((words.defender >> 16) & 0x3fff))
+  Spot { state, more_walls, component: if component == 0 { none } else { u32(component - 1) } }
 }
 
 test "any spot can be packed and unpacked" (spot: Spot) { expect Spot.unpack(spot.pack()) == spot }
@@ -41,13 +49,26 @@ inline fn Spot.is_joined_to(self, state: State, component: LoopId) -> Bool {
   component != 0 and @component == component and @state.wall == state.wall
 }
 
-// A step after which something can be scored, and its own points and inputs.
-pub data Exit { target: SpotId, step_index: u16, score: u16, inputs: u8, is_hit: Bool }
+// A step after which something can be scored, and its own points and inputs. It's for some of a
+// spot's `walls`, and takes `push` from each to give the target's.
+pub data Exit {
+  target: SpotId,
+  walls: Walls,
+  push: u16,
+  step_index: u16,
+  score: u16,
+  inputs: u8,
+  hit_code: u8,
+}
 
+pub inline fn Exit.hit(self) -> MoveId? { decode_hit(@hit_code) }
+
+// A spot's inputs may not be known yet, or may depend on the wall.
 const unknown = u32.max_value()
+const uneven = unknown - 1
 
 // `score` is the most that can follow, and `inputs` the fewest that get it.
-type Entry { score: Int, first_exit: Int = 0, inputs: u32, exit_count: u16 = 0 }
+type Entry { score: Int, first_exit: Int = 0, inputs: u32, exit_count: u32 = 0 }
 
 // What the scores are worked out from.
 pub data Guide {
@@ -62,93 +83,207 @@ pub type Spots {
   entries: List<Entry> = [],
   exits: List<Exit> = [],
   pending: List<SpotId> = [],
+
+  // The inputs for each of a spot's walls. The last are also for any walls beyond.
+  uneven_inputs: Map<SpotId, List<u32>> = Map(),
 }
 
 pub fn Spots.new() -> Spots { Spots {} }
 
 pub fn Spots.add_start(edit self, guide: Guide, state: State) -> SpotId {
-  @number_of(Spot { state, component: none }, () => guide.start_score(state))
+  (score, more_walls) = guide.start_score(state)
+  @number_of(Spot { state, more_walls, component: none }, () => score)
+}
+
+// Returns what tells an open spot from all others that some hits lead to, but for which walls it
+// has. The state says which component it could be inside.
+pub inline fn Spots.key(self, id: SpotId, sequence: SequenceId) -> Packed {
+  words = @ids.states[id]
+  is_outside = Spot.unpack(words).component is none
+  Packed { attacker: words.attacker, defender: (u64(sequence) << 1) | u64(Int(is_outside)) }
 }
 
 // Returns the most that a finite combo can still score.
 pub inline fn Spots.score(self, id: SpotId) -> Int { @entries[id].score }
 
-// Returns the fewest inputs that get that score, if they've been worked out.
-pub inline fn Spots.known_inputs(self, id: SpotId) -> u32? {
-  if @entries[id].inputs == unknown { none } else { @entries[id].inputs }
+pub inline fn Spots.knows_inputs(self, id: SpotId) -> Bool { @entries[id].inputs != unknown }
+
+// Visits each range of some of a spot's walls that takes the same inputs to get that score, and how
+// few those are. They have to be known.
+pub inline fn Spots.each_inputs(self, id: SpotId, walls: Walls, visit: fn(Walls, u32)) {
+  var wall = Int(walls.low)
+  while wall <= walls.high {
+    (inputs, last) = if @entries[id].inputs == uneven {
+      @uneven_range(id, wall, walls.high)
+    } else {
+      (@entries[id].inputs, Int(walls.high))
+    }
+
+    visit(Walls.of(wall, last), inputs)
+    wall = last + 1
+  }
 }
 
-// They're in the order of their steps. There are none until the spot's inputs are worked out.
+// Returns the inputs at a wall, and the last wall up to `high` that goes on with the same.
+fn Spots.uneven_range(self, id: SpotId, wall: Int, high: Int) -> (u32, Int) {
+  row = @uneven_inputs[id]
+  rest = row[min(wall - @spot(id).state.wall, row.size - 1)..].first_items(high - wall + 1)
+  (
+    rest[0],
+    if rest.find_where(inputs => inputs != rest[0]) is some(at) { wall + at - 1 } else { high },
+  )
+}
+
+inline fn Spots.spot(self, id: SpotId) -> Spot { Spot.unpack(@ids.states[id]) }
+
+// They're in the order of their steps, and then of their walls. There are none until the spot's
+// inputs are worked out.
 pub inline fn Spots.exits_from(self, id: SpotId) -> [Exit] {
   @exits[@entries[id].first_exit..][..@entries[id].exit_count]
 }
 
 pub inline fn Spots.step_of(self, guide: Guide, id: SpotId, exit: Exit) -> Step {
-  guide.found.links.timings.steps_from(Spot.unpack(@ids.states[id]).state.timing)[exit.step_index]
+  guide.found.links.timings.steps_from(@spot(id).state.timing)[exit.step_index]
 }
 
 // It has its own stack, since a combo can be millions of hits long.
-pub fn Spots.work_out_inputs(edit self, guide: Guide, from: SpotId) -> u32 {
+pub fn Spots.work_out_inputs(edit self, guide: Guide, from: SpotId) {
   @pending.push(from)
   while @pending.pop() is some(id) {
-    if @known_inputs(id) is not none { continue }
+    if @knows_inputs(id) { continue }
     if @entries[id].exit_count == 0 { @add_exits(guide, id) }
-    (entry, waiting) = (@entries[id], @pending.size)
-    var fewest = unknown
+    (entry, waiting, walls) = (@entries[id], @pending.size, @spot(id).walls())
+    var fewest = unknown, is_even = true
     for exit in @exits[entry.first_exit..][..entry.exit_count] {
       rest = @entries[exit.target]
       if exit.score + rest.score < entry.score { continue }
-      if rest.inputs != unknown {
-        fewest = min(fewest, rest.inputs + exit.inputs)
-      } else {
+      if rest.inputs == unknown {
         if @pending.size == waiting { @pending.push(id) }
         @pending.push(exit.target)
+      } else if rest.inputs == uneven or exit.walls != walls {
+        is_even = false
+      } else {
+        fewest = min(fewest, rest.inputs + exit.inputs)
       }
     }
 
-    if @pending.size == waiting { @entries[id].inputs = fewest }
+    if @pending.size > waiting { continue }
+    @entries[id].inputs = if is_even { fewest } else { @work_out_each_wall(id) }
+    if not @knows_inputs(id) { panic("some exit gets a spot's score") }
+  }
+}
+
+// The inputs after the best exits have to be known.
+fn Spots.work_out_each_wall(edit self, id: SpotId) -> u32 {
+  walls = @spot(id).walls()
+  var row: List<u32> = [unknown]
+  for exit in @exits_from(id) {
+    if exit.score + @score(exit.target) < @score(id) { continue }
+    @each_inputs(exit.target, exit.walls.plus(-Int(exit.push)), (range, inputs) => {
+      first = Int(range.low) + exit.push - walls.low
+      end = first + range.size()
+      row.grow_to(1 + if end < walls.size() { end } else { first }, row[row.size - 1])
+      for edit fewest in row[first..min(end, row.size)] {
+        fewest = min(fewest, inputs + exit.inputs)
+      }
+    })
   }
 
-  @known_inputs(from) else panic("some exit gets a spot's score")
+  last = row[row.size - 1]
+  row.truncate(2 + (row.find_last_where(inputs => inputs != last) else return last))
+  @uneven_inputs[id] = row
+  uneven
 }
 
 fn Spots.add_exits(edit self, guide: Guide, id: SpotId) {
-  (from, first_exit) = (Spot.unpack(@ids.states[id]), @exits.size)
-  for step_index, step in guide.found.links.timings.steps_from(from.state.timing) {
-    state = from.state.after(guide.fighter, step.way) else continue
-    is_hit = step.way.hit() is not none
-    added = if is_hit { @add_hit(guide, from, state) } else { @add_between(guide, from, state) }
-    target = added else continue
-    score = step.way.score
-    if score == 0 and @score(target) == 0 { continue }
-    inputs = u8(Int(step.press is not none))
-    @exits.push(Exit { target, step_index: u16(step_index), score, inputs, is_hit })
+  (from, first_exit) = (@spot(id), @exits.size)
+  high = from.state.wall + from.more_walls
+  steps = guide.found.links.timings.steps_from(from.state.timing)
+  for step in steps { @prefetch_target(guide, from, step) }
+  for step_index, step in steps {
+    (is_hit, score) = (step.way.hit() is not none, step.way.score)
+    var before = copy from
+    while before.state.wall <= high {
+      state = before.state.after(guide.fighter, step.way) else break
+      most = if state.wall == 0 { 0 } else { high - before.state.wall }
+      (added, more_walls) = if is_hit {
+        @add_hit(guide, before, state, most)
+      } else {
+        @add_between(guide, before, state, most)
+      }
+
+      wall = before.state.wall
+      if added is some(target) and (score > 0 or @score(target) > 0) {
+        @exits.push(Exit {
+          target,
+          walls: Walls.of(wall, wall + more_walls),
+          push: wall - state.wall,
+          step_index: u16(step_index),
+          score,
+          inputs: u8(Int(step.press is not none)),
+          hit_code: step.way.hit_code,
+        })
+      }
+
+      before.state.wall = u16(wall + more_walls + 1)
+    }
   }
 
   @entries[id].first_exit = first_exit
-  @entries[id].exit_count = u16(@exits.size - first_exit)
+  @entries[id].exit_count = u32(@exits.size - first_exit)
 }
 
-// Returns none if the hit would complete a link of a loop.
-inline fn Spots.add_hit(edit self, guide: Guide, from: Spot, state: State) -> SpotId? {
-  node = guide.found.node_of(state)
-  component = guide.cycles.loop_id(node)
-  if from.is_joined_to(state, component) { return none }
-  @number_of(
-    Spot { state, component },
-    () => guide.scores.from(guide.found, node, true, state.wall),
+// Most of the time goes on waiting for the table, so this asks early for a step's likeliest target.
+inline fn Spots.prefetch_target(self, guide: Guide, from: Spot, step: Step) {
+  state = from.state.after(guide.fighter, step.way) else return
+  @ids.prefetch(
+    Spot { ..from, state, component: if step.way.hit() is none { none } else { 0 } }.pack()
   )
 }
 
-// Returns none if nothing can hit after the state.
-inline fn Spots.add_between(edit self, guide: Guide, from: Spot, state: State) -> SpotId? {
-  if guide.found.links.from(state.timing).is_empty() { return none }
+// This and `add_between` return a spot for a state, and how many more walls it has, up to `most`.
+// There's none if the hit would complete a link of a loop.
+inline fn Spots.add_hit(
+  edit self,
+  guide: Guide,
+  from: Spot,
+  state: State,
+  most: Int,
+) -> (SpotId?, Int) {
+  node = guide.found.node_of(state)
+  component = guide.cycles.loop_id(node)
+  if from.is_joined_to(state, component) { return (none, most) }
+  more_walls = if most == 0 { 0 } else { guide.walls_to_share(node, state.wall, most) }
+  id = @number_of(
+    Spot { state, more_walls, component },
+    () => guide.scores.from(guide.found, node, true, state.wall),
+  )
+
+  (id, more_walls)
+}
+
+// There's none if nothing can hit after the state.
+inline fn Spots.add_between(
+  edit self,
+  guide: Guide,
+  from: Spot,
+  state: State,
+  most: Int,
+) -> (SpotId?, Int) {
+  if guide.found.links.from(state.timing).is_empty() { return (none, most) }
   spot = Spot {
     state,
+    more_walls: most,
     component: if guide.stays_inside(from, state) { from.component } else { none },
   }
 
-  @number_of(spot, () => guide.score_by_links(spot))
+  if most == 0 {
+    return (@number_of(spot, () => guide.score_by_links(spot).0), 0)
+  }
+
+  if @ids.find(spot.pack()) is some(id) { return (id, most) }
+  (score, more_walls) = guide.score_alike(spot)
+  (@number_of(Spot { ..spot, more_walls }, () => score), more_walls)
 }
 
 inline fn Spots.number_of(edit self, spot: Spot, find_score: fn() -> Int) -> SpotId {
@@ -161,8 +296,19 @@ inline fn Spots.number_of(edit self, spot: Spot, find_score: fn() -> Int) -> Spo
   id
 }
 
-pub fn Guide.start_score(self, state: State) -> Int {
-  @scores.from(@found, @found.node_of(state), true, state.wall)
+// Returns a start's score, and how many of the starts at the next walls have the same.
+pub fn Guide.start_score(self, state: State) -> (Int, Int) {
+  node = @found.node_of(state)
+  most = @found.own_walls(node).high - Int(state.wall)
+  (@scores.from(@found, node, true, state.wall), @scores.count_alike(node, true, state.wall, most))
+}
+
+// Returns how many more walls a spot after a hit should have, up to `most`. Each lap of a spiral
+// comes back with another range, so there they'd overlap too much to save anything.
+fn Guide.walls_to_share(self, node: NodeId, wall: Int, most: Int) -> Int {
+  goes_on = @scores.from(@found, node, true, wall) > 0
+  if goes_on and @found.open_cycles.is_on_spiral(node) { return 0 }
+  @scores.count_alike(node, true, wall, most)
 }
 
 // Says whether a state that follows a spot without a hit can get back to its component.
@@ -174,8 +320,23 @@ inline fn Guide.stays_inside(self, from: Spot, state: State) -> Bool {
   })
 }
 
-fn Guide.score_by_links(self, from: Spot) -> Int {
-  var best = 0
+// Returns the score at a spot's lowest wall, and how many of the next have the same.
+fn Guide.score_alike(self, from: Spot) -> (Int, Int) {
+  (score, sure) = @score_by_links(from)
+  var alike = sure
+  while alike < from.more_walls {
+    state = State { ..from.state, wall: u16(from.state.wall + alike + 1) }
+    (next, more) = @score_by_links(Spot { ..from, state, more_walls: from.more_walls - alike - 1 })
+    if next != score { break }
+    alike += 1 + more
+  }
+
+  (score, alike)
+}
+
+// Returns the score at a spot's lowest wall, and how many of the next have the same by every link.
+inline fn Guide.score_by_links(self, from: Spot) -> (Int, Int) {
+  var best = 0, alike: Int = from.more_walls
   for link in @found.links.from(from.state.timing) {
     if link.way.cost > from.state.energy { break }
     state = from.state.after(@fighter, link.way) else continue
@@ -183,7 +344,12 @@ fn Guide.score_by_links(self, from: Spot) -> Int {
     is_on_cycle = from.is_joined_to(state, @cycles.loop_id(node))
     is_inside = is_inside_after(true, is_on_cycle, link.way.hit() is not none) else continue
     best = max(best, link.way.score + @scores.from(@found, node, is_inside, state.wall))
+    alike = if state.wall == 0 {
+      0
+    } else {
+      @scores.count_alike(node, is_inside, state.wall, alike)
+    }
   }
 
-  best
+  (best, alike)
 }

@@ -20,6 +20,11 @@ pub fn StateTable.new() -> StateTable {
 // Gives a state a number that `number_of` will never return.
 pub fn StateTable.add_hidden(edit self, state: Packed) { @states.push(state) }
 
+// Says that a state will be looked up soon.
+pub inline fn StateTable.prefetch(self, state: Packed) {
+  @slots.prefetch(home(tag_of(state), @slot_bits))
+}
+
 pub fn StateTable.find(self, state: Packed) -> u32? { @probe(state).1 }
 
 // Returns a state's number, and gives it the next one if it's new.

@@ -33,9 +33,11 @@ pub data Way {
 
 const no_hit = max_moves
 
-pub inline fn Way.hit(self) -> MoveId? {
-  if @hit_code == no_hit { none } else { Int(@hit_code) }
+pub inline fn decode_hit(code: u8) -> MoveId? {
+  if code == no_hit { none } else { Int(code) }
 }
+
+pub inline fn Way.hit(self) -> MoveId? { decode_hit(@hit_code) }
 
 pub inline fn Way.begins_at(self, distance: Int) -> Bool { @nearest <= distance <= @farthest }
 

@@ -38,6 +38,20 @@ pub inline fn Walls.overlap(self, other: Walls) -> Walls {
   Walls { low: max(@low, other.low), high: min(@high, other.high) }
 }
 
+// Says whether two ranges that aren't empty have no wall between them.
+pub inline fn Walls.touches(self, other: Walls) -> Bool {
+  Int(@low) - 1 <= other.high and Int(other.low) - 1 <= @high
+}
+
+// Returns the lowest range of these walls that aren't among the others, which mustn't be empty.
+pub inline fn Walls.first_outside(self, other: Walls) -> Walls {
+  if @low < other.low {
+    Walls { low: @low, high: min(@high, other.low - 1) }
+  } else {
+    Walls { low: max(@low, other.high + 1), high: @high }
+  }
+}
+
 // Returns the least range that has both.
 pub inline fn Walls.hull(self, other: Walls) -> Walls {
   claim every wall: Int {
