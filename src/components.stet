@@ -56,8 +56,8 @@ pub fn Components.by_passes(graph: Graph) -> Components {
       false
     })
 
-    // This keeps the passes to 8 times the work of one.
-    if count - left.size <= count / 8 { return Components.finish(graph, ranks, order) }
+    // This keeps the passes to 64 times the work of one.
+    if count - left.size <= count / 64 { return Components.finish(graph, ranks, order) }
   }
 }
 

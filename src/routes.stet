@@ -11,6 +11,7 @@ import ./fighter { Fighter }
 import ./inputs_left { InputsLeft, too_far }
 import ./links { Link }
 import ./move_set { MoveSet }
+import ./open_zone { few_walls }
 import ./state_graph { NodeId, StateGraph }
 import ./states { State, start_count }
 import ./timings { Step }
@@ -50,7 +51,7 @@ pub fn fewest_inputs(
 ) -> Route? {
   var marks = Marks { goals: trip.goals, is_noted: List.filled(found.id_count(), false) }
   for node, _ in trip.goals { marks.is_noted[node] = true }
-  var returns_left = patience else usual_patience(found)
+  var returns_left = patience else usual_patience(fighter, found)
   levels = spread(found, trip, marks, Int.max_value(), (_, piece, is_return) => {
     if is_return and found.is_open(piece.node) { returns_left -= 1 }
     if returns_left < 0 { fail OutOfPatience {} }
@@ -65,9 +66,11 @@ pub fn fewest_inputs(
 
 type OutOfPatience {}
 
-// So many returns take about as long as working out the inputs left.
-fn usual_patience(found: StateGraph) -> Int {
-  (found.id_count() + found.open.state_count / 32) / 16
+// From a range of walls, so many returns take about as long as working out the inputs left. From a
+// few, they're a sure sign of many more.
+fn usual_patience(fighter: Fighter, found: StateGraph) -> Int {
+  (found.id_count() + found.open.state_count / 32)
+    / if few_walls(fighter) is none { 16 } else { 256 }
 }
 
 fn spread_toward_goals(found: StateGraph, trip: Trip, marks: Marks) -> List<List<Piece>>? {
