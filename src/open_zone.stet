@@ -5,9 +5,9 @@
 // take a wall to 0 or below, which stands for a state in the corner: with a wall of -3, the
 // defender was stopped 3 short of the node's distance.
 //
-// From one wall, or just a few, the walls that come about are scattered, and runs of them would be
-// tiny. So the nodes are found as if the file's walls began at 1, and are then narrowed. A run may
-// then have walls that never come about, and what's worked out for those means nothing.
+// If the file's walls begin far from the corner, those that come about turn up a few at a time, and
+// are often scattered. So the nodes are found as if they began at 1, and are then narrowed. A run
+// may then have walls that never come about, and what's worked out for those means nothing.
 import ./fighter { Fighter }
 import ./graph { Node }
 import ./grid { Grid, unnumbered }
@@ -40,19 +40,21 @@ pub type OpenZone {
   real_walls: WallBits? = none,
 }
 
-// Returns the file's walls, if they're so few that the zone needs `narrow`.
-pub fn few_walls(fighter: Fighter) -> Walls? {
+// Returns the file's walls, if they begin so far from the corner that the zone needs `narrow`. That
+// takes a word for every 64 of them. Without it, a node may grow once for each wall below the
+// first.
+pub fn far_walls(fighter: Fighter) -> Walls? {
   walls = try fighter.walls
-  if walls.first > 1 and walls.size() < 64 { Walls.of(walls.first, walls.last) } else { none }
+  if walls.size() < 32 * (walls.first - 1) { Walls.of(walls.first, walls.last) } else { none }
 }
 
 // It fails if the zone is known to have more than `limit` states.
 pub fn OpenZone.new(fighter: Fighter, edit links: Links, limit: StateLimit) -> OpenZone {
   var poses = Poses.new(fighter, :open)
-  (top, few) = (fighter.walls?.last else 0, few_walls(fighter))
-  var sweep = Sweep { ids: Grid.new(u16(fighter.meter)), top, sure_walls: few?.size() else top }
+  (top, far) = (fighter.walls?.last else 0, far_walls(fighter))
+  var sweep = Sweep { ids: Grid.new(u16(fighter.meter)), top, sure_walls: far?.size() else top }
   if fighter.walls is some(walls) and top > 0 {
-    start_walls = Walls.of(if few is none { max(walls.first, 1) } else { 1 }, top)
+    start_walls = Walls.of(if far is none { max(walls.first, 1) } else { 1 }, top)
     for distance in fighter.distances.first..=fighter.distances.last {
       pose = poses.id_of(Pose { timing: opening, distance: u16(distance) })
       sweep.ids.grow_to(poses.size())

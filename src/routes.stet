@@ -11,7 +11,7 @@ import ./fighter { Fighter }
 import ./inputs_left { InputsLeft, too_far }
 import ./links { Link }
 import ./move_set { MoveSet }
-import ./open_zone { few_walls }
+import ./open_zone { far_walls }
 import ./state_graph { NodeId, StateGraph }
 import ./states { State, start_count }
 import ./timings { Step }
@@ -66,11 +66,11 @@ pub fn fewest_inputs(
 
 type OutOfPatience {}
 
-// From a range of walls, so many returns take about as long as working out the inputs left. From a
-// few, they're a sure sign of many more.
+// From walls near the corner, so many returns take about as long as working out the inputs left.
+// From far ones, they're a sure sign of many more.
 fn usual_patience(fighter: Fighter, found: StateGraph) -> Int {
   (found.id_count() + found.open.state_count / 32)
-    / if few_walls(fighter) is none { 16 } else { 256 }
+    / if far_walls(fighter) is none { 16 } else { 256 }
 }
 
 fn spread_toward_goals(found: StateGraph, trip: Trip, marks: Marks) -> List<List<Piece>>? {

@@ -7,7 +7,7 @@ import parallel
 import ./fighter { Fighter }
 import ./links { Link, LinkLimit, Links, TooManyLinks, usual_room }
 import ./open_cycles { OpenCycles }
-import ./open_zone { OpenZone, few_walls }
+import ./open_zone { OpenZone, far_walls }
 import ./poses { Hop, Pose }
 import ./settled_zone { SettledZone, Slot }
 import ./states { State, StateLimit, TooManyStates, max_state_limit, start_count }
@@ -44,7 +44,7 @@ pub fn StateGraph.with_links(
 ) -> StateGraph {
   var links = Links.new(fighter, link_limit, room)
   var open = OpenZone.new(fighter, edit links, limit)
-  if few_walls(fighter) is some(walls) {
+  if far_walls(fighter) is some(walls) {
     open_cycles = OpenCycles.of(open)
     open.narrow(open_cycles, walls, limit)
     settled = SettledZone.new(fighter, edit links, open, limit)
