@@ -287,12 +287,15 @@ fn follow_marks(fighter: Fighter, found: StateGraph, trip: Trip, marks: Marks) -
   }
 
   // The visits from `first` on take the same number of inputs. Waiting adds to them, and then
-  // pressing gives the next level.
+  // pressing gives the next level. A state is on a shortest route at only one level, so `seen` has
+  // just those that have been tried for this one.
   var seen = Set.of(visits.map(visit => visit.state)), first = 0
   for level in 0..marks.levels.size {
     var end = visits.size
     for inputs in 0..2 {
       var at = first
+      if inputs == 1 { seen.clear() }
+      is_last = marks.inputs_left(level + inputs) == 0
       while at < end {
         state = visits[at].state
         for step_index, step in found.links.timings.steps_from(state.timing) {
@@ -300,13 +303,19 @@ fn follow_marks(fighter: Fighter, found: StateGraph, trip: Trip, marks: Marks) -
           if step.press is some(move) and not trip.moves.has(move) { continue }
           next = state.after(fighter, step.way) else continue
           visit = Visit { state: next, trail: Trail { before: at, step_index } }
-          if step.way.hit() is not none and marks.has_goal(Piece.of(found, next)) {
+          is_hit = step.way.hit() is not none
+          if is_last and is_hit and marks.has_goal(Piece.of(found, next)) {
             return trace_back(found, visits, visit)
           }
 
-          if marks.is_useful(fighter, found, trip, level + inputs, next) and seen.add(next) {
-            visits.push(visit)
+          if not seen.add(next) { continue }
+          is_useful = if is_hit {
+            not marks.useful_part(level + inputs, Piece.of(found, next), false).is_empty()
+          } else {
+            marks.is_useful(fighter, found, trip, level + inputs, next)
           }
+
+          if is_useful { visits.push(visit) }
         }
 
         at += 1
