@@ -97,11 +97,11 @@ fn SettledScores.add_knot<T: Lane>(edit self, found: StateGraph, cycles: Cycles,
       own = @lane_of(found.slot_of(part.originals[node]), is_inside)
       var best = @lanes[own]
       part.each_edge(found, node, (target, link, _) => {
-        ends_inside = is_inside_after(
-          is_inside,
-          cycles.are_joined(part.originals[node], part.originals[target]),
-          link.way.hit() is not none,
-        ) else return
+        // The loop ids alone would do, but the knot's own components are quicker to read.
+        is_on_cycle = components.are_joined(node, target)
+          or cycles.are_joined(part.originals[node], part.originals[target])
+        ends_inside =
+          is_inside_after(is_inside, is_on_cycle, link.way.hit() is not none) else return
         rest = @at(found.slot_of(part.originals[target]), ends_inside)
         best = max(best, rest.plus(T.of_score(link.way.score)))
       })

@@ -205,9 +205,12 @@ pub fn Timings.passes(self) -> Map<Timing, List<Timing>> {
   for timing in 0..u32(@size()) {
     var fight = @fight(timing)
     move = @bare.moves[fight.attacker.move else continue]
-    strike = @bare.scales.weaken(move.strike else continue, fight.count)
-    if not fight.attacker.has_hit or strike.stun > 0 or strike.lift > 0 { continue }
-    for _ in fight.attacker.frame..move.windup + strike.active {
+    strike = move.strike else continue
+    frames_left = move.windup + strike.active - fight.attacker.frame
+    if frames_left <= 0 or not fight.attacker.has_hit { continue }
+    weakened = @bare.scales.weaken(strike, fight.count)
+    if weakened.stun > 0 or weakened.lift > 0 { continue }
+    for _ in 0..frames_left {
       if not fight.is_helpless() { break }
       fight = fight.step(@bare, none).fight
       if @table.find(pack(fight)) is some(later) { passes.get_or_insert(timing, []).push(later) }
