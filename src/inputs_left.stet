@@ -122,7 +122,9 @@ simd fn InputsLeft.add_group(
     var is_changed = false
     for node in nodes {
       block = work_out_block(@open, found, moves, is_goal, node, wall).0
-      if @open.set(node, wall, block) { is_changed = true }
+      edit lanes = @open.lanes_from(node, wall, block_size)
+      is_changed = is_changed or lanes != block[..lanes.size]
+      lanes.copy_from(block[..lanes.size])
     }
 
     if is_changed { continue }

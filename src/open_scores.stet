@@ -141,7 +141,8 @@ simd fn OpenScores.add_spiral<T: Lane>(
   while places.size > 0 {
     for (node, is_inside) in places {
       block = score_block(@rows, found, cycles, node, is_inside, wall).0
-      _ = @rows.set(row_of(node, is_inside, @node_count), wall, block[..stride])
+      edit lanes = @rows.lanes_from(row_of(node, is_inside, @node_count), wall, stride)
+      lanes.copy_from(block[..lanes.size])
     }
 
     wall += stride

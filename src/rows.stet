@@ -82,7 +82,7 @@ pub inline fn Rows.add<T: Lane>(
   @ends[row] = RowEnd { lane: u32(@used - 1), wall: i16(walls.low + @used - 1 - first) }
 }
 
-// Adds a row with every lane, for `set` to fill in. `fill_corner` gets them all.
+// Adds a row with every lane, to be filled in through `lanes_from`. `fill_corner` gets them all.
 pub inline fn Rows.add_whole<T: Lane>(
   edit self,
   row: Int,
@@ -93,14 +93,10 @@ pub inline fn Rows.add_whole<T: Lane>(
   @ends[row] = RowEnd { lane: u32(@used - 1), wall: walls.high }
 }
 
-// Sets a whole row's lanes from `wall` on, as far as it goes. Says whether that changed any.
-pub inline fn Rows.set<T: Lane>(edit self, row: Int, wall: Int, lanes: [T]) -> Bool {
+// Returns up to `count` of a whole row's lanes, from `wall` on.
+pub inline fn Rows.lanes_from<T: Lane>(self, row: Int, wall: Int, count: Int) -> edit [T] {
   end = @ends[row]
-  new = lanes.first_items(end.wall - wall + 1)
-  edit stored = @lanes[end.lane_for(wall)..][..new.size]
-  is_changed = stored != new
-  stored.copy_from(new)
-  is_changed
+  @lanes[end.lane_for(wall)..][..min(end.wall - wall + 1, count)]
 }
 
 inline fn Rows.add_blanks<T: Lane>(edit self, count: Int) -> edit [T] {
