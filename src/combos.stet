@@ -9,7 +9,7 @@ import ./replay { Script }
 import ./rounds { Ending, Round }
 import ./scores { Scores }
 import ./sequences { SequenceId, Sequences, Visits, empty_sequence }
-import ./spots { Guide, SpotId, Spots }
+import ./spots { Exit, Guide, SpotId, Spots }
 import ./state_graph { StateGraph }
 import ./states { State, start_count }
 import ./taken { Taken }
@@ -37,16 +37,16 @@ type Path {
 
 inline fn Path.walls(self) -> Walls { @starts.plus(-Int(@pushed)) }
 
-// What a choice will be worth from some `starts`, if it goes on in the best way. Few score enough
-// for their inputs to matter, so until `is_exact`, those leave out the inputs that are still to
-// come. `turn` is its place among the choices from one path.
-type Bound { score: Int, inputs: u32, choice: Choice, turn: u32, starts: Walls, is_exact: Bool }
+inline fn Path.starts_for(self, exit: Exit) -> Walls { exit.walls.plus(@pushed).overlap(@starts) }
 
-// A higher score is better, and then fewer inputs, which keeps out those that do nothing. Then the
-// newest path goes first, so that one is finished before its many ties are begun. Its wait is its
-// last exit, so the earliest timing is tried first.
+// How many inputs a choice takes from some `starts`, if it goes on in the best way. Until
+// `is_exact`, that leaves out those still to come. `turn` is its place among its path's choices.
+type Bound { inputs: u32, choice: Choice, turn: u32, starts: Walls, is_exact: Bool }
+
+// Of choices with the same score, fewer inputs are better, which keeps out those that do nothing.
+// Then the newest path goes first, so that one is finished before its many ties are begun. Its wait
+// is its last exit, so the earliest timing is tried first.
 inline fn goes_first(a: Bound, b: Bound) -> Bool {
-  if a.score != b.score { return a.score > b.score }
   if a.inputs != b.inputs { return a.inputs < b.inputs }
   if a.choice.path != b.choice.path { return a.choice.path > b.choice.path }
   a.turn < b.turn
@@ -57,6 +57,20 @@ inline fn turn_of(step_index: u16, starts: Walls, is_falling: Bool) -> u32 {
   (u32(step_index) << 16) | u32(if is_falling { max_amount - starts.low } else { Int(starts.low) })
 }
 
+// The choices that score less, by the most that they can get. Few are ever looked at again.
+type Later { choices: Map<Int, List<Choice>> = Map(), scores: Heap<Int> = Heap() }
+
+inline fn Later.add(edit self, score: Int, choice: Choice) {
+  edit choices = @choices.get_or_insert(score, [])
+  if choices.is_empty() { @scores.push(score, (a, b) => a > b) }
+  choices.push(choice)
+}
+
+fn Later.take_best(edit self) -> (Int, List<Choice>)? {
+  score = try @scores.pop((a, b) => a > b)
+  (score, @choices.swap_remove(score) else panic("each score has its choices"))
+}
+
 type Search {
   spots: Spots = Spots.new(),
   sequences: Sequences = Sequences.new(),
@@ -64,9 +78,13 @@ type Search {
   paths: List<Path> = [],
   taken: Taken = Taken.new(),
 
-  // The choices that are as good as the last that was taken go first, and needn't be in the heap.
+  // The choices that can get `score` have bounds. Those that are as good as the last that was taken
+  // go first, and needn't be in the heap.
+  score: Int = 0,
   ties: List<Bound> = [],
-  others: Heap<Bound>,
+  others: Heap<Bound> = Heap(),
+
+  later: Later = Later {},
 }
 
 // Returns up to `count` combos, best first. They differ in the moves that hit, each ends with a hit
@@ -74,45 +92,65 @@ type Search {
 pub fn best_combos(fighter: Fighter, found: StateGraph, cycles: Cycles, count: Int) -> List<Combo> {
   scores = Scores.of(found, cycles)
   guide = Guide { fighter, found, cycles, scores }
-  var search = Search { others: Heap.of(start_bounds(guide), goes_first) }, combos = List<Combo>()
-  while combos.size < count and search.others.peek() is some(next) {
-    first = copy next
+  var search = Search {}, combos = List<Combo>()
+  search.add_starts(guide)
+  while combos.size < count and search.best_bound(guide) is some(first) {
     for ending in search.take_round(guide, first, count, count - combos.size) {
       search.sequences.is_spent[search.paths[ending.path].sequence] = true
-      combos.push(Combo { script: search.script(guide, ending), score: first.score })
+      combos.push(Combo { script: search.script(guide, ending), score: search.score })
     }
   }
 
   combos
 }
 
-fn start_bounds(guide: Guide) -> List<Bound> {
-  var bounds = List<Bound>(), index: u32 = 0
+fn Search.add_starts(edit self, guide: Guide) {
+  var index = 0
   while index < start_count(guide.fighter) {
-    state = State.start(guide.fighter, index)
-    (score, more_walls) = guide.start_score(state)
-    (choice, starts) = (Choice { path: 0, index }, Walls.of(state.wall, state.wall + more_walls))
-    if score > 0 {
-      bounds.push(Bound { score, inputs: 0, choice, turn: index, starts, is_exact: false })
-    }
+    (score, more_walls) = guide.start_score(State.start(guide.fighter, index))
+    if score > 0 { @later.add(score, Choice { path: 0, index: u32(index) }) }
+    index += 1 + more_walls
+  }
+}
 
-    index += u32(starts.size())
+// Goes on to the next score if no choice is left at this one.
+fn Search.best_bound(edit self, guide: Guide) -> Bound? {
+  if @others.is_empty() {
+    (score, choices) = try @later.take_best()
+    @score = score
+    for choice in choices {
+      if choice.path == 0 {
+        state = State.start(guide.fighter, choice.index)
+        starts = Walls.of(state.wall, state.wall + guide.start_score(state).1)
+        @others.push(
+          Bound { inputs: 0, choice, turn: choice.index, starts, is_exact: false },
+          goes_first,
+        )
+      } else {
+        each_bound(
+          @spots,
+          @paths[choice.path - 1],
+          choice,
+          bound => @others.push(bound, goes_first),
+        )
+      }
+    }
   }
 
-  bounds
+  try @others.peek()
 }
 
 // A round begins with equal choices, from the starts of one distance or from one earlier round.
 type Origin = distance(u16) | round(u32)
 
-inline fn Search.round_of(self, guide: Guide, bound: Bound) -> (Int, u32, Origin) {
+inline fn Search.round_of(self, guide: Guide, bound: Bound) -> (u32, Origin) {
   origin: Origin = if bound.choice.path == 0 {
     :distance(State.start(guide.fighter, bound.choice.index).distance)
   } else {
     :round(@paths[bound.choice.path - 1].round)
   }
 
-  (bound.score, bound.inputs, origin)
+  (bound.inputs, origin)
 }
 
 // Takes the round that begins with the best choice, and returns its first `needed` new combos.
@@ -135,7 +173,7 @@ inline fn Search.take_round(
 
     path = @take(guide, round, bound) else continue
     if @spots.score(path.spot) > 0 {
-      if not @is_outdone(path, count) { @add_choices(path, bound) }
+      if not @is_outdone(path, count) { @add_choices(path, bound.inputs) }
     } else if not @sequences.is_spent[path.sequence] {
       round.add_ending(path.sequence, u32(@paths.size - 1), path.starts)
     }
@@ -235,45 +273,44 @@ inline fn Search.is_outdone(edit self, path: Path, count: Int) -> Bool {
   @visits.add(@sequences, path.sequence, path.spot, path.walls()) >= count
 }
 
-// The path has to be the last that was taken.
-inline fn Search.add_choices(edit self, path: Path, taken: Bound) {
-  (score_so_far, first_tie) = (taken.score - @spots.score(path.spot), @ties.size)
-  for index, exit in reverse @spots.exits_from(path.spot) {
-    starts = exit.walls.plus(path.pushed).overlap(path.starts)
-    if starts.is_empty() { continue }
-    if exit.hit() is not none { @sequences.is_spent[path.sequence] = true }
-    rough = Bound {
-      score: score_so_far + exit.score + @spots.score(exit.target),
-      inputs: path.inputs + exit.inputs,
-      choice: Choice { path: u32(@paths.size), index: u32(index) },
-      turn: turn_of(exit.step_index, starts, not path.is_falling),
-      starts,
-      is_exact: false,
-    }
+// Visits the bounds of a choice from a path, with their turns for a later round.
+inline fn each_bound(spots: Spots, path: Path, choice: Choice, visit: fn(Bound)) {
+  exit = spots.exits_from(path.spot)[choice.index]
+  starts = path.starts_for(exit)
+  turn = turn_of(exit.step_index, starts, not path.is_falling)
+  rough = Bound { inputs: path.inputs + exit.inputs, choice, turn, starts, is_exact: false }
+  if not spots.knows_inputs(exit.target) { return visit(rough) }
+  pushed = Int(path.pushed) + exit.push
+  spots.each_inputs(exit.target, starts.plus(-pushed), (walls, rest) => {
+    visit(Bound {
+      ..rough,
+      inputs: rough.inputs + rest,
+      starts: walls.plus(pushed),
+      is_exact: true,
+    })
+  })
+}
 
-    if not @spots.knows_inputs(exit.target) {
-      @others.push(rough, goes_first)
+// The path has to be the last that was taken, and `inputs` its bound's.
+inline fn Search.add_choices(edit self, path: Path, inputs: u32) {
+  (score_so_far, first_tie) = (@score - @spots.score(path.spot), @ties.size)
+  for index, exit in reverse @spots.exits_from(path.spot) {
+    if path.starts_for(exit).is_empty() { continue }
+    if exit.hit() is not none { @sequences.is_spent[path.sequence] = true }
+    choice = Choice { path: u32(@paths.size), index: u32(index) }
+    score = score_so_far + exit.score + @spots.score(exit.target)
+    if score < @score {
+      @later.add(score, choice)
       continue
     }
 
-    pushed = Int(path.pushed) + exit.push
-    @spots.each_inputs(exit.target, starts.plus(-pushed), (walls, rest) => {
-      bound = Bound {
-        ..rough,
-        inputs: rough.inputs + rest,
-        starts: walls.plus(pushed),
-        is_exact: true,
+    each_bound(@spots, path, choice, bound => {
+      if bound.inputs > inputs { return @others.push(bound, goes_first) }
+      if exit.hit() is none and exit.walls.low > 0 {
+        @taken.prefetch(@spots.key(exit.target, path.sequence))
       }
 
-      if bound.score == taken.score and bound.inputs == taken.inputs {
-        if exit.hit() is none and walls.low > 0 {
-          @taken.prefetch(@spots.key(exit.target, path.sequence))
-        }
-
-        @ties.push(Bound { ..bound, turn: turn_of(exit.step_index, starts, path.is_falling) })
-      } else {
-        @others.push(bound, goes_first)
-      }
+      @ties.push(Bound { ..bound, turn: turn_of(exit.step_index, bound.starts, path.is_falling) })
     })
   }
 

@@ -341,7 +341,7 @@ inline fn Guide.score_by_links(self, from: Spot) -> (Int, Int) {
     if link.way.cost > from.state.energy { break }
     state = from.state.after(@fighter, link.way) else continue
     node = @found.node_of(state)
-    is_on_cycle = from.is_joined_to(state, @cycles.loop_id(node))
+    is_on_cycle = from.component is not none and from.is_joined_to(state, @cycles.loop_id(node))
     is_inside = is_inside_after(true, is_on_cycle, link.way.hit() is not none) else continue
     best = max(best, link.way.score + @scores.from(@found, node, is_inside, state.wall))
     alike = if state.wall == 0 {
