@@ -251,7 +251,7 @@ inline fn Search.follow(
 
   before = @paths[choice.path - 1]
   if before.is_overtaken { return none }
-  exit = @spots.exits_from(before.spot)[choice.index]
+  exit = @spots.take_exit(guide, before.spot, choice.index)
   sequence = if exit.hit() is some(move) {
     @sequences.extend(before.sequence, move)
   } else {

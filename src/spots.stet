@@ -45,8 +45,10 @@ inline fn Spot.unpack(words: Packed) -> Spot {
 
 test "any spot can be packed and unpacked" (spot: Spot) { expect Spot.unpack(spot.pack()) == spot }
 
-inline fn Spot.is_joined_to(self, state: State, component: LoopId) -> Bool {
-  component != 0 and @component == component and @state.wall == state.wall
+// The node has to be the state's.
+inline fn Spot.is_joined_to(self, cycles: Cycles, state: State, node: NodeId) -> Bool {
+  own = @component else 0
+  own != 0 and @state.wall == state.wall and cycles.loop_id(node) == own
 }
 
 // A step after which something can be scored, and its own points and inputs. It's for some of a
@@ -83,6 +85,10 @@ pub type Spots {
   entries: List<Entry> = [],
   exits: List<Exit> = [],
   pending: List<SpotId> = [],
+
+  // Most hits don't get the best score, and few of those are ever taken. Until one is, its target
+  // is a stand-in that has only the score.
+  stand_ins: Map<Int, SpotId> = Map(),
 
   // The inputs for each of a spot's walls. The last are also for any walls beyond.
   uneven_inputs: Map<SpotId, List<u32>> = Map(),
@@ -128,10 +134,8 @@ pub inline fn Spots.each_inputs(self, id: SpotId, walls: Walls, visit: fn(Walls,
 fn Spots.uneven_range(self, id: SpotId, wall: Int, high: Int) -> (u32, Int) {
   row = @uneven_inputs[id]
   rest = row[min(wall - @spot(id).state.wall, row.size - 1)..].first_items(high - wall + 1)
-  (
-    rest[0],
-    if rest.find_where(inputs => inputs != rest[0]) is some(at) { wall + at - 1 } else { high },
-  )
+  change = rest.find_where(inputs => inputs != rest[0]) else return (rest[0], high)
+  (rest[0], wall + change - 1)
 }
 
 inline fn Spots.spot(self, id: SpotId) -> Spot { Spot.unpack(@ids.states[id]) }
@@ -207,7 +211,7 @@ fn Spots.add_exits(edit self, guide: Guide, id: SpotId) {
       state = before.state.after(guide.fighter, step.way) else break
       most = if state.wall == 0 { 0 } else { high - before.state.wall }
       (added, more_walls) = if is_hit {
-        @add_hit(guide, before, state, most)
+        @add_hit(guide, before, state, most, @score(id) - score)
       } else {
         @add_between(guide, before, state, most)
       }
@@ -233,33 +237,31 @@ fn Spots.add_exits(edit self, guide: Guide, id: SpotId) {
   @entries[id].exit_count = u32(@exits.size - first_exit)
 }
 
-// Most of the time goes on waiting for the table, so this asks early for a step's likeliest target.
+// Much of the time goes on waiting for the table, so this asks early for a step's likeliest target.
 inline fn Spots.prefetch_target(self, guide: Guide, from: Spot, step: Step) {
+  if step.way.hit() is not none { return }
   state = from.state.after(guide.fighter, step.way) else return
-  @ids.prefetch(
-    Spot { ..from, state, component: if step.way.hit() is none { none } else { 0 } }.pack()
-  )
+  @ids.prefetch(Spot { ..from, state, component: none }.pack())
 }
 
 // This and `add_between` return a spot for a state, and how many more walls it has, up to `most`.
-// There's none if the hit would complete a link of a loop.
+// There's none if the hit would complete a link of a loop, and a stand-in if less than `best` can
+// follow.
 inline fn Spots.add_hit(
   edit self,
   guide: Guide,
   from: Spot,
   state: State,
   most: Int,
+  best: Int,
 ) -> (SpotId?, Int) {
   node = guide.found.node_of(state)
-  component = guide.cycles.loop_id(node)
-  if from.is_joined_to(state, component) { return (none, most) }
+  if from.is_joined_to(guide.cycles, state, node) { return (none, most) }
   more_walls = if most == 0 { 0 } else { guide.walls_to_share(node, state.wall, most) }
-  id = @number_of(
-    Spot { state, more_walls, component },
-    () => guide.scores.from(guide.found, node, true, state.wall),
-  )
-
-  (id, more_walls)
+  score = guide.scores.from(guide.found, node, true, state.wall)
+  if score < best { return (@stand_in(score), more_walls) }
+  spot = Spot { state, more_walls, component: guide.cycles.loop_id(node) }
+  (@number_of(spot, () => score), more_walls)
 }
 
 // There's none if nothing can hit after the state.
@@ -296,6 +298,33 @@ inline fn Spots.number_of(edit self, spot: Spot, find_score: fn() -> Int) -> Spo
   id
 }
 
+// What a stand-in has in place of a state.
+const no_spot = Packed { attacker: u64.max_value(), defender: u64.max_value() }
+
+inline fn Spots.stand_in(edit self, score: Int) -> SpotId {
+  id = @stand_ins.get_or_insert(score, u32(@entries.size))
+  if id == @entries.size {
+    @ids.add_hidden(no_spot)
+    @entries.push(Entry { score, inputs: unknown })
+  }
+
+  id
+}
+
+// Returns one of a spot's exits, with its real target.
+pub inline fn Spots.take_exit(edit self, guide: Guide, id: SpotId, index: Int) -> Exit {
+  at = @entries[id].first_exit + index
+  exit = @exits[at]
+  if @knows_inputs(exit.target) or @ids.states[exit.target] != no_spot { return exit }
+  before = State { ..@spot(id).state, wall: u16(exit.walls.low) }
+  state = before.after(guide.fighter, @step_of(guide, id, exit).way) else panic("it was an exit")
+  component = guide.cycles.loop_id(guide.found.node_of(state))
+  score = @score(exit.target)
+  spot = Spot { state, more_walls: exit.walls.size() - 1, component }
+  @exits[at].target = @number_of(spot, () => score)
+  @exits[at]
+}
+
 // Returns a start's score, and how many of the starts at the next walls have the same.
 pub fn Guide.start_score(self, state: State) -> (Int, Int) {
   node = @found.node_of(state)
@@ -316,7 +345,7 @@ inline fn Guide.stays_inside(self, from: Spot, state: State) -> Bool {
   if (from.component else 0) == 0 { return false }
   @found.links.from(state.timing).any(link => {
     state.after(@fighter, link.way) is some(next)
-      and from.is_joined_to(next, @cycles.loop_id(@found.node_of(next)))
+      and from.is_joined_to(@cycles, next, @found.node_of(next))
   })
 }
 
@@ -341,7 +370,7 @@ inline fn Guide.score_by_links(self, from: Spot) -> (Int, Int) {
     if link.way.cost > from.state.energy { break }
     state = from.state.after(@fighter, link.way) else continue
     node = @found.node_of(state)
-    is_on_cycle = from.component is not none and from.is_joined_to(state, @cycles.loop_id(node))
+    is_on_cycle = from.is_joined_to(@cycles, state, node)
     is_inside = is_inside_after(true, is_on_cycle, link.way.hit() is not none) else continue
     best = max(best, link.way.score + @scores.from(@found, node, is_inside, state.wall))
     alike = if state.wall == 0 {
