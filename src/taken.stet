@@ -53,7 +53,7 @@ pub inline fn Taken.add_open(edit self, key: Packed, starts: Walls) -> Walls {
   }
 }
 
-// The ranges are in order.
+// The ranges are in order, with gaps between them.
 fn add_range(edit ranges: List<Walls>, walls: Walls) -> Walls {
   var new = walls, at = ranges.partition_point(range => range.high < walls.low)
   while ranges.get(at) is some(range) and not new.is_empty() {
@@ -62,7 +62,14 @@ fn add_range(edit ranges: List<Walls>, walls: Walls) -> Walls {
     at += 1
   }
 
-  if not new.is_empty() { ranges.insert(at, new) }
+  if new.is_empty() { return new }
+  ranges.insert(at, new)
+  for first in reverse max(at - 1, 0)..min(at + 1, ranges.size - 1) {
+    if ranges[first].touches(ranges[first + 1]) {
+      ranges[first].high = ranges.remove(first + 1).high
+    }
+  }
+
   new
 }
 
