@@ -1,7 +1,9 @@
 # Notes
 
 ## Open questions
-None.
+- May a search list another of several combos that tie in score and inputs? Today it lists the ones
+  that it always has, and for that it goes through every timing of each better combo. That's why
+  some edits near the ticket's still take over 10 s, as README.md says under "What stays slow".
 
 ## Rules that must always hold
 1. From the first hit of a reported combo or loop to its last, my opponent never gets a frame in
@@ -25,6 +27,7 @@ None.
     follow. Without it, no answer is changed or slowed.
 11. After each hit of a finite combo, there's no way back to the state after the hit before, on any
     frame, even one in the middle of a move.
+12. No search without `--opener` gets slower.
 
 ## Other rules
 - Interrupting the opener before it hits isn't searched. `replay` refuses that, and dashing in
