@@ -16,13 +16,13 @@ pub data Census { starts: Int, states: Int, frames: Int }
 const band_size = 64
 
 // It fails if the starts and the states come to more than `limit`.
-pub fn Census.of(fighter: Fighter, found: StateGraph, limit: StateLimit) -> Census {
-  timings = found.links.timings
+pub fn Census.of(fighter: Fighter, graph: StateGraph, limit: StateLimit) -> Census {
+  timings = graph.links.timings
   var order = List.filled_by(timings.size(), timing => u32(timing))
   order.sort_by_int(timing => -timings.countdown(timing))
   band_count = (fighter.walls?.last else 0) / band_size + 1
   totals = parallel.filled_by(band_count, band => {
-    count_band(found, order, band * band_size, fighter.meter, limit)
+    count_band(graph, order, band * band_size, fighter.meter, limit)
   })
 
   starts = start_count(fighter)
@@ -45,23 +45,23 @@ type Inflow { distance: u16, source: Source }
 
 // Every step between hits has to go to a timing that's later in `order`.
 simd fn count_band(
-  found: StateGraph,
+  graph: StateGraph,
   order: [Timing],
   first_wall: Int,
   meter: Int,
   limit: Int,
 ) -> Total {
   var inflows = List.filled(order.size, List<Inflow>())
-  for id in 0..found.open.poses.size() {
+  for id in 0..graph.open.poses.size() {
     // A high juggle has very many poses, and most have no walls in any one band.
-    (first, end) = found.open.nodes_of(u32(id))
-    if found.open.runs[first..end].all(run => run.walls.bits_from(first_wall) == 0) { continue }
-    pose = found.open.poses.get(u32(id))
+    (first, end) = graph.open.nodes_of(u32(id))
+    if graph.open.runs[first..end].all(run => run.walls.bits_from(first_wall) == 0) { continue }
+    pose = graph.open.poses.get(u32(id))
     inflows[pose.timing].push(Inflow { distance: pose.distance, source: :open(u32(id)) })
   }
 
-  for id in 0..if first_wall == 0 { found.settled.poses.size() } else { 0 } {
-    pose = found.settled.poses.get(u32(id))
+  for id in 0..if first_wall == 0 { graph.settled.poses.size() } else { 0 } {
+    pose = graph.settled.poses.get(u32(id))
     inflows[pose.timing].push(Inflow { distance: pose.distance, source: :settled(u32(id)) })
   }
 
@@ -70,12 +70,12 @@ simd fn count_band(
     if total.states > limit { break }
     var arrived = inflows[timing].take()
     arrived.sort_by_int(inflow => Int(inflow.distance))
-    steps = found.links.timings.steps_from(timing)
+    steps = graph.links.timings.steps_from(timing)
     for group in arrived.chunks_by(inflow => inflow.distance) {
       row = if group is [only] and only.source is :row(passed_on) {
         passed_on
       } else {
-        for inflow in group { union.add_source(inflow.source, found, cells, first_wall) }
+        for inflow in group { union.add_source(inflow.source, graph, cells, first_wall) }
         union.take_row(edit cells)
       }
 
@@ -131,20 +131,20 @@ inline fn Union.add(edit self, energy: Int, walls: u64) {
 inline fn Union.add_source(
   edit self,
   source: Source,
-  found: StateGraph,
+  graph: StateGraph,
   cells: [Cell],
   first_wall: Int,
 ) {
   match source {
     :row(row) => for cell in cells[row.first..row.end] { @add(cell.energy - row.spent, cell.walls) }
     :open(pose) => {
-      (first, end) = found.open.nodes_of(pose)
+      (first, end) = graph.open.nodes_of(pose)
       for node in first..end {
-        walls = found.open.bits_from(node, first_wall)
-        if walls != 0 { @add(found.open.runs[node].energy, walls) }
+        walls = graph.open.bits_from(node, first_wall)
+        if walls != 0 { @add(graph.open.runs[node].energy, walls) }
       }
     }
-    :settled(pose) => found.settled.each_block(pose, (_, block) => {
+    :settled(pose) => graph.settled.each_block(pose, (_, block) => {
       each_bit(block.energies, bit => @add(block.first_energy + bit, 1))
     })
   }

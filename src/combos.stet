@@ -89,9 +89,9 @@ type Search {
 
 // Returns up to `count` combos, best first. They differ in the moves that hit, each ends with a hit
 // that scores, and none is the beginning of a better one.
-pub fn best_combos(fighter: Fighter, found: StateGraph, cycles: Cycles, count: Int) -> List<Combo> {
-  scores = Scores.of(found, cycles)
-  guide = Guide { fighter, found, cycles, scores }
+pub fn best_combos(fighter: Fighter, graph: StateGraph, cycles: Cycles, count: Int) -> List<Combo> {
+  scores = Scores.of(graph, cycles)
+  guide = Guide { fighter, graph, cycles, scores }
   var search = Search {}, combos = List<Combo>()
   search.add_starts(guide)
   while combos.size < count and search.best_bound(guide) is some(first) {

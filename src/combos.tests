@@ -7,8 +7,8 @@ import ./plain/combos as plain
 import ./plain/explore { explore }
 
 fn find(fighter: Fighter, count: Int) -> List<Combo> {
-  found = StateGraph.new(fighter)
-  best_combos(fighter, found, Cycles.of(found), count)
+  graph = StateGraph.new(fighter)
+  best_combos(fighter, graph, Cycles.of(graph), count)
 }
 
 fn listed(text: Str) -> List<Text> {
@@ -169,9 +169,9 @@ test "the longest stun, all in one component, doesn't overflow the stack" {
 test "it lists just what the plain search does, ties included" (seed: u64) {
   set_time_limit(120s)
   model.for_roomy_fighters(seed, (fighter, link_limit) => {
-    (found, explored) =
+    (graph, explored) =
       (StateGraph.with_links(fighter, :junction_above(link_limit)), explore(fighter))
-    expect best_combos(fighter, found, Cycles.of(found), 8)
+    expect best_combos(fighter, graph, Cycles.of(graph), 8)
       == plain.best_combos(explored, explored.components, 8)
   })
 }
@@ -201,9 +201,9 @@ fn chasing_fighter(edit rng: random.Rng) -> Fighter {
 
 fn bytes_for_combos(fighter: Fighter, first_wall: Int, last_wall: Int) -> Int {
   walled = Fighter { ..fighter, walls: Span { first: first_wall, last: last_wall } }
-  found = StateGraph.new(walled)
-  cycles = Cycles.of(found)
-  sim.bytes_allocated(() => { expect best_combos(walled, found, cycles, 3).size > 0 })
+  graph = StateGraph.new(walled)
+  cycles = Cycles.of(graph)
+  sim.bytes_allocated(() => { expect best_combos(walled, graph, cycles, 3).size > 0 })
 }
 
 // None of her combos can push the defender as far as 100.

@@ -18,14 +18,14 @@ pub type Cycles {
 // Two states can reach each other just if they have the same wall, and a loop id that isn't 0.
 pub type LoopId = u32
 
-pub fn Cycles.of(found: StateGraph) -> Cycles {
-  passes = found.links.timings.passes()
-  settled = SettledCycles.of(found, passes)
+pub fn Cycles.of(graph: StateGraph) -> Cycles {
+  passes = graph.links.timings.passes()
+  settled = SettledCycles.of(graph, passes)
   var loop_ids = List<LoopId>(), count: LoopId = 0
-  number_loops(found, found.open_cycles.components(), node => node, edit loop_ids, edit count)
+  number_loops(graph, graph.open_cycles.components(), node => node, edit loop_ids, edit count)
   for knot in settled.knots {
     number_loops(
-      found,
+      graph,
       knot.components,
       node => knot.part.originals[node],
       edit loop_ids,
@@ -33,14 +33,14 @@ pub fn Cycles.of(found: StateGraph) -> Cycles {
     )
   }
 
-  if count > 0 and passes.size > 0 { join_passed_states(found, settled, passes, edit loop_ids) }
+  if count > 0 and passes.size > 0 { join_passed_states(graph, settled, passes, edit loop_ids) }
   Cycles { settled, loop_ids }
 }
 
 // A loop may come back to the state after a hit in the middle of a step, where no edge ends. Such a
 // state is part of the loop if it also leads back into it.
 fn join_passed_states(
-  found: StateGraph,
+  graph: StateGraph,
   settled: SettledCycles,
   passes: Map<Timing, List<Timing>>,
   edit ids: [LoopId],
@@ -49,33 +49,33 @@ fn join_passed_states(
   var passed = Set<(State, LoopId)>()
   for node, id in ids {
     if id == 0 { continue }
-    from = found.state_at(node, 0)
+    from = graph.state_at(node, 0)
     for timing in passes.get(from.timing) else continue {
       passed.add((State { ..from, timing }, id))
     }
   }
 
   timings = Set.of(passed.map(((state, _)) => state.timing))
-  nodes = List.filled_by(found.open.runs.size, node => node)
+  nodes = List.filled_by(graph.open.runs.size, node => node)
     + settled.knots.flat_map(knot => knot.part.originals)
   for node in nodes {
-    state = found.state_at(node, 0)
+    state = graph.state_at(node, 0)
     if ids[node] != 0 or not timings.has(state.timing) { continue }
-    found.each_edge(node, (target, hop) => {
+    graph.each_edge(node, (target, hop) => {
       if hop.push == 0 and passed.has((state, ids[target])) { ids[node] = ids[target] }
     })
   }
 }
 
 inline fn number_loops(
-  found: StateGraph,
+  graph: StateGraph,
   components: Components,
   original: fn(Node) -> NodeId,
   edit ids: List<LoopId>,
   edit count: LoopId,
 ) {
   nodes = components.on_cycles
-  if nodes.size > 0 and ids.is_empty() { ids = List.filled(found.id_count(), 0) }
+  if nodes.size > 0 and ids.is_empty() { ids = List.filled(graph.id_count(), 0) }
   for index, node in nodes {
     if index == 0 or not components.are_joined(node, nodes[index - 1]) { count += 1 }
     ids[original(node)] = count
@@ -94,19 +94,19 @@ pub inline fn Cycles.are_joined(self, a: NodeId, b: NodeId) -> Bool {
 }
 
 // Returns all of the edges that are on cycles of states, in parts that no cycle crosses.
-pub fn Cycles.parts(self, found: StateGraph) -> List<Part> {
+pub fn Cycles.parts(self, graph: StateGraph) -> List<Part> {
   var parts =
-    parallel.map(@settled.knots, knot => knot.part.cycles_in(found, knot.components, _ => true))
-  parts.push(open_part(found))
+    parallel.map(@settled.knots, knot => knot.part.cycles_in(graph, knot.components, _ => true))
+  parts.push(open_part(graph))
   parts
 }
 
-fn open_part(found: StateGraph) -> Part {
-  cycles = found.open_cycles
+fn open_part(graph: StateGraph) -> Part {
+  cycles = graph.open_cycles
   var part = Part.new()
   numbers = cycles.components().number_cyclic_nodes()
   for node in cycles.components().on_cycles {
-    cycles.each_edge(found.open, node, (target, hop) => {
+    cycles.each_edge(graph.open, node, (target, hop) => {
       if cycles.has_edge(node, target, hop) { part.add_edge(numbers[target], hop.link_index) }
     })
 

@@ -2,11 +2,11 @@ import ./move_file
 
 // Returns how many edges are on cycles, and whether there's a spiral.
 fn describe(text: Str) -> (Int, Bool) {
-  found = StateGraph.new(move_file.parse(text))
-  cycles = Cycles.of(found)
+  graph = StateGraph.new(move_file.parse(text))
+  cycles = Cycles.of(graph)
   (
-    cycles.parts(found).sum(part => part.graph.first_edge(part.graph.size())),
-    found.open_cycles.has_spiral(),
+    cycles.parts(graph).sum(part => part.graph.first_edge(part.graph.size())),
+    graph.open_cycles.has_spiral(),
   )
 }
 

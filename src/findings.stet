@@ -39,13 +39,16 @@ pub fn Finding.of_combo(fighter: Fighter, combo: Combo) -> Finding {
   Finding { script: combo.script, replay: played, lap_start: none }
 }
 
-pub fn Finding.of_loop(fighter: Fighter, found: Loop) -> Finding {
+pub fn Finding.of_loop(fighter: Fighter, proposed: Loop) -> Finding {
   claim follows_rules(fighter, result.script, result.replay.frames)
   claim result.lap_start is not none
   claim opens_as_chosen(fighter, result.replay.frames)
 
-  played = replay.run(fighter, found.script) catch _ { panic("the search found a loop that drops") }
+  played = replay.run(fighter, proposed.script) catch _ {
+    panic("the search found a loop that drops")
+  }
+
   lap_start = played.lap_start() else panic("the search found a loop whose state doesn't repeat")
   check_opener(fighter, played)
-  Finding { script: found.script, replay: played, lap_start }
+  Finding { script: proposed.script, replay: played, lap_start }
 }

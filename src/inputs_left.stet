@@ -4,7 +4,7 @@
 import ./graph { Node }
 import ./move_set { MoveSet }
 import ./poses { Hop, PoseId }
-import ./rows { Rows, block_size }
+import ./rows { Rows, block_walls }
 import ./settled_zone { Slot }
 import ./state_graph { NodeId, StateGraph }
 
@@ -14,36 +14,36 @@ pub const too_far = u16.max_value()
 pub type InputsLeft { open: Rows<u16>, settled: List<u16> }
 
 // Only `moves` may be pressed.
-pub fn InputsLeft.of(found: StateGraph, moves: MoveSet, goals: [NodeId]) -> InputsLeft {
-  slots = goals.filter(node => not found.is_open(node)).map(node => found.slot_of(node))
-  var is_goal = List.filled(found.open.runs.size, false)
+pub fn InputsLeft.of(graph: StateGraph, moves: MoveSet, goals: [NodeId]) -> InputsLeft {
+  slots = goals.filter(node => not graph.is_open(node)).map(node => graph.slot_of(node))
+  var is_goal = List.filled(graph.open.runs.size, false)
   for node in goals {
-    if found.is_open(node) { is_goal[node] = true }
+    if graph.is_open(node) { is_goal[node] = true }
   }
 
   var left = InputsLeft {
     open: Rows.new(is_goal.size, too_far),
-    settled: settled_inputs(found, moves, slots),
+    settled: settled_inputs(graph, moves, slots),
   }
 
-  left.add_rows(found, moves, is_goal)
+  left.add_rows(graph, moves, is_goal)
   left
 }
 
 // The wall has to be one of the node's, and come about.
-pub inline fn InputsLeft.from(self, found: StateGraph, node: NodeId, wall: Int) -> Int {
-  if found.is_open(node) { @open.at(node, wall) } else { @settled[found.slot_of(node)] }
+pub inline fn InputsLeft.from(self, graph: StateGraph, node: NodeId, wall: Int) -> Int {
+  if graph.is_open(node) { @open.at(node, wall) } else { @settled[graph.slot_of(node)] }
 }
 
 // A hop, as seen from its target.
 type Entrance { source: PoseId, cost: u16, gain: u16, inputs: u16 }
 
 // Goes backward from the goals, in order of the inputs that it takes.
-fn settled_inputs(found: StateGraph, moves: MoveSet, take goals: List<Slot>) -> List<u16> {
-  zone = found.settled
+fn settled_inputs(graph: StateGraph, moves: MoveSet, take goals: List<Slot>) -> List<u16> {
+  zone = graph.settled
   var entrances = List.filled(zone.poses.size(), List<Entrance>())
   for source in 0..u32(zone.poses.size()) {
-    links = found.links.from(zone.poses.get(source).timing)
+    links = graph.links.from(zone.poses.get(source).timing)
     for hop in zone.poses.hops_from(source) {
       link = links[hop.link_index]
       if not moves.has_all(link.moves) { continue }
@@ -83,20 +83,20 @@ fn settled_inputs(found: StateGraph, moves: MoveSet, take goals: List<Slot>) -> 
   left
 }
 
-simd fn InputsLeft.add_rows(edit self, found: StateGraph, moves: MoveSet, is_goal: [Bool]) {
-  groups = found.open_cycles.groups
+simd fn InputsLeft.add_rows(edit self, graph: StateGraph, moves: MoveSet, is_goal: [Bool]) {
+  groups = graph.open_cycles.groups
   var order = groups.order[..], on_cycles = groups.on_cycles[..]
   while order.first() is some(node) {
     if on_cycles.first() == node {
       size = on_cycles.find_where(other => not groups.are_joined(node, other)) else on_cycles.size
-      @add_group(found, moves, is_goal, order[..size].sorted())
+      @add_group(graph, moves, is_goal, order[..size].sorted())
       (order, on_cycles) = (order[size..], on_cycles[size..])
     } else {
       @open.add(
         node,
-        found.open.runs[node].walls,
-        (edit row) => found.copy_cornered(node, @settled, edit row),
-        (rows, wall) => work_out_block(rows, found, moves, is_goal, node, wall),
+        graph.open.runs[node].walls,
+        (edit row) => graph.copy_cornered(node, @settled, edit row),
+        (rows, wall) => work_out_block(rows, graph, moves, is_goal, node, wall),
       )
       order = order[1..]
     }
@@ -107,45 +107,45 @@ simd fn InputsLeft.add_rows(edit self, found: StateGraph, moves: MoveSet, is_goa
 // open walls all begin at the same one.
 simd fn InputsLeft.add_group(
   edit self,
-  found: StateGraph,
+  graph: StateGraph,
   moves: MoveSet,
   is_goal: [Bool],
   take nodes: List<Node>,
 ) {
   for node in nodes {
-    walls = found.open.runs[node].walls
-    @open.add_whole(node, walls, (edit row) => found.copy_cornered(node, @settled, edit row))
+    walls = graph.open.runs[node].walls
+    @open.add_whole(node, walls, (edit row) => graph.copy_cornered(node, @settled, edit row))
   }
 
-  var wall = Int(found.own_walls(nodes[0]).low)
+  var wall = Int(graph.own_walls(nodes[0]).low)
   while nodes.size > 0 {
     var is_changed = false
     for node in nodes {
-      block = work_out_block(@open, found, moves, is_goal, node, wall).0
-      edit lanes = @open.lanes_from(node, wall, block_size)
+      block = work_out_block(@open, graph, moves, is_goal, node, wall).0
+      edit lanes = @open.lanes_from(node, wall, block_walls)
       is_changed = is_changed or lanes != block[..lanes.size]
       lanes.copy_from(block[..lanes.size])
     }
 
     if is_changed { continue }
-    wall += block_size
-    nodes.retain(node => found.open.runs[node].walls.high >= wall)
+    wall += block_walls
+    nodes.retain(node => graph.open.runs[node].walls.high >= wall)
   }
 }
 
 // Returns the inputs for the walls from `wall` on, and a wall beyond which they don't change.
 inline fn work_out_block(
   rows: Rows<u16>,
-  found: StateGraph,
+  graph: StateGraph,
   moves: MoveSet,
   is_goal: [Bool],
   node: Node,
   wall: Int,
-) -> ([u16; block_size], Int) {
-  if is_goal[node] { return ([0; block_size], wall) }
-  var fewest = [too_far; block_size], last_change = wall
-  links = found.links_from(node)
-  found.open_cycles.each_edge(found.open, node, (target, hop) => {
+) -> ([u16; block_walls], Int) {
+  if is_goal[node] { return ([0; block_walls], wall) }
+  var fewest = [too_far; block_walls], last_change = wall
+  links = graph.links_from(node)
+  graph.open_cycles.each_edge(graph.open, node, (target, hop) => {
     link = links[hop.link_index]
     if not moves.has_all(link.moves) { return }
     inputs = link.inputs

@@ -8,7 +8,7 @@ import ./components { Components }
 import ./graph { Graph, Node }
 import ./parts { Part }
 import ./poses { Pose, PoseId }
-import ./settled_zone { block_size }
+import ./settled_zone { block_energies }
 import ./state_graph { StateGraph }
 import ./timings { Timing }
 
@@ -23,22 +23,22 @@ pub type SettledCycles {
 }
 
 // `passes` are the timings that a loop may pass through. Their poses join its knot.
-pub fn SettledCycles.of(found: StateGraph, passes: Map<Timing, List<Timing>>) -> SettledCycles {
-  zone = found.settled
-  var graph = Graph.new()
+pub fn SettledCycles.of(graph: StateGraph, passes: Map<Timing, List<Timing>>) -> SettledCycles {
+  zone = graph.settled
+  var pose_graph = Graph.new()
   for pose in 0..zone.poses.size() {
-    for hop in zone.poses.hops_from(u32(pose)) { graph.add_edge(hop.target) }
+    for hop in zone.poses.hops_from(u32(pose)) { pose_graph.add_edge(hop.target) }
     from = zone.poses.get(u32(pose))
     if passes.get(from.timing) is some(timings) {
       for timing in timings {
-        graph.add_edge(zone.poses.find_if_any(Pose { ..from, timing }) else continue)
+        pose_graph.add_edge(zone.poses.find_if_any(Pose { ..from, timing }) else continue)
       }
     }
 
-    graph.end_node()
+    pose_graph.end_node()
   }
 
-  pose_groups = Components.new(graph)
+  pose_groups = Components.new(pose_graph)
   groups = pose_groups.on_cycles.chunks_by(pose => pose_groups.of(pose))
 
   // A knot's states are numbered in the order of its poses, and then of energy.
@@ -47,23 +47,23 @@ pub fn SettledCycles.of(found: StateGraph, passes: Map<Timing, List<Timing>>) ->
     var count: u32 = 0
     for pose in poses {
       zone.each_block(pose, (slot, block) => {
-        first_nodes[slot / block_size] = count
+        first_nodes[slot / block_energies] = count
         count += u32(block.energies.count_ones())
       })
     }
   }
 
-  knots = parallel.map(groups, poses => Knot.of(found, pose_groups, poses, first_nodes))
+  knots = parallel.map(groups, poses => Knot.of(graph, pose_groups, poses, first_nodes))
   SettledCycles { pose_groups, knots }
 }
 
 simd fn Knot.of(
-  found: StateGraph,
+  graph: StateGraph,
   pose_groups: Components,
   poses: [PoseId],
   first_nodes: [Node],
 ) -> Knot {
-  zone = found.settled
+  zone = graph.settled
   var part = Part.new()
   for pose in poses {
     hops = zone.poses.hops_from(pose).filter(hop => pose_groups.are_joined(pose, hop.target))
@@ -72,11 +72,12 @@ simd fn Knot.of(
       for hop in hops {
         if hop.cost > energy { break }
         slot = zone.slot_of(hop.target, hop.energy_after(energy, zone.meter))
-        below = zone.blocks[slot / block_size].energies & ((u64(1) << (slot % block_size)) - 1)
-        part.add_edge(first_nodes[slot / block_size] + u32(below.count_ones()), hop.link_index)
+        below =
+          zone.blocks[slot / block_energies].energies & ((u64(1) << (slot % block_energies)) - 1)
+        part.add_edge(first_nodes[slot / block_energies] + u32(below.count_ones()), hop.link_index)
       }
 
-      part.end_node(found.settled_node(first_slot + bit))
+      part.end_node(graph.settled_node(first_slot + bit))
     }))
   }
 

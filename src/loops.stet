@@ -21,9 +21,9 @@ pub data Loop { moves: List<MoveId>, script: Script }
 // Unless `has_more`, any endless loop presses all the moves of one of these.
 pub data Loops { listed: List<Loop> = [], has_more: Bool = false }
 
-pub fn find_loops(fighter: Fighter, found: StateGraph, cycles: Cycles, count: Int) -> Loops {
+pub fn find_loops(fighter: Fighter, graph: StateGraph, cycles: Cycles, count: Int) -> Loops {
   var loops = Loops {}, tried = Set<List<MoveId>>()
-  loops.collect(fighter, found, Core.of(found, cycles.parts(found)), count, edit tried)
+  loops.collect(fighter, graph, Core.of(graph, cycles.parts(graph)), count, edit tried)
   loops.listed.sort_by(each_loop => (each_loop.moves.size, each_loop.script.inputs.size))
   loops
 }
@@ -33,7 +33,7 @@ pub fn find_loops(fighter: Fighter, found: StateGraph, cycles: Cycles, count: In
 fn Loops.collect(
   edit self,
   fighter: Fighter,
-  found: StateGraph,
+  graph: StateGraph,
   core: Core,
   count: Int,
   edit tried: Set<List<MoveId>>,
@@ -46,14 +46,14 @@ fn Loops.collect(
       return
     }
 
-    @listed.push(core.minimal(found).pick_loop(fighter, found))
+    @listed.push(core.minimal(graph).pick_loop(fighter, graph))
   }
 
   moves = copy @listed[known else @listed.size - 1].moves
   for banned in moves {
     rest = core.moves_without(banned)
     if not @has_more and tried.add(rest) {
-      @collect(fighter, found, core.keeping(found, rest), count, edit tried)
+      @collect(fighter, graph, core.keeping(graph, rest), count, edit tried)
     }
   }
 }
@@ -61,7 +61,7 @@ fn Loops.collect(
 // The part of the graph that's on cycles which press only `moves`.
 type Core { parts: List<Part>, moves: MoveSet }
 
-fn Core.of(found: StateGraph, take parts: List<Part>) -> Core {
+fn Core.of(graph: StateGraph, take parts: List<Part>) -> Core {
   var core = Core {
     parts: parts.into_filtered(part => part.originals.size > 0),
     moves: MoveSet.new(),
@@ -69,7 +69,7 @@ fn Core.of(found: StateGraph, take parts: List<Part>) -> Core {
 
   for part in core.parts {
     for node in 0..part.graph.size() {
-      part.each_edge(found, node, (_, link, _) => core.moves.add_all(link.moves))
+      part.each_edge(graph, node, (_, link, _) => core.moves.add_all(link.moves))
     }
   }
 
@@ -82,35 +82,35 @@ fn Core.moves_without(self, banned: MoveId) -> List<MoveId> {
   @moves.list().filter(move => move != banned)
 }
 
-fn Core.keeping(self, found: StateGraph, moves: [MoveId]) -> Core {
+fn Core.keeping(self, graph: StateGraph, moves: [MoveId]) -> Core {
   allowed = MoveSet.of(moves)
-  Core.of(found, parallel.map(@parts, part => {
-    var graph = Graph.new()
+  Core.of(graph, parallel.map(@parts, part => {
+    var kept = Graph.new()
     for node in 0..part.graph.size() {
-      part.each_edge(found, node, (target, link, _) => {
-        if allowed.has_all(link.moves) { graph.add_edge(target) }
+      part.each_edge(graph, node, (target, link, _) => {
+        if allowed.has_all(link.moves) { kept.add_edge(target) }
       })
 
-      graph.end_node()
+      kept.end_node()
     }
 
-    part.cycles_in(found, Components.new(graph), link => allowed.has_all(link.moves))
+    part.cycles_in(graph, Components.new(kept), link => allowed.has_all(link.moves))
   }))
 }
 
 // Drops each move that isn't needed, last first, so that every cycle that's left presses all of the
 // rest. If the first few moves can loop, that drops all the others, and it's quick to try.
-fn Core.minimal(self, found: StateGraph) -> Core {
+fn Core.minimal(self, graph: StateGraph) -> Core {
   moves = @moves.list()
-  var core = Core.of(found, []), count = 1
+  var core = Core.of(graph, []), count = 1
   while core.is_empty() {
-    core = @keeping(found, moves.first_items(count))
+    core = @keeping(graph, moves.first_items(count))
     count *= 2
   }
 
   for move in core.moves.list().reversed() {
     if not core.moves.has(move) { continue }
-    smaller = core.keeping(found, core.moves_without(move))
+    smaller = core.keeping(graph, core.moves_without(move))
     if not smaller.is_empty() { core = smaller }
   }
 
@@ -118,21 +118,21 @@ fn Core.minimal(self, found: StateGraph) -> Core {
 }
 
 // Takes the shortest way to a hit on one of the cycles, and then the shortest way back to that hit.
-fn Core.pick_loop(self, fighter: Fighter, found: StateGraph) -> Loop {
+fn Core.pick_loop(self, fighter: Fighter, graph: StateGraph) -> Loop {
   var entries = Map<NodeId, Walls>()
   for part in @parts {
     for node in 0..part.graph.size() {
-      part.each_edge(found, node, (target, link, _) => {
+      part.each_edge(graph, node, (target, link, _) => {
         original = part.originals[target]
-        if link.way.hit() is not none { entries[original] = found.own_walls(original) }
+        if link.way.hit() is not none { entries[original] = graph.own_walls(original) }
       })
     }
   }
 
-  lead_in = routes.fewest_inputs(fighter, found, Trip.from_starts(fighter, found, entries))
+  lead_in = routes.fewest_inputs(fighter, graph, Trip.from_starts(fighter, graph, entries))
     else panic("a defender who isn't hit recovers, so every cycle has a hit")
-  entry = Piece.of(found, lead_in.end)
+  entry = Piece.of(graph, lead_in.end)
   back = Trip { sources: [entry], moves: @moves, goals: Map.of_pairs([(entry.node, entry.walls)]) }
-  lap = routes.fewest_inputs(fighter, found, back) else panic("every edge of a core is on a cycle")
+  lap = routes.fewest_inputs(fighter, graph, back) else panic("every edge of a core is on a cycle")
   Loop { moves: @moves.list(), script: lead_in.source.script(fighter, lead_in.steps + lap.steps) }
 }

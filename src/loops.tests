@@ -7,8 +7,8 @@ import ./plain/loops as plain
 import ./replay
 
 fn find(fighter: Fighter, count: Int) -> Loops {
-  found = StateGraph.new(fighter)
-  find_loops(fighter, found, Cycles.of(found), count)
+  graph = StateGraph.new(fighter)
+  find_loops(fighter, graph, Cycles.of(graph), count)
 }
 
 fn listed(text: Str) -> List<Text> {
@@ -117,9 +117,9 @@ test "it lists just what the plain search does, ties included" (seed: u64, top: 
   set_time_limit(120s)
   count = Int(top) % 3 + 1
   model.for_roomy_fighters(seed, (fighter, link_limit) => {
-    (found, explored) =
+    (graph, explored) =
       (StateGraph.with_links(fighter, :junction_above(link_limit)), explore(fighter))
-    expect find_loops(fighter, found, Cycles.of(found), count)
+    expect find_loops(fighter, graph, Cycles.of(graph), count)
       == plain.find_loops(explored, plain_components.Components.new(explored.graph), count)
   })
 }

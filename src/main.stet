@@ -53,7 +53,7 @@ fn search_command(file: cli.File, options: SearchOptions) -> Answer {
     fighter.opener = opener
   }
 
-  found = search(fighter, options.top, options.max_states) catch e {
+  results = search(fighter, options.top, options.max_states) catch e {
     fail Failure {
       code: 3,
       message: "gave up, as there are more than {e.limit.with_noun("state")}",
@@ -61,15 +61,15 @@ fn search_command(file: cli.File, options: SearchOptions) -> Answer {
   }
 
   // Every state comes after an opening hit, so with none, "no endless loops" would say nothing.
-  if found.census.states == 0 {
+  if results.census.states == 0 {
     if options.opener is some(name) { fail bad_input("{name} doesn't hit from any of the starts") }
     fail bad_input(
       "{file.text()}: no move hits from any of the starts, so there's nothing to search"
     )
   }
 
-  verdict = Verdict.of(fighter, found.loops, options.max_states)
-  Answer { code: exit_code(verdict), text: report.of_search(fighter, found, verdict) }
+  verdict = Verdict.of(fighter, results.loops, options.max_states)
+  Answer { code: exit_code(verdict), text: report.of_search(fighter, results, verdict) }
 }
 
 table exit_code(verdict: Verdict) -> u8 {

@@ -3,7 +3,7 @@ import ./cycles { Cycles }
 import ./graph { Node }
 import ./lanes { Lane }
 import ./places { each_place, is_inside_after }
-import ./rows { Rows, block_size }
+import ./rows { Rows, block_walls }
 import ./settled_scores { SettledScores }
 import ./state_graph { StateGraph }
 
@@ -30,24 +30,24 @@ pub inline fn OpenScores.count_alike<T: Lane>(
 
 // Returns none if a score doesn't fit.
 pub fn OpenScores.of<T: Lane>(
-  found: StateGraph,
+  graph: StateGraph,
   cycles: Cycles,
   settled: SettledScores<T>,
 ) -> OpenScores<T>? {
-  node_count = found.open.runs.size
-  place_count = node_count * (1 + Int(found.links.has_junctions))
+  node_count = graph.open.runs.size
+  place_count = node_count * (1 + Int(graph.links.has_junctions))
   var scores = OpenScores { rows: Rows.new(place_count, T.of_score(0)), node_count }
-  groups = found.open_cycles.groups
-  if found.open_cycles.has_spiral() {
+  groups = graph.open_cycles.groups
+  if graph.open_cycles.has_spiral() {
     for group in groups.order.chunks_by(node => groups.of(node)) {
-      if found.open_cycles.least_push(found.open, group) is some(push) {
-        scores.add_spiral(found, cycles, settled, group, min(push, block_size))
+      if graph.open_cycles.least_push(graph.open, group) is some(push) {
+        scores.add_spiral(graph, cycles, settled, group, min(push, block_walls))
       } else {
-        scores.add_rows(found, cycles, settled, group)
+        scores.add_rows(graph, cycles, settled, group)
       }
     }
   } else {
-    scores.add_rows(found, cycles, settled, groups.order)
+    scores.add_rows(graph, cycles, settled, groups.order)
   }
 
   if scores.rows.has_full_lane() { none } else { scores }
@@ -56,24 +56,24 @@ pub fn OpenScores.of<T: Lane>(
 // The nodes have to be whole components, in their order.
 simd fn OpenScores.add_rows<T: Lane>(
   edit self,
-  found: StateGraph,
+  graph: StateGraph,
   cycles: Cycles,
   settled: SettledScores<T>,
   nodes: [Node],
 ) {
   each_place(
-    found.links,
-    found.open_cycles.components(),
+    graph.links,
+    graph.open_cycles.components(),
     nodes,
-    node => found.open.timing_of(node),
-    (node, is_inside) => { @add_row(found, cycles, settled, node, is_inside) },
+    node => graph.open.timing_of(node),
+    (node, is_inside) => { @add_row(graph, cycles, settled, node, is_inside) },
   )
 }
 
 // All the places that this one leads to have to have their rows.
 inline fn OpenScores.add_row<T: Lane>(
   edit self,
-  found: StateGraph,
+  graph: StateGraph,
   cycles: Cycles,
   settled: SettledScores<T>,
   node: Node,
@@ -81,26 +81,26 @@ inline fn OpenScores.add_row<T: Lane>(
 ) {
   @rows.add(
     row_of(node, is_inside, @node_count),
-    found.open.runs[node].walls,
-    (edit row) => found.copy_cornered(node, settled.by_slot(is_inside), edit row),
-    (rows, wall) => score_block(rows, found, cycles, node, is_inside, wall),
+    graph.open.runs[node].walls,
+    (edit row) => graph.copy_cornered(node, settled.by_slot(is_inside), edit row),
+    (rows, wall) => score_block(rows, graph, cycles, node, is_inside, wall),
   )
 }
 
 // Returns the scores for the walls from `wall` on, and a wall beyond which they don't change.
 inline fn score_block<T: Lane>(
   rows: Rows<T>,
-  found: StateGraph,
+  graph: StateGraph,
   cycles: Cycles,
   node: Node,
   is_inside: Bool,
   wall: Int,
-) -> ([T; block_size], Int) {
-  var best = [T.of_score(0); block_size], last_change = wall
-  found.open_cycles.each_edge(found.open, node, (target, hop) => {
+) -> ([T; block_walls], Int) {
+  var best = [T.of_score(0); block_walls], last_change = wall
+  graph.open_cycles.each_edge(graph.open, node, (target, hop) => {
     is_on_cycle = hop.push == 0 and cycles.are_joined(node, target)
     ends_inside = is_inside_after(is_inside, is_on_cycle, hop.is_hit) else return
-    (row, score) = (row_of(target, ends_inside, found.open.runs.size), T.of_score(hop.score))
+    (row, score) = (row_of(target, ends_inside, graph.open.runs.size), T.of_score(hop.score))
     rows.each_lane(row, wall - hop.push, (k, lane) => { best[k] = max(best[k], lane.plus(score)) })
     last_change = max(last_change, rows.last_change(row) + hop.push)
   })
@@ -112,27 +112,27 @@ inline fn score_block<T: Lane>(
 // time. No edge within the group may push by less than that, unless it doesn't push at all.
 simd fn OpenScores.add_spiral<T: Lane>(
   edit self,
-  found: StateGraph,
+  graph: StateGraph,
   cycles: Cycles,
   settled: SettledScores<T>,
   group: [Node],
   stride: Int,
 ) {
   var places = List<(Node, Bool)>()
-  nodes = group.sorted_by(node => found.open_cycles.components().of(node)).reversed()
+  nodes = group.sorted_by(node => graph.open_cycles.components().of(node)).reversed()
   each_place(
-    found.links,
-    found.open_cycles.components(),
+    graph.links,
+    graph.open_cycles.components(),
     nodes,
-    node => found.open.timing_of(node),
+    node => graph.open.timing_of(node),
     (node, is_inside) => { places.push((node, is_inside)) },
   )
 
   for (node, is_inside) in places {
     @rows.add_whole(
       row_of(node, is_inside, @node_count),
-      found.open.runs[node].walls,
-      (edit row) => found.copy_cornered(node, settled.by_slot(is_inside), edit row),
+      graph.open.runs[node].walls,
+      (edit row) => graph.copy_cornered(node, settled.by_slot(is_inside), edit row),
     )
   }
 
@@ -140,12 +140,12 @@ simd fn OpenScores.add_spiral<T: Lane>(
   var wall = 1
   while places.size > 0 {
     for (node, is_inside) in places {
-      block = score_block(@rows, found, cycles, node, is_inside, wall).0
+      block = score_block(@rows, graph, cycles, node, is_inside, wall).0
       edit lanes = @rows.lanes_from(row_of(node, is_inside, @node_count), wall, stride)
       lanes.copy_from(block[..lanes.size])
     }
 
     wall += stride
-    places.retain(((node, _)) => found.open.runs[node].walls.high >= wall)
+    places.retain(((node, _)) => graph.open.runs[node].walls.high >= wall)
   }
 }

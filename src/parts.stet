@@ -25,10 +25,10 @@ pub inline fn Part.end_node(edit self, original: NodeId) {
 }
 
 // Visits the target, the link and its index for each of a node's edges.
-pub inline fn Part.each_edge(self, found: StateGraph, node: Int, visit: fn(Node, Link, u16)) {
+pub inline fn Part.each_edge(self, graph: StateGraph, node: Int, visit: fn(Node, Link, u16)) {
   targets = @graph.targets_of(node)
   if targets.is_empty() { return }
-  links = found.links_from(@originals[node])
+  links = graph.links_from(@originals[node])
   link_indexes = @link_indexes[@graph.first_edge(node)..][..targets.size]
   for index, target in targets {
     visit(target, links[link_indexes[index]], link_indexes[index])
@@ -39,14 +39,14 @@ pub inline fn Part.each_edge(self, found: StateGraph, node: Int, visit: fn(Node,
 // by those edges.
 pub inline fn Part.cycles_in(
   self,
-  found: StateGraph,
+  graph: StateGraph,
   components: Components,
   is_kept: fn(Link) -> Bool,
 ) -> Part {
   var part = Part {}
   numbers = components.number_cyclic_nodes()
   for node in components.on_cycles {
-    @each_edge(found, node, (target, link, link_index) => {
+    @each_edge(graph, node, (target, link, link_index) => {
       if components.are_joined(node, target) and is_kept(link) {
         part.add_edge(numbers[target], link_index)
       }

@@ -9,7 +9,7 @@ pub type PoseId = u32
 pub data Pose { timing: Timing, distance: u16 }
 
 // Whether the defender has room before a wall, has none, or has no wall.
-pub type Ground = open | cornered | endless
+pub type Ground = open | cornered | no_wall
 
 // A link from one pose. On open ground it leads on as if the wall were out of reach, and
 // `push` is what it takes from the room before the wall.

@@ -7,7 +7,7 @@ test "along a random walk, a pose's hops lead where its state's links do" (seed:
   var rng = random.new(seed)
   model.for_random_fighters(seed, fighter => {
     ground: Ground = if fighter.walls is none {
-      :endless
+      :no_wall
     } else if rng.chance(0.5) {
       :open
     } else {

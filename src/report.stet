@@ -7,8 +7,8 @@ import ./replay { Drop, Play, Replay, Script, is_played }
 import ./search { Results, Verdict }
 import ./slack { Slack }
 
-pub fn of_search(fighter: Fighter, found: Results, verdict: Verdict) -> Text {
-  Results { census, loops, combos } = found
+pub fn of_search(fighter: Fighter, results: Results, verdict: Verdict) -> Text {
+  Results { census, loops, combos } = results
   var text = "Stepped {census.frames.with_noun("frame")} from {census.starts.with_noun("start")}"
   text.add(", and kept {census.states.with_noun("state")}.\n")
   text.add(of_verdict(fighter, verdict))

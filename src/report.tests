@@ -89,10 +89,10 @@ fn state_after(fighter: Fighter, script: Script, last_frame: Int) -> model.State
 test "every number in a report is what the plain version gets from the printed inputs" (seed: u64) {
   set_time_limit(120s)
   model.for_roomy_fighters(seed, (fighter, _) => {
-    found = search(fighter, 3, max_state_limit)
-    text = of_search(fighter, found, Verdict.of(fighter, found.loops, max_state_limit))
+    results = search(fighter, 3, max_state_limit)
+    text = of_search(fighter, results, Verdict.of(fighter, results.loops, max_state_limit))
     entries = text.split_text("\n\n").filter(entry => entry.contains("Replay: "))
-    expect entries.size == found.loops.listed.size + found.combos.size
+    expect entries.size == results.loops.listed.size + results.combos.size
     for entry in entries { check_entry(fighter, entry) }
   })
 }

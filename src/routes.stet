@@ -28,13 +28,13 @@ pub data Trip { sources: List<Piece>, moves: MoveSet, goals: Map<NodeId, Walls> 
 // Returns a trip from all of the fighter's starts, with any moves.
 pub fn Trip.from_starts(
   fighter: Fighter,
-  found: StateGraph,
+  graph: StateGraph,
   take goals: Map<NodeId, Walls>,
 ) -> Trip {
   var sources = List<Piece>(), index = 0
   while index < start_count(fighter) {
-    node = found.node_of(State.start(fighter, index))
-    walls = found.own_walls(node)
+    node = graph.node_of(State.start(fighter, index))
+    walls = graph.own_walls(node)
     sources.push(Piece { node, walls })
     index += walls.high - walls.low + 1
   }
@@ -45,69 +45,69 @@ pub fn Trip.from_starts(
 // `patience` is how often it may come back to an open node before it works out the inputs left.
 pub fn fewest_inputs(
   fighter: Fighter,
-  found: StateGraph,
+  graph: StateGraph,
   trip: Trip,
   patience: Int? = none,
 ) -> Route? {
-  var marks = Marks { goals: trip.goals, is_noted: List.filled(found.id_count(), false) }
+  var marks = Marks { goals: trip.goals, is_noted: List.filled(graph.id_count(), false) }
   for node, _ in trip.goals { marks.is_noted[node] = true }
-  var returns_left = patience else usual_patience(fighter, found)
-  levels = spread(found, trip, marks, Int.max_value(), (_, piece, is_return) => {
-    if is_return and found.is_open(piece.node) { returns_left -= 1 }
+  var returns_left = patience else usual_patience(fighter, graph)
+  levels = spread(graph, trip, marks, Int.max_value(), (_, piece, is_return) => {
+    if is_return and graph.is_open(piece.node) { returns_left -= 1 }
     if returns_left < 0 { fail OutOfPatience {} }
     piece.walls
   }) catch _ {
-    spread_toward_goals(found, trip, marks)
+    spread_toward_goals(graph, trip, marks)
   }
 
-  marks.add_levels(found, trip, try levels)
-  follow_marks(fighter, found, trip, marks)
+  marks.add_levels(graph, trip, try levels)
+  follow_marks(fighter, graph, trip, marks)
 }
 
 type OutOfPatience {}
 
 // From walls near the corner, so many returns take about as long as working out the inputs left.
 // From far ones, they're a sure sign of many more.
-fn usual_patience(fighter: Fighter, found: StateGraph) -> Int {
-  (found.id_count() + found.open.state_count / 32)
+fn usual_patience(fighter: Fighter, graph: StateGraph) -> Int {
+  (graph.id_count() + graph.open.state_count / 32)
     / if far_walls(fighter) is none { 16 } else { 256 }
 }
 
-fn spread_toward_goals(found: StateGraph, trip: Trip, marks: Marks) -> List<List<Piece>>? {
-  left = InputsLeft.of(found, trip.moves, trip.goals.keys())
+fn spread_toward_goals(graph: StateGraph, trip: Trip, marks: Marks) -> List<List<Piece>>? {
+  left = InputsLeft.of(graph, trip.moves, trip.goals.keys())
   var least = Int(too_far)
   for source in trip.sources {
     for wall in Int(source.walls.low)..=Int(source.walls.high) {
-      least = min(least, left.from(found, source.node, wall))
+      least = min(least, left.from(graph, source.node, wall))
     }
   }
 
   // The least is nearly always enough.
   var most_inputs = least
   while most_inputs < too_far {
-    levels = spread(found, trip, marks, most_inputs, (level, piece, _) => {
-      piece.walls.around(wall => level + left.from(found, piece.node, wall) <= most_inputs)
+    levels = spread(graph, trip, marks, most_inputs, (level, piece, _) => {
+      piece.walls.around(wall => level + left.from(graph, piece.node, wall) <= most_inputs)
     })
 
     if levels is not none { return levels }
     most_inputs += most_inputs - least + 1
   }
 
-  spread(found, trip, marks, Int.max_value(), (_, piece, _) => piece.walls)
+  spread(graph, trip, marks, Int.max_value(), (_, piece, _) => piece.walls)
 }
 
 // Visits each link from a piece's own walls, where it leads, and what it pushes.
 inline fn Piece.each_next(
   self,
-  found: StateGraph,
+  graph: StateGraph,
   moves: MoveSet,
   most_inputs: Int,
   visit: fn(Link, Piece, Int),
 ) {
-  own = @walls.overlap(found.own_walls(@node))
+  own = @walls.overlap(graph.own_walls(@node))
   if own.is_empty() { return }
-  links = found.links_from(@node)
-  found.each_edge(@node, (target, hop) => {
+  links = graph.links_from(@node)
+  graph.each_edge(@node, (target, hop) => {
     link = links[hop.link_index]
     if link.inputs > most_inputs or not moves.has_all(link.moves) { return }
     visit(link, Piece { node: target, walls: own.plus(-Int(hop.push)) }, hop.push)
@@ -116,10 +116,10 @@ inline fn Piece.each_next(
 
 // Visits each of a piece's walls that stands for a state in the corner, and that state. Only a hit
 // leads to such a wall.
-inline fn Piece.each_cornered(self, found: StateGraph, visit: fn(Int, Piece)) {
-  if not found.is_open(@node) { return }
+inline fn Piece.each_cornered(self, graph: StateGraph, visit: fn(Int, Piece)) {
+  if not graph.is_open(@node) { return }
   for wall in Int(@walls.low)..=min(Int(@walls.high), 0) {
-    visit(wall, Piece.of(found, found.state_at(@node, wall)))
+    visit(wall, Piece.of(graph, graph.state_at(@node, wall)))
   }
 }
 
@@ -127,30 +127,30 @@ inline fn Piece.each_cornered(self, found: StateGraph, visit: fn(Int, Piece)) {
 // that's at most `most_inputs`. `trim` gets the number, a piece and whether its node has had
 // others, and returns the walls to keep.
 inline fn spread<E>(
-  found: StateGraph,
+  graph: StateGraph,
   trip: Trip,
   marks: Marks,
   most_inputs: Int,
   trim: fn(Int, Piece, Bool) -> Walls fails E,
 ) -> List<List<Piece>>? {
   var levels = List<List<Piece>>(), pending: List<List<Piece>> = [trip.sources]
-  var reached = Reached { first_words: List.filled(found.id_count(), 0) }
+  var reached = Reached { first_words: List.filled(graph.id_count(), 0) }
   var fewest = most_inputs, has_arrived = false
   while levels.size < pending.size and levels.size <= fewest {
     level = levels.size
     var pieces = List<Piece>()
     while pending[level].pop() is some(arrived) {
       is_return = reached.first_words[arrived.node] != 0
-      new = reached.add(found, arrived) else continue
+      new = reached.add(graph, arrived) else continue
       piece = Piece { ..new, walls: trim(level, new, is_return) }
       if piece.walls.is_empty() { continue }
       pieces.push(piece)
-      piece.each_cornered(found, (_, corner) => {
+      piece.each_cornered(graph, (_, corner) => {
         if marks.has_goal(corner) { (fewest, has_arrived) = (level, true) }
         pending[level].push(corner)
       })
 
-      piece.each_next(found, trip.moves, fewest - level, (link, next, _) => {
+      piece.each_next(graph, trip.moves, fewest - level, (link, next, _) => {
         inputs = level + link.inputs
         if link.way.hit() is not none and marks.has_goal(next) {
           (fewest, has_arrived) = (min(fewest, inputs), true)
@@ -172,8 +172,8 @@ inline fn spread<E>(
 type Reached { first_words: List<u32>, words: List<u64> = [0] }
 
 // Returns the least part of a piece that has all of its new walls.
-inline fn Reached.add(edit self, found: StateGraph, piece: Piece) -> Piece? {
-  all = if found.is_open(piece.node) { found.open.runs[piece.node].walls } else { piece.walls }
+inline fn Reached.add(edit self, graph: StateGraph, piece: Piece) -> Piece? {
+  all = if graph.is_open(piece.node) { graph.open.runs[piece.node].walls } else { piece.walls }
   if @first_words[piece.node] == 0 {
     @first_words[piece.node] = u32(@words.size)
     @words.grow_by((all.high - all.low) / 64 + 1, 0)
@@ -218,30 +218,30 @@ inline fn Marks.useful_part(self, level: Int, piece: Piece, is_after_hit: Bool) 
   if is_after_hit { marked.hull(piece.overlap(@goals)) } else { marked }
 }
 
-fn Marks.add_levels(edit self, found: StateGraph, trip: Trip, take levels: List<List<Piece>>) {
+fn Marks.add_levels(edit self, graph: StateGraph, trip: Trip, take levels: List<List<Piece>>) {
   @levels = List.filled(levels.size, Map())
-  timings = found.links.timings
+  timings = graph.links.timings
   ranks = List.filled_by(timings.size(), timing => timings.waiting_rank(u32(timing)))
   open_rank = (ranks.max() else 0) + 1
   while levels.size > 0 {
     // A piece may lead to another on its own level, by waiting or by standing for the corner.
     var pieces = levels.remove(levels.size - 1)
     pieces.sort_by_int(piece => {
-      ranks[found.pose_of(piece.node).timing]
-        + if found.is_open(piece.node) { open_rank } else { 0 }
+      ranks[graph.pose_of(piece.node).timing]
+        + if graph.is_open(piece.node) { open_rank } else { 0 }
     })
 
-    for piece in pieces { @add_piece(found, trip, levels.size, piece) }
+    for piece in pieces { @add_piece(graph, trip, levels.size, piece) }
   }
 }
 
-inline fn Marks.add_piece(edit self, found: StateGraph, trip: Trip, level: Int, piece: Piece) {
+inline fn Marks.add_piece(edit self, graph: StateGraph, trip: Trip, level: Int, piece: Piece) {
   var walls = Walls.empty()
-  piece.each_cornered(found, (wall, corner) => {
+  piece.each_cornered(graph, (wall, corner) => {
     if not @useful_part(level, corner, true).is_empty() { walls = walls.hull(Walls.of(wall, wall)) }
   })
 
-  piece.each_next(found, trip.moves, @inputs_left(level), (link, next, push) => {
+  piece.each_next(graph, trip.moves, @inputs_left(level), (link, next, push) => {
     useful = @useful_part(level + link.inputs, next, link.way.hit() is not none)
     if not useful.is_empty() { walls = walls.hull(useful.plus(push)) }
   })
@@ -257,32 +257,32 @@ fn Marks.inputs_left(self, level: Int) -> Int { @levels.size - 1 - level }
 fn Marks.is_useful(
   self,
   fighter: Fighter,
-  found: StateGraph,
+  graph: StateGraph,
   trip: Trip,
   level: Int,
   state: State,
 ) -> Bool {
-  found.links.from(state.timing).any(link => {
+  graph.links.from(state.timing).any(link => {
     if link.inputs > @inputs_left(level) or not trip.moves.has_all(link.moves) { return false }
-    next = Piece.of(found, state.after(fighter, link.way) else return false)
+    next = Piece.of(graph, state.after(fighter, link.way) else return false)
     not @useful_part(level + link.inputs, next, link.way.hit() is not none).is_empty()
   })
 }
 
-pub fn Piece.of(found: StateGraph, state: State) -> Piece {
-  Piece { node: found.node_of(state), walls: Walls.of(state.wall, state.wall) }
+pub fn Piece.of(graph: StateGraph, state: State) -> Piece {
+  Piece { node: graph.node_of(state), walls: Walls.of(state.wall, state.wall) }
 }
 
 // How the search came to a state: by one of the steps from an earlier one, or as a source.
 type Trail { before: Int, step_index: Int }
 type Visit { state: State, trail: Trail? }
 
-fn follow_marks(fighter: Fighter, found: StateGraph, trip: Trip, marks: Marks) -> Route {
+fn follow_marks(fighter: Fighter, graph: StateGraph, trip: Trip, marks: Marks) -> Route {
   var visits = List<Visit>()
   for source in trip.sources {
     walls = (marks.levels[0].get(source.node) else continue).overlap(source.walls)
     for wall in Int(walls.low)..=Int(walls.high) {
-      visits.push(Visit { state: found.state_at(source.node, wall), trail: none })
+      visits.push(Visit { state: graph.state_at(source.node, wall), trail: none })
     }
   }
 
@@ -298,21 +298,21 @@ fn follow_marks(fighter: Fighter, found: StateGraph, trip: Trip, marks: Marks) -
       is_last = marks.inputs_left(level + inputs) == 0
       while at < end {
         state = visits[at].state
-        for step_index, step in found.links.timings.steps_from(state.timing) {
+        for step_index, step in graph.links.timings.steps_from(state.timing) {
           if Int(step.press is not none) != inputs { continue }
           if step.press is some(move) and not trip.moves.has(move) { continue }
           next = state.after(fighter, step.way) else continue
           visit = Visit { state: next, trail: Trail { before: at, step_index } }
           is_hit = step.way.hit() is not none
-          if is_last and is_hit and marks.has_goal(Piece.of(found, next)) {
-            return trace_back(found, visits, visit)
+          if is_last and is_hit and marks.has_goal(Piece.of(graph, next)) {
+            return trace_back(graph, visits, visit)
           }
 
           if not seen.add(next) { continue }
           is_useful = if is_hit {
-            not marks.useful_part(level + inputs, Piece.of(found, next), false).is_empty()
+            not marks.useful_part(level + inputs, Piece.of(graph, next), false).is_empty()
           } else {
-            marks.is_useful(fighter, found, trip, level + inputs, next)
+            marks.is_useful(fighter, graph, trip, level + inputs, next)
           }
 
           if is_useful { visits.push(visit) }
@@ -329,11 +329,11 @@ fn follow_marks(fighter: Fighter, found: StateGraph, trip: Trip, marks: Marks) -
   panic("the marks lead to a goal")
 }
 
-fn trace_back(found: StateGraph, visits: [Visit], last: Visit) -> Route {
+fn trace_back(graph: StateGraph, visits: [Visit], last: Visit) -> Route {
   var steps = List<Step>(), visit = last
   while visit.trail is some(trail) {
     visit = visits[trail.before]
-    steps.push(found.links.timings.steps_from(visit.state.timing)[trail.step_index])
+    steps.push(graph.links.timings.steps_from(visit.state.timing)[trail.step_index])
   }
 
   Route { source: visit.state, steps: steps.reversed(), end: last.state }

@@ -9,7 +9,7 @@ test "it takes the route that the plain search does, ties included" (seed: u64) 
   set_time_limit(120s)
   var rng = random.new(seed)
   model.for_roomy_fighters(seed, (fighter, link_limit) => {
-    (found, explored) =
+    (graph, explored) =
       (StateGraph.with_links(fighter, :junction_above(link_limit)), explore(fighter))
     var node = u32(rng.below(explored.starts.size)), state = State.start(fighter, node)
     var goal: (u32, State)? = none
@@ -17,7 +17,7 @@ test "it takes the route that the plain search does, ties included" (seed: u64) 
       edges = explored.graph.edges_from(node)
       if edges.is_empty() { break }
       choice = rng.below(edges.size)
-      steps = found.links.timings.steps_from(state.timing)
+      steps = graph.links.timings.steps_from(state.timing)
       state = steps.filter_map(step => state.after(fighter, step.way))[choice]
       node = edges[choice].target
       if edges[choice].hit() is not none { goal = (node, state) }
@@ -30,13 +30,13 @@ test "it takes the route that the plain search does, ties included" (seed: u64) 
       sources,
       edge => edge.hit() is not none and edge.target == goal_node,
     ) else panic("the walk got there")
-    piece = Piece.of(found, goal_state)
-    trip = Trip.from_starts(fighter, found, Map.of_pairs([(piece.node, piece.walls)]))
-    route = fewest_inputs(fighter, found, trip, Int.max_value()) else panic("the walk got there")
-    expect fewest_inputs(fighter, found, trip, patience: -1) == route
+    piece = Piece.of(graph, goal_state)
+    trip = Trip.from_starts(fighter, graph, Map.of_pairs([(piece.node, piece.walls)]))
+    route = fewest_inputs(fighter, graph, trip, Int.max_value()) else panic("the walk got there")
+    expect fewest_inputs(fighter, graph, trip, patience: -1) == route
     expect route.end == goal_state
     expect route.source.script(fighter, route.steps)
       == explored.starts[expected.source].script(expected.edges)
-    expect fewest_inputs(fighter, found, Trip { ..trip, moves: MoveSet.new() }) is none
+    expect fewest_inputs(fighter, graph, Trip { ..trip, moves: MoveSet.new() }) is none
   })
 }

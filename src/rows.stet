@@ -6,7 +6,8 @@
 import ./lanes { Lane, has_full_lane }
 import ./walls { Walls }
 
-pub const block_size = 32
+// How many walls are worked out at once. In the narrowest lanes, they fill 64 bytes.
+pub const block_walls = 32
 
 // A row's last lane, and its wall. The lanes before it are for the walls below.
 type RowEnd { lane: u32, wall: i16 }
@@ -44,9 +45,9 @@ pub fn Rows.has_full_lane<T: Lane>(self) -> Bool { has_full_lane(@lanes[..@used]
 pub inline fn Rows.each_lane<T: Lane>(self, row: Int, wall: Int, visit: fn(Int, T)) {
   end = @ends[row]
   first = end.lane_for(wall)
-  block = @lanes[first..first + block_size]
+  block = @lanes[first..first + block_walls]
   (stored, last) = (i16(end.lane - first), @lanes[end.lane])
-  for k in 0..block_size {
+  for k in 0..block_walls {
     lane = block[k]
     visit(k, if i16(k) < stored { lane } else { last })
   }
@@ -59,7 +60,7 @@ pub inline fn Rows.add<T: Lane>(
   row: Int,
   walls: Walls,
   fill_corner: fn(edit [T]),
-  work_out: fn(Rows<T>, Int) -> ([T; block_size], Int),
+  work_out: fn(Rows<T>, Int) -> ([T; block_walls], Int),
 ) {
   first = @used
   if walls.low <= 0 {
@@ -68,12 +69,12 @@ pub inline fn Rows.add<T: Lane>(
 
   var wall = Int(walls.open_part().low), last_wall = Int(walls.high)
   while wall <= last_wall {
-    @make_room(block_size)
+    @make_room(block_walls)
     (block, last_change) = work_out(self, wall)
     last_wall = min(last_wall, last_change)
-    @lanes[@used..@used + block_size].copy_from(block)
-    @used += min(last_wall - wall + 1, block_size)
-    wall += block_size
+    @lanes[@used..@used + block_walls].copy_from(block)
+    @used += min(last_wall - wall + 1, block_walls)
+    wall += block_walls
   }
 
   lanes = @lanes[first..@used]
@@ -107,7 +108,7 @@ inline fn Rows.add_blanks<T: Lane>(edit self, count: Int) -> edit [T] {
 }
 
 inline fn Rows.make_room<T: Lane>(edit self, count: Int) {
-  if @used + count + block_size > @lanes.size {
-    @lanes.grow_to(@used + count + 64 * block_size, @blank)
+  if @used + count + block_walls > @lanes.size {
+    @lanes.grow_to(@used + count + 64 * block_walls, @blank)
   }
 }

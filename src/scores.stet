@@ -10,25 +10,25 @@ pub type Scores { width: Width }
 type Width = short(Zones<u16>) | medium(Zones<u32>) | long(Zones<Int>)
 type Zones<T> { open: OpenScores<T>, settled: SettledScores<T> }
 
-pub fn Scores.of(found: StateGraph, cycles: Cycles) -> Scores {
-  if Zones<u16>.of(found, cycles) is some(zones) { return Scores { width: :short(zones) } }
-  if Zones<u32>.of(found, cycles) is some(zones) { return Scores { width: :medium(zones) } }
+pub fn Scores.of(graph: StateGraph, cycles: Cycles) -> Scores {
+  if Zones<u16>.of(graph, cycles) is some(zones) { return Scores { width: :short(zones) } }
+  if Zones<u32>.of(graph, cycles) is some(zones) { return Scores { width: :medium(zones) } }
 
-  Scores { width: :long(Zones<Int>.of(found, cycles) else panic("an Int is never full")) }
+  Scores { width: :long(Zones<Int>.of(graph, cycles) else panic("an Int is never full")) }
 }
 
 // The wall has to be one of the node's own.
 pub inline fn Scores.from(
   self,
-  found: StateGraph,
+  graph: StateGraph,
   node: NodeId,
   is_inside: Bool,
   wall: Int,
 ) -> Int {
   match @width {
-    :short(zones) => zones.from(found, node, is_inside, wall)
-    :medium(zones) => zones.from(found, node, is_inside, wall)
-    :long(zones) => zones.from(found, node, is_inside, wall)
+    :short(zones) => zones.from(graph, node, is_inside, wall)
+    :medium(zones) => zones.from(graph, node, is_inside, wall)
+    :long(zones) => zones.from(graph, node, is_inside, wall)
   }
 }
 
@@ -43,21 +43,21 @@ pub inline fn Scores.count_alike(self, node: NodeId, is_inside: Bool, wall: Int,
   }
 }
 
-fn Zones.of<T: Lane>(found: StateGraph, cycles: Cycles) -> Zones<T>? {
-  settled = try SettledScores<T>.of(found, cycles)
-  Zones { open: try OpenScores<T>.of(found, cycles, settled), settled }
+fn Zones.of<T: Lane>(graph: StateGraph, cycles: Cycles) -> Zones<T>? {
+  settled = try SettledScores<T>.of(graph, cycles)
+  Zones { open: try OpenScores<T>.of(graph, cycles, settled), settled }
 }
 
 inline fn Zones.from<T: Lane>(
   self,
-  found: StateGraph,
+  graph: StateGraph,
   node: NodeId,
   is_inside: Bool,
   wall: Int,
 ) -> Int {
-  if found.is_open(node) {
+  if graph.is_open(node) {
     @open.at(u32(node), is_inside, wall).score()
   } else {
-    @settled.at(found.slot_of(node), is_inside).score()
+    @settled.at(graph.slot_of(node), is_inside).score()
   }
 }

@@ -7,19 +7,19 @@ import ./fighter { Fighter }
 
 // Returns the scores, and the best from each start.
 fn score_starts(fighter: Fighter, link_limit: Int = 100) -> (Scores, List<Int>) {
-  found = StateGraph.with_links(fighter, :junction_above(link_limit))
-  scores = Scores.of(found, Cycles.of(found))
+  graph = StateGraph.with_links(fighter, :junction_above(link_limit))
+  scores = Scores.of(graph, Cycles.of(graph))
   best = List.filled_by(start_count(fighter), index => {
     start = State.start(fighter, index)
-    scores.from(found, found.node_of(start), true, start.wall)
+    scores.from(graph, graph.node_of(start), true, start.wall)
   })
 
   (scores, best)
 }
 
 fn plain_scores(fighter: Fighter) -> List<Int> {
-  found = explore(fighter)
-  combos.start_scores(found, found.components)
+  explored = explore(fighter)
+  combos.start_scores(explored, explored.components)
 }
 
 test "each start scores what it does in the plain search" (seed: u64) {

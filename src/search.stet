@@ -13,29 +13,29 @@ pub data Results { census: Census, loops: Loops, combos: List<Combo> }
 
 // Finds up to `count` loops and as many combos. It fails if there are more than `limit` states.
 pub fn search(fighter: Fighter, count: Int, limit: StateLimit) -> Results {
-  found = StateGraph.new(fighter, limit)
+  graph = StateGraph.new(fighter, limit)
 
   // A limit of the user's is there to save memory, so nothing else runs until the count is within
   // it.
   if limit < max_state_limit {
-    census = Census.of(fighter, found, limit)
-    (found_loops, found_combos) = find_all(fighter, found, count)
+    census = Census.of(fighter, graph, limit)
+    (found_loops, found_combos) = find_all(fighter, graph, count)
     return Results { census, loops: found_loops, combos: found_combos }
   }
 
   ((found_loops, found_combos), census) = parallel.both_complete(
-    () => find_all(fighter, found, count),
-    () => Census.of(fighter, found, limit),
+    () => find_all(fighter, graph, count),
+    () => Census.of(fighter, graph, limit),
   )
 
   Results { census, loops: found_loops, combos: found_combos }
 }
 
-fn find_all(fighter: Fighter, found: StateGraph, count: Int) -> (Loops, List<Combo>) {
-  cycles = Cycles.of(found)
+fn find_all(fighter: Fighter, graph: StateGraph, count: Int) -> (Loops, List<Combo>) {
+  cycles = Cycles.of(graph)
   (found_combos, found_loops) = parallel.both_complete(
-    () => combos.best_combos(fighter, found, cycles, count),
-    () => loops.find_loops(fighter, found, cycles, count),
+    () => combos.best_combos(fighter, graph, cycles, count),
+    () => loops.find_loops(fighter, graph, cycles, count),
   )
 
   (found_loops, found_combos)
@@ -58,7 +58,7 @@ pub fn Verdict.of(fighter: Fighter, loops: Loops, limit: StateLimit) -> Verdict 
 
 // It fails just when `search` would.
 fn has_loop(fighter: Fighter, limit: StateLimit) -> Bool {
-  found = StateGraph.new(fighter, limit)
-  _ = Census.of(fighter, found, limit)
-  not Cycles.of(found).is_empty()
+  graph = StateGraph.new(fighter, limit)
+  _ = Census.of(fighter, graph, limit)
+  not Cycles.of(graph).is_empty()
 }

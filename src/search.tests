@@ -10,12 +10,16 @@ import ./plain/loops as plain_loops
 const pillow: [u8] = embed "../examples/pillow.moves"
 
 fn plain_search(fighter: Fighter, count: Int) -> Results {
-  found = explore(fighter)
-  (components, starts) = (found.components, found.starts.size)
+  explored = explore(fighter)
+  (components, starts) = (explored.components, explored.starts.size)
   Results {
-    census: Census { starts, states: found.graph.size() - starts, frames: found.frames_stepped },
-    loops: plain_loops.find_loops(found, components, count),
-    combos: plain_combos.best_combos(found, components, count),
+    census: Census {
+      starts,
+      states: explored.graph.size() - starts,
+      frames: explored.frames_stepped,
+    },
+    loops: plain_loops.find_loops(explored, components, count),
+    combos: plain_combos.best_combos(explored, components, count),
   }
 }
 
@@ -134,9 +138,9 @@ test "so does any fighter who has room for only some links" (seed: u64) {
   model.for_roomy_fighters(seed, (fighter, link_limit) => {
     // With less than no room, there's none until enough states have been found.
     room = rng.between(-500, 50)
-    found = StateGraph.with_links(fighter, :junction_above(link_limit), room: room)
-    (found_loops, found_combos) = find_all(fighter, found, 3)
-    census = Census.of(fighter, found, max_state_limit)
+    graph = StateGraph.with_links(fighter, :junction_above(link_limit), room: room)
+    (found_loops, found_combos) = find_all(fighter, graph, 3)
+    census = Census.of(fighter, graph, max_state_limit)
     expect Results { census, loops: found_loops, combos: found_combos } == plain_search(fighter, 3)
   })
 }
@@ -261,12 +265,12 @@ test "an opener's combos are those of the whole search that open with it, in ord
   model.for_roomy_fighters(seed, (fighter, _) => {
     if fighter.opener is not none { return }
     whole = search(fighter, 40, max_state_limit).combos
-    for opener, found in search_each_opener(fighter, 40) {
+    for opener, results in search_each_opener(fighter, 40) {
       expected = whole.filter(combo => combo.script.inputs[0].move == opener)
-      expect found.combos.all(combo => combo.script.inputs[0].move == opener)
-      expect found.combos.first_items(expected.size).map(rank) == expected.map(rank)
+      expect results.combos.all(combo => combo.script.inputs[0].move == opener)
+      expect results.combos.first_items(expected.size).map(rank) == expected.map(rank)
       if whole.size < 40 {
-        expect found.combos.map(combo => hit_moves(fighter, combo)).sorted()
+        expect results.combos.map(combo => hit_moves(fighter, combo)).sorted()
           == expected.map(combo => hit_moves(fighter, combo)).sorted()
       }
     }
@@ -279,9 +283,9 @@ test "each loop of the whole search is found after some opener, and no other is"
     if fighter.opener is not none { return }
     whole = search(fighter, 10, max_state_limit).loops.listed.map(each_loop => each_loop.moves)
     var sets = Set<List<MoveId>>()
-    for opener, found in search_each_opener(fighter, 10) {
-      expect found.loops.listed.all(each_loop => each_loop.script.inputs[0].move == opener)
-      sets.extend(found.loops.listed.map(each_loop => each_loop.moves))
+    for opener, results in search_each_opener(fighter, 10) {
+      expect results.loops.listed.all(each_loop => each_loop.script.inputs[0].move == opener)
+      sets.extend(results.loops.listed.map(each_loop => each_loop.moves))
     }
 
     // A set may be minimal after one opener, while another leads to a loop with just some of it.
@@ -312,9 +316,9 @@ test "a loop at a far wall is found with a few bytes for each state on the way" 
   for _ in 0..6 {
     fighter = carrying_fighter(edit rng)
     bytes += sim.bytes_allocated(() => {
-      found = StateGraph.new(fighter)
-      states += found.open.state_count
-      expect loops.find_loops(fighter, found, Cycles.of(found), 1).listed.size == 1
+      graph = StateGraph.new(fighter)
+      states += graph.open.state_count
+      expect loops.find_loops(fighter, graph, Cycles.of(graph), 1).listed.size == 1
     })
   }
 

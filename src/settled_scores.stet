@@ -7,7 +7,7 @@ import ./knots { Knot, SettledCycles }
 import ./lanes { Lane, has_full_lane }
 import ./places { each_place, is_inside_after }
 import ./poses { PoseId }
-import ./settled_zone { Slot, block_size }
+import ./settled_zone { Slot, block_energies }
 import ./state_graph { StateGraph }
 
 // The inside places come first, and then, if there are junctions, the outside ones. A block can be
@@ -23,21 +23,21 @@ pub inline fn SettledScores.by_slot<T: Lane>(self, is_inside: Bool) -> [T] {
 }
 
 inline fn SettledScores.lane_of(self, slot: Slot, is_inside: Bool) -> Int {
-  block_size + slot + if is_inside { 0 } else { @slot_count }
+  block_energies + slot + if is_inside { 0 } else { @slot_count }
 }
 
 // Returns none if a score doesn't fit.
-pub simd fn SettledScores.of<T: Lane>(found: StateGraph, cycles: Cycles) -> SettledScores<T>? {
-  slot_count = found.settled.slot_count()
-  lane_count = slot_count * (1 + Int(found.links.has_junctions)) + 2 * block_size
+pub simd fn SettledScores.of<T: Lane>(graph: StateGraph, cycles: Cycles) -> SettledScores<T>? {
+  slot_count = graph.settled.slot_count()
+  lane_count = slot_count * (1 + Int(graph.links.has_junctions)) + 2 * block_energies
   var scores = SettledScores { lanes: List.filled(lane_count, T.of_score(0)), slot_count }
   var knots = cycles.settled.knots[..]
   groups = cycles.settled.pose_groups
   for poses in groups.order.chunks_by(pose => groups.of(pose)) {
-    for pose in poses { scores.add_pose(found, cycles.settled, pose) }
+    for pose in poses { scores.add_pose(graph, cycles.settled, pose) }
     if knots.first() is some(knot)
-        and found.settled.pose_at(found.slot_of(knot.part.originals[0])) == poses[0] {
-      scores.add_knot(found, cycles, knot)
+        and graph.settled.pose_at(graph.slot_of(knot.part.originals[0])) == poses[0] {
+      scores.add_knot(graph, cycles, knot)
       knots = knots[1..]
     }
   }
@@ -48,13 +48,13 @@ pub simd fn SettledScores.of<T: Lane>(found: StateGraph, cycles: Cycles) -> Sett
 // Scores the hops that leave a pose's group.
 inline fn SettledScores.add_pose<T: Lane>(
   edit self,
-  found: StateGraph,
+  graph: StateGraph,
   cycles: SettledCycles,
   pose: PoseId,
 ) {
-  zone = found.settled
+  zone = graph.settled
   zone.each_block(pose, (slot, block) => {
-    var best = [T.of_score(0); block_size]
+    var best = [T.of_score(0); block_energies]
     for hop in zone.poses.hops_from(pose) {
       able = block.energies_from(hop.cost)
       if able == 0 { break }
@@ -69,40 +69,40 @@ inline fn SettledScores.add_pose<T: Lane>(
 
       start = @lane_of(zone.slot_of(hop.target, least), hop.is_hit) - first
       (rest, top) =
-        (@lanes[start..start + block_size], @at(zone.slot_of(hop.target, most), hop.is_hit))
+        (@lanes[start..start + block_energies], @at(zone.slot_of(hop.target, most), hop.is_hit))
       (low, high, score) = (u16(first), u16(first) + (most - least), T.of_score(hop.score))
-      for k in 0..block_size {
+      for k in 0..block_energies {
         lane = rest[k]
         total = (if u16(k) < high { lane } else { top }).plus(score)
         best[k] = if u16(k) >= low { max(best[k], total) } else { best[k] }
       }
     }
 
-    @lanes[@lane_of(slot, true)..][..block_size].copy_from(best)
-    if found.links.is_junction(zone.poses.get(pose).timing) {
-      @lanes[@lane_of(slot, false)..][..block_size].copy_from(best)
+    @lanes[@lane_of(slot, true)..][..block_energies].copy_from(best)
+    if graph.links.is_junction(zone.poses.get(pose).timing) {
+      @lanes[@lane_of(slot, false)..][..block_energies].copy_from(best)
     }
   })
 }
 
 // Scores the edges within a knot, after those that leave it.
-fn SettledScores.add_knot<T: Lane>(edit self, found: StateGraph, cycles: Cycles, knot: Knot) {
+fn SettledScores.add_knot<T: Lane>(edit self, graph: StateGraph, cycles: Cycles, knot: Knot) {
   (part, components) = (knot.part, knot.components)
   each_place(
-    found.links,
+    graph.links,
     components,
     components.order,
-    node => found.pose_of(part.originals[node]).timing,
+    node => graph.pose_of(part.originals[node]).timing,
     (node, is_inside) => {
-      own = @lane_of(found.slot_of(part.originals[node]), is_inside)
+      own = @lane_of(graph.slot_of(part.originals[node]), is_inside)
       var best = @lanes[own]
-      part.each_edge(found, node, (target, link, _) => {
+      part.each_edge(graph, node, (target, link, _) => {
         // The loop ids alone would do, but the knot's own components are quicker to read.
         is_on_cycle = components.are_joined(node, target)
           or cycles.are_joined(part.originals[node], part.originals[target])
         ends_inside =
           is_inside_after(is_inside, is_on_cycle, link.way.hit() is not none) else return
-        rest = @at(found.slot_of(part.originals[target]), ends_inside)
+        rest = @at(graph.slot_of(part.originals[target]), ends_inside)
         best = max(best, rest.plus(T.of_score(link.way.score)))
       })
 

@@ -10,13 +10,14 @@ import ./poses { Hop, Pose, PoseId, Poses }
 import ./states { StateLimit, TooManyStates }
 import ./timings { opening }
 
-pub const block_size = 64
+// A block has an energy for each bit of a word.
+pub const block_energies = 64
 
 // Bit n of `energies` is set if the pose can come about with `first_energy + n`.
 pub data Block { pose: PoseId, first_energy: u16, energies: u64 }
 
 spec fn has_energy(energies: u64, first_energy: Int, energy: Int) -> Bool {
-  first_energy <= energy < first_energy + block_size
+  first_energy <= energy < first_energy + block_energies
     and (energies >> (energy - first_energy)) & 1 == 1
 }
 
@@ -43,9 +44,9 @@ pub fn SettledZone.new(
   open: OpenZone,
   limit: StateLimit,
 ) -> SettledZone {
-  var poses = Poses.new(fighter, if fighter.walls is none { :endless } else { :cornered })
+  var poses = Poses.new(fighter, if fighter.walls is none { :no_wall } else { :cornered })
   var flood = Flood {
-    ids: Grid.new(u16(fighter.meter / block_size)),
+    ids: Grid.new(u16(fighter.meter / block_energies)),
     state_count: open.state_count,
     limit,
   }
@@ -73,40 +74,45 @@ pub fn SettledZone.new(
 
   nearer_blocks = blocks.map(block => {
     nearer = poses.nearer(block.pose) else return unnumbered
-    block_ids.get(nearer, block.first_energy / block_size)
+    block_ids.get(nearer, block.first_energy / block_energies)
   })
 
   SettledZone { poses, meter: u16(fighter.meter), blocks, first_blocks, block_ids, nearer_blocks }
 }
 
-pub fn SettledZone.slot_count(self) -> Int { @blocks.size * block_size }
+pub fn SettledZone.slot_count(self) -> Int { @blocks.size * block_energies }
 
 // The state has to be one that can come about.
 pub inline fn SettledZone.slot_of(self, pose: PoseId, energy: u16) -> Slot {
-  Int(@block_ids.get(pose, energy / block_size)) * block_size + energy % block_size
+  Int(@block_ids.get(pose, energy / block_energies)) * block_energies + energy % block_energies
 }
 
 // Returns none if the state can't come about.
 pub inline fn SettledZone.find(self, pose: PoseId, energy: u16) -> Slot? {
-  id = @block_ids.get(pose, energy / block_size)
-  if id == unnumbered or (@blocks[id].energies >> (energy % block_size)) & 1 == 0 { return none }
-  Int(id) * block_size + energy % block_size
+  id = @block_ids.get(pose, energy / block_energies)
+  if id == unnumbered or (@blocks[id].energies >> (energy % block_energies)) & 1 == 0 {
+    return none
+  }
+
+  Int(id) * block_energies + energy % block_energies
 }
 
-pub inline fn SettledZone.pose_at(self, slot: Slot) -> PoseId { @blocks[slot / block_size].pose }
+pub inline fn SettledZone.pose_at(self, slot: Slot) -> PoseId {
+  @blocks[slot / block_energies].pose
+}
 
 pub inline fn SettledZone.energy_at(self, slot: Slot) -> u16 {
-  @blocks[slot / block_size].first_energy + u16(slot % block_size)
+  @blocks[slot / block_energies].first_energy + u16(slot % block_energies)
 }
 
 // Fills `row` from its end, with what `by_slot` has for a state and for those that are ever nearer
 // by 1.
 pub inline fn SettledZone.copy_nearer<T: Plain>(self, by_slot: [T], from: Slot, edit row: [T]) {
-  lanes = by_slot[from % block_size..]
+  lanes = by_slot[from % block_energies..]
   nearer_blocks = @nearer_blocks[..]
-  var block = u32(from / block_size)
+  var block = u32(from / block_energies)
   for edit lane in reverse row {
-    lane = lanes[Int(block) * block_size]
+    lane = lanes[Int(block) * block_energies]
     block = nearer_blocks[block]
   }
 }
@@ -114,18 +120,18 @@ pub inline fn SettledZone.copy_nearer<T: Plain>(self, by_slot: [T], from: Slot, 
 // Visits the first slot of each of a pose's blocks, and the block.
 pub inline fn SettledZone.each_block(self, pose: PoseId, visit: fn(Slot, Block)) {
   for id in Int(@first_blocks[pose])..Int(@first_blocks[Int(pose) + 1]) {
-    visit(id * block_size, @blocks[id])
+    visit(id * block_energies, @blocks[id])
   }
 }
 
 // Returns the bits of the energies that are at least `least`.
 pub inline fn Block.energies_from(self, least: Int) -> u64 {
-  claim every bit in 0..block_size {
+  claim every bit in 0..block_energies {
     ((result >> bit) & 1 == 1) == ((@energies >> bit) & 1 == 1 and @first_energy + bit >= least)
   }
 
   skipped = max(least - @first_energy, 0)
-  if skipped >= block_size { 0 } else { (@energies >> skipped) << skipped }
+  if skipped >= block_energies { 0 } else { (@energies >> skipped) << skipped }
 }
 
 // `fresh` has each block's energies whose hops are still to be followed, and `queue` those blocks.
@@ -144,7 +150,7 @@ inline fn Flood.add(edit self, pose: PoseId, block_index: Int, energies: u64) {
   if id == unnumbered {
     id = u32(@blocks.size)
     @ids.set(pose, u16(block_index), id)
-    @blocks.push(Block { pose, first_energy: u16(block_index * block_size), energies: 0 })
+    @blocks.push(Block { pose, first_energy: u16(block_index * block_energies), energies: 0 })
     @fresh.push(0)
   }
 
@@ -161,7 +167,7 @@ inline fn Flood.check_limit(self) {
 }
 
 inline fn Flood.add_energy(edit self, pose: PoseId, energy: Int) {
-  @add(pose, energy / block_size, u64(1) << (energy % block_size))
+  @add(pose, energy / block_energies, u64(1) << (energy % block_energies))
 }
 
 // Adds the states that the open zone's walls of 0 and below stand for.
@@ -174,7 +180,7 @@ simd fn Flood.add_arrivals(edit self, edit poses: Poses, open: OpenZone) {
     for node in first..end {
       open.each_cornered(node, walls => {
         energy = open.runs[node].energy
-        if energy / block_size != arrivals.block_index {
+        if energy / block_energies != arrivals.block_index {
           @take_arrivals(edit poses, pose, edit arrivals)
         }
 
@@ -191,11 +197,11 @@ simd fn Flood.add_arrivals(edit self, edit poses: Poses, open: OpenZone) {
 type Arrivals { block_index: Int = 0, changes: List<u64> = [], first: Int = Int.max_value() }
 
 inline fn Arrivals.add(edit self, energy: Int, first: Int, end: Int) {
-  @block_index = energy / block_size
+  @block_index = energy / block_energies
   @first = min(@first, first)
   @changes.grow_to(end + 1, 0)
-  @changes[first] ^= u64(1) << (energy % block_size)
-  @changes[end] ^= u64(1) << (energy % block_size)
+  @changes[first] ^= u64(1) << (energy % block_energies)
+  @changes[end] ^= u64(1) << (energy % block_energies)
 }
 
 fn Flood.take_arrivals(edit self, edit poses: Poses, pose: Pose, edit arrivals: Arrivals) {
@@ -240,12 +246,12 @@ type Shifted { index: Int, low: u64, high: u64, fills_meter: Bool }
 inline fn Block.shifted_by(self, change: Int, meter: Int) -> Shifted {
   // Each energy that stays below the meter is in its new place, and no other appears.
   claim every energy: Int {
-    (has_energy(result.low, result.index * block_size, energy)
-        or has_energy(result.high, (result.index + 1) * block_size, energy))
+    (has_energy(result.low, result.index * block_energies, energy)
+        or has_energy(result.high, (result.index + 1) * block_energies, energy))
       == (energy < meter and has_energy(@energies, @first_energy, energy - change))
   }
 
-  claim result.fills_meter == any bit in 0..block_size {
+  claim result.fills_meter == any bit in 0..block_energies {
     (@energies >> bit) & 1 == 1 and @first_energy + bit + change >= meter
   }
 

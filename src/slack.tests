@@ -58,15 +58,15 @@ test "in the plain version, an input works throughout its slack and not just out
   seed: u64,
 ) {
   model.for_random_fighters(seed, fighter => {
-    found = search(fighter, 2, max_state_limit)
-    for combo in found.combos {
+    results = search(fighter, 2, max_state_limit)
+    for combo in results.combos {
       slacks = measure(fighter, run(fighter, combo.script), none)
       expect slacks.size == combo.script.inputs.size - 1
       check_slacks(fighter, combo.script, slacks)
     }
 
     // These fighters' numbers are so small that twelve more laps stand for forever.
-    for each_loop in found.loops.listed {
+    for each_loop in results.loops.listed {
       played = run(fighter, each_loop.script)
       lap_start = played.lap_start() else panic("the state doesn't repeat")
       var script = copy each_loop.script

@@ -75,7 +75,7 @@ type Entry { score: Int, first_exit: Int = 0, inputs: u32, exit_count: u32 = 0 }
 // What the scores are worked out from.
 pub data Guide {
   fighter: read Fighter,
-  found: read StateGraph,
+  graph: read StateGraph,
   cycles: read Cycles,
   scores: read Scores,
 }
@@ -147,7 +147,7 @@ pub inline fn Spots.exits_from(self, id: SpotId) -> [Exit] {
 }
 
 pub inline fn Spots.step_of(self, guide: Guide, id: SpotId, exit: Exit) -> Step {
-  guide.found.links.timings.steps_from(@spot(id).state.timing)[exit.step_index]
+  guide.graph.links.timings.steps_from(@spot(id).state.timing)[exit.step_index]
 }
 
 // It has its own stack, since a combo can be millions of hits long.
@@ -202,7 +202,7 @@ fn Spots.work_out_each_wall(edit self, id: SpotId) -> u32 {
 fn Spots.add_exits(edit self, guide: Guide, id: SpotId) {
   (from, first_exit) = (@spot(id), @exits.size)
   high = from.state.wall + from.more_walls
-  steps = guide.found.links.timings.steps_from(from.state.timing)
+  steps = guide.graph.links.timings.steps_from(from.state.timing)
   for step in steps { @prefetch_target(guide, from, step) }
   for step_index, step in steps {
     (is_hit, score) = (step.way.hit() is not none, step.way.score)
@@ -255,10 +255,10 @@ inline fn Spots.add_hit(
   most: Int,
   best: Int,
 ) -> (SpotId?, Int) {
-  node = guide.found.node_of(state)
+  node = guide.graph.node_of(state)
   if from.is_joined_to(guide.cycles, state, node) { return (none, most) }
   more_walls = if most == 0 { 0 } else { guide.walls_to_share(node, state.wall, most) }
-  score = guide.scores.from(guide.found, node, true, state.wall)
+  score = guide.scores.from(guide.graph, node, true, state.wall)
   if score < best { return (@stand_in(score), more_walls) }
   spot = Spot { state, more_walls, component: guide.cycles.loop_id(node) }
   (@number_of(spot, () => score), more_walls)
@@ -272,7 +272,7 @@ inline fn Spots.add_between(
   state: State,
   most: Int,
 ) -> (SpotId?, Int) {
-  if guide.found.links.from(state.timing).is_empty() { return (none, most) }
+  if guide.graph.links.from(state.timing).is_empty() { return (none, most) }
   spot = Spot {
     state,
     more_walls: most,
@@ -318,7 +318,7 @@ pub inline fn Spots.take_exit(edit self, guide: Guide, id: SpotId, index: Int) -
   if @knows_inputs(exit.target) or @ids.states[exit.target] != no_spot { return exit }
   before = State { ..@spot(id).state, wall: u16(exit.walls.low) }
   state = before.after(guide.fighter, @step_of(guide, id, exit).way) else panic("it was an exit")
-  component = guide.cycles.loop_id(guide.found.node_of(state))
+  component = guide.cycles.loop_id(guide.graph.node_of(state))
   score = @score(exit.target)
   spot = Spot { state, more_walls: exit.walls.size() - 1, component }
   @exits[at].target = @number_of(spot, () => score)
@@ -327,25 +327,25 @@ pub inline fn Spots.take_exit(edit self, guide: Guide, id: SpotId, index: Int) -
 
 // Returns a start's score, and how many of the starts at the next walls have the same.
 pub fn Guide.start_score(self, state: State) -> (Int, Int) {
-  node = @found.node_of(state)
-  most = @found.own_walls(node).high - Int(state.wall)
-  (@scores.from(@found, node, true, state.wall), @scores.count_alike(node, true, state.wall, most))
+  node = @graph.node_of(state)
+  most = @graph.own_walls(node).high - Int(state.wall)
+  (@scores.from(@graph, node, true, state.wall), @scores.count_alike(node, true, state.wall, most))
 }
 
 // Returns how many more walls a spot after a hit should have, up to `most`. Each lap of a spiral
 // comes back with another range, so there they'd overlap too much to save anything.
 fn Guide.walls_to_share(self, node: NodeId, wall: Int, most: Int) -> Int {
-  goes_on = @scores.from(@found, node, true, wall) > 0
-  if goes_on and @found.open_cycles.is_on_spiral(node) { return 0 }
+  goes_on = @scores.from(@graph, node, true, wall) > 0
+  if goes_on and @graph.open_cycles.is_on_spiral(node) { return 0 }
   @scores.count_alike(node, true, wall, most)
 }
 
 // Says whether a state that follows a spot without a hit can get back to its component.
 inline fn Guide.stays_inside(self, from: Spot, state: State) -> Bool {
   if (from.component else 0) == 0 { return false }
-  @found.links.from(state.timing).any(link => {
+  @graph.links.from(state.timing).any(link => {
     state.after(@fighter, link.way) is some(next)
-      and from.is_joined_to(@cycles, next, @found.node_of(next))
+      and from.is_joined_to(@cycles, next, @graph.node_of(next))
   })
 }
 
@@ -366,13 +366,13 @@ fn Guide.score_alike(self, from: Spot) -> (Int, Int) {
 // Returns the score at a spot's lowest wall, and how many of the next have the same by every link.
 inline fn Guide.score_by_links(self, from: Spot) -> (Int, Int) {
   var best = 0, alike: Int = from.more_walls
-  for link in @found.links.from(from.state.timing) {
+  for link in @graph.links.from(from.state.timing) {
     if link.way.cost > from.state.energy { break }
     state = from.state.after(@fighter, link.way) else continue
-    node = @found.node_of(state)
+    node = @graph.node_of(state)
     is_on_cycle = from.is_joined_to(@cycles, state, node)
     is_inside = is_inside_after(true, is_on_cycle, link.way.hit() is not none) else continue
-    best = max(best, link.way.score + @scores.from(@found, node, is_inside, state.wall))
+    best = max(best, link.way.score + @scores.from(@graph, node, is_inside, state.wall))
     alike = if state.wall == 0 {
       0
     } else {

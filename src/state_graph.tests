@@ -4,21 +4,21 @@ import ./move_file
 
 test "the nodes have just the states that links lead to, and the edges are the links" (seed: u64) {
   model.for_roomy_fighters(seed, (fighter, link_limit) => {
-    states = StateGraph.with_links(fighter, :junction_above(link_limit))
+    graph = StateGraph.with_links(fighter, :junction_above(link_limit))
     var pending = List.filled_by(start_count(fighter), index => State.start(fighter, index))
     var seen = Set.of(pending)
     while pending.pop() is some(state) {
-      node = states.node_of(state)
-      walls = states.own_walls(node)
-      expect walls.low <= state.wall <= walls.high and states.state_at(node, state.wall) == state
+      node = graph.node_of(state)
+      walls = graph.own_walls(node)
+      expect walls.low <= state.wall <= walls.high and graph.state_at(node, state.wall) == state
 
-      following = states.links_from(node).filter_map(link => state.after(fighter, link.way))
+      following = graph.links_from(node).filter_map(link => state.after(fighter, link.way))
       var by_edges = List<State>()
-      states.each_edge(node, (target, hop) => {
+      graph.each_edge(node, (target, hop) => {
         wall = Int(state.wall) - hop.push
-        by_edges.push(states.state_at(target, wall))
-        if states.is_open(target) {
-          expect states.open.runs[target].walls.low <= wall <= states.open.runs[target].walls.high
+        by_edges.push(graph.state_at(target, wall))
+        if graph.is_open(target) {
+          expect graph.open.runs[target].walls.low <= wall <= graph.open.runs[target].walls.high
         }
       })
 
@@ -30,16 +30,16 @@ test "the nodes have just the states that links lead to, and the edges are the l
     }
 
     var open_count = 0
-    for node, run in states.open.runs {
+    for node, run in graph.open.runs {
       for wall in 1..=Int(run.walls.high) {
-        if states.open.bits_from(node, wall) & 1 == 0 { continue }
-        expect seen.has(states.state_at(node, wall))
+        if graph.open.bits_from(node, wall) & 1 == 0 { continue }
+        expect seen.has(graph.state_at(node, wall))
         open_count += 1
       }
     }
 
-    expect open_count == states.open.state_count
-    expect open_count + states.settled.blocks.sum(block => block.energies.count_ones()) == seen.size
+    expect open_count == graph.open.state_count
+    expect open_count + graph.settled.blocks.sum(block => block.energies.count_ones()) == seen.size
   })
 }
 

@@ -6,10 +6,10 @@ import ./timings { Timings }
 test "along a random walk, the steps are the plain graph's edges" (seed: u64) {
   var rng = random.new(seed)
   model.for_random_fighters(seed, fighter => {
-    found = explore(fighter)
+    explored = explore(fighter)
     var all = Timings.new(fighter)
-    expect start_count(fighter) == found.starts.size
-    for index, start in found.starts {
+    expect start_count(fighter) == explored.starts.size
+    for index, start in explored.starts {
       var state = State.start(fighter, index), node = u32(index)
       expect state.script(fighter, []) == start.script([])
 
@@ -19,7 +19,7 @@ test "along a random walk, the steps are the plain graph's edges" (seed: u64) {
         all.expand(state.timing)
         steps =
           all.steps_from(state.timing).filter(step => state.after(fighter, step.way) is not none)
-        edges = found.graph.edges_from(node)
+        edges = explored.graph.edges_from(node)
         expect steps.map(step => (step.press, step.way.hit(), step.frames))
           == edges.map(edge => (edge.press(), edge.hit(), Int(edge.frames)))
 

@@ -70,12 +70,12 @@ fn wide_fighter(edit rng: random.Rng) -> Fighter {
 }
 
 // Returns the state of each of the plain graph's nodes, and whether it's a start or follows a hit.
-fn match_states(fighter: Fighter, found: StateGraph, plain: Exploration) -> List<(State, Bool)> {
+fn match_states(fighter: Fighter, graph: StateGraph, plain: Exploration) -> List<(State, Bool)> {
   var matched = List.filled_by(plain.starts.size, index => (State.start(fighter, index), true))
   for node in 0..plain.graph.size() {
     from = matched[node].0
     following =
-      found.links.timings.steps_from(from.timing).filter_map(step => from.after(fighter, step.way))
+      graph.links.timings.steps_from(from.timing).filter_map(step => from.after(fighter, step.way))
     expect following.size == plain.graph.edges_from(node).size
 
     // The plain search numbers its nodes in the order that edges come to them.
@@ -89,17 +89,17 @@ fn match_states(fighter: Fighter, found: StateGraph, plain: Exploration) -> List
   matched
 }
 
-fn expect_plain_states(fighter: Fighter, found: StateGraph, plain: Exploration) {
-  (cycles, components) = (Cycles.of(found), plain.components)
-  scores = Scores.of(found, cycles)
+fn expect_plain_states(fighter: Fighter, graph: StateGraph, plain: Exploration) {
+  (cycles, components) = (Cycles.of(graph), plain.components)
+  scores = Scores.of(graph, cycles)
   plain_scores = plain_combos.scores_after_hit(plain, components)
 
   // Each loop id and wall has to stand for one plain component, and each of those for one of them.
   var plain_nodes = Map<(LoopId, u16), Int>(), loop_ids = Map<u32, (LoopId, u16)>()
-  for index, (state, is_node) in match_states(fighter, found, plain) {
+  for index, (state, is_node) in match_states(fighter, graph, plain) {
     if not is_node { continue }
-    node = found.node_of(state)
-    expect scores.from(found, node, true, state.wall) == plain_scores[index]
+    node = graph.node_of(state)
+    expect scores.from(graph, node, true, state.wall) == plain_scores[index]
 
     id = (cycles.loop_id(node), state.wall)
     can_return =
@@ -113,10 +113,10 @@ fn expect_plain_states(fighter: Fighter, found: StateGraph, plain: Exploration) 
   }
 
   starts = plain.starts.size
-  expect Census.of(fighter, found, max_state_limit)
+  expect Census.of(fighter, graph, max_state_limit)
     == Census { starts, states: plain.graph.size() - starts, frames: plain.frames_stepped }
-  expect loops.find_loops(fighter, found, cycles, 3) == plain_loops.find_loops(plain, components, 3)
-  expect combos.best_combos(fighter, found, cycles, 3)
+  expect loops.find_loops(fighter, graph, cycles, 3) == plain_loops.find_loops(plain, components, 3)
+  expect combos.best_combos(fighter, graph, cycles, 3)
     == plain_combos.best_combos(plain, components, 3)
 }
 
@@ -129,13 +129,13 @@ fn expect_plain_states_if_few(edit rng: random.Rng, fighter: Fighter) {
     return
   }
 
-  found = if rng.chance(0.6) {
+  graph = if rng.chance(0.6) {
     StateGraph.new(fighter)
   } else {
     StateGraph.with_links(fighter, :junction_above(rng.below(3)))
   }
 
-  expect_plain_states(fighter, found, plain)
+  expect_plain_states(fighter, graph, plain)
 }
 
 test "each state of a wide fighter has the plain search's score and loop" (seed: u64) {
@@ -197,13 +197,13 @@ test "many wide fighters have several blocks, spirals and loops, and are small e
   var rng = random.new(1), energy_blocks = 0, wall_bands = 0, spirals = 0, looping = 0
   for _ in 0..200 {
     fighter = wide_fighter(edit rng)
-    found = StateGraph.new(fighter, most_states) catch _ { continue }
-    _ = Census.of(fighter, found, most_states) catch _ { continue }
-    blocks = found.settled.blocks
+    graph = StateGraph.new(fighter, most_states) catch _ { continue }
+    _ = Census.of(fighter, graph, most_states) catch _ { continue }
+    blocks = graph.settled.blocks
     if blocks.chunks_by(block => block.pose).any(row => row.size > 1) { energy_blocks += 1 }
-    if found.open.runs.any(run => run.walls.high - run.walls.low > 64) { wall_bands += 1 }
-    if found.open_cycles.has_spiral() { spirals += 1 }
-    if Cycles.of(found).parts(found).any(part => part.graph.size() > 0) { looping += 1 }
+    if graph.open.runs.any(run => run.walls.high - run.walls.low > 64) { wall_bands += 1 }
+    if graph.open_cycles.has_spiral() { spirals += 1 }
+    if Cycles.of(graph).parts(graph).any(part => part.graph.size() > 0) { looping += 1 }
   }
 
   expect energy_blocks >= 25 and wall_bands >= 40 and spirals >= 10 and looping >= 50

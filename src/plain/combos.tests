@@ -55,19 +55,19 @@ fn rate_places(graph: Graph, components: Components) -> List<Worth> {
 }
 
 // Returns the most that can be scored from each start.
-pub fn start_scores(found: Exploration, components: Components) -> List<Int> {
-  best = rate_places(found.graph, components)
+pub fn start_scores(explored: Exploration, components: Components) -> List<Int> {
+  best = rate_places(explored.graph, components)
   List.filled_by(
-    found.starts.size,
+    explored.starts.size,
     start => best[Place { node: u32(start), is_inside: false }.index()].score,
   )
 }
 
 // Returns the most that can be scored from each node, if a hit has just ended there.
-pub fn scores_after_hit(found: Exploration, components: Components) -> List<Int> {
-  best = rate_places(found.graph, components)
+pub fn scores_after_hit(explored: Exploration, components: Components) -> List<Int> {
+  best = rate_places(explored.graph, components)
   List.filled_by(
-    found.graph.size(),
+    explored.graph.size(),
     node => best[Place { node: u32(node), is_inside: true }.index()].score,
   )
 }
@@ -118,10 +118,10 @@ fn goes_first(a: Path, b: Path) -> Bool {
 
 // Returns up to `count` combos, best first. They differ in the moves that hit, each ends with a hit
 // that scores, and none is the beginning of a better one.
-pub fn best_combos(found: Exploration, components: Components, count: Int) -> List<Combo> {
-  best = rate_places(found.graph, components)
+pub fn best_combos(explored: Exploration, components: Components, count: Int) -> List<Combo> {
+  best = rate_places(explored.graph, components)
   var paths = Heap<Path>(), serial = 0
-  for start in reverse 0..found.starts.size {
+  for start in reverse 0..explored.starts.size {
     place = Place { node: u32(start), is_inside: false }
     bound = best[place.index()]
     if bound.score == 0 { continue }
@@ -141,14 +141,14 @@ pub fn best_combos(found: Exploration, components: Components, count: Int) -> Li
     trails.push(path.trail)
     if path.worth.score == path.bound.score {
       if not replace(edit sequences.is_spent[path.sequence], true) {
-        combos.push(Combo { script: last_script(found, trails), score: path.worth.score })
+        combos.push(Combo { script: last_script(explored, trails), score: path.worth.score })
       }
 
       continue
     }
 
     // A node's wait is its last edge, so going backward tries the earliest timing first.
-    for edge in reverse found.graph.edges_from(path.place.node) {
+    for edge in reverse explored.graph.edges_from(path.place.node) {
       place = path.place.follow(edge, components) else continue
       worth = path.worth.plus(worth_of(edge))
       bound = worth.plus(best[place.index()])
@@ -171,11 +171,11 @@ pub fn best_combos(found: Exploration, components: Components, count: Int) -> Li
 }
 
 // Returns the inputs of the path that the last trail ends.
-fn last_script(found: Exploration, trails: [Trail]) -> Script {
+fn last_script(explored: Exploration, trails: [Trail]) -> Script {
   var edges = List<Edge>(), at = trails.size - 1
   loop {
     match trails[at] {
-      :start(start) => return found.starts[start].script(edges.reversed())
+      :start(start) => return explored.starts[start].script(edges.reversed())
       :edge(before, edge) => {
         edges.push(edge)
         at = before

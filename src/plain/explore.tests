@@ -175,13 +175,13 @@ fn next_hits(graph: Graph, from: Node) -> Map<(Int, Node), List<Edge>> {
 test "along a random walk, the graph has just the hits that the plain version has" (seed: u64) {
   var rng = random.new(seed)
   model.for_random_fighters(seed, fighter => {
-    found = explore(fighter)
-    expect found.starts.size == model.starts(fighter).size
-    for index, start in found.starts {
+    explored = explore(fighter)
+    expect explored.starts.size == model.starts(fighter).size
+    for index, start in explored.starts {
       var node = u32(index), path = List<Edge>()
       var expected = Set.of(model.opening_hits(fighter, model.starts(fighter)[index]))
       for _ in 0..6 {
-        hits = next_hits(found.graph, node)
+        hits = next_hits(explored.graph, node)
         links = hits.map((key, rest) => {
           played = model.hits_of(fighter, start.script(path + rest)) else panic("not a combo")
           model.Link { move: key.0, state: played[played.size - 1].state }
@@ -205,24 +205,24 @@ test "a hit with no stun leads nowhere, even if it ends in the starting state" {
 }
 
 test "frames with no choice aren't stored" {
-  found = explore(move_file.parse("move jab\nwindup 50\nreach 1\nrecovery 50\nstun 52"))
-  expect found.graph.edges.map(edge => edge.frames) == [51, 50, 1]
-  expect found.frames_stepped == 51 + 50 + (2 + 1) + (1 + 1)
+  explored = explore(move_file.parse("move jab\nwindup 50\nreach 1\nrecovery 50\nstun 52"))
+  expect explored.graph.edges.map(edge => edge.frames) == [51, 50, 1]
+  expect explored.frames_stepped == 51 + 50 + (2 + 1) + (1 + 1)
 }
 
 test "each of many nodes has its own edges" {
   fighter = move_file.parse("wall 0..4999\nmove a\nreach 1\nknockback 1\nstun 1")
-  found = explore(fighter)
-  for node, start in found.starts {
+  explored = explore(fighter)
+  for node, start in explored.starts {
     // Each start's hit takes 1 from the wall, and no two lead to the same state.
     expect start.wall == node
-    expect found.graph.edges_from(node) == [Edge.new(u32(5000 + node), 1, 0, 0)]
+    expect explored.graph.edges_from(node) == [Edge.new(u32(5000 + node), 1, 0, 0)]
   }
 
   // The second hit is the last, but for a defender who's at the wall by then.
   for node in 5002..10_000 {
-    expect found.graph.edges_from(node) == [Edge.new(u32(node + 4998), 1, 0, 0)]
+    expect explored.graph.edges_from(node) == [Edge.new(u32(node + 4998), 1, 0, 0)]
   }
 
-  expect found.graph.edges_from(5001) == [Edge.new(5001, 1, 0, 0)]
+  expect explored.graph.edges_from(5001) == [Edge.new(5001, 1, 0, 0)]
 }

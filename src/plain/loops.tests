@@ -10,10 +10,10 @@ import ./graph { Graph, Node }
 import ../move_set { MoveId, MoveSet }
 import ./routes
 
-pub fn find_loops(found: Exploration, components: Components, count: Int) -> Loops {
+pub fn find_loops(explored: Exploration, components: Components, count: Int) -> Loops {
   var loops = Loops {}, tried = Set<List<MoveId>>()
-  core = Core.of(found.graph, components, node => node)
-  collect(edit loops, found, core, count, edit tried)
+  core = Core.of(explored.graph, components, node => node)
+  collect(edit loops, explored, core, count, edit tried)
   loops.listed.sort_by(each_loop => (each_loop.moves.size, each_loop.script.inputs.size))
   loops
 }
@@ -22,7 +22,7 @@ pub fn find_loops(found: Exploration, components: Components, count: Int) -> Loo
 // level has fewer moves, so there are at most 255.
 fn collect(
   edit loops: Loops,
-  found: Exploration,
+  explored: Exploration,
   core: Core,
   count: Int,
   edit tried: Set<List<MoveId>>,
@@ -35,13 +35,13 @@ fn collect(
       return
     }
 
-    loops.listed.push(core.minimal().pick_loop(found))
+    loops.listed.push(core.minimal().pick_loop(explored))
   }
 
   moves = copy loops.listed[known else loops.listed.size - 1].moves
   for banned in moves {
     if not loops.has_more and tried.add(core.moves.list().filter(move => move != banned)) {
-      collect(edit loops, found, core.without(banned), count, edit tried)
+      collect(edit loops, explored, core.without(banned), count, edit tried)
     }
   }
 }
@@ -101,15 +101,15 @@ fn Core.minimal(take self) -> Core {
 }
 
 // Takes the shortest way to a hit on one of the cycles, and then the shortest way back to that hit.
-fn Core.pick_loop(self, found: Exploration) -> Loop {
+fn Core.pick_loop(self, explored: Exploration) -> Loop {
   var entries = Map<Node, Node>()
   for edge in @graph.edges {
     if edge.hit() is not none { entries[@originals[edge.target]] = edge.target }
   }
 
-  starts = List.filled_by(found.starts.size, start => u32(start))
+  starts = List.filled_by(explored.starts.size, start => u32(start))
   lead_in = routes.fewest_inputs(
-    found.graph,
+    explored.graph,
     starts,
     edge => edge.hit() is not none and entries.has(edge.target),
   ) else panic("a defender who isn't hit recovers, so every cycle has a hit")
@@ -121,6 +121,6 @@ fn Core.pick_loop(self, found: Exploration) -> Loop {
   ) else panic("every edge of a core is on a cycle")
   Loop {
     moves: @moves.list(),
-    script: found.starts[lead_in.source].script(lead_in.edges + lap.edges),
+    script: explored.starts[lead_in.source].script(lead_in.edges + lap.edges),
   }
 }
