@@ -1,4 +1,4 @@
-import ./model
+import ./generators
 import ./move_file
 import ./plain/explore { explore }
 import ./states { max_state_limit }
@@ -15,7 +15,10 @@ fn expect_plain_counts(fighter: Fighter, link_limit: Int = 100) {
 
 test "it counts what the plain search stores and steps" (seed: u64) {
   set_time_limit(120s)
-  model.for_roomy_fighters(seed, (fighter, link_limit) => expect_plain_counts(fighter, link_limit))
+  generators.for_roomy_fighters(
+    seed,
+    (fighter, link_limit) => expect_plain_counts(fighter, link_limit),
+  )
 }
 
 test "walls and energies may cross from one word to the next" {

@@ -1,6 +1,7 @@
 import random
 import sim
 import ./fighter { Span }
+import ./generators
 import ./model
 import ./move_file
 import ./plain/combos as plain
@@ -135,13 +136,13 @@ fn expect_best_combos(fighter: Fighter) {
 
 test "the combos are the best that the plain version can play" (seed: u64) {
   set_time_limit(120s)
-  model.for_random_fighters(seed, expect_best_combos)
+  generators.for_random_fighters(seed, expect_best_combos)
 }
 
 test "so are those of a juggler, whose loops may come back to a state on any frame" (seed: u64) {
   set_time_limit(120s)
   var rng = random.new(seed)
-  for _ in 0..20 { expect_best_combos(model.juggling_fighter(edit rng)) }
+  for _ in 0..20 { expect_best_combos(generators.juggling_fighter(edit rng)) }
 }
 
 // Says whether some state after a hit can come back, but only without a hit and with no move free.
@@ -159,7 +160,8 @@ fn comes_back_mid_move(fighter: Fighter) -> Bool {
 test "many jugglers have a loop that comes back in the middle of a move" {
   set_time_limit(120s)
   var rng = random.new(1)
-  expect List.filled_by(100, _ => model.juggling_fighter(edit rng)).count(comes_back_mid_move) >= 30
+  expect List.filled_by(100, _ => generators.juggling_fighter(edit rng)).count(comes_back_mid_move)
+    >= 30
 }
 
 test "the longest stun, all in one component, doesn't overflow the stack" {
@@ -168,7 +170,7 @@ test "the longest stun, all in one component, doesn't overflow the stack" {
 
 test "it lists just what the plain search does, ties included" (seed: u64) {
   set_time_limit(120s)
-  model.for_roomy_fighters(seed, (fighter, link_limit) => {
+  generators.for_roomy_fighters(seed, (fighter, link_limit) => {
     (graph, explored) =
       (StateGraph.with_links(fighter, :junction_above(link_limit)), explore(fighter))
     expect best_combos(fighter, graph, Cycles.of(graph), 8)

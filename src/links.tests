@@ -1,5 +1,5 @@
 import random
-import ./model
+import ./generators
 import ./move_file
 import ./states { State, start_count }
 import ./timings { opening }
@@ -45,7 +45,7 @@ fn next_hits(
 
 test "along a random walk, links give the hits that steps do, in as few inputs" (seed: u64) {
   var rng = random.new(seed)
-  model.for_random_fighters(seed, fighter => {
+  generators.for_random_fighters(seed, fighter => {
     var links = Links.new(fighter, :junction_above(rng.choice([0, 2, 100]) else 0))
     var state = State.start(fighter, rng.below(start_count(fighter)))
     for _ in 0..8 {

@@ -1,4 +1,5 @@
 import random
+import ./generators
 import ./model
 import ./move_file
 import ./plain/components as plain_components
@@ -71,7 +72,7 @@ fn minimal_sets(fighter: Fighter) -> List<List<Int>> {
 
 test "it finds each minimal set of moves that loops in the plain version" (seed: u64) {
   set_time_limit(120s)
-  model.for_random_fighters(seed, fighter => {
+  generators.for_random_fighters(seed, fighter => {
     loops = find(fighter, 10)
     expect not loops.has_more
     expect loops.listed.map(each_loop => each_loop.moves.map(move => Int(move))).sorted()
@@ -99,8 +100,8 @@ test "it finds each minimal set of moves that loops in the plain version" (seed:
 test "random scales end many loops and spare many, some of them before the highest count" {
   var rng = random.new(1), ended = 0, spared = 0, early = 0
   for _ in 0..400 {
-    fighter = model.random_fighter(edit rng)
-    scaled = model.with_scales(edit rng, fighter)
+    fighter = generators.random_fighter(edit rng)
+    scaled = generators.with_scales(edit rng, fighter)
     if find(scaled, 1).listed.first() is some(survivor) {
       hits = model.hits_of(scaled, survivor.script) else panic("not a combo")
       spared += 1
@@ -116,7 +117,7 @@ test "random scales end many loops and spare many, some of them before the highe
 test "it lists just what the plain search does, ties included" (seed: u64, top: u8) {
   set_time_limit(120s)
   count = Int(top) % 3 + 1
-  model.for_roomy_fighters(seed, (fighter, link_limit) => {
+  generators.for_roomy_fighters(seed, (fighter, link_limit) => {
     (graph, explored) =
       (StateGraph.with_links(fighter, :junction_above(link_limit)), explore(fighter))
     expect find_loops(fighter, graph, Cycles.of(graph), count)

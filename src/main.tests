@@ -1,6 +1,8 @@
 // These tests run the real main on a simulated machine.
 import random
 import server/scenarios { CommandResult, run_command }
+import ./file_writer
+import ./generators
 import ./model
 import ./scales { Scales }
 
@@ -243,10 +245,10 @@ test "replay takes a fighter who has no hit from the file's starts" with scenari
 fn for_distant_searches<E>(seed: u64, check: fn(Fighter, CommandResult) fails E) {
   var rng = random.new(seed), scale_rng = random.new(~seed)
   for _ in 0..20 {
-    fighter = model.distant_fighter(edit rng)
-    scaled = model.with_scales(edit scale_rng, fighter)
-    check(fighter, run_on(model.file_of(fighter), "search f.moves"))
-    check(scaled, run_on(model.file_of(scaled), "search f.moves"))
+    fighter = generators.distant_fighter(edit rng)
+    scaled = generators.with_scales(edit scale_rng, fighter)
+    check(fighter, run_on(file_writer.file_of(fighter), "search f.moves"))
+    check(scaled, run_on(file_writer.file_of(scaled), "search f.moves"))
   }
 }
 
@@ -659,11 +661,11 @@ test "a scale that rises is refused" with scenarios {
 
 test "floors and counts make no difference to a file with no scale" (seed: u64) with scenarios {
   var rng = random.new(seed)
-  fighter = model.distant_fighter(edit rng)
-  unscaled = Fighter { ..model.with_scales(edit rng, fighter), scales: Scales {} }
+  fighter = generators.distant_fighter(edit rng)
+  unscaled = Fighter { ..generators.with_scales(edit rng, fighter), scales: Scales {} }
   with_tool(() => {
-    expect run_on(model.file_of(unscaled), "search f.moves")
-      == run_on(model.file_of(fighter), "search f.moves")
+    expect run_on(file_writer.file_of(unscaled), "search f.moves")
+      == run_on(file_writer.file_of(fighter), "search f.moves")
   })
 }
 
@@ -983,10 +985,10 @@ test "whichever opener is chosen, a loop of the plain version is never hidden" (
   var rng = random.new(seed)
   with_tool(() => {
     for _ in 0..20 {
-      whole = model.distant_fighter(edit rng)
+      whole = generators.distant_fighter(edit rng)
       for opener, move in whole.moves {
         fighter = Fighter { ..whole, opener }
-        result = run_on(model.file_of(whole), "search f.moves --opener {move.name}")
+        result = run_on(file_writer.file_of(whole), "search f.moves --opener {move.name}")
         if model.all_opening_hits(fighter).is_empty() {
           expect result == refused("{move.name} doesn't hit from any of the starts")
           continue
@@ -1008,9 +1010,10 @@ test "an opener that's within the limit and has no loop ends as the whole search
   var rng = random.new(seed)
   with_tool(() => {
     for _ in 0..40 {
-      fighter = model.distant_fighter(edit rng)
+      fighter = generators.distant_fighter(edit rng)
       name = fighter.moves[rng.below(fighter.moves.size)].name
-      (text, command) = (model.file_of(fighter), "search f.moves --max-states {rng.between(1, 60)}")
+      (text, command) =
+        (file_writer.file_of(fighter), "search f.moves --max-states {rng.between(1, 60)}")
       result = run_on(text, "{command} --opener {name}")
       if result.stderr != "" or result.stdout.contains("Endless loop 1") { continue }
       expect result.exit_code == run_on(text, command).exit_code

@@ -1,3 +1,5 @@
+import ./file_writer
+import ./generators
 import ./model
 
 const sample = """
@@ -164,22 +166,22 @@ test "there can be 255 moves" {
 
 // The proofs about interruptions begin with a Fighter, so this ties that to the file.
 test "a random fighter reads back as it was written, with every window" (seed: u64) {
-  model.for_roomy_fighters(seed, (searched, _) => {
+  generators.for_roomy_fighters(seed, (searched, _) => {
     drawn = Fighter { ..searched, opener: none }  // A file doesn't choose one.
     var fighter = copy drawn
     for edit move in fighter.moves {
       if move.windup == 0 { move.lunge = 0 }
     }
 
-    valid = model.without_dead_windows(fighter)
-    expect parse(model.file_of(valid)) == valid
+    valid = generators.without_dead_windows(fighter)
+    expect parse(file_writer.file_of(valid)) == valid
     if drawn != fighter {
-      expect mistake_in(model.file_of(model.without_dead_windows(drawn)))
+      expect mistake_in(file_writer.file_of(generators.without_dead_windows(drawn)))
         .ends_with(": lunge does nothing unless the move has a windup")
     }
 
     if fighter != valid {
-      expect mistake_in(model.file_of(fighter)).ends_with(" can have hit")
+      expect mistake_in(file_writer.file_of(fighter)).ends_with(" can have hit")
     }
   })
 }
@@ -239,7 +241,7 @@ test "a window is accepted just if it opens in the plain game" (timing: [u8; 3],
       for needs_hit in [false, true] {
         window = Interruption { frames: Span { first, last }, needs_hit, into: MoveSet.of([0]) }
         fighter.moves[0].interruptions = [window]
-        expect (mistake_in(model.file_of(fighter)) == "none") == can_be_interrupted(fighter)
+        expect (mistake_in(file_writer.file_of(fighter)) == "none") == can_be_interrupted(fighter)
       }
     }
   }

@@ -1,11 +1,12 @@
 import random
+import ./generators
 import ./model
 import ./states { State }
 import ./timings { opening }
 
 test "along a random walk, a pose's hops lead where its state's links do" (seed: u64) {
   var rng = random.new(seed)
-  model.for_random_fighters(seed, fighter => {
+  generators.for_random_fighters(seed, fighter => {
     ground: Ground = if fighter.walls is none {
       :no_wall
     } else if rng.chance(0.5) {

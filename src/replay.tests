@@ -1,4 +1,5 @@
 import random
+import ./generators
 import ./model
 import ./move_file
 
@@ -81,7 +82,7 @@ test "an input names a move and a frame" {
 // Each script is the last one that worked with one more input, so that some get long.
 test "a replay agrees with the plain version" (seed: u64) {
   var rng = random.new(seed)
-  model.for_random_fighters(seed, fighter => {
+  generators.for_random_fighters(seed, fighter => {
     var inputs = List<Input>()
     for _ in 0..40 {
       frame = if inputs.last() is some(last) { last.frame + rng.between(1, 8) } else { 1 }
@@ -147,7 +148,7 @@ fn is_true_reason(fighter: Fighter, script: Script, drop: Drop) -> Bool {
 
 test "the reason for a drop is true in the plain version" (seed: u64) {
   var rng = random.new(seed)
-  model.for_random_fighters(seed, fighter => {
+  generators.for_random_fighters(seed, fighter => {
     var inputs = List<Input>()
     for _ in 0..40 {
       frame = if inputs.last() is some(last) { last.frame + rng.between(1, 8) } else { 1 }

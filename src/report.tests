@@ -1,4 +1,5 @@
 // The proofs stop at the numbers that go into a report, so these tests read the printed text back.
+import ./generators
 import ./model
 import ./replay { Input }
 import ./search { search }
@@ -88,7 +89,7 @@ fn state_after(fighter: Fighter, script: Script, last_frame: Int) -> model.State
 
 test "every number in a report is what the plain version gets from the printed inputs" (seed: u64) {
   set_time_limit(120s)
-  model.for_roomy_fighters(seed, (fighter, _) => {
+  generators.for_roomy_fighters(seed, (fighter, _) => {
     results = search(fighter, 3, max_state_limit)
     text = of_search(fighter, results, Verdict.of(fighter, results.loops, max_state_limit))
     entries = text.split_text("\n\n").filter(entry => entry.contains("Replay: "))

@@ -1,5 +1,5 @@
 import random
-import ./model
+import ./generators
 import ./plain/explore { explore }
 import ./plain/routes as plain
 
@@ -8,7 +8,7 @@ import ./plain/routes as plain
 test "it takes the route that the plain search does, ties included" (seed: u64) {
   set_time_limit(120s)
   var rng = random.new(seed)
-  model.for_roomy_fighters(seed, (fighter, link_limit) => {
+  generators.for_roomy_fighters(seed, (fighter, link_limit) => {
     (graph, explored) =
       (StateGraph.with_links(fighter, :junction_above(link_limit)), explore(fighter))
     var node = u32(rng.below(explored.starts.size)), state = State.start(fighter, node)

@@ -1,4 +1,4 @@
-import ./model
+import ./generators
 import ./move_file
 import ./plain/combos
 import ./plain/explore { explore }
@@ -24,7 +24,7 @@ fn plain_scores(fighter: Fighter) -> List<Int> {
 
 test "each start scores what it does in the plain search" (seed: u64) {
   set_time_limit(120s)
-  model.for_roomy_fighters(seed, (fighter, link_limit) => {
+  generators.for_roomy_fighters(seed, (fighter, link_limit) => {
     expect score_starts(fighter, link_limit).1 == plain_scores(fighter)
   })
 }

@@ -1,5 +1,6 @@
 import random
 import sim
+import ./generators
 import ./model
 import ./move_file
 import ./move_set { MoveId }
@@ -135,7 +136,7 @@ test "so does a fighter who has too many timings to expand at once" {
 test "so does any fighter who has room for only some links" (seed: u64) {
   set_time_limit(120s)
   var rng = random.new(seed)
-  model.for_roomy_fighters(seed, (fighter, link_limit) => {
+  generators.for_roomy_fighters(seed, (fighter, link_limit) => {
     // With less than no room, there's none until enough states have been found.
     room = rng.between(-500, 50)
     graph = StateGraph.with_links(fighter, :junction_above(link_limit), room: room)
@@ -241,7 +242,7 @@ test "a fighter with few long combos gets the plain search's results" (seed: u64
   (fighter, count) = (ring_fighter(edit rng, 40), rng.between(1, 6))
   expect search(fighter, count, max_state_limit) == plain_search(fighter, count)
 
-  scaled = model.with_scales(edit rng, fighter)
+  scaled = generators.with_scales(edit rng, fighter)
   expect search(scaled, count, max_state_limit) == plain_search(scaled, count)
 }
 
@@ -262,7 +263,7 @@ fn hit_moves(fighter: Fighter, combo: Combo) -> List<Int> {
 // break a tie differently, as another opener may draw it to one start before the rest.
 test "an opener's combos are those of the whole search that open with it, in order" (seed: u64) {
   set_time_limit(120s)
-  model.for_roomy_fighters(seed, (fighter, _) => {
+  generators.for_roomy_fighters(seed, (fighter, _) => {
     if fighter.opener is not none { return }
     whole = search(fighter, 40, max_state_limit).combos
     for opener, results in search_each_opener(fighter, 40) {
@@ -279,7 +280,7 @@ test "an opener's combos are those of the whole search that open with it, in ord
 
 test "each loop of the whole search is found after some opener, and no other is" (seed: u64) {
   set_time_limit(120s)
-  model.for_roomy_fighters(seed, (fighter, _) => {
+  generators.for_roomy_fighters(seed, (fighter, _) => {
     if fighter.opener is not none { return }
     whole = search(fighter, 10, max_state_limit).loops.listed.map(each_loop => each_loop.moves)
     var sets = Set<List<MoveId>>()

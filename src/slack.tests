@@ -1,5 +1,6 @@
 import ./search { search }
 import ./states { max_state_limit }
+import ./generators
 import ./model
 import ./move_file
 import ./replay { Input, Script, run }
@@ -57,7 +58,7 @@ fn check_slacks(fighter: Fighter, script: Script, slacks: [Slack]) {
 test "in the plain version, an input works throughout its slack and not just outside it" (
   seed: u64,
 ) {
-  model.for_random_fighters(seed, fighter => {
+  generators.for_random_fighters(seed, fighter => {
     results = search(fighter, 2, max_state_limit)
     for combo in results.combos {
       slacks = measure(fighter, run(fighter, combo.script), none)

@@ -1,9 +1,9 @@
 import ./fighter { Span }
-import ./model
+import ./generators
 import ./move_file
 
 test "the nodes have just the states that links lead to, and the edges are the links" (seed: u64) {
-  model.for_roomy_fighters(seed, (fighter, link_limit) => {
+  generators.for_roomy_fighters(seed, (fighter, link_limit) => {
     graph = StateGraph.with_links(fighter, :junction_above(link_limit))
     var pending = List.filled_by(start_count(fighter), index => State.start(fighter, index))
     var seen = Set.of(pending)
@@ -50,7 +50,7 @@ test "a range of walls takes no more nodes than one wall" {
 }
 
 test "nor does one wall take more nodes than a range that includes it" (seed: u64) {
-  model.for_roomy_fighters(seed, (fighter, _) => {
+  generators.for_roomy_fighters(seed, (fighter, _) => {
     walls = fighter.walls else return
     range = Fighter { ..fighter, walls: Span { first: 0, last: walls.last } }
     expect StateGraph.new(fighter).open.runs.size <= StateGraph.new(range).open.runs.size

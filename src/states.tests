@@ -1,11 +1,11 @@
 import random
 import ./plain/explore { explore }
-import ./model
+import ./generators
 import ./timings { Timings }
 
 test "along a random walk, the steps are the plain graph's edges" (seed: u64) {
   var rng = random.new(seed)
-  model.for_random_fighters(seed, fighter => {
+  generators.for_random_fighters(seed, fighter => {
     explored = explore(fighter)
     var all = Timings.new(fighter)
     expect start_count(fighter) == explored.starts.size

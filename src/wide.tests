@@ -7,7 +7,7 @@ import ./combos
 import ./cycles { Cycles, LoopId }
 import ./fighter { Fighter, Move, Span }
 import ./loops
-import ./model
+import ./generators
 import ./move_set { MoveSet }
 import ./plain/combos as plain_combos
 import ./plain/explore { Exploration, explore, explore_within }
@@ -55,7 +55,7 @@ fn widen_space(edit rng: random.Rng, edit fighter: Fighter) {
 }
 
 fn wide_fighter(edit rng: random.Rng) -> Fighter {
-  var fighter = model.random_fighter(edit rng)
+  var fighter = generators.random_fighter(edit rng)
   kind = rng.below(3)
   if kind != 0 { widen_energy(edit rng, edit fighter) }
   if kind != 1 { widen_space(edit rng, edit fighter) }
@@ -143,7 +143,7 @@ test "each state of a wide fighter has the plain search's score and loop" (seed:
   var rng = random.new(seed)
   for _ in 0..8 {
     fighter = wide_fighter(edit rng)
-    scaled = model.with_scales(edit rng, fighter)
+    scaled = generators.with_scales(edit rng, fighter)
     expect_plain_states_if_few(edit rng, fighter)
     expect_plain_states_if_few(edit rng, scaled)
   }
@@ -153,8 +153,8 @@ test "so has each that follows from one opener" (seed: u64) {
   set_time_limit(120s)
   var rng = random.new(seed)
   for _ in 0..4 {
-    fighter = model.with_opener(edit rng, wide_fighter(edit rng))
-    scaled = model.with_scales(edit rng, fighter)
+    fighter = generators.with_opener(edit rng, wide_fighter(edit rng))
+    scaled = generators.with_scales(edit rng, fighter)
     expect_plain_states_if_few(edit rng, fighter)
     expect_plain_states_if_few(edit rng, scaled)
   }
@@ -164,7 +164,7 @@ test "so has each of a juggler's, though a loop may only pass through it" (seed:
   set_time_limit(120s)
   var rng = random.new(seed)
   for _ in 0..20 {
-    fighter = model.juggling_fighter(edit rng)
+    fighter = generators.juggling_fighter(edit rng)
     expect_plain_states_if_few(edit rng, fighter)
   }
 }
@@ -174,7 +174,7 @@ test "so has a fighter whose moves are far apart in a list of 255" (seed: u64) {
   set_time_limit(120s)
   var rng = random.new(seed), ids: List<Int> = [0, 63, 64, 127, 128, 191, 192, 254]
   rng.shuffle(edit ids)
-  small = model.random_fighter(edit rng)
+  small = generators.random_fighter(edit rng)
   var moves = List.filled(255, Move { name: "rest", recovery: 99 })
   for index, move in small.moves {
     moves[ids[index]] = move
@@ -187,7 +187,7 @@ test "so has a fighter whose moves are far apart in a list of 255" (seed: u64) {
   expect_plain_states(fighter, StateGraph.new(fighter), explore(fighter))
 
   // The count is packed next to the move.
-  scaled = model.with_scales(edit rng, fighter)
+  scaled = generators.with_scales(edit rng, fighter)
   expect_plain_states(scaled, StateGraph.new(scaled), explore(scaled))
 }
 

@@ -7,6 +7,7 @@
 // the state just after a hit, or a state in which a move may be pressed. A run of frames that ends
 // with the defender free has no edge, so every path in the graph is inescapable.
 import random
+import ../generators
 import ../model
 import ../move_file
 import ../fight { Fight, Outcome }
@@ -174,7 +175,7 @@ fn next_hits(graph: Graph, from: Node) -> Map<(Int, Node), List<Edge>> {
 
 test "along a random walk, the graph has just the hits that the plain version has" (seed: u64) {
   var rng = random.new(seed)
-  model.for_random_fighters(seed, fighter => {
+  generators.for_random_fighters(seed, fighter => {
     explored = explore(fighter)
     expect explored.starts.size == model.starts(fighter).size
     for index, start in explored.starts {
