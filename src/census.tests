@@ -4,13 +4,8 @@ import ./plain/explore { explore }
 import ./states { max_state_limit }
 
 fn expect_plain_counts(fighter: Fighter, link_limit: Int = 100) {
-  plain = explore(fighter)
-  starts = plain.starts.size
-  expect Census.of(
-    fighter,
-    StateGraph.with_links(fighter, :junction_above(link_limit)),
-    max_state_limit,
-  ) == Census { starts, states: plain.graph.size() - starts, frames: plain.frames_stepped }
+  graph = StateGraph.with_links(fighter, :junction_above(link_limit))
+  expect Census.of(fighter, graph, max_state_limit) == explore(fighter).census()
 }
 
 test "it counts what the plain search stores and steps" (seed: u64) {

@@ -104,6 +104,23 @@ pub fn next(fighter: Fighter, before: State, press: Int?) -> (State, Int?) {
   (state, hit)
 }
 
+// The state after some frames, and which of them had a hit.
+pub data Played { state: State, hit_frames: List<Int> }
+
+// Plays a script up to a frame, whether or not its inputs are legal.
+pub fn play(fighter: Fighter, script: Script, last_frame: Int) -> Played {
+  var state = State { distance: script.distance, wall: script.wall, energy: fighter.energy }
+  var hit_frames = List<Int>()
+  for frame in 1..=last_frame {
+    press: Int? = script.inputs.first_where(input => input.frame == frame)?.move
+    (after, hit) = next(fighter, state, press)
+    if hit is not none { hit_frames.push(frame) }
+    state = after
+  }
+
+  Played { state, hit_frames }
+}
+
 pub data Hit { move: Int, frame: Int, state: State }
 
 // Returns a script's hits, if it's legal and inescapable, and its first and last inputs hit.

@@ -109,39 +109,25 @@ test "a replay agrees with the plain version" (seed: u64) {
   })
 }
 
-// Returns the plain version's state after some frames of a script, and the frames that had a hit.
-fn plain_frames(fighter: Fighter, script: Script, count: Int) -> (model.State, List<Int>) {
-  var state = model.State { distance: script.distance, wall: script.wall, energy: fighter.energy }
-  var hits = List<Int>()
-  for frame in 1..=count {
-    press: Int? = script.inputs.first_where(input => input.frame == frame)?.move
-    (after, hit) = model.next(fighter, state, press)
-    if hit is not none { hits.push(frame) }
-    state = after
-  }
-
-  (state, hits)
-}
-
 fn is_true_reason(fighter: Fighter, script: Script, drop: Drop) -> Bool {
   match drop {
     :out_of_order => false
     :refused(input, refusal) => {
-      state = plain_frames(fighter, script, input.frame - 1).0
+      state = model.play(fighter, script, input.frame - 1).state
       is_free = model.may_press(fighter, model.State { ..state, energy: fighter.meter }, input.move)
       not model.may_press(fighter, state, input.move) and (refusal == :busy) == not is_free
     }
     :too_soon(input) => {
-      input.frame > 1 and plain_frames(fighter, script, input.frame - 1).1.is_empty()
+      input.frame > 1 and model.play(fighter, script, input.frame - 1).hit_frames.is_empty()
     }
     :missed(input) => {
       left_alone = Script { ..script, inputs: script.inputs.filter(at => at.frame <= input.frame) }
       end = input.frame + fighter.moves[input.move].total_frames()
-      plain_frames(fighter, left_alone, end).1.all(hit => hit < input.frame)
+      model.play(fighter, left_alone, end).hit_frames.all(hit => hit < input.frame)
     }
     :escaped(frame) => {
-      (state, hits) = plain_frames(fighter, script, frame - 1)
-      hits.size > 0 and model.can_act(state)
+      played = model.play(fighter, script, frame - 1)
+      played.hit_frames.size > 0 and model.can_act(played.state)
     }
   }
 }

@@ -61,7 +61,8 @@ fn check_entry(fighter: Fighter, entry: Str) {
   } else {
     same_state = lines[lines.size - 2].words().list()
     start = number(same_state[1])
-    expect number(same_state[3]) == last.frame and state_after(fighter, script, start) == last.state
+    expect number(same_state[3]) == last.frame
+    expect model.play(fighter, script, start).state == last.state
 
     lap = hits.filter(hit => hit.frame > start).map(hit => hit.move)
     score = model.score(fighter, lap, last.state.count)
@@ -75,16 +76,6 @@ fn check_entry(fighter: Fighter, entry: Str) {
   expect rows[0].size == 5
   expect rows[1..].map(words => read_slack(words[5..].join(" ")))
     == slack.measure(fighter, replay.run(fighter, script), lap_start)
-}
-
-fn state_after(fighter: Fighter, script: Script, last_frame: Int) -> model.State {
-  var state = model.State { distance: script.distance, wall: script.wall, energy: fighter.energy }
-  for frame in 1..=last_frame {
-    press: Int? = script.inputs.first_where(input => input.frame == frame)?.move
-    state = model.next(fighter, state, press).0
-  }
-
-  state
 }
 
 test "every number in a report is what the plain version gets from the printed inputs" (seed: u64) {

@@ -12,15 +12,10 @@ const pillow: [u8] = embed "../examples/pillow.moves"
 
 fn plain_search(fighter: Fighter, count: Int) -> Results {
   explored = explore(fighter)
-  (components, starts) = (explored.components, explored.starts.size)
   Results {
-    census: Census {
-      starts,
-      states: explored.graph.size() - starts,
-      frames: explored.frames_stepped,
-    },
-    loops: plain_loops.find_loops(explored, components, count),
-    combos: plain_combos.best_combos(explored, components, count),
+    census: explored.census(),
+    loops: plain_loops.find_loops(explored, explored.components, count),
+    combos: plain_combos.best_combos(explored, explored.components, count),
   }
 }
 

@@ -112,9 +112,7 @@ fn expect_plain_states(fighter: Fighter, graph: StateGraph, plain: Exploration) 
     }
   }
 
-  starts = plain.starts.size
-  expect Census.of(fighter, graph, max_state_limit)
-    == Census { starts, states: plain.graph.size() - starts, frames: plain.frames_stepped }
+  expect Census.of(fighter, graph, max_state_limit) == plain.census()
   expect loops.find_loops(fighter, graph, cycles, 3) == plain_loops.find_loops(plain, components, 3)
   expect combos.best_combos(fighter, graph, cycles, 3)
     == plain_combos.best_combos(plain, components, 3)

@@ -7,6 +7,7 @@
 // the state just after a hit, or a state in which a move may be pressed. A run of frames that ends
 // with the defender free has no edge, so every path in the graph is inescapable.
 import random
+import ../census { Census }
 import ../generators
 import ../model
 import ../move_file
@@ -26,6 +27,10 @@ pub data Exploration {
   components: Components,
   starts: List<Start>,
   frames_stepped: Int,
+}
+
+pub fn Exploration.census(self) -> Census {
+  Census { starts: @starts.size, states: @graph.size() - @starts.size, frames: @frames_stepped }
 }
 
 type Explorer {
