@@ -8,7 +8,7 @@ fn expect_plain_counts(fighter: Fighter, link_limit: Int = 100) {
   expect Census.of(fighter, graph, max_state_limit) == explore(fighter).census()
 }
 
-test "it counts what the plain search stores and steps" (seed: u64) {
+test "the census counts what the plain search stores and steps" (seed: u64) {
   set_time_limit(120s)
   generators.for_roomy_fighters(
     seed,

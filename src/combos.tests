@@ -61,7 +61,7 @@ test "hits that score nothing count only on the way to one that does" {
   expect listed("move tap\nreach 1").is_empty()
 }
 
-test "2^40 combos with the same score don't slow it" {
+test "2^40 combos with the same score don't slow the search" {
   move = "reach 1\nstun 1\nscore 1\ncost 1\n"
   fighter = move_file.parse("meter 40\nmove left\n{move}move right\n{move}")
   expect find(fighter, 5).map(combo => combo.score) == [40, 40, 40, 40, 40]
@@ -139,7 +139,9 @@ test "the combos are the best that the plain version can play" (seed: u64) {
   generators.for_random_fighters(seed, expect_best_combos)
 }
 
-test "so are those of a juggler, whose loops may come back to a state on any frame" (seed: u64) {
+test "a juggler's combos are the plain version's best, though her loops return mid-move" (
+  seed: u64,
+) {
   set_time_limit(120s)
   var rng = random.new(seed)
   for _ in 0..20 { expect_best_combos(generators.juggling_fighter(edit rng)) }
@@ -168,7 +170,7 @@ test "the longest stun, all in one component, doesn't overflow the stack" {
   expect listed("move pat\nreach 1\nstun 999\nscore 1") == ["1: pat@1"]
 }
 
-test "it lists just what the plain search does, ties included" (seed: u64) {
+test "the listed combos are just the plain search's, ties included" (seed: u64) {
   set_time_limit(120s)
   generators.for_roomy_fighters(seed, (fighter, link_limit) => {
     (graph, explored) =
@@ -237,7 +239,7 @@ fn expect_plain_combos(fighter: Fighter, count: Int) {
   expect find(fighter, count) == plain.best_combos(explored, explored.components, count)
 }
 
-test "of combos that tie over many walls, it lists the plain search's" (seed: u64) {
+test "of combos that tie over many walls, the plain search's are listed" (seed: u64) {
   set_time_limit(120s)
   var rng = random.new(seed)
   for _ in 0..20 {

@@ -28,13 +28,13 @@ test "a combo that drops, or that has the wrong score, is never a finding" {
   expect not accepts_combo(Combo { script: two_zaps(3), score: 11 })
 }
 
-test "nor is a loop that loses energy" {
+test "a loop that loses energy is never a finding" {
   sim.allow_panics(1)
   draining = Loop { moves: [0], script: two_zaps(3) }
   expect tasks.isolated(() => Finding.of_loop(move_file.parse(moves), draining).lap_start) fails _
 }
 
-test "nor is a combo or a loop that opens with another move than the chosen one" {
+test "a combo or a loop that opens with another move than the chosen one is never a finding" {
   sim.allow_panics(2)
   twins = move_file.parse("move a\nreach 1\nstun 2\nmove b\nreach 1\nstun 2")
   (combo, repeat) =

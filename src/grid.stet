@@ -110,7 +110,7 @@ inline fn Grid.page_index(self, row: u32, column: u16) -> Int {
   Int(row) * @pages_per_row + column / page_size
 }
 
-test "it holds what a Map would" (last_column: u16, cells: List<(Bool, u16)>) {
+test "a grid holds what a Map would" (last_column: u16, cells: List<(Bool, u16)>) {
   var model = Map<(Int, Int), u32>()
 
   // No rows are paged, or the first is, or both are.

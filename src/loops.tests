@@ -19,7 +19,7 @@ fn listed(text: Str) -> List<Text> {
   })
 }
 
-test "one frame of stun makes the difference" {
+test "one more frame of stun makes a jab loop" {
   jab = "move jab\nwindup 2\nrecovery 2\nreach 1\n"
   expect listed(jab + "stun 4").is_empty()
   expect listed(jab + "stun 5") == ["jab@1 jab@6"]
@@ -47,7 +47,7 @@ test "a loop may need a move that never hits" {
     == ["jab@1 dash@2 jab@4"]
 }
 
-test "it says when there are more loops than were asked for" {
+test "the search says when there are more loops than were asked for" {
   fighter = move_file.parse(["a", "b", "c"].map(name => "move {name}\nreach 1\nstun 1\n").join(""))
   expect find(fighter, 2).listed.size == 2 and find(fighter, 2).has_more
   expect find(fighter, 3).listed.map(each_loop => each_loop.moves) == [[0], [1], [2]]
@@ -70,7 +70,7 @@ fn minimal_sets(fighter: Fighter) -> List<List<Int>> {
   sets
 }
 
-test "it finds each minimal set of moves that loops in the plain version" (seed: u64) {
+test "each minimal set of moves that loops in the plain version is listed" (seed: u64) {
   set_time_limit(120s)
   generators.for_random_fighters(seed, fighter => {
     loops = find(fighter, 10)
@@ -114,7 +114,7 @@ test "random scales end many loops and spare many, some of them before the highe
   expect ended >= 20 and spared >= 60 and early >= 5
 }
 
-test "it lists just what the plain search does, ties included" (seed: u64, top: u8) {
+test "the listed loops are just the plain search's, ties included" (seed: u64, top: u8) {
   set_time_limit(120s)
   count = Int(top) % 3 + 1
   generators.for_roomy_fighters(seed, (fighter, link_limit) => {

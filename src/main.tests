@@ -290,7 +290,7 @@ test "search says that it hasn't covered the distances that a lunge can get to" 
   })
 }
 
-test "the warning has no comma in its distance, and comes even if she can't pay to lunge"
+test "a lunge is warned of even if she can't pay for it, with no comma in the distance"
     with scenarios {
   text = "meter 5\nenergy 0\ndistance 1200..1201\n{dash}cost 5\nmove tap\nreach 1200"
   with_tool(() => {
@@ -298,7 +298,7 @@ test "the warning has no comma in its distance, and comes even if she can't pay 
   })
 }
 
-test "a distance that begins at 0 finds the loop that was warned of" with scenarios {
+test "a distance that begins at 0 finds a loop that she'd have to dash in for" with scenarios {
   expected = """
     Stepped 2,307 frames from 61 starts, and kept 163 states.
 
@@ -323,7 +323,7 @@ test "a distance that begins at 0 finds the loop that was warned of" with scenar
   })
 }
 
-test "there's no warning if the distance begins at 0" with scenarios {
+test "there's no warning about a lunge if the distance begins at 0" with scenarios {
   expected = """
     Stepped 315 frames from 21 starts, and kept 21 states.
 
@@ -341,7 +341,7 @@ test "there's no warning if the distance begins at 0" with scenarios {
   })
 }
 
-test "nor if no move lunges" with scenarios {
+test "there's no warning about a lunge if no move lunges" with scenarios {
   expected = """
     Stepped 1 frame from 1 start, and kept 1 state.
 
@@ -414,7 +414,7 @@ test "both commands refuse a lunge that has no windup to happen in" with scenari
   })
 }
 
-test "with a windup, that lunge makes a loop" with scenarios {
+test "a lunge that has a windup lets a pushing jab loop" with scenarios {
   with_tool(() => {
     expect run_on("move dash\nwindup 3\nlunge 6\n{pushing_jab}", "search f.moves").exit_code == 1
   })
@@ -435,7 +435,7 @@ test "both commands refuse a window that closes before its move can have hit" wi
   })
 }
 
-test "with one frame more, that window makes a loop" with scenarios {
+test "a window that closes a frame after the hit lets a slow jab loop" with scenarios {
   expected = """
     Stepped 18 frames from 1 start, and kept 1 state.
 
@@ -960,7 +960,7 @@ test "a loop that only another opener leads to is told of, and so is giving up o
   })
 }
 
-test "either line takes the place of the warning about a lunge" with scenarios {
+test "a line about the other openers takes the place of the warning about a lunge" with scenarios {
   (options, exit_code, verdict) = each(
     ("", u8(1), loop_elsewhere("shove")),
     (" --max-states 4", u8(3), unsearched_elsewhere("shove")),

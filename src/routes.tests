@@ -5,7 +5,7 @@ import ./plain/routes as plain
 
 // The goal is the state after a random combo, which the two searches each follow in their own
 // graph.
-test "it takes the route that the plain search does, ties included" (seed: u64) {
+test "the route with the fewest inputs is the plain search's, ties included" (seed: u64) {
   set_time_limit(120s)
   var rng = random.new(seed)
   generators.for_roomy_fighters(seed, (fighter, link_limit) => {

@@ -35,14 +35,14 @@ test "the pillow fighter gets the plain search's results" {
   expect_plain_results(text.replace("wall 20", each("wall 20", "wall 0..2", "")))
 }
 
-test "so does she with a scale that ends her loop, or one of full length that spares it" {
+test "the pillow fighter gets the plain results with a scale that ends or spares her loop" {
   set_time_limit(120s)
   longest = List.filled_by(30, count => "{100 - 3 * count}").join(" ")
   scale = each("lift 100 100 100 80", "score {longest}")
   expect_plain_results("scale {scale}\n{pillow.utf8_lossy().replace("recovery 13", "recovery 12")}")
 }
 
-test "so does a fighter whose energy crosses blocks and fills the meter" {
+test "a fighter whose energy crosses blocks and fills the meter gets the plain results" {
   set_time_limit(120s)
   expect_plain_results("""
     meter 140
@@ -65,7 +65,7 @@ test "so does a fighter whose energy crosses blocks and fills the meter" {
 }
 
 // After a slap the attacker is free and the stun is 2, as they also are a frame after a shove.
-test "so does a fighter who comes back to the state after a hit by waiting" {
+test "a fighter who comes back to the state after a hit by waiting gets the plain results" {
   expect_plain_results("""
     wall {each("0", "3..4")}
     move slap
@@ -80,8 +80,9 @@ test "so does a fighter who comes back to the state after a hit by waiting" {
     """)
 }
 
-// The same, but the slap's stun comes to 2 only at a count of 1, and its rise is then cut short.
-test "so does a fighter who waits her way to the state after a scaled hit" {
+// A shove's stun runs down to the slap's, which comes to 2 only at a count of 1, where the count's
+// rise is cut short.
+test "a fighter who waits her way to the state after a scaled hit gets the plain results" {
   expect_plain_results("""
     scale stun 100 50 30
     move slap
@@ -97,7 +98,7 @@ test "so does a fighter who waits her way to the state after a scaled hit" {
     """)
 }
 
-test "so does a fighter whose links multiply" {
+test "a fighter whose links multiply gets the plain results" {
   set_time_limit(120s)
   dashes = ["1", "30", "900"].map(lunge => "move dash{lunge}\nwindup 1\nlunge {lunge}\n").join("")
   expect_plain_results("wall 0..9\nmove jab\nreach 9\nknockback 4\nstun 30\nscore 1\n{dashes}")
@@ -105,7 +106,7 @@ test "so does a fighter whose links multiply" {
 
 // A shove ends in the state that it began in but for the wall, so it isn't a link of the pat's
 // loop.
-test "so does a fighter who has a loop at every wall of a spiral" {
+test "a fighter who has a loop at every wall of a spiral gets the plain results" {
   expect_plain_results("""
     wall 0..6
     move pat
@@ -122,13 +123,13 @@ test "so does a fighter who has a loop at every wall of a spiral" {
     """)
 }
 
-test "so does a fighter who has too many timings to expand at once" {
+test "a fighter who has too many timings to expand at once gets the plain results" {
   set_time_limit(120s)
   sway = "move sway\nwindup 70\ninterrupt 2..70 with sway jab"
   expect_plain_results("meter 2\nmove jab\nreach 1\nrecovery 1\nstun 70\ncost 1\nscore 1\n{sway}")
 }
 
-test "so does any fighter who has room for only some links" (seed: u64) {
+test "any fighter who has room for only some links gets the plain results" (seed: u64) {
   set_time_limit(120s)
   var rng = random.new(seed)
   generators.for_roomy_fighters(seed, (fighter, link_limit) => {

@@ -23,7 +23,7 @@ test "only the sequences that go on by repeating one run are counted" {
 }
 
 // This is what the search for combos relies on.
-test "whatever follows gives that many other combos, or is the beginning of one" (
+test "whatever follows a visit gives as many other combos as were counted, or begins one" (
   letters: [Bool; 8],
   is_visitor: [Bool; 8],
 ) {

@@ -49,7 +49,7 @@ test "a range of walls takes no more nodes than one wall" {
   expect StateGraph.new(move_file.parse("wall 100..9999\n{jab}")).open.runs.size == 4
 }
 
-test "nor does one wall take more nodes than a range that includes it" (seed: u64) {
+test "one wall takes no more nodes than a range that includes it" (seed: u64) {
   generators.for_roomy_fighters(seed, (fighter, _) => {
     walls = fighter.walls else return
     range = Fighter { ..fighter, walls: Span { first: 0, last: walls.last } }
@@ -57,13 +57,13 @@ test "nor does one wall take more nodes than a range that includes it" (seed: u6
   })
 }
 
-test "it stops at the limit on states" {
+test "building the graph stops at the limit on states" {
   fighter = move_file.parse("wall 0..9\nmove jab\nreach 1\nstun 1")
   expect StateGraph.new(fighter, 20).open.state_count == 18
   expect StateGraph.new(fighter, each(9, 17, 19)) fails TooManyStates { .. }
 }
 
-test "it has junctions only if links would multiply" {
+test "the graph has junctions only if links would multiply" {
   jab = "move jab\nreach 9\nrecovery 1\nstun 30\n"
   dashes = ["1", "30", "900"].map(lunge => "move dash{lunge}\nwindup 1\nlunge {lunge}\n")
   expect not StateGraph.new(move_file.parse(jab + dashes[0])).links.has_junctions

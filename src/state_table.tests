@@ -1,5 +1,5 @@
 // The words come from a small range, so that states are repeated.
-test "it numbers states as a Map would" (words: List<(u8, Bool)>) {
+test "a table numbers states as a Map would" (words: List<(u8, Bool)>) {
   var table = StateTable.new(), model = Map<Packed, Int>()
   for (attacker, is_odd) in words {
     state = Packed { attacker, defender: if is_odd { 1 } else { 0 } }

@@ -147,7 +147,7 @@ test "each state of a wide fighter has the plain search's score and loop" (seed:
   }
 }
 
-test "so has each that follows from one opener" (seed: u64) {
+test "each state after a wide fighter's opener has the plain search's score and loop" (seed: u64) {
   set_time_limit(120s)
   var rng = random.new(seed)
   for _ in 0..4 {
@@ -158,7 +158,9 @@ test "so has each that follows from one opener" (seed: u64) {
   }
 }
 
-test "so has each of a juggler's, though a loop may only pass through it" (seed: u64) {
+test "each state of a juggler has the plain score and loop, even one that's only passed" (
+  seed: u64,
+) {
   set_time_limit(120s)
   var rng = random.new(seed)
   for _ in 0..20 {
@@ -168,7 +170,7 @@ test "so has each of a juggler's, though a loop may only pass through it" (seed:
 }
 
 // A set of moves is four words, and the last id is next to the code for no move.
-test "so has a fighter whose moves are far apart in a list of 255" (seed: u64) {
+test "moves that are far apart in a list of 255 give the plain scores and loops" (seed: u64) {
   set_time_limit(120s)
   var rng = random.new(seed), ids: List<Int> = [0, 63, 64, 127, 128, 191, 192, 254]
   rng.shuffle(edit ids)
