@@ -1,6 +1,6 @@
 // These tests run the real main on a simulated machine.
 import random
-import server/scenarios { CommandResult, run_command }
+import server/scenarios { CommandResult }
 import ./file_writer
 import ./generators
 import ./model
@@ -28,24 +28,18 @@ const boxer = """
     interrupt 5 with zap
   """
 
-const pillow: [u8] = embed "../examples/pillow.moves"
+const pillow_file: [u8] = embed "../examples/pillow.moves"
+const pillow = pillow_file.utf8_lossy()
+const careless_pillow = pillow.replace("recovery 13", "recovery 12")
 
-fn with_tool(scene: fn()) {
-  careful = pillow.utf8_lossy()
-  careless = careful.replace("recovery 13", "recovery 12")
-  scenarios.run(
-    main,
-    autostart: false,
-    files: [
-      ("boxer", boxer),
-      ("typo", "move a\nreech 1"),
-      ("harmless", "move a\nreach 1"),
-      ("twins", "move a\nreach 1\nstun 1\nmove b\nreach 1\nstun 1"),
-      ("careful", careful[..]),
-      ("careless", careless[..]),
-    ],
-    scene,
-  )
+// Runs a command on a new machine, whose only file is f.moves.
+fn run_on(text: Str, arguments: Str) -> CommandResult {
+  var result = CommandResult {}
+  scenarios.run(main, autostart: false, files: [("f.moves", text)], () => {
+    result = scenarios.run_command(arguments)
+  })
+
+  result
 }
 
 fn refused(message: Str) -> CommandResult {
@@ -77,12 +71,11 @@ test "search lists the loops and then the combos, and ends with 1 if there's a l
       Replay: --distance 2 --wall 5 jab@1 jab@6 zap@9
 
     """
-  with_tool(() => {
-    expect run_command("search boxer --top 1") == CommandResult { exit_code: 1, stdout: expected }
-  })
+  expect run_on(boxer, "search f.moves --top 1") == CommandResult { exit_code: 1, stdout: expected }
 }
 
 test "search says when it has nothing to list, or more" with scenarios {
+  twins = "move a\nreach 1\nstun 1\nmove b\nreach 1\nstun 1"
   expected = """
     Stepped 1 frame from 1 start, and kept 1 state.
 
@@ -91,45 +84,38 @@ test "search says when it has nothing to list, or more" with scenarios {
     No finite combo scores anything.
 
     """
-  with_tool(() => {
-    expect run_command("search harmless") == CommandResult { stdout: expected }
-    expect run_command("search twins --top 1").stdout.contains("Other sets of moves loop too.")
-    expect not run_command("search twins --top 2").stdout.contains("Other sets")
-  })
+  expect run_on("move a\nreach 1", "search f.moves") == CommandResult { stdout: expected }
+  expect run_on(twins, "search f.moves --top 1").stdout.contains("Other sets of moves loop too.")
+  expect not run_on(twins, "search f.moves --top 2").stdout.contains("Other sets")
 }
 
 test "one frame off a recovery lets the pillow fighter juggle forever" with scenarios {
-  with_tool(() => {
-    expect run_command("search careful").exit_code == 0
-    expect run_command("search careless").stdout
-      .contains("Endless loop 1, of fluff: 20 points every 19 frames")
-  })
+  expect run_on(pillow, "search f.moves").exit_code == 0
+  expect run_on(careless_pillow, "search f.moves").stdout
+    .contains("Endless loop 1, of fluff: 20 points every 19 frames")
 }
 
 test "each printed replay gives the printed score, or the printed loop" with scenarios {
-  file = each("boxer", "careful", "careless")
-  with_tool(() => {
-    output = run_command("search {file}").stdout
-    entries = output.split_text("\n\n").filter(entry => entry.contains("Replay: "))
-    expect entries.size >= 3
-    for entry in entries {
-      lines = entry.lines()
-      replayed = run_command("replay {file} {lines[lines.size - 1].trim_prefix("  Replay: ")}")
-      expect replayed.exit_code == 0
-      if lines[0].starts_with("Combo") and lines[0].cut_text(": ").1 is some(summary) {
-        expect replayed.stdout.starts_with("{summary}, and")
-      } else {
-        expect replayed.stdout.ends_with("Endless. {lines[lines.size - 2].trim()}\n")
-      }
+  text: Str = each(boxer, pillow, careless_pillow)
+  output = run_on(text, "search f.moves").stdout
+  entries = output.split_text("\n\n").filter(entry => entry.contains("Replay: "))
+  expect entries.size >= 3
+  for entry in entries {
+    lines = entry.lines()
+    replayed = run_on(text, "replay f.moves {lines[lines.size - 1].trim_prefix("  Replay: ")}")
+    expect replayed.exit_code == 0
+    if lines[0].starts_with("Combo") and lines[0].cut_text(": ").1 is some(summary) {
+      expect replayed.stdout.starts_with("{summary}, and")
+    } else {
+      expect replayed.stdout.ends_with("Endless. {lines[lines.size - 2].trim()}\n")
     }
-  })
+  }
 }
 
 test "search gives up, and lists nothing, if there are too many states" with scenarios {
   stderr = "combo-finder: gave up, as there are more than 1,000 states\n"
-  with_tool(() => {
-    expect run_command("search careful --max-states 1000") == CommandResult { exit_code: 3, stderr }
-  })
+  expect run_on(pillow, "search f.moves --max-states 1000")
+    == CommandResult { exit_code: 3, stderr }
 }
 
 test "replay prints each input and the score" with scenarios {
@@ -140,63 +126,47 @@ test "replay prints each input and the score" with scenarios {
           4  zap          7     27       4
 
     """
-  with_tool(() => {
-    expect run_command("replay boxer jab@1 zap@4") == CommandResult { stdout: expected }
-  })
+  expect run_on(boxer, "replay f.moves jab@1 zap@4") == CommandResult { stdout: expected }
 }
 
 test "an input that doesn't hit has a dash for its frame" with scenarios {
-  with_tool(() => {
-    output = run_command("replay careful toss@1 dash@14 fluff@31").stdout
-    expect output.contains("     14  dash         -     40      10\n")
-  })
+  output = run_on(pillow, "replay f.moves toss@1 dash@14 fluff@31").stdout
+  expect output.contains("     14  dash         -     40      10\n")
 }
 
 test "replay says when the state repeats" with scenarios {
-  with_tool(() => {
-    endless = "Endless. Frames 3 and 8 both end in state 00010003000a8006 8000000000060001.\n"
-    expect run_command("replay boxer jab@1 jab@6").stdout.ends_with(endless)
-    expect not run_command("replay boxer jab@1 jab@6 --wall 5").stdout.contains("Endless")
-  })
+  endless = "Endless. Frames 3 and 8 both end in state 00010003000a8006 8000000000060001.\n"
+  expect run_on(boxer, "replay f.moves jab@1 jab@6").stdout.ends_with(endless)
+  expect not run_on(boxer, "replay f.moves jab@1 jab@6 --wall 5").stdout.contains("Endless")
 }
 
 test "replay says why inputs aren't a combo" with scenarios {
-  with_tool(() => {
-    expect run_command("replay boxer jab@1 jab@8") == dropped("the defender can act on frame 10")
-    expect run_command("replay boxer jab@1 jab@4")
-      == dropped("jab@4 can't interrupt the move before it")
-    expect run_command("replay boxer zap@1 zap@5") == dropped("there's too little energy for zap@5")
-    expect run_command("replay boxer jab@1 --distance 11") == dropped("jab@1 doesn't hit")
-  })
+  expect run_on(boxer, "replay f.moves jab@1 jab@8") == dropped("the defender can act on frame 10")
+  expect run_on(boxer, "replay f.moves jab@1 jab@4")
+    == dropped("jab@4 can't interrupt the move before it")
+  expect run_on(boxer, "replay f.moves zap@1 zap@5")
+    == dropped("there's too little energy for zap@5")
+  expect run_on(boxer, "replay f.moves jab@1 --distance 11") == dropped("jab@1 doesn't hit")
 }
 
 test "replay doesn't blame an opener that would hit for an input that comes too soon"
     with scenarios {
-  with_tool(() => {
-    expect run_command("replay boxer jab@1").exit_code == 0
-    expect run_command("replay boxer jab@1 zap@3") == dropped("zap@3 comes before the first hit")
-  })
+  expect run_on(boxer, "replay f.moves jab@1").exit_code == 0
+  expect run_on(boxer, "replay f.moves jab@1 zap@3") == dropped("zap@3 comes before the first hit")
 }
 
 test "bad input ends with 2" with scenarios {
-  with_tool(() => {
-    expect run_command("replay nobody jab@1") == refused("nobody: no such file or folder")
-    expect run_command("replay typo a@1") == refused("typo:2: there's no setting called reech")
-    expect run_command("replay boxer jab")
-      == refused("jab isn't one of the file's moves, an @ and a frame")
-    expect run_command("replay boxer jab@2")
-      == refused("the first input has to be on frame 1, and each after it on a later frame")
-    expect run_command("replay boxer jab@1 --wall 10000").exit_code == 2
-    expect run_command("replay boxer").exit_code == 2
-    expect run_command("search typo") == refused("typo:2: there's no setting called reech")
-    expect run_command("search boxer --top 0").exit_code == 2
-  })
-}
-
-// Runs a command on a file called f.moves.
-fn run_on(text: Str, arguments: Str) -> CommandResult {
-  scenarios.write_file("f.moves", text)
-  run_command(arguments)
+  typo = "move a\nreech 1"
+  expect run_on(boxer, "replay nobody jab@1") == refused("nobody: no such file or folder")
+  expect run_on(typo, "replay f.moves a@1") == refused("f.moves:2: there's no setting called reech")
+  expect run_on(boxer, "replay f.moves jab")
+    == refused("jab isn't one of the file's moves, an @ and a frame")
+  expect run_on(boxer, "replay f.moves jab@2")
+    == refused("the first input has to be on frame 1, and each after it on a later frame")
+  expect run_on(boxer, "replay f.moves jab@1 --wall 10000").exit_code == 2
+  expect run_on(boxer, "replay f.moves").exit_code == 2
+  expect run_on(typo, "search f.moves") == refused("f.moves:2: there's no setting called reech")
+  expect run_on(boxer, "search f.moves --top 0").exit_code == 2
 }
 
 const dash = "move dash\nwindup 5\nlunge 6\n"
@@ -205,25 +175,19 @@ const jab = "move jab\nwindup 2\nrecovery 3\nreach 15\nstun 9\nscore 10\n"
 test "search refuses a fighter who can't open with a hit, for want of reach or energy"
     with scenarios {
   text = each("distance 40\n{dash}{jab}", "meter 10\nenergy 4\n{jab}cost 5")
-  with_tool(() => {
-    expect run_on(text, "search f.moves")
-      == refused("f.moves: no move hits from any of the starts, so there's nothing to search")
-  })
+  expect run_on(text, "search f.moves")
+    == refused("f.moves: no move hits from any of the starts, so there's nothing to search")
 }
 
 test "one hit from one start is enough to search, even if it scores nothing" with scenarios {
-  with_tool(() => {
-    result = run_on("distance 40..60\nmove tap\nreach 40", "search f.moves")
-    expect result.exit_code == 0 and result.stdout.contains("from 21 starts, and kept 1 state.")
-  })
+  result = run_on("distance 40..60\nmove tap\nreach 40", "search f.moves")
+  expect result.exit_code == 0 and result.stdout.contains("from 21 starts, and kept 1 state.")
 }
 
 test "a search with no hit still gives up if it has too many starts" with scenarios {
   text = "distance 40..49\n{dash}{jab}"
-  with_tool(() => {
-    expect run_on(text, "search f.moves --max-states 9").exit_code == 3
-    expect run_on(text, "search f.moves --max-states 10").exit_code == 2
-  })
+  expect run_on(text, "search f.moves --max-states 9").exit_code == 3
+  expect run_on(text, "search f.moves --max-states 10").exit_code == 2
 }
 
 test "replay takes a fighter who has no hit from the file's starts" with scenarios {
@@ -235,10 +199,8 @@ test "replay takes a fighter who has no hit from the file's starts" with scenari
       Endless. Frames 3 and 9 both end in state 000200030000800a 8000000000090000.
 
     """
-  with_tool(() => {
-    expect run_on("distance 40\n{dash}{jab}", "replay f.moves --distance 10 jab@1 jab@7")
-      == CommandResult { stdout: expected }
-  })
+  expect run_on("distance 40\n{dash}{jab}", "replay f.moves --distance 10 jab@1 jab@7")
+    == CommandResult { stdout: expected }
 }
 
 // Searches a few random fighters for each of a test's seeds, without scales and with them.
@@ -255,13 +217,13 @@ fn for_distant_searches<E>(seed: u64, check: fn(Fighter, CommandResult) fails E)
 test "search gives a report just when the plain version has an opening hit" (seed: u64)
     with scenarios {
   set_time_limit(120s)
-  with_tool(() => for_distant_searches(seed, (fighter, result) => {
+  for_distant_searches(seed, (fighter, result) => {
     if model.all_opening_hits(fighter).is_empty() {
       expect result.exit_code == 2 and result.stdout == ""
     } else {
       expect result.exit_code <= 1 and result.stdout.starts_with("Stepped") and result.stderr == ""
     }
-  }))
+  })
 }
 
 const throw = "move throw\nwindup 4\nrecovery 10\nreach 50\nstun 5\nscore 7\n"
@@ -284,18 +246,14 @@ test "search says that it hasn't covered the distances that a lunge can get to" 
       Replay: --distance 40 throw@1
 
     """
-  with_tool(() => {
-    expect run_on("distance 40..60\n{dash}{jab}{throw}", "search f.moves")
-      == CommandResult { stdout: expected }
-  })
+  expect run_on("distance 40..60\n{dash}{jab}{throw}", "search f.moves")
+    == CommandResult { stdout: expected }
 }
 
 test "a lunge is warned of even if she can't pay for it, with no comma in the distance"
     with scenarios {
   text = "meter 5\nenergy 0\ndistance 1200..1201\n{dash}cost 5\nmove tap\nreach 1200"
-  with_tool(() => {
-    expect run_on(text, "search f.moves").stdout.lines()[3] == warning(1200)
-  })
+  expect run_on(text, "search f.moves").stdout.lines()[3] == warning(1200)
 }
 
 test "a distance that begins at 0 finds a loop that she'd have to dash in for" with scenarios {
@@ -317,10 +275,8 @@ test "a distance that begins at 0 finds a loop that she'd have to dash in for" w
       Replay: --distance 0 jab@1 throw@7
 
     """
-  with_tool(() => {
-    expect run_on("distance 0..60\n{dash}{jab}{throw}", "search f.moves --top 1")
-      == CommandResult { exit_code: 1, stdout: expected }
-  })
+  expect run_on("distance 0..60\n{dash}{jab}{throw}", "search f.moves --top 1")
+    == CommandResult { exit_code: 1, stdout: expected }
 }
 
 test "there's no warning about a lunge if the distance begins at 0" with scenarios {
@@ -335,10 +291,8 @@ test "there's no warning about a lunge if the distance begins at 0" with scenari
       Replay: --distance 0 throw@1
 
     """
-  with_tool(() => {
-    expect run_on("distance 0..20\n{dash}{throw}", "search f.moves")
-      == CommandResult { stdout: expected }
-  })
+  expect run_on("distance 0..20\n{dash}{throw}", "search f.moves")
+    == CommandResult { stdout: expected }
 }
 
 test "there's no warning about a lunge if no move lunges" with scenarios {
@@ -350,10 +304,8 @@ test "there's no warning about a lunge if no move lunges" with scenarios {
     No finite combo scores anything.
 
     """
-  with_tool(() => {
-    expect run_on("distance 40\nmove tap\nreach 40\nlunge 0", "search f.moves")
-      == CommandResult { stdout: expected }
-  })
+  expect run_on("distance 40\nmove tap\nreach 40\nlunge 0", "search f.moves")
+    == CommandResult { stdout: expected }
 }
 
 fn is_called_safe(result: CommandResult) -> Bool {
@@ -363,25 +315,21 @@ fn is_called_safe(result: CommandResult) -> Bool {
 test "a fighter who's called safe can't loop, whatever she does before the first hit" (seed: u64)
     with scenarios {
   set_time_limit(120s)
-  with_tool(() => for_distant_searches(seed, (fighter, result) => {
+  for_distant_searches(seed, (fighter, result) => {
     if is_called_safe(result) { expect not model.can_loop_after_any_approach(fighter) }
-  }))
+  })
 }
 
 // Without this, a change to the generator could leave that test with nothing to find.
 test "many distant fighters are called safe, and some loop only after an approach" with scenarios {
   set_time_limit(120s)
   var safe = 0, hidden_loops = 0
-  with_tool(() => {
-    for seed in 0..20 {
-      for_distant_searches(u64(seed), (fighter, result) => {
-        if is_called_safe(result) { safe += 1 }
-        if result.exit_code == 0 and model.can_loop_after_any_approach(fighter) {
-          hidden_loops += 1
-        }
-      })
-    }
-  })
+  for seed in 0..20 {
+    for_distant_searches(u64(seed), (fighter, result) => {
+      if is_called_safe(result) { safe += 1 }
+      if result.exit_code == 0 and model.can_loop_after_any_approach(fighter) { hidden_loops += 1 }
+    })
+  }
 
   expect safe >= 40 and hidden_loops >= 4
 }
@@ -389,35 +337,31 @@ test "many distant fighters are called safe, and some loop only after an approac
 test "the warning comes just when no loop is listed, she starts apart and a move lunges" (seed: u64)
     with scenarios {
   set_time_limit(120s)
-  with_tool(() => for_distant_searches(seed, (fighter, result) => {
+  for_distant_searches(seed, (fighter, result) => {
     least = fighter.distances.first
     if result.exit_code == 0 and least > 0 and fighter.moves.any(move => move.lunge > 0) {
       expect result.stdout.contains("\nThere are no endless loops.\n{warning(least)}\n\n")
     } else {
       expect not result.stdout.contains("lunge")
     }
-  }))
+  })
 }
 
 test "the pillow fighter is still safe if her distance begins at 0" with scenarios {
   text = pillow.utf8_lossy().replace("distance 10..20", "distance 0..20")
-  with_tool(() => { expect is_called_safe(run_on(text, "search f.moves")) })
+  expect is_called_safe(run_on(text, "search f.moves"))
 }
 
 const pushing_jab = "move jab\nwindup 2\nrecovery 3\nreach 15\nknockback 6\nstun 12\nscore 10\n"
 
 test "both commands refuse a lunge that has no windup to happen in" with scenarios {
   command = each("search f.moves", "replay f.moves jab@1")
-  with_tool(() => {
-    expect run_on("move dash\nrecovery 3\nlunge 6\n{pushing_jab}", command)
-      == refused("f.moves:3: lunge does nothing unless the move has a windup")
-  })
+  expect run_on("move dash\nrecovery 3\nlunge 6\n{pushing_jab}", command)
+    == refused("f.moves:3: lunge does nothing unless the move has a windup")
 }
 
 test "a lunge that has a windup lets a pushing jab loop" with scenarios {
-  with_tool(() => {
-    expect run_on("move dash\nwindup 3\nlunge 6\n{pushing_jab}", "search f.moves").exit_code == 1
-  })
+  expect run_on("move dash\nwindup 3\nlunge 6\n{pushing_jab}", "search f.moves").exit_code == 1
 }
 
 const strong_jab = "move jab\nwindup 2\nrecovery 3\nreach 15\nstun 9\nscore 15"
@@ -427,12 +371,10 @@ const slow_jab = "move jab\nwindup 4\nrecovery 9\nreach 9\nstun 8\nscore 5\n"
 test "both commands refuse a window that closes before its move can have hit" with scenarios {
   command = each("search f.moves", "replay f.moves jab@1")
   windows = "interrupt 7..9 on hit with jab\ninterrupt 3..4 on hit with jab\n"
-  with_tool(() => {
-    expect run_on("{slow_jab}interrupt 2..5 on hit with jab", command)
-      == refused("f.moves:7: this window closes before jab can have hit")
-    expect run_on(slow_jab.replace("windup", "{windows}windup"), command)
-      == refused("f.moves:3: this window closes before jab can have hit")
-  })
+  expect run_on("{slow_jab}interrupt 2..5 on hit with jab", command)
+    == refused("f.moves:7: this window closes before jab can have hit")
+  expect run_on(slow_jab.replace("windup", "{windows}windup"), command)
+    == refused("f.moves:3: this window closes before jab can have hit")
 }
 
 test "a window that closes a frame after the hit lets a slow jab loop" with scenarios {
@@ -453,10 +395,8 @@ test "a window that closes a frame after the hit lets a slow jab loop" with scen
       Replay: --distance 0 jab@1
 
     """
-  with_tool(() => {
-    expect run_on("{slow_jab}interrupt 2..6 on hit with jab", "search f.moves")
-      == CommandResult { exit_code: 1, stdout: expected }
-  })
+  expect run_on("{slow_jab}interrupt 2..6 on hit with jab", "search f.moves")
+    == CommandResult { exit_code: 1, stdout: expected }
 }
 
 test "a scale ends a repeat, and slack follows the scaled stun" with scenarios {
@@ -475,9 +415,7 @@ test "a scale ends a repeat, and slack follows the scaled stun" with scenarios {
       Replay: --distance 0 jab@1 jab@7 jab@13 jab@19
 
     """
-  with_tool(() => {
-    expect run_on(text, "search f.moves") == CommandResult { stdout: expected }
-  })
+  expect run_on(text, "search f.moves") == CommandResult { stdout: expected }
 }
 
 test "a loop that survives the scales has the hits that raise the count as its way in"
@@ -502,9 +440,7 @@ test "a loop that survives the scales has the hits that raise the count as its w
       Replay: --distance 0 jab@1 jab@7
 
     """
-  with_tool(() => {
-    expect run_on(text, "search f.moves") == CommandResult { exit_code: 1, stdout: expected }
-  })
+  expect run_on(text, "search f.moves") == CommandResult { exit_code: 1, stdout: expected }
 }
 
 test "replay doesn't call a repeat endless while the count still rises" with scenarios {
@@ -517,9 +453,7 @@ test "replay doesn't call a repeat endless while the count still rises" with sce
          13  jab         15     45       0
 
     """
-  with_tool(() => {
-    expect run_on(text, "replay f.moves jab@1 jab@7 jab@13") == CommandResult { stdout: expected }
-  })
+  expect run_on(text, "replay f.moves jab@1 jab@7 jab@13") == CommandResult { stdout: expected }
 }
 
 test "a move that doesn't count loops before the scale's end" with scenarios {
@@ -541,9 +475,7 @@ test "a move that doesn't count loops before the scale's end" with scenarios {
       Replay: --distance 0 jab@1
 
     """
-  with_tool(() => {
-    expect run_on(text, "search f.moves") == CommandResult { exit_code: 1, stdout: expected }
-  })
+  expect run_on(text, "search f.moves") == CommandResult { exit_code: 1, stdout: expected }
 }
 
 test "replay scales by counts and floors, and a dash leaves the count alone" with scenarios {
@@ -571,10 +503,8 @@ test "replay scales by counts and floors, and a dash leaves the count alone" wit
          14  storm       16     73       0
 
     """
-  with_tool(() => {
-    expect run_on(text, "replay f.moves jab@1 step@7 jab@8 storm@14")
-      == CommandResult { stdout: expected }
-  })
+  expect run_on(text, "replay f.moves jab@1 step@7 jab@8 storm@14")
+    == CommandResult { stdout: expected }
 }
 
 test "a scaled lift ends a juggle" with scenarios {
@@ -592,17 +522,13 @@ test "a scaled lift ends a juggle" with scenarios {
       Replay: --distance 0 fluff@1 fluff@10 fluff@19
 
     """
-  with_tool(() => {
-    expect run_on(text, "search f.moves") == CommandResult { stdout: expected }
-  })
+  expect run_on(text, "search f.moves") == CommandResult { stdout: expected }
 }
 
 test "a lift that's scaled to 0 lets the defender fall" with scenarios {
   text = "scale lift 100 10\nmove pop\nrecovery 1\nreach 15\nlift 3\nscore 5"
-  with_tool(() => {
-    expect run_on(text, "replay f.moves pop@1 pop@3 pop@5 pop@7 pop@9")
-      == dropped("the defender can act on frame 9")
-  })
+  expect run_on(text, "replay f.moves pop@1 pop@3 pop@5 pop@7 pop@9")
+    == dropped("the defender can act on frame 9")
 }
 
 // After toss@1 tap@17 toss@25, tap@26 hits a frame sooner than tap@17 did, and so passes through
@@ -646,38 +572,29 @@ test "a finite combo uses no link of a loop that comes back in the middle of a m
       Replay: --distance 0 toss@1 tap@17 tap@24
 
     """
-  with_tool(() => {
-    expect run_on(text, "search f.moves --top 1")
-      == CommandResult { exit_code: 1, stdout: expected }
-  })
+  expect run_on(text, "search f.moves --top 1") == CommandResult { exit_code: 1, stdout: expected }
 }
 
 test "a scale that rises is refused" with scenarios {
   text = "meter 10\nscale stun 100 9 80\n{strong_jab}"
-  with_tool(() => {
-    expect run_on(text, "search f.moves") == refused("f.moves:2: a scale can't rise")
-  })
+  expect run_on(text, "search f.moves") == refused("f.moves:2: a scale can't rise")
 }
 
 test "floors and counts make no difference to a file with no scale" (seed: u64) with scenarios {
   var rng = random.new(seed)
   fighter = generators.distant_fighter(edit rng)
   unscaled = Fighter { ..generators.with_scales(edit rng, fighter), scales: Scales {} }
-  with_tool(() => {
-    expect run_on(file_writer.file_of(unscaled), "search f.moves")
-      == run_on(file_writer.file_of(fighter), "search f.moves")
-  })
+  expect run_on(file_writer.file_of(unscaled), "search f.moves")
+    == run_on(file_writer.file_of(fighter), "search f.moves")
 }
 
 test "README's scales end the careless pillow fighter's loop, even from a distance of 0"
     with scenarios {
   careless = pillow.utf8_lossy().replace("recovery 13", "recovery 12")
   text = "scale score 100 100 80 60 40 10\nscale lift 100 100 100 80\n{careless}"
-  with_tool(() => {
-    result = run_on(text, "search f.moves --top 1")
-    expect result.exit_code == 0 and result.stdout.contains("Combo 1: 157 points from 4 hits")
-    expect is_called_safe(run_on(text.replace("distance 10", "distance 0"), "search f.moves"))
-  })
+  result = run_on(text, "search f.moves --top 1")
+  expect result.exit_code == 0 and result.stdout.contains("Combo 1: 157 points from 4 hits")
+  expect is_called_safe(run_on(text.replace("distance 10", "distance 0"), "search f.moves"))
 }
 
 const brawler = """
@@ -735,10 +652,8 @@ test "an opener gets its own best combos and counts" with scenarios {
       Replay: --distance 5 jab@1 storm@4
 
     """
-  with_tool(() => {
-    expect run_on(brawler, "search f.moves --opener jab --top 2")
-      == CommandResult { stdout: expected }
-  })
+  expect run_on(brawler, "search f.moves --opener jab --top 2")
+    == CommandResult { stdout: expected }
 }
 
 test "an opener's beginnings of a better combo aren't listed" with scenarios {
@@ -754,9 +669,7 @@ test "an opener's beginnings of a better combo aren't listed" with scenarios {
       Replay: --distance 5 swing@1 storm@8
 
     """
-  with_tool(() => {
-    expect run_on(brawler, "search f.moves --opener swing") == CommandResult { stdout: expected }
-  })
+  expect run_on(brawler, "search f.moves --opener swing") == CommandResult { stdout: expected }
 }
 
 test "the opener may follow itself" with scenarios {
@@ -789,9 +702,7 @@ test "the opener may follow itself" with scenarios {
       Replay: --distance 0 jab@1 jab@7 jab@13
 
     """
-  with_tool(() => {
-    expect run_on(text, "search f.moves --opener jab") == CommandResult { stdout: expected }
-  })
+  expect run_on(text, "search f.moves --opener jab") == CommandResult { stdout: expected }
 }
 
 test "a loop's way in begins with the opener, and its lap needn't use it" with scenarios {
@@ -828,10 +739,8 @@ test "a loop's way in begins with the opener, and its lap needn't use it" with s
       Replay: --distance 0 slam@1 jab@14
 
     """
-  with_tool(() => {
-    expect run_on(text, "search f.moves --opener slam")
-      == CommandResult { exit_code: 1, stdout: expected }
-  })
+  expect run_on(text, "search f.moves --opener slam")
+    == CommandResult { exit_code: 1, stdout: expected }
 }
 
 const rusher = """
@@ -870,9 +779,7 @@ test "one start is enough for an opener, and another move's lunge is still warne
       Replay: --distance 10 jab@1
 
     """
-  with_tool(() => {
-    expect run_on(rusher, "search f.moves --opener jab") == CommandResult { stdout: expected }
-  })
+  expect run_on(rusher, "search f.moves --opener jab") == CommandResult { stdout: expected }
 }
 
 test "an opener that leads to no score gets the usual report" with scenarios {
@@ -885,18 +792,14 @@ test "an opener that leads to no score gets the usual report" with scenarios {
     No finite combo scores anything.
 
     """
-  with_tool(() => {
-    expect run_on(rusher, "search f.moves --opener tap") == CommandResult { stdout: expected }
-  })
+  expect run_on(rusher, "search f.moves --opener tap") == CommandResult { stdout: expected }
 }
 
 test "an opener has to be one of the file's moves, however many starts there are" with scenarios {
   name = each("uppercut", "Jab", "ja", "jab@1")
-  with_tool(() => {
-    expected = refused("{name} isn't one of the file's moves")
-    expect run_on(brawler, "search f.moves --opener {name}") == expected
-    expect run_on(rusher, "search f.moves --opener {name} --max-states 1") == expected
-  })
+  expected = refused("{name} isn't one of the file's moves")
+  expect run_on(brawler, "search f.moves --opener {name}") == expected
+  expect run_on(rusher, "search f.moves --opener {name} --max-states 1") == expected
 }
 
 test "an opener has to hit from some start, even if it could later" with scenarios {
@@ -906,23 +809,19 @@ test "an opener has to hit from some start, even if it could later" with scenari
     ("{dash}{jab}", "dash"),
     ("distance 40\n{dash}{jab}", "jab"),
   )
-  with_tool(() => {
-    expect run_on(text, "search f.moves --opener {name}")
-      == refused("{name} doesn't hit from any of the starts")
-  })
+  expect run_on(text, "search f.moves --opener {name}")
+    == refused("{name} doesn't hit from any of the starts")
 }
 
 test "the limit is on all the starts, and just the states that follow from the opener"
     with scenarios {
-  with_tool(() => {
-    expect run_on(rusher, "search f.moves --opener jab --max-states 5")
-      is CommandResult { exit_code: 3, stdout: "", .. }
-    result = run_on(rusher, "search f.moves --opener jab --max-states 6")
-    expect result.exit_code == 3 and result.stdout.contains("Combo 1: 10 points")
-    expect run_on(rusher, "search f.moves --max-states 6").exit_code == 3
-    expect run_on("distance 40..49\n{jab}", "search f.moves --opener jab --max-states 9").exit_code
-      == 3
-  })
+  expect run_on(rusher, "search f.moves --opener jab --max-states 5")
+    is CommandResult { exit_code: 3, stdout: "", .. }
+  result = run_on(rusher, "search f.moves --opener jab --max-states 6")
+  expect result.exit_code == 3 and result.stdout.contains("Combo 1: 10 points")
+  expect run_on(rusher, "search f.moves --max-states 6").exit_code == 3
+  expect run_on("distance 40..49\n{jab}", "search f.moves --opener jab --max-states 9").exit_code
+    == 3
 }
 
 const shove = "move shove\nwindup 4\nrecovery 20\nreach 15\nknockback 30\nstun 5\n"
@@ -954,10 +853,8 @@ test "a loop that only another opener leads to is told of, and so is giving up o
       Replay: --distance 0 shove@1
 
     """
-  with_tool(() => {
-    expect run_on("{jab}{shove}score 25", "search f.moves --opener shove{options}")
-      == CommandResult { exit_code, stdout: expected }
-  })
+  expect run_on("{jab}{shove}score 25", "search f.moves --opener shove{options}")
+    == CommandResult { exit_code, stdout: expected }
 }
 
 test "a line about the other openers takes the place of the warning about a lunge" with scenarios {
@@ -973,60 +870,52 @@ test "a line about the other openers takes the place of the warning about a lung
     No finite combo scores anything.
 
     """
-  with_tool(() => {
-    expect run_on("distance 10..12\n{jab}{shove}lunge 3", "search f.moves --opener shove{options}")
-      == CommandResult { exit_code, stdout: expected }
-  })
+  expect run_on("distance 10..12\n{jab}{shove}lunge 3", "search f.moves --opener shove{options}")
+    == CommandResult { exit_code, stdout: expected }
 }
 
 test "whichever opener is chosen, a loop of the plain version is never hidden" (seed: u64)
     with scenarios {
   set_time_limit(120s)
   var rng = random.new(seed)
-  with_tool(() => {
-    for _ in 0..20 {
-      whole = generators.distant_fighter(edit rng)
-      for opener, move in whole.moves {
-        fighter = Fighter { ..whole, opener }
-        result = run_on(file_writer.file_of(whole), "search f.moves --opener {move.name}")
-        if model.all_opening_hits(fighter).is_empty() {
-          expect result == refused("{move.name} doesn't hit from any of the starts")
-          continue
-        }
-
-        expect result.exit_code == Int(model.can_loop(whole)) and result.stderr == ""
-        expect result.stdout.contains("Endless loop 1") == model.can_loop(fighter)
-        expect result.stdout.contains(loop_elsewhere(move.name))
-          == (model.can_loop(whole) and not model.can_loop(fighter))
-        if is_called_safe(result) { expect not model.can_loop_after_any_approach(whole) }
+  for _ in 0..20 {
+    whole = generators.distant_fighter(edit rng)
+    for opener, move in whole.moves {
+      fighter = Fighter { ..whole, opener }
+      result = run_on(file_writer.file_of(whole), "search f.moves --opener {move.name}")
+      if model.all_opening_hits(fighter).is_empty() {
+        expect result == refused("{move.name} doesn't hit from any of the starts")
+        continue
       }
+
+      expect result.exit_code == Int(model.can_loop(whole)) and result.stderr == ""
+      expect result.stdout.contains("Endless loop 1") == model.can_loop(fighter)
+      expect result.stdout.contains(loop_elsewhere(move.name))
+        == (model.can_loop(whole) and not model.can_loop(fighter))
+      if is_called_safe(result) { expect not model.can_loop_after_any_approach(whole) }
     }
-  })
+  }
 }
 
 test "an opener that's within the limit and has no loop ends as the whole search does" (seed: u64)
     with scenarios {
   set_time_limit(120s)
   var rng = random.new(seed)
-  with_tool(() => {
-    for _ in 0..40 {
-      fighter = generators.distant_fighter(edit rng)
-      name = fighter.moves[rng.below(fighter.moves.size)].name
-      (text, command) =
-        (file_writer.file_of(fighter), "search f.moves --max-states {rng.between(1, 60)}")
-      result = run_on(text, "{command} --opener {name}")
-      if result.stderr != "" or result.stdout.contains("Endless loop 1") { continue }
-      expect result.exit_code == run_on(text, command).exit_code
-      expect result.stdout.contains(unsearched_elsewhere(name)) == (result.exit_code == 3)
-      expect result.stdout.contains("There are no endless loops.") == (result.exit_code == 0)
-    }
-  })
+  for _ in 0..40 {
+    fighter = generators.distant_fighter(edit rng)
+    name = fighter.moves[rng.below(fighter.moves.size)].name
+    (text, command) =
+      (file_writer.file_of(fighter), "search f.moves --max-states {rng.between(1, 60)}")
+    result = run_on(text, "{command} --opener {name}")
+    if result.stderr != "" or result.stdout.contains("Endless loop 1") { continue }
+    expect result.exit_code == run_on(text, command).exit_code
+    expect result.stdout.contains(unsearched_elsewhere(name)) == (result.exit_code == 3)
+    expect result.stdout.contains("There are no endless loops.") == (result.exit_code == 0)
+  }
 }
 
 test "only search takes an opener, as its help says" with scenarios {
-  with_tool(() => {
-    expect run_command("search --help").stdout.contains("--opener MOVE")
-    result = run_command("replay boxer jab@1 --opener jab")
-    expect result.exit_code == 2 and result.stdout == "" and result.stderr.contains("--opener")
-  })
+  expect run_on(boxer, "search --help").stdout.contains("--opener MOVE")
+  result = run_on(boxer, "replay f.moves jab@1 --opener jab")
+  expect result.exit_code == 2 and result.stdout == "" and result.stderr.contains("--opener")
 }
