@@ -108,7 +108,7 @@ fn run(command: Command) -> u8 {
   answer.code
 }
 
-fn main() -> u8 {
+pub fn main() -> u8 {
   command = cli.read<Command>("combo-finder") catch e { return cli.report(e) }
   run(command) catch e {
     io.report(e.code, "combo-finder: {system.unquoted_line(e.message)}")
