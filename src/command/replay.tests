@@ -25,6 +25,21 @@ test "replay says when the state repeats" with scenarios {
   expect not run_on(boxer, "replay f.moves jab@1 jab@6 --wall 5").stdout.contains("Endless")
 }
 
+test "replay takes --wall among its inputs, and a file with a byte-order mark and CR LF"
+    with scenarios {
+  text = "\u{feff}meter 10\r\ndistance 2..3\r\nwall 9..12\r\nmove jab  # quick\r\n"
+    + "\twindup 2\r\n\trecovery 2\r\n\treach 6\r\n\tknockback 5\r\n\tstun 6\r\n\tscore 7\r\n"
+  expected = """
+    14 points from 2 hits in 8 frames, and the defender never gets to act.
+      frame  input  hits on  score  energy
+          1  jab          3      7      10
+          6  jab          8     14      10
+      Endless. Frames 3 and 8 both end in state 00010003000a8006 8000000000060001.
+
+    """
+  expect run_on(text, "replay f.moves jab@1 --wall 4 jab@6") == CommandResult { stdout: expected }
+}
+
 test "replay takes a fighter who has no hit from the file's starts" with scenarios {
   expected = """
     20 points from 2 hits in 9 frames, and the defender never gets to act.
@@ -45,6 +60,26 @@ test "replay says why inputs aren't a combo" with scenarios {
   expect run_on(boxer, "replay f.moves zap@1 zap@5")
     == dropped("there's too little energy for zap@5")
   expect run_on(boxer, "replay f.moves jab@1 --distance 11") == dropped("jab@1 doesn't hit")
+}
+
+test "a drop is blamed on the first hit, then on the window, and only then on energy"
+    with scenarios {
+  text = """
+    meter 10
+    move zap
+      windup 3
+      recovery 9
+      reach 10
+      stun 20
+      score 20
+      cost 6
+      interrupt 6..7 on hit with zap
+    """
+  expect run_on(text, "replay f.moves zap@1 zap@4") == dropped("zap@4 comes before the first hit")
+  expect run_on(text, "replay f.moves zap@1 zap@5")
+    == dropped("zap@5 can't interrupt the move before it")
+  expect run_on(text, "replay f.moves zap@1 zap@6")
+    == dropped("there's too little energy for zap@6")
 }
 
 test "replay doesn't blame an opener that would hit for an input that comes too soon"

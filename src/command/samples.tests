@@ -96,3 +96,15 @@ pub const rusher = """
     reach 12
     stun 2
   """
+
+// She loops only in the corner.
+pub const cornerer = """
+  wall 3..6
+  move jab
+    windup 2
+    recovery 2
+    reach 4
+    knockback 2
+    stun 6
+    score 10
+  """
