@@ -4,13 +4,12 @@
 # at a time, and leave out the rows of their tables.
 set -eu
 here=$(dirname "$0")
+. "$here/expect.sh"
 
 # Takes the names of an example and a report, and the edit.
 expect_loop() {
   sed "$3" "$here/../examples/$1.moves" > edited.moves
-  code=0
-  timeout 40 "$PROGRAM" search edited.moves > out || code=$?
-  test "$code" = 1
+  expect_exit 1 timeout 40 "$PROGRAM" search edited.moves
   grep -v -e '^   ' -e '^  frame' -e '^$' out | diff "$here/reports/$2.txt" -
 }
 
