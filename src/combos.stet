@@ -199,7 +199,7 @@ inline fn Search.take(edit self, guide: Guide, round: Round, bound: Bound) -> Pa
   }
 
   if path.walls().low > 0 {
-    path.starts = @taken.add_open(@spots.key(path.spot, path.sequence), starts)
+    path.starts = @taken.add_open(@spots.open_key(path.spot, path.sequence), starts)
     if path.starts.is_empty() { return none }
 
     // Any new walls above those that were taken before need a path of their own.
@@ -307,7 +307,7 @@ inline fn Search.add_choices(edit self, path: Path, inputs: u32) {
     each_bound(@spots, path, choice, bound => {
       if bound.inputs > inputs { return @others.push(bound, goes_first) }
       if exit.hit() is none and exit.walls.low > 0 {
-        @taken.prefetch(@spots.key(exit.target, path.sequence))
+        @taken.prefetch(@spots.open_key(exit.target, path.sequence))
       }
 
       @ties.push(Bound { ..bound, turn: turn_of(exit.step_index, bound.starts, path.is_falling) })

@@ -6,9 +6,14 @@
 //
 // A move or a wall that isn't there is 0, and 2^15 is added to the speed.
 import ./fight { Attacker, Defender, Fight }
+import ./key_table { TwoWords }
 import ./scales { HitCount }
 
 pub data Packed { attacker: u64, defender: u64 }
+
+pub Packed is TwoWords {
+  fn words(self) -> (u64, u64) { (@attacker, @defender) }
+}
 
 const speed_bias = 1 << 15
 const hit_bit = 1 << 15

@@ -4,14 +4,14 @@
 // A spot stands for a range of walls that all have the same score. Two spots may share some.
 import ./cycles { Cycles, LoopId }
 import ./fighter { Fighter, Length }
+import ./key_table { KeyTable, TwoWords }
 import ./move_set { MoveId }
-import ./packed { Packed }
 import ./places { is_inside_after }
 import ./scores { Scores }
 import ./sequences { SequenceId }
 import ./state_graph { NodeId, StateGraph }
-import ./state_table { StateTable }
 import ./states { State }
+import ./taken { OpenKey }
 import ./timings { Step, decode_hit }
 import ./walls { Walls }
 
@@ -23,23 +23,30 @@ type Spot { state: State, more_walls: Length, component: LoopId? }
 
 inline fn Spot.walls(self) -> Walls { Walls.of(@state.wall, @state.wall + @more_walls) }
 
-inline fn Spot.pack(self) -> Packed {
+// `state` has all of a state but its wall.
+type PackedSpot { state: u64, rest: u64 }
+
+PackedSpot is TwoWords {
+  fn words(self) -> (u64, u64) { (@state, @rest) }
+}
+
+inline fn Spot.pack(self) -> PackedSpot {
   component = if @component is some(id) { u64(id) + 1 } else { 0 }
-  Packed {
-    attacker: (u64(@state.timing) << 32) | (u64(@state.energy) << 16) | u64(@state.distance),
-    defender: (component << 30) | (u64(@more_walls) << 16) | u64(@state.wall),
+  PackedSpot {
+    state: (u64(@state.timing) << 32) | (u64(@state.energy) << 16) | u64(@state.distance),
+    rest: (component << 30) | (u64(@more_walls) << 16) | u64(@state.wall),
   }
 }
 
-inline fn Spot.unpack(words: Packed) -> Spot {
+inline fn Spot.unpack(packed: PackedSpot) -> Spot {
   state = State {
-    timing: u32(words.attacker >> 32),
-    energy: u16((words.attacker >> 16) & 0xffff),
-    distance: u16(words.attacker & 0xffff),
-    wall: u16(words.defender & 0xffff),
+    timing: u32(packed.state >> 32),
+    energy: u16((packed.state >> 16) & 0xffff),
+    distance: u16(packed.state & 0xffff),
+    wall: u16(packed.rest & 0xffff),
   }
 
-  (component, more_walls) = (words.defender >> 30, Int((words.defender >> 16) & 0x3fff))
+  (component, more_walls) = (packed.rest >> 30, Int((packed.rest >> 16) & 0x3fff))
   Spot { state, more_walls, component: if component == 0 { none } else { u32(component - 1) } }
 }
 
@@ -81,7 +88,7 @@ pub data Guide {
 }
 
 pub type Spots {
-  ids: StateTable = StateTable.new(),
+  ids: KeyTable<PackedSpot> = KeyTable.new(),
   entries: List<Entry> = [],
   exits: List<Exit> = [],
   pending: List<SpotId> = [],
@@ -101,12 +108,9 @@ pub fn Spots.add_start(edit self, guide: Guide, state: State) -> SpotId {
   @number_of(Spot { state, more_walls, component: none }, () => score)
 }
 
-// Returns what tells an open spot from all others that some hits lead to, but for which walls it
-// has. The state says which component it could be inside.
-pub inline fn Spots.key(self, id: SpotId, sequence: SequenceId) -> Packed {
-  words = @ids.states[id]
-  is_outside = Spot.unpack(words).component is none
-  Packed { attacker: words.attacker, defender: (u64(sequence) << 1) | u64(Int(is_outside)) }
+pub inline fn Spots.open_key(self, id: SpotId, sequence: SequenceId) -> OpenKey {
+  packed = @ids.keys[id]
+  OpenKey { state: packed.state, sequence, is_outside: Spot.unpack(packed).component is none }
 }
 
 // Returns the most that a finite combo can still score.
@@ -138,7 +142,7 @@ fn Spots.uneven_range(self, id: SpotId, wall: Int, high: Int) -> (u32, Int) {
   (rest[0], wall + change - 1)
 }
 
-inline fn Spots.spot(self, id: SpotId) -> Spot { Spot.unpack(@ids.states[id]) }
+inline fn Spots.spot(self, id: SpotId) -> Spot { Spot.unpack(@ids.keys[id]) }
 
 // They're in the order of their steps, and then of their walls. There are none until the spot's
 // inputs are worked out.
@@ -299,7 +303,7 @@ inline fn Spots.number_of(edit self, spot: Spot, find_score: fn() -> Int) -> Spo
 }
 
 // What a stand-in has in place of a state.
-const no_spot = Packed { attacker: u64.max_value(), defender: u64.max_value() }
+const no_spot = PackedSpot { state: u64.max_value(), rest: u64.max_value() }
 
 inline fn Spots.stand_in(edit self, score: Int) -> SpotId {
   id = @stand_ins.get_or_insert(score, u32(@entries.size))
@@ -315,7 +319,7 @@ inline fn Spots.stand_in(edit self, score: Int) -> SpotId {
 pub inline fn Spots.take_exit(edit self, guide: Guide, id: SpotId, index: Int) -> Exit {
   at = @entries[id].first_exit + index
   exit = @exits[at]
-  if @knows_inputs(exit.target) or @ids.states[exit.target] != no_spot { return exit }
+  if @knows_inputs(exit.target) or @ids.keys[exit.target] != no_spot { return exit }
   before = State { ..@spot(id).state, wall: u16(exit.walls.low) }
   state = before.after(guide.fighter, @step_of(guide, id, exit).way) else panic("it was an exit")
   component = guide.cycles.loop_id(guide.graph.node_of(state))

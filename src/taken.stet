@@ -4,11 +4,18 @@
 // A path stands for a range of starting walls. Short of the corner, the same hits take each of
 // those to a state of its own. In the corner, or with no wall, a spot is one state, and paths from
 // many walls may come to it.
-import ./packed { Packed }
+import ./key_table { KeyTable, TwoWords }
 import ./sequences { SequenceId }
 import ./spots { SpotId }
-import ./state_table { StateTable }
 import ./walls { Walls }
+
+// What tells an open spot from all others that some hits lead to, but for which walls it has. The
+// packed state says which loop it could be inside.
+pub data OpenKey { state: u64, sequence: SequenceId, is_outside: Bool }
+
+pub OpenKey is TwoWords {
+  fn words(self) -> (u64, u64) { (@state, (u64(@sequence) << 1) | u64(Int(@is_outside))) }
+}
 
 // The walls that have been taken for a key, or the index of a list of them.
 type Starts = range(Walls) | scattered(u32)
@@ -18,20 +25,26 @@ type Starts = range(Walls) | scattered(u32)
 const page_size = 8
 const no_owner = u32.max_value()
 
+type PageKey { sequence: SequenceId, page: u32 }
+
+PageKey is TwoWords {
+  fn words(self) -> (u64, u64) { (@sequence, @page) }
+}
+
 pub type Taken {
-  open: StateTable = StateTable.new(),
+  open: KeyTable<OpenKey> = KeyTable.new(),
   starts: List<Starts> = [],
   scattered: List<List<Walls>> = [],
-  cornered: StateTable = StateTable.new(),
+  cornered: KeyTable<PageKey> = KeyTable.new(),
   owners: List<[u32; page_size]> = [],
 }
 
 pub fn Taken.new() -> Taken { Taken {} }
 
-pub inline fn Taken.prefetch(self, key: Packed) { @open.prefetch(key) }
+pub inline fn Taken.prefetch(self, key: OpenKey) { @open.prefetch(key) }
 
 // Takes the lowest range of `starts` that's new, which is empty if none is.
-pub inline fn Taken.add_open(edit self, key: Packed, starts: Walls) -> Walls {
+pub inline fn Taken.add_open(edit self, key: OpenKey, starts: Walls) -> Walls {
   id = @open.number_of(key)
   if id == @starts.size {
     @starts.push(:range(starts))
@@ -75,7 +88,7 @@ fn add_range(edit ranges: List<Walls>, walls: Walls) -> Walls {
 
 // Returns the last path that took a state in the corner. If it's new, that's the one that's given.
 pub inline fn Taken.owner(edit self, sequence: SequenceId, spot: SpotId, path: u32) -> edit u32 {
-  id = @cornered.number_of(Packed { attacker: sequence, defender: spot / page_size })
+  id = @cornered.number_of(PageKey { sequence, page: spot / page_size })
   if id == @owners.size { @owners.push([no_owner; page_size]) }
   edit owner = @owners[id][spot % page_size]
   if owner == no_owner { owner = path }
@@ -86,7 +99,7 @@ test "each wall is taken once, the first time that it's offered" (ranges: List<(
   var taken = Taken.new(), seen = Set<Int>()
   for (first, size) in ranges {
     walls = Walls.of(first % 40, first % 40 + size % 9)
-    new = taken.add_open(Packed { attacker: 1, defender: 2 }, walls)
+    new = taken.add_open(OpenKey { state: 1, sequence: 1, is_outside: false }, walls)
     var expected = List<Int>()
     for wall in Int(walls.low)..=Int(walls.high) {
       if seen.add(wall) { expected.push(wall) } else if expected.size > 0 { break }

@@ -8,7 +8,7 @@ import ./fight { Attacker, Defender, Fight }
 import ./fighter { Fighter, Move, Strike, max_amount }
 import ./move_set { MoveId, max_moves }
 import ./packed { Packed, pack }
-import ./state_table { StateTable }
+import ./key_table { KeyTable }
 
 pub type Timing = u32
 
@@ -47,7 +47,12 @@ pub inline fn Way.distance_after(self, distance: Int) -> Int { max(distance - @l
 // A press or a wait, and the frames after it until a hit, a choice or the defender's escape.
 pub data Step { way: Way, press: MoveId?, frames: Int }
 
-pub type Timings { fighter: Fighter, bare: Fighter, table: StateTable, steps: List<List<Step>> }
+pub type Timings {
+  fighter: Fighter,
+  bare: Fighter,
+  table: KeyTable<Packed>,
+  steps: List<List<Step>>,
+}
 
 // Returns the same moves, with no effect on distance or energy.
 fn strip(fighter: Fighter) -> Fighter {
@@ -104,7 +109,7 @@ pub fn Timings.new(fighter: Fighter) -> Timings {
   bare = strip(fighter)
 
   // A hit with no stun may end in a state that equals a start, and mustn't get its steps.
-  var table = StateTable.new()
+  var table = KeyTable<Packed>.new()
   for _ in [opening, escaped] { table.add_hidden(pack(Fight.start(bare, 0, none))) }
   Timings { fighter, bare, table, steps: [[], []] }
 }
@@ -112,7 +117,7 @@ pub fn Timings.new(fighter: Fighter) -> Timings {
 pub fn Timings.size(self) -> Int { @steps.size }
 
 // Returns a state that has a timing.
-pub fn Timings.fight(self, timing: Timing) -> Fight { @table.states[timing].unpack() }
+pub fn Timings.fight(self, timing: Timing) -> Fight { @table.keys[timing].unpack() }
 
 // The presses are in the order of their moves, and the wait is last. There are none until `expand`.
 pub inline fn Timings.steps_from(self, timing: Timing) -> [Step] { @steps[timing] }
