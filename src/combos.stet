@@ -251,7 +251,7 @@ inline fn Search.follow(
 
   before = @paths[choice.path - 1]
   if before.is_overtaken { return none }
-  exit = @spots.take_exit(guide, before.spot, choice.index)
+  (exit, spot) = @spots.take_exit(guide, before.spot, choice.index)
   sequence = if exit.hit() is some(move) {
     @sequences.extend(before.sequence, move)
   } else {
@@ -259,7 +259,7 @@ inline fn Search.follow(
   }
 
   (inputs, pushed) = (before.inputs + exit.inputs, before.pushed + exit.push)
-  Path { ..path, spot: exit.target, sequence, inputs, pushed }
+  Path { ..path, spot, sequence, inputs, pushed }
 }
 
 // Notes a path, and says whether nothing that follows it can be among the best `count` combos.
@@ -279,9 +279,10 @@ inline fn each_bound(spots: Spots, path: Path, choice: Choice, visit: fn(Bound))
   starts = path.starts_for(exit)
   turn = turn_of(exit.step_index, starts, not path.is_falling)
   rough = Bound { inputs: path.inputs + exit.inputs, choice, turn, starts, is_exact: false }
-  if not spots.knows_inputs(exit.target) { return visit(rough) }
+  :spot(target) = exit.target() else return visit(rough)
+  if not spots.knows_inputs(target) { return visit(rough) }
   pushed = Int(path.pushed) + exit.push
-  spots.each_inputs(exit.target, starts.plus(-pushed), (walls, rest) => {
+  spots.each_inputs(target, starts.plus(-pushed), (walls, rest) => {
     visit(Bound {
       ..rough,
       inputs: rough.inputs + rest,
@@ -298,7 +299,7 @@ inline fn Search.add_choices(edit self, path: Path, inputs: u32) {
     if path.starts_for(exit).is_empty() { continue }
     if exit.hit() is not none { @sequences.is_spent[path.sequence] = true }
     choice = Choice { path: u32(@paths.size), index: u32(index) }
-    score = score_so_far + exit.score + @spots.score(exit.target)
+    score = score_so_far + exit.score + @spots.score_from(exit.target())
     if score < @score {
       @later.add(score, choice)
       continue
@@ -306,8 +307,8 @@ inline fn Search.add_choices(edit self, path: Path, inputs: u32) {
 
     each_bound(@spots, path, choice, bound => {
       if bound.inputs > inputs { return @others.push(bound, goes_first) }
-      if exit.hit() is none and exit.walls.low > 0 {
-        @taken.prefetch(@spots.open_key(exit.target, path.sequence))
+      if exit.hit() is none and exit.walls.low > 0 and exit.target() is :spot(target) {
+        @taken.prefetch(@spots.open_key(target, path.sequence))
       }
 
       @ties.push(Bound { ..bound, turn: turn_of(exit.step_index, bound.starts, path.is_falling) })

@@ -58,16 +58,32 @@ inline fn Spot.is_joined_to(self, cycles: Cycles, state: State, node: NodeId) ->
   own != 0 and @state.wall == state.wall and cycles.loop_id(node) == own
 }
 
+// Where an exit leads. Most hits score less than their spot's best, and few of those are ever
+// taken. Until one is, no spot is made for it, and it has only an index in `deferred_scores`.
+pub type Target = spot(SpotId) | deferred(u32)
+
+// Exits take much of the memory, so each keeps its target in one number.
+inline fn Target.code(self) -> i32 {
+  match self {
+    :spot(id) => i32(id)
+    :deferred(index) => -1 - i32(index)
+  }
+}
+
 // A step after which something can be scored, and its own points and inputs. It's for some of a
 // spot's `walls`, and takes `push` from each to give the target's.
 pub data Exit {
-  target: SpotId,
+  target_code: i32,
   walls: Walls,
   push: u16,
   step_index: u16,
   score: u16,
   inputs: u8,
   hit_code: u8,
+}
+
+pub inline fn Exit.target(self) -> Target {
+  if @target_code >= 0 { :spot(u32(@target_code)) } else { :deferred(u32(-1 - @target_code)) }
 }
 
 pub inline fn Exit.hit(self) -> MoveId? { decode_hit(@hit_code) }
@@ -93,9 +109,9 @@ pub type Spots {
   exits: List<Exit> = [],
   pending: List<SpotId> = [],
 
-  // Most hits don't get the best score, and few of those are ever taken. Until one is, its target
-  // is a stand-in that has only the score.
-  stand_ins: Map<Int, SpotId> = Map(),
+  // The scores that can follow the deferred targets, and the index of each.
+  deferred_scores: List<Int> = [],
+  deferred_indexes: Map<Int, u32> = Map(),
 
   // The inputs for each of a spot's walls. The last are also for any walls beyond.
   uneven_inputs: Map<SpotId, List<u32>> = Map(),
@@ -115,6 +131,13 @@ pub inline fn Spots.open_key(self, id: SpotId, sequence: SequenceId) -> OpenKey 
 
 // Returns the most that a finite combo can still score.
 pub inline fn Spots.score(self, id: SpotId) -> Int { @entries[id].score }
+
+pub inline fn Spots.score_from(self, target: Target) -> Int {
+  match target {
+    :spot(id) => @score(id)
+    :deferred(index) => @deferred_scores[index]
+  }
+}
 
 pub inline fn Spots.knows_inputs(self, id: SpotId) -> Bool { @entries[id].inputs != unknown }
 
@@ -163,11 +186,12 @@ pub fn Spots.work_out_inputs(edit self, guide: Guide, from: SpotId) {
     (entry, waiting, walls) = (@entries[id], @pending.size, @spot(id).walls())
     var fewest = unknown, is_even = true
     for exit in @exits[entry.first_exit..][..entry.exit_count] {
-      rest = @entries[exit.target]
+      :spot(target) = exit.target() else continue
+      rest = @entries[target]
       if exit.score + rest.score < entry.score { continue }
       if rest.inputs == unknown {
         if @pending.size == waiting { @pending.push(id) }
-        @pending.push(exit.target)
+        @pending.push(target)
       } else if rest.inputs == uneven or exit.walls != walls {
         is_even = false
       } else {
@@ -186,8 +210,9 @@ fn Spots.work_out_each_wall(edit self, id: SpotId) -> u32 {
   walls = @spot(id).walls()
   var row: List<u32> = [unknown]
   for exit in @exits_from(id) {
-    if exit.score + @score(exit.target) < @score(id) { continue }
-    @each_inputs(exit.target, exit.walls.plus(-Int(exit.push)), (range, inputs) => {
+    :spot(target) = exit.target() else continue
+    if exit.score + @score(target) < @score(id) { continue }
+    @each_inputs(target, exit.walls.plus(-Int(exit.push)), (range, inputs) => {
       first = Int(range.low) + exit.push - walls.low
       end = first + range.size()
       row.grow_to(1 + if end < walls.size() { end } else { first }, row[row.size - 1])
@@ -221,9 +246,9 @@ fn Spots.add_exits(edit self, guide: Guide, id: SpotId) {
       }
 
       wall = before.state.wall
-      if added is some(target) and (score > 0 or @score(target) > 0) {
+      if added is some(target) and (score > 0 or @score_from(target) > 0) {
         @exits.push(Exit {
-          target,
+          target_code: target.code(),
           walls: Walls.of(wall, wall + more_walls),
           push: wall - state.wall,
           step_index: u16(step_index),
@@ -248,8 +273,8 @@ inline fn Spots.prefetch_target(self, guide: Guide, from: Spot, step: Step) {
   @ids.prefetch(Spot { ..from, state, component: none }.pack())
 }
 
-// This and `add_between` return a spot for a state, and how many more walls it has, up to `most`.
-// There's none if the hit would complete a link of a loop, and a stand-in if less than `best` can
+// This and `add_between` return a state's target, and how many more walls it has, up to `most`.
+// There's none if the hit would complete a link of a loop. It's deferred if less than `best` can
 // follow.
 inline fn Spots.add_hit(
   edit self,
@@ -258,14 +283,14 @@ inline fn Spots.add_hit(
   state: State,
   most: Int,
   best: Int,
-) -> (SpotId?, Int) {
+) -> (Target?, Int) {
   node = guide.graph.node_of(state)
   if from.is_joined_to(guide.cycles, state, node) { return (none, most) }
   more_walls = if most == 0 { 0 } else { guide.walls_to_share(node, state.wall, most) }
   score = guide.scores.from(guide.graph, node, true, state.wall)
-  if score < best { return (@stand_in(score), more_walls) }
+  if score < best { return (@defer(score), more_walls) }
   spot = Spot { state, more_walls, component: guide.cycles.loop_id(node) }
-  (@number_of(spot, () => score), more_walls)
+  (:spot(@number_of(spot, () => score)), more_walls)
 }
 
 // There's none if nothing can hit after the state.
@@ -275,7 +300,7 @@ inline fn Spots.add_between(
   from: Spot,
   state: State,
   most: Int,
-) -> (SpotId?, Int) {
+) -> (Target?, Int) {
   if guide.graph.links.from(state.timing).is_empty() { return (none, most) }
   spot = Spot {
     state,
@@ -284,12 +309,12 @@ inline fn Spots.add_between(
   }
 
   if most == 0 {
-    return (@number_of(spot, () => guide.score_by_links(spot).0), 0)
+    return (:spot(@number_of(spot, () => guide.score_by_links(spot).0)), 0)
   }
 
-  if @ids.find(spot.pack()) is some(id) { return (id, most) }
+  if @ids.find(spot.pack()) is some(id) { return (:spot(id), most) }
   (score, more_walls) = guide.score_alike(spot)
-  (@number_of(Spot { ..spot, more_walls }, () => score), more_walls)
+  (:spot(@number_of(Spot { ..spot, more_walls }, () => score)), more_walls)
 }
 
 inline fn Spots.number_of(edit self, spot: Spot, find_score: fn() -> Int) -> SpotId {
@@ -302,31 +327,25 @@ inline fn Spots.number_of(edit self, spot: Spot, find_score: fn() -> Int) -> Spo
   id
 }
 
-// What a stand-in has in place of a state.
-const no_spot = PackedSpot { state: u64.max_value(), rest: u64.max_value() }
-
-inline fn Spots.stand_in(edit self, score: Int) -> SpotId {
-  id = @stand_ins.get_or_insert(score, u32(@entries.size))
-  if id == @entries.size {
-    @ids.add_hidden(no_spot)
-    @entries.push(Entry { score, inputs: unknown })
-  }
-
-  id
+inline fn Spots.defer(edit self, score: Int) -> Target {
+  index = @deferred_indexes.get_or_insert(score, u32(@deferred_scores.size))
+  if index == @deferred_scores.size { @deferred_scores.push(score) }
+  :deferred(index)
 }
 
-// Returns one of a spot's exits, with its real target.
-pub inline fn Spots.take_exit(edit self, guide: Guide, id: SpotId, index: Int) -> Exit {
+// Returns one of a spot's exits, and the spot that it leads to, which is made if it was deferred.
+pub inline fn Spots.take_exit(edit self, guide: Guide, id: SpotId, index: Int) -> (Exit, SpotId) {
   at = @entries[id].first_exit + index
   exit = @exits[at]
-  if @knows_inputs(exit.target) or @ids.keys[exit.target] != no_spot { return exit }
+  if exit.target() is :spot(known) { return (exit, known) }
+
   before = State { ..@spot(id).state, wall: u16(exit.walls.low) }
   state = before.after(guide.fighter, @step_of(guide, id, exit).way) else panic("it was an exit")
   component = guide.cycles.loop_id(guide.graph.node_of(state))
-  score = @score(exit.target)
-  spot = Spot { state, more_walls: exit.walls.size() - 1, component }
-  @exits[at].target = @number_of(spot, () => score)
-  @exits[at]
+  score = @score_from(exit.target())
+  made = @number_of(Spot { state, more_walls: exit.walls.size() - 1, component }, () => score)
+  @exits[at].target_code = Target.spot(made).code()
+  (@exits[at], made)
 }
 
 // Returns a start's score, and how many of the starts at the next walls have the same.
