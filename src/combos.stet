@@ -11,7 +11,7 @@ import ./scores { Scores }
 import ./sequences { SequenceId, Sequences, Visits, empty_sequence }
 import ./spots { Exit, Guide, SpotId, Spots }
 import ./state_graph { StateGraph }
-import ./states { State, start_count }
+import ./states { State, start_count, start_walls }
 import ./taken { Taken }
 import ./timings { Step }
 import ./walls { Walls }
@@ -22,6 +22,8 @@ pub data Combo { script: Script, score: Int }
 // of 0, it's a start.
 type Choice { path: u32, index: u32 }
 
+inline fn Choice.is_start(self) -> Bool { @path == 0 }
+
 // A choice that was taken, where it leads, and the hits and inputs on the way.
 type Path {
   choice: Choice,
@@ -29,9 +31,9 @@ type Path {
   sequence: SequenceId,
   inputs: u32,
   starts: Walls,
-  pushed: u16,  // what the hits have taken from each of those walls
-  round: u32,   // the first path of the round that took it
-  is_falling: Bool,
+  pushed: u16,                 // what the hits have taken from each of those walls
+  round: u32,                  // the first path of the round that took it
+  is_falling: Bool,            // whether that round goes from the farthest wall to the nearest
   is_overtaken: Bool = false,  // by a path to the same state, from a wall that comes before its own
 }
 
@@ -104,6 +106,9 @@ pub fn best_combos(fighter: Fighter, graph: StateGraph, cycles: Cycles, count: I
   combos
 }
 
+// The choice mustn't be a start.
+inline fn Search.path_before(self, choice: Choice) -> read Path { @paths[choice.path - 1] }
+
 fn Search.add_starts(edit self, guide: Guide) {
   var index = 0
   while index < start_count(guide.fighter) {
@@ -119,7 +124,7 @@ fn Search.best_bound(edit self, guide: Guide) -> Bound? {
     (score, choices) = try @later.take_best()
     @score = score
     for choice in choices {
-      if choice.path == 0 {
+      if choice.is_start() {
         state = State.start(guide.fighter, choice.index)
         starts = Walls.of(state.wall, state.wall + guide.start_score(state).1)
         @others.push(
@@ -127,12 +132,7 @@ fn Search.best_bound(edit self, guide: Guide) -> Bound? {
           goes_first,
         )
       } else {
-        each_bound(
-          @spots,
-          @paths[choice.path - 1],
-          choice,
-          bound => @others.push(bound, goes_first),
-        )
+        each_bound(@spots, @path_before(choice), choice, bound => @others.push(bound, goes_first))
       }
     }
   }
@@ -144,10 +144,10 @@ fn Search.best_bound(edit self, guide: Guide) -> Bound? {
 type Origin = distance(u16) | round(u32)
 
 inline fn Search.round_of(self, guide: Guide, bound: Bound) -> (u32, Origin) {
-  origin: Origin = if bound.choice.path == 0 {
+  origin: Origin = if bound.choice.is_start() {
     :distance(State.start(guide.fighter, bound.choice.index).distance)
   } else {
-    :round(@paths[bound.choice.path - 1].round)
+    :round(@path_before(bound.choice).round)
   }
 
   (bound.inputs, origin)
@@ -161,57 +161,61 @@ inline fn Search.take_round(
   count: Int,
   needed: Int,
 ) -> List<Ending> {
-  is_falling = first.choice.path > 0 and not @paths[first.choice.path - 1].is_falling
-  walls = Walls.of(guide.fighter.walls?.first else 0, guide.fighter.walls?.last else 0)
-  var round = Round.new(u32(@paths.size), is_falling, walls, needed)
+  is_falling = not first.choice.is_start() and not @path_before(first.choice).is_falling
+  var round = Round.new(u32(@paths.size), is_falling, start_walls(guide.fighter), needed)
   kind = @round_of(guide, first)
-  while not round.wanted.is_empty() {
-    bound = @ties.pop() else {
-      if @round_of(guide, @others.peek() else break) != kind { break }
-      @others.pop(goes_first) else break
+  while not round.wanted.is_empty() and @pop_bound(guide, kind) is some(bound) {
+    starts = bound.starts.overlap(round.wanted)
+    if starts.is_empty() or @is_overtaken(bound.choice) { continue }
+
+    var path = @follow(guide, round, bound.choice, starts)
+    if not bound.is_exact {
+      @refine(guide, bound, path)
+      continue
     }
 
-    path = @take(guide, round, bound) else continue
-    if @spots.score(path.spot) > 0 {
-      if not @is_outdone(path, count) { @add_choices(path, bound.inputs) }
-    } else if not @sequences.is_spent[path.sequence] {
-      round.add_ending(path.sequence, u32(@paths.size - 1), path.starts)
+    if path.walls().low > 0 {
+      path.starts = @take_open_walls(bound, path)
+      if path.starts.is_empty() { continue }
+    } else if not @take_corner(round, path) {
+      continue
     }
+
+    @add_path(edit round, path, bound.inputs, count)
   }
 
   round.first_endings()
 }
 
-// Adds a choice to the paths, for the walls from which it's the first to come to its states by the
-// same hits. If its inputs aren't exact, it works those out instead.
-inline fn Search.take(edit self, guide: Guide, round: Round, bound: Bound) -> Path? {
-  starts = bound.starts.overlap(round.wanted)
-  if starts.is_empty() { return none }
-  var path = try @follow(guide, round, bound.choice, starts)
-  if not bound.is_exact {
-    @spots.work_out_inputs(guide, path.spot)
-    @spots.each_inputs(path.spot, path.walls(), (walls, rest) => {
-      (inputs, part) = (path.inputs + rest, walls.plus(path.pushed))
-      @others.push(Bound { ..bound, inputs, starts: part, is_exact: true }, goes_first)
-    })
+// Returns none if the best bound that's left belongs to another round.
+inline fn Search.pop_bound(edit self, guide: Guide, kind: (u32, Origin)) -> Bound? {
+  if @ties.pop() is some(tie) { return tie }
+  if @round_of(guide, try @others.peek()) != kind { return none }
+  @others.pop(goes_first)
+}
 
-    return none
+inline fn Search.is_overtaken(self, choice: Choice) -> Bool {
+  not choice.is_start() and @path_before(choice).is_overtaken
+}
+
+// Puts a rough bound back as exact ones, one for each range of walls that takes the same inputs.
+inline fn Search.refine(edit self, guide: Guide, bound: Bound, path: Path) {
+  @spots.work_out_inputs(guide, path.spot)
+  @spots.each_inputs(path.spot, path.walls(), (walls, rest) => {
+    (inputs, starts) = (path.inputs + rest, walls.plus(path.pushed))
+    @others.push(Bound { ..bound, inputs, starts, is_exact: true }, goes_first)
+  })
+}
+
+// Returns the lowest range of a path's starts from which it's the first to come to its states by
+// the same hits. Any starts above those need a path of their own, so they're tried next.
+inline fn Search.take_open_walls(edit self, bound: Bound, path: Path) -> Walls {
+  new = @taken.add_open(@spots.open_key(path.spot, path.sequence), path.starts)
+  if not new.is_empty() and new.high < path.starts.high {
+    @ties.push(Bound { ..bound, starts: Walls { ..path.starts, low: new.high + 1 } })
   }
 
-  if path.walls().low > 0 {
-    path.starts = @taken.add_open(@spots.open_key(path.spot, path.sequence), starts)
-    if path.starts.is_empty() { return none }
-
-    // Any new walls above those that were taken before need a path of their own.
-    if path.starts.high < starts.high {
-      @ties.push(Bound { ..bound, starts: Walls { ..starts, low: path.starts.high + 1 } })
-    }
-  } else if not @take_corner(round, path) {
-    return none
-  }
-
-  @paths.push(path)
-  path
+  new
 }
 
 // Says whether the next path is the first to its state, or overtakes the one that was.
@@ -225,14 +229,24 @@ inline fn Search.take_corner(edit self, round: Round, path: Path) -> Bool {
   true
 }
 
-// Returns none if the path before has been overtaken.
+// Records a path, and goes on from it. If nothing more can be scored, it ends a combo.
+inline fn Search.add_path(edit self, edit round: Round, path: Path, inputs: u32, count: Int) {
+  @paths.push(path)
+  if @spots.score(path.spot) > 0 {
+    if not @is_outdone(path, count) { @add_choices(path, inputs) }
+  } else if not @sequences.is_spent[path.sequence] {
+    round.add_ending(path.sequence, u32(@paths.size - 1), path.starts)
+  }
+}
+
+// Returns the path that a choice would make, without recording it.
 inline fn Search.follow(
   edit self,
   guide: Guide,
   round: Round,
   choice: Choice,
   starts: Walls,
-) -> Path? {
+) -> Path {
   var path = Path {
     choice,
     spot: 0,
@@ -244,13 +258,12 @@ inline fn Search.follow(
     is_falling: round.is_falling,
   }
 
-  if choice.path == 0 {
+  if choice.is_start() {
     path.spot = @spots.add_start(guide, State.start(guide.fighter, choice.index))
     return path
   }
 
-  before = @paths[choice.path - 1]
-  if before.is_overtaken { return none }
+  before = @path_before(choice)
   (exit, spot) = @spots.take_exit(guide, before.spot, choice.index)
   sequence = if exit.hit() is some(move) {
     @sequences.extend(before.sequence, move)
@@ -322,8 +335,8 @@ inline fn Search.add_choices(edit self, path: Path, inputs: u32) {
 
 fn Search.script(self, guide: Guide, ending: Ending) -> Script {
   var steps = List<Step>(), path = @paths[ending.path]
-  while path.choice.path > 0 {
-    before = @paths[path.choice.path - 1]
+  while not path.choice.is_start() {
+    before = @path_before(path.choice)
     steps.push(
       @spots.step_of(guide, before.spot, @spots.exits_from(before.spot)[path.choice.index])
     )

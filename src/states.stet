@@ -2,6 +2,7 @@
 import ./fighter { Fighter, Length }
 import ./replay { Input, Script }
 import ./timings { Step, Timing, Way, escaped, opening }
+import ./walls { Walls }
 
 // `wall` is also 0 if the fighter has none.
 pub data State { timing: Timing, distance: u16, energy: u16, wall: u16 }
@@ -13,6 +14,11 @@ pub data TooManyStates { limit: StateLimit }
 
 pub fn start_count(fighter: Fighter) -> Int {
   fighter.distances.size() * (fighter.walls?.size() else 1)
+}
+
+// With no wall, they're just 0.
+pub fn start_walls(fighter: Fighter) -> Walls {
+  Walls.of(fighter.walls?.first else 0, fighter.walls?.last else 0)
 }
 
 // The starts are in order of distance, and then of wall.
