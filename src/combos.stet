@@ -3,16 +3,30 @@
 // The scores say how much can follow each place, so a best-first search goes straight to the best
 // combos. It goes a step at a time, to give each input its frame. A path stands for the same inputs
 // from a whole range of starting walls, for as long as those are worth the same.
+//
+// This file has the choices that are waiting, and the paths that were taken. It's helped by:
+// - combos/spots.stet, for where a path is: its exits, the most that it can still score, and the
+//   fewest inputs that get that.
+// - combos/sequences.stet, for which moves have hit on the way. That's what tells combos apart.
+// - combos/taken.stet, for whether the same hits have come to a state before.
+// - combos/rounds.stet, for the order of combos that tie. It's the order that a search of one wall
+//   at a time would give, as the one in plain/combos.tests does.
+//
+// `take_round` is the main loop. For each choice, best first, it does this:
+// 1. It drops the choice if its walls are no longer wanted, or its path has been overtaken.
+// 2. If the choice's inputs are only a rough bound, it works them out and puts the choice back.
+// 3. It drops the walls from which the choice repeats an earlier path.
+// 4. It records the path, which either ends a combo or offers its exits as new choices.
 import ./cycles { Cycles }
 import ./fighter { Fighter, max_amount }
 import ./replay { Script }
-import ./rounds { Ending, Round }
+import ./combos/rounds { Ending, Round }
 import ./scores { Scores }
-import ./sequences { SequenceId, Sequences, Visits, empty_sequence }
-import ./spots { Exit, Guide, SpotId, Spots }
+import ./combos/sequences { SequenceId, Sequences, Visits, empty_sequence }
+import ./combos/spots { Exit, Guide, SpotId, Spots }
 import ./state_graph { StateGraph }
 import ./states { State, start_count, start_walls }
-import ./taken { Taken }
+import ./combos/taken { Taken }
 import ./timings { Step }
 import ./walls { Walls }
 

@@ -1,7 +1,7 @@
 // Numbers each sequence of moves that hit, so that all of its timings count as one combo.
-import ./move_set { MoveId }
+import ../move_set { MoveId }
 import ./spots { SpotId }
-import ./walls { Walls }
+import ../walls { Walls }
 
 pub type SequenceId = u32
 

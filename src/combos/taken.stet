@@ -4,10 +4,10 @@
 // A path stands for a range of starting walls. Short of the corner, the same hits take each of
 // those to a state of its own. In the corner, or with no wall, a spot is one state, and paths from
 // many walls may come to it.
-import ./key_table { KeyTable, TwoWords }
+import ../key_table { KeyTable, TwoWords }
 import ./sequences { SequenceId }
 import ./spots { SpotId }
-import ./walls { Walls }
+import ../walls { Walls }
 
 // What tells an open spot from all others that some hits lead to, but for which walls it has. The
 // packed state says which loop it could be inside.

@@ -2,18 +2,18 @@
 // paths come to each, so it's numbered, and what can follow it is worked out once.
 //
 // A spot stands for a range of walls that all have the same score. Two spots may share some.
-import ./cycles { Cycles, LoopId }
-import ./fighter { Fighter, Length }
-import ./key_table { KeyTable, TwoWords }
-import ./move_set { MoveId }
-import ./places { is_inside_after }
-import ./scores { Scores }
+import ../cycles { Cycles, LoopId }
+import ../fighter { Fighter, Length }
+import ../key_table { KeyTable, TwoWords }
+import ../move_set { MoveId }
+import ../places { is_inside_after }
+import ../scores { Scores }
 import ./sequences { SequenceId }
-import ./state_graph { NodeId, StateGraph }
-import ./states { State }
+import ../state_graph { NodeId, StateGraph }
+import ../states { State }
 import ./taken { OpenKey }
-import ./timings { Step, decode_hit }
-import ./walls { Walls }
+import ../timings { Step, decode_hit }
+import ../walls { Walls }
 
 pub type SpotId = u32
 

@@ -5,7 +5,7 @@
 // take the choices that those paths passed over from the farthest to the nearest, and so on. Each
 // such sweep is a round. The search takes a round's walls together, and this sorts what it finds.
 import ./sequences { SequenceId }
-import ./walls { Walls }
+import ../walls { Walls }
 
 // The last path of a combo, and the wall that it starts from.
 pub data Ending { path: u32, wall: Int }
@@ -38,7 +38,7 @@ pub fn Round.add_ending(edit self, sequence: SequenceId, path: u32, starts: Wall
 
   @endings[sequence] = ending
 
-  // A round may have any first_path of combos. Sorting them only now and then keeps this cheap.
+  // A round may have any number of combos. Sorting them only now and then keeps this cheap.
   if @endings.size % @needed == 0 {
     last = @first_endings()[@needed - 1].wall
     if @is_falling { @wanted.low = i16(last + 1) } else { @wanted.high = i16(last - 1) }
