@@ -14,7 +14,7 @@ import ./grid { Grid, unnumbered }
 import ./links { Links }
 import ./open_cycles { OpenCycles }
 import ./poses { Hop, Pose, PoseId, Poses }
-import ./states { StateLimit, TooManyStates }
+import ./states { StateLimit, TooManyStates, start_walls }
 import ./timings { Timing, opening }
 import ./wall_bits { WallBits }
 import ./walls { Walls }
@@ -40,25 +40,44 @@ pub type OpenZone {
   real_walls: WallBits? = none,
 }
 
-// Returns the file's walls, if they begin so far from the corner that the zone needs `narrow`. That
-// takes a word for every 64 of them. Without it, a node may grow once for each wall below the
-// first.
-pub fn far_walls(fighter: Fighter) -> Walls? {
-  walls = try fighter.walls
-  if walls.size() < 32 * (walls.first - 1) { Walls.of(walls.first, walls.last) } else { none }
+// Returns the finished zone, and its cycles if it needed those. It fails if the zone has more than
+// `limit` states.
+pub fn OpenZone.build(
+  fighter: Fighter,
+  edit links: Links,
+  limit: StateLimit,
+) -> (OpenZone, OpenCycles?) {
+  walls = start_walls(fighter).open_part()
+  if not begin_far(walls) {
+    return (OpenZone.by_sweep(fighter, edit links, walls, walls.high, limit), none)
+  }
+
+  var zone = OpenZone.by_sweep(fighter, edit links, Walls { ..walls, low: 1 }, walls.size(), limit)
+  cycles = OpenCycles.of(zone)
+  zone.narrow(cycles, walls, limit)
+  (zone, cycles)
 }
 
-// It fails if the zone is known to have more than `limit` states.
-pub fn OpenZone.new(fighter: Fighter, edit links: Links, limit: StateLimit) -> OpenZone {
+// Narrowing takes a word for every 64 walls. Without it, a node may grow once for each wall below
+// the first.
+fn begin_far(walls: Walls) -> Bool { walls.size() < 32 * (Int(walls.low) - 1) }
+
+// Finds the nodes that follow from starts with `first_walls`. Only `sure_walls` of each new run
+// count toward the limit.
+fn OpenZone.by_sweep(
+  fighter: Fighter,
+  edit links: Links,
+  first_walls: Walls,
+  sure_walls: Int,
+  limit: StateLimit,
+) -> OpenZone {
   var poses = Poses.new(fighter, :open)
-  (top, far) = (fighter.walls?.last else 0, far_walls(fighter))
-  var sweep = Sweep { ids: Grid.new(u16(fighter.meter)), top, sure_walls: far?.size() else top }
-  if fighter.walls is some(walls) and top > 0 {
-    start_walls = Walls.of(if far is none { max(walls.first, 1) } else { 1 }, top)
+  var sweep = Sweep { ids: Grid.new(u16(fighter.meter)), top: first_walls.high, sure_walls }
+  if not first_walls.is_empty() {
     for distance in fighter.distances.first..=fighter.distances.last {
       pose = poses.id_of(Pose { timing: opening, distance: u16(distance) })
       sweep.ids.grow_to(poses.size())
-      sweep.arrive(pose, u16(fighter.energy), start_walls)
+      sweep.arrive(pose, u16(fighter.energy), first_walls)
     }
   }
 
@@ -98,15 +117,15 @@ pub fn OpenZone.new(fighter: Fighter, edit links: Links, limit: StateLimit) -> O
 // Works out which walls follow from the starts' own, and raises each run's lowest to fit. Its
 // highest always comes about, so the edges stay as they are. It fails if there are more than
 // `limit` states.
-pub simd fn OpenZone.narrow(edit self, cycles: OpenCycles, start_walls: Walls, limit: StateLimit) {
+simd fn OpenZone.narrow(edit self, cycles: OpenCycles, first_walls: Walls, limit: StateLimit) {
   var starts = List<Node>()
   for pose, (first, _) in @pose_ranges {
     if @poses.get(u32(pose)).timing == opening { starts.push(first) }
   }
 
   var lows = @runs.map(run => run.walls.high + 1)
-  for node in starts { lows[node] = start_walls.low }
-  cycles.flow(self, starts, start_walls, (_, walls, target, push) => {
+  for node in starts { lows[node] = first_walls.low }
+  cycles.flow(self, starts, first_walls, (_, walls, target, push) => {
     added = Walls.of(walls.low - push, lows[target] - 1)
     lows[target] = min(lows[target], added.low)
     added
@@ -115,10 +134,10 @@ pub simd fn OpenZone.narrow(edit self, cycles: OpenCycles, start_walls: Walls, l
   for node, edit run in @runs { run.walls.low = lows[node] }
   var real = WallBits.new(@runs.size, node => @runs[node].walls)
   for node in starts {
-    for wall in Int(start_walls.low)..=Int(start_walls.high) { real.add(node, wall) }
+    for wall in Int(first_walls.low)..=Int(first_walls.high) { real.add(node, wall) }
   }
 
-  cycles.flow(self, starts, start_walls, (node, walls, target, push) => {
+  cycles.flow(self, starts, first_walls, (node, walls, target, push) => {
     real.pass_on(node, walls, target, push)
   })
 
@@ -133,6 +152,8 @@ pub simd fn OpenZone.narrow(edit self, cycles: OpenCycles, start_walls: Walls, l
   @real_walls = real
   if @state_count > limit { fail TooManyStates { limit } }
 }
+
+pub fn OpenZone.is_narrowed(self) -> Bool { @real_walls is not none }
 
 // Returns a bit for each of the 64 walls from `first` on, which is set if the node comes about with
 // that wall, short of the corner.

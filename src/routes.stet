@@ -11,7 +11,6 @@ import ./fighter { Fighter }
 import ./inputs_left { InputsLeft, too_far }
 import ./links { Link }
 import ./move_set { MoveSet }
-import ./open_zone { far_walls }
 import ./state_graph { NodeId, StateGraph }
 import ./states { State, start_count }
 import ./timings { Step }
@@ -51,7 +50,7 @@ pub fn fewest_inputs(
 ) -> Route? {
   var marks = Marks { goals: trip.goals, is_noted: List.filled(graph.id_count(), false) }
   for node, _ in trip.goals { marks.is_noted[node] = true }
-  var returns_left = patience else usual_patience(fighter, graph)
+  var returns_left = patience else usual_patience(graph)
   levels = spread(graph, trip, marks, Int.max_value(), (_, piece, is_return) => {
     if is_return and graph.is_open(piece.node) { returns_left -= 1 }
     if returns_left < 0 { fail OutOfPatience {} }
@@ -68,9 +67,8 @@ type OutOfPatience {}
 
 // From walls near the corner, so many returns take about as long as working out the inputs left.
 // From far ones, they're a sure sign of many more.
-fn usual_patience(fighter: Fighter, graph: StateGraph) -> Int {
-  (graph.id_count() + graph.open.state_count / 32)
-    / if far_walls(fighter) is none { 16 } else { 256 }
+fn usual_patience(graph: StateGraph) -> Int {
+  (graph.id_count() + graph.open.state_count / 32) / if graph.open.is_narrowed() { 256 } else { 16 }
 }
 
 fn spread_toward_goals(graph: StateGraph, trip: Trip, marks: Marks) -> List<List<Piece>>? {

@@ -7,7 +7,7 @@ import parallel
 import ./fighter { Fighter }
 import ./links { Link, LinkLimit, Links, TooManyLinks, usual_room }
 import ./open_cycles { OpenCycles }
-import ./open_zone { OpenZone, far_walls }
+import ./open_zone { OpenZone }
 import ./poses { Hop, Pose }
 import ./settled_zone { SettledZone, Slot }
 import ./states { State, StateLimit, TooManyStates, max_state_limit, start_count }
@@ -43,17 +43,11 @@ pub fn StateGraph.with_links(
   room: Int = usual_room,
 ) -> StateGraph {
   var links = Links.new(fighter, link_limit, room)
-  var open = OpenZone.new(fighter, edit links, limit)
-  if far_walls(fighter) is some(walls) {
-    open_cycles = OpenCycles.of(open)
-    open.narrow(open_cycles, walls, limit)
-    settled = SettledZone.new(fighter, edit links, open, limit)
-    return StateGraph { links, open, open_cycles, settled }
-  }
-
+  (open, cycles_if_known) = OpenZone.build(fighter, edit links, limit)
+  var known = take cycles_if_known
   (settled, open_cycles) = parallel.both_complete(
     () => SettledZone.new(fighter, edit links, open, limit),
-    () => OpenCycles.of(open),
+    () => known.take() else OpenCycles.of(open),
   )
 
   StateGraph { links, open, open_cycles, settled }
