@@ -154,15 +154,11 @@ inline fn Union.add_source(
 inline fn Union.take_row(edit self, edit cells: List<Cell>) -> Row {
   first = cells.size
   for index, edit used in @used {
-    while used != 0 {
-      energy = 64 * index + used.trailing_zeros()
-      used &= used - 1
-      cells.push(Cell {
-        walls: replace(edit @walls[energy], 0),
-        energy: u16(energy),
-        states_from_here: 0,
-      })
-    }
+    each_bit(replace(edit used, 0), bit => {
+      energy = 64 * index + bit
+      walls = replace(edit @walls[energy], 0)
+      cells.push(Cell { walls, energy: u16(energy), states_from_here: 0 })
+    })
   }
 
   var states: u32 = 0

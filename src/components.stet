@@ -22,6 +22,25 @@ pub inline fn Components.are_joined(self, a: Int, b: Int) -> Bool { @ranks[a] ==
 // Returns a number for a node's component. Each is below those of the components that it can reach.
 pub inline fn Components.of(self, node: Int) -> u32 { @ranks[node] }
 
+// Goes through some nodes a component at a time. Each component's have to be together, as they are
+// in `order` and `on_cycles`.
+pub inline fn Components.split(self, nodes: [Node]) -> Split {
+  Split { ranks: @ranks, rest: nodes }
+}
+
+pub type Split { ranks: [u32], rest: [Node] }
+
+pub Split is Iterator {
+  inline fn next(edit self) -> [Node]? {
+    rest = @rest
+    rank = @ranks[try rest.first()]
+    var size = 1
+    while size < rest.size and @ranks[rest[size]] == rank { size += 1 }
+    @rest = rest[size..]
+    rest[..size]
+  }
+}
+
 // Returns each node's place in `on_cycles`, for those that are there.
 pub fn Components.number_cyclic_nodes(self) -> List<Node> {
   if @on_cycles.is_empty() { return [] }

@@ -76,9 +76,9 @@ inline fn number_loops(
 ) {
   nodes = components.on_cycles
   if nodes.size > 0 and ids.is_empty() { ids = List.filled(graph.id_count(), 0) }
-  for index, node in nodes {
-    if index == 0 or not components.are_joined(node, nodes[index - 1]) { count += 1 }
-    ids[original(node)] = count
+  for members in components.split(nodes) {
+    count += 1
+    for node in members { ids[original(node)] = count }
   }
 }
 

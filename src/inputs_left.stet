@@ -85,20 +85,17 @@ fn settled_inputs(graph: StateGraph, moves: MoveSet, take goals: List<Slot>) -> 
 
 simd fn InputsLeft.add_rows(edit self, graph: StateGraph, moves: MoveSet, is_goal: [Bool]) {
   groups = graph.open_cycles.groups
-  var order = groups.order[..], on_cycles = groups.on_cycles[..]
-  while order.first() is some(node) {
-    if on_cycles.first() == node {
-      size = on_cycles.find_where(other => not groups.are_joined(node, other)) else on_cycles.size
-      @add_group(graph, moves, is_goal, order[..size].sorted())
-      (order, on_cycles) = (order[size..], on_cycles[size..])
+  for group in groups.split(groups.order) {
+    if graph.open_cycles.has_cycle(group) {
+      @add_group(graph, moves, is_goal, group.sorted())
     } else {
+      node = group[0]
       @open.add(
         node,
         graph.open.runs[node].walls,
         (edit row) => graph.copy_cornered(node, @settled, edit row),
         (rows, wall) => work_out_block(rows, graph, moves, is_goal, node, wall),
       )
-      order = order[1..]
     }
   }
 }

@@ -39,7 +39,7 @@ pub fn SettledCycles.of(graph: StateGraph, passes: Map<Timing, List<Timing>>) ->
   }
 
   pose_groups = Components.new(pose_graph)
-  groups = pose_groups.on_cycles.chunks_by(pose => pose_groups.of(pose))
+  groups = pose_groups.split(pose_groups.on_cycles).list()
 
   // A knot's states are numbered in the order of its poses, and then of energy.
   var first_nodes = List.filled(zone.blocks.size, u32(0))

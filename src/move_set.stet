@@ -1,4 +1,5 @@
 // Sets of moves, as bit masks.
+import ./bits { each_bit }
 
 pub const max_moves = 255
 
@@ -49,13 +50,7 @@ pub fn MoveSet.has_all(self, other: MoveSet) -> Bool {
 
 // Visits the moves in order.
 pub inline fn MoveSet.each_move(self, visit: fn(MoveId)) {
-  for i, word in @words {
-    var remaining = word
-    while remaining != 0 {
-      visit(64 * i + remaining.trailing_zeros())
-      remaining &= remaining - 1  // This clears the lowest bit that's set.
-    }
-  }
+  for i, word in @words { each_bit(word, bit => visit(64 * i + bit)) }
 }
 
 pub fn MoveSet.list(self) -> List<MoveId> {

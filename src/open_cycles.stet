@@ -26,7 +26,7 @@ pub fn OpenCycles.of(open: OpenZone) -> OpenCycles {
   graph = graph_of(open, _ => true)
   groups = Components.by_passes(graph)
   var cycles = OpenCycles { graph, groups }
-  for group in cycles.groups.on_cycles.chunks_by(node => cycles.groups.of(node)) {
+  for group in cycles.groups.split(cycles.groups.on_cycles) {
     if cycles.least_push(open, group) is not none { cycles.spirals.add(cycles.groups.of(group[0])) }
   }
 
@@ -70,9 +70,12 @@ pub inline fn OpenCycles.flow(
 ) {
   var fresh = List.filled(open.runs.size, Walls.empty()), queue = Heap<Turn>()
   for node in starts { fresh[node] = walls }
-  for index, member in reverse @groups.order {
-    if not fresh[member].is_empty() { queue.push(Turn { round: 0, node: member }, goes_first) }
-    if index > 0 and @groups.are_joined(member, @groups.order[index - 1]) { continue }
+  order = @groups.order.reversed()
+  for group in @groups.split(order) {
+    for member in group {
+      if not fresh[member].is_empty() { queue.push(Turn { round: 0, node: member }, goes_first) }
+    }
+
     while queue.pop(goes_first) is some(Turn { round, node }) {
       own = replace(edit fresh[node], Walls.empty())
       @each_edge(open, node, (target, hop) => {
@@ -106,6 +109,11 @@ pub fn OpenCycles.least_push(self, open: OpenZone, nodes: [Node]) -> Int? {
   }
 
   least
+}
+
+// Says whether a group's nodes can come back to themselves, with or without a push.
+pub inline fn OpenCycles.has_cycle(self, group: [Node]) -> Bool {
+  group.size > 1 or @graph.targets_of(group[0]).has(group[0])
 }
 
 pub fn OpenCycles.has_spiral(self) -> Bool { @exact is not none }

@@ -39,7 +39,7 @@ pub fn OpenScores.of<T: Lane>(
   var scores = OpenScores { rows: Rows.new(place_count, T.of_score(0)), node_count }
   groups = graph.open_cycles.groups
   if graph.open_cycles.has_spiral() {
-    for group in groups.order.chunks_by(node => groups.of(node)) {
+    for group in groups.split(groups.order) {
       if graph.open_cycles.least_push(graph.open, group) is some(push) {
         scores.add_spiral(graph, cycles, settled, group, min(push, block_walls))
       } else {

@@ -28,11 +28,7 @@ pub inline fn each_place(
     return
   }
 
-  var first = 0
-  for index, node in nodes {
-    if nodes.get(index + 1) is some(next) and components.are_joined(node, next) { continue }
-    members = nodes[first..=index]
-    first = index + 1
+  for members in components.split(nodes) {
     if members.any(member => links.is_junction(timing_of(member))) {
       for (member, is_inside) in junction_order(links, members, timing_of) {
         visit(member, is_inside)

@@ -33,7 +33,7 @@ pub simd fn SettledScores.of<T: Lane>(graph: StateGraph, cycles: Cycles) -> Sett
   var scores = SettledScores { lanes: List.filled(lane_count, T.of_score(0)), slot_count }
   var knots = cycles.settled.knots[..]
   groups = cycles.settled.pose_groups
-  for poses in groups.order.chunks_by(pose => groups.of(pose)) {
+  for poses in groups.split(groups.order) {
     for pose in poses { scores.add_pose(graph, cycles.settled, pose) }
     if knots.first() is some(knot)
         and graph.settled.pose_at(graph.slot_of(knot.part.originals[0])) == poses[0] {
