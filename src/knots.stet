@@ -7,10 +7,9 @@ import ./bits { each_bit }
 import ./components { Components }
 import ./graph { Graph, Node }
 import ./parts { Part }
-import ./poses { Pose, PoseId }
+import ./poses { PoseId }
 import ./settled_zone { block_energies }
 import ./state_graph { StateGraph }
-import ./timings { Timing }
 
 // The states of settled poses that can all reach each other, and the edges among them.
 pub data Knot { part: Part, components: Components }
@@ -22,22 +21,9 @@ pub type SettledCycles {
   pub readonly knots: List<Knot>,
 }
 
-// `passes` are the timings that a loop may pass through. Their poses join its knot.
-pub fn SettledCycles.of(graph: StateGraph, passes: Map<Timing, List<Timing>>) -> SettledCycles {
+// `pose_graph` has to have an edge for each hop, and may have more.
+pub fn SettledCycles.of(graph: StateGraph, pose_graph: Graph) -> SettledCycles {
   zone = graph.settled
-  var pose_graph = Graph.new()
-  for pose in 0..zone.poses.size() {
-    for hop in zone.poses.hops_from(u32(pose)) { pose_graph.add_edge(hop.target) }
-    from = zone.poses.get(u32(pose))
-    if passes.get(from.timing) is some(timings) {
-      for timing in timings {
-        pose_graph.add_edge(zone.poses.find_if_any(Pose { ..from, timing }) else continue)
-      }
-    }
-
-    pose_graph.end_node()
-  }
-
   pose_groups = Components.new(pose_graph)
   groups = pose_groups.split(pose_groups.on_cycles).list()
 

@@ -123,8 +123,3 @@ pub fn OpenCycles.is_on_spiral(self, node: Int) -> Bool { @spirals.has(@groups.o
 pub inline fn OpenCycles.components(self) -> read Components {
   if @exact is some(exact) { exact } else { @groups }
 }
-
-// Says whether there's a way back from the end of an edge to its beginning.
-pub inline fn OpenCycles.has_edge(self, node: Node, target: Node, hop: Hop) -> Bool {
-  hop.push == 0 and @components().are_joined(node, target)
-}

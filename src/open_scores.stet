@@ -97,9 +97,10 @@ inline fn score_block<T: Lane>(
   wall: Int,
 ) -> ([T; block_walls], Int) {
   var best = [T.of_score(0); block_walls], last_change = wall
+  own_loop = cycles.loop_id(node)
   graph.open_cycles.each_edge(graph.open, node, (target, hop) => {
-    is_on_cycle = hop.push == 0 and cycles.are_joined(node, target)
-    ends_inside = is_inside_after(is_inside, is_on_cycle, hop.is_hit) else return
+    stays_in_loop = hop.push == 0 and cycles.is_in_loop(target, own_loop)
+    ends_inside = is_inside_after(is_inside, stays_in_loop, hop.is_hit) else return
     (row, score) = (row_of(target, ends_inside, graph.open.runs.size), T.of_score(hop.score))
     rows.each_lane(row, wall - hop.push, (k, lane) => { best[k] = max(best[k], lane.plus(score)) })
     last_change = max(last_change, rows.last_change(row) + hop.push)

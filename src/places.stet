@@ -1,16 +1,17 @@
 // Where a finite combo can be, and the order in which to score those places.
 //
-// A finite combo uses no link of a loop: no two of its hits in a row end in the same component. So
-// a place is a node, and whether that's inside the component where the last hit ended. Only a
-// junction can be outside. Without a loop's links, no place leads back to itself but by a spiral.
+// A finite combo uses no link of a loop: no two of its hits in a row end in the same loop, as the
+// loop ids of cycles.stet tell. So a place is a node, and whether that's still inside the loop
+// where the last hit ended. Only a junction can be outside. Without a loop's links, no place leads
+// back to itself but by a spiral, so the graph's components give an order.
 import ./components { Components }
 import ./graph { Node }
 import ./links { Links }
 import ./timings { Timing }
 
 // Says whether an edge ends inside, or returns none if it would complete a link of a loop.
-pub inline fn is_inside_after(is_inside: Bool, is_on_cycle: Bool, is_hit: Bool) -> Bool? {
-  stays_inside = is_inside and is_on_cycle
+pub inline fn is_inside_after(is_inside: Bool, stays_in_loop: Bool, is_hit: Bool) -> Bool? {
+  stays_inside = is_inside and stays_in_loop
   if is_hit and stays_inside { none } else { is_hit or stays_inside }
 }
 

@@ -95,13 +95,12 @@ fn SettledScores.add_knot<T: Lane>(edit self, graph: StateGraph, cycles: Cycles,
     node => graph.pose_of(part.originals[node]).timing,
     (node, is_inside) => {
       own = @lane_of(graph.slot_of(part.originals[node]), is_inside)
+      own_loop = cycles.loop_id(part.originals[node])
       var best = @lanes[own]
       part.each_edge(graph, node, (target, link, _) => {
-        // The loop ids alone would do, but the knot's own components are quicker to read.
-        is_on_cycle = components.are_joined(node, target)
-          or cycles.are_joined(part.originals[node], part.originals[target])
+        stays_in_loop = cycles.is_in_loop(part.originals[target], own_loop)
         ends_inside =
-          is_inside_after(is_inside, is_on_cycle, link.way.hit() is not none) else return
+          is_inside_after(is_inside, stays_in_loop, link.way.hit() is not none) else return
         rest = @at(graph.slot_of(part.originals[target]), ends_inside)
         best = max(best, rest.plus(T.of_score(link.way.score)))
       })

@@ -49,7 +49,7 @@ pub data Step { way: Way, press: MoveId?, frames: Int }
 
 pub type Timings {
   fighter: Fighter,
-  bare: Fighter,
+  pub readonly bare: Fighter,
   table: KeyTable<Packed>,
   steps: List<List<Step>>,
 }
@@ -118,6 +118,9 @@ pub fn Timings.size(self) -> Int { @steps.size }
 
 // Returns a state that has a timing.
 pub fn Timings.fight(self, timing: Timing) -> Fight { @table.keys[timing].unpack() }
+
+// The state has to be the bare fighter's, at a distance of 0.
+pub fn Timings.find(self, fight: Fight) -> Timing? { @table.find(pack(fight)) }
 
 // The presses are in the order of their moves, and the wait is last. There are none until `expand`.
 pub inline fn Timings.steps_from(self, timing: Timing) -> [Step] { @steps[timing] }
@@ -197,32 +200,6 @@ fn Timings.number_of(edit self, state: Packed) -> Timing {
   timing = @table.number_of(state)
   if timing == @steps.size { @steps.push([]) }
   timing
-}
-
-// Returns the timings that a loop may pass through as it waits after a hit, though another hit can
-// end in them. No step ends there, unless they have a choice.
-//
-// Those are later active frames of the same move. A loop's count has stopped rising, so its hit is
-// the weakest that leaves that count. Stun and speed fall from frame to frame, so they can't come
-// to what another hit gives unless the loop's hit gives none.
-pub fn Timings.passes(self) -> Map<Timing, List<Timing>> {
-  var passes = Map<Timing, List<Timing>>()
-  for timing in 0..u32(@size()) {
-    var fight = @fight(timing)
-    move = @bare.moves[fight.attacker.move else continue]
-    strike = move.strike else continue
-    frames_left = move.windup + strike.active - fight.attacker.frame
-    if frames_left <= 0 or not fight.attacker.has_hit { continue }
-    weakened = @bare.scales.weaken(strike, fight.count)
-    if weakened.stun > 0 or weakened.lift > 0 { continue }
-    for _ in 0..frames_left {
-      if not fight.is_helpless() { break }
-      fight = fight.step(@bare, none).fight
-      if @table.find(pack(fight)) is some(later) { passes.get_or_insert(timing, []).push(later) }
-    }
-  }
-
-  passes
 }
 
 // Returns a number that every step without a hit makes smaller.

@@ -2,7 +2,7 @@
 // paths come to each, so it's numbered, and what can follow it is worked out once.
 //
 // A spot stands for a range of walls that all have the same score. Two spots may share some.
-import ../cycles { Cycles, LoopId }
+import ../cycles { Cycles, LoopId, no_loop }
 import ../fighter { Fighter, Length }
 import ../key_table { KeyTable, TwoWords }
 import ../move_set { MoveId }
@@ -17,9 +17,10 @@ import ../walls { Walls }
 
 pub type SpotId = u32
 
-// For as long as it's inside the component where the last hit ended, it has that one's loop id.
-// The state has the lowest of its walls. One in the corner has no more.
-type Spot { state: State, more_walls: Length, component: LoopId? }
+// For as long as it's inside the loop where the last hit ended, it has that one's id, which is
+// `no_loop` just after a hit that ended in none. The state has the lowest of its walls. One in the
+// corner has no more.
+type Spot { state: State, more_walls: Length, loop_id: LoopId? }
 
 inline fn Spot.walls(self) -> Walls { Walls.of(@state.wall, @state.wall + @more_walls) }
 
@@ -31,10 +32,10 @@ PackedSpot is TwoWords {
 }
 
 inline fn Spot.pack(self) -> PackedSpot {
-  component = if @component is some(id) { u64(id) + 1 } else { 0 }
+  loop_id = if @loop_id is some(id) { u64(id) + 1 } else { 0 }
   PackedSpot {
     state: (u64(@state.timing) << 32) | (u64(@state.energy) << 16) | u64(@state.distance),
-    rest: (component << 30) | (u64(@more_walls) << 16) | u64(@state.wall),
+    rest: (loop_id << 30) | (u64(@more_walls) << 16) | u64(@state.wall),
   }
 }
 
@@ -46,16 +47,16 @@ inline fn Spot.unpack(packed: PackedSpot) -> Spot {
     wall: u16(packed.rest & 0xffff),
   }
 
-  (component, more_walls) = (packed.rest >> 30, Int((packed.rest >> 16) & 0x3fff))
-  Spot { state, more_walls, component: if component == 0 { none } else { u32(component - 1) } }
+  (loop_id, more_walls) = (packed.rest >> 30, Int((packed.rest >> 16) & 0x3fff))
+  Spot { state, more_walls, loop_id: if loop_id == 0 { none } else { u32(loop_id - 1) } }
 }
 
 test "any spot can be packed and unpacked" (spot: Spot) { expect Spot.unpack(spot.pack()) == spot }
 
-// The node has to be the state's.
-inline fn Spot.is_joined_to(self, cycles: Cycles, state: State, node: NodeId) -> Bool {
-  own = @component else 0
-  own != 0 and @state.wall == state.wall and cycles.loop_id(node) == own
+// Says whether a later state is in the loop that the spot is inside. The node has to be the
+// state's.
+inline fn Spot.shares_loop(self, cycles: Cycles, state: State, node: NodeId) -> Bool {
+  @loop_id is some(id) and @state.wall == state.wall and cycles.is_in_loop(node, id)
 }
 
 // Where an exit leads. Most hits score less than their spot's best, and few of those are ever
@@ -121,12 +122,12 @@ pub fn Spots.new() -> Spots { Spots {} }
 
 pub fn Spots.add_start(edit self, guide: Guide, state: State) -> SpotId {
   (score, more_walls) = guide.start_score(state)
-  @number_of(Spot { state, more_walls, component: none }, () => score)
+  @number_of(Spot { state, more_walls, loop_id: none }, () => score)
 }
 
 pub inline fn Spots.open_key(self, id: SpotId, sequence: SequenceId) -> OpenKey {
   packed = @ids.keys[id]
-  OpenKey { state: packed.state, sequence, is_outside: Spot.unpack(packed).component is none }
+  OpenKey { state: packed.state, sequence, is_outside: Spot.unpack(packed).loop_id is none }
 }
 
 // Returns the most that a finite combo can still score.
@@ -270,7 +271,7 @@ fn Spots.add_exits(edit self, guide: Guide, id: SpotId) {
 inline fn Spots.prefetch_target(self, guide: Guide, from: Spot, step: Step) {
   if step.way.hit() is not none { return }
   state = from.state.after(guide.fighter, step.way) else return
-  @ids.prefetch(Spot { ..from, state, component: none }.pack())
+  @ids.prefetch(Spot { ..from, state, loop_id: none }.pack())
 }
 
 // This and `add_between` return a state's target, and how many more walls it has, up to `most`.
@@ -285,11 +286,11 @@ inline fn Spots.add_hit(
   best: Int,
 ) -> (Target?, Int) {
   node = guide.graph.node_of(state)
-  if from.is_joined_to(guide.cycles, state, node) { return (none, most) }
+  if from.shares_loop(guide.cycles, state, node) { return (none, most) }
   more_walls = if most == 0 { 0 } else { guide.walls_to_share(node, state.wall, most) }
   score = guide.scores.from(guide.graph, node, true, state.wall)
   if score < best { return (@defer(score), more_walls) }
-  spot = Spot { state, more_walls, component: guide.cycles.loop_id(node) }
+  spot = Spot { state, more_walls, loop_id: guide.cycles.loop_id(node) }
   (:spot(@number_of(spot, () => score)), more_walls)
 }
 
@@ -305,7 +306,7 @@ inline fn Spots.add_between(
   spot = Spot {
     state,
     more_walls: most,
-    component: if guide.stays_inside(from, state) { from.component } else { none },
+    loop_id: if guide.stays_inside(from, state) { from.loop_id } else { none },
   }
 
   if most == 0 {
@@ -341,9 +342,9 @@ pub inline fn Spots.take_exit(edit self, guide: Guide, id: SpotId, index: Int) -
 
   before = State { ..@spot(id).state, wall: u16(exit.walls.low) }
   state = before.after(guide.fighter, @step_of(guide, id, exit).way) else panic("it was an exit")
-  component = guide.cycles.loop_id(guide.graph.node_of(state))
+  loop_id = guide.cycles.loop_id(guide.graph.node_of(state))
   score = @score_from(exit.target())
-  made = @number_of(Spot { state, more_walls: exit.walls.size() - 1, component }, () => score)
+  made = @number_of(Spot { state, more_walls: exit.walls.size() - 1, loop_id }, () => score)
   @exits[at].target_code = Target.spot(made).code()
   (@exits[at], made)
 }
@@ -363,12 +364,12 @@ fn Guide.walls_to_share(self, node: NodeId, wall: Int, most: Int) -> Int {
   @scores.count_alike(node, true, wall, most)
 }
 
-// Says whether a state that follows a spot without a hit can get back to its component.
+// Says whether a state that follows a spot without a hit can get back into its loop.
 inline fn Guide.stays_inside(self, from: Spot, state: State) -> Bool {
-  if (from.component else 0) == 0 { return false }
+  if (from.loop_id else no_loop) == no_loop { return false }
   @graph.links.from(state.timing).any(link => {
     state.after(@fighter, link.way) is some(next)
-      and from.is_joined_to(@cycles, next, @graph.node_of(next))
+      and from.shares_loop(@cycles, next, @graph.node_of(next))
   })
 }
 
@@ -393,8 +394,8 @@ inline fn Guide.score_by_links(self, from: Spot) -> (Int, Int) {
     if link.way.cost > from.state.energy { break }
     state = from.state.after(@fighter, link.way) else continue
     node = @graph.node_of(state)
-    is_on_cycle = from.is_joined_to(@cycles, state, node)
-    is_inside = is_inside_after(true, is_on_cycle, link.way.hit() is not none) else continue
+    stays_in_loop = from.shares_loop(@cycles, state, node)
+    is_inside = is_inside_after(true, stays_in_loop, link.way.hit() is not none) else continue
     best = max(best, link.way.score + @scores.from(@graph, node, is_inside, state.wall))
     alike = if state.wall == 0 {
       0
