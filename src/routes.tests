@@ -38,5 +38,12 @@ test "the route with the fewest inputs is the plain search's, ties included" (se
     expect route.source.script(fighter, route.steps)
       == explored.starts[expected.source].script(expected.edges)
     expect fewest_inputs(fighter, graph, Trip { ..trip, moves: MoveSet.new() }) is none
+
+    // A lap may press only some moves, and the inputs left have to keep to those too.
+    for banned in trip.moves.list() {
+      fewer = Trip { ..trip, moves: MoveSet.of(trip.moves.list().filter(move => move != banned)) }
+      expect fewest_inputs(fighter, graph, fewer, patience: -1)
+        == fewest_inputs(fighter, graph, fewer, Int.max_value())
+    }
   })
 }
