@@ -3,7 +3,9 @@
 // It may be too low, as it counts any wall of a goal's node, and getting there without a hit.
 import ./graph { Node }
 import ./move_set { MoveSet }
-import ./poses { Hop, PoseId }
+import ./places { Place }
+import ./poses { PoseId }
+import ./row_rules { RowRule, Tangle, fill_rows }
 import ./rows { Rows, block_walls }
 import ./settled_zone { Slot }
 import ./state_graph { NodeId, StateGraph }
@@ -21,13 +23,10 @@ pub fn InputsLeft.of(graph: StateGraph, moves: MoveSet, goals: [NodeId]) -> Inpu
     if graph.is_open(node) { is_goal[node] = true }
   }
 
-  var left = InputsLeft {
-    open: Rows.new(is_goal.size, too_far),
-    settled: settled_inputs(graph, moves, slots),
-  }
-
-  left.add_rows(graph, moves, is_goal)
-  left
+  settled = settled_inputs(graph, moves, slots)
+  var open = Rows.new(is_goal.size, too_far)
+  fill_rows(edit open, graph, FewestInputs { moves, is_goal, settled })
+  InputsLeft { open, settled }
 }
 
 // The wall has to be one of the node's, and come about.
@@ -83,75 +82,41 @@ fn settled_inputs(graph: StateGraph, moves: MoveSet, take goals: List<Slot>) -> 
   left
 }
 
-simd fn InputsLeft.add_rows(edit self, graph: StateGraph, moves: MoveSet, is_goal: [Bool]) {
-  groups = graph.open_cycles.groups
-  for group in groups.split(groups.order) {
-    if graph.open_cycles.has_cycle(group) {
-      @add_group(graph, moves, is_goal, group.sorted())
-    } else {
-      node = group[0]
-      @open.add(
-        node,
-        graph.open.runs[node].walls,
-        (edit row) => graph.copy_cornered(node, @settled, edit row),
-        (rows, wall) => work_out_block(rows, graph, moves, is_goal, node, wall),
-      )
-    }
-  }
-}
+// A route may use a loop's links, so each node has just one place.
+type FewestInputs { moves: MoveSet, is_goal: [Bool], settled: [u16] }
 
-// A group's rows depend on each other, so each block is worked out until it stops changing. Their
-// open walls all begin at the same one.
-simd fn InputsLeft.add_group(
-  edit self,
-  graph: StateGraph,
-  moves: MoveSet,
-  is_goal: [Bool],
-  take nodes: List<Node>,
-) {
-  for node in nodes {
-    walls = graph.open.runs[node].walls
-    @open.add_whole(node, walls, (edit row) => graph.copy_cornered(node, @settled, edit row))
+FewestInputs is RowRule {
+  Number = u16
+
+  inline fn row_of(self, place: Place) -> Int { place.node }
+
+  inline fn without_edges(self, place: Place) -> u16 {
+    if @is_goal[place.node] { 0 } else { too_far }
   }
 
-  var wall = Int(graph.own_walls(nodes[0]).low)
-  while nodes.size > 0 {
-    var is_changed = false
-    for node in nodes {
-      block = work_out_block(@open, graph, moves, is_goal, node, wall).0
-      edit lanes = @open.lanes_from(node, wall, block_walls)
-      is_changed = is_changed or lanes != block[..lanes.size]
-      lanes.copy_from(block[..lanes.size])
-    }
-
-    if is_changed { continue }
-    wall += block_walls
-    nodes.retain(node => graph.open.runs[node].walls.high >= wall)
-  }
-}
-
-// Returns the inputs for the walls from `wall` on, and a wall beyond which they don't change.
-inline fn work_out_block(
-  rows: Rows<u16>,
-  graph: StateGraph,
-  moves: MoveSet,
-  is_goal: [Bool],
-  node: Node,
-  wall: Int,
-) -> ([u16; block_walls], Int) {
-  if is_goal[node] { return ([0; block_walls], wall) }
-  var fewest = [too_far; block_walls], last_change = wall
-  links = graph.links_from(node)
-  graph.open_cycles.each_edge(graph.open, node, (target, hop) => {
-    link = links[hop.link_index]
-    if not moves.has_all(link.moves) { return }
-    inputs = link.inputs
-    rows.each_lane(target, wall - hop.push, (k, lane) => {
-      fewest[k] = min(fewest[k], lane.saturating_add(inputs))
+  inline fn each_edge(self, graph: StateGraph, place: Place, visit: fn(Place, Int, u16)) {
+    if @is_goal[place.node] { return }
+    links = graph.links.from(graph.open.timing_of(place.node))
+    graph.open_cycles.each_edge(graph.open, place.node, (target, hop) => {
+      link = links[hop.link_index]
+      if @moves.has_all(link.moves) { visit(Place { node: target }, hop.push, link.inputs) }
     })
+  }
 
-    last_change = max(last_change, rows.last_change(target) + hop.push)
-  })
+  inline fn better(a: u16, b: u16) -> u16 { min(a, b) }
 
-  (fewest, last_change)
+  inline fn cornered(self, _place: Place) -> [u16] { @settled }
+
+  inline fn tangle(self, graph: StateGraph, group: [Node]) -> Tangle? {
+    if not graph.open_cycles.has_cycle(group) { return none }
+    Tangle {
+      places: group.sorted().map(node => Place { node }),
+      stride: block_walls,
+      repeats: true,
+    }
+  }
+
+  inline fn each_place(self, _graph: StateGraph, group: [Node], visit: fn(Place)) {
+    visit(Place { node: group[0] })
+  }
 }

@@ -2,7 +2,8 @@
 import ./cycles { Cycles }
 import ./graph { Node }
 import ./lanes { Lane }
-import ./places { each_place, is_inside_after }
+import ./places { Place, each_place, is_inside_after }
+import ./row_rules { RowRule, Tangle, fill_rows }
 import ./rows { Rows, block_walls }
 import ./settled_scores { SettledScores }
 import ./state_graph { StateGraph }
@@ -36,117 +37,57 @@ pub fn OpenScores.of<T: Lane>(
 ) -> OpenScores<T>? {
   node_count = graph.open.runs.size
   place_count = node_count * (1 + Int(graph.links.has_junctions))
-  var scores = OpenScores { rows: Rows.new(place_count, T.of_score(0)), node_count }
-  groups = graph.open_cycles.groups
-  if graph.open_cycles.has_spiral() {
-    for group in groups.split(groups.order) {
-      if graph.open_cycles.least_push(graph.open, group) is some(push) {
-        scores.add_spiral(graph, cycles, settled, group, min(push, block_walls))
-      } else {
-        scores.add_rows(graph, cycles, settled, group)
-      }
-    }
-  } else {
-    scores.add_rows(graph, cycles, settled, groups.order)
+  var rows = Rows.new(place_count, T.of_score(0))
+  fill_rows(edit rows, graph, MostScore { cycles, settled, node_count })
+  if rows.has_full_lane() { none } else { OpenScores { rows, node_count } }
+}
+
+type MostScore<T> { cycles: read Cycles, settled: read SettledScores<T>, node_count: Size }
+
+MostScore<T: Lane> is RowRule {
+  Number = T
+
+  inline fn row_of(self, place: Place) -> Int { row_of(place.node, place.is_inside, @node_count) }
+
+  inline fn without_edges(self, _place: Place) -> T { T.of_score(0) }
+
+  inline fn each_edge(self, graph: StateGraph, place: Place, visit: fn(Place, Int, T)) {
+    own_loop = @cycles.loop_id(place.node)
+    graph.open_cycles.each_edge(graph.open, place.node, (target, hop) => {
+      stays_in_loop = hop.push == 0 and @cycles.is_in_loop(target, own_loop)
+      is_inside = is_inside_after(place.is_inside, stays_in_loop, hop.is_hit) else return
+      visit(Place { node: target, is_inside }, hop.push, T.of_score(hop.score))
+    })
   }
 
-  if scores.rows.has_full_lane() { none } else { scores }
+  inline fn better(a: T, b: T) -> T { max(a, b) }
+
+  inline fn cornered(self, place: Place) -> [T] { @settled.by_slot(place.is_inside) }
+
+  inline fn tangle(self, graph: StateGraph, group: [Node]) -> Tangle? {
+    cycles = graph.open_cycles
+    if cycles.has_spiral() and cycles.has_cycle(group) { spiral_in(graph, group) } else { none }
+  }
+
+  inline fn each_place(self, graph: StateGraph, group: [Node], visit: fn(Place)) {
+    each_place(graph.links, group, node => graph.open.timing_of(node), visit)
+  }
 }
 
-// The nodes have to be whole components, in their order.
-simd fn OpenScores.add_rows<T: Lane>(
-  edit self,
-  graph: StateGraph,
-  cycles: Cycles,
-  settled: SettledScores<T>,
-  nodes: [Node],
-) {
-  each_place(
-    graph.links,
-    graph.open_cycles.components(),
-    nodes,
-    node => graph.open.timing_of(node),
-    (node, is_inside) => { @add_row(graph, cycles, settled, node, is_inside) },
-  )
-}
-
-// All the places that this one leads to have to have their rows.
-inline fn OpenScores.add_row<T: Lane>(
-  edit self,
-  graph: StateGraph,
-  cycles: Cycles,
-  settled: SettledScores<T>,
-  node: Node,
-  is_inside: Bool,
-) {
-  @rows.add(
-    row_of(node, is_inside, @node_count),
-    graph.open.runs[node].walls,
-    (edit row) => graph.copy_cornered(node, settled.by_slot(is_inside), edit row),
-    (rows, wall) => score_block(rows, graph, cycles, node, is_inside, wall),
-  )
-}
-
-// Returns the scores for the walls from `wall` on, and a wall beyond which they don't change.
-inline fn score_block<T: Lane>(
-  rows: Rows<T>,
-  graph: StateGraph,
-  cycles: Cycles,
-  node: Node,
-  is_inside: Bool,
-  wall: Int,
-) -> ([T; block_walls], Int) {
-  var best = [T.of_score(0); block_walls], last_change = wall
-  own_loop = cycles.loop_id(node)
-  graph.open_cycles.each_edge(graph.open, node, (target, hop) => {
-    stays_in_loop = hop.push == 0 and cycles.is_in_loop(target, own_loop)
-    ends_inside = is_inside_after(is_inside, stays_in_loop, hop.is_hit) else return
-    (row, score) = (row_of(target, ends_inside, graph.open.runs.size), T.of_score(hop.score))
-    rows.each_lane(row, wall - hop.push, (k, lane) => { best[k] = max(best[k], lane.plus(score)) })
-    last_change = max(last_change, rows.last_change(row) + hop.push)
-  })
-
-  (best, last_change)
-}
-
-// A spiral's rows depend on their own lower walls, so they're filled together, `stride` walls at a
-// time. No edge within the group may push by less than that, unless it doesn't push at all.
-simd fn OpenScores.add_spiral<T: Lane>(
-  edit self,
-  graph: StateGraph,
-  cycles: Cycles,
-  settled: SettledScores<T>,
-  group: [Node],
-  stride: Int,
-) {
-  var places = List<(Node, Bool)>()
-  nodes = group.sorted_by(node => graph.open_cycles.components().of(node)).reversed()
-  each_place(
-    graph.links,
-    graph.open_cycles.components(),
-    nodes,
-    node => graph.open.timing_of(node),
-    (node, is_inside) => { places.push((node, is_inside)) },
-  )
-
-  for (node, is_inside) in places {
-    @rows.add_whole(
-      row_of(node, is_inside, @node_count),
-      graph.open.runs[node].walls,
-      (edit row) => graph.copy_cornered(node, settled.by_slot(is_inside), edit row),
+// A spiral's rows need only their own lower walls, so its stride is the least that it pushes.
+fn spiral_in(graph: StateGraph, group: [Node]) -> Tangle? {
+  push = try graph.open_cycles.least_push(graph.open, group)
+  components = graph.open_cycles.components()
+  nodes = group.sorted_by(node => components.of(node)).reversed()
+  var places = List<Place>()
+  for members in components.split(nodes) {
+    each_place(
+      graph.links,
+      members,
+      node => graph.open.timing_of(node),
+      place => places.push(place),
     )
   }
 
-  // A run of walls can only push into itself if it goes all the way down, so each includes 1.
-  var wall = 1
-  while places.size > 0 {
-    for (node, is_inside) in places {
-      block = score_block(@rows, graph, cycles, node, is_inside, wall).0
-      edit lanes = @rows.lanes_from(row_of(node, is_inside, @node_count), wall, stride)
-      lanes.copy_from(block[..lanes.size])
-    }
-
-    wall += stride
-    places.retain(((node, _)) => graph.open.runs[node].walls.high >= wall)
-  }
+  Tangle { places, stride: min(push, block_walls), repeats: false }
 }

@@ -4,10 +4,11 @@
 // loop ids of cycles.stet tell. So a place is a node, and whether that's still inside the loop
 // where the last hit ended. Only a junction can be outside. Without a loop's links, no place leads
 // back to itself but by a spiral, so the graph's components give an order.
-import ./components { Components }
 import ./graph { Node }
 import ./links { Links }
 import ./timings { Timing }
+
+pub data Place { node: Node, is_inside: Bool = true }
 
 // Says whether an edge ends inside, or returns none if it would complete a link of a loop.
 pub inline fn is_inside_after(is_inside: Bool, stays_in_loop: Bool, is_hit: Bool) -> Bool? {
@@ -15,40 +16,26 @@ pub inline fn is_inside_after(is_inside: Bool, stays_in_loop: Bool, is_hit: Bool
   if is_hit and stays_inside { none } else { is_hit or stays_inside }
 }
 
-// Visits the places of some nodes, each after all that it leads to by the edges of the components.
-// The nodes have to be whole components, in their order.
+// Visits the places of one component, each after those of the others that it leads to.
 pub inline fn each_place(
   links: Links,
-  components: Components,
-  nodes: [Node],
+  members: [Node],
   timing_of: fn(Node) -> Timing,
-  visit: fn(Node, Bool),
+  visit: fn(Place),
 ) {
-  if not links.has_junctions {
-    for node in nodes { visit(node, true) }
-    return
-  }
-
-  for members in components.split(nodes) {
-    if members.any(member => links.is_junction(timing_of(member))) {
-      for (member, is_inside) in junction_order(links, members, timing_of) {
-        visit(member, is_inside)
-      }
-    } else {
-      for member in members { visit(member, true) }
-    }
+  if links.has_junctions and members.any(member => links.is_junction(timing_of(member))) {
+    for place in junction_order(links, members, timing_of) { visit(place) }
+  } else {
+    for node in members { visit(Place { node }) }
   }
 }
 
 // Within a component, only an outside place can hit, and that leads to an inside one. Any other
 // edge leads to a junction that's nearer to the defender's escape.
-fn junction_order(
-  links: Links,
-  members: [Node],
-  timing_of: fn(Node) -> Timing,
-) -> List<(Node, Bool)> {
+fn junction_order(links: Links, members: [Node], timing_of: fn(Node) -> Timing) -> List<Place> {
   var junctions = members.filter(member => links.is_junction(timing_of(member)))
   junctions.sort_by_int(member => links.timings.countdown(timing_of(member)))
   others = members.filter(member => not links.is_junction(timing_of(member)))
-  (junctions + others).map(member => (member, true)) + junctions.map(member => (member, false))
+  (junctions + others).map(node => Place { node })
+    + junctions.map(node => Place { node, is_inside: false })
 }

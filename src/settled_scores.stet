@@ -88,24 +88,26 @@ inline fn SettledScores.add_pose<T: Lane>(
 // Scores the edges within a knot, after those that leave it.
 fn SettledScores.add_knot<T: Lane>(edit self, graph: StateGraph, cycles: Cycles, knot: Knot) {
   (part, components) = (knot.part, knot.components)
-  each_place(
-    graph.links,
-    components,
-    components.order,
-    node => graph.pose_of(part.originals[node]).timing,
-    (node, is_inside) => {
-      own = @lane_of(graph.slot_of(part.originals[node]), is_inside)
-      own_loop = cycles.loop_id(part.originals[node])
-      var best = @lanes[own]
-      part.each_edge(graph, node, (target, link, _) => {
-        stays_in_loop = cycles.is_in_loop(part.originals[target], own_loop)
-        ends_inside =
-          is_inside_after(is_inside, stays_in_loop, link.way.hit() is not none) else return
-        rest = @at(graph.slot_of(part.originals[target]), ends_inside)
-        best = max(best, rest.plus(T.of_score(link.way.score)))
-      })
+  for members in components.split(components.order) {
+    each_place(
+      graph.links,
+      members,
+      node => graph.pose_of(part.originals[node]).timing,
+      place => {
+        original = part.originals[place.node]
+        (own, own_loop) =
+          (@lane_of(graph.slot_of(original), place.is_inside), cycles.loop_id(original))
+        var best = @lanes[own]
+        part.each_edge(graph, place.node, (target, link, _) => {
+          stays_in_loop = cycles.is_in_loop(part.originals[target], own_loop)
+          ends_inside =
+            is_inside_after(place.is_inside, stays_in_loop, link.way.hit() is not none) else return
+          rest = @at(graph.slot_of(part.originals[target]), ends_inside)
+          best = max(best, rest.plus(T.of_score(link.way.score)))
+        })
 
-      @lanes[own] = best
-    },
-  )
+        @lanes[own] = best
+      },
+    )
+  }
 }
