@@ -132,11 +132,9 @@ simd fn OpenZone.narrow(edit self, cycles: OpenCycles, first_walls: Walls, limit
   })
 
   for node, edit run in @runs { run.walls.low = lows[node] }
-  var real = WallBits.new(@runs.size, node => @runs[node].walls)
-  for node in starts {
-    for wall in Int(first_walls.low)..=Int(first_walls.high) { real.add(node, wall) }
-  }
-
+  var real = WallBits.new(@runs.size)
+  for node, run in @runs { real.add_node(node, run.walls) }
+  for node in starts { _ = real.add(node, first_walls) }
   cycles.flow(self, starts, first_walls, (node, walls, target, push) => {
     real.pass_on(node, walls, target, push)
   })

@@ -14,6 +14,7 @@ import ./move_set { MoveSet }
 import ./state_graph { NodeId, StateGraph }
 import ./states { State, start_count }
 import ./timings { Step }
+import ./wall_bits { WallBits }
 import ./walls { Walls }
 
 // Some of a node's walls.
@@ -132,14 +133,19 @@ inline fn spread<E>(
   trim: fn(Int, Piece, Bool) -> Walls fails E,
 ) -> List<List<Piece>>? {
   var levels = List<List<Piece>>(), pending: List<List<Piece>> = [trip.sources]
-  var reached = Reached { first_words: List.filled(graph.id_count(), 0) }
+  var reached = WallBits.new(graph.id_count())
   var fewest = most_inputs, has_arrived = false
   while levels.size < pending.size and levels.size <= fewest {
     level = levels.size
     var pieces = List<Piece>()
     while pending[level].pop() is some(arrived) {
-      is_return = reached.first_words[arrived.node] != 0
-      new = reached.add(graph, arrived) else continue
+      is_return = reached.has_node(arrived.node)
+      if not is_return {
+        reached.add_node(arrived.node, graph.all_walls(arrived.node))
+      }
+
+      new = Piece { ..arrived, walls: reached.add(arrived.node, arrived.walls) }
+      if new.walls.is_empty() { continue }
       piece = Piece { ..new, walls: trim(level, new, is_return) }
       if piece.walls.is_empty() { continue }
       pieces.push(piece)
@@ -164,30 +170,6 @@ inline fn spread<E>(
   }
 
   if has_arrived { levels } else { none }
-}
-
-// A bit for each wall of the nodes that have been reached. Word 0 isn't used.
-type Reached { first_words: List<u32>, words: List<u64> = [0] }
-
-// Returns the least part of a piece that has all of its new walls.
-inline fn Reached.add(edit self, graph: StateGraph, piece: Piece) -> Piece? {
-  all = if graph.is_open(piece.node) { graph.open.runs[piece.node].walls } else { piece.walls }
-  if @first_words[piece.node] == 0 {
-    @first_words[piece.node] = u32(@words.size)
-    @words.grow_by((all.high - all.low) / 64 + 1, 0)
-  }
-
-  var new = Walls.empty()
-  for index in Int(piece.walls.low - all.low) / 64..=Int(piece.walls.high - all.low) / 64 {
-    edit word = @words[@first_words[piece.node] + index]
-    first_wall = all.low + 64 * index
-    bits = piece.walls.bits_from(first_wall) & ~word
-    if bits == 0 { continue }
-    word |= bits
-    new = new.hull(Walls.around_bits(bits, first_wall))
-  }
-
-  if new.is_empty() { none } else { Piece { ..piece, walls: new } }
 }
 
 type Marks {

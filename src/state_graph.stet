@@ -107,6 +107,10 @@ pub inline fn StateGraph.copy_cornered<T: Plain>(self, node: NodeId, by_slot: [T
   })
 }
 
+pub inline fn StateGraph.all_walls(self, node: NodeId) -> Walls {
+  if @is_open(node) { @open.runs[node].walls } else { Walls.of(0, 0) }
+}
+
 // Returns a node's walls, without those of an open one that stand for the corner.
 pub inline fn StateGraph.own_walls(self, node: NodeId) -> Walls {
   if @is_open(node) { @open.runs[node].walls.open_part() } else { Walls.of(0, 0) }

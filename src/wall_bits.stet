@@ -1,22 +1,23 @@
-// A set of walls for each open node, with a bit for each wall of its run.
-import ./graph { Node }
+// A set of walls for each of some nodes, with a bit for each wall of its run.
+import ./fighter { max_amount }
 import ./walls { Walls }
 
-// A node's wall is at the bit `origins[node] + wall`. There's a spare word at each end, so that 64
+// A node's wall is at the bit `origins[node] + wall`. The bits that are `used` begin past any wall,
+// so an origin is 0 only until its node is added. There's also a spare word at the end, so that 64
 // bits can be read from around any wall.
-pub type WallBits { origins: List<Int>, words: List<u64> }
+pub type WallBits { origins: List<Size>, words: List<u64> = [], used: Size = max_amount + 1 }
 
-// Each of the sets is empty, and has room for the walls of `run_of`.
-pub inline fn WallBits.new(node_count: Int, run_of: fn(Node) -> Walls) -> WallBits {
-  var origins = List<Int>(), used = 64
-  origins.reserve(node_count)
-  for node in 0..node_count {
-    walls = run_of(u32(node))
-    origins.push(used - walls.low)
-    used += walls.size()
-  }
+pub fn WallBits.new(node_count: Int) -> WallBits {
+  WallBits { origins: List.filled(node_count, 0) }
+}
 
-  WallBits { origins, words: List.filled(used / 64 + 2, 0) }
+pub inline fn WallBits.has_node(self, node: Int) -> Bool { @origins[node] != 0 }
+
+// Gives a node an empty set, with room for the walls of its run.
+pub inline fn WallBits.add_node(edit self, node: Int, run: Walls) {
+  @origins[node] = @used - run.low
+  @used += run.size()
+  @words.grow_to((@used >> 6) + 2, 0)
 }
 
 // Returns a bit for each of the 64 walls from `first` on, which is set if that wall is in the set
@@ -29,14 +30,30 @@ pub inline fn WallBits.bits_from(self, node: Int, walls: Walls, first: Int) -> u
   ((@words[index] >> shift) | ((@words[index + 1] <<% 1) <<% (63 - shift))) & wanted
 }
 
+// Adds some walls of a node's run. Returns the least range that has all the new ones.
+pub inline fn WallBits.add(edit self, node: Int, walls: Walls) -> Walls {
+  @add_bits(node, walls, (_, first) => walls.bits_from(first))
+}
+
 // Adds those of one node's `walls` that are in its set to another's, less the push. Returns the
 // least range that has all the new ones.
-pub inline fn WallBits.pass_on(edit self, from: Node, walls: Walls, to: Node, push: Int) -> Walls {
-  (origin, pushed) = (@origins[to], walls.plus(-push))
+pub inline fn WallBits.pass_on(edit self, from: Int, walls: Walls, to: Int, push: Int) -> Walls {
+  @add_bits(to, walls.plus(-push), (sets, first) => sets.bits_from(from, walls, first + push))
+}
+
+// `bits_for` gets the sets and a wall, and says which of the 64 from there on to add. Those have to
+// be among `walls`.
+inline fn WallBits.add_bits(
+  edit self,
+  node: Int,
+  walls: Walls,
+  bits_for: fn(WallBits, Int) -> u64,
+) -> Walls {
+  origin = @origins[node]
   var added = Walls.empty()
-  for index in (origin + pushed.low) >> 6..=(origin + pushed.high) >> 6 {
+  for index in (origin + walls.low) >> 6..=(origin + walls.high) >> 6 {
     first = 64 * index - origin
-    new = @bits_from(from, walls, first + push) & ~@words[index]
+    new = bits_for(self, first) & ~@words[index]
     if new == 0 { continue }
     @words[index] |= new
     added = added.hull(Walls.around_bits(new, first))
@@ -45,7 +62,18 @@ pub inline fn WallBits.pass_on(edit self, from: Node, walls: Walls, to: Node, pu
   added
 }
 
-pub fn WallBits.add(edit self, node: Node, wall: Int) {
-  at = @origins[node] + wall
-  @words[at >> 6] |= u64(1) << (at & 63)
+test "adding walls gives the least range that has the new ones" (ranges: List<(Bool, i8, i8)>) {
+  var sets = WallBits.new(2), seen = Set<(Int, Int)>()
+  for (is_second, a, b) in ranges {
+    (node, walls) = (Int(is_second), Walls.of(min(a, b), max(a, b)))
+    expect sets.has_node(node) == seen.any(((other, _)) => other == node)
+
+    if not sets.has_node(node) { sets.add_node(node, Walls.of(-128, 127)) }
+    var expected = Walls.empty()
+    for wall in Int(walls.low)..=Int(walls.high) {
+      if seen.add((node, wall)) { expected = expected.hull(Walls.of(wall, wall)) }
+    }
+
+    expect sets.add(node, walls) == expected
+  }
 }
