@@ -11,7 +11,8 @@ import ./graph { Graph }
 import ./move_set { MoveId, MoveSet }
 import ./parts { Part }
 import ./replay { Script }
-import ./routes { Piece, Trip }
+import ./routes { Trip }
+import ./routes/pieces { Piece }
 import ./state_graph { NodeId, StateGraph }
 import ./walls { Walls }
 

@@ -3,22 +3,14 @@
 // Of many such paths, the answer is the first that a breadth-first search of single states comes
 // to. That could visit them all, so a search of whole runs of walls goes first, and marks the ones
 // that are on some shortest path. Leaving the rest out doesn't change the order of those.
-//
-// On a long way to a far wall, each further input brings a node just a few new walls, so that
-// search comes back to it again and again. It then begins anew, and keeps to the states that are
-// near enough to a goal.
 import ./fighter { Fighter }
-import ./inputs_left { InputsLeft, too_far }
-import ./links { Link }
 import ./move_set { MoveSet }
+import ./routes/levels { find_levels, usual_patience }
+import ./routes/pieces { Piece }
 import ./state_graph { NodeId, StateGraph }
 import ./states { State, start_count }
 import ./timings { Step }
-import ./wall_bits { WallBits }
 import ./walls { Walls }
-
-// Some of a node's walls.
-pub data Piece { node: NodeId, walls: Walls }
 
 pub data Route { source: State, steps: List<Step>, end: State }
 
@@ -42,6 +34,15 @@ pub fn Trip.from_starts(
   Trip { sources, moves: MoveSet.of(List.filled_by(fighter.moves.size, move => move)), goals }
 }
 
+pub fn Trip.has_goal(self, piece: Piece) -> Bool { not piece.overlap(@goals).is_empty() }
+
+// Says whether each of the graph's nodes has a goal.
+pub fn Trip.goal_flags(self, graph: StateGraph) -> List<Bool> {
+  var flags = List.filled(graph.id_count(), false)
+  for node, _ in @goals { flags[node] = true }
+  flags
+}
+
 // `patience` is how often it may come back to an open node before it works out the inputs left.
 pub fn fewest_inputs(
   fighter: Fighter,
@@ -49,127 +50,11 @@ pub fn fewest_inputs(
   trip: Trip,
   patience: Int? = none,
 ) -> Route? {
+  levels = try find_levels(graph, trip, patience else usual_patience(graph))
   var marks = Marks { goals: trip.goals, is_noted: List.filled(graph.id_count(), false) }
   for node, _ in trip.goals { marks.is_noted[node] = true }
-  var returns_left = patience else usual_patience(graph)
-  levels = spread(graph, trip, marks, Int.max_value(), (_, piece, is_return) => {
-    if is_return and graph.is_open(piece.node) { returns_left -= 1 }
-    if returns_left < 0 { fail OutOfPatience {} }
-    piece.walls
-  }) catch _ {
-    spread_toward_goals(graph, trip, marks)
-  }
-
-  marks.add_levels(graph, trip, try levels)
+  marks.add_levels(graph, trip, levels)
   follow_marks(fighter, graph, trip, marks)
-}
-
-type OutOfPatience {}
-
-// From walls near the corner, so many returns take about as long as working out the inputs left.
-// From far ones, they're a sure sign of many more.
-fn usual_patience(graph: StateGraph) -> Int {
-  (graph.id_count() + graph.open.state_count / 32) / if graph.open.is_narrowed() { 256 } else { 16 }
-}
-
-fn spread_toward_goals(graph: StateGraph, trip: Trip, marks: Marks) -> List<List<Piece>>? {
-  left = InputsLeft.of(graph, trip.moves, trip.goals.keys())
-  var least = Int(too_far)
-  for source in trip.sources {
-    for wall in Int(source.walls.low)..=Int(source.walls.high) {
-      least = min(least, left.from(graph, source.node, wall))
-    }
-  }
-
-  // The least is nearly always enough.
-  var most_inputs = least
-  while most_inputs < too_far {
-    levels = spread(graph, trip, marks, most_inputs, (level, piece, _) => {
-      piece.walls.around(wall => level + left.from(graph, piece.node, wall) <= most_inputs)
-    })
-
-    if levels is not none { return levels }
-    most_inputs += most_inputs - least + 1
-  }
-
-  spread(graph, trip, marks, Int.max_value(), (_, piece, _) => piece.walls)
-}
-
-// Visits each link from a piece's own walls, where it leads, and what it pushes.
-inline fn Piece.each_next(
-  self,
-  graph: StateGraph,
-  moves: MoveSet,
-  most_inputs: Int,
-  visit: fn(Link, Piece, Int),
-) {
-  own = @walls.overlap(graph.own_walls(@node))
-  if own.is_empty() { return }
-  links = graph.links_from(@node)
-  graph.each_edge(@node, (target, hop) => {
-    link = links[hop.link_index]
-    if link.inputs > most_inputs or not moves.has_all(link.moves) { return }
-    visit(link, Piece { node: target, walls: own.plus(-Int(hop.push)) }, hop.push)
-  })
-}
-
-// Visits each of a piece's walls that stands for a state in the corner, and that state. Only a hit
-// leads to such a wall.
-inline fn Piece.each_cornered(self, graph: StateGraph, visit: fn(Int, Piece)) {
-  if not graph.is_open(@node) { return }
-  for wall in Int(@walls.low)..=min(Int(@walls.high), 0) {
-    visit(wall, Piece.of(graph, graph.state_at(@node, wall)))
-  }
-}
-
-// Returns the pieces that each number of inputs gets to, up to the number that gets to a goal, if
-// that's at most `most_inputs`. `trim` gets the number, a piece and whether its node has had
-// others, and returns the walls to keep.
-inline fn spread<E>(
-  graph: StateGraph,
-  trip: Trip,
-  marks: Marks,
-  most_inputs: Int,
-  trim: fn(Int, Piece, Bool) -> Walls fails E,
-) -> List<List<Piece>>? {
-  var levels = List<List<Piece>>(), pending: List<List<Piece>> = [trip.sources]
-  var reached = WallBits.new(graph.id_count())
-  var fewest = most_inputs, has_arrived = false
-  while levels.size < pending.size and levels.size <= fewest {
-    level = levels.size
-    var pieces = List<Piece>()
-    while pending[level].pop() is some(arrived) {
-      is_return = reached.has_node(arrived.node)
-      if not is_return {
-        reached.add_node(arrived.node, graph.all_walls(arrived.node))
-      }
-
-      new = Piece { ..arrived, walls: reached.add(arrived.node, arrived.walls) }
-      if new.walls.is_empty() { continue }
-      piece = Piece { ..new, walls: trim(level, new, is_return) }
-      if piece.walls.is_empty() { continue }
-      pieces.push(piece)
-      piece.each_cornered(graph, (_, corner) => {
-        if marks.has_goal(corner) { (fewest, has_arrived) = (level, true) }
-        pending[level].push(corner)
-      })
-
-      piece.each_next(graph, trip.moves, fewest - level, (link, next, _) => {
-        inputs = level + link.inputs
-        if link.way.hit() is not none and marks.has_goal(next) {
-          (fewest, has_arrived) = (min(fewest, inputs), true)
-        }
-
-        if inputs >= pending.size { pending.grow_to(inputs + 1, []) }
-        pending[inputs].push(next)
-      })
-    }
-
-    pending[level] = []
-    levels.push(pieces)
-  }
-
-  if has_arrived { levels } else { none }
 }
 
 type Marks {
@@ -181,14 +66,6 @@ type Marks {
 
   // Whether a node is in any of those. Few are, so this saves most of the hashing.
   is_noted: List<Bool>,
-}
-
-inline fn Marks.has_goal(self, piece: Piece) -> Bool {
-  @is_noted[piece.node] and not piece.overlap(@goals).is_empty()
-}
-
-fn Piece.overlap(self, walls: Map<NodeId, Walls>) -> Walls {
-  @walls.overlap(walls.get(@node) else Walls.empty())
 }
 
 // Returns the walls of a piece that a route may come to with some number of inputs.
@@ -249,10 +126,6 @@ fn Marks.is_useful(
   })
 }
 
-pub fn Piece.of(graph: StateGraph, state: State) -> Piece {
-  Piece { node: graph.node_of(state), walls: Walls.of(state.wall, state.wall) }
-}
-
 // How the search came to a state: by one of the steps from an earlier one, or as a source.
 type Trail { before: Int, step_index: Int }
 type Visit { state: State, trail: Trail? }
@@ -284,7 +157,7 @@ fn follow_marks(fighter: Fighter, graph: StateGraph, trip: Trip, marks: Marks) -
           next = state.after(fighter, step.way) else continue
           visit = Visit { state: next, trail: Trail { before: at, step_index } }
           is_hit = step.way.hit() is not none
-          if is_last and is_hit and marks.has_goal(Piece.of(graph, next)) {
+          if is_last and is_hit and trip.has_goal(Piece.of(graph, next)) {
             return trace_back(graph, visits, visit)
           }
 

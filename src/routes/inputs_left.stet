@@ -1,14 +1,14 @@
 // How many inputs it takes, at least, to get from each state to one of some goals.
 //
 // It may be too low, as it counts any wall of a goal's node, and getting there without a hit.
-import ./graph { Node }
-import ./move_set { MoveSet }
-import ./places { Place }
-import ./poses { PoseId }
-import ./row_rules { RowRule, Tangle, fill_rows }
-import ./rows { Rows, block_walls }
-import ./settled_zone { Slot }
-import ./state_graph { NodeId, StateGraph }
+import ../graph { Node }
+import ../move_set { MoveSet }
+import ../places { Place }
+import ../poses { PoseId }
+import ../row_rules { RowRule, Tangle, fill_rows }
+import ../rows { Rows, block_walls }
+import ../settled_zone { Slot }
+import ../state_graph { NodeId, StateGraph }
 
 // It stands for that many inputs or more, and for no way at all.
 pub const too_far = u16.max_value()
