@@ -53,6 +53,9 @@ type Path {
 
 inline fn Path.walls(self) -> Walls { @starts.plus(-Int(@pushed)) }
 
+// Says whether the defender still has room before a wall.
+inline fn Path.is_open(self) -> Bool { Int(@starts.low) > @pushed }
+
 inline fn Path.starts_for(self, exit: Exit) -> Walls { exit.walls.plus(@pushed).overlap(@starts) }
 
 // How many inputs a choice takes from some `starts`, if it goes on in the best way. Until
@@ -188,7 +191,7 @@ inline fn Search.take_round(
       continue
     }
 
-    if path.walls().low > 0 {
+    if path.is_open() {
       path.starts = @take_open_walls(bound, path)
       if path.starts.is_empty() { continue }
     } else if not @take_corner(round, path) {

@@ -22,20 +22,30 @@ pub inline fn Components.are_joined(self, a: Int, b: Int) -> Bool { @ranks[a] ==
 // Returns a number for a node's component. Each is below those of the components that it can reach.
 pub inline fn Components.of(self, node: Int) -> u32 { @ranks[node] }
 
-// Goes through some nodes a component at a time. Each component's have to be together, as they are
-// in `order` and `on_cycles`.
-pub inline fn Components.split(self, nodes: [Node]) -> Split {
-  Split { ranks: @ranks, rest: nodes }
+// Goes through all the nodes in order, a component at a time.
+pub inline fn Components.in_order(self) -> Split {
+  Split { ranks: @ranks, rest: @order, may_share: @on_cycles }
 }
 
-pub type Split { ranks: [u32], rest: [Node] }
+// Goes through some nodes a component at a time. Each component's have to be together.
+pub inline fn Components.split(self, nodes: [Node]) -> Split {
+  Split { ranks: @ranks, rest: nodes, may_share: nodes }
+}
+
+// Those of the `rest` that aren't in `may_share` are components of their own. Most nodes are, and
+// this saves waiting for their ranks.
+pub type Split { ranks: [u32], rest: [Node], may_share: [Node] }
 
 pub Split is Iterator {
   inline fn next(edit self) -> [Node]? {
     rest = @rest
-    rank = @ranks[try rest.first()]
+    first = try rest.first()
     var size = 1
-    while size < rest.size and @ranks[rest[size]] == rank { size += 1 }
+    if @may_share.first() == first {
+      size = rest.find_where(node => @ranks[node] != @ranks[first]) else rest.size
+      @may_share = @may_share[size..]
+    }
+
     @rest = rest[size..]
     rest[..size]
   }

@@ -24,8 +24,10 @@ test "nodes are joined just when each reaches the other" (pairs: List<(SmallNode
   components = if each(false, true) { Components.by_passes(graph) } else { Components.new(graph) }
   expect components.order.sorted() == List.filled_by(size, node => u32(node))
   expect components.order.map(node => components.of(node)).reversed().is_sorted()
-  expect components.split(components.order).list()
-    == components.order.chunks_by(node => components.of(node))
+
+  chunks = components.order.chunks_by(node => components.of(node))
+  expect components.in_order().list() == chunks
+  expect components.split(components.order).list() == chunks
 
   for i, a in components.order {
     expect components.on_cycles.has(a) == pairs.any(((from, to)) => from == a and reaches[to][a])

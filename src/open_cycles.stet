@@ -22,7 +22,7 @@ pub type OpenCycles {
   spirals: Set<u32> = Set(),  // the groups that have one
 }
 
-pub fn OpenCycles.of(open: OpenZone) -> OpenCycles {
+pub simd fn OpenCycles.of(open: OpenZone) -> OpenCycles {
   graph = graph_of(open, _ => true)
   groups = Components.by_passes(graph)
   var cycles = OpenCycles { graph, groups }

@@ -16,7 +16,7 @@ pub trait RowRule {
   without_edges(self, place: Place) -> Self.Number
 
   // Visits the target, the push and the amount of each edge that counts.
-  each_edge(self, graph: StateGraph, place: Place, visit: fn(Place, Int, Self.Number))
+  each_edge(self, graph: StateGraph, place: Place, visit: fn(Place, u16, Self.Number))
 
   better(a: Self.Number, b: Self.Number) -> Self.Number
 
@@ -37,7 +37,7 @@ pub data Tangle { places: List<Place>, stride: Int, repeats: Bool }
 
 pub simd fn fill_rows<R: RowRule>(edit rows: Rows<R.Number>, graph: StateGraph, rule: R) {
   groups = graph.open_cycles.groups
-  for group in groups.split(groups.order) {
+  for group in groups.in_order() {
     if take rule.tangle(graph, group) is some(tangle) {
       fill_tangle(edit rows, graph, rule, tangle)
       continue
@@ -98,11 +98,10 @@ inline fn work_out_block<R: RowRule>(
   var best = [rule.without_edges(place); block_walls], last_change = wall
   rule.each_edge(graph, place, (target, push, amount) => {
     row = rule.row_of(target)
+    last_change = max(last_change, rows.last_change(row) + push)
     rows.each_lane(row, wall - push, (k, lane) => {
       best[k] = R.better(best[k], lane.plus(amount))
     })
-
-    last_change = max(last_change, rows.last_change(row) + push)
   })
 
   (best, last_change)

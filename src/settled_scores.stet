@@ -33,7 +33,7 @@ pub simd fn SettledScores.of<T: Lane>(graph: StateGraph, cycles: Cycles) -> Sett
   var scores = SettledScores { lanes: List.filled(lane_count, T.of_score(0)), slot_count }
   var knots = cycles.settled.knots[..]
   groups = cycles.settled.pose_groups
-  for poses in groups.split(groups.order) {
+  for poses in groups.in_order() {
     for pose in poses { scores.add_pose(graph, cycles.settled, pose) }
     if knots.first() is some(knot)
         and graph.settled.pose_at(graph.slot_of(knot.part.originals[0])) == poses[0] {
@@ -88,7 +88,7 @@ inline fn SettledScores.add_pose<T: Lane>(
 // Scores the edges within a knot, after those that leave it.
 fn SettledScores.add_knot<T: Lane>(edit self, graph: StateGraph, cycles: Cycles, knot: Knot) {
   (part, components) = (knot.part, knot.components)
-  for members in components.split(components.order) {
+  for members in components.in_order() {
     each_place(
       graph.links,
       members,

@@ -17,7 +17,10 @@ pub inline fn WallBits.has_node(self, node: Int) -> Bool { @origins[node] != 0 }
 pub inline fn WallBits.add_node(edit self, node: Int, run: Walls) {
   @origins[node] = @used - run.low
   @used += run.size()
-  @words.grow_to((@used >> 6) + 2, 0)
+
+  // Most nodes take a word or less, so growing for many at once saves a call for each.
+  needed = (@used >> 6) + 2
+  if needed > @words.size { @words.grow_to(needed + 64, 0) }
 }
 
 // Returns a bit for each of the 64 walls from `first` on, which is set if that wall is in the set

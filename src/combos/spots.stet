@@ -233,6 +233,7 @@ fn Spots.add_exits(edit self, guide: Guide, id: SpotId) {
   (from, first_exit) = (@spot(id), @exits.size)
   high = from.state.wall + from.more_walls
   steps = guide.graph.links.timings.steps_from(from.state.timing)
+  best = @score(id)
   for step in steps { @prefetch_target(guide, from, step) }
   for step_index, step in steps {
     (is_hit, score) = (step.way.hit() is not none, step.way.score)
@@ -241,7 +242,7 @@ fn Spots.add_exits(edit self, guide: Guide, id: SpotId) {
       state = before.state.after(guide.fighter, step.way) else break
       most = if state.wall == 0 { 0 } else { high - before.state.wall }
       (added, more_walls) = if is_hit {
-        @add_hit(guide, before, state, most, @score(id) - score)
+        @add_hit(guide, before, state, most, best - score)
       } else {
         @add_between(guide, before, state, most)
       }

@@ -94,7 +94,7 @@ FewestInputs is RowRule {
     if @is_goal[place.node] { 0 } else { too_far }
   }
 
-  inline fn each_edge(self, graph: StateGraph, place: Place, visit: fn(Place, Int, u16)) {
+  inline fn each_edge(self, graph: StateGraph, place: Place, visit: fn(Place, u16, u16)) {
     if @is_goal[place.node] { return }
     links = graph.links.from(graph.open.timing_of(place.node))
     graph.open_cycles.each_edge(graph.open, place.node, (target, hop) => {

@@ -71,7 +71,7 @@ inline fn Marks.add_piece(edit self, graph: StateGraph, trip: Trip, level: Int, 
 pub fn Marks.last_level(self) -> Int { @levels.size - 1 }
 
 // Says whether a state between hits, which needn't be a node's, has a link to a mark or a goal.
-pub fn Marks.leads_on(
+pub inline fn Marks.leads_on(
   self,
   fighter: Fighter,
   graph: StateGraph,
@@ -79,9 +79,13 @@ pub fn Marks.leads_on(
   level: Int,
   state: State,
 ) -> Bool {
-  graph.links.from(state.timing).any(link => {
-    if link.inputs > @last_level() - level or not trip.moves.has_all(link.moves) { return false }
-    next = Piece.of(graph, state.after(fighter, link.way) else return false)
-    not @useful_part(level + link.inputs, next, link.way.hit() is not none).is_empty()
-  })
+  for link in graph.links.from(state.timing) {
+    if link.way.cost > state.energy { break }
+    next = state.after(fighter, link.way) else continue
+    (inputs, is_hit) = (level + link.inputs, link.way.hit() is not none)
+    if inputs > @last_level() or not trip.moves.has_all(link.moves) { continue }
+    if not @useful_part(inputs, Piece.of(graph, next), is_hit).is_empty() { return true }
+  }
+
+  false
 }

@@ -8,7 +8,7 @@ import ../walls { Walls }
 // Some of a node's walls.
 pub data Piece { node: NodeId, walls: Walls }
 
-pub fn Piece.of(graph: StateGraph, state: State) -> Piece {
+pub inline fn Piece.of(graph: StateGraph, state: State) -> Piece {
   Piece { node: graph.node_of(state), walls: Walls.of(state.wall, state.wall) }
 }
 

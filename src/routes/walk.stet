@@ -41,11 +41,11 @@ fn Walk.add_sources(edit self) {
   for source in @trip.sources {
     walls = @marks.useful_part(0, source, with_goals: false)
     for wall in Int(walls.low)..=Int(walls.high) {
-      state = @graph.state_at(source.node, wall)
-      @seen.add(state)
-      @visits.push(Visit { state, trail: none })
+      @visits.push(Visit { state: @graph.state_at(source.node, wall), trail: none })
     }
   }
+
+  @seen = Set.of(@visits.map(visit => visit.state))
 }
 
 // Fills the level with all that waiting leads to. This and the next two stop at a goal, and return
