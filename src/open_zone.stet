@@ -59,8 +59,11 @@ pub fn OpenZone.build(
 }
 
 // Narrowing takes a word for every 64 walls. Without it, a node may grow once for each wall below
-// the first.
-fn begin_far(walls: Walls) -> Bool { walls.size() < 32 * (Int(walls.low) - 1) }
+// the first. This counts a word as two of those, which is a rough guess that changes no answer. It
+// leans toward narrowing, which about doubles the time if it's needless, but can save minutes.
+const walls_per_growth = 32
+
+fn begin_far(walls: Walls) -> Bool { walls.size() < walls_per_growth * (Int(walls.low) - 1) }
 
 // Finds the nodes that follow from starts with `first_walls`. Only `sure_walls` of each new run
 // count toward the limit.

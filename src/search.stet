@@ -1,4 +1,14 @@
 // The whole search, from a fighter to all that's reported.
+//
+// It covers every state, but not one at a time:
+// - timings.stet steps a frame, and packs it into two words, once for all the states that differ
+//   only in distance, energy and wall. links.stet joins the steps from one hit to the next.
+// - state_graph.stet has what those links lead to. One node stands for a whole run of walls
+//   (open_zone.stet). In the corner, or with no wall, a word holds 64 energies (settled_zone.stet).
+// - census.stet only counts the states between hits.
+// - cycles.stet says which states are on loops. loops.stet picks those to list, and routes.stet
+//   finds their inputs.
+// - scores.stet has the most that can follow each state, which guides combos.stet to the best.
 import parallel
 import ./census { Census }
 import ./combos { Combo }

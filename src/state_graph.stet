@@ -23,14 +23,32 @@ pub type StateGraph {
   pub readonly settled: SettledZone,
 }
 
+// Links that get to the same hit merge, and those to junctions don't. So a real fighter is best off
+// with no junctions, but one whose links multiply is best off with many. Neither of these limits
+// changes an answer.
+//
+// A timing of examples/whole.moves has up to 117 links, or 160 with higher juggles. This leaves
+// room for a character a few times her size, and links that multiply soon pass it.
+const most_links_without_junctions = 600
+
+// It only has to be small. Fewer give more nodes, and more give each node more edges. From 4 to
+// 128, the time of a high juggle or of a fighter with many dashes changes by up to about twice.
+const most_links_to_pass_over = 16
+
 // It fails early, to save memory, if the nodes alone have more than `limit` states.
 pub fn StateGraph.new(fighter: Fighter, limit: StateLimit = max_state_limit) -> StateGraph {
   if start_count(fighter) > limit { fail TooManyStates { limit } }
 
-  // Links that get to the same hit merge, and those to junctions don't. So a real fighter is best
-  // off with no junctions, but one whose links multiply is best off with many.
-  StateGraph.with_links(fighter, :fail_above(600), limit) catch TooManyLinks(_) {
-    StateGraph.with_links(fighter, :junction_above(16), limit) catch TooManyLinks(_) {
+  StateGraph.with_links(
+    fighter,
+    :fail_above(most_links_without_junctions),
+    limit,
+  ) catch TooManyLinks(_) {
+    StateGraph.with_links(
+      fighter,
+      :junction_above(most_links_to_pass_over),
+      limit,
+    ) catch TooManyLinks(_) {
       panic("junctions take the place of too many links")
     }
   }

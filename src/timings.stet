@@ -202,15 +202,25 @@ fn Timings.number_of(edit self, state: Packed) -> Timing {
   timing
 }
 
+// Speed falls in every frame of a flight. A Speed is at least -2^15, so adding this keeps it above
+// 0, and landing makes the countdown smaller too.
+const airborne_offset = 1 << 16
+
+// It's above any countdown, so a hit that starts the countdown anew still lowers the rank.
+const before_hit_offset = 1 << 18
+
 // Returns a number that every step without a hit makes smaller.
 pub fn Timings.countdown(self, timing: Timing) -> Int {
+  claim 0 <= result < before_hit_offset
+
   defender = @fight(timing).defender
   is_airborne = defender.height > 0 or defender.speed > 0
-  defender.stun + if is_airborne { defender.speed + (1 << 16) } else { 0 }
+  defender.stun + if is_airborne { defender.speed + airborne_offset } else { 0 }
 }
 
 // Returns a number that every wait makes smaller, whether or not it ends with a hit.
 pub fn Timings.waiting_rank(self, timing: Timing) -> Int {
   attacker = @fight(timing).attacker
-  @countdown(timing) + if attacker.move is not none and not attacker.has_hit { 1 << 18 } else { 0 }
+  may_still_hit = attacker.move is not none and not attacker.has_hit
+  @countdown(timing) + if may_still_hit { before_hit_offset } else { 0 }
 }
