@@ -8,14 +8,15 @@
 3. Replaying the listed inputs gives exactly the stated score, and the game refuses none of them:
    each is paid for, and interrupts a move only where I allowed that.
 4. An input works on every frame of its stated slack, and not on the frame before or after that.
-5. If my fighter has an endless loop from the file's starts, I'm told, whichever opener I choose, and
-   even if it only survives the scales at some counts. If I'm told that there's none, with no
+5. If my fighter has an endless loop from the file's starts, I'm told, whichever opener I choose,
+   and even if it only survives the scales at some counts. If I'm told that there's none, with no
    warning, then not even inputs that dash or miss before the first hit lead to one. This ends once
    the defender can act after a hit: there's no warning of what an earlier combo may have won.
 6. After each hit of a finite combo, there's no way back to the state after the hit before, on any
    frame, even one in the middle of a move.
-7. No finite combo scores more than the first listed. With `--opener`, that's of the combos that open
-   with that move, as every listed combo and every loop's way in then does. Any move may follow.
+7. No finite combo scores more than the first listed. With `--opener`, that's of the combos that
+   open with that move, as every listed combo and every loop's way in then does. Any move may
+   follow.
 8. Every hit is scaled by just the count that the hits before it have built up, in `search` as in
    `replay`. A file with no scale isn't scaled, whatever its `floor` and `counts` lines say.
 
@@ -39,9 +40,9 @@
   hits that are scaled to 0. A loop is listed even if it scores nothing, and one hit from one start
   is enough for `search` to take a file, whatever it scores.
 - Of combos with the same score, the one with fewer inputs comes first. Loops with fewer moves come
-  first among those listed. Other ties are listed as the plain search in src/plain lists them, so the
-  same file always gives the same report. Of equally good ways to play a combo, `--opener` may list
-  another than the whole search does, such as one from another start.
+  first among those listed. Other ties are listed as the plain search in src/plain lists them, so
+  the same file always gives the same report. Of equally good ways to play a combo, `--opener` may
+  list another than the whole search does, such as one from another start.
 - The first input has no slack, since it starts the clock. Slack is one unbroken run of frames, so
   it stops at a gap between two windows.
 - A row's score and energy are as they stand just before the next input, or after the last hit.

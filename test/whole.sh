@@ -18,7 +18,7 @@ expect_exit 0 "$PROGRAM" search flat.moves
 sed 1d out > combos
 sed 1d "$here/reports/whole.txt" | diff - combos
 
-# These are the scales that README.md times.
+# Scales like a real game's cut her best combo from 58 hits to 6.
 cat - "$here/../examples/whole.moves" > scaled.moves <<END
 scale score 100 100 80 70 60 50 40 30 20 10
 scale stun 100 100 95 90 85 80 75 70 65 60
@@ -29,7 +29,7 @@ expect_text out 'Combo 1: 274 points from 6 hits'
 "$PROGRAM" replay scaled.moves $(sed -n 's/^  Replay: //p' out) > replayed
 expect_text replayed '274 points from 6 hits'
 
-# This is README.md's example of an opener. Its combo is the whole search's first that opens so.
+# An opener's best combo is the whole search's first that opens with it.
 expect_exit 0 "$PROGRAM" search scaled.moves --opener jab --top 1
 diff "$here/reports/whole_jab.txt" out
 "$PROGRAM" search scaled.moves --top 116 > all
