@@ -2,10 +2,10 @@
 import ./fighter { max_amount }
 import ./walls { Walls }
 
-// A node's wall is at the bit `origins[node] + wall`. The bits that are `used` begin past any wall,
-// so an origin is 0 only until its node is added. There's also a spare word at the end, so that 64
-// bits can be read from around any wall.
-pub type WallBits { origins: List<Size>, words: List<u64> = [], used: Size = max_amount + 1 }
+// A node's origin is the word where its wall of 0 would be, whether or not its run has that. The
+// bits that are `used` begin past any wall, so an origin is 0 only until its node is added. There's
+// also a spare word at the end, so that 64 bits can be read from around any wall.
+pub type WallBits { origins: List<u32>, words: List<u64> = [], used: Size = max_amount + 1 }
 
 pub fn WallBits.new(node_count: Int) -> WallBits {
   WallBits { origins: List.filled(node_count, 0) }
@@ -15,8 +15,9 @@ pub inline fn WallBits.has_node(self, node: Int) -> Bool { @origins[node] != 0 }
 
 // Gives a node an empty set, with room for the walls of its run.
 pub inline fn WallBits.add_node(edit self, node: Int, run: Walls) {
-  @origins[node] = @used - run.low
-  @used += run.size()
+  origin = (@used - run.low + 63) >> 6
+  @origins[node] = u32(origin)
+  @used = 64 * origin + run.high + 1
 
   // Most nodes take a word or less, so growing for many at once saves a call for each.
   needed = (@used >> 6) + 2
@@ -28,8 +29,7 @@ pub inline fn WallBits.add_node(edit self, node: Int, run: Walls) {
 pub inline fn WallBits.bits_from(self, node: Int, walls: Walls, first: Int) -> u64 {
   wanted = walls.bits_from(first)
   if wanted == 0 { return 0 }
-  at = @origins[node] + first
-  (index, shift) = (at >> 6, at & 63)
+  (index, shift) = (@origins[node] + (first >> 6), first & 63)
   ((@words[index] >> shift) | ((@words[index + 1] <<% 1) <<% (63 - shift))) & wanted
 }
 
@@ -54,8 +54,8 @@ inline fn WallBits.add_bits(
 ) -> Walls {
   origin = @origins[node]
   var added = Walls.empty()
-  for index in (origin + walls.low) >> 6..=(origin + walls.high) >> 6 {
-    first = 64 * index - origin
+  for offset in Int(walls.low) >> 6..=Int(walls.high) >> 6 {
+    (index, first) = (origin + offset, 64 * offset)
     new = bits_for(self, first) & ~@words[index]
     if new == 0 { continue }
     @words[index] |= new
