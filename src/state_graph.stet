@@ -29,26 +29,18 @@ pub type StateGraph {
 //
 // A timing of examples/whole.moves has up to 117 links, or 160 with higher juggles. This leaves
 // room for a character a few times her size, and links that multiply soon pass it.
-const most_links_without_junctions = 600
+const no_junctions = LinkLimit.fail_above(600)
 
-// It only has to be small. Fewer give more nodes, and more give each node more edges. From 4 to
-// 128, the time of a high juggle or of a fighter with many dashes changes by up to about twice.
-const most_links_to_pass_over = 16
+// This only has to be small. A lower limit gives more nodes, and a higher one gives each more
+// edges. From 4 to 128, a high juggle's time about doubles, and that of many dashes changes less.
+const many_junctions = LinkLimit.junction_above(16)
 
 // It fails early, to save memory, if the nodes alone have more than `limit` states.
 pub fn StateGraph.new(fighter: Fighter, limit: StateLimit = max_state_limit) -> StateGraph {
   if start_count(fighter) > limit { fail TooManyStates { limit } }
 
-  StateGraph.with_links(
-    fighter,
-    :fail_above(most_links_without_junctions),
-    limit,
-  ) catch TooManyLinks(_) {
-    StateGraph.with_links(
-      fighter,
-      :junction_above(most_links_to_pass_over),
-      limit,
-    ) catch TooManyLinks(_) {
+  StateGraph.with_links(fighter, no_junctions, limit) catch TooManyLinks(_) {
+    StateGraph.with_links(fighter, many_junctions, limit) catch TooManyLinks(_) {
       panic("junctions take the place of too many links")
     }
   }
