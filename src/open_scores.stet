@@ -52,9 +52,8 @@ MostScore<T: Lane> is RowRule {
   inline fn without_edges(self, _place: Place) -> T { T.of_score(0) }
 
   inline fn each_edge(self, graph: StateGraph, place: Place, visit: fn(Place, u16, T)) {
-    own_loop = @cycles.loop_id(place.node)
     graph.open_cycles.each_edge(graph.open, place.node, (target, hop) => {
-      stays_in_loop = hop.push == 0 and @cycles.is_in_loop(target, own_loop)
+      stays_in_loop = hop.push == 0 and @cycles.is_in_loop(target, @cycles.loop_id(place.node))
       is_inside = is_inside_after(place.is_inside, stays_in_loop, hop.is_hit) else return
       visit(Place { node: target, is_inside }, hop.push, T.of_score(hop.score))
     })
